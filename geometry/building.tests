@@ -1,0 +1,41 @@
+import /tests/drawing { at, rectangle, ring }
+import /tests/plain
+
+fn block(yards: [List<Point>]) -> Building {
+  courtyards = yards.map(outline => Courtyard { outline })
+  Building { id: 1, outline: rectangle(0, 0, 100, 100), courtyards }
+}
+
+test "each flaw is named" {
+  yard = rectangle(10, 10, 30, 30)
+  expect find_flaw(block([yard, rectangle(50, 10, 30, 30)]), :apart) is none
+  expect find_flaw(Building { id: 1, outline: [] }, :may_touch) == :bad_outline
+  expect find_flaw(block([yard, []]), :may_touch) == :bad_courtyard(1)
+  expect find_flaw(block([ring([1, 1, 5, 5, 5, 1, 1, 5])]), :may_touch) == :bad_courtyard(0)
+
+  misplaced = each(
+    rectangle(200, 10, 5, 5),
+    rectangle(90, 10, 30, 5),
+    rectangle(-5, -5, 200, 200),
+    rectangle(20, 5, 5, 50),
+    rectangle(20, 20, 5, 5),
+    rectangle(5, 5, 50, 50),
+  )
+
+  expect find_flaw(block([yard, misplaced]), :may_touch) == :misplaced_courtyard(1)
+}
+
+test "only a courtyard that was supplied may touch the outline" {
+  touching = block([ring([0, 50, 20, 40, 20, 60])])
+  expect find_flaw(touching, :may_touch) is none
+  expect find_flaw(touching, :apart) == :misplaced_courtyard(0)
+}
+
+test "every ring of up to five corners on a small grid is judged as the plain model does" {
+  for count in 0..=5 {
+    for code in 0..9.pow(count) {
+      outline = List.filled_by(count, i => at(code / 9.pow(i) % 3, code / 9.pow(i) / 3 % 3))
+      expect (find_flaw(Building { id: 1, outline }, :apart) is none) == plain.is_simple(outline)
+    }
+  }
+}

@@ -1,0 +1,54 @@
+// Slow, obvious geometry in floats, which shares no code with the package.
+
+import /geometry/plane { Point }
+
+pub data Spot { x: F64, y: F64 }
+pub data Line { a: Spot, b: Spot }
+
+// This allows for rounding in floats. On the tests' maps, any real gap is wider.
+pub const rounding = 0.00001
+
+pub fn spot(point: Point) -> Spot { Spot { x: F64(point.x), y: F64(point.y) } }
+
+pub fn walls(ring: [Point]) -> List<Line> {
+  List.filled_by(ring.size, i => Line { a: spot(ring[i]), b: spot(ring[(i + 1) % ring.size]) })
+}
+
+pub fn Line.at(self, part: F64) -> Spot {
+  Spot { x: @a.x + part * (@b.x - @a.x), y: @a.y + part * (@b.y - @a.y) }
+}
+
+pub fn Line.distance_to(self, to: Spot) -> F64 {
+  (x, y) = (@b.x - @a.x, @b.y - @a.y)
+  part = if @a == @b { 0.0 } else { ((to.x - @a.x) * x + (to.y - @a.y) * y) / (x * x + y * y) }
+  nearest = @at(part.clamp(0.0, 1.0))
+  ((nearest.x - to.x).powi(2) + (nearest.y - to.y).powi(2)).sqrt()
+}
+
+// The least distance is at one of the four ends, or else where the two lines intersect.
+pub fn Line.gap_to(self, other: Line) -> F64 {
+  var gap = min(
+    min(@distance_to(other.a), @distance_to(other.b)),
+    min(other.distance_to(@a), other.distance_to(@b)),
+  )
+
+  (x, y) = (other.b.x - other.a.x, other.b.y - other.a.y)
+  slope = (@b.x - @a.x) * y - (@b.y - @a.y) * x
+  if slope != 0.0 {
+    part = ((other.a.x - @a.x) * y - (other.a.y - @a.y) * x) / slope
+    gap = min(gap, other.distance_to(@at(part.clamp(0.0, 1.0))))
+  }
+
+  gap
+}
+
+pub fn is_simple(ring: [Point]) -> Bool {
+  lines = walls(ring)
+  lines.size >= 3 and lines.size.all_below(i => lines.size.all_below(j => {
+    if j == (i + 1) % lines.size {
+      lines[i].distance_to(lines[j].b) > rounding and lines[j].distance_to(lines[i].a) > rounding
+    } else {
+      i == j or i == (j + 1) % lines.size or lines[i].gap_to(lines[j]) > rounding
+    }
+  }))
+}
