@@ -1,0 +1,82 @@
+// A frame is a square grid that's turned to lie along a street. Its axes are called u and v.
+//
+// Every frame has the map's origin, so houses in the same frame share grid lines, even across
+// tiles. Only integers are used to place a cell, so every phone gets the corners that were checked.
+
+import math { pi }
+import /geometry/plane { Point }
+import ./numbers { Offset }
+
+// Angles divide a quarter turn into this many parts. Rounding one moves the ends of a wall that's
+// 100 m long by at most 8 cm.
+pub const angle_count = 512
+
+pub type Angle = Int where 0 <= it < angle_count
+
+// The side of a cell, in the map's unit.
+pub type Step = Int where 1 <= it <= 1_000_000
+
+pub data Cell { u: Offset, v: Offset }
+
+const fraction_bits = 40
+
+// A sine or a cosine, in fixed point.
+type Ratio = Int where 0 <= it <= 1 << fraction_bits
+
+const sines: [Ratio; angle_count + 1] = make_sines()
+
+fn make_sines() -> [Ratio; angle_count + 1] {
+  var ratios: [Ratio; angle_count + 1] = [0; angle_count + 1]
+  for angle in 0..=angle_count {
+    sine = (pi / 2.0 * F64(angle) / F64(angle_count)).sin()
+    ratios[angle] = sine.ldexp(fraction_bits).round().to_int_clamped(0, 1 << fraction_bits)
+  }
+
+  ratios
+}
+
+// The exact grid is the map's own, so it's never turned.
+pub type Grid = coarse | fine | exact
+
+pub type Frame {
+  pub readonly grid: Grid,
+  pub readonly angle: Angle,
+  pub readonly step: Step,
+  cos: Ratio,
+  sin: Ratio,
+}
+
+pub fn Frame.new(grid: Grid, street: Angle, coarse_step: Step) -> Frame {
+  angle = if grid is :exact { 0 } else { street }
+  step = match grid {
+    :coarse => coarse_step
+    :fine => (coarse_step + 3) / 4
+    :exact => 1
+  }
+
+  Frame { grid, angle, step, cos: sines[angle_count - angle], sin: sines[angle] }
+}
+
+// Returns the point that's nearest to a cell, or none if that's off the map.
+pub inline fn Frame.to_map(self, u: Int, v: Int) -> Point? {
+  (cos, sin) = (@cos * @step, @sin * @step)
+  Point {
+    x: try i32.of(rounded(i128(u) * cos - i128(v) * sin)),
+    y: try i32.of(rounded(i128(u) * sin + i128(v) * cos)),
+  }
+}
+
+// Returns the cell that's nearest to a point.
+pub fn Frame.to_cell(self, point: Point) -> Cell {
+  Cell {
+    u: @nearest_line(i128(point.x) * @cos + i128(point.y) * @sin),
+    v: @nearest_line(i128(point.y) * @cos - i128(point.x) * @sin),
+  }
+}
+
+// Returns the number of the grid line that's nearest to a distance in fixed point.
+inline fn Frame.nearest_line(self, fixed: i128) -> Offset {
+  Int((fixed + (@step << (fraction_bits - 1))) >> fraction_bits).floor_div(@step)
+}
+
+inline fn rounded(fixed: i128) -> i128 { (fixed + (1 << (fraction_bits - 1))) >> fraction_bits }
