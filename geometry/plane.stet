@@ -120,3 +120,8 @@ pub fn Segment.passes_within(self, distance: Distance, other: Segment) -> Bool {
     or other.is_within(distance, @to)
     or @contact(other) is :crossing
 }
+
+pub const whole_map = Bounds {
+  low: Point { x: i32.min_value(), y: i32.min_value() },
+  high: Point { x: i32.max_value(), y: i32.max_value() },
+}

@@ -1,0 +1,91 @@
+import /geometry/plane { whole_map }
+import /tests/drawing { at, rectangle, ring }
+import ./frame { Cell }
+import ./shape { Ring, Yard }
+
+fn cells(numbers: [Int]) -> Ring {
+  numbers.chunks(2).map(pair => Cell { u: pair[0], v: pair[1] })
+}
+
+fn pose(grid: Grid, street: Angle, u: Int, v: Int, code: Int = 0) -> Pose {
+  Pose { frame: Frame(grid, street, 10), anchor: Cell { u, v }, mirror: Mirror.from_code(code) }
+}
+
+const area = Bounds.between(at(-1000, -1000), at(2000, 2000))
+
+// This has every part of the format.
+fn sample() -> List<u8> {
+  yard = Yard { ring: cells([2, 2, 6, 2, 6, 5, 2, 5]), is_important: true }
+  shapes = [
+    Shape(cells([0, 0, 30, 0, 30, 10, 10, 10, 10, 20, 0, 20]), [yard]),
+    Shape(cells([0, 0, 50, 5, 20, 40]), []),
+  ]
+
+  write(area, 10, shapes, [
+    Placement { id: 70, shape: 0, pose: pose(:coarse, 0, 0, 0) },
+    Placement { id: u64.max_value(), shape: 1, pose: pose(:exact, 0, -501, 3) },
+    Placement { id: 0, shape: 0, pose: pose(:coarse, 0, 100, 0, 4) },
+    Placement { id: 9, shape: 1, pose: pose(:fine, 256, 400, 0) },
+  ])
+}
+
+fn sealed(body: [u8]) -> List<u8> { concat([body, crc.crc32(0, body).le_bytes()]) }
+
+test "a tile reads back as the buildings that were placed in it" {
+  buildings = read(sample(), whole_map)
+  expect read_header(sample()).0 == Header { bounds: area, step: 10, count: 4 }
+  expect buildings.map(building => building.id) == [70, u64.max_value(), 0, 9]
+  expect buildings.map(building => building.outline) == [
+    ring([0, 0, 300, 0, 300, 100, 100, 100, 100, 200, 0, 200]),
+    ring([-501, 3, -451, 8, -481, 43]),
+    ring([1200, 0, 1200, 100, 1100, 100, 1100, 300, 1000, 300, 1000, 0]),
+    ring([849, 849, 944, 965, 806, 976]),
+  ]
+
+  expect buildings[0].courtyards[0].outline == rectangle(20, 20, 40, 30)
+  expect buildings[2].courtyards[0].is_important
+}
+
+test "a view gets a copy even if the original is out of sight" {
+  view = Bounds.between(at(1200, 300), at(1500, 500))
+  expect read(sample(), view).map(building => building.id) == [0]
+  expect read(sample(), Bounds.between(at(1201, 300), at(1500, 500))) == []
+}
+
+test "a tile that's cut short or has a flipped bit is refused" {
+  var bytes = sample()
+  for size in 0..bytes.size { expect read(bytes[..size], whole_map) fails :bad_checksum }
+  for bit in 0..8 * bytes.size {
+    bytes[bit / 8] ^= u8(1) << (bit % 8)
+    expect read(bytes, whole_map) fails :bad_checksum
+    bytes[bit / 8] ^= u8(1) << (bit % 8)
+  }
+}
+
+test "a later version is refused" {
+  expect read(sealed([2, 0, 0]), whole_map) fails :unknown_version(2)
+}
+
+test "a forged tile is read or refused, and doesn't panic" (changes: List<(u8, u8)>) {
+  var body = sample()
+  body.truncate(body.size - 4)
+  for (place, value) in changes {
+    body[1 + place % (body.size - 1)] = value
+    _ = read(sealed(body), whole_map) catch e {
+      expect e == :malformed
+      continue
+    }
+  }
+}
+
+test "a copy of a shape with too many corners is refused" {
+  corners = each(most_copied_corners, most_copied_corners + 1)
+  shape = Shape(List.filled_by(corners, i => Cell { u: i, v: i * i }), [])
+  placement = Placement { id: 1, shape: 0, pose: pose(:exact, 0, 0, 0) }
+  bytes = write(area, 10, [shape], [placement, placement])
+  if corners == 128 {
+    expect read(bytes, whole_map).size == 2
+  } else {
+    expect read(bytes, whole_map) fails :malformed
+  }
+}
