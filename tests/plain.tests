@@ -52,3 +52,24 @@ pub fn is_simple(ring: [Point]) -> Bool {
     }
   }))
 }
+
+// Returns the furthest that either ring gets from the other, judged at samples along each wall.
+pub fn greatest_gap(a: [Point], b: [Point]) -> F64 {
+  max(furthest(walls(a), walls(b)), furthest(walls(b), walls(a)))
+}
+
+fn furthest(from: [Line], to: [Line]) -> F64 {
+  var greatest = 0.0
+  for line in from {
+    for eighth in 0..8 {
+      var least = F64.infinity()
+      for other in to {
+        least = min(least, other.distance_to(line.at(F64(eighth) / 8.0)))
+      }
+
+      greatest = max(greatest, least)
+    }
+  }
+
+  greatest
+}
