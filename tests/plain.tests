@@ -1,5 +1,7 @@
 // Slow, obvious geometry in floats, which shares no code with the package.
 
+import /geometry/building { Building }
+import /geometry/footpaths { Footpath }
 import /geometry/plane { Point }
 
 pub data Spot { x: F64, y: F64 }
@@ -72,4 +74,29 @@ fn furthest(from: [Line], to: [Line]) -> F64 {
   }
 
   greatest
+}
+
+// Adds up the angles that the walls take up, as seen from the point.
+pub fn encloses(ring: [Point], point: Point) -> Bool {
+  var angle = 0.0
+  for line in walls(ring) {
+    (ax, ay) = (line.a.x - F64(point.x), line.a.y - F64(point.y))
+    (bx, by) = (line.b.x - F64(point.x), line.b.y - F64(point.y))
+    angle += (ax * by - ay * bx).atan2(ax * bx + ay * by)
+  }
+
+  angle.abs() > 3.0
+}
+
+pub fn covers(building: Building, path: Footpath) -> Bool {
+  reach = (F64(path.width) / 2.0).ceil() + rounding
+  all_walls = walls(building.outline) + building.courtyards.flat_map(yard => walls(yard.outline))
+  path.points.size.any_below(i => {
+    point = path.points[i]
+    line = Line { a: spot(point), b: spot(path.points.get(i + 1) else point) }
+    is_indoors = encloses(building.outline, point)
+      and not building.courtyards.any(yard => encloses(yard.outline, point))
+
+    is_indoors or all_walls.any(wall => wall.gap_to(line) <= reach)
+  })
 }

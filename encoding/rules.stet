@@ -1,0 +1,39 @@
+// Decides whether a changed building may stand in for the one that was drawn. The code that
+// squares, copies and simplifies only makes proposals, and a mistake there can only cost bytes.
+
+import /geometry/building { Building, Courtyard, find_flaw }
+import /geometry/footpaths { Footpaths }
+import /geometry/plane { Distance, Point }
+import /geometry/rings { twice_area }
+import /geometry/tolerance { follows }
+
+pub data Rules { tolerance: Distance, small_courtyard_area: Size, footpaths: Footpaths }
+
+// Returns the building without those courtyards that may be filled in.
+pub fn Rules.essentials(self, original: Building) -> Building {
+  courtyards = original.courtyards.filter(yard => @keeps(yard))
+  Building { id: original.id, outline: original.outline, courtyards }
+}
+
+fn Rules.keeps(self, yard: Courtyard) -> Bool {
+  yard.is_important or twice_area(yard.outline) > 2 * @small_courtyard_area
+}
+
+// The original has to be tidy and have no flaw. The cheapest tests come first.
+pub fn Rules.allows(self, original: Building, changed: Building) -> Bool {
+  if changed.id != original.id or not @is_close(original.outline, changed.outline) { return false }
+
+  kept = original.courtyards.filter(yard => @keeps(yard))
+  if kept.size != changed.courtyards.size { return false }
+  for i, yard in changed.courtyards {
+    if yard.is_important != kept[i].is_important { return false }
+    if not @is_close(kept[i].outline, yard.outline) { return false }
+  }
+
+  find_flaw(changed, :apart) is none and not @footpaths.are_covered_by(changed)
+}
+
+// A ring that's thinner than the tolerance could follow its original and still be inside out.
+fn Rules.is_close(self, original: [Point], changed: [Point]) -> Bool {
+  twice_area(changed) > 0 and follows(original, changed, @tolerance)
+}

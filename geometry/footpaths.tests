@@ -1,0 +1,40 @@
+import random
+import /tests/drawing { at, rectangle, ring }
+import /tests/plain
+import ./building { Courtyard }
+
+const block = Building {
+  id: 1,
+  outline: ring([0, 0, 100, 0, 100, 100, 50, 120, 0, 100]),
+  courtyards: [Courtyard { outline: rectangle(30, 30, 40, 40) }],
+}
+
+fn is_covered(numbers: [Int], width: Distance = 0) -> Bool {
+  Footpaths([Footpath { points: ring(numbers), width }]).are_covered_by(block)
+}
+
+test "a path is covered if it runs through a building, or lies wholly under it" {
+  expect is_covered([-50, 10, 150, 10]) and is_covered([10, 10, 20, 10]) and is_covered([10, 10])
+  expect is_covered([-50, -50, -50, 10, 0, 10])
+  expect not is_covered([-50, -50, -50, 10, -1, 10]) and not is_covered([])
+}
+
+test "a path's width counts, in the street and in a courtyard" {
+  expect is_covered([-50, -10, 150, -10], 19) and not is_covered([-50, -10, 150, -10], 18)
+  expect is_covered([40, 50, 60, 50], 20) and not is_covered([40, 50, 60, 50], 18)
+}
+
+test "many paths are judged as the plain model does" (seed: u32) {
+  var rng = random.new(seed)
+  paths = List.filled_by(60, _ => {
+    (x, y) = (rng.between(-150, 250), rng.between(-150, 250))
+    points = List.filled_by(rng.below(4), _ => at(x + rng.below(40), y + rng.below(40)))
+    Footpath { points, width: rng.below(12) }
+  })
+
+  clear = paths.filter(path => not plain.covers(block, path))
+  expect not Footpaths(clear).are_covered_by(block)
+  for path in paths {
+    expect Footpaths(clear + [path]).are_covered_by(block) == plain.covers(block, path)
+  }
+}
