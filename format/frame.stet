@@ -5,7 +5,7 @@
 
 import math { pi }
 import /geometry/plane { Point }
-import ./numbers { Offset }
+import ./numbers { Offset, largest }
 
 // Angles divide a quarter turn into this many parts. Rounding one moves the ends of a wall that's
 // 100 m long by at most 8 cm.
@@ -77,6 +77,23 @@ pub fn Frame.to_cell(self, point: Point) -> Cell {
 // Returns the number of the grid line that's nearest to a distance in fixed point.
 inline fn Frame.nearest_line(self, fixed: i128) -> Offset {
   Int((fixed + (@step << (fraction_bits - 1))) >> fraction_bits).floor_div(@step)
+}
+
+// A place in a frame, counted in cells but not rounded. Only the encoder uses these.
+pub data Spot { u: F64, v: F64 }
+
+pub fn Frame.project(self, ring: [Point]) -> List<Spot> {
+  scale = 1.0 / F64(@step << fraction_bits)
+  (cos, sin) = (F64(@cos) * scale, F64(@sin) * scale)
+  ring.map(point => {
+    (x, y) = (F64(point.x), F64(point.y))
+    Spot { u: x * cos + y * sin, v: y * cos - x * sin }
+  })
+}
+
+// Returns the grid line that's nearest to a coordinate of a Spot.
+pub fn snapped(coordinate: F64) -> Offset {
+  (coordinate + 0.5).floor().to_int(-largest, largest) else panic("a spot comes from the map")
 }
 
 inline fn rounded(fixed: i128) -> i128 { (fixed + (1 << (fraction_bits - 1))) >> fraction_bits }
