@@ -1,0 +1,51 @@
+// Proposes a ring in free coordinates, for an outline that can't be squared.
+
+import /format/frame { Cell, Spot, snapped }
+import /format/shape { Ring, from_lowest }
+
+// Simplifying a stretch can take the square of its length, so a long ring is done in pieces.
+const longest_stretch = 256
+
+// Drops the corners that are within `slack` cells of a straight wall (Douglas-Peucker), and moves
+// the rest to the grid. Returns none if too few are left to make a ring.
+pub fn simplified(ring: [Spot], slack: F64) -> Ring? {
+  // The first corner is always kept, so it has to be a real one and not a point along a wall.
+  start = try ring.find_max_by(spot => gap_squared(ring[0], spot))
+  path = ring[start..] + ring[..=start]
+
+  var corners = List<Cell>(), ends = List<Int>(), from = 0
+  while from < ring.size {
+    if ends.is_empty() { ends.push(min(from + longest_stretch, ring.size)) }
+    to = ends[ends.size - 1]
+    if furthest_corner(path[from..=to], slack) is some(offset) {
+      ends.push(from + offset)
+    } else {
+      corners.push(Cell { u: snapped(path[from].u), v: snapped(path[from].v) })
+      from = to
+      _ = ends.pop()
+    }
+  }
+
+  corners.dedup()
+  if corners.first() == corners.last() { _ = corners.pop() }
+  if corners.size < 3 { none } else { from_lowest(corners) }
+}
+
+// Returns the corner that's furthest from a wall between the stretch's ends, if it's beyond
+// `slack`.
+fn furthest_corner(stretch: [Spot], slack: F64) -> Int? {
+  (from, to) = (stretch[0], stretch[stretch.size - 1])
+  (du, dv) = (to.u - from.u, to.v - from.v)
+  scale = if from == to { 0.0 } else { 1.0 / gap_squared(from, to) }
+  var furthest: Int? = none, greatest = slack * slack
+  for i in 1..stretch.size - 1 {
+    spot = stretch[i]
+    part = (((spot.u - from.u) * du + (spot.v - from.v) * dv) * scale).clamp(0.0, 1.0)
+    gap = gap_squared(spot, Spot { u: from.u + part * du, v: from.v + part * dv })
+    if gap > greatest { (furthest, greatest) = (i, gap) }
+  }
+
+  furthest
+}
+
+fn gap_squared(a: Spot, b: Spot) -> F64 { (a.u - b.u) * (a.u - b.u) + (a.v - b.v) * (a.v - b.v) }
