@@ -3,15 +3,17 @@
 import walkmap { Bounds, Building, Courtyard, Options }
 import ./drawing { at, circle, rectangle, ring }
 
+const lossless = Options { tolerance: 0, small_courtyard_area: 0 }
+
 fn row_of_houses(count: Size) -> List<Building> {
   List.filled_by(count, i => Building { id: u64(i), outline: rectangle(1000 * i, 0, 800, 1200) })
 }
 
-test "an empty map has no tiles" { expect walkmap.encode([]) == [] }
+test "an empty map has no tiles" { expect walkmap.encode([], []) == [] }
 
 test "each identifier comes back as often as it went in" (ids: List<u64>) {
   houses = row_of_houses(ids.size).map(house => Building { ..house, id: ids[Int(house.id)] })
-  tiles = walkmap.encode(houses, Options { buildings_per_tile: 5 })
+  tiles = walkmap.encode(houses, [], Options { buildings_per_tile: 5 })
   decoded = tiles.flat_map(tile => walkmap.decode(tile.bytes))
   expect decoded.map(house => house.id).sorted() == ids.sorted()
   for tile in tiles { expect walkmap.bounds_of(tile.bytes) == tile.bounds }
@@ -20,7 +22,8 @@ test "each identifier comes back as often as it went in" (ids: List<u64>) {
 test "a ring may be clockwise, and may repeat its first corner" {
   outline = ring([0, 0, 0, 500, 900, 500, 900, 500, 900, 0, 0, 0])
   courtyards = [Courtyard { outline: ring([0, 250, 100, 300, 100, 200]), is_important: true }]
-  [tile] = walkmap.encode([Building { id: 4, outline, courtyards }]) else panic("one tile")
+  [tile] =
+    walkmap.encode([Building { id: 4, outline, courtyards }], [], lossless) else panic("one tile")
   [decoded] = walkmap.decode(tile.bytes) else panic("one building")
   expect decoded.outline == rectangle(0, 0, 900, 500)
   expect decoded.courtyards[0].outline == ring([100, 200, 100, 300, 0, 250])
@@ -29,14 +32,14 @@ test "a ring may be clockwise, and may repeat its first corner" {
 test "a building as large as the map is stored" {
   (low, high) = (Int(i32.min_value()), Int(i32.max_value()))
   outline = each(rectangle(low, low, high - low, high - low), ring([low, low, high, low, 0, high]))
-  [tile] = walkmap.encode([Building { id: 1, outline }]) else panic("one tile")
+  [tile] = walkmap.encode([Building { id: 1, outline }], [], lossless) else panic("one tile")
   expect walkmap.decode(tile.bytes) == [Building { id: 1, outline }]
 }
 
 test "a building that crosses itself is refused by name" {
   bow_tie = Building { id: 77, outline: ring([0, 0, 500, 500, 500, 0, 0, 500]) }
   expect walkmap.find_flaw(bow_tie) == :bad_outline
-  _ = walkmap.encode(row_of_houses(2) + [bow_tie]) catch e {
+  _ = walkmap.encode(row_of_houses(2) + [bow_tie], []) catch e {
     expect e == walkmap.BadBuilding { index: 2, id: 77, flaw: :bad_outline }
     expect "{e}".starts_with("building 77 can't be stored, since its outline crosses")
     return
@@ -47,7 +50,7 @@ test "a building that crosses itself is refused by name" {
 
 test "a view gets a tower whose center is far outside it" {
   tower = Building { id: 99, outline: circle(0, 20_000, 9000, 24) }
-  tiles = walkmap.encode(row_of_houses(30) + [tower], Options { buildings_per_tile: 4 })
+  tiles = walkmap.encode(row_of_houses(30) + [tower], [], Options { buildings_per_tile: 4 })
   view = Bounds.between(at(1500, 1000), at(3500, 12_000))
   seen = tiles.flat_map(tile => walkmap.decode_view(tile.bytes, view))
   expect seen.map(house => house.id).sorted() == [1, 2, 3, 99]

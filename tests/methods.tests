@@ -1,0 +1,60 @@
+// Which way each kind of building is stored.
+
+import walkmap { Building, Courtyard, Footpath, Method, Options, Point }
+import ./drawing { circle, rectangle, ring, turned }
+
+// Returns the method and the result for each building, in the order that they were given.
+fn stored(buildings: [Building], paths: [Footpath] = []) -> List<(Method, Building)> {
+  [tile] = walkmap.encode(buildings, paths) else panic("there's one tile")
+  decoded = walkmap.decode(tile.bytes)
+  List.filled_by(decoded.size, i => (tile.contents[i].method, decoded[i])).sorted_by(it => it.1.id)
+}
+
+fn house(outline: [Point], id: u64 = 1) -> Building { Building { id, outline } }
+
+test "a roughly drawn house on a slanting street becomes a rectangle" {
+  rough = ring([0, 0, 400, 8, 400, -15, 1010, -10, 995, 615, 5, 590])
+  (method, result) = stored([house(turned(rough, each(0.0, 17.0, 89.9, 200.0), 5000, -3000))])[0]
+  expect method == :squared and result.outline.size == 4
+}
+
+test "a round tower and an irregular landmark use free coordinates" {
+  (method, tower) = stored([house(circle(0, 0, each(200, 900), 48))])[0]
+  expect method == :free and 8 <= tower.outline.size < 48
+  expect stored([house(ring([0, 0, 3000, 0, 2500, 1900, 900, 2600, -700, 1100]))])[0].0 == :free
+}
+
+test "squaring is rejected if it exceeds the tolerance" {
+  expect stored([house(ring([0, 0, 2000, 0, 2000, 1000, 0, 1040]))])[0].0 == :squared
+  expect stored([house(ring([0, 0, 2000, 0, 2000, 1000, 0, 1250]))])[0].0 == :free
+}
+
+test "squaring is rejected if it covers a footpath" {
+  // The path lies along the lower end of the leaning wall, which squaring would raise.
+  leaning = house(ring([0, 0, 1000, 0, 1000, 3000, 0, 2930]))
+  path = Footpath { points: ring([-500, 3045, 100, 3045]), width: 200 }
+  expect stored([leaning])[0].0 == :squared
+  expect stored([leaning], [path])[0].0 is :free | :exact
+}
+
+test "a building that a path runs through is stored as it was drawn" {
+  shaft = Courtyard { outline: rectangle(100, 100, 90, 90) }
+  arcade = Building { id: 1, outline: ring([3, 0, 1001, 7, 998, 603, 0, 611]), courtyards: [shaft] }
+  expect stored([arcade], [Footpath { points: ring([500, -100, 500, 900]) }]) == [(:exact, arcade)]
+}
+
+test "a small courtyard is filled in unless it's important, however small it is" {
+  width = each(1, 20, 200)
+  courtyards = [
+    Courtyard { outline: rectangle(100, 100, 200, 200) },
+    Courtyard { outline: circle(1500, 1500, 500, 24) },
+    Courtyard { outline: rectangle(2500, 100, width, 20), is_important: true },
+  ]
+
+  (method, result) =
+    stored([Building { id: 1, outline: rectangle(0, 0, 3000, 3000), courtyards }])[0]
+  expect result.courtyards.count(yard => yard.is_important) == 1
+
+  // No grid can hold the narrowest, so that building is stored whole, just as it was drawn.
+  expect (method, result.courtyards.size) == if width == 1 { (:exact, 3) } else { (:squared, 2) }
+}
