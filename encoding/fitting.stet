@@ -3,24 +3,30 @@
 
 import math { pi }
 import /format/frame { Angle, Cell, Frame, Grid, Step, angle_count }
-import /format/shape { Pose, Ring, Shape, Yard, from_lowest }
-import /format/tile { Placement, turn_between }
+import /format/shape { Mirror, Pose, Ring, Shape, Yard, from_lowest }
+import /format/tile { Placement, can_be_copied, turn_between }
 import /geometry/building { Building }
 import /geometry/plane { Bounds, Distance, Point }
+import ./copying { Wanted }
 import ./rules { Rules }
 import ./simplifying { simplified }
 import ./squaring { main_direction, squared }
 
-pub type Method = squared | free | exact
+pub type Method = squared | shifted_copy | mirrored_copy | free | exact
+
+// A copy has the position of its shape in the layout.
+type Source = own(Shape) | copied(Size)
 
 // `stored` is the building as a phone will see it.
-data Choice { shape: Shape, pose: Pose, method: Method, stored: Building }
+data Choice { source: Source, pose: Pose, method: Method, stored: Building }
 
-// The buildings of one tile so far. The last three lists have an item for each building.
+// The buildings of one tile so far. The first two lists have an item for each shape, and the rest
+// for each building.
 pub type Layout {
   pub readonly step: Step,
   street: Angle = 0,
   pub readonly shapes: List<Shape> = [],
+  last_uses: List<Size> = [],
   pub readonly placements: List<Placement> = [],
   pub readonly methods: List<Method> = [],
   pub readonly stored: List<Building> = [],
@@ -32,10 +38,19 @@ pub fn Layout.new(tolerance: Distance) -> Layout { Layout { step: max(2 * tolera
 // Adds a building that's tidy and has no flaw.
 pub fn Layout.add(edit self, original: Building, rules: Rules) {
   choice = @approximate(original, rules) else exactly(original, @step)
-  Choice { shape, pose, method, stored } = take choice
+  Choice { source, pose, method, stored } = take choice
   if pose.frame.grid is not :exact { @street = pose.frame.angle }
-  @placements.push(Placement { id: original.id, shape: @shapes.size, pose })
-  @shapes.push(shape)
+  shape = match take source {
+    :copied(index) => index
+    :own(new_shape) => {
+      @shapes.push(new_shape)
+      @last_uses.push(0)
+      @shapes.size - 1
+    }
+  }
+
+  @last_uses[shape] = @placements.size
+  @placements.push(Placement { id: original.id, shape, pose })
   @methods.push(method)
   @stored.push(stored)
 }
@@ -59,9 +74,32 @@ fn Layout.approximate(self, original: Building, rules: Rules) -> Choice? {
 
     frame = Frame(attempt.grid, if is_on_street { @street } else { own_angle }, @step)
     shape = propose(essentials, frame, attempt, rules.tolerance) else continue
+    if @find_copy(shape, frame, original, rules) is some(choice) { return choice }
+
     pose = Pose { frame, anchor: shape.low }
     stored = allowed(shape, pose, original, rules) else continue
-    return Choice { shape, pose, method: if attempt.is_square { :squared } else { :free }, stored }
+    method: Method = if attempt.is_square { :squared } else { :free }
+    return Choice { source: :own(shape), pose, method, stored }
+  }
+
+  none
+}
+
+// Naming a shape from further back than this would take nearly as many bits as a rectangle does.
+const neighbor_count = 64
+
+// Tries the shapes of the latest buildings first, since those take the fewest bits to name.
+fn Layout.find_copy(self, own: Shape, frame: Frame, original: Building, rules: Rules) -> Choice? {
+  // A neighbor only matches if it has as many corners, so this limits its shape too.
+  if not can_be_copied(own) { return none }
+  wanted = Wanted(own, frame, original.outline, rules.tolerance / frame.step)
+  for index in reverse max(@placements.size - neighbor_count, 0)..@placements.size {
+    neighbor = @placements[index]
+    if neighbor.pose.frame.step != frame.step or @last_uses[neighbor.shape] != index { continue }
+    pose = wanted.pose_for(@shapes[neighbor.shape]) else continue
+    stored = allowed(@shapes[neighbor.shape], pose, original, rules) else continue
+    method: Method = if pose.mirror == Mirror {} { :shifted_copy } else { :mirrored_copy }
+    return Choice { source: :copied(neighbor.shape), pose, method, stored }
   }
 
   none
@@ -123,7 +161,7 @@ fn exactly(original: Building, step: Step) -> Choice {
   shape = Shape(exact_ring(original.outline), courtyards)
   pose = Pose { frame: Frame(:exact, 0, step), anchor: shape.low }
   stored = shape.trace(original.id, pose) else panic("the original is on the map")
-  Choice { shape, pose, method: :exact, stored }
+  Choice { source: :own(shape), pose, method: :exact, stored }
 }
 
 fn exact_ring(ring: [Point]) -> Ring {

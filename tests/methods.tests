@@ -1,7 +1,7 @@
 // Which way each kind of building is stored.
 
 import walkmap { Building, Courtyard, Footpath, Method, Options, Point }
-import ./drawing { circle, rectangle, ring, turned }
+import ./drawing { at, circle, rectangle, ring, turned }
 
 // Returns the method and the result for each building, in the order that they were given.
 fn stored(buildings: [Building], paths: [Footpath] = []) -> List<(Method, Building)> {
@@ -57,4 +57,59 @@ test "a small courtyard is filled in unless it's important, however small it is"
 
   // No grid can hold the narrowest, so that building is stored whole, just as it was drawn.
   expect (method, result.courtyards.size) == if width == 1 { (:exact, 3) } else { (:squared, 2) }
+}
+
+const ell = ring([0, 0, 900, 0, 900, 700, 400, 700, 400, 1300, 0, 1300])
+const bay = ring([0, 0, 200, 0, 350, -250, 550, -250, 700, 0, 1400, 0, 1000, 1300, 0, 1300])
+
+fn methods(outlines: [List<Point>], paths: [Footpath] = []) -> List<Method> {
+  houses = List.filled_by(outlines.size, i => house(outlines[i], u64(i)))
+  stored(houses, paths).map(it => it.0)
+}
+
+test "a similar neighbor is a shifted copy, and its mirror image is a mirrored one" {
+  (first, own) = each((ell, Method.squared), (bay, Method.free))
+  similar = first.map(point => at(point.x + 2000 + point.y / 200, point.y + 5))
+  mirrored = first.map(point => at(6000 - point.x, point.y))
+  degrees = each(0.0, 33.0)
+  street = [first, similar, mirrored].map(outline => turned(outline, degrees))
+  expect methods(street) == [own, :shifted_copy, :mirrored_copy]
+}
+
+test "a house around the corner or across the street is a copy too" {
+  expect methods([ell, turned(ell, each(90.0, 180.0, 270.0), 3000, 3000)])[1] == :mirrored_copy
+  expect methods([ell, turned(ell, 40.0, 3000, 3000)])[1] == :shifted_copy
+}
+
+test "copying is rejected if it exceeds the tolerance" {
+  first = rectangle(0, 0, 990, 660)
+  expect methods([first, rectangle(1980, 0, 990, 700)])[1] == :shifted_copy
+  expect methods([first, rectangle(1980, -25, 1040, 735)])[1] == :squared
+}
+
+test "copying is rejected if it covers a footpath" {
+  street = [rectangle(0, 0, 990, 660), rectangle(1980, 0, 990, 627)]
+  paths = [-20, 650].map(y => Footpath { points: ring([1500, y, 3500, y]) })
+  expect methods(street)[1] == :shifted_copy and methods(street, paths)[1] == :squared
+}
+
+test "a neighbor isn't copied if that would lose an important courtyard or its mark" {
+  block = rectangle(0, 0, 2000, 2000)
+  yard = Courtyard { outline: rectangle(600, 600, 800, 800) }
+  first = Building { id: 1, outline: block, courtyards: each([], [yard]) }
+  second = Building {
+    id: 2,
+    outline: turned(block, 0.0, 3000, 0),
+    courtyards: [Courtyard { outline: turned(yard.outline, 0.0, 3000, 0), is_important: true }],
+  }
+
+  (method, result) = stored([first, second])[1]
+  expect method == :squared and result.courtyards[0].is_important
+}
+
+test "a twin with too many corners to copy gets its own shape" {
+  points = each(32, 200)
+  star = List.filled_by(points, i => circle(0, 0, 9000 + 900 * (i % 2), points)[i])
+  twins = methods([star, turned(star, 0.0, 32_400, 0)])
+  expect twins[1] == if points == 32 { :shifted_copy } else { :free }
 }
