@@ -100,3 +100,12 @@ pub fn covers(building: Building, path: Footpath) -> Bool {
     is_indoors or all_walls.any(wall => wall.gap_to(line) <= reach)
   })
 }
+
+pub fn area(ring: [Point]) -> F64 {
+  var sum = 0.0
+  for line in walls(ring) {
+    sum += (line.b.x - line.a.x) * (line.a.y + line.b.y - 2.0 * F64(ring[0].y))
+  }
+
+  sum.abs() / 2.0
+}

@@ -1,0 +1,119 @@
+// Checks the rules in NOTES.md on whole maps, from the decoded bytes and by the plain model.
+
+import random
+import walkmap { Bounds, Building, Courtyard, Footpath, Options, Point, Tile }
+import /demo/town
+import ./drawing { at, rectangle, turned }
+import ./plain
+
+fn expect_rules_hold(buildings: [Building], paths: [Footpath], options: Options) -> List<Tile> {
+  tiles = walkmap.encode(buildings, paths, options)
+  decoded = tiles.flat_map(tile => walkmap.decode(tile.bytes))
+  expect decoded.map(it => it.id).sorted() == buildings.map(it => it.id).sorted()
+
+  by_id = Map.of(decoded, it => (it.id, it))
+  for drawn in buildings {
+    stored = by_id.get(drawn.id) else panic("its identifier is there")
+    expect plain.is_simple(stored.outline)
+    expect stored.courtyards.all(yard => plain.is_simple(yard.outline))
+    expect is_within(drawn, stored, options.tolerance, options.small_courtyard_area)
+    expect important_count(stored) == important_count(drawn)
+    if not is_within(drawn, stored, 0, 0) {
+      expect not paths.any(path => plain.covers(stored, path))
+    }
+  }
+
+  tiles
+}
+
+fn important_count(building: Building) -> Int { building.courtyards.count(it => it.is_important) }
+
+fn is_within(drawn: Building, stored: Building, tolerance: Int, small_area: Int) -> Bool {
+  limit = F64(tolerance) + plain.rounding
+  plain.greatest_gap(drawn.outline, stored.outline) <= limit
+    and stored.courtyards.all(yard => has_match(yard, drawn, limit))
+    and drawn.courtyards.all(yard => {
+      has_match(yard, stored, limit)
+        or (not yard.is_important and plain.area(yard.outline) <= F64(small_area))
+    })
+}
+
+fn has_match(yard: Courtyard, building: Building, limit: F64) -> Bool {
+  building.courtyards.any(other => {
+    other.is_important == yard.is_important
+      and plain.greatest_gap(yard.outline, other.outline) <= limit
+  })
+}
+
+test "the rules hold in a town, at any tolerance" (seed: u32) {
+  set_time_limit(120s)
+  map = town.with_districts(2, seed)
+  tolerance = [0, 1, 10, 50, 200, 1_000_000][seed % 6]
+  _ = expect_rules_hold(map.buildings, map.footpaths, Options { tolerance, buildings_per_tile: 40 })
+}
+
+// Returns a ring with few cells to spare, which has thin wings, slots and spikes.
+fn cramped_ring(edit rng: random.Rng, size: Int) -> List<Point> {
+  corners = List.filled_by(rng.between(3, 6), _ => at(rng.below(size), rng.below(size)))
+  if rng.chance(0.3) { return corners }
+  var stairs = List<Point>()
+  for i, corner in corners {
+    stairs.extend([corner, at(corners[(i + 1) % corners.size].x, corner.y)])
+  }
+
+  stairs
+}
+
+test "the rules hold for cramped buildings among footpaths, even at the map's edge" (seed: u32) {
+  set_time_limit(120s)
+  var rng = random.new(seed), buildings = List<Building>(), paths = List<Footpath>()
+  origin = [0, Int(i32.min_value()) + 25, Int(i32.max_value()) - 4030][rng.below(3)]
+  while buildings.size < 40 {
+    (x, degrees) = (origin + 100 * buildings.size, if rng.chance(0.5) { 0.0 } else { 25.0 })
+    courtyards = List.filled_by(rng.below(3), _ => {
+      yard = turned(cramped_ring(edit rng, 12), 0.0, rng.below(45), rng.below(45))
+      Courtyard { outline: turned(yard, degrees, x, origin), is_important: rng.chance(0.5) }
+    })
+
+    outline = if rng.chance(0.2) { rectangle(0, 0, 59, 59) } else { cramped_ring(edit rng, 60) }
+    drawn = Building { id: rng.next(), outline: turned(outline, degrees, x, origin), courtyards }
+    if walkmap.find_flaw(drawn) is not none { continue }
+    buildings.push(drawn)
+    points = List.filled_by(rng.below(3), _ => at(x + rng.below(70), origin + rng.below(70)))
+    paths.push(Footpath { points, width: rng.below(5) })
+  }
+
+  options = Options { tolerance: rng.below(25), small_courtyard_area: rng.below(40) }
+  _ = expect_rules_hold(buildings, paths, options)
+}
+
+test "a view gets exactly the buildings whose bounds meet it" (seed: u32) {
+  set_time_limit(120s)
+  var rng = random.new(seed)
+  map = town.with_districts(2, seed)
+  for tile in walkmap.encode(map.buildings, map.footpaths, Options { buildings_per_tile: 40 }) {
+    all = walkmap.decode(tile.bytes)
+    expect all.all(it => it.outline.all(corner => tile.bounds.has(corner)))
+    for building in all {
+      // A view that starts at a building's corner often meets it only there.
+      low = rng.choice(building.outline) else panic("an outline has corners")
+      high = at(low.x + rng.below(2) * rng.below(6000), low.y + rng.below(2) * rng.below(6000))
+      expect walkmap.decode_view(tile.bytes, Bounds.between(low, high)) == all.filter(it => {
+        it.outline.any(p => p.x >= low.x)
+          and it.outline.any(p => p.x <= high.x)
+          and it.outline.any(p => p.y >= low.y)
+          and it.outline.any(p => p.y <= high.y)
+      })
+    }
+  }
+}
+
+// Storing everything exactly would keep the rules too, so this says that the coder does its job.
+test "a town takes under 60 bits a building, and few are stored exactly" {
+  map = town.with_districts(6, 1)
+  tiles = expect_rules_hold(map.buildings, map.footpaths, Options {})
+  entries = tiles.flat_map(tile => tile.contents)
+  expect 8 * tiles.sum(tile => tile.bytes.size) < 60 * entries.size
+  expect 25 * entries.count(entry => entry.method is :exact) < entries.size
+  expect 3 * entries.count(entry => entry.method is :shifted_copy | :mirrored_copy) > entries.size
+}
