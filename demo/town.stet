@@ -46,7 +46,8 @@ fn Surveyor.add_street(edit self, front: Int) {
   var u = -street_length / 2, is_mirrored = false
   while u < street_length / 2 - 1200 {
     u += match kind {
-      0..=3 => @add(if is_mirrored { mirrored(model) } else { model }, u, front)
+      0..=3 if is_mirrored => @add(mirrored(model), u, front)
+      0..=3 => @add(model, u, front)
       4..=6 => @add(@house_plan(), u, front + @rng.below(400)) + @rng.between(150, 500)
       7..=8 => @add(@old_town_plan(), u, front)
       else => @add_landmark(u, front) + 500
@@ -100,14 +101,11 @@ fn Surveyor.add(
   take courtyards: List<Courtyard> = [],
 ) -> Int {
   @last_id += @rng.between(1, 5)
-  var outline = @surveyed(plan, u, v)
+  var building = Building { id: u64(@last_id), outline: @surveyed(plan, u, v), courtyards }
 
   // An error in the survey can make a jog cross itself. The surveyor then measures again.
-  while walkmap.find_flaw(Building { id: 0, outline }) is not none {
-    outline = @surveyed(plan, u, v)
-  }
-
-  @town.buildings.push(Building { id: u64(@last_id), outline, courtyards })
+  while walkmap.find_flaw(building) is not none { building.outline = @surveyed(plan, u, v) }
+  @town.buildings.push(building)
   width_of(plan)
 }
 
