@@ -55,24 +55,24 @@ pub fn Layout.add(edit self, original: Building, rules: Rules) {
   @stored.push(stored)
 }
 
-table Attempt      | grid: Grid | is_square: Bool {
-  square_on_street | :coarse    | true
-  square           | :coarse    | true
-  fine_square      | :fine      | true
-  free             | :coarse    | false
-  fine_free        | :fine      | false
+// An attempt that `shares_angle` takes the last building's angle if that's near its own, which
+// saves writing a turn.
+table Attempt      | grid: Grid | is_square: Bool | shares_angle: Bool {
+  square_on_street | :coarse    | true            | true
+  square           | :coarse    | true            | false
+  fine_square      | :fine      | true            | false
+  free             | :coarse    | false           | true
+  fine_free        | :fine      | false           | true
 }
 
 fn Layout.approximate(self, original: Building, rules: Rules) -> Choice? {
   essentials = rules.essentials(original)
   own_angle = main_direction(original.outline) else @street
+  is_on_street = can_share_angle(original, own_angle, @street, rules.tolerance)
+  shared_angle = if is_on_street { @street } else { own_angle }
   for attempt in Attempt.all {
-    is_on_street = attempt is :square_on_street
-    if is_on_street and not can_share_angle(original, own_angle, @street, rules.tolerance) {
-      continue
-    }
-
-    frame = Frame(attempt.grid, if is_on_street { @street } else { own_angle }, @step)
+    if attempt is :square and shared_angle == own_angle { continue }  // That was just tried.
+    frame = Frame(attempt.grid, if attempt.shares_angle { shared_angle } else { own_angle }, @step)
     shape = propose(essentials, frame, attempt, rules.tolerance) else continue
     if @find_copy(shape, frame, original, rules) is some(choice) { return choice }
 
@@ -116,7 +116,7 @@ fn can_share_angle(original: Building, own: Angle, street: Angle, tolerance: Dis
   bounds = Bounds.around(original.outline)
   length = max(Int(bounds.high.x) - bounds.low.x, Int(bounds.high.y) - bounds.low.y)
   radians = F64(turn_between(street, own).abs()) * (pi / 2.0 / F64(angle_count))
-  own != street and radians * F64(length) < F64(tolerance)
+  radians * F64(length) < F64(tolerance)
 }
 
 // A free outline with more corners than this is likely a curve, which the coarse grid makes lumpy.
