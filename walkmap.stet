@@ -96,13 +96,26 @@ fn write_tile(layout: Layout) -> Tile {
 }
 
 // Returns the box around a tile's buildings, without decoding them.
-pub fn bounds_of(bytes: [u8]) -> Bounds fails Damaged { tile.read_header(bytes).0.bounds }
+pub fn bounds_of(bytes: [u8]) -> Bounds fails Damaged {
+  claim never panics
+  claim terminates
+
+  tile.read_header(bytes).0.bounds
+}
 
 // Returns all of a tile's buildings. Each ring runs counterclockwise, and doesn't repeat its first
 // corner.
-pub fn decode(bytes: [u8]) -> List<Building> fails Damaged { tile.read(bytes, plane.whole_map) }
+pub fn decode(bytes: [u8]) -> List<Building> fails Damaged {
+  claim never panics
+  claim terminates
+
+  tile.read(bytes, plane.whole_map)
+}
 
 // Returns those of a tile's buildings whose own bounds meet the view, even if only at its edge.
 pub fn decode_view(bytes: [u8], view: Bounds) -> List<Building> fails Damaged {
+  claim never panics
+  claim terminates
+
   tile.read(bytes, view)
 }

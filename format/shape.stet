@@ -82,6 +82,8 @@ pub data Pose { frame: Frame, anchor: Cell, mirror: Mirror = Mirror {} }
 
 // Returns none if a corner would be off the map.
 pub fn Shape.trace(self, id: u64, pose: Pose) -> Building? {
+  claim if result is some(traced) { traced.id == id and traced.outline.size == @outline.size }
+
   var courtyards = List<Courtyard>()
   for yard in @courtyards {
     outline = try @trace_ring(yard.ring, pose)
@@ -92,6 +94,8 @@ pub fn Shape.trace(self, id: u64, pose: Pose) -> Building? {
 }
 
 fn Shape.trace_ring(self, ring: Ring, pose: Pose) -> List<Point>? {
+  claim if result is some(traced) { traced.size == ring.size }
+
   var points = List.filled(ring.size, Point { x: 0, y: 0 })
   for i, cell in ring {
     (u, v) = @offset_of(cell, pose.mirror)
