@@ -37,6 +37,14 @@ pub fn Layout.new(tolerance: Distance) -> Layout { Layout { step: max(2 * tolera
 
 // Adds a building that's tidy and has no flaw.
 pub fn Layout.add(edit self, original: Building, rules: Rules) {
+  // It's added once under its identifier, and the earlier buildings stay as they were.
+  claim @stored.size == old @stored.size + 1 and @stored[..old @stored.size] == old @stored
+  claim @stored[old @stored.size].id == original.id
+
+  // No proposal gets past the rules.
+  claim @stored[old @stored.size] == exactly(original, @step).stored
+    or rules.allows(original, @stored[old @stored.size])
+
   choice = @approximate(original, rules) else exactly(original, @step)
   Choice { source, pose, method, stored } = take choice
   if pose.frame.grid is not :exact { @street = pose.frame.angle }
@@ -66,6 +74,10 @@ table Attempt      | grid: Grid | is_square: Bool | shares_angle: Bool {
 }
 
 fn Layout.approximate(self, original: Building, rules: Rules) -> Choice? {
+  claim if result is some(choice) {
+    choice.stored.id == original.id and rules.allows(original, choice.stored)
+  }
+
   essentials = rules.essentials(original)
   own_angle = main_direction(original.outline) else @street
   is_on_street = can_share_angle(original, own_angle, @street, rules.tolerance)
@@ -90,6 +102,10 @@ const neighbor_count = 64
 
 // Tries the shapes of the latest buildings first, since those take the fewest bits to name.
 fn Layout.find_copy(self, own: Shape, frame: Frame, original: Building, rules: Rules) -> Choice? {
+  claim if result is some(choice) {
+    choice.stored.id == original.id and rules.allows(original, choice.stored)
+  }
+
   // A neighbor only matches if it has as many corners, so this limits its shape too.
   if not can_be_copied(own) { return none }
   wanted = Wanted(own, frame, original.outline, rules.tolerance / frame.step)

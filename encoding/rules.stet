@@ -21,16 +21,35 @@ fn Rules.keeps(self, yard: Courtyard) -> Bool {
 
 // The original has to be tidy and have no flaw. The cheapest tests come first.
 pub fn Rules.allows(self, original: Building, changed: Building) -> Bool {
+  claim if result {
+    changed.id == original.id and find_flaw(changed, :apart) is none
+  }
+
+  claim if result { follows(original.outline, changed.outline, @tolerance) }
+  claim if result { not @footpaths.are_covered_by(changed) }
+
+  // Whatever the rule for filling in courtyards is, it mustn't lose an important one.
+  claim if result {
+    important_count(changed.courtyards) == important_count(original.courtyards)
+  }
+
   if changed.id != original.id or not @is_close(original.outline, changed.outline) { return false }
 
   kept = original.courtyards.filter(yard => @keeps(yard))
+  prove important_count(kept) == important_count(original.courtyards)
   if kept.size != changed.courtyards.size { return false }
   for i, yard in changed.courtyards {
+    invariant important_count(changed.courtyards[..i]) == important_count(kept[..i])
+
     if yard.is_important != kept[i].is_important { return false }
     if not @is_close(kept[i].outline, yard.outline) { return false }
   }
 
   find_flaw(changed, :apart) is none and not @footpaths.are_covered_by(changed)
+}
+
+pub spec fn important_count(courtyards: [Courtyard]) -> Int {
+  courtyards.count(yard => yard.is_important)
 }
 
 // A ring that's thinner than the tolerance could follow its original and still be inside out.

@@ -141,6 +141,13 @@ fn parse_header(edit input: cursor.Cursor) -> Header? fails cursor.Error {
 // Returns the buildings whose bounds meet the view. The others' numbers are read, since later
 // buildings may copy them, but their corners aren't worked out.
 pub fn read(bytes: [u8], view: Bounds) -> List<Building> fails Damaged {
+  claim if succeeds { result.size <= most_buildings }
+  claim if succeeds {
+    every it in result {
+      it.outline.size > 0 and Bounds.around(it.outline).meets(view)
+    }
+  }
+
   (header, packed) = read_header(bytes)
   var found = List<Building>()
   if not header.bounds.meets(view) { return found }
