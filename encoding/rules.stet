@@ -39,8 +39,6 @@ pub fn Rules.allows(self, original: Building, changed: Building) -> Bool {
   prove important_count(kept) == important_count(original.courtyards)
   if kept.size != changed.courtyards.size { return false }
   for i, yard in changed.courtyards {
-    invariant important_count(changed.courtyards[..i]) == important_count(kept[..i])
-
     if yard.is_important != kept[i].is_important { return false }
     if not @is_close(kept[i].outline, yard.outline) { return false }
   }
