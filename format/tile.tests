@@ -1,3 +1,4 @@
+import codec
 import /geometry/plane { whole_map }
 import /tests/drawing { at, rectangle, ring }
 import ./frame { Cell }
@@ -88,4 +89,12 @@ test "a copy of a shape with too many corners is refused" {
   } else {
     expect read(bytes, whole_map) fails :malformed
   }
+}
+
+// Phones keep their tiles, so a change to these bytes needs a new version.
+test "the format hasn't changed" {
+  expect codec.hex(sample())
+    == "01cf0fcf0fb817b8170a0404a0000100000000000000000000000000000000000000000410480082"
+      + "4880440000007248280220040180041004010c0204104804028040110020286cd1c020281b8814c9"
+      + "728a92c159b9ffffffffffff7fbbbe8954f606feffffffffffffff6141290a10c96c0180a59adc"
 }

@@ -55,3 +55,24 @@ test "a view gets a tower whose center is far outside it" {
   seen = tiles.flat_map(tile => walkmap.decode_view(tile.bytes, view))
   expect seen.map(house => house.id).sorted() == [1, 2, 3, 99]
 }
+
+test "the largest tile is read back, and one more building makes a second" {
+  set_time_limit(120s)
+  count = each(4096, 4097)
+  tiles = walkmap.encode(row_of_houses(count), [], Options { buildings_per_tile: 4096 })
+  expect tiles.size == count - 4095
+  expect tiles.sum(tile => walkmap.decode(tile.bytes).size) == count
+}
+
+test "the largest tolerance and path are handled across the whole map" {
+  (low, high) = (Int(i32.min_value()), Int(i32.max_value()))
+  outlines = [
+    rectangle(low, low, high - low, high - low),
+    circle(0, 0, high, 30),
+    rectangle(high - 1, low, 1, 1),
+  ]
+  buildings = outlines.map(outline => Building { id: 1, outline })
+  path = walkmap.Footpath { points: ring([low, high, high, low]), width: 1_000_000 }
+  tiles = walkmap.encode(buildings, each([], [path]), Options { tolerance: each(1, 1_000_000) })
+  expect walkmap.decode(tiles[0].bytes).size == 3
+}
