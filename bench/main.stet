@@ -2,7 +2,7 @@
 
 import math { tau }
 import walkmap { Bounds, Building, Courtyard, Method, Options, Point }
-import /demo/town
+import ../demo/town
 
 fn main() {
   time_city()

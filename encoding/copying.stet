@@ -1,8 +1,8 @@
 // Proposes a way to put a neighbor's shape where a building stands.
 
-import /format/frame { Cell, Frame, snapped }
-import /format/shape { Mirror, Pose, Shape }
-import /geometry/plane { Point }
+import ../format/frame { Cell, Frame, snapped }
+import ../format/shape { Mirror, Pose, Shape }
+import ../geometry/plane { Point }
 
 // A building that's looking for a shape to copy. `own` is the shape that it would have otherwise,
 // and a copy's corners have to be within `slack` cells of that one's.

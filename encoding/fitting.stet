@@ -2,11 +2,11 @@
 // first that the rules allow. If they allow none, the building is stored exactly as it was drawn.
 
 import math { pi }
-import /format/frame { Angle, Cell, Frame, Grid, Step, angle_count }
-import /format/shape { Mirror, Pose, Ring, Shape, Yard, from_lowest }
-import /format/tile { Placement, can_be_copied, turn_between }
-import /geometry/building { Building }
-import /geometry/plane { Bounds, Distance, Point }
+import ../format/frame { Angle, Cell, Frame, Grid, Step, angle_count }
+import ../format/shape { Mirror, Pose, Ring, Shape, Yard, from_lowest }
+import ../format/tile { Placement, can_be_copied, turn_between }
+import ../geometry/building { Building }
+import ../geometry/plane { Bounds, Distance, Point }
 import ./copying { Wanted }
 import ./rules { Rules }
 import ./simplifying { simplified }

@@ -1,11 +1,11 @@
 // Decides whether a changed building may stand in for the one that was drawn. The code that
 // squares, copies and simplifies only makes proposals, and a mistake there can only cost bytes.
 
-import /geometry/building { Building, Courtyard, find_flaw }
-import /geometry/footpaths { Footpaths }
-import /geometry/plane { Distance, Point }
-import /geometry/rings { twice_area }
-import /geometry/tolerance { follows }
+import ../geometry/building { Building, Courtyard, find_flaw }
+import ../geometry/footpaths { Footpaths }
+import ../geometry/plane { Distance, Point }
+import ../geometry/rings { twice_area }
+import ../geometry/tolerance { follows }
 
 pub data Rules { tolerance: Distance, small_courtyard_area: Size, footpaths: Footpaths }
 

@@ -1,5 +1,5 @@
-import /geometry/footpaths { Footpath }
-import /tests/drawing { rectangle, ring }
+import ../geometry/footpaths { Footpath }
+import ../tests/drawing { rectangle, ring }
 
 fn rules(paths: [Footpath] = []) -> Rules {
   Rules { tolerance: 50, small_courtyard_area: 10_000, footpaths: Footpaths(paths) }

@@ -1,7 +1,7 @@
 // Proposes a ring in free coordinates, for an outline that can't be squared.
 
-import /format/frame { Cell, Spot, snapped }
-import /format/shape { Ring, from_lowest }
+import ../format/frame { Cell, Spot, snapped }
+import ../format/shape { Ring, from_lowest }
 
 // Simplifying a stretch can take the square of its length, so a long ring is done in pieces.
 const longest_stretch = 256

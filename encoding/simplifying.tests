@@ -1,7 +1,7 @@
-import /format/frame { Frame }
-import /geometry/plane { Point }
-import /tests/drawing { at, circle, ring }
-import /tests/plain
+import ../format/frame { Frame }
+import ../geometry/plane { Point }
+import ../tests/drawing { at, circle, ring }
+import ../tests/plain
 
 // Cells are 10 wide here, and the slack is 20.
 fn simplified_points(points: [Point]) -> List<Point>? {

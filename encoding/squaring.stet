@@ -1,10 +1,10 @@
 // Finds an outline's main direction, and proposes a ring that has only right angles.
 
 import math { pi }
-import /format/frame { Angle, Cell, Spot, angle_count, snapped }
-import /format/shape { Ring, from_lowest }
-import /geometry/plane { Point }
-import /geometry/rings { wall }
+import ../format/frame { Angle, Cell, Spot, angle_count, snapped }
+import ../format/shape { Ring, from_lowest }
+import ../geometry/plane { Point }
+import ../geometry/rings { wall }
 
 // Returns none if no direction stands out, as with a round tower.
 //

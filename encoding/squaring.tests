@@ -1,5 +1,5 @@
-import /format/frame { Frame }
-import /tests/drawing { at, circle, rectangle, ring, turned }
+import ../format/frame { Frame }
+import ../tests/drawing { at, circle, rectangle, ring, turned }
 
 // Cells are 10 wide here. The tolerance is 50, and so is the largest jog.
 fn squared_points(points: [Point]) -> List<Point>? {

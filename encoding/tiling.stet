@@ -1,6 +1,6 @@
 // Decides which buildings share a tile, and the order that they're written in.
 
-import /geometry/plane { Bounds, Point }
+import ../geometry/plane { Bounds, Point }
 
 // `index` is the building's position in the caller's list.
 pub data Site { index: Size, id: u64, center: Point }

@@ -1,4 +1,4 @@
-import /tests/drawing { at }
+import ../tests/drawing { at }
 
 fn sites_at(centers: [Point]) -> List<Site> {
   List.filled_by(centers.size, i => Site { index: i, id: u64(i), center: centers[i] })

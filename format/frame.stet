@@ -4,7 +4,7 @@
 // tiles. Only integers are used to place a cell, so every phone gets the corners that were checked.
 
 import math { pi }
-import /geometry/plane { Point }
+import ../geometry/plane { Point }
 import ./numbers { Offset, largest }
 
 // Angles divide a quarter turn into this many parts. Rounding one moves the ends of a wall that's

@@ -11,7 +11,6 @@
 //
 // Codes are assigned from their lengths as in DEFLATE.
 
-import arrays
 import cursor/low_bits
 import ./damage { Damaged }
 
@@ -124,9 +123,10 @@ fn code_lengths(counts: [Int; width_count]) -> CodeLengths {
       trees.push(Subtree { count: a.count + b.count, members })
     }
 
-    if depths.all(depth => depth <= longest_code) {
-      return arrays.map(depths, depth => CodeLength(depth))
-    }
+    if depths.any(depth => depth > longest_code) { continue }
+    var lengths: CodeLengths = [0; width_count]
+    for width, depth in depths { lengths[width] = CodeLength(depth) }
+    return lengths
   }
 
   panic("65 equal counts need codes of only 7 bits")

@@ -11,8 +11,8 @@
 // A shape is its outline, the number of courtyards, and then for each courtyard a bit that says if
 // it's important, how far its first corner is from the outline's, and its ring.
 
-import /geometry/building { Building, Courtyard }
-import /geometry/plane { Point }
+import ../geometry/building { Building, Courtyard }
+import ../geometry/plane { Point }
 import ./damage { Damaged }
 import ./frame { Cell, Frame }
 import ./numbers { Offset, Reader, Writer }

@@ -1,5 +1,5 @@
-import /geometry/rings
-import /tests/drawing { ring }
+import ../geometry/rings
+import ../tests/drawing { ring }
 
 fn cells(numbers: [Int]) -> Ring {
   numbers.chunks(2).map(pair => Cell { u: pair[0], v: pair[1] })

@@ -20,8 +20,8 @@
 import crc
 import cursor
 import leb128
-import /geometry/building { Building }
-import /geometry/plane { Bounds, Point }
+import ../geometry/building { Building }
+import ../geometry/plane { Bounds, Point }
 import ./damage { Damaged }
 import ./frame { Angle, Frame, Grid, Step, angle_count }
 import ./numbers { Reader, Writer }

@@ -1,6 +1,6 @@
 import codec
-import /geometry/plane { whole_map }
-import /tests/drawing { at, rectangle, ring }
+import ../geometry/plane { whole_map }
+import ../tests/drawing { at, rectangle, ring }
 import ./frame { Cell }
 import ./shape { Ring, Yard }
 

@@ -1,5 +1,5 @@
-import /tests/drawing { at, rectangle, ring }
-import /tests/plain
+import ../tests/drawing { at, rectangle, ring }
+import ../tests/plain
 
 fn block(yards: [List<Point>]) -> Building {
   courtyards = yards.map(outline => Courtyard { outline })

@@ -1,6 +1,6 @@
 import random
-import /tests/drawing { at, rectangle, ring }
-import /tests/plain
+import ../tests/drawing { at, rectangle, ring }
+import ../tests/plain
 import ./building { Courtyard }
 
 const block = Building {

@@ -1,4 +1,4 @@
-import /tests/drawing { at, circle, rectangle, ring }
+import ../tests/drawing { at, circle, rectangle, ring }
 
 fn is_simple(numbers: [Int]) -> Bool { Walls(ring(numbers)).is_simple() }
 

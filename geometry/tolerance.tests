@@ -1,6 +1,6 @@
 import random
-import /tests/drawing { at, circle, rectangle, ring }
-import /tests/plain
+import ../tests/drawing { at, circle, rectangle, ring }
+import ../tests/plain
 
 const house = rectangle(0, 0, 1000, 600)
 

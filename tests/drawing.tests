@@ -1,6 +1,6 @@
 // Short ways to write down outlines in tests.
 
-import /geometry/plane { Point }
+import ../geometry/plane { Point }
 
 pub fn at(x: Int, y: Int) -> Point { Point { x: i32(x), y: i32(y) } }
 

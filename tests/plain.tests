@@ -1,8 +1,8 @@
 // Slow, obvious geometry in floats, which shares no code with the package.
 
-import /geometry/building { Building }
-import /geometry/footpaths { Footpath }
-import /geometry/plane { Point }
+import ../geometry/building { Building }
+import ../geometry/footpaths { Footpath }
+import ../geometry/plane { Point }
 
 pub data Spot { x: F64, y: F64 }
 pub data Line { a: Spot, b: Spot }

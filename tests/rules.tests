@@ -2,7 +2,7 @@
 
 import random
 import walkmap { Bounds, Building, Courtyard, Footpath, Options, Point, Tile }
-import /demo/town
+import ../demo/town
 import ./drawing { at, rectangle, turned }
 import ./plain
 
