@@ -98,3 +98,21 @@ test "the format hasn't changed" {
       + "4880440000007248280220040180041004010c0204104804028040110020286cd1c020281b8814c9"
       + "728a92c159b9ffffffffffff7fbbbe8954f606feffffffffffffff6141290a10c96c0180a59adc"
 }
+
+test "an anchor may be off the map, but a corner may not" {
+  // At 45 degrees, the low corner of this triangle's box is 700 below its lowest wall.
+  shape = Shape(cells([100, 0, 100, 100, 0, 100]), [])
+  edge = Frame(:coarse, 256, 10).to_cell(at(0, Int(i32.min_value())))
+  overhang = each(25, 75)
+  placements = [
+    Placement { id: 1, shape: 0, pose: pose(:coarse, 256, edge.u - overhang, edge.v - overhang) },
+    Placement { id: 2, shape: 0, pose: pose(:exact, 0, 0, 0) },
+  ]
+
+  bytes = write(whole_map, 10, [shape], placements)
+  if overhang == 25 {
+    expect read(bytes, whole_map)[1].outline == ring([100, 0, 100, 100, 0, 100])
+  } else {
+    expect read(bytes, whole_map) fails :malformed
+  }
+}
