@@ -2,6 +2,7 @@ import codec
 import ../geometry/plane { whole_map }
 import ../tests/drawing { at, rectangle, ring }
 import ./frame { Cell }
+import ./numbers { Field }
 import ./shape { Ring, Yard }
 
 fn cells(numbers: [Int]) -> Ring {
@@ -77,6 +78,109 @@ test "a forged tile is read or refused, and doesn't panic" (changes: List<(u8, u
       continue
     }
   }
+}
+
+test "a tile with anything after its last building is refused, even if its checksum is right" {
+  bytes = sample()
+  body = bytes[..bytes.size - 4]
+  view = each(whole_map, Bounds.between(at(0, 0), at(0, 0)))
+  expect read(sealed(body), view) succeeds
+  expect read(sealed(concat([body, [each(u8(0), 1, 255)]])), view) fails :malformed
+  expect read(sealed(bytes), view) fails :malformed
+}
+
+// Returns a tile whose header has the lowest x and y (zigzag), the width and height, the step and
+// the count. A number that's written is followed by a plus sign if its field has one.
+fn forged(header: [u64], written: [(Field, u64)]) -> List<u8> {
+  var bytes: List<u8> = [1], writer = Writer()
+  for number in header { leb128.put(edit bytes, number) }
+  for (field, value) in written {
+    writer.put(field, value)
+    if field is :move_u | :move_v and value > 0 { writer.put_bit(false) }
+  }
+
+  sealed(writer.finish(bytes))
+}
+
+const two_houses: [(Field, u64)] = [
+  (:id_gap, 5),
+  (:id_falls, 0),
+  (:grid, 2),
+  (:move_u, 0),
+  (:move_v, 0),
+  (:source, 0),
+  (:square_corners, 1),
+  (:wall, 8),
+  (:wall, 6),
+  (:courtyard_count, 0),
+  (:id_gap, 5),
+  (:id_falls, 1),
+  (:grid, 2),
+  (:move_u, 20),
+  (:move_v, 0),
+  (:source, 1),
+  (:mirror, 7),
+]
+
+test "a number that means nothing in its place is refused" {
+  header: [u64] = [0, 0, 26, 8, 1, 2]
+  expect read(forged(header, two_houses), whole_map).map(house => house.id) == [5, 0]
+
+  (place, value) = each(
+    (7, u64(0)),    // a wall of no length
+    (7, 1 << 31),   // a corner off the map
+    (10, 6),        // an identifier below 0
+    (11, 2),        // neither a rise nor a fall
+    (12, 3),        // a fourth grid
+    (13, 1 << 34),  // an anchor beyond any frame
+    (15, 2),        // a copy from before the first building
+    (16, 8),        // a ninth mirror
+  )
+
+  var written = copy two_houses
+  written[place].1 = value
+  expect read(forged(header, written), whole_map) fails :malformed
+}
+
+test "an identifier can't rise past the largest" {
+  var written = copy two_houses
+  (written[10].1, written[11].1) = (u64.max_value() - 5, 0)
+  expect read(forged([0, 0, 26, 8, 1, 2], written), whole_map)[1].id == u64.max_value()
+  written[10].1 += 1
+  expect read(forged([0, 0, 26, 8, 1, 2], written), whole_map) fails :malformed
+}
+
+test "a header is refused if its box is off the map, or its step or count is out of range" {
+  var header: List<u64> = [0, 0, (1 << 31) - 1, (1 << 31) - 1, 1_000_000, 4096]
+  expect read_header(forged(header, [])) succeeds
+
+  (place, value) = each(
+    (0, u64(1) << 32),
+    (1, 1 << 32),
+    (2, 1 << 31),
+    (3, 1 << 31),
+    (4, 0),
+    (4, 1_000_001),
+    (5, 0),
+    (5, 4097),
+  )
+
+  header[place] = value
+  expect read_header(forged(header, [])) fails :malformed
+}
+
+test "the padding of the last byte has to be zeros" {
+  var body = forged([0, 0, 26, 8, 1, 2], two_houses)
+  body.truncate(body.size - 4)
+  body[body.size - 1] |= 0x80
+  expect read(sealed(body), whole_map) fails :malformed
+}
+
+test "courtyards count toward the corners that a copy may have" {
+  yard = Yard { ring: cells([2, 2, 6, 2, 6, 5, 2, 5]), is_important: false }
+  count = each(31, 32, 40)
+  shape = Shape(cells([0, 0, 30, 0, 30, 10, 0, 10]), List.filled(count, yard))
+  expect can_be_copied(shape) == (count == 31)
 }
 
 test "a copy of a shape with too many corners is refused" {
