@@ -1,3 +1,4 @@
+import random
 import ../tests/drawing { at, rectangle, ring }
 import ../tests/plain
 
@@ -29,6 +30,25 @@ test "only a courtyard that was supplied may touch the outline" {
   touching = block([ring([0, 50, 20, 40, 20, 60])])
   expect find_flaw(touching, :may_touch) is none
   expect find_flaw(touching, :apart) == :misplaced_courtyard(0)
+}
+
+test "only courtyards that were supplied may touch each other, along a wall or at a corner" {
+  neighbor =
+    each(rectangle(40, 20, 30, 30), rectangle(40, 40, 9, 9), ring([40, 20, 60, 10, 60, 30]))
+  touching = block([rectangle(10, 10, 30, 30), rectangle(80, 80, 9, 9), neighbor])
+  expect find_flaw(touching, :may_touch) is none
+  expect find_flaw(touching, :apart) == :misplaced_courtyard(2)
+}
+
+// There are enough courtyards for them to be looked up in a tree.
+test "one more courtyard among many is judged as the plain model does" (seed: u32) {
+  var rng = random.new(seed)
+  yards = List.filled_by(20, i => rectangle(5 + i % 5 * 20, 5 + i / 5 * 25, 10, 10))
+  side = rng.between(1, 14)
+  extra = rectangle(rng.between(-5, 100), rng.between(-5, 100), side, side)
+  place = rng.below(21)
+  building = block(yards[..place] + [extra] + yards[place..])
+  expect (find_flaw(building, :apart) is none) == plain.has_rings_apart(building)
 }
 
 test "every ring of up to five corners on a small grid is judged as the plain model does" {

@@ -24,6 +24,14 @@ test "a path's width counts, in the street and in a courtyard" {
   expect is_covered([40, 50, 60, 50], 20) and not is_covered([40, 50, 60, 50], 18)
 }
 
+test "a path is covered by the wall of any courtyard, and is in the open in any" {
+  courtyards = [10, 40, 70].map(x => Courtyard { outline: rectangle(x, 10, 20, 20) })
+  palace = Building { ..block, courtyards }
+  (x, reach) = (each(20, 50, 80), each(9, 10, 15))
+  path = Footpath { points: ring([x, 20, x, 20 + reach]) }
+  expect Footpaths([path]).are_covered_by(palace) == (reach >= 10)
+}
+
 test "many paths are judged as the plain model does" (seed: u32) {
   var rng = random.new(seed)
   paths = List.filled_by(60, _ => {

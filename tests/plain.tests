@@ -88,6 +88,38 @@ pub fn encloses(ring: [Point], point: Point) -> Bool {
   angle.abs() > 3.0
 }
 
+fn are_apart(a: [Point], b: [Point]) -> Bool {
+  theirs = walls(b)
+  walls(a).all(line => theirs.all(other => line.gap_to(other) > rounding))
+}
+
+// Whether each courtyard is inside the outline and outside the others, and touches none of them.
+pub fn has_rings_apart(building: Building) -> Bool {
+  yards = building.courtyards.map(yard => yard.outline)
+  yards.all(yard => are_apart(yard, building.outline) and encloses(building.outline, yard[0]))
+    and yards.size.all_below(i => yards.size.all_below(j => {
+      i == j or (are_apart(yards[i], yards[j]) and not encloses(yards[i], yards[j][0]))
+    }))
+}
+
+// Whether the two rings have the same corners in the same order, from any start and either way.
+pub fn is_same_ring(a: [Point], b: [Point]) -> Bool {
+  (ours, theirs) = (without_repeats(a), without_repeats(b))
+  ours.size.any_below(start => {
+    turned = ours[start..] + ours[..start]
+    turned == theirs or turned.reversed() == theirs
+  })
+}
+
+fn without_repeats(ring: [Point]) -> List<Point> {
+  var corners = List<Point>()
+  for i, corner in ring {
+    if corner != ring[(i + 1) % ring.size] { corners.push(corner) }
+  }
+
+  corners
+}
+
 pub fn covers(building: Building, path: Footpath) -> Bool {
   reach = (F64(path.width) / 2.0).ceil() + rounding
   all_walls = walls(building.outline) + building.courtyards.flat_map(yard => walls(yard.outline))
@@ -101,11 +133,14 @@ pub fn covers(building: Building, path: Footpath) -> Bool {
   })
 }
 
-pub fn area(ring: [Point]) -> F64 {
+pub fn area(ring: [Point]) -> F64 { signed_area(ring).abs() }
+
+// This is positive if the ring runs counterclockwise.
+pub fn signed_area(ring: [Point]) -> F64 {
   var sum = 0.0
   for line in walls(ring) {
     sum += (line.b.x - line.a.x) * (line.a.y + line.b.y - 2.0 * F64(ring[0].y))
   }
 
-  sum.abs() / 2.0
+  -sum / 2.0
 }

@@ -12,18 +12,31 @@ fn expect_rules_hold(buildings: [Building], paths: [Footpath], options: Options)
   expect decoded.map(it => it.id).sorted() == buildings.map(it => it.id).sorted()
 
   by_id = Map.of(decoded, it => (it.id, it))
+  methods = Map.of(tiles.flat_map(tile => tile.contents), entry => (entry.id, entry.method))
   for drawn in buildings {
     stored = by_id.get(drawn.id) else panic("its identifier is there")
-    expect plain.is_simple(stored.outline)
-    expect stored.courtyards.all(yard => plain.is_simple(yard.outline))
+    rings = [stored.outline] + stored.courtyards.map(yard => yard.outline)
+    expect rings.all(ring => plain.is_simple(ring) and plain.signed_area(ring) > 0.0)
     expect is_within(drawn, stored, options.tolerance, options.small_courtyard_area)
     expect important_count(stored) == important_count(drawn)
-    if not is_within(drawn, stored, 0, 0) {
+    if methods.get(drawn.id) is some(:exact) {
+      expect is_as_drawn(drawn, stored)
+    } else {
       expect not paths.any(path => plain.covers(stored, path))
+      expect plain.has_rings_apart(stored)
     }
   }
 
   tiles
+}
+
+fn is_as_drawn(drawn: Building, stored: Building) -> Bool {
+  plain.is_same_ring(drawn.outline, stored.outline)
+    and drawn.courtyards.size == stored.courtyards.size
+    and drawn.courtyards.size.all_below(i => {
+      drawn.courtyards[i].is_important == stored.courtyards[i].is_important
+        and plain.is_same_ring(drawn.courtyards[i].outline, stored.courtyards[i].outline)
+    })
 }
 
 fn important_count(building: Building) -> Int { building.courtyards.count(it => it.is_important) }
@@ -84,6 +97,34 @@ test "the rules hold for cramped buildings among footpaths, even at the map's ed
   }
 
   options = Options { tolerance: rng.below(25), small_courtyard_area: rng.below(40) }
+  _ = expect_rules_hold(buildings, paths, options)
+}
+
+// Each courtyard nearly fills a quarter of its block, so a small move takes it to another ring, or
+// onto the path that's inside it.
+test "the rules hold for blocks that are crowded with courtyards" (seed: u32) {
+  set_time_limit(120s)
+  var rng = random.new(seed), buildings = List<Building>(), paths = List<Footpath>()
+  while buildings.size < 20 {
+    (x, degrees) = (200 * buildings.size, if rng.chance(0.7) { 0.0 } else { 25.0 })
+    var courtyards = List<Courtyard>(), path = Footpath { points: [] }
+    for quarter in 0..rng.between(2, 4) {
+      (u, v) = (10 + quarter % 2 * 30 + rng.below(3), 10 + quarter / 2 * 30 + rng.below(3))
+      outline = turned(rectangle(u, v, rng.between(26, 29), rng.between(26, 29)), degrees, x, 0)
+      courtyards.push(Courtyard { outline, is_important: rng.chance(0.5) })
+      if rng.chance(0.3) {
+        path.points = turned([at(u + 2, v + 9), at(u + 9, v + 2)], degrees, x, 0)
+      }
+    }
+
+    outline = turned(rectangle(0, 0, rng.between(70, 80), 80), degrees, x, 0)
+    drawn = Building { id: rng.next(), outline, courtyards }
+    if walkmap.find_flaw(drawn) is not none { continue }
+    buildings.push(drawn)
+    paths.push(path)
+  }
+
+  options = Options { tolerance: rng.between(2, 15), small_courtyard_area: rng.below(800) }
   _ = expect_rules_hold(buildings, paths, options)
 }
 
