@@ -149,6 +149,35 @@ test "a view gets exactly the buildings whose bounds meet it" (seed: u32) {
   }
 }
 
+test "a view gets a long, thin building by any corner of its bounds, and not from beyond" (
+  seed: u32,
+) {
+  var rng = random.new(seed)
+  (length, width) = (rng.between(2000, 900_000), rng.between(150, 300))
+  wall = [at(0, 0), at(length, 0), at(length, 2 * width), at(length - 400, width), at(0, width)]
+  buildings = List.filled_by(8, i => {
+    degrees = if i < 4 { 90.0 * F64(i) } else { 360.0 * rng.float() }
+    Building { id: u64(i), outline: turned(wall, degrees, 2_000_000 * i, rng.below(1000)) }
+  })
+
+  bytes = walkmap.encode(buildings, [], Options { tolerance: [0, 3, 50][seed % 3] })[0].bytes
+  for building in walkmap.decode(bytes) {
+    (xs, ys) =
+      (building.outline.map(it => it.x).sorted(), building.outline.map(it => it.y).sorted())
+    for (x, outward_x) in [(xs[0], -1), (xs[xs.size - 1], 1)] {
+      for (y, outward_y) in [(ys[0], -1), (ys[ys.size - 1], 1)] {
+        expect seen_from(at(x, y), bytes) == [building]
+        expect seen_from(at(x + outward_x, y), bytes) == []
+        expect seen_from(at(x, y + outward_y), bytes) == []
+      }
+    }
+  }
+}
+
+fn seen_from(point: Point, bytes: [u8]) -> List<Building> {
+  walkmap.decode_view(bytes, Bounds.between(point, point))
+}
+
 // Storing everything exactly would keep the rules too, so this says that the coder does its job.
 test "a town takes under 60 bits a building, and few are stored exactly" {
   map = town.with_districts(6, 1)
