@@ -149,33 +149,52 @@ pub fn read(bytes: [u8], view: Bounds) -> List<Building> fails Damaged {
   }
 
   (header, packed) = read_header(bytes)
-  var found = List<Building>()
-  if not header.bounds.meets(view) { return found }
+  if not header.bounds.meets(view) { return [] }
+  read_contents(header, packed).in_view(view)
+}
+
+// What `write` was given.
+type Contents { shapes: List<Shape>, placements: List<Placement> }
+  claim every placement in @placements { placement.shape < @shapes.size }
+
+fn read_contents(header: Header, packed: [u8]) -> Contents fails Damaged {
+  claim if succeeds { result.placements.size == header.count }
+
+  // Bytes that are left over are never ignored.
+  claim if succeeds { Reader.finish returned _ }
 
   var reader = Reader(packed), previous = Previous { anchor: header.bounds.low }
-  var shapes = List<Shape>(), shape_of = List<Size>()
+  var shapes = List<Shape>(), placements = List<Placement>()
+  placements.reserve(header.count)
   for _ in 0..header.count {
     id = read_id(edit reader, edit previous)
     var pose = read_pose(edit reader, edit previous, header.step)
     source = reader.amount(:source)
     if source == 0 {
-      shape_of.push(shapes.size)
+      placements.push(Placement { id, shape: shapes.size, pose })
       shapes.push(Shape.read(edit reader))
     } else {
-      shape_of.push(shape_of.get(shape_of.size - source) else fail :malformed)
+      shape = placements.get(placements.size - source)?.shape else fail :malformed
       code = reader.amount(:mirror)
-      if code >= 8 { fail :malformed }
+      if code >= 8 or not can_be_copied(shapes[shape]) { fail :malformed }
       pose.mirror = Mirror.from_code(code)
+      placements.push(Placement { id, shape, pose })
     }
-
-    shape = shapes[shape_of[shape_of.size - 1]]
-    if source > 0 and not can_be_copied(shape) { fail :malformed }
-    if not may_reach(shape, pose, view) { continue }
-    building = shape.trace(id, pose) else fail :malformed
-    if Bounds.around(building.outline).meets(view) { found.push(building) }
   }
 
   reader.finish()
+  Contents { shapes, placements }
+}
+
+fn Contents.in_view(self, view: Bounds) -> List<Building> fails Damaged {
+  var found = List<Building>()
+  for placement in @placements {
+    shape = @shapes[placement.shape]
+    if not may_reach(shape, placement.pose, view) { continue }
+    building = shape.trace(placement.id, placement.pose) else fail :malformed
+    if Bounds.around(building.outline).meets(view) { found.push(building) }
+  }
+
   found
 }
 
