@@ -99,6 +99,7 @@ fn write_tile(layout: Layout) -> Tile {
 pub fn bounds_of(bytes: [u8]) -> Bounds fails Damaged {
   claim never panics
   claim terminates
+  claim if succeeds { tile.is_sealed(bytes) }
 
   tile.read_header(bytes).0.bounds
 }
@@ -108,6 +109,7 @@ pub fn bounds_of(bytes: [u8]) -> Bounds fails Damaged {
 pub fn decode(bytes: [u8]) -> List<Building> fails Damaged {
   claim never panics
   claim terminates
+  claim if succeeds { tile.is_sealed(bytes) }
 
   tile.read(bytes, plane.whole_map)
 }
@@ -116,6 +118,15 @@ pub fn decode(bytes: [u8]) -> List<Building> fails Damaged {
 pub fn decode_view(bytes: [u8], view: Bounds) -> List<Building> fails Damaged {
   claim never panics
   claim terminates
+  claim if succeeds { tile.is_sealed(bytes) }
+
+  // It's exactly those of `decode`'s buildings that are in view, in the same order. Only a forged
+  // tile has a building outside its bounds.
+  claim if decode(bytes) returns all
+      and bounds_of(bytes) returns bounds
+      and all.all(it => it.lies_in(bounds)) {
+    succeeds and result == all.filter(it => it.is_in_view(view))
+  }
 
   tile.read(bytes, view)
 }

@@ -66,6 +66,17 @@ pub inline fn Frame.to_map(self, u: Int, v: Int) -> Point? {
   }
 }
 
+// However a frame is turned, going some cells along u and v moves x and y by at most as many steps.
+pub proof fn moves_by_steps(frame: Frame, from: Cell, u: Int, v: Int) {
+  require 0 <= u <= 2 * largest, 0 <= v <= 2 * largest
+
+  spec reach = (u + v) * frame.step
+  claim if frame.to_map(from.u, from.v) is some(a)
+      and frame.to_map(from.u + u, from.v + v) is some(b) {
+    -reach <= b.x - a.x <= reach and -reach <= b.y - a.y <= reach
+  }
+}
+
 // Returns the cell that's nearest to a point.
 pub fn Frame.to_cell(self, point: Point) -> Cell {
   Cell {

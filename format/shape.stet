@@ -27,6 +27,7 @@ pub type Shape {
   pub readonly low: Cell,
   pub readonly high: Cell,
 }
+  claim every cell in @outline { @low.u <= cell.u <= @high.u and @low.v <= cell.v <= @high.v }
 
 pub fn Shape.new(take outline: Ring, take courtyards: List<Yard>) -> Shape {
   var low = outline[0], high = outline[0]
@@ -83,6 +84,7 @@ pub data Pose { frame: Frame, anchor: Cell, mirror: Mirror = Mirror {} }
 // Returns none if a corner would be off the map.
 pub fn Shape.trace(self, id: u64, pose: Pose) -> Building? {
   claim if result is some(traced) { traced.id == id and traced.outline.size == @outline.size }
+  claim if result is some(traced) { @is_traced_as(@outline, pose, traced.outline) }
 
   var courtyards = List<Courtyard>()
   for yard in @courtyards {
@@ -95,15 +97,25 @@ pub fn Shape.trace(self, id: u64, pose: Pose) -> Building? {
 
 fn Shape.trace_ring(self, ring: Ring, pose: Pose) -> List<Point>? {
   claim if result is some(traced) { traced.size == ring.size }
+  claim if result is some(traced) { @is_traced_as(ring, pose, traced) }
 
   var points = List.filled(ring.size, Point { x: 0, y: 0 })
-  for i, cell in ring {
-    (u, v) = @offset_of(cell, pose.mirror)
-    points[i] = try pose.frame.to_map(pose.anchor.u + u, pose.anchor.v + v)
-  }
-
+  for i, cell in ring { points[i] = try @point_of(cell, pose) }
   if pose.mirror.reverses() { points.reverse() }
   points
+}
+
+pub inline fn Shape.point_of(self, cell: Cell, pose: Pose) -> Point? {
+  (u, v) = @offset_of(cell, pose.mirror)
+  pose.frame.to_map(pose.anchor.u + u, pose.anchor.v + v)
+}
+
+// Whether each point is where the pose puts the ring's corner, in an order that keeps its
+// direction.
+pub spec fn Shape.is_traced_as(self, ring: [Cell], pose: Pose, points: [Point]) -> Bool {
+  points.size == ring.size and every i, point in points {
+    @point_of(ring[if pose.mirror.reverses() { ring.size - 1 - i } else { i }], pose) == point
+  }
 }
 
 pub fn Shape.write(self, edit writer: Writer) {

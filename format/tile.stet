@@ -21,9 +21,9 @@ import crc
 import cursor
 import leb128
 import ../geometry/building { Building }
-import ../geometry/plane { Bounds, Point }
+import ../geometry/plane { Bounds, Point, whole_map }
 import ./damage { Damaged }
-import ./frame { Angle, Frame, Grid, Step, angle_count }
+import ./frame { Angle, Frame, Grid, Step, angle_count, moves_by_steps }
 import ./numbers { Reader, Writer }
 import ./shape { Mirror, Pose, Shape, moved }
 
@@ -111,6 +111,13 @@ pub fn turn_between(from: Angle, to: Angle) -> Int {
   (to - from + angle_count / 2).floor_mod(angle_count) - angle_count / 2
 }
 
+// Whether the bytes begin with this version, and end with the checksum of the rest.
+pub spec fn is_sealed(bytes: [u8]) -> Bool {
+  bytes.size > 4
+    and bytes[0] == 1
+    and bytes.le32(bytes.size - 4) == crc.crc32(0, bytes[..bytes.size - 4])
+}
+
 // Returns the header of a tile whose checksum is right, and the bytes of its numbers.
 pub fn read_header(bytes: [u8]) -> (Header, [u8]) fails Damaged {
   if bytes.size < 5 { fail :bad_checksum }
@@ -186,9 +193,28 @@ fn read_contents(header: Header, packed: [u8]) -> Contents fails Damaged {
   Contents { shapes, placements }
 }
 
+spec fn Contents.traced(self, placement: Placement) -> Building? {
+  (try @shapes.get(placement.shape)).trace(placement.id, placement.pose)
+}
+
 fn Contents.in_view(self, view: Bounds) -> List<Building> fails Damaged {
+  claim if succeeds {
+    result == @placements.filter_map(it => @traced(it)).filter(it => it.is_in_view(view))
+  }
+
+  claim if fails {
+    any placement in @placements { @traced(placement) is none }
+  }
+
+  claim if succeeds and view == whole_map {
+    every placement in @placements { @traced(placement) is not none }
+  }
+
   var found = List<Building>()
-  for placement in @placements {
+  for done, placement in @placements {
+    invariant found
+      == @placements[..done].filter_map(it => @traced(it)).filter(it => it.is_in_view(view))
+
     shape = @shapes[placement.shape]
     if not may_reach(shape, placement.pose, view) { continue }
     building = shape.trace(placement.id, placement.pose) else fail :malformed
@@ -225,8 +251,27 @@ fn read_pose(edit reader: Reader, edit previous: Previous, step: Step) -> Pose f
 
 // Whether the view is near enough to the anchor for the shape to reach it, however it's turned.
 fn may_reach(shape: Shape, pose: Pose, view: Bounds) -> Bool {
+  // A building that's in view is never skipped.
+  claim every building: Building {
+    if shape.is_traced_as(shape.outline, pose, building.outline) and building.is_in_view(view) {
+      result
+    }
+  }
+
+  claim if view == whole_map { result }
+
   anchor = pose.frame.to_map(pose.anchor.u, pose.anchor.v) else return true
   reach = (shape.high.u - shape.low.u + shape.high.v - shape.low.v) * pose.frame.step + 1
+  prove every cell in shape.outline {
+    if shape.point_of(cell, pose) is some(point) {
+      -reach <= point.x - anchor.x <= reach and -reach <= point.y - anchor.y <= reach
+    }
+  } by {
+    (u, v) = shape.offset_of(cell, pose.mirror)
+    moves_by_steps(pose.frame, pose.anchor, u, v)
+    mul_monotonic(u + v, shape.high.u - shape.low.u + shape.high.v - shape.low.v, pose.frame.step)
+  }
+
   view.low.x - reach <= anchor.x <= view.high.x + reach
     and view.low.y - reach <= anchor.y <= view.high.y + reach
 }

@@ -1,5 +1,4 @@
 import codec
-import ../geometry/plane { whole_map }
 import ../tests/drawing { at, rectangle, ring }
 import ./frame { Cell }
 import ./numbers { Field }

@@ -1,12 +1,24 @@
 // A building as it's drawn on the map, and what makes that drawing a possible one.
 
 import ./box_tree { BoxTree }
-import ./plane { Contact, Point }
+import ./plane { Bounds, Contact, Point }
 import ./rings { Walls }
 
 // Each outline is a ring, so a wall joins its last corner to its first.
 pub data Building { id: u64, outline: List<Point>, courtyards: List<Courtyard> = [] }
 pub data Courtyard { outline: List<Point>, is_important: Bool = false }
+
+// A building is in view unless its outline is wholly beyond one of the view's four edges.
+pub spec fn Building.is_in_view(self, view: Bounds) -> Bool {
+  @outline.any(it => it.x >= view.low.x)
+    and @outline.any(it => it.x <= view.high.x)
+    and @outline.any(it => it.y >= view.low.y)
+    and @outline.any(it => it.y <= view.high.y)
+}
+
+pub spec fn Building.lies_in(self, bounds: Bounds) -> Bool {
+  every corner in @outline { bounds.has(corner) }
+}
 
 // A flaw in a courtyard has that courtyard's position in its list.
 pub type Flaw = bad_outline | bad_courtyard(Size) | misplaced_courtyard(Size)

@@ -20,6 +20,10 @@ pub fn Bounds.between(a: Point, b: Point) -> Bounds {
 pub fn Bounds.around(points: [Point]) -> Bounds {
   require points.size > 0
 
+  claim every point in points { result.has(point) }
+  claim points.any(it => it.x == result.low.x) and points.any(it => it.x == result.high.x)
+  claim points.any(it => it.y == result.low.y) and points.any(it => it.y == result.high.y)
+
   var low = points[0], high = points[0]
   for point in points {
     low = Point { x: min(low.x, point.x), y: min(low.y, point.y) }
