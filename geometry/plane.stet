@@ -52,6 +52,8 @@ pub fn Bounds.has(self, point: Point) -> Bool {
   @low.x <= point.x <= @high.x and @low.y <= point.y <= @high.y
 }
 
+pub spec fn Bounds.surrounds(self, inner: Bounds) -> Bool { @has(inner.low) and @has(inner.high) }
+
 // Adds a margin on every side. It stops at the edge of the map, since no point lies beyond that.
 pub fn Bounds.grown(self, margin: Distance) -> Bounds {
   Bounds.between(

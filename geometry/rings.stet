@@ -26,6 +26,9 @@ pub fn tidied(ring: [Point]) -> List<Point> {
 
 // A ring whose walls can be looked up by where they are.
 pub type Walls { pub readonly ring: [Point], pub readonly bounds: Bounds, tree: BoxTree }
+  claim @tree.count == @ring.size
+  claim every corner in @ring { @bounds.has(corner) }
+  claim every i in 0..@ring.size { @tree.box_around(i).surrounds(wall(@ring, i).bounds()) }
 
 pub fn Walls.new(ring: [Point]) -> Walls {
   require ring.size > 0
