@@ -1,5 +1,8 @@
 // Points, boxes and line segments. Every test here is exact, for any coordinates.
 
+import ./exact { is_near, position_of }
+import ./proofs/nearest { huge_area_is_too_far, measures_within, measuring_is_right }
+
 pub data Point { x: i32, y: i32 }
 
 // A length in the map's own unit. The limit keeps squared distances within 128 bits.
@@ -91,12 +94,18 @@ pub fn Point.is_within(self, distance: Distance, other: Point) -> Bool {
 
 // Whether some point of the segment is at most `distance` from `point`.
 pub fn Segment.is_within(self, distance: Distance, point: Point) -> Bool {
+  claim result == is_near(position_of(point), self, distance) by {
+    prove result == measures_within(self, point, distance)
+    measuring_is_right(self, point, distance)
+  }
+
   along = dot(@from, @to, point)
   if along <= 0 { return @from.is_within(distance, point) }
   length_squared = dot(@from, @to, @to)
   if along >= length_squared { return @to.is_within(distance, point) }
 
   // An area that's too large to square is too large for any Distance.
+  proof huge_area_is_too_far(@side(point), length_squared, distance)
   area = Int.of(@side(point)) else return false
   i128(area) * area <= length_squared * (distance * distance)
 }
