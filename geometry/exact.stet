@@ -44,3 +44,16 @@ pub spec fn come_within(a: Segment, b: Segment, distance: Int) -> Bool {
 }
 
 pub spec fn have_common_point(a: Segment, b: Segment) -> Bool { come_within(a, b, 0) }
+
+// This is positive if the point is to the left of the segment's line, and negative to its right.
+pub spec fn turn(segment: Segment, point: Point) -> Int {
+  (segment.to.x - segment.from.x) * (point.y - segment.from.y)
+    - (segment.to.y - segment.from.y) * (point.x - segment.from.x)
+}
+
+// Whether each segment has an end on either side of the other.
+pub spec fn cross(a: Segment, b: Segment) -> Bool {
+  are_opposite(turn(a, b.from), turn(a, b.to)) and are_opposite(turn(b, a.from), turn(b, a.to))
+}
+
+spec fn are_opposite(a: Int, b: Int) -> Bool { a < 0 < b or b < 0 < a }

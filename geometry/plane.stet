@@ -1,6 +1,7 @@
 // Points, boxes and line segments. Every test here is exact, for any coordinates.
 
-import ./exact { is_near, position_of }
+import ./exact { come_within, cross, have_common_point, is_near, position_of, turn }
+import ./proofs/meeting { ends_decide, meeting_is_seen }
 import ./proofs/nearest { huge_area_is_too_far, measures_within, measuring_is_right }
 
 pub data Point { x: i32, y: i32 }
@@ -78,6 +79,8 @@ pub fn Segment.bounds(self) -> Bounds { Bounds.between(@from, @to) }
 // Returns twice the area of the triangle that the segment makes with a point. It's positive if the
 // point is on the left, and negative if it's on the right.
 pub fn Segment.side(self, point: Point) -> i128 {
+  claim result == turn(self, point)
+
   i128(Int(@to.x) - @from.x) * (Int(point.y) - @from.y)
     - i128(Int(@to.y) - @from.y) * (Int(point.x) - @from.x)
 }
@@ -115,6 +118,12 @@ pub fn Segment.is_within(self, distance: Distance, point: Point) -> Bool {
 pub type Contact = apart | touching | crossing
 
 pub fn Segment.contact(self, other: Segment) -> Contact {
+  claim (result is not :apart) == have_common_point(self, other) by { meeting_is_seen(self, other) }
+  claim (result is :crossing) == cross(self, other) by {
+    ends_decide(self, other, 0)
+    meeting_is_seen(self, other)
+  }
+
   if not @bounds().meets(other.bounds()) { return :apart }
   theirs = @side(other.from).sign() * @side(other.to).sign()
   ours = other.side(@from).sign() * other.side(@to).sign()
@@ -129,6 +138,8 @@ pub fn Segment.contact(self, other: Segment) -> Contact {
 
 // Whether the two segments come within `distance` of each other.
 pub fn Segment.passes_within(self, distance: Distance, other: Segment) -> Bool {
+  claim result == come_within(self, other, distance) by { ends_decide(self, other, distance) }
+
   @is_within(distance, other.from)
     or @is_within(distance, other.to)
     or other.is_within(distance, @from)

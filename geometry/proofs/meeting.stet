@@ -1,0 +1,322 @@
+// Why the ends of two segments are enough to say whether they meet, or come near each other.
+
+import ../exact {
+  Fraction, along, are_within, come_within, cross, have_common_point, is_near, is_no_longer,
+  position_of, turn,
+}
+import ../plane { Point, Segment }
+import ./nearest { measures_within, measuring_is_right }
+import ./pairs {
+  Pair, mixed, mixing_keeps_close, order_is_ignored, pair_is_near, pairs_say_it_all,
+  swapping_keeps_close,
+}
+
+// The test that `Segment.contact` makes.
+pub spec fn seem_to_meet(a: Segment, b: Segment) -> Bool {
+  boxes_are_within(a, b, 0) and not is_to_one_side(a, b) and not is_to_one_side(b, a)
+}
+
+pub spec fn boxes_are_within(a: Segment, b: Segment, distance: Int) -> Bool {
+  min(a.from.x, a.to.x) - distance <= max(b.from.x, b.to.x)
+    and min(b.from.x, b.to.x) - distance <= max(a.from.x, a.to.x)
+    and min(a.from.y, a.to.y) - distance <= max(b.from.y, b.to.y)
+    and min(b.from.y, b.to.y) - distance <= max(a.from.y, a.to.y)
+}
+
+spec fn is_to_one_side(a: Segment, b: Segment) -> Bool {
+  (turn(a, b.from) > 0 and turn(a, b.to) > 0) or (turn(a, b.from) < 0 and turn(a, b.to) < 0)
+}
+
+pub proof fn meeting_is_seen(a: Segment, b: Segment) {
+  claim have_common_point(a, b) == seem_to_meet(a, b)
+
+  if have_common_point(a, b) {
+    near_segments_have_near_boxes(a, b, 0)
+    order_is_ignored(a, b, 0)
+    one_side_never_meets(a, b)
+    one_side_never_meets(b, a)
+  } else if seem_to_meet(a, b) {
+    lines_meet_there(a, b, 0)
+    pairs_say_it_all(a, b, 0)
+    if where_lines_meet(a, b).whole() == 0 {
+      an_end_is_on_the_other(a, b)
+      order_is_ignored(a, b, 0)
+      near_end_is_enough(a, b, 0)
+      near_end_is_enough(b, a, 0)
+    } else {
+      prove where_lines_meet(a, b).joins(a, b, 0)
+    }
+  }
+}
+
+pub proof fn near_segments_have_near_boxes(a: Segment, b: Segment, distance: Int) {
+  require distance >= 0
+
+  claim if come_within(a, b, distance) { boxes_are_within(a, b, distance) }
+
+  pairs_say_it_all(a, b, distance)
+  prove every pair: Pair {
+    if pair.joins(a, b, distance) { boxes_are_within(a, b, distance) }
+  } by {
+    unfold pair.is_close(a, b, distance)
+    sides_are_no_longer(pair.gap_x(a, b), pair.gap_y(a, b), pair.whole() * distance)
+    ranges_are_near(pair, a.from.x, a.to.x, b.from.x, b.to.x, distance)
+    ranges_are_near(pair, a.from.y, a.to.y, b.from.y, b.to.y, distance)
+  }
+}
+
+proof fn sides_are_no_longer(x: Int, y: Int, length: Int) {
+  require length >= 0, is_no_longer(x, y, length)
+
+  claim -length <= x <= length and -length <= y <= length
+}
+
+proof fn ranges_are_near(pair: Pair, a0: Int, a1: Int, b0: Int, b1: Int, distance: Int) {
+  spec gap = pair.a_from * a0 + pair.a_to * a1 - pair.b_from * b0 - pair.b_to * b1
+
+  require pair.is_on_both(), pair.whole() == pair.b_from + pair.b_to
+  require -pair.whole() * distance <= gap <= pair.whole() * distance
+
+  claim min(a0, a1) - distance <= max(b0, b1) and min(b0, b1) - distance <= max(a0, a1)
+
+  mean_is_between(pair.a_from, a0, pair.a_to, a1, pair.whole())
+  mean_is_between(pair.b_from, b0, pair.b_to, b1, pair.whole())
+}
+
+proof fn mean_is_between(k: Int, x: Int, l: Int, y: Int, whole: Int) {
+  require k >= 0, l >= 0, whole == k + l
+
+  claim whole * min(x, y) <= k * x + l * y <= whole * max(x, y)
+}
+
+proof fn one_side_never_meets(a: Segment, b: Segment) {
+  require have_common_point(a, b)
+
+  claim not is_to_one_side(a, b)
+
+  pairs_say_it_all(a, b, 0)
+  prove every pair: Pair {
+    if pair.joins(a, b, 0) { not is_to_one_side(a, b) }
+  } by {
+    unfold pair.is_close(a, b, 0)
+    sides_are_no_longer(pair.gap_x(a, b), pair.gap_y(a, b), 0)
+    turns_cancel(a, b, pair)
+    mean_is_between(pair.b_from, turn(a, b.from), pair.b_to, turn(a, b.to), pair.whole())
+  }
+}
+
+proof fn turns_cancel(a: Segment, b: Segment, pair: Pair) {
+  require pair.whole() == pair.b_from + pair.b_to, pair.gap_x(a, b) == 0, pair.gap_y(a, b) == 0
+
+  claim pair.b_from * turn(a, b.from) + pair.b_to * turn(a, b.to) == 0
+
+  (x, y) = (a.to.x - a.from.x, a.to.y - a.from.y)
+  prove pair.b_from * turn(a, b.from) + pair.b_to * turn(a, b.to)
+    == y * pair.gap_x(a, b)
+      - x * pair.gap_y(a, b)
+      + (x * a.from.y - y * a.from.x) * (pair.whole() - pair.b_from - pair.b_to)
+}
+
+// Its weights add up to 0 if the lines are parallel, and are all 0 if they're the same line.
+spec fn where_lines_meet(a: Segment, b: Segment) -> Pair {
+  (a0, a1, b0, b1) = (turn(b, a.to), -turn(b, a.from), -turn(a, b.to), turn(a, b.from))
+  if a0 + a1 >= 0 {
+    Pair { a_from: a0, a_to: a1, b_from: b0, b_to: b1 }
+  } else {
+    Pair { a_from: -a0, a_to: -a1, b_from: -b0, b_to: -b1 }
+  }
+}
+
+proof fn lines_meet_there(a: Segment, b: Segment, distance: Int) {
+  spec pair = where_lines_meet(a, b)
+  claim pair.is_close(a, b, distance) and pair.whole() == pair.b_from + pair.b_to
+
+  prove pair.whole() == pair.b_from + pair.b_to
+  prove pair.gap_x(a, b) == 0 and pair.gap_y(a, b) == 0
+  no_gap_is_close(a, b, pair, distance)
+}
+
+proof fn no_gap_is_close(a: Segment, b: Segment, pair: Pair, distance: Int) {
+  require pair.whole() == pair.b_from + pair.b_to, pair.whole() >= 0
+  require pair.gap_x(a, b) == 0, pair.gap_y(a, b) == 0
+
+  claim pair.is_close(a, b, distance)
+
+  prove is_no_longer(0, 0, pair.whole() * distance)
+}
+
+spec fn are_in_line(a: Segment, b: Segment) -> Bool {
+  turn(a, b.from) == 0 and turn(a, b.to) == 0 and turn(b, a.from) == 0 and turn(b, a.to) == 0
+}
+
+pub spec fn is_in_box(point: Point, segment: Segment) -> Bool {
+  boxes_are_within(Segment { from: point, to: point }, segment, 0)
+}
+
+// Whether an end of `a` is near `b`.
+pub spec fn has_end_near(a: Segment, b: Segment, distance: Int) -> Bool {
+  is_near(position_of(a.from), b, distance) or is_near(position_of(a.to), b, distance)
+}
+
+proof fn an_end_is_on_the_other(a: Segment, b: Segment) {
+  require are_in_line(a, b), boxes_are_within(a, b, 0)
+
+  claim has_end_near(a, b, 0) or has_end_near(b, a, 0)
+
+  x_decides(a.from, b)
+  x_decides(a.to, b)
+  x_decides(b.from, a)
+  x_decides(b.to, a)
+  prove is_in_box(a.from, b) or is_in_box(a.to, b) or is_in_box(b.from, a) or is_in_box(b.to, a)
+  in_line_and_box(a.from, b)
+  in_line_and_box(a.to, b)
+  in_line_and_box(b.from, a)
+  in_line_and_box(b.to, a)
+}
+
+proof fn x_decides(point: Point, segment: Segment) {
+  require turn(segment, point) == 0
+
+  claim if segment.from.x != segment.to.x
+      and min(segment.from.x, segment.to.x) <= point.x <= max(segment.from.x, segment.to.x) {
+    is_in_box(point, segment)
+  }
+}
+
+pub proof fn in_line_and_box(point: Point, segment: Segment) {
+  claim is_near(position_of(point), segment, 0)
+    == (turn(segment, point) == 0 and is_in_box(point, segment))
+
+  if is_near(position_of(point), segment, 0) {
+    dot = Segment { from: point, to: point }
+    near_end_is_enough(dot, segment, 0)
+    near_segments_have_near_boxes(dot, segment, 0)
+    order_is_ignored(dot, segment, 0)
+    one_side_never_meets(segment, dot)
+  } else {
+    measuring_is_right(segment, point, 0)
+  }
+}
+
+proof fn near_end_is_enough(a: Segment, b: Segment, distance: Int) {
+  claim if has_end_near(a, b, distance) { come_within(a, b, distance) }
+
+  prove along(a, Fraction { part: 0, whole: 1 }) == position_of(a.from)
+  prove along(a, Fraction { part: 1, whole: 1 }) == position_of(a.to)
+}
+
+// The test that `Segment.passes_within` makes.
+pub proof fn ends_decide(a: Segment, b: Segment, distance: Int) {
+  require distance >= 0
+
+  claim come_within(a, b, distance)
+    == (has_end_near(a, b, distance) or has_end_near(b, a, distance) or cross(a, b))
+
+  near_end_is_enough(a, b, distance)
+  near_end_is_enough(b, a, distance)
+  order_is_ignored(a, b, distance)
+  pairs_say_it_all(a, b, distance)
+  lines_meet_there(a, b, distance)
+  if cross(a, b) {
+    prove where_lines_meet(a, b).joins(a, b, distance)
+  } else {
+    prove every pair: Pair {
+      if pair.joins(a, b, distance) { has_end_near(a, b, distance) or has_end_near(b, a, distance) }
+    } by {
+      if are_in_line(a, b) {
+        sliding_is_close(a, b, distance)
+        slide_to_an_end(a, b, pair, sliding(a, b), distance)
+      } else {
+        slide_to_an_end(a, b, pair, where_lines_meet(a, b), distance)
+      }
+    }
+  }
+}
+
+// A way to move both points along parallel segments that leaves their gap as it is.
+spec fn sliding(a: Segment, b: Segment) -> Pair {
+  if b.from == b.to { return Pair { a_from: 0, a_to: 0, b_from: -1, b_to: 1 } }
+  (x, y) = (b.to.x - b.from.x, b.to.y - b.from.y)
+  (on_a, on_b) = (x * x + y * y, x * (a.to.x - a.from.x) + y * (a.to.y - a.from.y))
+  Pair { a_from: -on_a, a_to: on_a, b_from: -on_b, b_to: on_b }
+}
+
+proof fn sliding_is_close(a: Segment, b: Segment, distance: Int) {
+  require are_in_line(a, b)
+
+  claim sliding(a, b).is_close(a, b, distance) and least_weight(sliding(a, b)) < 0
+
+  if b.from != b.to {
+    skew = turn(a, b.to) - turn(a, b.from)
+    prove sliding(a, b).gap_x(a, b) == (b.to.y - b.from.y) * skew
+    prove sliding(a, b).gap_y(a, b) == (b.from.x - b.to.x) * skew
+    prove sliding(a, b).a_to > 0
+  }
+
+  no_gap_is_close(a, b, sliding(a, b), distance)
+}
+
+spec fn least_weight(pair: Pair) -> Int {
+  min(min(pair.a_from, pair.a_to), min(pair.b_from, pair.b_to))
+}
+
+spec fn negative_count(pair: Pair) -> Int {
+  Int(pair.a_from < 0) + Int(pair.a_to < 0) + Int(pair.b_from < 0) + Int(pair.b_to < 0)
+}
+
+// Going from a close pair on the segments toward a close one that isn't strictly between their
+// ends, one of the points gets to an end.
+proof fn slide_to_an_end(a: Segment, b: Segment, pair: Pair, goal: Pair, distance: Int) {
+  require distance >= 0, pair.joins(a, b, distance), goal.is_close(a, b, distance)
+  require least_weight(goal) < 0 or (least_weight(goal) == 0 and goal.whole() > 0)
+  decreases negative_count(goal)
+
+  claim has_end_near(a, b, distance) or has_end_near(b, a, distance)
+
+  unfold goal.is_close(a, b, distance)
+  if least_weight(pair) == 0 {
+    no_weight_is_an_end(a, b, pair, distance)
+  } else if least_weight(goal) == 0 {
+    no_weight_is_an_end(a, b, goal, distance)
+  } else {
+    (k, l) = if goal.a_from < 0 {
+      (-goal.a_from, pair.a_from)
+    } else if goal.a_to < 0 {
+      (-goal.a_to, pair.a_to)
+    } else if goal.b_from < 0 {
+      (-goal.b_from, pair.b_from)
+    } else {
+      (-goal.b_to, pair.b_to)
+    }
+
+    nearer = mixed(k, pair, l, goal)
+    mixing_keeps_close(a, b, k, pair, l, goal, distance)
+    prove nearer.whole() == k * pair.whole() + l * goal.whole()
+    prove nearer.whole() > 0 and least_weight(nearer) <= 0
+    prove negative_count(nearer) < negative_count(goal)
+    slide_to_an_end(a, b, pair, nearer, distance)
+  }
+}
+
+proof fn no_weight_is_an_end(a: Segment, b: Segment, pair: Pair, distance: Int) {
+  require distance >= 0, pair.joins(a, b, distance), least_weight(pair) == 0
+
+  claim has_end_near(a, b, distance) or has_end_near(b, a, distance)
+
+  swapping_keeps_close(a, b, pair, distance)
+  if pair.a_from == 0 or pair.a_to == 0 {
+    no_weight_on_first(a, b, pair, distance)
+  } else {
+    no_weight_on_first(b, a, pair.swapped(), distance)
+  }
+}
+
+proof fn no_weight_on_first(a: Segment, b: Segment, pair: Pair, distance: Int) {
+  require distance >= 0, pair.joins(a, b, distance), pair.a_from == 0 or pair.a_to == 0
+
+  claim has_end_near(a, b, distance)
+
+  end = Fraction { part: Int(pair.a_from == 0), whole: 1 }
+  pair_is_near(a, b, pair, end, distance)
+  prove along(a, end) == position_of(if pair.a_from == 0 { a.to } else { a.from })
+}
