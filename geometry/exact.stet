@@ -57,3 +57,62 @@ pub spec fn cross(a: Segment, b: Segment) -> Bool {
 }
 
 spec fn are_opposite(a: Int, b: Int) -> Bool { a < 0 < b or b < 0 < a }
+
+pub spec fn wall_of(ring: [Point], index: Int) -> Segment {
+  require 0 <= index < ring.size
+
+  Segment { from: ring[index], to: ring[if index == ring.size - 1 { 0 } else { index + 1 }] }
+}
+
+// Whether the ring never crosses or touches itself, except where each wall joins the next.
+pub spec fn is_simple_ring(ring: [Point]) -> Bool {
+  ring.size >= 3 and every i in 0..ring.size { wall_stands_alone(ring, i) }
+}
+
+// Each two walls are compared once, from the earlier one. The last wall comes before the first.
+pub spec fn wall_stands_alone(ring: [Point], i: Int) -> Bool {
+  require 0 <= i < ring.size
+
+  not doubles_back(wall_of(ring, i), wall_of(ring, if i == ring.size - 1 { 0 } else { i + 1 }))
+    and every j in i + 2..ring.size {
+      (i == 0 and j == ring.size - 1) or not have_common_point(wall_of(ring, i), wall_of(ring, j))
+    }
+}
+
+// Whether the far end of either of two walls in a row is on the other.
+pub spec fn doubles_back(first: Segment, second: Segment) -> Bool {
+  is_near(position_of(first.from), second, 0) or is_near(position_of(second.to), first, 0)
+}
+
+pub spec fn rings_meet(a: [Point], b: [Point]) -> Bool {
+  any i in 0..a.size {
+    any j in 0..b.size { have_common_point(wall_of(a, i), wall_of(b, j)) }
+  }
+}
+
+pub spec fn rings_cross(a: [Point], b: [Point]) -> Bool {
+  any i in 0..a.size {
+    any j in 0..b.size { cross(wall_of(a, i), wall_of(b, j)) }
+  }
+}
+
+pub spec fn is_on(ring: [Point], position: Position) -> Bool {
+  any i in 0..ring.size { is_near(position, wall_of(ring, i), 0) }
+}
+
+// A point that's on no wall is inside a ring if an odd number of walls are due east of it.
+pub spec fn encloses(ring: [Point], position: Position) -> Bool {
+  range_list(0, ring.size).count(i => is_east_of(wall_of(ring, i), position)) % 2 == 1
+}
+
+// A corner that's level with the position counts as below it.
+pub spec fn is_east_of(wall: Segment, position: Position) -> Bool {
+  (x, y) = (position.x - wall.from.x * position.scale, position.y - wall.from.y * position.scale)
+  rise = wall.to.y - wall.from.y
+  leftward = (wall.to.x - wall.from.x) * y - rise * x
+  if rise > 0 {
+    0 <= y < rise * position.scale and leftward > 0
+  } else {
+    rise * position.scale <= y < 0 and leftward < 0
+  }
+}

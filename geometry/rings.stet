@@ -1,7 +1,13 @@
 // A ring is a list of corners, with a wall from each to the next, and from the last to the first.
 
 import ./box_tree { BoxTree }
+import ./exact {
+  cross, encloses, have_common_point, is_east_of, is_near, is_on, is_simple_ring, position_of,
+  rings_cross, rings_meet, wall_of, wall_stands_alone,
+}
 import ./plane { Bounds, Contact, Point, Segment, dot }
+import ./proofs/meeting { doubling_back_is_seen, in_line_and_box, meeting_is_seen }
+import ./proofs/rays { beyond_the_box, count_east, ray_meets_box }
 
 // Returns the wall that starts at a corner.
 pub fn wall(ring: [Point], index: Int) -> Segment {
@@ -28,7 +34,7 @@ pub fn tidied(ring: [Point]) -> List<Point> {
 pub type Walls { pub readonly ring: [Point], pub readonly bounds: Bounds, tree: BoxTree }
   claim @tree.count == @ring.size
   claim every corner in @ring { @bounds.has(corner) }
-  claim every i in 0..@ring.size { @tree.box_around(i).surrounds(wall(@ring, i).bounds()) }
+  claim every i in 0..@ring.size { @tree.box_around(i).surrounds(wall_of(@ring, i).bounds()) }
 
 pub fn Walls.new(ring: [Point]) -> Walls {
   require ring.size > 0
@@ -39,15 +45,21 @@ pub fn Walls.new(ring: [Point]) -> Walls {
 
 // Whether the ring encloses an area, and never crosses or touches itself.
 pub fn Walls.is_simple(self) -> Bool {
+  claim result == is_simple_ring(@ring)
+
   count = @ring.size
   if count < 3 { return false }
   for i in 0..count {
+    invariant every earlier in 0..i { wall_stands_alone(@ring, earlier) }
+
     this = wall(@ring, i)
     next_corner = wall(@ring, if i + 1 < count { i + 1 } else { 0 }).to
 
     // Two walls in a row share a corner, and share more only if the second turns straight back.
+    proof doubling_back_is_seen(this, wall_of(@ring, if i + 1 < count { i + 1 } else { 0 }))
     if this.side(next_corner) == 0 and dot(this.to, this.from, next_corner) >= 0 { return false }
 
+    proof far_walls_are_apart(self, this)
     end = if i == 0 { count - 1 } else { count }
     is_met = @tree.any_near(this.bounds(), j => {
       i + 1 < j < end and this.contact(wall(@ring, j)) is not :apart
@@ -61,36 +73,97 @@ pub fn Walls.is_simple(self) -> Bool {
 
 // Returns the closest contact that any wall has with any wall of the other ring.
 pub fn Walls.contact(self, other: [Point]) -> Contact {
+  claim (result is :apart) == not rings_meet(other, @ring)
+  claim (result is :crossing) == rings_cross(other, @ring)
+
   var closest = Contact.apart
   for i in 0..other.size {
-    theirs = wall(other, i)
-    is_crossed = @tree.any_near(theirs.bounds(), j => {
-      contact = theirs.contact(wall(@ring, j))
-      if contact is :touching { closest = :touching }
-      contact is :crossing
-    })
+    invariant closest is not :crossing
+    invariant (closest is :touching) == any k in 0..i {
+      any j in 0..@ring.size { have_common_point(wall_of(other, k), wall_of(@ring, j)) }
+    }
 
-    if is_crossed { return :crossing }
+    invariant every k in 0..i {
+      every j in 0..@ring.size { not cross(wall_of(other, k), wall_of(@ring, j)) }
+    }
+
+    contact = @contact_with(wall(other, i))
+    if contact is :crossing { return :crossing }
+    if contact is :touching { closest = :touching }
   }
 
   closest
+}
+
+fn Walls.contact_with(self, theirs: Segment) -> Contact {
+  claim (result is not :apart)
+    == any j in 0..@ring.size { have_common_point(theirs, wall_of(@ring, j)) }
+  claim (result is :crossing) == any j in 0..@ring.size { cross(theirs, wall_of(@ring, j)) }
+
+  proof far_walls_are_apart(self, theirs)
+  area = theirs.bounds()
+  var closest = Contact.apart, next = @tree.next_near(0, area)
+  while next < @ring.size {
+    invariant next <= @ring.size and closest is not :crossing
+    invariant (closest is :touching)
+      == any j in 0..next { have_common_point(theirs, wall_of(@ring, j)) }
+    invariant every j in 0..next { not cross(theirs, wall_of(@ring, j)) }
+
+    contact = theirs.contact(wall(@ring, next))
+    if contact is :crossing { return :crossing }
+    if contact is :touching { closest = :touching }
+    next = @tree.next_near(next + 1, area)
+  }
+
+  closest
+}
+
+proof fn far_walls_are_apart(walls: Walls, other: Segment) {
+  claim every j in 0..walls.ring.size {
+    if have_common_point(other, wall_of(walls.ring, j)) or cross(other, wall_of(walls.ring, j)) {
+      walls.tree.box_around(j).meets(other.bounds())
+    }
+  } by {
+    meeting_is_seen(other, wall_of(walls.ring, j))
+    prove other.contact(wall_of(walls.ring, j)) is not :apart
+  }
 }
 
 pub type Place = inside | on_wall | outside
 
 // Counts the walls that cross a ray going east from the point.
 pub fn Walls.locate(self, point: Point) -> Place {
+  spec here = position_of(point)
+  claim (result is :on_wall) == is_on(@ring, here)
+  claim result is :on_wall or (result is :inside) == encloses(@ring, here)
+
+  proof beyond_the_box(@ring, @bounds, point)
   if not @bounds.has(point) { return :outside }
-  var is_inside = false
-  is_on_wall = @tree.any_near(Bounds.between(point, Point { x: @bounds.high.x, y: point.y }), i => {
-    this = wall(@ring, i)
-    side = this.side(point)
-    if (this.from.y > point.y) != (this.to.y > point.y) and (side > 0) == (this.to.y > point.y) {
-      is_inside = not is_inside
+  ray = Bounds.between(point, Point { x: @bounds.high.x, y: point.y })
+  prove every i in 0..@ring.size {
+    if is_east_of(wall_of(@ring, i), here) or is_near(here, wall_of(@ring, i), 0) {
+      @tree.box_around(i).meets(ray)
     }
+  } by {
+    ray_meets_box(wall_of(@ring, i), point)
+  }
 
-    side == 0 and this.bounds().has(point)
-  })
+  var is_inside = false, next = @tree.next_near(0, ray)
+  while next < @ring.size {
+    invariant next <= @ring.size and is_inside == (count_east(@ring, point, next) % 2 == 1)
+    invariant every i in 0..next { not is_near(here, wall_of(@ring, i), 0) }
 
-  if is_on_wall { :on_wall } else if is_inside { :inside } else { :outside }
+    this = wall(@ring, next)
+    side = this.side(point)
+    proof in_line_and_box(point, this)
+    if side == 0 and this.bounds().has(point) { return :on_wall }
+    is_east =
+      (this.from.y > point.y) != (this.to.y > point.y) and (side > 0) == (this.to.y > point.y)
+    prove is_east == is_east_of(this, here)
+    if is_east { is_inside = not is_inside }
+    prove is_inside == (count_east(@ring, point, next + 1) % 2 == 1)
+    next = @tree.next_near(next + 1, ray)
+  }
+
+  if is_inside { :inside } else { :outside }
 }

@@ -1,8 +1,8 @@
 // Why the ends of two segments are enough to say whether they meet, or come near each other.
 
 import ../exact {
-  Fraction, along, are_within, come_within, cross, have_common_point, is_near, is_no_longer,
-  position_of, turn,
+  Fraction, along, are_within, come_within, cross, doubles_back, have_common_point, is_near,
+  is_no_longer, position_of, turn,
 }
 import ../plane { Point, Segment }
 import ./nearest { measures_within, measuring_is_right }
@@ -319,4 +319,28 @@ proof fn no_weight_on_first(a: Segment, b: Segment, pair: Pair, distance: Int) {
   end = Fraction { part: Int(pair.a_from == 0), whole: 1 }
   pair_is_near(a, b, pair, end, distance)
   prove along(a, end) == position_of(if pair.a_from == 0 { a.to } else { a.from })
+}
+
+// The test that `Walls.is_simple` makes at each corner.
+pub proof fn doubling_back_is_seen(first: Segment, second: Segment) {
+  require first.to == second.from
+
+  spec (x, y) = (first.from.x - first.to.x, first.from.y - first.to.y)
+  spec (u, v) = (second.to.x - first.to.x, second.to.y - first.to.y)
+  claim doubles_back(first, second) == (turn(first, second.to) == 0 and x * u + y * v >= 0)
+
+  in_line_and_box(first.from, second)
+  in_line_and_box(second.to, first)
+  prove turn(first, second.to) == y * u - x * v and turn(second, first.from) == y * u - x * v
+  if y * u == x * v { one_holds_the_other(x, y, u, v) }
+}
+
+proof fn one_holds_the_other(x: Int, y: Int, u: Int, v: Int) {
+  require y * u == x * v
+
+  claim (x * u + y * v >= 0)
+      == ((min(0, u) <= x <= max(0, u) and min(0, v) <= y <= max(0, v))
+        or (min(0, x) <= u <= max(0, x) and min(0, y) <= v <= max(0, y))) by {
+    cases x > 0, x < 0, y > 0, y < 0, u > 0, u < 0, v > 0, v < 0
+  }
 }

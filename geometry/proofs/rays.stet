@@ -1,0 +1,85 @@
+// Facts about counting the walls that are east of a point.
+
+import ../exact { encloses, is_east_of, is_near, is_on, position_of, turn, wall_of }
+import ../plane { Bounds, Point, Segment }
+import ./meeting { in_line_and_box }
+
+pub spec fn count_east(ring: [Point], point: Point, end: Int) -> Int {
+  require 0 <= end <= ring.size
+
+  range_list(0, end).count(i => is_east_of(wall_of(ring, i), position_of(point)))
+}
+
+// A wall that counts, or has the point on it, reaches the ray.
+pub proof fn ray_meets_box(this: Segment, point: Point) {
+  claim if is_east_of(this, position_of(point)) or is_near(position_of(point), this, 0) {
+    point.x <= max(this.from.x, this.to.x)
+      and min(this.from.y, this.to.y) <= point.y <= max(this.from.y, this.to.y)
+  }
+
+  in_line_and_box(point, this)
+}
+
+pub proof fn beyond_the_box(ring: [Point], bounds: Bounds, point: Point) {
+  require every corner in ring { bounds.has(corner) }
+
+  spec here = position_of(point)
+  claim bounds.has(point) or not (is_on(ring, here) or encloses(ring, here))
+
+  if not bounds.has(point) {
+    prove every i in 0..ring.size { not is_near(here, wall_of(ring, i), 0) } by {
+      in_line_and_box(point, wall_of(ring, i))
+    }
+
+    if point.x < bounds.low.x {
+      prove every i in 0..ring.size {
+        is_east_of(wall_of(ring, i), here)
+          == ((wall_of(ring, i).from.y > point.y) != (wall_of(ring, i).to.y > point.y))
+      } by {
+        all_east(wall_of(ring, i), point)
+      }
+
+      changes_cancel(
+        ring,
+        ring.size,
+        this => is_east_of(this, here),
+        _ => false,
+        corner => corner.y > point.y,
+      )
+    } else {
+      prove every i in 0..ring.size { not is_east_of(wall_of(ring, i), here) } by {
+        ray_meets_box(wall_of(ring, i), point)
+      }
+    }
+  }
+}
+
+proof fn all_east(this: Segment, point: Point) {
+  require point.x < this.from.x, point.x < this.to.x
+
+  claim is_east_of(this, position_of(point)) == ((this.from.y > point.y) != (this.to.y > point.y))
+}
+
+// Say that two tests differ on just those walls that enter or leave a region. A ring leaves it as
+// often as it enters, so the two counts are both odd or both even.
+proof fn changes_cancel(
+  ring: [Point],
+  end: Int,
+  a: fn(Segment) -> Bool,
+  b: fn(Segment) -> Bool,
+  is_in_region: fn(Point) -> Bool,
+) {
+  require 0 <= end <= ring.size
+  require every i in 0..ring.size {
+    (a(wall_of(ring, i)) != b(wall_of(ring, i)))
+      == (is_in_region(wall_of(ring, i).from) != is_in_region(wall_of(ring, i).to))
+  }
+
+  decreases end
+
+  claim (range_list(0, end).count(i => a(wall_of(ring, i))) % 2
+      == range_list(0, end).count(i => b(wall_of(ring, i))) % 2)
+    == (end == 0 or is_in_region(ring[0]) == is_in_region(wall_of(ring, end - 1).to))
+
+  if end > 0 { changes_cancel(ring, end - 1, a, b, is_in_region) }
+}
