@@ -1,7 +1,9 @@
 // A building as it's drawn on the map, and what makes that drawing a possible one.
 
 import ./box_tree { BoxTree }
+import ./exact { encloses, is_on, is_simple_ring, position_of, rings_cross, rings_meet }
 import ./plane { Bounds, Contact, Point }
+import ./proofs/rays { boxes_apart }
 import ./rings { Walls }
 
 // Each outline is a ring, so a wall joins its last corner to its first.
@@ -46,14 +48,63 @@ pub fn tidied(building: Building) -> Building {
 // input. An outline that we've changed has to keep them apart.
 pub type Spacing = may_touch | apart
 
+pub spec fn has_simple_rings(building: Building) -> Bool {
+  is_simple_ring(building.outline)
+    and every yard in building.courtyards { is_simple_ring(yard.outline) }
+}
+
+pub spec fn has_courtyards_in_place(building: Building, spacing: Spacing) -> Bool {
+  every index in 0..building.courtyards.size { has_in_place(building, index, spacing) }
+}
+
+// Whether a courtyard is within the outline, and clear of the courtyards before it.
+spec fn has_in_place(building: Building, index: Int, spacing: Spacing) -> Bool {
+  require 0 <= index < building.courtyards.size
+
+  yard = building.courtyards[index].outline
+  is_within(yard, building.outline, spacing) and every other in 0..index {
+    are_side_by_side(yard, building.courtyards[other].outline, spacing)
+  }
+}
+
+spec fn are_spaced(a: [Point], b: [Point], spacing: Spacing) -> Bool {
+  if spacing is :apart { not rings_meet(a, b) } else { not rings_cross(a, b) }
+}
+
+spec fn is_within(yard: [Point], outline: [Point], spacing: Spacing) -> Bool {
+  are_spaced(yard, outline, spacing) and every corner in yard {
+    is_on(outline, position_of(corner)) or encloses(outline, position_of(corner))
+  }
+}
+
+spec fn are_side_by_side(a: [Point], b: [Point], spacing: Spacing) -> Bool {
+  opaque
+  are_spaced(b, a, spacing) and has_no_corner_inside(a, b) and has_no_corner_inside(b, a)
+}
+
+spec fn has_no_corner_inside(ring: [Point], other: [Point]) -> Bool {
+  every corner in ring {
+    is_on(other, position_of(corner)) or not encloses(other, position_of(corner))
+  }
+}
+
 // Returns a flaw of a tidied building, if it has any.
 pub fn find_flaw(building: Building, spacing: Spacing) -> Flaw? {
+  claim (result is none)
+    == (has_simple_rings(building) and has_courtyards_in_place(building, spacing))
+
   if building.outline.is_empty() { return :bad_outline }
   outer = Walls(building.outline)
   if not outer.is_simple() { return :bad_outline }
 
   var yards = List<Walls>()
   for index, yard in building.courtyards {
+    invariant yards.size == index
+    invariant every i in 0..index {
+      yards[i].ring == building.courtyards[i].outline
+        and is_simple_ring(building.courtyards[i].outline)
+    }
+
     if yard.outline.is_empty() { return :bad_courtyard(index) }
     yards.push(Walls(yard.outline))
     if not yards[index].is_simple() { return :bad_courtyard(index) }
@@ -61,14 +112,21 @@ pub fn find_flaw(building: Building, spacing: Spacing) -> Flaw? {
 
   tree = BoxTree.new(yards.size, index => yards[index].bounds)
   for index, yard in yards {
-    is_misplaced = not allows(spacing, outer.contact(yard.ring))
-      or yard.ring.any(corner => outer.locate(corner) is :outside)
-      or tree.any_near(yard.bounds, other => other < index and overlap(yard, yards[other], spacing))
+    invariant every earlier in 0..index { has_in_place(building, earlier, spacing) }
 
+    is_misplaced = leaves(yard, outer, spacing) or overlaps_earlier(yards, tree, index, spacing)
+    prove is_misplaced == not has_in_place(building, index, spacing)
     if is_misplaced { return :misplaced_courtyard(index) }
   }
 
   none
+}
+
+fn leaves(yard: Walls, outer: Walls, spacing: Spacing) -> Bool {
+  claim result == not is_within(yard.ring, outer.ring, spacing)
+
+  not allows(spacing, outer.contact(yard.ring))
+    or yard.ring.any(corner => outer.locate(corner) is :outside)
 }
 
 table allows(spacing: Spacing, contact: Contact) -> Bool {
@@ -77,9 +135,50 @@ table allows(spacing: Spacing, contact: Contact) -> Bool {
   _          | _         => false
 }
 
+fn overlaps_earlier(yards: [Walls], tree: BoxTree, index: Size, spacing: Spacing) -> Bool {
+  proved require index < yards.size and tree.count == yards.size
+  proved require every i, yard in yards { tree.box_around(i).surrounds(yard.bounds) }
+
+  claim result == any other in 0..index {
+    not are_side_by_side(yards[index].ring, yards[other].ring, spacing)
+  }
+
+  yard = yards[index]
+  prove every other in 0..index {
+    tree.box_around(other).meets(yard.bounds)
+      or are_side_by_side(yard.ring, yards[other].ring, spacing)
+  } by {
+    far_yards_are_side_by_side(yard, yards[other], spacing)
+  }
+
+  var next = tree.next_near(0, yard.bounds)
+  while next < index {
+    invariant every other in 0..min(next, index) {
+      are_side_by_side(yard.ring, yards[other].ring, spacing)
+    }
+
+    if overlap(yard, yards[next], spacing) { return true }
+    next = tree.next_near(next + 1, yard.bounds)
+  }
+
+  false
+}
+
 fn overlap(a: Walls, b: Walls, spacing: Spacing) -> Bool {
+  claim result == not are_side_by_side(a.ring, b.ring, spacing)
+
+  proof far_yards_are_side_by_side(a, b, spacing)
   if not a.bounds.meets(b.bounds) { return false }
   not allows(spacing, a.contact(b.ring))
     or a.ring.any(corner => b.locate(corner) is :inside)
     or b.ring.any(corner => a.locate(corner) is :inside)
+}
+
+proof fn far_yards_are_side_by_side(a: Walls, b: Walls, spacing: Spacing) {
+  claim a.bounds.meets(b.bounds) or are_side_by_side(a.ring, b.ring, spacing)
+
+  if not a.bounds.meets(b.bounds) {
+    boxes_apart(a.ring, a.bounds, b.ring, b.bounds)
+    boxes_apart(b.ring, b.bounds, a.ring, a.bounds)
+  }
 }

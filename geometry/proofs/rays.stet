@@ -1,8 +1,11 @@
 // Facts about counting the walls that are east of a point.
 
-import ../exact { encloses, is_east_of, is_near, is_on, position_of, turn, wall_of }
+import ../exact {
+  cross, encloses, have_common_point, is_east_of, is_near, is_on, position_of, rings_cross,
+  rings_meet, turn, wall_of,
+}
 import ../plane { Bounds, Point, Segment }
-import ./meeting { in_line_and_box }
+import ./meeting { ends_decide, in_line_and_box, meeting_is_seen }
 
 pub spec fn count_east(ring: [Point], point: Point, end: Int) -> Int {
   require 0 <= end <= ring.size
@@ -51,6 +54,27 @@ pub proof fn beyond_the_box(ring: [Point], bounds: Bounds, point: Point) {
         ray_meets_box(wall_of(ring, i), point)
       }
     }
+  }
+}
+
+pub proof fn boxes_apart(a: [Point], a_box: Bounds, b: [Point], b_box: Bounds) {
+  require every corner in a { a_box.has(corner) }
+  require every corner in b { b_box.has(corner) }
+  require not a_box.meets(b_box)
+
+  claim not rings_meet(a, b) and not rings_cross(a, b)
+  claim every corner in a { not encloses(b, position_of(corner)) } by {
+    beyond_the_box(b, b_box, corner)
+  }
+
+  prove every i in 0..a.size {
+    every j in 0..b.size {
+      not have_common_point(wall_of(a, i), wall_of(b, j))
+        and not cross(wall_of(a, i), wall_of(b, j))
+    }
+  } by {
+    meeting_is_seen(wall_of(a, i), wall_of(b, j))
+    ends_decide(wall_of(a, i), wall_of(b, j), 0)
   }
 }
 
