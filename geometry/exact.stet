@@ -7,7 +7,7 @@ import ./plane { Point, Segment }
 pub spec data Fraction { part: Int, whole: Int } where 0 <= part <= whole and whole > 0
 
 // The point at x / scale and y / scale.
-pub spec data Position { x: Int, y: Int, scale: Int }
+pub spec data Position { x: Int, y: Int, scale: Int } where scale > 0
 
 pub spec fn position_of(point: Point) -> Position { Position { x: point.x, y: point.y, scale: 1 } }
 
@@ -94,6 +94,10 @@ pub spec fn rings_cross(a: [Point], b: [Point]) -> Bool {
   any i in 0..a.size {
     any j in 0..b.size { cross(wall_of(a, i), wall_of(b, j)) }
   }
+}
+
+pub spec fn reaches_ring(line: Segment, ring: [Point], distance: Int) -> Bool {
+  any i in 0..ring.size { come_within(wall_of(ring, i), line, distance) }
 }
 
 pub spec fn is_on(ring: [Point], position: Position) -> Bool {

@@ -1,7 +1,13 @@
 // Finds whether a building covers any footpath.
 
+part proofs/footpaths
+
 import ./box_tree { BoxTree }
 import ./building { Building }
+import ./exact {
+  Fraction, Position, along, are_within, come_within, encloses, is_near, is_no_longer, is_on,
+  position_of, reaches_ring, wall_of,
+}
 import ./plane { Bounds, Distance, Point, Segment }
 import ./rings { Walls, wall }
 
@@ -9,25 +15,85 @@ import ./rings { Walls, wall }
 // An odd width is rounded up. A path of one point is a disk.
 pub data Footpath { points: List<Point>, width: Distance = 0 }
 
-// One straight piece of a path. `bounds` includes its width.
-data Stretch { line: Segment, half_width: Distance, bounds: Bounds }
+// Whether any point of the path, to its full width, is under the roof or on a wall.
+pub spec fn covers_path(building: Building, path: Footpath) -> Bool {
+  any i in 0..line_count(path) {
+    covers_line(building, line_of(path, i), (path.width + 1) / 2)
+  }
+}
 
-pub type Footpaths { stretches: List<Stretch>, tree: BoxTree }
+spec fn line_count(path: Footpath) -> Int {
+  if path.points.size == 1 { 1 } else { path.points.size - 1 }
+}
+
+spec fn line_of(path: Footpath, i: Int) -> Segment {
+  require 0 <= i < line_count(path)
+
+  Segment { from: path.points[i], to: path.points[min(i + 1, path.points.size - 1)] }
+}
+
+spec fn covers_line(building: Building, line: Segment, half_width: Int) -> Bool {
+  opaque
+  any spot: Position {
+    is_near(spot, line, half_width) and stands_on(building, spot)
+  }
+}
+
+spec fn stands_on(building: Building, spot: Position) -> Bool {
+  is_on_yard_wall = building.courtyards.any(yard => is_on(yard.outline, spot))
+  is_in_yard = building.courtyards.any(yard => encloses(yard.outline, spot))
+  is_on(building.outline, spot)
+    or (encloses(building.outline, spot) and (is_on_yard_wall or not is_in_yard))
+}
+
+// One straight piece of a path. `bounds` includes its width.
+type Stretch { line: Segment, half_width: Distance, bounds: Bounds }
+  claim @bounds == @line.bounds().grown(@half_width)
+
+pub type Footpaths {
+  pub readonly paths: ProofOnly<List<Footpath>>,
+  stretches: List<Stretch>,
+  tree: BoxTree,
+}
+  claim are_stretches_of(@stretches, @paths) and @tree.count == @stretches.size
+  claim every i, stretch in @stretches { @tree.box_around(i).surrounds(stretch.bounds) }
 
 pub fn Footpaths.new(paths: [Footpath]) -> Footpaths {
+  claim result.paths == paths
+
   var stretches = List<Stretch>()
-  for path in paths {
-    half_width = path.width.ceil_div(2)
-    for i, to in path.points {
-      if i == 0 and path.points.size > 1 { continue }
-      line = Segment { from: path.points[max(i - 1, 0)], to }
-      stretches.push(Stretch { line, half_width, bounds: line.bounds().grown(half_width) })
-    }
+  for done, path in paths {
+    invariant are_stretches_of(stretches, paths[..done])
+
+    spec before = stretches
+    add_stretches(edit stretches, path)
+    proof one_more_path(before, stretches, paths[..done], path)
+    prove paths[..done + 1] == paths[..done] + [path]
   }
 
+  spec unsorted = stretches
   stretches.sort_by_int(stretch => z_order(stretch.bounds.center()))
+  proof order_is_ignored(unsorted, stretches, paths)
   tree = BoxTree.new(stretches.size, i => stretches[i].bounds)
-  Footpaths { stretches, tree }
+  Footpaths { paths: proof_only(paths), stretches, tree }
+}
+
+fn add_stretches(edit stretches: List<Stretch>, path: Footpath) {
+  claim adds_path(old stretches, stretches, path)
+
+  half_width = path.width.ceil_div(2)
+  spec before = stretches
+  for i, to in path.points {
+    invariant stretches.size == before.size + if path.points.size > 1 { max(i - 1, 0) } else { i }
+    invariant before.is_prefix_of(stretches)
+    invariant every k in before.size..stretches.size {
+      stretches[k].is_part_of(path, k - before.size)
+    }
+
+    if i == 0 and path.points.size > 1 { continue }
+    line = Segment { from: path.points[max(i - 1, 0)], to }
+    stretches.push(Stretch { line, half_width, bounds: line.bounds().grown(half_width) })
+  }
 }
 
 // Interleaves the bits of x and y, so that points with close keys tend to be close on the map.
@@ -44,23 +110,73 @@ fn spread(coordinate: i32) -> u64 {
 
 // Whether any point of any path is under the building's roof or on one of its walls.
 pub fn Footpaths.are_covered_by(self, building: Building) -> Bool {
+  claim result == any path in @paths { covers_path(building, path) } by {
+    stretches_stand_for_paths(@stretches, @paths, building)
+  }
+
   outer = Walls(building.outline)
-  @tree.any_near(outer.bounds, i => {
-    @stretches[i].bounds.meets(outer.bounds) and covers(building, outer, @stretches[i])
-  })
+  prove every stretch in @stretches {
+    stretch.bounds.meets(outer.bounds) or not stretch.is_covered_by(building)
+  } by {
+    far_stretch_is_clear(building, outer, stretch)
+  }
+
+  var next = @tree.next_near(0, outer.bounds)
+  while next < @stretches.size {
+    invariant next <= @stretches.size
+      and every i in 0..next { not @stretches[i].is_covered_by(building) }
+
+    stretch = @stretches[next]
+    if stretch.bounds.meets(outer.bounds) and covers(building, outer, stretch) { return true }
+    next = @tree.next_near(next + 1, outer.bounds)
+  }
+
+  false
 }
 
 // A stretch that reaches no wall is either all under the roof or all in the open.
 fn covers(building: Building, outer: Walls, stretch: Stretch) -> Bool {
+  proved require outer.ring == building.outline
+
+  claim result == stretch.is_covered_by(building)
+
+  proof start_decides(building, stretch.line, stretch.half_width)
   if reaches_wall(stretch, building.outline) { return true }
   if outer.locate(stretch.line.from) is :outside { return false }
-  building.courtyards.any(yard => reaches_wall(stretch, yard.outline))
-    or building.courtyards.all(yard => Walls(yard.outline).locate(stretch.line.from) is :outside)
+  for i, yard in building.courtyards {
+    invariant every k in 0..i {
+      not reaches_ring(stretch.line, building.courtyards[k].outline, stretch.half_width)
+    }
+
+    if reaches_wall(stretch, yard.outline) { return true }
+  }
+
+  for i, yard in building.courtyards {
+    invariant every k in 0..i {
+      not encloses(building.courtyards[k].outline, position_of(stretch.line.from))
+    }
+
+    if Walls(yard.outline).locate(stretch.line.from) is not :outside { return false }
+  }
+
+  true
 }
 
 fn reaches_wall(stretch: Stretch, ring: [Point]) -> Bool {
-  ring.size.any_below(i => {
+  claim result == reaches_ring(stretch.line, ring, stretch.half_width)
+
+  for i in 0..ring.size {
+    invariant every k in 0..i {
+      not come_within(wall_of(ring, k), stretch.line, stretch.half_width)
+    }
+
     this = wall(ring, i)
-    this.bounds().meets(stretch.bounds) and this.passes_within(stretch.half_width, stretch.line)
-  })
+    proof far_wall_is_clear(this, stretch)
+    if this.bounds().meets(stretch.bounds)
+        and this.passes_within(stretch.half_width, stretch.line) {
+      return true
+    }
+  }
+
+  false
 }

@@ -7,7 +7,7 @@ import ./exact {
 }
 import ./plane { Bounds, Contact, Point, Segment, dot }
 import ./proofs/meeting { doubling_back_is_seen, in_line_and_box, meeting_is_seen }
-import ./proofs/rays { beyond_the_box, count_east, ray_meets_box }
+import ./proofs/rays { beyond_the_box, count_east, only_one_counts, ray_meets_box }
 
 // Returns the wall that starts at a corner.
 pub fn wall(ring: [Point], index: Int) -> Segment {
@@ -161,8 +161,9 @@ pub fn Walls.locate(self, point: Point) -> Place {
       (this.from.y > point.y) != (this.to.y > point.y) and (side > 0) == (this.to.y > point.y)
     prove is_east == is_east_of(this, here)
     if is_east { is_inside = not is_inside }
-    prove is_inside == (count_east(@ring, point, next + 1) % 2 == 1)
+    spec tried = next
     next = @tree.next_near(next + 1, ray)
+    proof only_one_counts(@ring, point, tried, next)
   }
 
   if is_inside { :inside } else { :outside }

@@ -136,7 +136,7 @@ proof fn line_is_nearest(ux: Int, uy: Int, x: Int, y: Int, area: Int, whole: Int
     <= whole * whole * ((ux * ux + uy * uy) * (distance * distance))
 }
 
-proof fn scaling_keeps_length(x: Int, y: Int, length: Int, scale: Int) {
+pub proof fn scaling_keeps_length(x: Int, y: Int, length: Int, scale: Int) {
   require scale > 0
 
   claim is_no_longer(scale * x, scale * y, scale * length) == is_no_longer(x, y, length)

@@ -13,6 +13,17 @@ pub spec fn count_east(ring: [Point], point: Point, end: Int) -> Int {
   range_list(0, end).count(i => is_east_of(wall_of(ring, i), position_of(point)))
 }
 
+pub proof fn only_one_counts(ring: [Point], point: Point, first: Int, end: Int) {
+  require 0 <= first < end <= ring.size
+  require every i in first + 1..end { not is_east_of(wall_of(ring, i), position_of(point)) }
+  decreases end
+
+  claim count_east(ring, point, end)
+    == count_east(ring, point, first) + Int(is_east_of(wall_of(ring, first), position_of(point)))
+
+  if end > first + 1 { only_one_counts(ring, point, first, end - 1) }
+}
+
 // A wall that counts, or has the point on it, reaches the ray.
 pub proof fn ray_meets_box(this: Segment, point: Point) {
   claim if is_east_of(this, position_of(point)) or is_near(position_of(point), this, 0) {
@@ -86,7 +97,7 @@ proof fn all_east(this: Segment, point: Point) {
 
 // Say that two tests differ on just those walls that enter or leave a region. A ring leaves it as
 // often as it enters, so the two counts are both odd or both even.
-proof fn changes_cancel(
+pub proof fn changes_cancel(
   ring: [Point],
   end: Int,
   a: fn(Segment) -> Bool,
