@@ -96,6 +96,22 @@ pub spec fn rings_cross(a: [Point], b: [Point]) -> Bool {
   }
 }
 
+// Whether every point of every wall of the ring is at most `distance` from some wall of the other.
+pub spec fn stays_within(ring: [Point], other: [Point], distance: Int) -> Bool {
+  every i in 0..ring.size {
+    every at: Fraction {
+      any j in 0..other.size {
+        is_near(along(wall_of(ring, i), at), wall_of(other, j), distance)
+      }
+    }
+  }
+}
+
+pub spec fn are_close(a: [Point], b: [Point], distance: Int) -> Bool {
+  opaque
+  stays_within(a, b, distance) and stays_within(b, a, distance)
+}
+
 pub spec fn reaches_ring(line: Segment, ring: [Point], distance: Int) -> Bool {
   any i in 0..ring.size { come_within(wall_of(ring, i), line, distance) }
 }

@@ -1,6 +1,8 @@
 // Whether one ring stays close to another, along the whole of both and not just at their corners.
 
+import ./exact { are_close, is_near, position_of, wall_of }
 import ./plane { Distance, Point }
+import ./proofs/walking { can_walk, route, whole_walk_is_enough, wrapped }
 import ./rings { wall }
 
 // Looks for a way to walk once around both rings together, never more than `tolerance` apart. True
@@ -12,15 +14,17 @@ import ./rings { wall }
 pub fn follows(original: [Point], changed: [Point], tolerance: Distance) -> Bool {
   require original.size > 0, changed.size > 0
 
+  claim if result { are_close(original, changed, tolerance) }
+
   // Of several walls in a row that could start the walk, only the first is tried.
-  var was_near = false
+  var could_start = false
   for start in 0..original.size {
-    is_near = wall(original, start).is_within(tolerance, changed[0])
-    if is_near and not was_near and walks_around(original, start, changed, tolerance) {
+    can_start = wall(original, start).is_within(tolerance, changed[0])
+    if can_start and not could_start and walks_around(original, start, changed, tolerance) {
       return true
     }
 
-    was_near = is_near
+    could_start = can_start
   }
 
   false
@@ -28,20 +32,53 @@ pub fn follows(original: [Point], changed: [Point], tolerance: Distance) -> Bool
 
 // The walk starts and ends at the first corner of `changed`, beside the wall `start` of `original`.
 fn walks_around(original: [Point], start: Int, changed: [Point], tolerance: Distance) -> Bool {
+  proved require 0 <= start < original.size and changed.size > 0
+  proved require is_near(position_of(changed[0]), wall_of(original, start), tolerance)
+
+  claim if result { are_close(original, changed, tolerance) } by {
+    whole_walk_is_enough(original, start, changed, tolerance)
+  }
+
+  spec (ours, theirs) = (route(original, start, original.size + 1), route(changed, 0, changed.size))
+
   // While one walker is on the wall `at`, the other can be on any wall from `first` to `last`.
   var at = start, first = 0, last = 0
   for corners_turned in 0..=original.size {
+    invariant at == wrapped(start + corners_turned, original.size)
+      and 0 <= first <= last < changed.size
+    invariant every j in first..=last { can_walk(ours, theirs, tolerance, corners_turned, j) }
+
     here = wall(original, at)
-    while last + 1 < changed.size and here.is_within(tolerance, changed[last + 1]) { last += 1 }
+    prove here == ours[corners_turned]
+    while last + 1 < changed.size and here.is_within(tolerance, changed[last + 1]) {
+      invariant first <= last < changed.size
+      invariant every j in first..=last { can_walk(ours, theirs, tolerance, corners_turned, j) }
+
+      prove theirs[last + 1].from == changed[last + 1]
+      prove can_walk(ours, theirs, tolerance, corners_turned, last + 1)
+      last += 1
+    }
+
     if corners_turned == original.size { break }
 
+    spec furthest = last
     while not wall(changed, last).is_within(tolerance, here.to) {
+      invariant first <= last <= furthest
+
       if last == first { return false }
       last -= 1
     }
 
     earliest = replace(edit first, last)
-    while first > earliest and wall(changed, first - 1).is_within(tolerance, here.to) { first -= 1 }
+    while first > earliest and wall(changed, first - 1).is_within(tolerance, here.to) {
+      invariant earliest <= first <= last
+      invariant every j in first..=last { is_near(position_of(here.to), theirs[j], tolerance) }
+
+      first -= 1
+    }
+
+    prove ours[corners_turned + 1].from == here.to
+    prove every j in first..=last { can_walk(ours, theirs, tolerance, corners_turned + 1, j) }
     at = if at + 1 < original.size { at + 1 } else { 0 }
   }
 
