@@ -1,11 +1,13 @@
 // Decides whether a changed building may stand in for the one that was drawn. The code that
 // squares, copies and simplifies only makes proposals, and a mistake there can only cost bytes.
 
-import ../geometry/building { Building, Courtyard, find_flaw }
+import ../geometry/building { Building, Courtyard, find_flaw, has_simple_rings }
+import ../geometry/exact { are_close, twice_signed_area }
 import ../geometry/footpaths { Footpaths }
 import ../geometry/plane { Distance, Point }
 import ../geometry/rings { twice_area }
 import ../geometry/tolerance { follows }
+import ./promises { important_count, is_like, keeps_clear, may_be_filled, resembles }
 
 pub data Rules { tolerance: Distance, small_courtyard_area: Size, footpaths: Footpaths }
 
@@ -33,21 +35,28 @@ pub fn Rules.allows(self, original: Building, changed: Building) -> Bool {
     important_count(changed.courtyards) == important_count(original.courtyards)
   }
 
+  // The same in plain geometry, along with what may become of each courtyard.
+  claim if result {
+    has_simple_rings(changed) and keeps_clear(changed, @footpaths.paths)
+  }
+
+  claim if result and original.courtyards.all(yard => twice_signed_area(yard.outline) >= 0) {
+    resembles(changed, original, @tolerance, @small_courtyard_area)
+  }
+
   if changed.id != original.id or not @is_close(original.outline, changed.outline) { return false }
 
   kept = original.courtyards.filter(yard => @keeps(yard))
   prove important_count(kept) == important_count(original.courtyards)
   if kept.size != changed.courtyards.size { return false }
   for i, yard in changed.courtyards {
+    invariant every k in 0..i { is_like(changed.courtyards[k], kept[k], @tolerance) }
+
     if yard.is_important != kept[i].is_important { return false }
     if not @is_close(kept[i].outline, yard.outline) { return false }
   }
 
   find_flaw(changed, :apart) is none and not @footpaths.are_covered_by(changed)
-}
-
-pub spec fn important_count(courtyards: [Courtyard]) -> Int {
-  courtyards.count(yard => yard.is_important)
 }
 
 // A ring that's thinner than the tolerance could follow its original and still be inside out.

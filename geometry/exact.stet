@@ -136,3 +136,15 @@ pub spec fn is_east_of(wall: Segment, position: Position) -> Bool {
     rise * position.scale <= y < 0 and leftward < 0
   }
 }
+
+// The shoelace formula. It's positive if the ring runs counterclockwise.
+pub spec fn twice_signed_area(ring: [Point]) -> Int {
+  if ring.size == 0 { 0 } else { swept(ring) + sweep(ring[ring.size - 1], ring[0]) }
+}
+
+pub spec fn swept(points: [Point]) -> Int {
+  if points.size < 2 { return 0 }
+  swept(points[..points.size - 1]) + sweep(points[points.size - 2], points[points.size - 1])
+}
+
+pub spec fn sweep(from: Point, to: Point) -> Int { from.x * to.y - to.x * from.y }

@@ -3,7 +3,7 @@
 import ./box_tree { BoxTree }
 import ./exact {
   cross, encloses, have_common_point, is_east_of, is_near, is_on, is_simple_ring, position_of,
-  rings_cross, rings_meet, wall_of, wall_stands_alone,
+  rings_cross, rings_meet, twice_signed_area, wall_of, wall_stands_alone,
 }
 import ./plane { Bounds, Contact, Point, Segment, dot }
 import ./proofs/meeting { doubling_back_is_seen, in_line_and_box, meeting_is_seen }
@@ -16,8 +16,17 @@ pub fn wall(ring: [Point], index: Int) -> Segment {
 
 // This is positive if the ring runs counterclockwise.
 pub fn twice_area(ring: [Point]) -> i128 {
+  claim result == twice_signed_area(ring)
+
   var sum: i128 = 0
-  for i in 1..ring.size - 1 { sum += wall(ring, i).side(ring[0]) }
+  for i in 1..ring.size - 1 {
+    invariant ring.size < 2 or sum == twice_signed_area(ring[..i + 1])
+
+    prove twice_signed_area(ring[..i + 2])
+      == twice_signed_area(ring[..i + 1]) + wall(ring, i).side(ring[0])
+    sum += wall(ring, i).side(ring[0])
+  }
+
   sum
 }
 
