@@ -2,11 +2,14 @@
 
 import ./box_tree { BoxTree }
 import ./exact {
-  cross, encloses, have_common_point, is_east_of, is_near, is_on, is_simple_ring, position_of,
-  rings_cross, rings_meet, twice_signed_area, wall_of, wall_stands_alone,
+  are_close, cross, encloses, have_common_point, is_east_of, is_near, is_on, is_simple_ring,
+  position_of, rings_cross, rings_meet, twice_signed_area, wall_of, wall_stands_alone,
 }
 import ./plane { Bounds, Contact, Point, Segment, dot }
 import ./proofs/meeting { doubling_back_is_seen, in_line_and_box, meeting_is_seen }
+import ./proofs/redrawing {
+  closing_corner_can_go, redrawing_keeps_close, repeats_can_go, turning_around,
+}
 import ./proofs/rays { beyond_the_box, count_east, only_one_counts, ray_meets_box }
 
 // Returns the wall that starts at a corner.
@@ -32,10 +35,29 @@ pub fn twice_area(ring: [Point]) -> i128 {
 
 // Returns the same ring, running counterclockwise, and with no corner given twice in a row.
 pub fn tidied(ring: [Point]) -> List<Point> {
+  claim are_close(ring, result, 0) and twice_signed_area(result) == twice_signed_area(ring).abs()
+
   var corners = copy ring
   corners.dedup()
-  if corners.size > 1 and corners.first() == corners.last() { _ = corners.pop() }
-  if twice_area(corners) < 0 { corners[1..].reverse() }
+  proof repeats_can_go(ring)
+  if corners.size > 1 and corners.first() == corners.last() {
+    proof {
+      closing_corner_can_go(corners)
+      redrawing_keeps_close(ring, corners, corners[..corners.size - 1], 0)
+    }
+
+    _ = corners.pop()
+  }
+
+  if twice_area(corners) < 0 {
+    spec clockwise = corners
+    corners[1..].reverse()
+    proof {
+      turning_around(clockwise, corners)
+      redrawing_keeps_close(ring, clockwise, corners, 0)
+    }
+  }
+
   corners
 }
 

@@ -49,7 +49,7 @@ proof fn on_wall_and_path(this: Segment, line: Segment, distance: Int, spot: Pos
   }
 }
 
-proof fn same_place(a: Position, b: Position, other: Position, distance: Int) {
+pub proof fn same_place(a: Position, b: Position, other: Position, distance: Int) {
   require are_within(a, b, 0), are_within(a, other, distance)
 
   claim are_within(b, other, distance)
@@ -65,7 +65,7 @@ proof fn same_place(a: Position, b: Position, other: Position, distance: Int) {
   scaling_keeps_length(u, v, distance * b.scale * other.scale, a.scale)
 }
 
-proof fn no_length(x: Int, y: Int) { claim is_no_longer(x, y, 0) == (x == 0 and y == 0) }
+pub proof fn no_length(x: Int, y: Int) { claim is_no_longer(x, y, 0) == (x == 0 and y == 0) }
 
 pub proof fn wall_has_its_points(this: Segment, at: Fraction) {
   claim is_near(along(this, at), this, 0)

@@ -1,0 +1,277 @@
+// Why a ring is the same one if it drops a repeated corner, runs the other way, or starts
+// elsewhere.
+
+import ../exact {
+  Fraction, Position, along, are_close, are_within, is_near, stays_within, swept, sweep,
+  twice_signed_area, wall_of,
+}
+import ../plane { Point, Segment }
+import ./sides { no_length, same_place }
+
+spec fn turned_around(this: Segment) -> Segment { Segment { from: this.to, to: this.from } }
+
+spec fn is_part_of(this: Segment, other: Segment) -> Bool {
+  this == other
+    or this == turned_around(other)
+    or (this.from == this.to and this.from == other.from)
+}
+
+spec fn has_wall(ring: [Point], this: Segment) -> Bool {
+  any j in 0..ring.size { is_part_of(this, wall_of(ring, j)) }
+}
+
+spec fn has_walls_of(ring: [Point], other: [Point]) -> Bool {
+  every i in 0..other.size { has_wall(ring, wall_of(other, i)) }
+}
+
+proof fn same_walls_are_close(a: [Point], b: [Point]) {
+  require has_walls_of(a, b), has_walls_of(b, a)
+
+  claim are_close(a, b, 0)
+
+  same_walls_stay_within(a, b)
+  same_walls_stay_within(b, a)
+}
+
+proof fn same_walls_stay_within(a: [Point], b: [Point]) {
+  require has_walls_of(b, a)
+
+  claim stays_within(a, b, 0)
+
+  prove every i in 0..a.size {
+    every at: Fraction {
+      any j in 0..b.size { is_near(along(wall_of(a, i), at), wall_of(b, j), 0) }
+    }
+  } by {
+    prove has_wall(b, wall_of(a, i))
+    prove every j in 0..b.size {
+      if is_part_of(wall_of(a, i), wall_of(b, j)) {
+        is_near(along(wall_of(a, i), at), wall_of(b, j), 0)
+      }
+    } by {
+      part_is_on_the_whole(wall_of(a, i), wall_of(b, j), at)
+    }
+  }
+}
+
+proof fn part_is_on_the_whole(this: Segment, other: Segment, at: Fraction) {
+  require is_part_of(this, other)
+
+  claim is_near(along(this, at), other, 0)
+
+  part = if this == other {
+    at.part
+  } else if this == turned_around(other) {
+    at.whole - at.part
+  } else {
+    0
+  }
+
+  there = Fraction { part, whole: at.whole }
+  prove along(this, at) == along(other, there)
+  no_length(0, 0)
+  prove are_within(along(this, at), along(other, there), 0)
+}
+
+// What's close to a ring is close to any other drawing of it.
+pub proof fn redrawing_keeps_close(
+  drawn: [Point],
+  redrawn: [Point],
+  other: [Point],
+  distance: Int,
+) {
+  require are_close(drawn, redrawn, 0), are_close(redrawn, other, distance)
+
+  claim are_close(drawn, other, distance)
+
+  unfold are_close(drawn, redrawn, 0)
+  unfold are_close(redrawn, other, distance)
+  prove stays_within(drawn, other, distance) by {
+    prove every i in 0..drawn.size {
+      every at: Fraction { is_near_ring(along(wall_of(drawn, i), at), other, distance) }
+    } by {
+      two_steps(along(wall_of(drawn, i), at), redrawn, 0, other, distance)
+    }
+  }
+
+  prove stays_within(other, drawn, distance) by {
+    prove every i in 0..other.size {
+      every at: Fraction { is_near_ring(along(wall_of(other, i), at), drawn, distance) }
+    } by {
+      two_steps(along(wall_of(other, i), at), redrawn, distance, drawn, 0)
+    }
+  }
+}
+
+spec fn is_near_ring(spot: Position, ring: [Point], distance: Int) -> Bool {
+  any j in 0..ring.size { is_near(spot, wall_of(ring, j), distance) }
+}
+
+proof fn two_steps(spot: Position, middle: [Point], first: Int, ring: [Point], second: Int) {
+  require first == 0 or second == 0,
+    is_near_ring(spot, middle, first),
+    stays_within(middle, ring, second)
+
+  claim is_near_ring(spot, ring, first + second)
+
+  prove every i in 0..middle.size {
+    every s: Fraction {
+      if are_within(spot, along(wall_of(middle, i), s), first) {
+        is_near_ring(spot, ring, first + second)
+      }
+    }
+  } by {
+    between = along(wall_of(middle, i), s)
+    prove is_near_ring(between, ring, second)
+    prove every j in 0..ring.size {
+      every t: Fraction {
+        if are_within(between, along(wall_of(ring, j), t), second) {
+          are_within(spot, along(wall_of(ring, j), t), first + second)
+        }
+      }
+    } by {
+      one_step_is_none(spot, between, first, along(wall_of(ring, j), t), second)
+    }
+  }
+}
+
+proof fn one_step_is_none(a: Position, b: Position, first: Int, c: Position, second: Int) {
+  require first == 0 or second == 0, are_within(a, b, first), are_within(b, c, second)
+
+  claim are_within(a, c, first + second)
+
+  either_way(a, b, first)
+  either_way(a, c, first)
+  if first == 0 { same_place(b, a, c, second) } else { same_place(b, c, a, first) }
+}
+
+proof fn either_way(a: Position, b: Position, distance: Int) {
+  claim are_within(a, b, distance) == are_within(b, a, distance)
+}
+
+// Whether two rings have the same points, and the same area if neither is turned around.
+pub spec fn is_redrawn(ring: [Point], redrawn: [Point], sign: Int) -> Bool {
+  are_close(ring, redrawn, 0) and twice_signed_area(redrawn) == sign * twice_signed_area(ring)
+}
+
+pub proof fn repeats_can_go(ring: [Point]) {
+  claim is_redrawn(ring, ring.deduped(), 1)
+
+  if ring.size > 0 {
+    steps_are_kept(ring)
+    steps_are_walls(ring, ring.deduped())
+    steps_are_walls(ring.deduped(), ring)
+  }
+
+  same_walls_are_close(ring, ring.deduped())
+}
+
+// These leave out the wall that closes a ring.
+spec fn has_step(points: [Point], from: Point, to: Point) -> Bool {
+  (any j in 1..points.size { points[j - 1] == from and points[j] == to })
+    or (from == to and points.has(from))
+}
+
+spec fn has_steps_of(points: [Point], other: [Point]) -> Bool {
+  points.size > 0
+    and other.size > 0
+    and points[0] == other[0]
+    and points[points.size - 1] == other[other.size - 1]
+    and every i in 1..other.size { has_step(points, other[i - 1], other[i]) }
+}
+
+proof fn steps_are_kept(points: [Point]) {
+  require points.size > 0
+  decreases points.size
+
+  spec fewer = points.deduped()
+  claim has_steps_of(points, fewer) and has_steps_of(fewer, points)
+  claim swept(fewer) == swept(points)
+
+  if points.size > 1 {
+    before = points[..points.size - 1]
+    last = points[points.size - 1]
+    steps_are_kept(before)
+    prove points == before + [last]
+    one_more_step(before, last)
+    if last == before[before.size - 1] {
+      prove fewer == before.deduped()
+    } else {
+      prove fewer == before.deduped() + [last]
+      one_more_step(before.deduped(), last)
+    }
+  }
+}
+
+proof fn one_more_step(points: [Point], next: Point) {
+  require points.size > 0
+
+  claim has_step(points + [next], points[points.size - 1], next)
+  claim every from: Point {
+    every to: Point {
+      if has_step(points, from, to) { has_step(points + [next], from, to) }
+    }
+  }
+
+  claim swept(points + [next]) == swept(points) + sweep(points[points.size - 1], next)
+}
+
+proof fn steps_are_walls(ring: [Point], other: [Point]) {
+  require has_steps_of(ring, other)
+
+  claim has_walls_of(ring, other)
+
+  prove wall_of(ring, ring.size - 1) == wall_of(other, other.size - 1)
+  prove every i in 0..other.size - 1 { has_wall(ring, wall_of(other, i)) } by {
+    prove has_step(ring, other[i], other[i + 1])
+    prove every j in 1..ring.size {
+      wall_of(ring, j - 1) == Segment { from: ring[j - 1], to: ring[j] }
+    }
+
+    prove every j, corner in ring { wall_of(ring, j).from == corner }
+  }
+}
+
+pub proof fn closing_corner_can_go(ring: [Point]) {
+  require ring.size > 1, ring[0] == ring[ring.size - 1]
+
+  spec fewer = ring[..ring.size - 1]
+  claim is_redrawn(ring, fewer, 1)
+
+  prove every i in 0..fewer.size { wall_of(fewer, i) == wall_of(ring, i) }
+  prove is_part_of(wall_of(ring, fewer.size), wall_of(fewer, 0))
+  same_walls_are_close(ring, fewer)
+}
+
+pub proof fn turning_around(ring: [Point], turned: [Point]) {
+  require ring.size > 0, turned == ring[..1] + ring[1..].reversed()
+
+  claim is_redrawn(ring, turned, -1)
+
+  n = ring.size
+  prove every i in 0..n {
+    wall_of(turned, i) == turned_around(wall_of(ring, n - 1 - i))
+  }
+
+  prove every i in 0..n { has_wall(ring, wall_of(turned, i)) }
+  prove every i in 0..n { has_wall(turned, wall_of(ring, i)) } by {
+    prove is_part_of(wall_of(ring, i), wall_of(turned, n - 1 - i))
+  }
+
+  same_walls_are_close(ring, turned)
+  sweeping_back(ring, turned, n - 1)
+}
+
+proof fn sweeping_back(ring: [Point], turned: [Point], count: Int) {
+  require 0 <= count < ring.size, turned == ring[..1] + ring[1..].reversed()
+  decreases count
+
+  claim swept(turned[..count + 1])
+    == if count == 0 {
+      0
+    } else {
+      swept(ring[..ring.size - count + 1]) - twice_signed_area(ring)
+    }
+
+  if count > 0 { sweeping_back(ring, turned, count - 1) }
+}
