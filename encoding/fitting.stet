@@ -5,9 +5,11 @@ import math { pi }
 import ../format/frame { Angle, Cell, Frame, Grid, Step, angle_count }
 import ../format/shape { Mirror, Pose, Ring, Shape, Yard, from_lowest }
 import ../format/tile { Placement, can_be_copied, turn_between }
-import ../geometry/building { Building }
+import ../geometry/building { Building, has_simple_rings }
+import ../geometry/exact { is_rotation, twice_signed_area }
 import ../geometry/plane { Bounds, Distance, Point }
 import ./copying { Wanted }
+import ./promises { has_same_corners, same_corners_are_as_drawn, stands_for }
 import ./rules { Rules }
 import ./simplifying { simplified }
 import ./squaring { main_direction, squared }
@@ -45,7 +47,23 @@ pub fn Layout.add(edit self, original: Building, rules: Rules) {
   claim @stored[old @stored.size] == exactly(original, @step).stored
     or rules.allows(original, @stored[old @stored.size])
 
+  // Either way, it's what the caller was promised.
+  claim if has_simple_rings(original)
+      and original.courtyards.all(yard => twice_signed_area(yard.outline) >= 0) {
+    stands_for(
+      @stored[old @stored.size],
+      original,
+      rules.footpaths.paths,
+      rules.tolerance,
+      rules.small_courtyard_area,
+    )
+  }
+
   choice = @approximate(original, rules) else exactly(original, @step)
+  proof if has_same_corners(choice.stored, original) {
+    same_corners_are_as_drawn(choice.stored, original)
+  }
+
   Choice { source, pose, method, stored } = take choice
   if pose.frame.grid is not :exact { @street = pose.frame.angle }
   shape = match take source {
@@ -170,6 +188,8 @@ fn propose(drawn: Building, frame: Frame, attempt: Attempt, tolerance: Distance)
 }
 
 fn exactly(original: Building, step: Step) -> Choice {
+  claim result.stored.id == original.id and has_same_corners(result.stored, original)
+
   courtyards = original.courtyards.map(yard => {
     Yard { ring: exact_ring(yard.outline), is_important: yard.is_important }
   })
@@ -177,9 +197,45 @@ fn exactly(original: Building, step: Step) -> Choice {
   shape = Shape(exact_ring(original.outline), courtyards)
   pose = Pose { frame: Frame(:exact, 0, step), anchor: shape.low }
   stored = shape.trace(original.id, pose) else panic("the original is on the map")
+  proof traced_in_place(shape, pose, shape.outline, original.outline, stored.outline)
+  prove every i, yard in stored.courtyards {
+    is_rotation(yard.outline, original.courtyards[i].outline)
+  } by {
+    traced_in_place(
+      shape,
+      pose,
+      shape.courtyards[i].ring,
+      original.courtyards[i].outline,
+      yard.outline,
+    )
+  }
+
   Choice { source: :own(shape), pose, method: :exact, stored }
 }
 
 fn exact_ring(ring: [Point]) -> Ring {
+  claim is_rotation_in_cells(result, ring)
+
   from_lowest(ring.map(point => Cell { u: point.x, v: point.y }))
+}
+
+spec fn is_rotation_in_cells(cells: [Cell], ring: [Point]) -> Bool {
+  any start in 0..ring.size { are_at(cells, ring[start..] + ring[..start]) }
+}
+
+spec fn are_at(cells: [Cell], points: [Point]) -> Bool {
+  cells.size == points.size
+    and every i, cell in cells { cell.u == points[i].x and cell.v == points[i].y }
+}
+
+proof fn traced_in_place(shape: Shape, pose: Pose, cells: [Cell], ring: [Point], traced: [Point]) {
+  require pose.frame.grid is :exact, pose.anchor == shape.low, pose.mirror == Mirror {}
+  require is_rotation_in_cells(cells, ring), shape.is_traced_as(cells, pose, traced)
+
+  claim is_rotation(traced, ring)
+
+  prove are_at(cells, traced)
+  prove every start in 0..ring.size {
+    if are_at(cells, ring[start..] + ring[..start]) { traced == ring[start..] + ring[..start] }
+  }
 }

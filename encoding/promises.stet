@@ -1,8 +1,40 @@
 // What a caller is promised about each building, in the words of exact.stet. Only claims use these.
 
 import ../geometry/building { Building, Courtyard, has_courtyards_in_place, has_simple_rings }
-import ../geometry/exact { are_close, twice_signed_area }
+import ../geometry/exact { are_close, is_rotation, is_simple_ring, twice_signed_area }
 import ../geometry/footpaths { Footpath, covers_path }
+import ../geometry/proofs/redrawing { starting_elsewhere }
+
+// Rules 2 to 5 of NOTES.md, for one building.
+pub spec fn stands_for(
+  stored: Building,
+  drawn: Building,
+  paths: [Footpath],
+  tolerance: Int,
+  small_area: Int,
+) -> Bool {
+  opaque
+  stored.id == drawn.id
+    and has_simple_rings(stored)
+    and (is_as_drawn(stored, drawn)
+      or (resembles(stored, drawn, tolerance, small_area) and keeps_clear(stored, paths)))
+}
+
+// Whether every wall is just where it was drawn, and every courtyard is there with its mark.
+pub spec fn is_as_drawn(stored: Building, drawn: Building) -> Bool {
+  are_close(drawn.outline, stored.outline, 0)
+    and stored.courtyards.size == drawn.courtyards.size
+    and every i, yard in stored.courtyards { is_like(yard, drawn.courtyards[i], 0) }
+}
+
+pub spec fn has_same_corners(stored: Building, drawn: Building) -> Bool {
+  is_rotation(stored.outline, drawn.outline)
+    and stored.courtyards.size == drawn.courtyards.size
+    and every i, yard in stored.courtyards {
+      yard.is_important == drawn.courtyards[i].is_important
+        and is_rotation(yard.outline, drawn.courtyards[i].outline)
+    }
+}
 
 // Whether no wall has moved by more than the tolerance, and no courtyard has been invented, or lost
 // unless it's small and unmarked.
@@ -35,4 +67,18 @@ pub spec fn may_be_filled(yard: Courtyard, small_area: Int) -> Bool {
 pub spec fn keeps_clear(stored: Building, paths: [Footpath]) -> Bool {
   opaque
   has_courtyards_in_place(stored, :apart) and every path in paths { not covers_path(stored, path) }
+}
+
+pub proof fn same_corners_are_as_drawn(stored: Building, drawn: Building) {
+  require has_same_corners(stored, drawn)
+
+  claim is_as_drawn(stored, drawn) and (has_simple_rings(stored) or not has_simple_rings(drawn))
+
+  starting_elsewhere(drawn.outline, stored.outline)
+  prove every i, yard in stored.courtyards {
+    is_like(yard, drawn.courtyards[i], 0)
+      and (is_simple_ring(yard.outline) or not is_simple_ring(drawn.courtyards[i].outline))
+  } by {
+    starting_elsewhere(drawn.courtyards[i].outline, yard.outline)
+  }
 }

@@ -45,6 +45,7 @@ pub type Frame {
   cos: Ratio,
   sin: Ratio,
 }
+  claim if @grid is :exact { @step == 1 and @cos == 1 << fraction_bits and @sin == 0 }
 
 pub fn Frame.new(grid: Grid, street: Angle, coarse_step: Step) -> Frame {
   angle = if grid is :exact { 0 } else { street }

@@ -42,10 +42,14 @@ pub fn Shape.new(take outline: Ring, take courtyards: List<Yard>) -> Shape {
 // Starts a ring at the leftmost of its lowest corners. If the ring is counterclockwise and has only
 // right angles, it can then be written as a square one.
 pub fn from_lowest(take ring: Ring) -> Ring {
+  claim any start in 0..ring.size { result == ring[start..] + ring[..start] }
+
+  spec before = ring
   start = ring.find_min_by(cell => (cell.v, cell.u)) else panic("a ring has a corner")
   ring[..start].reverse()
   ring[start..].reverse()
   ring.reverse()
+  prove ring == before[start..] + before[..start]
   ring
 }
 
@@ -85,9 +89,12 @@ pub data Pose { frame: Frame, anchor: Cell, mirror: Mirror = Mirror {} }
 pub fn Shape.trace(self, id: u64, pose: Pose) -> Building? {
   claim if result is some(traced) { traced.id == id and traced.outline.size == @outline.size }
   claim if result is some(traced) { @is_traced_as(@outline, pose, traced.outline) }
+  claim if result is some(traced) { @are_traced_as(@courtyards, pose, traced.courtyards) }
 
   var courtyards = List<Courtyard>()
-  for yard in @courtyards {
+  for done, yard in @courtyards {
+    invariant @are_traced_as(@courtyards[..done], pose, courtyards)
+
     outline = try @trace_ring(yard.ring, pose)
     courtyards.push(Courtyard { outline, is_important: yard.is_important })
   }
@@ -115,6 +122,13 @@ pub inline fn Shape.point_of(self, cell: Cell, pose: Pose) -> Point? {
 pub spec fn Shape.is_traced_as(self, ring: [Cell], pose: Pose, points: [Point]) -> Bool {
   points.size == ring.size and every i, point in points {
     @point_of(ring[if pose.mirror.reverses() { ring.size - 1 - i } else { i }], pose) == point
+  }
+}
+
+pub spec fn Shape.are_traced_as(self, yards: [Yard], pose: Pose, traced: [Courtyard]) -> Bool {
+  traced.size == yards.size and every i, yard in yards {
+    traced[i].is_important == yard.is_important
+      and @is_traced_as(yard.ring, pose, traced[i].outline)
   }
 }
 

@@ -148,3 +148,9 @@ pub spec fn swept(points: [Point]) -> Int {
 }
 
 pub spec fn sweep(from: Point, to: Point) -> Int { from.x * to.y - to.x * from.y }
+
+// Whether the rings have the same corners in the same order, though they may start at different
+// ones.
+pub spec fn is_rotation(ring: [Point], other: [Point]) -> Bool {
+  any start in 0..other.size { ring == other[start..] + other[..start] }
+}

@@ -2,11 +2,13 @@
 // elsewhere.
 
 import ../exact {
-  Fraction, Position, along, are_close, are_within, is_near, stays_within, swept, sweep,
-  twice_signed_area, wall_of,
+  have_common_point, is_rotation, is_simple_ring, wall_stands_alone, Fraction, Position, along,
+  are_close, are_within, is_near, stays_within, swept, sweep, twice_signed_area, wall_of,
 }
 import ../plane { Point, Segment }
+import ./pairs { order_is_ignored }
 import ./sides { no_length, same_place }
+import ./walking { wrapped }
 
 spec fn turned_around(this: Segment) -> Segment { Segment { from: this.to, to: this.from } }
 
@@ -274,4 +276,48 @@ proof fn sweeping_back(ring: [Point], turned: [Point], count: Int) {
     }
 
   if count > 0 { sweeping_back(ring, turned, count - 1) }
+}
+
+pub proof fn starting_elsewhere(ring: [Point], rotated: [Point]) {
+  require is_rotation(rotated, ring)
+
+  claim are_close(ring, rotated, 0) and (is_simple_ring(rotated) or not is_simple_ring(ring))
+
+  prove every start in 0..ring.size {
+    if rotated == ring[start..] + ring[..start] {
+      are_close(ring, rotated, 0) and (is_simple_ring(rotated) or not is_simple_ring(ring))
+    }
+  } by {
+    starting_at(ring, rotated, start)
+  }
+}
+
+proof fn starting_at(ring: [Point], rotated: [Point], start: Int) {
+  require 0 <= start < ring.size, rotated == ring[start..] + ring[..start]
+
+  claim are_close(ring, rotated, 0) and (is_simple_ring(rotated) or not is_simple_ring(ring))
+
+  n = ring.size
+  prove every i in 0..n { wall_of(rotated, i) == wall_of(ring, wrapped(start + i, n)) }
+  prove every i in 0..n { has_wall(ring, wall_of(rotated, i)) }
+  prove every i in 0..n { has_wall(rotated, wall_of(ring, i)) } by {
+    prove wall_of(ring, i) == wall_of(rotated, wrapped(i + n - start, n))
+  }
+
+  same_walls_are_close(ring, rotated)
+  if is_simple_ring(ring) {
+    prove every i in 0..n {
+      every j in i + 2..n {
+        (i == 0 and j == n - 1) or not have_common_point(wall_of(rotated, i), wall_of(rotated, j))
+      }
+    } by {
+      (a, b) = (wrapped(start + i, n), wrapped(start + j, n))
+      prove wall_stands_alone(ring, a) and wall_stands_alone(ring, b)
+      order_is_ignored(wall_of(ring, a), wall_of(ring, b), 0)
+    }
+
+    prove every i in 0..n { wall_stands_alone(rotated, i) } by {
+      prove wall_stands_alone(ring, wrapped(start + i, n))
+    }
+  }
 }
