@@ -10,8 +10,16 @@ pub data Site { index: Size, id: u64, center: Point }
 pub fn split(take sites: List<Site>, limit: Size) -> List<List<Site>> {
   require limit >= 1
 
+  claim is_permutation(joined(result), sites)
+  claim every tile in result { 1 <= tile.size <= limit }
+
+  spec given = sites
   var tiles = List<List<Site>>(), waiting: List<(Int, Int)> = [(0, sites.size)]
   while waiting.pop() is some((start, end)) {
+    invariant is_permutation(sites, given) and every tile in tiles { 1 <= tile.size <= limit }
+    invariant are_the_rest(waiting, joined(tiles).size, sites.size)
+    invariant joined(tiles).is_prefix_of(sites)
+
     edit part = sites[start..end]
     if part.size <= limit {
       if part.size > 0 { tiles.push(copy part) }
@@ -32,10 +40,22 @@ pub fn split(take sites: List<Site>, limit: Size) -> List<List<Site>> {
   tiles
 }
 
+pub spec fn joined(tiles: [List<Site>]) -> [Site] { tiles.flat_map(tile => tile) }
+
+// Whether the ranges, from the last to the first, lead from `start` to `end` without a gap.
+spec fn are_the_rest(ranges: [(Int, Int)], start: Int, end: Int) -> Bool {
+  claim if result { start <= end }
+
+  (from, to) = ranges.last() else return start == end
+  from == start and from <= to and are_the_rest(ranges[..ranges.size - 1], to, end)
+}
+
 // A building is written as its difference from the one before, in both identifier and place.
 // Walking from house to house keeps one small, and going by identifier keeps the other small, so
 // this returns whichever order looks cheaper.
 pub fn in_writing_order(take sites: List<Site>) -> List<Site> {
+  claim is_permutation(result, sites)
+
   sites.sort_by(site => site.id)
   walk = walked(sites)
   if estimated_bits(sites) < estimated_bits(walk) { sites } else { walk }
@@ -43,6 +63,8 @@ pub fn in_writing_order(take sites: List<Site>) -> List<Site> {
 
 // Starts at the first site, and always goes on to the nearest one that's left.
 fn walked(take sites: List<Site>) -> List<Site> {
+  claim is_permutation(result, sites)
+
   for next in 1..sites.size {
     here = sites[next - 1].center
     var nearest = next, least = Int.max_value()
