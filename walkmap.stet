@@ -5,9 +5,12 @@
 
 pub module
 
+part encoding/proofs/walkmap
+
 import ./encoding/fitting { Layout }
+import ./encoding/promises { stands_for }
 import ./encoding/rules { Rules }
-import ./encoding/tiling { Site }
+import ./encoding/tiling { Site, joined }
 import ./format/damage
 import ./format/tile
 import ./geometry/building
@@ -60,36 +63,167 @@ pub fn find_flaw(drawn: Building) -> Flaw? {
 // building that has a flaw.
 pub fn encode(buildings: [Building], paths: [Footpath], options: Options = Options {}) -> List<Tile>
     fails BadBuilding {
-  var sites = List<Site>()
-  for index, drawn in buildings {
-    if find_flaw(drawn) is some(flaw) { fail BadBuilding { index, id: drawn.id, flaw } }
-    sites.push(Site { index, id: drawn.id, center: Bounds.around(drawn.outline).center() })
+  claim fails == buildings.any(drawn => find_flaw(drawn) is not none)
+  claim if fails e {
+    e.index < buildings.size
+      and e.id == buildings[e.index].id
+      and find_flaw(buildings[e.index]) == e.flaw
   }
 
+  // What the tiles decode to is each building once, in some order, and each keeps the rules.
+  claim if succeeds {
+    any order: List<Int> {
+      is_permutation(order, range_list(0, buildings.size))
+        and stand_for(all_stored(result), order, buildings, paths, options)
+    }
+  }
+
+  // Each tile can be read without any other.
+  claim if succeeds {
+    every encoded in result { can_be_read(encoded, options.buildings_per_tile) }
+  }
+
+  // A view gets exactly those of a tile's buildings that are in it.
+  claim if succeeds {
+    every encoded in result {
+      every view: Bounds {
+        decode_view(encoded.bytes, view) == stored_in(encoded).filter(it => it.is_in_view(view))
+      }
+    }
+  }
+
+  sites = sites_of(buildings)
   limits = Rules {
     tolerance: options.tolerance,
     small_courtyard_area: options.small_courtyard_area,
     footpaths: Footpaths(paths),
   }
 
-  tiling.split(sites, options.buildings_per_tile).map(part => {
-    var layout = Layout(options.tolerance)
-    for site in tiling.in_writing_order(part) {
-      layout.add(building.tidied(buildings[site.index]), limits)
-    }
+  spec all_sites = sites
+  parts = tiling.split(sites, options.buildings_per_tile)
+  var tiles = List<Tile>()
+  spec var written: [Site] = []
+  for done, part in parts {
+    invariant is_permutation(written, joined(parts[..done]))
+    invariant stand_for(all_stored(tiles), indexes(written), buildings, paths, options)
+    invariant every it in tiles { can_be_read(it, options.buildings_per_tile) }
 
-    write_tile(layout)
-  })
+    ordered = tiling.in_writing_order(part)
+    layout = lay_out(buildings, ordered, limits)
+    encoded = write_tile(layout)
+    proof one_more_tile(tiles, encoded, written, ordered, buildings, paths, options)
+    prove joined(parts[..done + 1]) == joined(parts[..done]) + part
+    tiles.push(encoded)
+    spec written += ordered
+  }
+
+  proof permutation_map(written, all_sites, site => Int(site.index))
+  prove is_permutation(indexes(written), range_list(0, buildings.size))
+  tiles
+}
+
+// Each building once, in the order that `decode` gives them, tile after tile.
+spec fn all_stored(tiles: [Tile]) -> [Building] { tiles.flat_map(it => stored_in(it)) }
+
+spec fn stored_in(encoded: Tile) -> List<Building> {
+  decode(encoded.bytes) catch _ { [] }
+}
+
+// Whether each stored building stands for the drawn one whose position is at its place in `order`.
+spec fn stand_for(
+  stored: [Building],
+  order: [Int],
+  drawn: [Building],
+  paths: [Footpath],
+  options: Options,
+) -> Bool {
+  stored.size == order.size and every i, index in order {
+    0 <= index < drawn.size
+      and stands_for(
+        stored[i],
+        drawn[index],
+        paths,
+        options.tolerance,
+        options.small_courtyard_area,
+      )
+  }
+}
+
+// Whether the tile's own bytes give its buildings, and bounds that hold them all.
+spec fn can_be_read(encoded: Tile, most: Int) -> Bool {
+  decode(encoded.bytes) returns all
+    and 1 <= all.size <= most
+    and all.map(it => it.id) == encoded.contents.map(it => it.id)
+    and bounds_of(encoded.bytes) returns bounds
+    and bounds == encoded.bounds
+    and all.all(it => it.lies_in(bounds))
+}
+
+fn sites_of(buildings: [Building]) -> List<Site> fails BadBuilding {
+  claim fails == buildings.any(drawn => find_flaw(drawn) is not none)
+  claim if fails e {
+    e.index < buildings.size
+      and e.id == buildings[e.index].id
+      and find_flaw(buildings[e.index]) == e.flaw
+  }
+
+  claim if succeeds {
+    every drawn in buildings { is_simple_once_tidy(drawn) }
+  }
+
+  claim if succeeds { indexes(result) == range_list(0, buildings.size) }
+
+  var sites = List<Site>()
+  for index, drawn in buildings {
+    if find_flaw(drawn) is some(flaw) { fail BadBuilding { index, id: drawn.id, flaw } }
+    sites.push(Site { index, id: drawn.id, center: Bounds.around(drawn.outline).center() })
+  }
+
+  sites
+}
+
+fn lay_out(buildings: [Building], sites: [Site], limits: Rules) -> Layout {
+  proved require every drawn in buildings { is_simple_once_tidy(drawn) }
+
+  claim is_laid_out(result.stored, sites, buildings, limits)
+
+  var layout = Layout(limits.tolerance)
+  for done, site in sites {
+    invariant is_laid_out(layout.stored, sites[..done], buildings, limits)
+
+    tidy = building.tidied(buildings[site.index])
+    layout.add(tidy, limits)
+    proof tidying_changes_nothing(
+      layout.stored[layout.stored.size - 1],
+      buildings[site.index],
+      tidy,
+      limits.footpaths.paths,
+      limits.tolerance,
+      limits.small_courtyard_area,
+    )
+  }
+
+  layout
 }
 
 fn write_tile(layout: Layout) -> Tile {
+  claim stored_in(result) == layout.stored and can_be_read(result, layout.stored.size)
+
   var bounds = Bounds.around(layout.stored[0].outline)
-  for stored in layout.stored { bounds = bounds.union(Bounds.around(stored.outline)) }
+  for done, stored in layout.stored {
+    invariant every earlier in layout.stored[..done] { earlier.lies_in(bounds) }
+
+    bounds = bounds.union(Bounds.around(stored.outline))
+  }
+
   bytes = tile.write(bounds, layout.step, layout.shapes, layout.placements)
 
   // The rules were checked on the layout, so they only hold if the bytes say the same.
-  decoded = decode(bytes) catch _ { panic("a tile that was just written can be read") }
-  if decoded != layout.stored { panic("a tile reads back as it was laid out") }
+  (decoded, stated) = (decode(bytes), bounds_of(bytes)) catch _ {
+    panic("a tile that was just written can be read")
+  }
+
+  if decoded != layout.stored or stated != bounds { panic("a tile reads back as it was laid out") }
   contents =
     List.filled_by(decoded.size, i => Entry { id: decoded[i].id, method: layout.methods[i] })
   Tile { bounds, bytes, contents }

@@ -1,9 +1,11 @@
 // What a caller is promised about each building, in the words of exact.stet. Only claims use these.
 
-import ../geometry/building { Building, Courtyard, has_courtyards_in_place, has_simple_rings }
+import ../geometry/building {
+  Building, Courtyard, has_courtyards_in_place, has_simple_rings, is_tidied,
+}
 import ../geometry/exact { are_close, is_rotation, is_simple_ring, twice_signed_area }
 import ../geometry/footpaths { Footpath, covers_path }
-import ../geometry/proofs/redrawing { starting_elsewhere }
+import ../geometry/proofs/redrawing { redrawing_keeps_close, starting_elsewhere }
 
 // Rules 2 to 5 of NOTES.md, for one building.
 pub spec fn stands_for(
@@ -81,4 +83,52 @@ pub proof fn same_corners_are_as_drawn(stored: Building, drawn: Building) {
   } by {
     starting_elsewhere(drawn.courtyards[i].outline, yard.outline)
   }
+}
+
+pub proof fn tidying_changes_nothing(
+  stored: Building,
+  drawn: Building,
+  tidy: Building,
+  paths: [Footpath],
+  tolerance: Int,
+  small_area: Int,
+) {
+  require is_tidied(drawn, tidy)
+
+  claim if stands_for(stored, tidy, paths, tolerance, small_area) {
+    stands_for(stored, drawn, paths, tolerance, small_area)
+  }
+
+  unfold stands_for(stored, tidy, paths, tolerance, small_area)
+  if is_as_drawn(stored, tidy) {
+    likeness_is_kept(stored, drawn, tidy, 0)
+    prove is_as_drawn(stored, drawn)
+  } else if resembles(stored, tidy, tolerance, small_area) {
+    unfold resembles(stored, tidy, tolerance, small_area)
+    likeness_is_kept(stored, drawn, tidy, tolerance)
+    prove important_count(tidy.courtyards) == important_count(drawn.courtyards)
+    prove resembles(stored, drawn, tolerance, small_area)
+  }
+}
+
+proof fn likeness_is_kept(stored: Building, drawn: Building, tidy: Building, tolerance: Int) {
+  require is_tidied(drawn, tidy), are_close(tidy.outline, stored.outline, tolerance)
+
+  claim are_close(drawn.outline, stored.outline, tolerance)
+  claim every i in 0..drawn.courtyards.size {
+    every yard in stored.courtyards {
+      if is_like(yard, tidy.courtyards[i], tolerance) {
+        is_like(yard, drawn.courtyards[i], tolerance)
+      }
+    }
+  } by {
+    redrawing_keeps_close(
+      drawn.courtyards[i].outline,
+      tidy.courtyards[i].outline,
+      yard.outline,
+      tolerance,
+    )
+  }
+
+  redrawing_keeps_close(drawn.outline, tidy.outline, stored.outline, tolerance)
 }

@@ -1,7 +1,10 @@
 // A building as it's drawn on the map, and what makes that drawing a possible one.
 
 import ./box_tree { BoxTree }
-import ./exact { encloses, is_on, is_simple_ring, position_of, rings_cross, rings_meet }
+import ./exact {
+  are_close, twice_signed_area, encloses, is_on, is_simple_ring, position_of, rings_cross,
+  rings_meet,
+}
 import ./plane { Bounds, Contact, Point }
 import ./proofs/rays { boxes_apart }
 import ./rings { Walls }
@@ -37,11 +40,24 @@ Flaw is Shown {
 
 // Returns the same building, with every ring counterclockwise and free of repeated corners.
 pub fn tidied(building: Building) -> Building {
+  claim is_tidied(building, result)
+
   courtyards = building.courtyards.map(yard => {
     Courtyard { outline: rings.tidied(yard.outline), is_important: yard.is_important }
   })
 
   Building { id: building.id, outline: rings.tidied(building.outline), courtyards }
+}
+
+pub spec fn is_tidied(drawn: Building, tidy: Building) -> Bool {
+  tidy.id == drawn.id
+    and are_close(drawn.outline, tidy.outline, 0)
+    and tidy.courtyards.size == drawn.courtyards.size
+    and every i, yard in drawn.courtyards {
+      tidy.courtyards[i].is_important == yard.is_important
+        and are_close(yard.outline, tidy.courtyards[i].outline, 0)
+        and twice_signed_area(tidy.courtyards[i].outline) == twice_signed_area(yard.outline).abs()
+    }
 }
 
 // Real maps have courtyards that touch the outer wall or each other, so those are accepted as

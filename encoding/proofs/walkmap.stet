@@ -1,0 +1,41 @@
+// How `encode` keeps track of which buildings it has written.
+
+part of walkmap
+
+import ../promises { tidying_changes_nothing }
+
+spec fn indexes(sites: [Site]) -> [Int] { sites.map(site => Int(site.index)) }
+
+spec fn is_simple_once_tidy(drawn: Building) -> Bool {
+  building.tidied(drawn) returns _ and building.has_simple_rings(building.tidied(drawn))
+}
+
+spec fn is_laid_out(stored: [Building], sites: [Site], drawn: [Building], limits: Rules) -> Bool {
+  stored.size == sites.size and every i, site in sites {
+    site.index < drawn.size
+      and stands_for(
+        stored[i],
+        drawn[site.index],
+        limits.footpaths.paths,
+        limits.tolerance,
+        limits.small_courtyard_area,
+      )
+  }
+}
+
+proof fn one_more_tile(
+  tiles: [Tile],
+  next: Tile,
+  written: [Site],
+  sites: [Site],
+  drawn: [Building],
+  paths: [Footpath],
+  options: Options,
+) {
+  require stand_for(all_stored(tiles), indexes(written), drawn, paths, options)
+  require stand_for(stored_in(next), indexes(sites), drawn, paths, options)
+
+  claim stand_for(all_stored(tiles + [next]), indexes(written + sites), drawn, paths, options)
+
+  prove all_stored(tiles + [next]) == all_stored(tiles) + stored_in(next)
+}
