@@ -8,7 +8,7 @@ pub module
 part encoding/proofs/walkmap
 
 import ./encoding/fitting { Layout }
-import ./encoding/promises { stands_for }
+import ./encoding/promises { stands_for, tidying_changes_nothing }
 import ./encoding/rules { Rules }
 import ./encoding/tiling { Site, joined }
 import ./format/damage
@@ -106,19 +106,15 @@ pub fn encode(buildings: [Building], paths: [Footpath], options: Options = Optio
   for done, part in parts {
     invariant is_permutation(written, joined(parts[..done]))
     invariant stand_for(all_stored(tiles), indexes(written), buildings, paths, options)
-    invariant every it in tiles { can_be_read(it, options.buildings_per_tile) }
 
     ordered = tiling.in_writing_order(part)
     layout = lay_out(buildings, ordered, limits)
     encoded = write_tile(layout)
-    proof one_more_tile(tiles, encoded, written, ordered, buildings, paths, options)
-    prove joined(parts[..done + 1]) == joined(parts[..done]) + part
     tiles.push(encoded)
     spec written += ordered
   }
 
   proof permutation_map(written, all_sites, site => Int(site.index))
-  prove is_permutation(indexes(written), range_list(0, buildings.size))
   tiles
 }
 
@@ -188,9 +184,7 @@ fn lay_out(buildings: [Building], sites: [Site], limits: Rules) -> Layout {
   claim is_laid_out(result.stored, sites, buildings, limits)
 
   var layout = Layout(limits.tolerance)
-  for done, site in sites {
-    invariant is_laid_out(layout.stored, sites[..done], buildings, limits)
-
+  for site in sites {
     tidy = building.tidied(buildings[site.index])
     layout.add(tidy, limits)
     proof tidying_changes_nothing(

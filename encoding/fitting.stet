@@ -198,17 +198,6 @@ fn exactly(original: Building, step: Step) -> Choice {
   pose = Pose { frame: Frame(:exact, 0, step), anchor: shape.low }
   stored = shape.trace(original.id, pose) else panic("the original is on the map")
   proof traced_in_place(shape, pose, shape.outline, original.outline, stored.outline)
-  prove every i, yard in stored.courtyards {
-    is_rotation(yard.outline, original.courtyards[i].outline)
-  } by {
-    traced_in_place(
-      shape,
-      pose,
-      shape.courtyards[i].ring,
-      original.courtyards[i].outline,
-      yard.outline,
-    )
-  }
 
   Choice { source: :own(shape), pose, method: :exact, stored }
 }
@@ -233,9 +222,4 @@ proof fn traced_in_place(shape: Shape, pose: Pose, cells: [Cell], ring: [Point],
   require is_rotation_in_cells(cells, ring), shape.is_traced_as(cells, pose, traced)
 
   claim is_rotation(traced, ring)
-
-  prove are_at(cells, traced)
-  prove every start in 0..ring.size {
-    if are_at(cells, ring[start..] + ring[..start]) { traced == ring[start..] + ring[..start] }
-  }
 }

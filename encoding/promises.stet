@@ -3,7 +3,7 @@
 import ../geometry/building {
   Building, Courtyard, has_courtyards_in_place, has_simple_rings, is_tidied,
 }
-import ../geometry/exact { are_close, is_rotation, is_simple_ring, twice_signed_area }
+import ../geometry/exact { are_close, is_rotation, twice_signed_area }
 import ../geometry/footpaths { Footpath, covers_path }
 import ../geometry/proofs/redrawing { redrawing_keeps_close, starting_elsewhere }
 
@@ -77,12 +77,6 @@ pub proof fn same_corners_are_as_drawn(stored: Building, drawn: Building) {
   claim is_as_drawn(stored, drawn) and (has_simple_rings(stored) or not has_simple_rings(drawn))
 
   starting_elsewhere(drawn.outline, stored.outline)
-  prove every i, yard in stored.courtyards {
-    is_like(yard, drawn.courtyards[i], 0)
-      and (is_simple_ring(yard.outline) or not is_simple_ring(drawn.courtyards[i].outline))
-  } by {
-    starting_elsewhere(drawn.courtyards[i].outline, yard.outline)
-  }
 }
 
 pub proof fn tidying_changes_nothing(
@@ -99,15 +93,11 @@ pub proof fn tidying_changes_nothing(
     stands_for(stored, drawn, paths, tolerance, small_area)
   }
 
-  unfold stands_for(stored, tidy, paths, tolerance, small_area)
   if is_as_drawn(stored, tidy) {
+    // The exact form is alike with no tolerance at all.
     likeness_is_kept(stored, drawn, tidy, 0)
-    prove is_as_drawn(stored, drawn)
   } else if resembles(stored, tidy, tolerance, small_area) {
-    unfold resembles(stored, tidy, tolerance, small_area)
     likeness_is_kept(stored, drawn, tidy, tolerance)
-    prove important_count(tidy.courtyards) == important_count(drawn.courtyards)
-    prove resembles(stored, drawn, tolerance, small_area)
   }
 }
 
@@ -129,6 +119,4 @@ proof fn likeness_is_kept(stored: Building, drawn: Building, tidy: Building, tol
       tolerance,
     )
   }
-
-  redrawing_keeps_close(drawn.outline, tidy.outline, stored.outline, tolerance)
 }

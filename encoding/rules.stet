@@ -2,12 +2,12 @@
 // squares, copies and simplifies only makes proposals, and a mistake there can only cost bytes.
 
 import ../geometry/building { Building, Courtyard, find_flaw, has_simple_rings }
-import ../geometry/exact { are_close, twice_signed_area }
+import ../geometry/exact { twice_signed_area }
 import ../geometry/footpaths { Footpaths }
 import ../geometry/plane { Distance, Point }
 import ../geometry/rings { twice_area }
 import ../geometry/tolerance { follows }
-import ./promises { important_count, is_like, keeps_clear, may_be_filled, resembles }
+import ./promises { important_count, is_like, keeps_clear, resembles }
 
 pub data Rules { tolerance: Distance, small_courtyard_area: Size, footpaths: Footpaths }
 

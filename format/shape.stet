@@ -92,9 +92,7 @@ pub fn Shape.trace(self, id: u64, pose: Pose) -> Building? {
   claim if result is some(traced) { @are_traced_as(@courtyards, pose, traced.courtyards) }
 
   var courtyards = List<Courtyard>()
-  for done, yard in @courtyards {
-    invariant @are_traced_as(@courtyards[..done], pose, courtyards)
-
+  for yard in @courtyards {
     outline = try @trace_ring(yard.ring, pose)
     courtyards.push(Courtyard { outline, is_important: yard.is_important })
   }

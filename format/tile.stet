@@ -269,7 +269,6 @@ fn may_reach(shape: Shape, pose: Pose, view: Bounds) -> Bool {
   } by {
     (u, v) = shape.offset_of(cell, pose.mirror)
     moves_by_steps(pose.frame, pose.anchor, u, v)
-    mul_monotonic(u + v, shape.high.u - shape.low.u + shape.high.v - shape.low.v, pose.frame.step)
   }
 
   view.low.x - reach <= anchor.x <= view.high.x + reach

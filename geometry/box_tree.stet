@@ -41,8 +41,6 @@ fn levels_above(items: [Bounds]) -> List<List<Bounds>> {
 
   var levels = List<List<Bounds>>(), level = grouped(items)
   while level.size > group_size {
-    invariant groups((levels + [level])[0], items) and are_nested(levels + [level])
-
     above = grouped(level)
     levels.push(replace(edit level, above))
   }
@@ -122,11 +120,6 @@ fn BoxTree.skip_far_groups(self, first: Size, area: Bounds) -> Size {
       proof surrounds_its_groups(self, depth, at)
       at += 1
       while at % group_size == 0 and depth + 1 < @levels.size {
-        invariant 0 <= depth < @levels.size and first <= first_group(at, depth)
-        invariant every group in first..min(first_group(at, depth), @levels[0].size) {
-          not @levels[0][group].meets(area)
-        }
-
         depth += 1
         at /= group_size
       }

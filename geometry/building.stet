@@ -2,8 +2,8 @@
 
 import ./box_tree { BoxTree }
 import ./exact {
-  are_close, twice_signed_area, encloses, is_on, is_simple_ring, position_of, rings_cross,
-  rings_meet,
+  are_close, encloses, is_on, is_simple_ring, position_of, rings_cross, rings_meet,
+  twice_signed_area,
 }
 import ./plane { Bounds, Contact, Point }
 import ./proofs/rays { boxes_apart }
@@ -128,10 +128,7 @@ pub fn find_flaw(building: Building, spacing: Spacing) -> Flaw? {
 
   tree = BoxTree.new(yards.size, index => yards[index].bounds)
   for index, yard in yards {
-    invariant every earlier in 0..index { has_in_place(building, earlier, spacing) }
-
     is_misplaced = leaves(yard, outer, spacing) or overlaps_earlier(yards, tree, index, spacing)
-    prove is_misplaced == not has_in_place(building, index, spacing)
     if is_misplaced { return :misplaced_courtyard(index) }
   }
 

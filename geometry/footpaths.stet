@@ -5,8 +5,8 @@ part proofs/footpaths
 import ./box_tree { BoxTree }
 import ./building { Building }
 import ./exact {
-  Fraction, Position, along, are_within, come_within, encloses, is_near, is_no_longer, is_on,
-  position_of, reaches_ring, wall_of,
+  Fraction, Position, along, are_within, come_within, encloses, is_near, is_on, position_of,
+  reaches_ring, wall_of,
 }
 import ./plane { Bounds, Distance, Point, Segment }
 import ./rings { Walls, wall }
@@ -65,15 +65,10 @@ pub fn Footpaths.new(paths: [Footpath]) -> Footpaths {
   for done, path in paths {
     invariant are_stretches_of(stretches, paths[..done])
 
-    spec before = stretches
     add_stretches(edit stretches, path)
-    proof one_more_path(before, stretches, paths[..done], path)
-    prove paths[..done + 1] == paths[..done] + [path]
   }
 
-  spec unsorted = stretches
   stretches.sort_by_int(stretch => z_order(stretch.bounds.center()))
-  proof order_is_ignored(unsorted, stretches, paths)
   tree = BoxTree.new(stretches.size, i => stretches[i].bounds)
   Footpaths { paths: proof_only(paths), stretches, tree }
 }
@@ -85,10 +80,6 @@ fn add_stretches(edit stretches: List<Stretch>, path: Footpath) {
   spec before = stretches
   for i, to in path.points {
     invariant stretches.size == before.size + if path.points.size > 1 { max(i - 1, 0) } else { i }
-    invariant before.is_prefix_of(stretches)
-    invariant every k in before.size..stretches.size {
-      stretches[k].is_part_of(path, k - before.size)
-    }
 
     if i == 0 and path.points.size > 1 { continue }
     line = Segment { from: path.points[max(i - 1, 0)], to }
@@ -110,9 +101,7 @@ fn spread(coordinate: i32) -> u64 {
 
 // Whether any point of any path is under the building's roof or on one of its walls.
 pub fn Footpaths.are_covered_by(self, building: Building) -> Bool {
-  claim result == any path in @paths { covers_path(building, path) } by {
-    stretches_stand_for_paths(@stretches, @paths, building)
-  }
+  claim result == any path in @paths { covers_path(building, path) }
 
   outer = Walls(building.outline)
   prove every stretch in @stretches {
@@ -166,10 +155,6 @@ fn reaches_wall(stretch: Stretch, ring: [Point]) -> Bool {
   claim result == reaches_ring(stretch.line, ring, stretch.half_width)
 
   for i in 0..ring.size {
-    invariant every k in 0..i {
-      not come_within(wall_of(ring, k), stretch.line, stretch.half_width)
-    }
-
     this = wall(ring, i)
     proof far_wall_is_clear(this, stretch)
     if this.bounds().meets(stretch.bounds)

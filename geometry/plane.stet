@@ -2,7 +2,7 @@
 
 import ./exact { come_within, cross, have_common_point, is_near, position_of, turn }
 import ./proofs/meeting { ends_decide, meeting_is_seen }
-import ./proofs/nearest { huge_area_is_too_far, measures_within, measuring_is_right }
+import ./proofs/nearest { huge_area_is_too_far, measuring_is_right }
 
 pub data Point { x: i32, y: i32 }
 
@@ -98,7 +98,6 @@ pub fn Point.is_within(self, distance: Distance, other: Point) -> Bool {
 // Whether some point of the segment is at most `distance` from `point`.
 pub fn Segment.is_within(self, distance: Distance, point: Point) -> Bool {
   claim result == is_near(position_of(point), self, distance) by {
-    prove result == measures_within(self, point, distance)
     measuring_is_right(self, point, distance)
   }
 
@@ -119,10 +118,7 @@ pub type Contact = apart | touching | crossing
 
 pub fn Segment.contact(self, other: Segment) -> Contact {
   claim (result is not :apart) == have_common_point(self, other) by { meeting_is_seen(self, other) }
-  claim (result is :crossing) == cross(self, other) by {
-    ends_decide(self, other, 0)
-    meeting_is_seen(self, other)
-  }
+  claim (result is :crossing) == cross(self, other) by { ends_decide(self, other, 0) }
 
   if not @bounds().meets(other.bounds()) { return :apart }
   theirs = @side(other.from).sign() * @side(other.to).sign()

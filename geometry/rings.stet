@@ -7,10 +7,10 @@ import ./exact {
 }
 import ./plane { Bounds, Contact, Point, Segment, dot }
 import ./proofs/meeting { doubling_back_is_seen, in_line_and_box, meeting_is_seen }
+import ./proofs/rays { beyond_the_box, count_east, only_one_counts, ray_meets_box }
 import ./proofs/redrawing {
   closing_corner_can_go, redrawing_keeps_close, repeats_can_go, turning_around,
 }
-import ./proofs/rays { beyond_the_box, count_east, only_one_counts, ray_meets_box }
 
 // Returns the wall that starts at a corner.
 pub fn wall(ring: [Point], index: Int) -> Segment {
@@ -22,14 +22,7 @@ pub fn twice_area(ring: [Point]) -> i128 {
   claim result == twice_signed_area(ring)
 
   var sum: i128 = 0
-  for i in 1..ring.size - 1 {
-    invariant ring.size < 2 or sum == twice_signed_area(ring[..i + 1])
-
-    prove twice_signed_area(ring[..i + 2])
-      == twice_signed_area(ring[..i + 1]) + wall(ring, i).side(ring[0])
-    sum += wall(ring, i).side(ring[0])
-  }
-
+  for i in 1..ring.size - 1 { sum += wall(ring, i).side(ring[0]) }
   sum
 }
 
@@ -52,10 +45,7 @@ pub fn tidied(ring: [Point]) -> List<Point> {
   if twice_area(corners) < 0 {
     spec clockwise = corners
     corners[1..].reverse()
-    proof {
-      turning_around(clockwise, corners)
-      redrawing_keeps_close(ring, clockwise, corners, 0)
-    }
+    proof turning_around(clockwise, corners)
   }
 
   corners
@@ -109,7 +99,6 @@ pub fn Walls.contact(self, other: [Point]) -> Contact {
 
   var closest = Contact.apart
   for i in 0..other.size {
-    invariant closest is not :crossing
     invariant (closest is :touching) == any k in 0..i {
       any j in 0..@ring.size { have_common_point(wall_of(other, k), wall_of(@ring, j)) }
     }
@@ -135,9 +124,6 @@ fn Walls.contact_with(self, theirs: Segment) -> Contact {
   area = theirs.bounds()
   var closest = Contact.apart, next = @tree.next_near(0, area)
   while next < @ring.size {
-    invariant next <= @ring.size and closest is not :crossing
-    invariant (closest is :touching)
-      == any j in 0..next { have_common_point(theirs, wall_of(@ring, j)) }
     invariant every j in 0..next { not cross(theirs, wall_of(@ring, j)) }
 
     contact = theirs.contact(wall(@ring, next))

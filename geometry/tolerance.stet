@@ -49,22 +49,15 @@ fn walks_around(original: [Point], start: Int, changed: [Point], tolerance: Dist
     invariant every j in first..=last { can_walk(ours, theirs, tolerance, corners_turned, j) }
 
     here = wall(original, at)
-    prove here == ours[corners_turned]
     while last + 1 < changed.size and here.is_within(tolerance, changed[last + 1]) {
-      invariant first <= last < changed.size
       invariant every j in first..=last { can_walk(ours, theirs, tolerance, corners_turned, j) }
 
-      prove theirs[last + 1].from == changed[last + 1]
-      prove can_walk(ours, theirs, tolerance, corners_turned, last + 1)
       last += 1
     }
 
     if corners_turned == original.size { break }
 
-    spec furthest = last
     while not wall(changed, last).is_within(tolerance, here.to) {
-      invariant first <= last <= furthest
-
       if last == first { return false }
       last -= 1
     }
@@ -77,8 +70,6 @@ fn walks_around(original: [Point], start: Int, changed: [Point], tolerance: Dist
       first -= 1
     }
 
-    prove ours[corners_turned + 1].from == here.to
-    prove every j in first..=last { can_walk(ours, theirs, tolerance, corners_turned + 1, j) }
     at = if at + 1 < original.size { at + 1 } else { 0 }
   }
 

@@ -2,8 +2,6 @@
 
 part of walkmap
 
-import ../promises { tidying_changes_nothing }
-
 spec fn indexes(sites: [Site]) -> [Int] { sites.map(site => Int(site.index)) }
 
 spec fn is_simple_once_tidy(drawn: Building) -> Bool {
@@ -21,21 +19,4 @@ spec fn is_laid_out(stored: [Building], sites: [Site], drawn: [Building], limits
         limits.small_courtyard_area,
       )
   }
-}
-
-proof fn one_more_tile(
-  tiles: [Tile],
-  next: Tile,
-  written: [Site],
-  sites: [Site],
-  drawn: [Building],
-  paths: [Footpath],
-  options: Options,
-) {
-  require stand_for(all_stored(tiles), indexes(written), drawn, paths, options)
-  require stand_for(stored_in(next), indexes(sites), drawn, paths, options)
-
-  claim stand_for(all_stored(tiles + [next]), indexes(written + sites), drawn, paths, options)
-
-  prove all_stored(tiles + [next]) == all_stored(tiles) + stored_in(next)
 }

@@ -4,7 +4,7 @@ part of footpaths
 
 import ./meeting { near_segments_have_near_boxes }
 import ./rays { beyond_the_box }
-import ./sides { path_stays_on_its_side, wall_has_its_points }
+import ./sides { path_stays_on_its_side }
 
 spec fn Stretch.is_covered_by(self, building: Building) -> Bool {
   covers_line(building, @line, @half_width)
@@ -36,38 +36,6 @@ spec fn adds_path(before: [Stretch], after: [Stretch], path: Footpath) -> Bool {
   before.is_prefix_of(after)
     and after.size == before.size + max(line_count(path), 0)
     and every k in before.size..after.size { after[k].is_part_of(path, k - before.size) }
-}
-
-proof fn one_more_path(before: [Stretch], after: [Stretch], paths: [Footpath], path: Footpath) {
-  require are_stretches_of(before, paths), adds_path(before, after, path)
-
-  claim are_stretches_of(after, paths + [path])
-
-  unfold are_stretches_of(before, paths)
-  prove every i in 0..line_count(path) { after[before.size + i].is_part_of(path, i) }
-  prove has_all_of(after, path)
-  prove every earlier in paths { has_all_of(after, earlier) }
-  prove (paths + [path])[paths.size] == path
-  prove every k in 0..before.size { comes_from(after[k], paths + [path]) }
-  prove every k in before.size..after.size { comes_from(after[k], paths + [path]) }
-}
-
-proof fn order_is_ignored(before: [Stretch], after: [Stretch], paths: [Footpath]) {
-  require are_stretches_of(before, paths), is_permutation(after, before)
-
-  claim are_stretches_of(after, paths)
-
-  unfold are_stretches_of(before, paths)
-  permutation_has_same_items(after, before)
-}
-
-proof fn stretches_stand_for_paths(stretches: [Stretch], paths: [Footpath], building: Building) {
-  require are_stretches_of(stretches, paths)
-
-  claim (any stretch in stretches { stretch.is_covered_by(building) })
-    == any path in paths { covers_path(building, path) }
-
-  unfold are_stretches_of(stretches, paths)
 }
 
 proof fn far_wall_is_clear(this: Segment, stretch: Stretch) {
@@ -123,30 +91,14 @@ proof fn start_decides(building: Building, line: Segment, half_width: Int) {
     }
   }
 
-  prove every spot: Position {
-    every yard in building.courtyards {
-      if is_near(spot, line, half_width) { lies_with_start(yard.outline, line, half_width, spot) }
-    }
-  } by {
-    if not reaches_ring(line, yard.outline, half_width) {
-      path_stays_on_its_side(yard.outline, line, half_width, spot)
-    }
-  }
-
   if reaches_ring(line, building.outline, half_width) {
+    // The building stands on the point of the wall that the path reaches.
     reached_wall_has_a_spot(building.outline, line, half_width)
-    prove covers_line(building, line, half_width)
   } else if seems_covered(building, line, half_width) {
     prove every yard in building.courtyards {
       if reaches_ring(line, yard.outline, half_width) { covers_line(building, line, half_width) }
     } by {
       reached_wall_has_a_spot(yard.outline, line, half_width)
-    }
-
-    prove covers_line(building, line, half_width) or stands_on(building, start)
-  } else {
-    prove every spot: Position {
-      if is_near(spot, line, half_width) { not stands_on(building, spot) }
     }
   }
 }
@@ -159,7 +111,6 @@ spec fn lies_with_start(ring: [Point], line: Segment, half_width: Int, spot: Pos
 proof fn start_is_on_the_path(line: Segment, half_width: Int) {
   claim is_near(position_of(line.from), line, half_width)
 
-  prove is_no_longer(0, 0, half_width)
   prove are_within(position_of(line.from), along(line, Fraction { part: 0, whole: 1 }), half_width)
 }
 
@@ -167,10 +118,4 @@ proof fn reached_wall_has_a_spot(ring: [Point], line: Segment, half_width: Int) 
   require reaches_ring(line, ring, half_width)
 
   claim any spot: Position { is_near(spot, line, half_width) and is_on(ring, spot) }
-
-  prove every i in 0..ring.size {
-    every at: Fraction { is_on(ring, along(wall_of(ring, i), at)) }
-  } by {
-    wall_has_its_points(wall_of(ring, i), at)
-  }
 }

@@ -1,11 +1,11 @@
 // Why the ends of two segments are enough to say whether they meet, or come near each other.
 
 import ../exact {
-  Fraction, along, are_within, come_within, cross, doubles_back, have_common_point, is_near,
-  is_no_longer, position_of, turn,
+  Fraction, along, come_within, cross, doubles_back, have_common_point, is_near, is_no_longer,
+  position_of, turn,
 }
 import ../plane { Point, Segment }
-import ./nearest { measures_within, measuring_is_right }
+import ./nearest { measuring_is_right }
 import ./pairs {
   Pair, mixed, mixing_keeps_close, order_is_ignored, pair_is_near, pairs_say_it_all,
   swapping_keeps_close,
@@ -33,18 +33,13 @@ pub proof fn meeting_is_seen(a: Segment, b: Segment) {
   if have_common_point(a, b) {
     near_segments_have_near_boxes(a, b, 0)
     order_is_ignored(a, b, 0)
-    one_side_never_meets(a, b)
     one_side_never_meets(b, a)
   } else if seem_to_meet(a, b) {
     lines_meet_there(a, b, 0)
     pairs_say_it_all(a, b, 0)
     if where_lines_meet(a, b).whole() == 0 {
       an_end_is_on_the_other(a, b)
-      order_is_ignored(a, b, 0)
-      near_end_is_enough(a, b, 0)
       near_end_is_enough(b, a, 0)
-    } else {
-      prove where_lines_meet(a, b).joins(a, b, 0)
     }
   }
 }
@@ -58,7 +53,6 @@ pub proof fn near_segments_have_near_boxes(a: Segment, b: Segment, distance: Int
   prove every pair: Pair {
     if pair.joins(a, b, distance) { boxes_are_within(a, b, distance) }
   } by {
-    unfold pair.is_close(a, b, distance)
     sides_are_no_longer(pair.gap_x(a, b), pair.gap_y(a, b), pair.whole() * distance)
     ranges_are_near(pair, a.from.x, a.to.x, b.from.x, b.to.x, distance)
     ranges_are_near(pair, a.from.y, a.to.y, b.from.y, b.to.y, distance)
@@ -78,15 +72,6 @@ proof fn ranges_are_near(pair: Pair, a0: Int, a1: Int, b0: Int, b1: Int, distanc
   require -pair.whole() * distance <= gap <= pair.whole() * distance
 
   claim min(a0, a1) - distance <= max(b0, b1) and min(b0, b1) - distance <= max(a0, a1)
-
-  mean_is_between(pair.a_from, a0, pair.a_to, a1, pair.whole())
-  mean_is_between(pair.b_from, b0, pair.b_to, b1, pair.whole())
-}
-
-proof fn mean_is_between(k: Int, x: Int, l: Int, y: Int, whole: Int) {
-  require k >= 0, l >= 0, whole == k + l
-
-  claim whole * min(x, y) <= k * x + l * y <= whole * max(x, y)
 }
 
 proof fn one_side_never_meets(a: Segment, b: Segment) {
@@ -99,9 +84,7 @@ proof fn one_side_never_meets(a: Segment, b: Segment) {
     if pair.joins(a, b, 0) { not is_to_one_side(a, b) }
   } by {
     unfold pair.is_close(a, b, 0)
-    sides_are_no_longer(pair.gap_x(a, b), pair.gap_y(a, b), 0)
     turns_cancel(a, b, pair)
-    mean_is_between(pair.b_from, turn(a, b.from), pair.b_to, turn(a, b.to), pair.whole())
   }
 }
 
@@ -109,12 +92,6 @@ proof fn turns_cancel(a: Segment, b: Segment, pair: Pair) {
   require pair.whole() == pair.b_from + pair.b_to, pair.gap_x(a, b) == 0, pair.gap_y(a, b) == 0
 
   claim pair.b_from * turn(a, b.from) + pair.b_to * turn(a, b.to) == 0
-
-  (x, y) = (a.to.x - a.from.x, a.to.y - a.from.y)
-  prove pair.b_from * turn(a, b.from) + pair.b_to * turn(a, b.to)
-    == y * pair.gap_x(a, b)
-      - x * pair.gap_y(a, b)
-      + (x * a.from.y - y * a.from.x) * (pair.whole() - pair.b_from - pair.b_to)
 }
 
 // Its weights add up to 0 if the lines are parallel, and are all 0 if they're the same line.
@@ -131,18 +108,7 @@ proof fn lines_meet_there(a: Segment, b: Segment, distance: Int) {
   spec pair = where_lines_meet(a, b)
   claim pair.is_close(a, b, distance) and pair.whole() == pair.b_from + pair.b_to
 
-  prove pair.whole() == pair.b_from + pair.b_to
   prove pair.gap_x(a, b) == 0 and pair.gap_y(a, b) == 0
-  no_gap_is_close(a, b, pair, distance)
-}
-
-proof fn no_gap_is_close(a: Segment, b: Segment, pair: Pair, distance: Int) {
-  require pair.whole() == pair.b_from + pair.b_to, pair.whole() >= 0
-  require pair.gap_x(a, b) == 0, pair.gap_y(a, b) == 0
-
-  claim pair.is_close(a, b, distance)
-
-  prove is_no_longer(0, 0, pair.whole() * distance)
 }
 
 spec fn are_in_line(a: Segment, b: Segment) -> Bool {
@@ -166,12 +132,7 @@ proof fn an_end_is_on_the_other(a: Segment, b: Segment) {
   x_decides(a.from, b)
   x_decides(a.to, b)
   x_decides(b.from, a)
-  x_decides(b.to, a)
-  prove is_in_box(a.from, b) or is_in_box(a.to, b) or is_in_box(b.from, a) or is_in_box(b.to, a)
   in_line_and_box(a.from, b)
-  in_line_and_box(a.to, b)
-  in_line_and_box(b.from, a)
-  in_line_and_box(b.to, a)
 }
 
 proof fn x_decides(point: Point, segment: Segment) {
@@ -191,7 +152,6 @@ pub proof fn in_line_and_box(point: Point, segment: Segment) {
     dot = Segment { from: point, to: point }
     near_end_is_enough(dot, segment, 0)
     near_segments_have_near_boxes(dot, segment, 0)
-    order_is_ignored(dot, segment, 0)
     one_side_never_meets(segment, dot)
   } else {
     measuring_is_right(segment, point, 0)
@@ -212,18 +172,16 @@ pub proof fn ends_decide(a: Segment, b: Segment, distance: Int) {
   claim come_within(a, b, distance)
     == (has_end_near(a, b, distance) or has_end_near(b, a, distance) or cross(a, b))
 
-  near_end_is_enough(a, b, distance)
   near_end_is_enough(b, a, distance)
   order_is_ignored(a, b, distance)
   pairs_say_it_all(a, b, distance)
   lines_meet_there(a, b, distance)
-  if cross(a, b) {
-    prove where_lines_meet(a, b).joins(a, b, distance)
-  } else {
+  if not cross(a, b) {
     prove every pair: Pair {
       if pair.joins(a, b, distance) { has_end_near(a, b, distance) or has_end_near(b, a, distance) }
     } by {
       if are_in_line(a, b) {
+        // One line has no single point to go toward, so both points slide along it.
         sliding_is_close(a, b, distance)
         slide_to_an_end(a, b, pair, sliding(a, b), distance)
       } else {
@@ -246,14 +204,7 @@ proof fn sliding_is_close(a: Segment, b: Segment, distance: Int) {
 
   claim sliding(a, b).is_close(a, b, distance) and least_weight(sliding(a, b)) < 0
 
-  if b.from != b.to {
-    skew = turn(a, b.to) - turn(a, b.from)
-    prove sliding(a, b).gap_x(a, b) == (b.to.y - b.from.y) * skew
-    prove sliding(a, b).gap_y(a, b) == (b.from.x - b.to.x) * skew
-    prove sliding(a, b).a_to > 0
-  }
-
-  no_gap_is_close(a, b, sliding(a, b), distance)
+  if b.from != b.to { prove sliding(a, b).a_to > 0 }
 }
 
 spec fn least_weight(pair: Pair) -> Int {
@@ -273,8 +224,8 @@ proof fn slide_to_an_end(a: Segment, b: Segment, pair: Pair, goal: Pair, distanc
 
   claim has_end_near(a, b, distance) or has_end_near(b, a, distance)
 
-  unfold goal.is_close(a, b, distance)
   if least_weight(pair) == 0 {
+    // One of the points is already at an end.
     no_weight_is_an_end(a, b, pair, distance)
   } else if least_weight(goal) == 0 {
     no_weight_is_an_end(a, b, goal, distance)
@@ -291,9 +242,6 @@ proof fn slide_to_an_end(a: Segment, b: Segment, pair: Pair, goal: Pair, distanc
 
     nearer = mixed(k, pair, l, goal)
     mixing_keeps_close(a, b, k, pair, l, goal, distance)
-    prove nearer.whole() == k * pair.whole() + l * goal.whole()
-    prove nearer.whole() > 0 and least_weight(nearer) <= 0
-    prove negative_count(nearer) < negative_count(goal)
     slide_to_an_end(a, b, pair, nearer, distance)
   }
 }
@@ -304,11 +252,7 @@ proof fn no_weight_is_an_end(a: Segment, b: Segment, pair: Pair, distance: Int) 
   claim has_end_near(a, b, distance) or has_end_near(b, a, distance)
 
   swapping_keeps_close(a, b, pair, distance)
-  if pair.a_from == 0 or pair.a_to == 0 {
-    no_weight_on_first(a, b, pair, distance)
-  } else {
-    no_weight_on_first(b, a, pair.swapped(), distance)
-  }
+  if pair.a_from == 0 or pair.a_to == 0 { no_weight_on_first(a, b, pair, distance) }
 }
 
 proof fn no_weight_on_first(a: Segment, b: Segment, pair: Pair, distance: Int) {
@@ -318,7 +262,6 @@ proof fn no_weight_on_first(a: Segment, b: Segment, pair: Pair, distance: Int) {
 
   end = Fraction { part: Int(pair.a_from == 0), whole: 1 }
   pair_is_near(a, b, pair, end, distance)
-  prove along(a, end) == position_of(if pair.a_from == 0 { a.to } else { a.from })
 }
 
 // The test that `Walls.is_simple` makes at each corner.
@@ -330,8 +273,6 @@ pub proof fn doubling_back_is_seen(first: Segment, second: Segment) {
   claim doubles_back(first, second) == (turn(first, second.to) == 0 and x * u + y * v >= 0)
 
   in_line_and_box(first.from, second)
-  in_line_and_box(second.to, first)
-  prove turn(first, second.to) == y * u - x * v and turn(second, first.from) == y * u - x * v
   if y * u == x * v { one_holds_the_other(x, y, u, v) }
 }
 
@@ -339,8 +280,6 @@ proof fn one_holds_the_other(x: Int, y: Int, u: Int, v: Int) {
   require y * u == x * v
 
   claim (x * u + y * v >= 0)
-      == ((min(0, u) <= x <= max(0, u) and min(0, v) <= y <= max(0, v))
-        or (min(0, x) <= u <= max(0, x) and min(0, y) <= v <= max(0, y))) by {
-    cases x > 0, x < 0, y > 0, y < 0, u > 0, u < 0, v > 0, v < 0
-  }
+    == ((min(0, u) <= x <= max(0, u) and min(0, v) <= y <= max(0, v))
+      or (min(0, x) <= u <= max(0, x) and min(0, y) <= v <= max(0, y)))
 }

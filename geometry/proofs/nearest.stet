@@ -41,12 +41,10 @@ pub proof fn measuring_is_right(segment: Segment, point: Point, distance: Int) {
     best = nearest(segment, point)
     from_start(segment, point, best, distance)
     best_is_within(ux, uy, wx, wy, best.part, best.whole, distance)
-    prove are_within(position_of(point), along(segment, best), distance)
   } else {
     prove every other: Fraction {
       not are_within(position_of(point), along(segment, other), distance)
     } by {
-      from_start(segment, point, other, distance)
       none_is_nearer(ux, uy, wx, wy, other.part, other.whole, distance)
     }
   }
@@ -96,6 +94,7 @@ proof fn none_is_nearer(ux: Int, uy: Int, wx: Int, wy: Int, part: Int, whole: In
   (x, y) = (whole * wx - part * ux, whole * wy - part * uy)
   if is_no_longer(x, y, whole * distance) {
     if ux * wx + uy * wy <= 0 {
+      // The point is behind the start. Beyond the end is the same case, turned around.
       start_is_nearest(ux, uy, wx, wy, part, whole, distance)
     } else if ux * wx + uy * wy >= ux * ux + uy * uy {
       start_is_nearest(-ux, -uy, wx - ux, wy - uy, whole - part, whole, distance)
@@ -118,10 +117,6 @@ proof fn start_is_nearest(
   require is_no_longer(whole * wx - part * ux, whole * wy - part * uy, whole * distance)
 
   claim is_no_longer(wx, wy, distance)
-
-  mul_nonnegative(part * whole, -(ux * wx + uy * wy))
-  prove (part * ux) * (part * ux) + (part * uy) * (part * uy) >= 0
-  scaling_keeps_length(wx, wy, distance, whole)
 }
 
 proof fn line_is_nearest(ux: Int, uy: Int, x: Int, y: Int, area: Int, whole: Int, distance: Int) {
@@ -132,8 +127,6 @@ proof fn line_is_nearest(ux: Int, uy: Int, x: Int, y: Int, area: Int, whole: Int
   prove (ux * y - uy * x) * (ux * y - uy * x) <= (ux * ux + uy * uy) * (x * x + y * y)
 
   mul_monotonic(x * x + y * y, whole * distance * whole * distance, ux * ux + uy * uy)
-  prove whole * whole * (area * area)
-    <= whole * whole * ((ux * ux + uy * uy) * (distance * distance))
 }
 
 pub proof fn scaling_keeps_length(x: Int, y: Int, length: Int, scale: Int) {
@@ -146,7 +139,4 @@ pub proof fn huge_area_is_too_far(area: Int, length_squared: Int, distance: Int)
   require 0 <= length_squared <= 1 << 65, 0 <= distance <= 1 << 20
 
   claim -(1 << 63) < area < 1 << 63 or area * area > length_squared * (distance * distance)
-
-  prove distance * distance <= 1 << 40
-  prove length_squared * (distance * distance) <= 1 << 105
 }

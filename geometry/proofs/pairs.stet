@@ -58,11 +58,8 @@ pub spec fn pair_at(s: Fraction, t: Fraction) -> Pair {
 pub proof fn swapping_keeps_close(a: Segment, b: Segment, pair: Pair, distance: Int) {
   claim pair.swapped().joins(b, a, distance) == pair.joins(a, b, distance)
 
-  unfold pair.is_close(a, b, distance)
-  unfold pair.swapped().is_close(b, a, distance)
   (x, y, length) = (pair.gap_x(a, b), pair.gap_y(a, b), pair.whole() * distance)
   prove is_no_longer(-x, -y, length) == is_no_longer(x, y, length)
-  prove pair.swapped().gap_x(b, a) == -x and pair.swapped().gap_y(b, a) == -y
 }
 
 pub proof fn mixing_keeps_close(
@@ -81,12 +78,8 @@ pub proof fn mixing_keeps_close(
   unfold p.is_close(a, b, distance)
   unfold q.is_close(a, b, distance)
   mix = mixed(k, p, l, q)
-  unfold mix.is_close(a, b, distance)
   prove mix.whole() == k * p.whole() + l * q.whole()
   prove mix.b_from + mix.b_to == k * (p.b_from + p.b_to) + l * (q.b_from + q.b_to)
-  prove mix.gap_x(a, b) == k * p.gap_x(a, b) + l * q.gap_x(a, b)
-  prove mix.gap_y(a, b) == k * p.gap_y(a, b) + l * q.gap_y(a, b)
-  prove mix.whole() * distance == k * (p.whole() * distance) + l * (q.whole() * distance)
   triangle_inequality(
     k,
     p.gap_x(a, b),
@@ -105,9 +98,6 @@ proof fn triangle_inequality(k: Int, x: Int, y: Int, r: Int, l: Int, u: Int, v: 
   claim is_no_longer(k * x + l * u, k * y + l * v, k * r + l * s)
 
   dot_is_bounded(x, y, r, u, v, s)
-  mul_monotonic(x * u + y * v, r * s, k * l)
-  mul_monotonic(x * x + y * y, r * r, k * k)
-  mul_monotonic(u * u + v * v, s * s, l * l)
 }
 
 proof fn dot_is_bounded(x: Int, y: Int, r: Int, u: Int, v: Int, s: Int) {
@@ -118,7 +108,6 @@ proof fn dot_is_bounded(x: Int, y: Int, r: Int, u: Int, v: Int, s: Int) {
   prove (x * u + y * v) * (x * u + y * v) <= (x * x + y * y) * (u * u + v * v)
 
   mul_monotonic(x * x + y * y, r * r, u * u + v * v)
-  mul_monotonic(u * u + v * v, s * s, r * r)
   roots_are_in_order(x * u + y * v, r * s)
 }
 
@@ -138,12 +127,9 @@ pub proof fn close_points_are_a_pair(
   claim pair_at(s, t).joins(a, b, distance) == are_within(along(a, s), along(b, t), distance)
 
   pair = pair_at(s, t)
-  unfold pair.is_close(a, b, distance)
   prove pair.is_on_both()
-  prove pair.whole() == s.whole * t.whole and pair.b_from + pair.b_to == s.whole * t.whole
   prove pair.gap_x(a, b) == along(a, s).x * t.whole - along(b, t).x * s.whole
   prove pair.gap_y(a, b) == along(a, s).y * t.whole - along(b, t).y * s.whole
-  prove pair.whole() * distance == distance * s.whole * t.whole
 }
 
 pub proof fn pair_is_near(a: Segment, b: Segment, pair: Pair, s: Fraction, distance: Int) {
@@ -152,11 +138,8 @@ pub proof fn pair_is_near(a: Segment, b: Segment, pair: Pair, s: Fraction, dista
   claim is_near(along(a, s), b, distance)
 
   t = Fraction { part: pair.b_to, whole: pair.whole() }
-  prove pair_at(s, t) == mixed(s.whole, pair, 0, pair)
   mixing_keeps_close(a, b, s.whole, pair, 0, pair, distance)
   close_points_are_a_pair(a, b, s, t, distance)
-  prove pair_at(s, t).is_on_both()
-  prove are_within(along(a, s), along(b, t), distance)
 }
 
 pub proof fn pairs_say_it_all(a: Segment, b: Segment, distance: Int) {
@@ -184,17 +167,9 @@ pub proof fn order_is_ignored(a: Segment, b: Segment, distance: Int) {
 
   claim come_within(a, b, distance) == come_within(b, a, distance)
 
-  pairs_say_it_all(a, b, distance)
-  pairs_say_it_all(b, a, distance)
   prove every pair: Pair {
     if pair.joins(a, b, distance) { pair.swapped().joins(b, a, distance) }
   } by {
     swapping_keeps_close(a, b, pair, distance)
-  }
-
-  prove every pair: Pair {
-    if pair.joins(b, a, distance) { pair.swapped().joins(a, b, distance) }
-  } by {
-    swapping_keeps_close(b, a, pair, distance)
   }
 }

@@ -2,7 +2,7 @@
 
 import ../exact {
   cross, encloses, have_common_point, is_east_of, is_near, is_on, position_of, rings_cross,
-  rings_meet, turn, wall_of,
+  rings_meet, wall_of,
 }
 import ../plane { Bounds, Point, Segment }
 import ./meeting { ends_decide, in_line_and_box, meeting_is_seen }
@@ -46,13 +46,6 @@ pub proof fn beyond_the_box(ring: [Point], bounds: Bounds, point: Point) {
     }
 
     if point.x < bounds.low.x {
-      prove every i in 0..ring.size {
-        is_east_of(wall_of(ring, i), here)
-          == ((wall_of(ring, i).from.y > point.y) != (wall_of(ring, i).to.y > point.y))
-      } by {
-        all_east(wall_of(ring, i), point)
-      }
-
       changes_cancel(
         ring,
         ring.size,
@@ -61,9 +54,7 @@ pub proof fn beyond_the_box(ring: [Point], bounds: Bounds, point: Point) {
         corner => corner.y > point.y,
       )
     } else {
-      prove every i in 0..ring.size { not is_east_of(wall_of(ring, i), here) } by {
-        ray_meets_box(wall_of(ring, i), point)
-      }
+      prove every i in 0..ring.size { not is_east_of(wall_of(ring, i), here) }
     }
   }
 }
@@ -87,12 +78,6 @@ pub proof fn boxes_apart(a: [Point], a_box: Bounds, b: [Point], b_box: Bounds) {
     meeting_is_seen(wall_of(a, i), wall_of(b, j))
     ends_decide(wall_of(a, i), wall_of(b, j), 0)
   }
-}
-
-proof fn all_east(this: Segment, point: Point) {
-  require point.x < this.from.x, point.x < this.to.x
-
-  claim is_east_of(this, position_of(point)) == ((this.from.y > point.y) != (this.to.y > point.y))
 }
 
 // Say that two tests differ on just those walls that enter or leave a region. A ring leaves it as

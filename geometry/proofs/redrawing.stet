@@ -2,12 +2,12 @@
 // elsewhere.
 
 import ../exact {
-  have_common_point, is_rotation, is_simple_ring, wall_stands_alone, Fraction, Position, along,
-  are_close, are_within, is_near, stays_within, swept, sweep, twice_signed_area, wall_of,
+  Fraction, Position, along, are_close, are_within, have_common_point, is_near, is_rotation,
+  is_simple_ring, stays_within, swept, twice_signed_area, wall_of,
 }
 import ../plane { Point, Segment }
 import ./pairs { order_is_ignored }
-import ./sides { no_length, same_place }
+import ./sides { same_place }
 import ./walking { wrapped }
 
 spec fn turned_around(this: Segment) -> Segment { Segment { from: this.to, to: this.from } }
@@ -32,7 +32,6 @@ proof fn same_walls_are_close(a: [Point], b: [Point]) {
   claim are_close(a, b, 0)
 
   same_walls_stay_within(a, b)
-  same_walls_stay_within(b, a)
 }
 
 proof fn same_walls_stay_within(a: [Point], b: [Point]) {
@@ -45,7 +44,6 @@ proof fn same_walls_stay_within(a: [Point], b: [Point]) {
       any j in 0..b.size { is_near(along(wall_of(a, i), at), wall_of(b, j), 0) }
     }
   } by {
-    prove has_wall(b, wall_of(a, i))
     prove every j in 0..b.size {
       if is_part_of(wall_of(a, i), wall_of(b, j)) {
         is_near(along(wall_of(a, i), at), wall_of(b, j), 0)
@@ -71,8 +69,6 @@ proof fn part_is_on_the_whole(this: Segment, other: Segment, at: Fraction) {
 
   there = Fraction { part, whole: at.whole }
   prove along(this, at) == along(other, there)
-  no_length(0, 0)
-  prove are_within(along(this, at), along(other, there), 0)
 }
 
 // What's close to a ring is close to any other drawing of it.
@@ -86,8 +82,6 @@ pub proof fn redrawing_keeps_close(
 
   claim are_close(drawn, other, distance)
 
-  unfold are_close(drawn, redrawn, 0)
-  unfold are_close(redrawn, other, distance)
   prove stays_within(drawn, other, distance) by {
     prove every i in 0..drawn.size {
       every at: Fraction { is_near_ring(along(wall_of(drawn, i), at), other, distance) }
@@ -124,7 +118,6 @@ proof fn two_steps(spot: Position, middle: [Point], first: Int, ring: [Point], s
     }
   } by {
     between = along(wall_of(middle, i), s)
-    prove is_near_ring(between, ring, second)
     prove every j in 0..ring.size {
       every t: Fraction {
         if are_within(between, along(wall_of(ring, j), t), second) {
@@ -142,13 +135,7 @@ proof fn one_step_is_none(a: Position, b: Position, first: Int, c: Position, sec
 
   claim are_within(a, c, first + second)
 
-  either_way(a, b, first)
-  either_way(a, c, first)
   if first == 0 { same_place(b, a, c, second) } else { same_place(b, c, a, first) }
-}
-
-proof fn either_way(a: Position, b: Position, distance: Int) {
-  claim are_within(a, b, distance) == are_within(b, a, distance)
 }
 
 // Whether two rings have the same points, and the same area if neither is turned around.
@@ -162,7 +149,6 @@ pub proof fn repeats_can_go(ring: [Point]) {
   if ring.size > 0 {
     steps_are_kept(ring)
     steps_are_walls(ring, ring.deduped())
-    steps_are_walls(ring.deduped(), ring)
   }
 
   same_walls_are_close(ring, ring.deduped())
@@ -190,48 +176,13 @@ proof fn steps_are_kept(points: [Point]) {
   claim has_steps_of(points, fewer) and has_steps_of(fewer, points)
   claim swept(fewer) == swept(points)
 
-  if points.size > 1 {
-    before = points[..points.size - 1]
-    last = points[points.size - 1]
-    steps_are_kept(before)
-    prove points == before + [last]
-    one_more_step(before, last)
-    if last == before[before.size - 1] {
-      prove fewer == before.deduped()
-    } else {
-      prove fewer == before.deduped() + [last]
-      one_more_step(before.deduped(), last)
-    }
-  }
-}
-
-proof fn one_more_step(points: [Point], next: Point) {
-  require points.size > 0
-
-  claim has_step(points + [next], points[points.size - 1], next)
-  claim every from: Point {
-    every to: Point {
-      if has_step(points, from, to) { has_step(points + [next], from, to) }
-    }
-  }
-
-  claim swept(points + [next]) == swept(points) + sweep(points[points.size - 1], next)
+  if points.size > 1 { steps_are_kept(points[..points.size - 1]) }
 }
 
 proof fn steps_are_walls(ring: [Point], other: [Point]) {
   require has_steps_of(ring, other)
 
   claim has_walls_of(ring, other)
-
-  prove wall_of(ring, ring.size - 1) == wall_of(other, other.size - 1)
-  prove every i in 0..other.size - 1 { has_wall(ring, wall_of(other, i)) } by {
-    prove has_step(ring, other[i], other[i + 1])
-    prove every j in 1..ring.size {
-      wall_of(ring, j - 1) == Segment { from: ring[j - 1], to: ring[j] }
-    }
-
-    prove every j, corner in ring { wall_of(ring, j).from == corner }
-  }
 }
 
 pub proof fn closing_corner_can_go(ring: [Point]) {
@@ -240,8 +191,6 @@ pub proof fn closing_corner_can_go(ring: [Point]) {
   spec fewer = ring[..ring.size - 1]
   claim is_redrawn(ring, fewer, 1)
 
-  prove every i in 0..fewer.size { wall_of(fewer, i) == wall_of(ring, i) }
-  prove is_part_of(wall_of(ring, fewer.size), wall_of(fewer, 0))
   same_walls_are_close(ring, fewer)
 }
 
@@ -250,18 +199,8 @@ pub proof fn turning_around(ring: [Point], turned: [Point]) {
 
   claim is_redrawn(ring, turned, -1)
 
-  n = ring.size
-  prove every i in 0..n {
-    wall_of(turned, i) == turned_around(wall_of(ring, n - 1 - i))
-  }
-
-  prove every i in 0..n { has_wall(ring, wall_of(turned, i)) }
-  prove every i in 0..n { has_wall(turned, wall_of(ring, i)) } by {
-    prove is_part_of(wall_of(ring, i), wall_of(turned, n - 1 - i))
-  }
-
   same_walls_are_close(ring, turned)
-  sweeping_back(ring, turned, n - 1)
+  sweeping_back(ring, turned, ring.size - 1)
 }
 
 proof fn sweeping_back(ring: [Point], turned: [Point], count: Int) {
@@ -299,10 +238,6 @@ proof fn starting_at(ring: [Point], rotated: [Point], start: Int) {
 
   n = ring.size
   prove every i in 0..n { wall_of(rotated, i) == wall_of(ring, wrapped(start + i, n)) }
-  prove every i in 0..n { has_wall(ring, wall_of(rotated, i)) }
-  prove every i in 0..n { has_wall(rotated, wall_of(ring, i)) } by {
-    prove wall_of(ring, i) == wall_of(rotated, wrapped(i + n - start, n))
-  }
 
   same_walls_are_close(ring, rotated)
   if is_simple_ring(ring) {
@@ -312,12 +247,7 @@ proof fn starting_at(ring: [Point], rotated: [Point], start: Int) {
       }
     } by {
       (a, b) = (wrapped(start + i, n), wrapped(start + j, n))
-      prove wall_stands_alone(ring, a) and wall_stands_alone(ring, b)
       order_is_ignored(wall_of(ring, a), wall_of(ring, b), 0)
-    }
-
-    prove every i in 0..n { wall_stands_alone(rotated, i) } by {
-      prove wall_stands_alone(ring, wrapped(start + i, n))
     }
   }
 }

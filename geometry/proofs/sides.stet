@@ -59,8 +59,6 @@ pub proof fn same_place(a: Position, b: Position, other: Position, distance: Int
   (u, v) = (b.x * other.scale - other.x * b.scale, b.y * other.scale - other.y * b.scale)
   multiply_both_sides(a.x * b.scale, b.x * a.scale, other.scale)
   multiply_both_sides(a.y * b.scale, b.y * a.scale, other.scale)
-  prove b.scale * x == a.scale * u and b.scale * y == a.scale * v
-  prove b.scale * (distance * a.scale * other.scale) == a.scale * (distance * b.scale * other.scale)
   scaling_keeps_length(x, y, distance * a.scale * other.scale, b.scale)
   scaling_keeps_length(u, v, distance * b.scale * other.scale, a.scale)
 }
@@ -69,9 +67,6 @@ pub proof fn no_length(x: Int, y: Int) { claim is_no_longer(x, y, 0) == (x == 0 
 
 pub proof fn wall_has_its_points(this: Segment, at: Fraction) {
   claim is_near(along(this, at), this, 0)
-
-  no_length(0, 0)
-  prove are_within(along(this, at), along(this, at), 0)
 }
 
 // The rest is about the straight way from a path's start to a spot on it. Each of these is a `turn`
@@ -111,11 +106,6 @@ spec fn names_one_point(pair: Pair, this: Segment, start: Point, spot: Position)
       == pair.b_to * spot.y
 }
 
-proof fn meeting_is_one_point(this: Segment, start: Point, spot: Position) {
-  claim names_one_point(meeting(this, start, spot), this, start, spot)
-  claim names_one_point(negated(meeting(this, start, spot)), this, start, spot)
-}
-
 // A path is convex, so the whole way is on it.
 proof fn way_is_clear(this: Segment, line: Segment, distance: Int, spot: Position) {
   require distance >= 0, is_near(spot, line, distance), not come_within(this, line, distance)
@@ -123,7 +113,6 @@ proof fn way_is_clear(this: Segment, line: Segment, distance: Int, spot: Positio
   spec pair = meeting(this, line.from, spot)
   claim not is_blocked(pair)
 
-  meeting_is_one_point(this, line.from, spot)
   prove every t: Fraction {
     if are_within(spot, along(line, t), distance) { not is_blocked(pair) }
   } by {
@@ -160,23 +149,9 @@ proof fn blocked_way_is_near(
     spot.y * t.whole - along(line, t).y * spot.scale,
   )
   prove scale > 0 and near.whole() == pair.whole() * scale
-  prove near.b_from + near.b_to == (pair.b_from + pair.b_to) * scale
   prove near.is_on_both()
-  multiply_both_sides(
-    (pair.a_from * this.from.x + pair.a_to * this.to.x - pair.b_from * line.from.x) * spot.scale,
-    pair.b_to * spot.x,
-    t.whole,
-  )
-  multiply_both_sides(
-    (pair.a_from * this.from.y + pair.a_to * this.to.y - pair.b_from * line.from.y) * spot.scale,
-    pair.b_to * spot.y,
-    t.whole,
-  )
   prove near.gap_x(this, line) == pair.b_to * x and near.gap_y(this, line) == pair.b_to * y
-  prove near.whole() * distance == pair.whole() * (distance * spot.scale * t.whole)
   shrinking_is_no_longer(x, y, distance * spot.scale * t.whole, pair.b_to, pair.whole())
-  unfold near.is_close(this, line, distance)
-  prove near.joins(this, line, distance)
   pairs_say_it_all(this, line, distance)
 }
 
@@ -184,9 +159,6 @@ proof fn shrinking_is_no_longer(x: Int, y: Int, length: Int, part: Int, whole: I
   require 0 <= part <= whole, is_no_longer(x, y, length)
 
   claim is_no_longer(part * x, part * y, whole * length)
-
-  mul_monotonic(x * x + y * y, length * length, part * part)
-  mul_monotonic(part * part, whole * whole, length * length)
 }
 
 // The strip is what lies due east of the way.
@@ -220,9 +192,6 @@ proof fn clear_way_is_enough(this: Segment, start: Point, spot: Position) {
   (from, to) = ((this.from.y - start.y) * spot.scale, (this.to.y - start.y) * spot.scale)
   end = spot.y - start.y * spot.scale
   prove is_east_of(this, position_of(start)) == passes_east(from, to, 0, pair.b_to)
-  prove is_east_of(this, spot) == passes_east(from, to, end, -pair.b_from)
-  prove pair.whole() == pair.b_from + pair.b_to
-  prove pair.a_from * from + pair.a_to * to == pair.b_to * end
   by_heights(pair, from, to, end)
 }
 
@@ -233,8 +202,4 @@ proof fn by_heights(pair: Pair, from: Int, to: Int, end: Int) {
 
   claim (passes_east(from, to, 0, pair.b_to) != passes_east(from, to, end, -pair.b_from))
     == (is_beside(from, end, -pair.a_to) != is_beside(to, end, pair.a_from))
-
-  prove pair.a_from * (from - end) + pair.a_to * (to - end) == -pair.b_from * end
-  prove pair.a_to * (to - from) == pair.b_to * (end - from) - pair.b_from * from
-  prove pair.a_from * (from - to) == pair.b_to * (end - to) - pair.b_from * to
 }

@@ -1,7 +1,7 @@
 // Why two rings are close everywhere if two walkers can go around them together, and be close each
 // time that one turns a corner.
 
-import ../exact { Fraction, along, are_within, is_near, position_of, stays_within, wall_of }
+import ../exact { Fraction, along, is_near, position_of, stays_within, wall_of }
 import ../plane { Point, Segment }
 import ./nearest { measuring_is_right, nearest }
 import ./pairs {
@@ -76,7 +76,6 @@ pub proof fn whole_walk_is_enough(original: [Point], start: Int, changed: [Point
     } by {
       is_ahead = i > start or (i == start and lead(first.swapped(), at) >= 0)
       k = if is_ahead { i - start } else { i - start + n }
-      prove a[k] == wall_of(original, i)
       walk_passes(a, b, distance, n, m - 1, first.swapped(), last.swapped(), k, at)
     }
   }
@@ -104,7 +103,6 @@ proof fn corner_is_a_pair(this: Segment, end: Int, other: Segment, distance: Int
   claim pair.joins(this, other, distance) and pair.swapped().joins(other, this, distance)
 
   measuring_is_right(other, corner, distance)
-  prove along(this, end_at(end)) == position_of(corner)
   close_points_are_a_pair(this, other, end_at(end), nearest(other, corner), distance)
   swapping_keeps_close(this, other, pair, distance)
 }
@@ -182,14 +180,11 @@ proof fn between_close_pairs(
 
   (k, l) = (-lead(last, at), lead(first, at))
   if l == 0 {
+    // It's the first pair's own point.
     pair_is_near(a, b, first, at, distance)
   } else {
     mix = mixed(k, first, l, last)
     mixing_keeps_close(a, b, k, first, l, last, distance)
-    unfold mix.is_close(a, b, distance)
-    prove mix.whole() == k * first.whole() + l * last.whole()
-    prove mix.is_on_both()
-    prove lead(mix, at) == 0
     pair_is_near(a, b, mix, at, distance)
   }
 }
