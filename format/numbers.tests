@@ -66,3 +66,9 @@ test "missing bytes, extra bytes and an amount that's too large are refused" {
   var reader = Reader(written([:wide(:wall, each(u64(largest + 1), u64.max_value()))]))
   expect reader.amount(:wall) fails :malformed
 }
+
+test "a zero byte is one too many, wherever in a byte the numbers end" {
+  numbers = List.filled(each(0..8), Number.bit(true))
+  expect expect_read(written(numbers), numbers) succeeds
+  expect expect_read(written(numbers) + [0], numbers) fails :malformed
+}

@@ -219,3 +219,18 @@ test "an anchor may be off the map, but a corner may not" {
     expect read(bytes, whole_map) fails :malformed
   }
 }
+
+// Tracing the second house would fail, so this shows that it isn't tried.
+test "a building far from the view isn't traced, and a tile that's out of view isn't read" {
+  shapes = [Shape(cells([0, 0, 30, 0, 0, 30]), [])]
+  edge = Int(i32.max_value()) - 10
+  (u, v) = each((edge, 0), (0, edge))
+  bytes = write(area, 10, shapes, [
+    Placement { id: 1, shape: 0, pose: pose(:exact, 0, 0, 0) },
+    Placement { id: 2, shape: 0, pose: pose(:exact, 0, u, v) },
+  ])
+
+  expect read(bytes, whole_map) fails :malformed
+  expect read(bytes, area).map(house => house.id) == [1]
+  expect read(forged([0, 0, 26, 8, 1, 2], []), Bounds.between(at(27, 0), at(40, 8))) == []
+}

@@ -1,5 +1,6 @@
 // Uses the package as a caller would, to see that buildings come back.
 
+import random
 import walkmap { Bounds, Building, Courtyard, Options }
 import ./drawing { at, circle, rectangle, ring }
 
@@ -75,4 +76,41 @@ test "the largest tolerance and path are handled across the whole map" {
   path = walkmap.Footpath { points: ring([low, high, high, low]), width: 1_000_000 }
   tiles = walkmap.encode(buildings, each([], [path]), Options { tolerance: each(1, 1_000_000) })
   expect walkmap.decode(tiles[0].bytes).size == 3
+}
+
+test "the default options are those in the README" {
+  expect Options {}
+    == Options { tolerance: 50, small_courtyard_area: 100_000, buildings_per_tile: 256 }
+}
+
+// The rules are proved for the calls of `encode` that return. This looks for one that doesn't.
+test "buildings of any size, anywhere on the map, are stored at any tolerance" (seed: u32) {
+  var rng = random.new(seed), buildings = List<Building>()
+  size = min(1 << rng.between(2, 32), (1 << 32) - 1)
+  while buildings.size < 12 {
+    corners = List.filled_by(rng.between(3, 5), _ => (rng.below(size), rng.below(size)))
+    plan = if rng.chance(0.5) { corners } else { squared_off(corners) }
+    for _ in 0..rng.between(1, 3) {
+      (x, y) = (place_for(size, edit rng), place_for(size, edit rng))
+      is_mirrored = rng.chance(0.3)
+      outline = plan.map(((u, v)) => if is_mirrored { at(x + v, y + u) } else { at(x + u, y + v) })
+      drawn = Building { id: rng.next(), outline }
+      if walkmap.find_flaw(drawn) is none { buildings.push(drawn) }
+    }
+  }
+
+  tolerance = min(rng.below(1 << rng.below(22)), 1_000_000)
+  tiles =
+    walkmap.encode(buildings, [], Options { tolerance, buildings_per_tile: rng.between(1, 16) })
+  expect tiles.sum(tile => walkmap.decode(tile.bytes).size) == buildings.size
+}
+
+fn squared_off(corners: [(Int, Int)]) -> List<(Int, Int)> {
+  List.filled_by(2 * corners.size, i => (corners[(i + 1) / 2 % corners.size].0, corners[i / 2].1))
+}
+
+// Returns a coordinate at either edge of the map, or between them, that leaves room for `size`.
+fn place_for(size: Int, edit rng: random.Rng) -> Int {
+  room = (1 << 32) - size
+  i32.min_value() + [0, room, rng.below(room)][rng.below(3)]
 }
