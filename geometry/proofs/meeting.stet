@@ -279,7 +279,10 @@ pub proof fn doubling_back_is_seen(first: Segment, second: Segment) {
 proof fn one_holds_the_other(x: Int, y: Int, u: Int, v: Int) {
   require y * u == x * v
 
+  // The search is slow unless it takes each sign in turn.
   claim (x * u + y * v >= 0)
-    == ((min(0, u) <= x <= max(0, u) and min(0, v) <= y <= max(0, v))
-      or (min(0, x) <= u <= max(0, x) and min(0, y) <= v <= max(0, y)))
+      == ((min(0, u) <= x <= max(0, u) and min(0, v) <= y <= max(0, v))
+        or (min(0, x) <= u <= max(0, x) and min(0, y) <= v <= max(0, y))) by {
+    cases x > 0, x < 0, y > 0, y < 0, u > 0, u < 0, v > 0, v < 0
+  }
 }
