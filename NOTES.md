@@ -18,9 +18,10 @@
 - A ring comes back counterclockwise, with its first corner not repeated, and may start at a different corner. Buildings come back in the tile's order, and not the order that they were given in.
 - Several buildings may share an identifier, as the parts of one often do. Each comes back.
 - An outline or a courtyard that touches itself, or has no area, is refused like one that crosses itself.
-- A supplied courtyard may touch the outer wall or another courtyard. It's refused if its walls cross theirs, or it has a corner outside the building or inside another courtyard. A changed building's rings never touch.
+- A supplied courtyard may touch the outer wall or another courtyard. It's refused if its walls cross theirs, or it has a corner outside the building or inside another courtyard. So one whose corners are all on other walls is accepted, even if it repeats another courtyard or lies in a notch of the outline. A changed building's rings never touch.
 - A footpath includes its edge, so touching it counts as covering it. An odd width is rounded up, a path of one point is a disk, and one with no points is ignored. Footpaths aren't stored in the tiles.
 - A building that's stored exactly keeps all of its courtyards, even the small ones.
 - Each building is fitted alone, so two that share a wall may come back with a gap or an overlap of up to twice the tolerance.
 - A shape that still has more than 128 corners once it is simplified is never copied, and copies are only made within a tile.
+- `bounds_of`, and a view that misses a tile's bounds, only check the tile's checksum and header. A corner that's off the map is only refused if its building is near the view.
 - A building is whole in one tile, so tiles' bounds can overlap. Tiles are cut by the count of buildings and not on a fixed grid, so adding a building can change many of them.

@@ -60,15 +60,35 @@ The demo draws one view of a made-up town, with each building colored by how it 
 On one core of a server, encoding that city takes 5 to 8 s. Decoding all of it takes 0.25 to 0.5 s, and a view of 200 by 400 m about 0.2 ms.
 
 ## What's proved, and what isn't
-**Proved**
-- No bytes can make `decode`, `decode_view` or `bounds_of` panic or loop forever, short of running out of memory.
-- A tile gives at most 4,096 buildings, and a view gets none whose bounds are outside it. That it gets all the others is only tested.
+The claims are about every point of a wall or a path, including those between whole coordinates. Their words are defined in geometry/exact.stet and encoding/promises.stet. The main ones are on `encode` and `decode_view`, and the lemmas are in the proofs/ folders beside the code.
 
-**Checked on every call of `encode`**
-- Each changed building is checked against the drawn one: it has the same identifier and as many important courtyards, stays within the tolerance, doesn't cross itself and covers no footpath. It's proved that a building is laid out either in a form that passed this check or in its exact form, and that the check refuses another identifier or a lost important courtyard.
-- Each tile is decoded, and compared with what was laid out. A difference would be a bug, and panics.
+**Proved of the tiles that `encode` returns**
+- Together they decode to each of your buildings once, under its identifier.
+- No outline or courtyard crosses or touches itself.
+- A building either has just the walls and courtyards that you drew, or else all of these hold:
+  - Every point of its outline is within the tolerance of the drawn one, and the other way round. The same is true of each courtyard that's kept.
+  - A courtyard is only lost if it's unmarked and no larger than `small_courtyard_area`. Each that comes back is one of yours, with its mark, and as many are important as before.
+  - No point of a footpath, to its full width, is under its roof or on a wall.
+  - No two of its rings touch, and each courtyard's corners are inside the outline and outside the other courtyards.
+- Each tile can be read alone, has at most `buildings_per_tile` buildings, and has bounds that hold their outlines.
+- `decode_view` gives exactly those of a tile's buildings whose bounds meet the view.
+
+**Checked on every call of `encode`.** Those proofs rest on two checks.
+- Squaring, simplifying and copying only make proposals, and aren't proved. Each is checked against the drawn building, and if none passes, it's stored exactly. The check's geometry is proved, and so is that the exact form has the drawn corners and courtyards, once repeated corners are dropped and each ring runs counterclockwise.
+- Writing a tile isn't proved. Each is decoded, and compared with what was laid out. A difference would be a bug, and panics.
+
+**Proved of any input**
+- `encode` fails exactly when `find_flaw` finds a flaw in some building, and names one that has it. Once a building's rings are tidied, a flaw is found exactly when one crosses or touches itself, or a courtyard is misplaced as NOTES.md describes.
+- No bytes can make `decode`, `decode_view` or `bounds_of` panic or loop forever, short of running out of memory. They accept only bytes with the right version and checksum.
+- A tile gives at most 4,096 buildings, and a view gets none whose bounds are outside it.
 
 **Only tested**
-- That the check's geometry (distance, crossing and covering) is right, and that the exact form is the drawn one. These are compared with a plain model that shares no code with the package, on towns and on cramped random outlines.
-- That each building goes into exactly one tile, that `encode` doesn't panic, and that the tiles are small.
-- That a tile with a flipped bit or a missing end is refused. The checksum is for accidents, so a tile that someone forged can decode to outlines that cross themselves.
+- That `encode` ends and doesn't panic, and that tidying a good ring never gives it a flaw.
+- That good proposals are made and accepted, so that the tiles are small. Storing everything exactly would satisfy every proof.
+- That rings come back counterclockwise, and that `contents` names the right method.
+- That the checksum catches a flipped bit or a missing end, and that a tile with a right checksum is refused for an impossible number or for bytes left over. It's proved that reading a tile's buildings ends with the test for those bytes.
+- That the bytes stay as they are in this version of the format.
+
+The rules are also tested from the decoded bytes against a plain model that shares no code with the package, on towns, cramped outlines and crowded courtyards.
+
+The checksum is for accidents. A tile that someone forged can decode to outlines that cross themselves, or that lie outside its bounds, where a view may miss them.
