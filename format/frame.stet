@@ -76,6 +76,12 @@ pub proof fn moves_by_steps(frame: Frame, from: Cell, u: Int, v: Int) {
       and frame.to_map(from.u + u, from.v + v) is some(b) {
     -reach <= b.x - a.x <= reach and -reach <= b.y - a.y <= reach
   }
+
+  // Neither a sine nor a cosine is over 1.
+  prove 0 <= u * (frame.cos * frame.step) <= u * frame.step * (1 << fraction_bits)
+  prove 0 <= u * (frame.sin * frame.step) <= u * frame.step * (1 << fraction_bits)
+  prove 0 <= v * (frame.cos * frame.step) <= v * frame.step * (1 << fraction_bits)
+  prove 0 <= v * (frame.sin * frame.step) <= v * frame.step * (1 << fraction_bits)
 }
 
 // Returns the cell that's nearest to a point.

@@ -262,6 +262,9 @@ fn may_reach(shape: Shape, pose: Pose, view: Bounds) -> Bool {
 
   anchor = pose.frame.to_map(pose.anchor.u, pose.anchor.v) else return true
   reach = (shape.high.u - shape.low.u + shape.high.v - shape.low.v) * pose.frame.step + 1
+
+  // So a view that holds the anchor is always near enough.
+  prove reach > 0
   prove every cell in shape.outline {
     if shape.point_of(cell, pose) is some(point) {
       -reach <= point.x - anchor.x <= reach and -reach <= point.y - anchor.y <= reach
