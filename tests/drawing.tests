@@ -24,4 +24,40 @@ pub fn turned(points: [Point], degrees: F64, x: Int = 0, y: Int = 0) -> List<Poi
   })
 }
 
+// Adds corners along each wall, about `gap` apart.
+pub fn dotted(outline: [Point], gap: Int) -> List<Point> {
+  var points = List<Point>()
+  for i, from in outline {
+    to = outline[(i + 1) % outline.size]
+    (x, y) = (Int(to.x) - from.x, Int(to.y) - from.y)
+    count = max((x * x + y * y).isqrt() / gap, 1)
+    for k in 0..count {
+      points.push(at(from.x + x * k / count, from.y + y * k / count))
+    }
+  }
+
+  points
+}
+
+// Follows an outline along the edges of pixels, as a program that traces a picture does. Near a
+// sharp corner, the result may touch itself.
+pub fn traced(outline: [Point], pixel: Int) -> List<Point> {
+  var stairs = List<Point>()
+  for point in dotted(outline, max(pixel / 3, 1)) {
+    next = at(Int(point.x).floor_div(pixel) * pixel, Int(point.y).floor_div(pixel) * pixel)
+    if stairs.last() is some(last) { step_to(edit stairs, at(next.x, last.y)) }
+    step_to(edit stairs, next)
+  }
+
+  stairs
+}
+
+fn step_to(edit stairs: List<Point>, next: Point) {
+  if stairs.get(stairs.size - 2) == next {
+    _ = stairs.pop()
+  } else if stairs.last() != next {
+    stairs.push(next)
+  }
+}
+
 fn nearest(number: F64) -> Int { number.round().to_int() else panic("a coordinate is finite") }

@@ -1,7 +1,7 @@
 // Which way each kind of building is stored.
 
 import walkmap { Building, Courtyard, Footpath, Method, Options, Point }
-import ./drawing { at, circle, rectangle, ring, turned }
+import ./drawing { at, circle, rectangle, ring, traced, turned }
 
 // Returns the method and the result for each building, in the order that they were given.
 fn stored(buildings: [Building], paths: [Footpath] = []) -> List<(Method, Building)> {
@@ -16,6 +16,12 @@ test "a roughly drawn house on a slanting street becomes a rectangle" {
   rough = ring([0, 0, 400, 8, 400, -15, 1010, -10, 995, 615, 5, 590])
   (method, result) = stored([house(turned(rough, each(0.0, 17.0, 89.9, 200.0), 5000, -3000))])[0]
   expect method == :squared and result.outline.size == 4
+}
+
+test "a house that was traced from pixels becomes a rectangle along its street" {
+  stairs = traced(turned(rectangle(0, 0, 2000, 1200), each(3.0, 10.0, 30.0, 45.0)), 15)
+  (method, result) = stored([house(stairs)])[0]
+  expect (method, result.outline.size) == (:squared, 4)
 }
 
 test "a round tower and an irregular landmark use free coordinates" {
