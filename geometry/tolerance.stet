@@ -16,15 +16,20 @@ pub fn follows(original: [Point], changed: [Point], tolerance: Distance) -> Bool
 
   claim if result { are_close(original, changed, tolerance) }
 
-  // Of several walls in a row that could start the walk, only the first is tried.
-  var could_start = false
-  for start in 0..original.size {
-    can_start = wall(original, start).is_within(tolerance, changed[0])
-    if can_start and not could_start and walks_around(original, start, changed, tolerance) {
-      return true
+  // Of several walls in a row that could start the walk, only two are tried. The first may be only
+  // just in reach, and lead out again, so the other is the middle one.
+  var first = 0
+  for end in 0..=original.size {
+    invariant 0 <= first <= end
+    invariant every i in first..end {
+      is_near(position_of(changed[0]), wall_of(original, i), tolerance)
     }
 
-    could_start = can_start
+    if end < original.size and wall(original, end).is_within(tolerance, changed[0]) { continue }
+    middle = (first + end) / 2
+    if first < end and walks_around(original, first, changed, tolerance) { return true }
+    if first < middle and walks_around(original, middle, changed, tolerance) { return true }
+    first = end + 1
   }
 
   false

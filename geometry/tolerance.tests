@@ -17,6 +17,11 @@ test "a jog, lost or invented, has to be within the tolerance" {
   expect not follows(jogged, house, 19) and not follows(house, jogged, 19)
 }
 
+test "a jog that's only just in reach of the first corner doesn't stop the walk" {
+  jogged = ring([0, 10, 430, 10, 430, 0, 1000, 0, 1000, 600, 0, 600])
+  expect follows(jogged, ring([each(479, 480, 481), 1, 1000, 0, 1000, 600, 0, 600, 0, 10]), 50)
+}
+
 test "a wall can't take a short cut between corners that are both close" {
   // Every corner of each is on a wall of the other, but one has a diagonal.
   zed = ring([0, 0, 1000, 600, 1000, 0, 0, 600])
