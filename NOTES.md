@@ -20,6 +20,7 @@
 - An outline or a courtyard that touches itself, or has no area, is refused like one that crosses itself.
 - A supplied courtyard may touch the outer wall or another courtyard. It's refused if its walls cross theirs, or it has a corner outside the building or inside another courtyard. So one whose corners are all on other walls is accepted, even if it repeats another courtyard or lies in a notch of the outline. A changed building's rings never touch.
 - A footpath includes its edge, so touching it counts as covering it. An odd width is rounded up, a path of one point is a disk, and one with no points is ignored. Footpaths aren't stored in the tiles.
+- A ring with at least as many tiny jogs as real walls, like one that was traced from pixels, is straightened before it's squared. That takes pixels of up to about half the tolerance. With larger ones, it may come back as stairs.
 - A building that's stored exactly keeps all of its courtyards, even the small ones.
 - Each building is fitted alone, so two that share a wall may come back with a gap or an overlap of up to twice the tolerance.
 - A shape that still has more than 128 corners once it is simplified is never copied, and copies are only made within a tile.

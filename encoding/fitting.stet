@@ -12,6 +12,7 @@ import ./copying { Wanted }
 import ./promises { has_same_corners, same_corners_are_as_drawn, stands_for }
 import ./rules { Rules }
 import ./simplifying { simplified }
+import ./smoothing { without_stairs }
 import ./squaring { main_direction, squared }
 
 pub type Method = squared | shifted_copy | mirrored_copy | free | exact
@@ -97,13 +98,27 @@ fn Layout.approximate(self, original: Building, rules: Rules) -> Choice? {
   }
 
   essentials = rules.essentials(original)
-  own_angle = main_direction(original.outline) else @street
+  if without_stairs(essentials, rules.tolerance) is some(smooth)
+      and @fit(smooth, original, rules) is some(choice) {
+    return choice
+  }
+
+  @fit(essentials, original, rules)
+}
+
+// Makes its proposals from `model`, and has the rules judge them against the original.
+fn Layout.fit(self, model: Building, original: Building, rules: Rules) -> Choice? {
+  claim if result is some(choice) {
+    choice.stored.id == original.id and rules.allows(original, choice.stored)
+  }
+
+  own_angle = main_direction(model.outline) else @street
   is_on_street = can_share_angle(original, own_angle, @street, rules.tolerance)
   shared_angle = if is_on_street { @street } else { own_angle }
   for attempt in Attempt.all {
     if attempt is :square and shared_angle == own_angle { continue }  // That was just tried.
     frame = Frame(attempt.grid, if attempt.shares_angle { shared_angle } else { own_angle }, @step)
-    shape = propose(essentials, frame, attempt, rules.tolerance) else continue
+    shape = propose(model, frame, attempt, rules.tolerance) else continue
     if @find_copy(shape, frame, original, rules) is some(choice) { return choice }
 
     pose = Pose { frame, anchor: shape.low }

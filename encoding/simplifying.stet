@@ -6,29 +6,37 @@ import ../format/shape { Ring, from_lowest }
 // Simplifying a stretch can take the square of its length, so a long ring is done in pieces.
 const longest_stretch = 256
 
-// Drops the corners that are within `slack` cells of a straight wall (Douglas-Peucker), and moves
-// the rest to the grid. Returns none if too few are left to make a ring.
+// Keeps a ring's main corners, and moves them to the grid. Returns none if too few are left to make
+// a ring.
 pub fn simplified(ring: [Spot], slack: F64) -> Ring? {
+  var corners =
+    main_corners(ring, slack).map(i => Cell { u: snapped(ring[i].u), v: snapped(ring[i].v) })
+  corners.dedup()
+  if corners.first() == corners.last() { _ = corners.pop() }
+  if corners.size < 3 { none } else { from_lowest(corners) }
+}
+
+// Returns the positions of the corners that are left, in order, once those within `slack` of a
+// straight wall are dropped (Douglas-Peucker).
+pub fn main_corners(ring: [Spot], slack: F64) -> List<Int> {
   // The first corner is always kept, so it has to be a real one and not a point along a wall.
-  start = try ring.find_max_by(spot => gap_squared(ring[0], spot))
+  start = ring.find_max_by(spot => gap_squared(ring[0], spot)) else return []
   path = ring[start..] + ring[..=start]
 
-  var corners = List<Cell>(), ends = List<Int>(), from = 0
+  var kept = List<Int>(), ends = List<Int>(), from = 0
   while from < ring.size {
     if ends.is_empty() { ends.push(min(from + longest_stretch, ring.size)) }
     to = ends[ends.size - 1]
     if furthest_corner(path[from..=to], slack) is some(offset) {
       ends.push(from + offset)
     } else {
-      corners.push(Cell { u: snapped(path[from].u), v: snapped(path[from].v) })
+      kept.push((start + from) % ring.size)
       from = to
       _ = ends.pop()
     }
   }
 
-  corners.dedup()
-  if corners.first() == corners.last() { _ = corners.pop() }
-  if corners.size < 3 { none } else { from_lowest(corners) }
+  kept
 }
 
 // Returns the corner that's furthest from a wall between the stretch's ends, if it's beyond
