@@ -49,6 +49,22 @@ test "a building that crosses itself is refused by name" {
   expect false
 }
 
+test "a courtyard that overlaps another or leaves the outline is refused, even if walls line up" {
+  notched =
+    ring([0, 0, 9000, 0, 9000, 9000, 6000, 9000, 6000, 5000, 4000, 5000, 4000, 9000, 0, 9000])
+  first = rectangle(1000, 1000, 2000, 2000)
+  second = each(
+    first,
+    rectangle(2000, 1000, 2000, 2000),
+    rectangle(4000, 5000, 2000, 4000),
+    rectangle(4000, 3000, 2000, 4000),
+  )
+
+  courtyards = [first, second].map(outline => Courtyard { outline, is_important: true })
+  block = Building { id: 1, outline: notched, courtyards }
+  expect walkmap.encode([block], []) fails walkmap.BadBuilding { flaw: :misplaced_courtyard(1), .. }
+}
+
 test "a view gets a tower whose center is far outside it" {
   tower = Building { id: 99, outline: circle(0, 20_000, 9000, 24) }
   tiles = walkmap.encode(row_of_houses(30) + [tower], [], Options { buildings_per_tile: 4 })
