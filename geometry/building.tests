@@ -51,6 +51,40 @@ test "one more courtyard among many is judged as the plain model does" (seed: u3
   expect (find_flaw(building, :apart) is none) == plain.has_rings_apart(building)
 }
 
+// Returns a ring whose corners are often those of others, so that their walls touch and line up.
+fn ring_among(others: [Point], edit rng: random.Rng) -> List<Point> {
+  loop {
+    corners = List.filled_by(rng.between(2, 4), _ => {
+      shared = if rng.chance(0.5) { rng.choice(others) } else { none }
+      shared else at(rng.below(5), rng.below(5))
+    })
+
+    stairs = List.filled_by(2 * corners.size, i => {
+      at(corners[(i + 1) / 2 % corners.size].x, corners[i / 2].y)
+    })
+
+    outline = rings.tidied(if rng.chance(0.5) { corners } else { stairs })
+    if plain.is_simple(outline) { return outline }
+  }
+}
+
+test "supplied courtyards are accepted exactly when they are inside and share no ground" (
+  seed: u32,
+) {
+  set_time_limit(120s)
+  var rng = random.new(seed)
+  for _ in 0..100 {
+    outline = if rng.chance(0.5) { rectangle(0, 0, 4, 4) } else { ring_among([], edit rng) }
+    var building = Building { id: 1, outline }, corners = copy outline
+    while building.courtyards.size < 3 and find_flaw(building, :may_touch) is none {
+      yard = ring_among(corners, edit rng)
+      corners.extend(yard)
+      building.courtyards.push(Courtyard { outline: yard })
+      expect (find_flaw(building, :may_touch) is none) == plain.has_no_overlap(building)
+    }
+  }
+}
+
 test "every ring of up to five corners on a small grid is judged as the plain model does" {
   for count in 0..=5 {
     for code in 0..9.pow(count) {

@@ -34,14 +34,16 @@ pub fn Line.gap_to(self, other: Line) -> F64 {
     min(other.distance_to(@a), other.distance_to(@b)),
   )
 
+  if @part_at(other) is some(part) { gap = min(gap, other.distance_to(@at(part))) }
+  gap
+}
+
+// Returns how far along this line it comes nearest to the whole of the other, unless it's parallel.
+fn Line.part_at(self, other: Line) -> F64? {
   (x, y) = (other.b.x - other.a.x, other.b.y - other.a.y)
   slope = (@b.x - @a.x) * y - (@b.y - @a.y) * x
-  if slope != 0.0 {
-    part = ((other.a.x - @a.x) * y - (other.a.y - @a.y) * x) / slope
-    gap = min(gap, other.distance_to(@at(part.clamp(0.0, 1.0))))
-  }
-
-  gap
+  if slope == 0.0 { return none }
+  (((other.a.x - @a.x) * y - (other.a.y - @a.y) * x) / slope).clamp(0.0, 1.0)
 }
 
 pub fn is_simple(ring: [Point]) -> Bool {
@@ -76,12 +78,14 @@ fn furthest(from: [Line], to: [Line]) -> F64 {
   greatest
 }
 
-// Adds up the angles that the walls take up, as seen from the point.
-pub fn encloses(ring: [Point], point: Point) -> Bool {
+pub fn encloses(ring: [Point], point: Point) -> Bool { surrounds(ring, spot(point)) }
+
+// Adds up the angles that the walls take up, as seen from the spot.
+fn surrounds(ring: [Point], here: Spot) -> Bool {
   var angle = 0.0
   for line in walls(ring) {
-    (ax, ay) = (line.a.x - F64(point.x), line.a.y - F64(point.y))
-    (bx, by) = (line.b.x - F64(point.x), line.b.y - F64(point.y))
+    (ax, ay) = (line.a.x - here.x, line.a.y - here.y)
+    (bx, by) = (line.b.x - here.x, line.b.y - here.y)
     angle += (ax * by - ay * bx).atan2(ax * bx + ay * by)
   }
 
@@ -100,6 +104,29 @@ pub fn has_rings_apart(building: Building) -> Bool {
     and yards.size.all_below(i => yards.size.all_below(j => {
       i == j or (are_apart(yards[i], yards[j]) and not encloses(yards[i], yards[j][0]))
     }))
+}
+
+// Whether no ground is in two courtyards, or in a courtyard and outside the outline. The walls cut
+// the map into patches, and this tries a spot on each side of every piece of wall.
+pub fn has_no_overlap(building: Building) -> Bool {
+  yards = building.courtyards.map(yard => yard.outline)
+  lines = walls(building.outline) + yards.flat_map(yard => walls(yard))
+  lines.all(line => spots_beside(line, lines).all(here => {
+    yards.count(yard => surrounds(yard, here)) <= Int(surrounds(building.outline, here))
+  }))
+}
+
+fn spots_beside(line: Line, others: [Line]) -> List<Spot> {
+  cuts = (others.filter_map(other => line.part_at(other)) + [0.0, 1.0]).sorted_by(part => part)
+  (x, y) = ((line.a.y - line.b.y) * rounding, (line.b.x - line.a.x) * rounding)
+  var spots = List<Spot>()
+  for i in 1..cuts.size {
+    if cuts[i] - cuts[i - 1] < rounding { continue }
+    middle = line.at((cuts[i - 1] + cuts[i]) / 2.0)
+    for side in [-0.01, 0.01] { spots.push(Spot { x: middle.x + side * x, y: middle.y + side * y }) }
+  }
+
+  spots
 }
 
 // Whether the two rings have the same corners in the same order, from any start and either way.
