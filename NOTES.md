@@ -18,7 +18,7 @@
 - A ring comes back counterclockwise, with its first corner not repeated, and may start at a different corner. Buildings come back in the tile's order, and not the order that they were given in.
 - Several buildings may share an identifier, as the parts of one often do. Each comes back.
 - An outline or a courtyard that touches itself, or has no area, is refused like one that crosses itself.
-- A supplied courtyard may touch the outer wall or another courtyard. It's refused if its walls cross theirs, or it has a corner outside the building or inside another courtyard. So one whose corners are all on other walls is accepted, even if it repeats another courtyard or lies in a notch of the outline. A changed building's rings never touch.
+- A supplied courtyard may touch the outer wall or another courtyard, and courtyards may fill the whole outline. One is refused if any of its ground is outside the outline or in another courtyard, even if it's small and unmarked. A changed building's rings never touch.
 - A footpath includes its edge, so touching it counts as covering it. An odd width is rounded up, a path of one point is a disk, and one with no points is ignored. Footpaths aren't stored in the tiles.
 - A ring with at least as many tiny jogs as real walls, like one that was traced from pixels, is straightened before it's squared. That takes pixels of up to about half the tolerance. With larger ones, it may come back as stairs.
 - A building that's stored exactly keeps all of its courtyards, even the small ones.

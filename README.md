@@ -78,12 +78,13 @@ The claims are about every point of a wall or a path, including those between wh
 - Writing a tile isn't proved. Each is decoded, and compared with what was laid out. A difference would be a bug, and panics.
 
 **Proved of any input**
-- `encode` fails exactly when `find_flaw` finds a flaw in some building, and names one that has it. Once a building's rings are tidied, a flaw is found exactly when one crosses or touches itself, or a courtyard is misplaced as NOTES.md describes.
+- `encode` fails exactly when `find_flaw` finds a flaw in some building, and names one that has it. Once a building's rings are tidied, a flaw is found if one crosses or touches itself, two of them cross, or a courtyard has a corner outside the outline or inside another courtyard. Otherwise none is found, unless two rings touch.
 - No bytes can make `decode`, `decode_view` or `bounds_of` panic or loop forever, short of running out of memory. They accept only bytes with the right version and checksum.
 - A tile gives at most 4,096 buildings, and a view gets none whose bounds are outside it.
 
 **Only tested**
 - That `encode` ends and doesn't panic, and that tidying a good ring never gives it a flaw.
+- That where two supplied rings touch, the building is refused exactly when a courtyard overlaps another or leaves the outline.
 - That good proposals are made and accepted, so that the tiles are small. Storing everything exactly would satisfy every proof.
 - That rings come back counterclockwise, and that `contents` names the right method.
 - That the checksum catches a flipped bit or a missing end, and that a tile with a right checksum is refused for an impossible number or for bytes left over. It's proved that reading a tile's buildings ends with the test for those bytes.

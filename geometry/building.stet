@@ -5,9 +5,9 @@ import ./exact {
   are_close, encloses, is_on, is_simple_ring, position_of, rings_cross, rings_meet,
   twice_signed_area,
 }
-import ./plane { Bounds, Contact, Point }
+import ./plane { Bounds, Point }
 import ./proofs/rays { boxes_apart }
-import ./rings { Walls }
+import ./rings { Side, Walls }
 
 // Each outline is a ring, so a wall joins its last corner to its first.
 pub data Building { id: u64, outline: List<Point>, courtyards: List<Courtyard> = [] }
@@ -106,8 +106,14 @@ spec fn has_no_corner_inside(ring: [Point], other: [Point]) -> Bool {
 
 // Returns a flaw of a tidied building, if it has any.
 pub fn find_flaw(building: Building, spacing: Spacing) -> Flaw? {
-  claim (result is none)
-    == (has_simple_rings(building) and has_courtyards_in_place(building, spacing))
+  claim if result is none {
+    has_simple_rings(building) and has_courtyards_in_place(building, spacing)
+  }
+
+  // Rings that touch can overlap with every corner in place, and finding that is only tested.
+  claim if has_simple_rings(building) and has_courtyards_in_place(building, :apart) {
+    result is none
+  }
 
   if building.outline.is_empty() { return :bad_outline }
   outer = Walls(building.outline)
@@ -136,24 +142,35 @@ pub fn find_flaw(building: Building, spacing: Spacing) -> Flaw? {
 }
 
 fn leaves(yard: Walls, outer: Walls, spacing: Spacing) -> Bool {
-  claim result == not is_within(yard.ring, outer.ring, spacing)
+  claim result or is_within(yard.ring, outer.ring, spacing)
+  claim if result { not is_within(yard.ring, outer.ring, :apart) }
 
-  not allows(spacing, outer.contact(yard.ring))
+  trespasses(yard, outer, :outside, spacing)
     or yard.ring.any(corner => outer.locate(corner) is :outside)
 }
 
-table allows(spacing: Spacing, contact: Contact) -> Bool {
-  _          | :apart    => true
-  :may_touch | :touching => true
-  _          | _         => false
+// Whether the walls meet in a way that isn't allowed, for a ring that has to keep off one side of
+// the other.
+fn trespasses(ring: Walls, other: Walls, side: Side, spacing: Spacing) -> Bool {
+  match other.contact(ring.ring) {
+    :apart => false
+    :touching => spacing is :apart or other.is_breached_by(ring.ring, side)
+    :crossing => true
+  }
 }
 
 fn overlaps_earlier(yards: [Walls], tree: BoxTree, index: Size, spacing: Spacing) -> Bool {
   proved require index < yards.size and tree.count == yards.size
   proved require every i, yard in yards { tree.box_around(i).surrounds(yard.bounds) }
 
-  claim result == any other in 0..index {
-    not are_side_by_side(yards[index].ring, yards[other].ring, spacing)
+  claim result or every other in 0..index {
+    are_side_by_side(yards[index].ring, yards[other].ring, spacing)
+  }
+
+  claim if result {
+    any other in 0..index {
+      not are_side_by_side(yards[index].ring, yards[other].ring, :apart)
+    }
   }
 
   yard = yards[index]
@@ -178,11 +195,12 @@ fn overlaps_earlier(yards: [Walls], tree: BoxTree, index: Size, spacing: Spacing
 }
 
 fn overlap(a: Walls, b: Walls, spacing: Spacing) -> Bool {
-  claim result == not are_side_by_side(a.ring, b.ring, spacing)
+  claim result or are_side_by_side(a.ring, b.ring, spacing)
+  claim if result { not are_side_by_side(a.ring, b.ring, :apart) }
 
   proof far_yards_are_side_by_side(a, b, spacing)
   if not a.bounds.meets(b.bounds) { return false }
-  not allows(spacing, a.contact(b.ring))
+  trespasses(b, a, :inside, spacing)
     or a.ring.any(corner => b.locate(corner) is :inside)
     or b.ring.any(corner => a.locate(corner) is :inside)
 }

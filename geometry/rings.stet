@@ -11,6 +11,7 @@ import ./proofs/rays { beyond_the_box, count_east, only_one_counts, ray_meets_bo
 import ./proofs/redrawing {
   closing_corner_can_go, redrawing_keeps_close, repeats_can_go, turning_around,
 }
+import ./wedges { Wedge }
 
 // Returns the wall that starts at a corner.
 pub fn wall(ring: [Point], index: Int) -> Segment {
@@ -133,6 +134,29 @@ fn Walls.contact_with(self, theirs: Segment) -> Contact {
   }
 
   closest
+}
+
+pub type Side = inside | outside
+
+// Whether the other ring has ground on that side of this one, beside some point where they touch.
+// Both have to be simple, and run counterclockwise.
+pub fn Walls.is_breached_by(self, other: [Point], side: Side) -> Bool {
+  other.size.any_below(i => @tree.any_near(wall(other, i).bounds(), j => {
+    [other[i], @ring[j]].any(tip => {
+      ours = wedge_at(@ring, j, tip) else return false
+      theirs = wedge_at(other, i, tip) else return false
+      theirs.overlaps(if side is :inside { ours } else { ours.outside() })
+    })
+  }))
+}
+
+// Returns what's inside the ring around a point, if that's on this wall. A corner belongs to the
+// wall that starts there.
+fn wedge_at(ring: [Point], index: Int, tip: Point) -> Wedge? {
+  this = wall(ring, index)
+  if tip == this.to or not this.is_within(0, tip) { return none }
+  last = if tip == this.from { ring[(index + ring.size - 1) % ring.size] } else { this.from }
+  Wedge { tip, first: this.to, last }
 }
 
 proof fn far_walls_are_apart(walls: Walls, other: Segment) {

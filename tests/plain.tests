@@ -123,7 +123,9 @@ fn spots_beside(line: Line, others: [Line]) -> List<Spot> {
   for i in 1..cuts.size {
     if cuts[i] - cuts[i - 1] < rounding { continue }
     middle = line.at((cuts[i - 1] + cuts[i]) / 2.0)
-    for side in [-0.01, 0.01] { spots.push(Spot { x: middle.x + side * x, y: middle.y + side * y }) }
+    for side in [-0.01, 0.01] {
+      spots.push(Spot { x: middle.x + side * x, y: middle.y + side * y })
+    }
   }
 
   spots
