@@ -1,5 +1,5 @@
 import random
-import ../tests/drawing { at, rectangle, ring }
+import ../tests/drawing { at, rectangle, ring, turned }
 import ../tests/plain
 import ./building { Courtyard }
 
@@ -45,4 +45,26 @@ test "many paths are judged as the plain model does" (seed: u32) {
   for path in paths {
     expect Footpaths(clear + [path]).are_covered_by(block) == plain.covers(block, path)
   }
+}
+
+// Each box that meets a house's is then tested against all of its walls.
+test "a house is only compared with the paths near it, at any angle and length" (seed: u32) {
+  var rng = random.new(seed)
+  (streets, degrees) = (rng.between(20, 60), 360.0 * rng.float())
+  paths = List.filled_by(2 * streets, i => {
+    (across, lines) = (i / 2 * 2000, if rng.chance(0.5) { 1 } else { rng.between(2, streets) })
+    points = List.filled_by(lines + 1, k => at(2000 * streets * k / lines, across))
+    turn = if i % 2 == 0 { points } else { points.map(point => at(point.y, point.x)) }
+    Footpath { points: turned(turn, degrees), width: 200 }
+  })
+
+  footpaths = Footpaths(paths)
+  var compared = 0
+  for _ in 0..50 {
+    (u, v) = (rng.below(streets) * 2000 + 400, rng.below(streets) * 2000 + 400)
+    house = Bounds.around(turned(rectangle(u, v, 1200, 1200), degrees))
+    compared += footpaths.stretches.count(stretch => stretch.bounds.meets(house))
+  }
+
+  expect compared <= 50 * 12
 }
