@@ -96,7 +96,7 @@ pub fn encode(buildings: [Building], paths: [Footpath], options: Options = Optio
   limits = Rules {
     tolerance: options.tolerance,
     small_courtyard_area: options.small_courtyard_area,
-    footpaths: Footpaths(paths),
+    footpaths: Footpaths(paths, buildings.size),
   }
 
   spec all_sites = sites

@@ -46,19 +46,27 @@ spec fn stands_on(building: Building, spot: Position) -> Bool {
     or (encloses(building.outline, spot) and (is_on_yard_wall or not is_in_yard))
 }
 
-// One straight piece of a path. `bounds` includes its width.
+// One straight part of a path. `bounds` includes its width.
 type Stretch { line: Segment, half_width: Distance, bounds: Bounds }
   claim @bounds == @line.bounds().grown(@half_width)
+
+// The box around a long, slanting stretch covers far more than the path does. So stretches are cut
+// into pieces, which are only used to look them up. `stretch` is a position in the list of those.
+data Piece { stretch: Size, bounds: Bounds }
 
 pub type Footpaths {
   pub readonly paths: ProofOnly<List<Footpath>>,
   stretches: List<Stretch>,
+  pieces: List<Piece>,
   tree: BoxTree,
 }
-  claim are_stretches_of(@stretches, @paths) and @tree.count == @stretches.size
-  claim every i, stretch in @stretches { @tree.box_around(i).surrounds(stretch.bounds) }
+  claim are_stretches_of(@stretches, @paths) and are_pieces_of(@pieces, @stretches)
+  claim @tree.count == @pieces.size
+  claim every i, piece in @pieces { @tree.box_around(i).surrounds(piece.bounds) }
 
-pub fn Footpaths.new(paths: [Footpath]) -> Footpaths {
+// It makes at most one cut for each building that's to be looked up, so the cuts cost no more than
+// those do, whatever the map's unit is.
+pub fn Footpaths.new(paths: [Footpath], building_count: Size = 1) -> Footpaths {
   claim result.paths == paths
 
   var stretches = List<Stretch>()
@@ -68,9 +76,60 @@ pub fn Footpaths.new(paths: [Footpath]) -> Footpaths {
     add_stretches(edit stretches, path)
   }
 
-  stretches.sort_by_int(stretch => z_order(stretch.bounds.center()))
-  tree = BoxTree.new(stretches.size, i => stretches[i].bounds)
-  Footpaths { paths: proof_only(paths), stretches, tree }
+  longest = stretches.sum(stretch => stretch.length()) / max(building_count, 1) + 1
+  var pieces = List<Piece>()
+  for index, stretch in stretches {
+    invariant are_pieces_of(pieces, stretches[..index])
+
+    add_pieces(edit pieces, stretch, index, stretch.length() / longest + 1)
+  }
+
+  pieces.sort_by_int(piece => z_order(piece.bounds.center()))
+  tree = BoxTree.new(pieces.size, i => pieces[i].bounds)
+  Footpaths { paths: proof_only(paths), stretches, pieces, tree }
+}
+
+// This is along whichever axis it goes further.
+fn Stretch.length(self) -> Size {
+  max((Int(@line.to.x) - @line.from.x).abs(), (Int(@line.to.y) - @line.from.y).abs())
+}
+
+fn add_pieces(edit pieces: List<Piece>, stretch: Stretch, index: Size, count: Size) {
+  proved require count > 0
+
+  claim (old pieces).is_prefix_of(pieces)
+  claim every piece in pieces[old pieces.size..] { piece.stretch == index }
+  claim is_found_by(pieces, stretch, index) by {
+    pieces_cover_it(pieces, old pieces.size, stretch, index, count)
+  }
+
+  for k in 0..count {
+    pieces.push(Piece { stretch: index, bounds: stretch.piece_bounds(k, count) })
+  }
+}
+
+// The box has one unit more on each side, since the piece's ends are rounded.
+fn Stretch.piece_bounds(self, k: Size, count: Size) -> Bounds {
+  require k < count
+
+  Bounds.between(@cut_at(k, count), @cut_at(k + 1, count)).grown(1).grown(@half_width)
+}
+
+fn Stretch.cut_at(self, k: Size, count: Size) -> Point {
+  require k <= count, count > 0
+
+  Point {
+    x: between(@line.from.x, @line.to.x, k, count),
+    y: between(@line.from.y, @line.to.y, k, count),
+  }
+}
+
+fn between(from: i32, to: i32, k: Size, count: Size) -> i32 {
+  require k <= count, count > 0
+
+  claim result * count <= from * (count - k) + to * k < (result + 1) * count
+
+  i32((i128(from) * (count - k) + i128(to) * k).floor_div(count))
 }
 
 fn add_stretches(edit stretches: List<Stretch>, path: Footpath) {
@@ -105,18 +164,28 @@ pub fn Footpaths.are_covered_by(self, building: Building) -> Bool {
 
   outer = Walls(building.outline)
   prove every stretch in @stretches {
-    stretch.bounds.meets(outer.bounds) or not stretch.is_covered_by(building)
+    stretch.reaches(outer.bounds) or not stretch.is_covered_by(building)
   } by {
     far_stretch_is_clear(building, outer, stretch)
   }
 
-  var next = @tree.next_near(0, outer.bounds)
-  while next < @stretches.size {
-    invariant next <= @stretches.size
-      and every i in 0..next { not @stretches[i].is_covered_by(building) }
+  // A building can meet many pieces of one stretch in a row, and one test does for them all.
+  var next = @tree.next_near(0, outer.bounds), cleared: Size? = none
+  while next < @pieces.size {
+    invariant next <= @pieces.size and every piece in @pieces[..next] {
+      not piece.bounds.meets(outer.bounds) or not @stretches[piece.stretch].is_covered_by(building)
+    }
 
-    stretch = @stretches[next]
-    if stretch.bounds.meets(outer.bounds) and covers(building, outer, stretch) { return true }
+    invariant if cleared is some(i) {
+      i < @stretches.size and not @stretches[i].is_covered_by(building)
+    }
+
+    piece = @pieces[next]
+    if piece.bounds.meets(outer.bounds) and cleared != piece.stretch {
+      if covers(building, outer, @stretches[piece.stretch]) { return true }
+      cleared = piece.stretch
+    }
+
     next = @tree.next_near(next + 1, outer.bounds)
   }
 

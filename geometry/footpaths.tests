@@ -41,9 +41,11 @@ test "many paths are judged as the plain model does" (seed: u32) {
   })
 
   clear = paths.filter(path => not plain.covers(block, path))
-  expect not Footpaths(clear).are_covered_by(block)
+  building_count = rng.below(1000)
+  expect not Footpaths(clear, building_count).are_covered_by(block)
   for path in paths {
-    expect Footpaths(clear + [path]).are_covered_by(block) == plain.covers(block, path)
+    footpaths = Footpaths(clear + [path], building_count)
+    expect footpaths.are_covered_by(block) == plain.covers(block, path)
   }
 }
 
@@ -58,12 +60,12 @@ test "a house is only compared with the paths near it, at any angle and length" 
     Footpath { points: turned(turn, degrees), width: 200 }
   })
 
-  footpaths = Footpaths(paths)
+  footpaths = Footpaths(paths, streets * streets)
   var compared = 0
   for _ in 0..50 {
     (u, v) = (rng.below(streets) * 2000 + 400, rng.below(streets) * 2000 + 400)
     house = Bounds.around(turned(rectangle(u, v, 1200, 1200), degrees))
-    compared += footpaths.stretches.count(stretch => stretch.bounds.meets(house))
+    compared += footpaths.pieces.count(piece => piece.bounds.meets(house))
   }
 
   expect compared <= 50 * 12

@@ -59,7 +59,7 @@ pub proof fn near_segments_have_near_boxes(a: Segment, b: Segment, distance: Int
   }
 }
 
-proof fn sides_are_no_longer(x: Int, y: Int, length: Int) {
+pub proof fn sides_are_no_longer(x: Int, y: Int, length: Int) {
   require length >= 0, is_no_longer(x, y, length)
 
   claim -length <= x <= length and -length <= y <= length
