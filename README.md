@@ -70,7 +70,7 @@ The claims are about every point of a wall or a path, including those between wh
   - A courtyard is only lost if it's unmarked and no larger than `small_courtyard_area`. Each that comes back is one of yours, with its mark, and as many are important as before.
   - No point of a footpath, to its full width, is under its roof or on a wall.
   - No two of its rings touch, and each courtyard's corners are inside the outline and outside the other courtyards.
-- Each tile can be read alone, has at most `buildings_per_tile` buildings, and has bounds that hold their outlines.
+- Each tile can be read alone, has at most `buildings_per_tile` buildings, and has the smallest bounds that hold their outlines.
 - `decode_view` gives exactly those of a tile's buildings whose bounds meet the view.
 
 **Checked on every call of `encode`.** Those proofs rest on two checks.

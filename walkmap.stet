@@ -145,7 +145,7 @@ spec fn stand_for(
   }
 }
 
-// Whether the tile's own bytes give its buildings, and bounds that hold them all.
+// Whether the tile's own bytes give its buildings, and the smallest bounds that hold them all.
 spec fn can_be_read(encoded: Tile, most: Int) -> Bool {
   decode(encoded.bytes) returns all
     and 1 <= all.size <= most
@@ -153,6 +153,14 @@ spec fn can_be_read(encoded: Tile, most: Int) -> Bool {
     and bounds_of(encoded.bytes) returns bounds
     and bounds == encoded.bounds
     and all.all(it => it.lies_in(bounds))
+    and reach_every_edge(all, bounds)
+}
+
+spec fn reach_every_edge(buildings: [Building], bounds: Bounds) -> Bool {
+  buildings.any(it => it.outline.any(corner => corner.x == bounds.low.x))
+    and buildings.any(it => it.outline.any(corner => corner.x == bounds.high.x))
+    and buildings.any(it => it.outline.any(corner => corner.y == bounds.low.y))
+    and buildings.any(it => it.outline.any(corner => corner.y == bounds.high.y))
 }
 
 fn sites_of(buildings: [Building]) -> List<Site> fails BadBuilding {
@@ -206,6 +214,7 @@ fn write_tile(layout: Layout) -> Tile {
   var bounds = Bounds.around(layout.stored[0].outline)
   for done, stored in layout.stored {
     invariant every earlier in layout.stored[..done] { earlier.lies_in(bounds) }
+    invariant reach_every_edge(layout.stored, bounds)
 
     bounds = bounds.union(Bounds.around(stored.outline))
   }
