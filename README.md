@@ -67,7 +67,7 @@ The claims are about every point of a wall or a path, including those between wh
 - No outline or courtyard crosses or touches itself.
 - A building either has just the walls and courtyards that you drew, or else all of these hold:
   - Every point of its outline is within the tolerance of the drawn one, and the other way round. The same is true of each courtyard that's kept.
-  - A courtyard is only lost if it's unmarked and no larger than `small_courtyard_area`. Each that comes back is one of yours, with its mark, and as many are important as before.
+  - A courtyard is only lost if it's unmarked and no larger than `small_courtyard_area`. Each that comes back is one of yours, with its mark. At least as many come back as had to be kept, and as many are important as before.
   - No point of a footpath, to its full width, is under its roof or on a wall.
   - No two of its rings touch, and each courtyard's corners are inside the outline and outside the other courtyards.
 - Each tile can be read alone, has at most `buildings_per_tile` buildings, and has the smallest bounds that hold their outlines.

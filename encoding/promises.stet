@@ -39,11 +39,14 @@ pub spec fn has_same_corners(stored: Building, drawn: Building) -> Bool {
 }
 
 // Whether no wall has moved by more than the tolerance, and no courtyard has been invented, or lost
-// unless it's small and unmarked.
+// unless it's small and unmarked. The counts keep one from standing for two that are close
+// together.
 pub spec fn resembles(stored: Building, drawn: Building, tolerance: Int, small_area: Int) -> Bool {
   opaque
   are_close(drawn.outline, stored.outline, tolerance)
     and important_count(stored.courtyards) == important_count(drawn.courtyards)
+    and stored.courtyards.size >= lasting_count(drawn.courtyards, small_area)
+    and stored.courtyards.size <= drawn.courtyards.size
     and (every yard in stored.courtyards {
       any other in drawn.courtyards { is_like(yard, other, tolerance) }
     })
@@ -55,6 +58,10 @@ pub spec fn resembles(stored: Building, drawn: Building, tolerance: Int, small_a
 
 pub spec fn important_count(courtyards: [Courtyard]) -> Int {
   courtyards.count(yard => yard.is_important)
+}
+
+pub spec fn lasting_count(courtyards: [Courtyard], small_area: Int) -> Int {
+  courtyards.count(yard => not may_be_filled(yard, small_area))
 }
 
 pub spec fn is_like(stored: Courtyard, drawn: Courtyard, tolerance: Int) -> Bool {

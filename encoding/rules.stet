@@ -7,7 +7,7 @@ import ../geometry/footpaths { Footpaths }
 import ../geometry/plane { Distance, Point }
 import ../geometry/rings { twice_area }
 import ../geometry/tolerance { follows }
-import ./promises { important_count, is_like, keeps_clear, resembles }
+import ./promises { important_count, is_like, keeps_clear, lasting_count, resembles }
 
 pub data Rules { tolerance: Distance, small_courtyard_area: Size, footpaths: Footpaths }
 
@@ -48,6 +48,10 @@ pub fn Rules.allows(self, original: Building, changed: Building) -> Bool {
 
   kept = original.courtyards.filter(yard => @keeps(yard))
   prove important_count(kept) == important_count(original.courtyards)
+  prove if original.courtyards.all(yard => twice_signed_area(yard.outline) >= 0) {
+    kept.size == lasting_count(original.courtyards, @small_courtyard_area)
+  }
+
   if kept.size != changed.courtyards.size { return false }
   for i, yard in changed.courtyards {
     invariant every k in 0..i { is_like(changed.courtyards[k], kept[k], @tolerance) }
