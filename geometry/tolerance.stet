@@ -20,7 +20,6 @@ pub fn follows(original: [Point], changed: [Point], tolerance: Distance) -> Bool
   // just in reach, and lead out again, so the other is the middle one.
   var first = 0
   for end in 0..=original.size {
-    invariant 0 <= first <= end
     invariant every i in first..end {
       is_near(position_of(changed[0]), wall_of(original, i), tolerance)
     }

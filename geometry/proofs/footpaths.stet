@@ -108,7 +108,6 @@ proof fn pair_is_beside(a: Segment, b: Segment, pair: Pair, area: Bounds, margin
 
   claim is_beside(along(b, Fraction { part: pair.b_to, whole: pair.whole() }), area, margin)
 
-  unfold pair.is_close(a, b, margin)
   sides_are_no_longer(pair.gap_x(a, b), pair.gap_y(a, b), pair.whole() * margin)
   mean_is_between(pair.a_from, a.from.x, pair.a_to, a.to.x, area.low.x, area.high.x)
   mean_is_between(pair.a_from, a.from.y, pair.a_to, a.to.y, area.low.y, area.high.y)
@@ -173,7 +172,6 @@ proof fn cuts_are_around(from: i32, to: i32, count: Size, at: Fraction, low: Int
   (before, after) = (at.part * count - k * at.whole, (k + 1) * at.whole - at.part * count)
   prove point * count == after * first + before * second
   mean_is_between(after, first, before, second, least * count, most * count)
-  prove least * at.whole <= point <= most * at.whole
 }
 
 // The test that `covers` makes.
