@@ -1,9 +1,11 @@
 # Notes
 
 ## Open questions about the spec
-- **What if a footpath already touches or runs through a building,** as at a door or an arcade? The spec rejects any squaring or copying that covers a footpath, so such a building is stored exactly unless a changed outline is clear of the path. That's safe, but it takes more bytes.
-- **Which unmarked courtyards may go?** The spec only protects the important ones. Those up to an area that the caller chooses are filled in, and the tolerance doesn't apply to that.
+- **What if a footpath already touches or runs through a building,** as at a door or an arcade? The spec rejects any squaring or copying that covers a footpath, so such a building is stored exactly unless a changed outline is clear of the path. That's safe, but with a path to every door, the made-up town takes 19 bytes a building and not 7. The alternative is to ignore a path that the drawn building already covers.
+- **Which unmarked courtyards may go?** The spec only protects the important ones. Those up to an area that the caller chooses are filled in, and the tolerance doesn't apply to that. One is filled in even if another building stands in it.
 - **What if a supplied outline crosses itself?** Any repair would be a guess, so the map is refused, and the failure names the building.
+- **Should a shared wall stay shared?** Each building is fitted alone, so two that share a wall may come back with a gap or an overlap of up to twice the tolerance. In a terrace of uneven widths, most do. The alternative is to fit neighbors together, which would allow fewer copies.
+- **Can a tile come from someone who isn't trusted?** The checksum is only for accidents. A forged tile can decode to wrong outlines, and to about 1,400 times its size in memory. Apps that download tiles would need a signature, or `decode` a limit on corners.
 
 ## Rules that must always hold
 1. Every building that I put in comes back once, under its own identifier.
@@ -22,7 +24,8 @@
 - A footpath includes its edge, so touching it counts as covering it. An odd width is rounded up, a path of one point is a disk, and one with no points is ignored. Footpaths aren't stored in the tiles.
 - A ring with at least as many tiny jogs as real walls, like one that was traced from pixels, is straightened before it's squared. That takes pixels of up to about half the tolerance. With larger ones, it may come back as stairs.
 - A building that's stored exactly keeps all of its courtyards, even the small ones.
-- Each building is fitted alone, so two that share a wall may come back with a gap or an overlap of up to twice the tolerance.
+- A tolerance that's larger than the buildings makes tiles larger again, since the grid is then too coarse for them and they're stored exactly.
 - A shape that still has more than 128 corners once it is simplified is never copied, and copies are only made within a tile.
+- One building with tens of thousands of courtyards can take up to a minute to encode, if each has a footpath or they're listed in no order.
 - `bounds_of`, and a view that misses a tile's bounds, only check the tile's checksum and header. A corner that's off the map is only refused if its building is near the view.
 - A building is whole in one tile, so tiles' bounds can overlap. Tiles are cut by the count of buildings and not on a fixed grid, so adding a building can change many of them.

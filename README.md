@@ -2,7 +2,7 @@
 
 A Stet package that stores building outlines for an offline city map, in about 7 bytes a building, identifier included.
 
-It finds each outline's main direction, squares nearly right angles, removes tiny jogs, and writes a street angle and alternating wall lengths. A similar neighbor becomes a shifted or mirrored copy, and a round tower or an irregular landmark gets free coordinates. A change that exceeds the tolerance or covers a footpath is rejected, and if no change is allowed, the building is stored exactly as it was drawn. The result is small tiles, each of which can be read alone.
+It finds each outline's main direction, squares nearly right angles, removes tiny jogs, and writes a street angle and alternating wall lengths. Walls that were traced from pixels are straightened first. A similar neighbor becomes a shifted or mirrored copy, and a round tower or an irregular landmark gets free coordinates. A change that exceeds the tolerance or covers a footpath is rejected, and if no change is allowed, the building is stored exactly as it was drawn. The result is small tiles, each of which can be read alone.
 
 ## Using it
 Add it to your project with `stet add DIR local/walkmap`. Coordinates are `i32`s on a flat map, so project latitude and longitude first. The default options suit centimeters.
@@ -74,7 +74,7 @@ The claims are about every point of a wall or a path, including those between wh
 - `decode_view` gives exactly those of a tile's buildings whose bounds meet the view.
 
 **Checked on every call of `encode`.** Those proofs rest on two checks.
-- Squaring, simplifying and copying only make proposals, and aren't proved. Each is checked against the drawn building, and if none passes, it's stored exactly. The check's geometry is proved, and so is that the exact form has the drawn corners and courtyards, once repeated corners are dropped and each ring runs counterclockwise.
+- Straightening, squaring, simplifying and copying only make proposals, and aren't proved. Each is checked against the drawn building, and if none passes, it's stored exactly. The check's geometry is proved, and so is that the exact form has the drawn corners and courtyards, once repeated corners are dropped and each ring runs counterclockwise.
 - Writing a tile isn't proved. Each is decoded, and compared with what was laid out. A difference would be a bug, and panics.
 
 **Proved of any input**
@@ -85,7 +85,8 @@ The claims are about every point of a wall or a path, including those between wh
 **Only tested**
 - That `encode` ends and doesn't panic, and that tidying a good ring never gives it a flaw.
 - That where two supplied rings touch, the building is refused exactly when a courtyard overlaps another or leaves the outline.
-- That good proposals are made and accepted, so that the tiles are small. Storing everything exactly would satisfy every proof.
+- That good proposals are made and accepted, so that the tiles are small and a building keeps the corners of its plan. Storing everything exactly would satisfy every proof.
+- That long footpaths don't make `encode` slow.
 - That rings come back counterclockwise, and that `contents` names the right method.
 - That the checksum catches a flipped bit or a missing end, and that a tile with a right checksum is refused for an impossible number or for bytes left over. It's proved that reading a tile's buildings ends with the test for those bytes.
 - That the bytes stay as they are in this version of the format.
