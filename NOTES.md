@@ -1,27 +1,28 @@
 # Notes
 
 ## Open questions about the spec
-- **What if a footpath already touches or runs through a building,** as at a door or an arcade? The spec rejects any squaring or copying that covers a footpath, so such a building is stored exactly unless a changed outline is clear of the path. That's safe, but with a path to every door, the made-up town takes 19 bytes a building and not 7. The alternative is to ignore a path that the drawn building already covers.
-- **Which unmarked courtyards may go?** The spec only protects the important ones. Those up to an area that the caller chooses are filled in, and the tolerance doesn't apply to that. One is filled in even if another building stands in it.
-- **What if a supplied outline crosses itself?** Any repair would be a guess, so the map is refused, and the failure names the building.
-- **Should a shared wall stay shared?** Each building is fitted alone, so two that share a wall may come back with a gap or an overlap of up to twice the tolerance. In a terrace of uneven widths, most do. The alternative is to fit neighbors together, which would allow fewer copies.
-- **Can a tile come from someone who isn't trusted?** The checksum is only for accidents. A forged tile can decode to wrong outlines, and to about 1,400 times its size in memory. Apps that download tiles would need a signature, or `decode` a limit on corners.
+None.
 
 ## Rules that must always hold
 1. Every building that I put in comes back once, under its own identifier.
 2. Every outline that comes back is closed, and doesn't cross or touch itself.
 3. No wall is further than the tolerance from where I drew it, and no part of a wall that I drew is further than that from what comes back.
-4. A building whose shape was changed never covers a footpath that I supplied.
-5. A courtyard that I marked as important is always there.
+4. A building whose shape was changed never covers a footpath that I supplied, except for that path's ground around the building's own door.
+5. A courtyard that I marked as important is always there, and so is one with a footpath in it.
 6. A tile can be read without any other, and a view gets exactly the buildings that are in it.
 7. A damaged tile is refused, and never crashes the phone.
+8. A building whose rings only touch is never refused for that.
 
 ## Other rules that a user would notice
 - A ring comes back counterclockwise, with its first corner not repeated, and may start at a different corner. Buildings come back in the tile's order, and not the order that they were given in.
 - Several buildings may share an identifier, as the parts of one often do. Each comes back.
-- An outline or a courtyard that touches itself, or has no area, is refused like one that crosses itself.
+- An outline or a courtyard that crosses or touches itself, or has no area, refuses the whole map, since any repair would be a guess. The failure names the building.
+- An unmarked courtyard up to an area that the caller chooses may be filled in, even if another building stands in it. The tolerance doesn't apply to that.
+- Each building is fitted alone, so two that share a wall may come back with a gap or an overlap of up to twice the tolerance.
+- Tiles are trusted, and the checksum is only for accidents.
 - A supplied courtyard may touch the outer wall or another courtyard, and courtyards may fill the whole outline. One is refused if any of its ground is outside the outline or in another courtyard, even if it's small and unmarked. A changed building's rings never touch.
 - A footpath includes its edge, so touching it counts as covering it. An odd width is rounded up, a path of one point is a disk, and one with no points is ignored. Footpaths aren't stored in the tiles.
+- A footpath's first or last point is a door of a building if it's within the tolerance of one of its drawn walls, a courtyard's included, and the drawn building touches or covers the path's round end there. The changed building may cover that path's ground within the tolerance plus the path's width of that door. The rest of the path counts in full, as does every other path, and the whole path against any other building. So a path through an arcade makes its building exact.
 - A ring with at least as many tiny jogs as real walls, like one that was traced from pixels, is straightened before it's squared. That takes pixels of up to about half the tolerance. With larger ones, it may come back as stairs.
 - A building that's stored exactly keeps all of its courtyards, even the small ones.
 - A tolerance that's larger than the buildings makes tiles larger again, since the grid is then too coarse for them and they're stored exactly.

@@ -47,6 +47,11 @@ fn main() {
 
 The format is described at the top of tile.stet, shape.stet and numbers.stet in format/. NOTES.md has the finer rules.
 
+## Before you ship a map
+- **Check where a tile came from,** if your app downloads it, as by a signature. Tiles are trusted, and the checksum is only for accidents. A forged tile can fill the phone's memory, since it can decode to about 1,400 times its size. Its outlines can also cross themselves, or lie outside its bounds, where a view may miss them.
+- **A shared wall can come apart.** Each building is fitted alone, so two neighbors may come back with a gap or an overlap of up to twice the tolerance. In a terrace of uneven widths, most do.
+- **A filled courtyard can hide a building** that stands in it. Mark such a courtyard as important, or lower `small_courtyard_area`.
+
 ## Demo and benchmark
     stet build demo/main.stet -o tmp/demo && tmp/demo > tmp/town.svg
     stet build bench/main.stet -o tmp/bench && tmp/bench
@@ -92,5 +97,3 @@ The claims are about every point of a wall or a path, including those between wh
 - That the bytes stay as they are in this version of the format.
 
 The rules are also tested from the decoded bytes against a plain model that shares no code with the package, on towns, cramped outlines and crowded courtyards.
-
-The checksum is for accidents. A tile that someone forged can decode to outlines that cross themselves, or that lie outside its bounds, where a view may miss them.
