@@ -119,3 +119,14 @@ test "a twin with too many corners to copy gets its own shape" {
   twins = methods([star, turned(star, 0.0, 32_400, 0)])
   expect twins[1] == if points == 32 { :shifted_copy } else { :free }
 }
+
+test "a tiny jog goes, with a neighbor at a slightly different angle and without" {
+  jogged = house(ring([4000, 0, 5600, 0, 5600, 1000, 4800, 1000, 4800, 1020, 4000, 1020]), 2)
+  neighbor = house(ring([0, 0, 3000, 75, 2975, 1075, -25, 1000]))
+  expect stored(each([jogged], [neighbor, jogged])).all(it => it.1.outline.size == 4)
+}
+
+test "a tiny jog goes from a house that lies a little off the map's axes" {
+  jogged = house(ring([0, 0, 1600, -40, 1624, 960, 825, 980, 825, 1000, 25, 1020]))
+  expect stored([jogged])[0].1.outline.size == 4
+}
