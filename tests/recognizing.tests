@@ -71,3 +71,52 @@ test "a tower and a wedge come back in a few free corners, however they were dra
     }
   }
 }
+
+// Puts the outlines in a row, each turned by up to 2 degrees from a street at any angle or along
+// the map's axes.
+fn crooked_street(outlines: [List<Point>], edit rng: random.Rng) -> List<Building> {
+  street = if rng.chance(0.5) { 0.0 } else { 360.0 * rng.float() }
+  List.filled_by(outlines.size, i => {
+    in_row = turned(outlines[i], 4.0 * rng.float() - 2.0, 3000 * i, rng.below(100))
+    Building { id: u64(i), outline: turned(in_row, street) }
+  })
+}
+
+fn corner_counts(houses: [Building]) -> List<Int> {
+  decoded = walkmap.encode(houses, []).flat_map(tile => walkmap.decode(tile.bytes))
+  decoded.sorted_by(it => it.id).map(it => it.outline.size)
+}
+
+// A block with a jog in its back wall, which rises by `lean` from one end to the other.
+fn jogged_block(jog: Int, lean: Int, edit rng: random.Rng) -> List<Point> {
+  (width, depth) = (rng.between(800, 2000), rng.between(800, 1400))
+  x = rng.between(200, width - 200)
+  y = depth + lean * x / width
+  ring([0, 0, width, 0, width, depth + lean, x, y, x, y + jog, 0, depth + jog])
+}
+
+test "tiny jogs go and real steps stay, however each house of a street is turned" (seed: u32) {
+  set_time_limit(120s)
+  var rng = random.new(seed)
+  jogs = List.filled_by(40, _ => {
+    if rng.chance(0.8) { rng.between(5, 40) } else { rng.between(70, 200) }
+  })
+
+  houses = crooked_street(jogs.map(jog => jogged_block(jog, 0, edit rng)), edit rng)
+  expected = jogs.map(jog => if jog <= 40 { 4 } else { 6 })
+  expect corner_counts(houses) == expected
+  expect houses.flat_map(house => corner_counts([house])) == expected
+}
+
+// Whether these lose their jogs is a close thing, and some can't be squared.
+test "a house that loses its jog when it's alone loses it among neighbors too" (seed: u32) {
+  set_time_limit(120s)
+  var rng = random.new(seed)
+  outlines = List.filled_by(40, _ => {
+    lean = if rng.chance(0.5) { 0 } else { rng.between(-150, 150) }
+    with_errors(jogged_block(rng.between(15, 55), lean, edit rng), edit rng)
+  })
+
+  houses = crooked_street(outlines, edit rng)
+  for i, count in corner_counts(houses) { expect count < 6 or corner_counts([houses[i]])[0] >= 6 }
+}
