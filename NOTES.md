@@ -24,6 +24,7 @@ None.
 - A footpath includes its edge, so touching it counts as covering it. An odd width is rounded up, a path of one point is a disk, and one with no points is ignored. Footpaths aren't stored in the tiles.
 - A footpath's first or last point is a door of a building if it's within the tolerance of one of its drawn walls, a courtyard's included, and the drawn building touches or covers the path's round end there. The changed building may cover that path's ground within the tolerance plus the path's width of that door. The rest of the path counts in full, as does every other path, and the whole path against any other building. So a path through an arcade makes its building exact.
 - A ring with at least as many tiny jogs as real walls, like one that was traced from pixels, is straightened before it's squared. That takes pixels of up to about half the tolerance. With larger ones, it may come back as stairs.
+- A building only takes a neighbor's angle or shape, or the map's axes, if that leaves it no jog that it would lose alone or at its own angle.
 - A building that's stored exactly keeps all of its courtyards, even the small ones.
 - A tolerance that's larger than the buildings makes tiles larger again, since the grid is then too coarse for them and they're stored exactly.
 - A shape that still has more than 128 corners once it is simplified is never copied, and copies are only made within a tile.

@@ -9,6 +9,7 @@ import ../geometry/building { Building, has_simple_rings }
 import ../geometry/exact { is_rotation, twice_signed_area }
 import ../geometry/plane { Bounds, Distance, Point }
 import ./copying { Wanted }
+import ./jogs { loses_a_jog, possible_jogs }
 import ./promises { has_same_corners, same_corners_are_as_drawn, stands_for }
 import ./rules { Rules }
 import ./simplifying { simplified }
@@ -113,8 +114,37 @@ fn Layout.fit(self, model: Building, original: Building, rules: Rules) -> Choice
   }
 
   own_angle = main_direction(model.outline) else @street
-  is_on_street = can_share_angle(original, own_angle, @street, rules.tolerance)
-  shared_angle = if is_on_street { @street } else { own_angle }
+  on_street = angle_beside(@street, original, own_angle, rules.tolerance)
+  var best = @fit_at(own_angle, on_street, model, original, rules)
+
+  // At a borrowed angle its walls slant, which can make a jog look too large to remove, and a
+  // borrowed shape can fit where its own would be simplified further. So either gives way if a jog
+  // goes when the building is fitted alone, as a tile's first one is, or at its own angle.
+  alone = Layout { step: @step }
+  var best_angle = on_street
+  for angle in [angle_beside(alone.street, original, own_angle, rules.tolerance), own_angle] {
+    if angle == best_angle and best?.source is not some(:copied(_)) { continue }
+    stored = best?.stored else original
+    if possible_jogs(stored, rules.tolerance).is_empty() { break }
+    other = alone.fit_at(own_angle, angle, model, original, rules) else continue
+    if loses_a_jog(other.stored, stored, rules.tolerance) { (best, best_angle) = (other, angle) }
+  }
+
+  best
+}
+
+fn Layout.fit_at(
+  self,
+  own_angle: Angle,
+  shared_angle: Angle,
+  model: Building,
+  original: Building,
+  rules: Rules,
+) -> Choice? {
+  claim if result is some(choice) {
+    choice.stored.id == original.id and rules.allows(original, choice.stored)
+  }
+
   for attempt in Attempt.all {
     if attempt is :square and shared_angle == own_angle { continue }  // That was just tried.
     frame = Frame(attempt.grid, if attempt.shares_angle { shared_angle } else { own_angle }, @step)
@@ -160,12 +190,13 @@ fn allowed(shape: Shape, pose: Pose, original: Building, rules: Rules) -> Buildi
   if rules.allows(original, stored) { stored } else { none }
 }
 
-// Whether turning a building to its neighbor's angle moves its ends by under half the tolerance.
-fn can_share_angle(original: Building, own: Angle, street: Angle, tolerance: Distance) -> Bool {
+// Returns the street's angle if turning a building to it moves its ends by under half the
+// tolerance, and otherwise the building's own.
+fn angle_beside(street: Angle, original: Building, own: Angle, tolerance: Distance) -> Angle {
   bounds = Bounds.around(original.outline)
   length = max(Int(bounds.high.x) - bounds.low.x, Int(bounds.high.y) - bounds.low.y)
   radians = F64(turn_between(street, own).abs()) * (pi / 2.0 / F64(angle_count))
-  radians * F64(length) < F64(tolerance)
+  if radians * F64(length) < F64(tolerance) { street } else { own }
 }
 
 // A free outline with more corners than this is likely a curve, which the coarse grid makes lumpy.

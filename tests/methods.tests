@@ -130,3 +130,18 @@ test "a tiny jog goes from a house that lies a little off the map's axes" {
   jogged = house(ring([0, 0, 1600, -40, 1624, 960, 825, 980, 825, 1000, 25, 1020]))
   expect stored([jogged])[0].1.outline.size == 4
 }
+
+test "a jog doesn't stay because a neighbor's shape fits, or because of how its grid rounds" {
+  (neighbor, jogged) = each(
+    (
+      ring([87664, -6424, 87754, -5538, 87097, -5471, 87107, -5373, 86878, -5349, 86778, -6334]),
+      ring([89778, -6330, 90711, -6400, 90767, -5580, 90076, -5416, 90081, -5389, 89853, -5335]),
+    ),
+    (
+      turned(rectangle(0, 0, 3000, 1000), 1.58, 83_000, 0),
+      ring([87003, 38, 88233, 66, 88211, 944, 87208, 1043, 87203, 1066, 86968, 1093]),
+    ),
+  )
+
+  expect stored([house(neighbor), house(jogged, 2)])[1].1.outline.size == 5
+}
