@@ -1,7 +1,7 @@
 // The words that claims use for geometry. They're about every point of a segment, including those
 // between whole coordinates, and none of them calls the code that it judges.
 
-import ./plane { Point, Segment }
+import ./plane { Bounds, Point, Segment }
 
 // How far along a segment a point is, from 0 at its start to 1 at its end.
 pub spec data Fraction { part: Int, whole: Int } where 0 <= part <= whole and whole > 0
@@ -18,6 +18,15 @@ pub spec fn along(segment: Segment, fraction: Fraction) -> Position {
     y: rest * segment.from.y + fraction.part * segment.to.y,
     scale: fraction.whole,
   }
+}
+
+pub spec fn middle_of(segment: Segment) -> Position {
+  along(segment, Fraction { part: 1, whole: 2 })
+}
+
+pub spec fn is_in(spot: Position, box: Bounds) -> Bool {
+  box.low.x * spot.scale <= spot.x <= box.high.x * spot.scale
+    and box.low.y * spot.scale <= spot.y <= box.high.y * spot.scale
 }
 
 pub spec fn is_no_longer(x: Int, y: Int, length: Int) -> Bool {
@@ -49,6 +58,12 @@ pub spec fn have_common_point(a: Segment, b: Segment) -> Bool { come_within(a, b
 pub spec fn turn(segment: Segment, point: Point) -> Int {
   (segment.to.x - segment.from.x) * (point.y - segment.from.y)
     - (segment.to.y - segment.from.y) * (point.x - segment.from.x)
+}
+
+// The same for any position, times its scale.
+pub spec fn turn_to_spot(this: Segment, spot: Position) -> Int {
+  (this.to.x - this.from.x) * (spot.y - this.from.y * spot.scale)
+    - (this.to.y - this.from.y) * (spot.x - this.from.x * spot.scale)
 }
 
 // Whether each segment has an end on either side of the other.

@@ -2,12 +2,15 @@
 
 import ./box_tree { BoxTree }
 import ./exact {
-  are_close, cross, encloses, have_common_point, is_east_of, is_near, is_on, is_simple_ring,
-  position_of, rings_cross, rings_meet, twice_signed_area, wall_of, wall_stands_alone,
+  Position, middle_of, are_close, cross, encloses, have_common_point, is_east_of, is_near, is_on,
+  is_simple_ring, position_of, rings_cross, rings_meet, twice_signed_area, wall_of,
+  wall_stands_alone,
 }
 import ./plane { Bounds, Contact, Point, Segment, dot }
-import ./proofs/meeting { doubling_back_is_seen, in_line_and_box, meeting_is_seen }
-import ./proofs/rays { beyond_the_box, count_east, only_one_counts, ray_meets_box }
+import ./proofs/meeting { doubling_back_is_seen, meeting_is_seen }
+import ./proofs/rays {
+  beyond_the_box, count_east, middle_of_a_point, only_one_counts, ray_meets_box, middle_is_seen,
+}
 import ./proofs/redrawing {
   closing_corner_can_go, redrawing_keeps_close, repeats_can_go, turning_around,
 }
@@ -172,13 +175,27 @@ proof fn far_walls_are_apart(walls: Walls, other: Segment) {
 
 pub type Place = inside | on_wall | outside
 
-// Counts the walls that cross a ray going east from the point.
 pub fn Walls.locate(self, point: Point) -> Place {
-  spec here = position_of(point)
-  claim (result is :on_wall) == is_on(@ring, here)
-  claim result is :on_wall or (result is :inside) == encloses(@ring, here)
+  claim is_placed(result, @ring, position_of(point))
 
-  proof beyond_the_box(@ring, @bounds, point)
+  proof middle_of_a_point(@ring, point)
+  @locate_middle(Segment { from: point, to: point })
+}
+
+pub spec fn is_placed(place: Place, ring: [Point], spot: Position) -> Bool {
+  (place is :on_wall) == is_on(ring, spot)
+    and (place is :on_wall or (place is :inside) == encloses(ring, spot))
+}
+
+// Counts the walls that cross a ray going east from the middle of a segment. That may be between
+// whole coordinates.
+fn Walls.locate_middle(self, segment: Segment) -> Place {
+  spec here = middle_of(segment)
+  claim is_placed(result, @ring, here)
+
+  // Any box that holds the middle also holds this point, which is rounded down from it.
+  point = segment.bounds().center()
+  proof beyond_the_box(@ring, @bounds, here)
   if not @bounds.has(point) { return :outside }
   ray = Bounds.between(point, Point { x: @bounds.high.x, y: point.y })
   prove every i in 0..@ring.size {
@@ -186,26 +203,31 @@ pub fn Walls.locate(self, point: Point) -> Place {
       @tree.box_around(i).meets(ray)
     }
   } by {
-    ray_meets_box(wall_of(@ring, i), point)
+    ray_meets_box(wall_of(@ring, i), here)
   }
 
   var is_inside = false, next = @tree.next_near(0, ray)
   while next < @ring.size {
-    invariant next <= @ring.size and is_inside == (count_east(@ring, point, next) % 2 == 1)
+    invariant next <= @ring.size and is_inside == (count_east(@ring, here, next) % 2 == 1)
     invariant every i in 0..next { not is_near(here, wall_of(@ring, i), 0) }
 
     this = wall(@ring, next)
-    side = this.side(point)
-    proof in_line_and_box(point, this)
-    if side == 0 and this.bounds().has(point) { return :on_wall }
+    side = this.side(segment.from) + this.side(segment.to)
+    proof middle_is_seen(this, segment)
+    if side == 0 and has_middle(this.bounds(), segment) { return :on_wall }
     is_east =
       (this.from.y > point.y) != (this.to.y > point.y) and (side > 0) == (this.to.y > point.y)
     prove is_east == is_east_of(this, here)
     if is_east { is_inside = not is_inside }
     spec tried = next
     next = @tree.next_near(next + 1, ray)
-    proof only_one_counts(@ring, point, tried, next)
+    proof only_one_counts(@ring, here, tried, next)
   }
 
   if is_inside { :inside } else { :outside }
+}
+
+fn has_middle(box: Bounds, segment: Segment) -> Bool {
+  2 * Int(box.low.x) <= Int(segment.from.x) + segment.to.x <= 2 * Int(box.high.x)
+    and 2 * Int(box.low.y) <= Int(segment.from.y) + segment.to.y <= 2 * Int(box.high.y)
 }

@@ -39,6 +39,17 @@ test "a point is located even if it's level with a corner" {
   }
 }
 
+test "the middle of a segment is located even if it's between whole coordinates" {
+  walls = Walls(ring([0, -2, 2, 0, 0, 2, -2, 0]))
+  for x in -6..=6 {
+    for y in -6..=6 {
+      place = walls.locate_middle(Segment { from: at(-7, 3), to: at(x + 7, y - 3) })
+      expect (place is :inside) == (x.abs() + y.abs() < 4)
+      expect (place is :on_wall) == (x.abs() + y.abs() == 4)
+    }
+  }
+}
+
 test "two rings cross, touch or stay apart" {
   tower = circle(0, 0, 1000, 40)
   expect Walls(tower).contact(rectangle(900, 10, 200, 50)) == :crossing

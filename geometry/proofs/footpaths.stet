@@ -85,7 +85,7 @@ proof fn far_stretch_is_clear(building: Building, outer: Walls, stretch: Stretch
 
     start = along(stretch.line, Fraction { part: 0, whole: 1 })
     prove not is_beside(start, outer.bounds, stretch.half_width)
-    beyond_the_box(outer.ring, outer.bounds, stretch.line.from)
+    beyond_the_box(outer.ring, outer.bounds, position_of(stretch.line.from))
     start_decides(building, stretch.line, stretch.half_width)
   }
 }

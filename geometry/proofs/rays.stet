@@ -1,62 +1,180 @@
 // Facts about counting the walls that are east of a point.
 
 import ../exact {
-  cross, encloses, have_common_point, is_east_of, is_near, is_on, position_of, rings_cross,
-  rings_meet, wall_of,
+  Fraction, Position, along, are_within, is_in, middle_of, turn, turn_to_spot, cross, encloses,
+  have_common_point, is_east_of, is_near, is_on, position_of, rings_cross, rings_meet, wall_of,
 }
 import ../plane { Bounds, Point, Segment }
-import ./meeting { ends_decide, in_line_and_box, meeting_is_seen }
+import ./meeting { ends_decide, meeting_is_seen }
+import ./sides { no_length }
 
-pub spec fn count_east(ring: [Point], point: Point, end: Int) -> Int {
+pub spec fn count_east(ring: [Point], spot: Position, end: Int) -> Int {
   require 0 <= end <= ring.size
 
-  range_list(0, end).count(i => is_east_of(wall_of(ring, i), position_of(point)))
+  range_list(0, end).count(i => is_east_of(wall_of(ring, i), spot))
 }
 
-pub proof fn only_one_counts(ring: [Point], point: Point, first: Int, end: Int) {
+pub proof fn only_one_counts(ring: [Point], spot: Position, first: Int, end: Int) {
   require 0 <= first < end <= ring.size
-  require every i in first + 1..end { not is_east_of(wall_of(ring, i), position_of(point)) }
+  require every i in first + 1..end { not is_east_of(wall_of(ring, i), spot) }
   decreases end
 
-  claim count_east(ring, point, end)
-    == count_east(ring, point, first) + Int(is_east_of(wall_of(ring, first), position_of(point)))
+  claim count_east(ring, spot, end)
+    == count_east(ring, spot, first) + Int(is_east_of(wall_of(ring, first), spot))
 
-  if end > first + 1 { only_one_counts(ring, point, first, end - 1) }
+  if end > first + 1 { only_one_counts(ring, spot, first, end - 1) }
 }
 
-// A wall that counts, or has the point on it, reaches the ray.
-pub proof fn ray_meets_box(this: Segment, point: Point) {
-  claim if is_east_of(this, position_of(point)) or is_near(position_of(point), this, 0) {
-    point.x <= max(this.from.x, this.to.x)
-      and min(this.from.y, this.to.y) <= point.y <= max(this.from.y, this.to.y)
+proof fn spot_in_line_and_box(spot: Position, this: Segment) {
+  claim is_near(spot, this, 0) == (turn_to_spot(this, spot) == 0 and is_in(spot, this.bounds()))
+
+  (dx, dy) = (this.to.x - this.from.x, this.to.y - this.from.y)
+  (x, y) = (spot.x - this.from.x * spot.scale, spot.y - this.from.y * spot.scale)
+  prove is_in(spot, this.bounds())
+    == (is_up_to(x, dx * spot.scale) and is_up_to(y, dy * spot.scale))
+  prove every at: Fraction {
+    are_within(spot, along(this, at), 0)
+      == (x * at.whole == at.part * (dx * spot.scale)
+        and y * at.whole == at.part * (dy * spot.scale))
+  } by {
+    there = along(this, at)
+    no_length(
+      spot.x * there.scale - there.x * spot.scale,
+      spot.y * there.scale - there.y * spot.scale,
+    )
   }
 
-  in_line_and_box(point, this)
+  prove (turn_to_spot(this, spot) == 0) == ((dx * spot.scale) * y == (dy * spot.scale) * x)
+  parts_are_in_line(x, y, dx * spot.scale, dy * spot.scale)
 }
 
-pub proof fn beyond_the_box(ring: [Point], bounds: Bounds, point: Point) {
-  require every corner in ring { bounds.has(corner) }
+spec fn is_up_to(x: Int, end: Int) -> Bool { min(0, end) <= x <= max(0, end) }
 
-  spec here = position_of(point)
-  claim bounds.has(point) or not (is_on(ring, here) or encloses(ring, here))
+// For a segment from the origin to u and v.
+proof fn parts_are_in_line(x: Int, y: Int, u: Int, v: Int) {
+  spec is_between = u * y == v * x and is_up_to(x, u) and is_up_to(y, v)
+  claim is_between
+    == any at: Fraction { x * at.whole == at.part * u and y * at.whole == at.part * v }
 
-  if not bounds.has(point) {
-    prove every i in 0..ring.size { not is_near(here, wall_of(ring, i), 0) } by {
-      in_line_and_box(point, wall_of(ring, i))
+  if is_between {
+    at = if u != 0 {
+      Fraction { part: x.abs(), whole: u.abs() }
+    } else if v != 0 {
+      Fraction { part: y.abs(), whole: v.abs() }
+    } else {
+      Fraction { part: 0, whole: 1 }
     }
 
-    if point.x < bounds.low.x {
+    prove x * at.whole == at.part * u and y * at.whole == at.part * v
+  } else {
+    prove every at: Fraction { x * at.whole != at.part * u or y * at.whole != at.part * v } by {
+      if x * at.whole == at.part * u and y * at.whole == at.part * v {
+        prove is_up_to(x, u) and is_up_to(y, v)
+        multiply_both_sides(x * at.whole, at.part * u, v)
+        multiply_both_sides(y * at.whole, at.part * v, u)
+        prove (u * y - v * x) * at.whole == 0
+      }
+    }
+  }
+}
+
+// The tests that `Walls.locate_middle` makes of each wall.
+pub proof fn middle_is_seen(this: Segment, segment: Segment) {
+  spec (here, y) = (middle_of(segment), segment.bounds().center().y)
+  spec side = turn(this, segment.from) + turn(this, segment.to)
+  claim is_near(here, this, 0) == (side == 0 and is_in(here, this.bounds()))
+  claim is_near(here, this, 0)
+    or is_east_of(this, here)
+      == ((this.from.y > y) != (this.to.y > y) and (side > 0) == (this.to.y > y))
+
+  prove side == turn_to_spot(this, here)
+  prove here.scale == 2 and 2 * y <= here.y <= 2 * y + 1
+  spot_in_line_and_box(here, this)
+  level_decides(this, here)
+}
+
+proof fn level_decides(this: Segment, spot: Position) {
+  spec side = turn_to_spot(this, spot)
+  spec is_level = is_above(this.from, spot) != is_above(this.to, spot)
+  claim is_east_of(this, spot) == (is_level and side != 0 and (side > 0) == is_above(this.to, spot))
+  claim if is_level and side == 0 { is_in(spot, this.bounds()) }
+}
+
+pub proof fn middle_of_a_point(ring: [Point], point: Point) {
+  spec (middle, here) = (middle_of(Segment { from: point, to: point }), position_of(point))
+  claim is_on(ring, middle) == is_on(ring, here) and encloses(ring, middle) == encloses(ring, here)
+
+  prove every i in 0..ring.size {
+    is_near(middle, wall_of(ring, i), 0) == is_near(here, wall_of(ring, i), 0)
+      and is_east_of(wall_of(ring, i), middle) == is_east_of(wall_of(ring, i), here)
+  } by {
+    spot_in_line_and_box(middle, wall_of(ring, i))
+    spot_in_line_and_box(here, wall_of(ring, i))
+  }
+}
+
+// A wall that counts, or has the spot on it, reaches the ray.
+pub proof fn ray_meets_box(this: Segment, spot: Position) {
+  spec box = this.bounds()
+  claim if is_east_of(this, spot) or is_near(spot, this, 0) {
+    spot.x <= box.high.x * spot.scale
+      and box.low.y * spot.scale <= spot.y <= box.high.y * spot.scale
+  }
+
+  spot_in_line_and_box(spot, this)
+  if is_east_of(this, spot) {
+    (x, y) = (spot.x - this.from.x * spot.scale, spot.y - this.from.y * spot.scale)
+    west_of_an_end(x, y, this.to.x - this.from.x, this.to.y - this.from.y, spot.scale)
+  }
+}
+
+proof fn west_of_an_end(x: Int, y: Int, run: Int, rise: Int, scale: Int) {
+  require scale > 0
+  require (0 <= y < rise * scale and run * y > rise * x)
+    or (rise * scale <= y < 0 and run * y < rise * x)
+
+  claim x <= 0 or x <= run * scale
+}
+
+pub proof fn beyond_the_box(ring: [Point], bounds: Bounds, spot: Position) {
+  require every corner in ring { bounds.has(corner) }
+
+  claim is_in(spot, bounds) or not (is_on(ring, spot) or encloses(ring, spot))
+
+  if not is_in(spot, bounds) {
+    prove every i in 0..ring.size { not is_near(spot, wall_of(ring, i), 0) } by {
+      spot_in_line_and_box(spot, wall_of(ring, i))
+    }
+
+    if spot.x < bounds.low.x * spot.scale {
+      prove every i in 0..ring.size {
+        this = wall_of(ring, i)
+        is_east_of(this, spot) == (is_above(this.from, spot) != is_above(this.to, spot))
+      } by {
+        all_east_counts(wall_of(ring, i), spot)
+      }
+
       changes_cancel(
         ring,
         ring.size,
-        this => is_east_of(this, here),
+        this => is_east_of(this, spot),
         _ => false,
-        corner => corner.y > point.y,
+        corner => is_above(corner, spot),
       )
     } else {
-      prove every i in 0..ring.size { not is_east_of(wall_of(ring, i), here) }
+      prove every i in 0..ring.size { not is_east_of(wall_of(ring, i), spot) } by {
+        ray_meets_box(wall_of(ring, i), spot)
+      }
     }
   }
+}
+
+spec fn is_above(corner: Point, spot: Position) -> Bool { corner.y * spot.scale > spot.y }
+
+proof fn all_east_counts(this: Segment, spot: Position) {
+  require spot.x < this.from.x * spot.scale, spot.x < this.to.x * spot.scale
+
+  claim is_east_of(this, spot) == (is_above(this.from, spot) != is_above(this.to, spot))
 }
 
 pub proof fn boxes_apart(a: [Point], a_box: Bounds, b: [Point], b_box: Bounds) {
@@ -66,7 +184,7 @@ pub proof fn boxes_apart(a: [Point], a_box: Bounds, b: [Point], b_box: Bounds) {
 
   claim not rings_meet(a, b) and not rings_cross(a, b)
   claim every corner in a { not encloses(b, position_of(corner)) } by {
-    beyond_the_box(b, b_box, corner)
+    beyond_the_box(b, b_box, position_of(corner))
   }
 
   prove every i in 0..a.size {

@@ -2,7 +2,7 @@
 
 import ../exact {
   Fraction, Position, along, are_within, come_within, encloses, is_east_of, is_near, is_no_longer,
-  is_on, position_of, reaches_ring, turn, wall_of,
+  is_on, position_of, reaches_ring, turn, turn_to_spot, wall_of,
 }
 import ../plane { Point, Segment }
 import ./nearest { scaling_keeps_length }
@@ -69,17 +69,11 @@ pub proof fn wall_has_its_points(this: Segment, at: Fraction) {
   claim is_near(along(this, at), this, 0)
 }
 
-// The rest is about the straight way from a path's start to a spot on it. Each of these is a `turn`
-// times the spot's scale: the first of a corner from that way, and the second of the spot from a
-// wall.
+// The rest is about the straight way from a path's start to a spot on it. This is the `turn` of a
+// corner from that way, times the spot's scale.
 spec fn turn_to_corner(start: Point, spot: Position, corner: Point) -> Int {
   (spot.x - start.x * spot.scale) * (corner.y - start.y)
     - (spot.y - start.y * spot.scale) * (corner.x - start.x)
-}
-
-spec fn turn_to_spot(this: Segment, spot: Position) -> Int {
-  (this.to.x - this.from.x) * (spot.y - this.from.y * spot.scale)
-    - (this.to.y - this.from.y) * (spot.x - this.from.x * spot.scale)
 }
 
 // The four turns, as weights that name the point where the wall's line meets the way's.
