@@ -83,13 +83,14 @@ The claims are about every point of a wall or a path, including those between wh
 - Writing a tile isn't proved. Each is decoded, and compared with what was laid out. A difference would be a bug, and panics.
 
 **Proved of any input**
-- `encode` fails exactly when `find_flaw` finds a flaw in some building, and names one that has it. Once a building's rings are tidied, a flaw is found if one crosses or touches itself, two of them cross, or a courtyard has a corner outside the outline or inside another courtyard. Otherwise none is found, unless two rings touch.
+- `encode` fails exactly when `find_flaw` finds a flaw in some building, and names one that has it. Once a building's rings are tidied, a flaw is found if one crosses or touches itself, two of them cross, or a courtyard has a corner outside the outline or inside another courtyard. Otherwise none is found if the rings are apart.
+- Nor is one found if the tidied rings only touch, at points or along walls. That means that no walls cross, no point of a courtyard's wall is outside the outline or inside another courtyard, and no two courtyards are the same ring.
 - No bytes can make `decode`, `decode_view` or `bounds_of` panic or loop forever, short of running out of memory. They accept only bytes with the right version and checksum.
 - A tile gives at most 4,096 buildings, and a view gets none whose bounds are outside it.
 
 **Only tested**
 - That `encode` ends and doesn't panic, and that tidying a good ring never gives it a flaw.
-- That where two supplied rings touch, the building is refused exactly when a courtyard overlaps another or leaves the outline.
+- That an overlap is always refused where supplied rings touch, even if no walls cross and no corner is out of place. The same test checks that "only touch", above, is the same as sharing no ground.
 - That good proposals are made and accepted, so that the tiles are small and a building keeps the corners of its plan. Storing everything exactly would satisfy every proof.
 - That long footpaths don't make `encode` slow.
 - That rings come back counterclockwise, and that `contents` names the right method.

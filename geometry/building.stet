@@ -6,8 +6,9 @@ import ./exact {
   twice_signed_area,
 }
 import ./plane { Bounds, Point }
-import ./proofs/rays { boxes_apart }
-import ./rings { Side, Walls }
+import ./proofs/rays { boxes_apart, corners_are_on }
+import ./rings { Walls, strays }
+import ./tolerance { follows }
 
 // Each outline is a ring, so a wall joins its last corner to its first.
 pub data Building { id: u64, outline: List<Point>, courtyards: List<Courtyard> = [] }
@@ -104,14 +105,37 @@ spec fn has_no_corner_inside(ring: [Point], other: [Point]) -> Bool {
   }
 }
 
+// Whether the rings do no more than touch. No walls cross, no point of a courtyard's wall is
+// outside the outline or inside another courtyard, and no courtyard is drawn twice.
+spec fn has_no_overlap(building: Building) -> Bool {
+  every index, yard in building.courtyards {
+    stays_inside(yard.outline, building.outline) and every other in 0..index {
+      share_no_ground(yard.outline, building.courtyards[other].outline)
+    }
+  }
+}
+
+spec fn stays_inside(yard: [Point], outline: [Point]) -> Bool {
+  not rings_cross(yard, outline) and not strays(yard, :outside, outline)
+}
+
+spec fn share_no_ground(a: [Point], b: [Point]) -> Bool {
+  opaque
+  not (rings_cross(b, a) or strays(a, :inside, b) or strays(b, :inside, a) or are_close(a, b, 0))
+}
+
 // Returns a flaw of a tidied building, if it has any.
 pub fn find_flaw(building: Building, spacing: Spacing) -> Flaw? {
   claim if result is none {
     has_simple_rings(building) and has_courtyards_in_place(building, spacing)
   }
 
-  // Rings that touch can overlap with every corner in place, and finding that is only tested.
   claim if has_simple_rings(building) and has_courtyards_in_place(building, :apart) {
+    result is none
+  }
+
+  // Rings that only touch are accepted. That every overlap between them is found is only tested.
+  claim if spacing is :may_touch and has_simple_rings(building) and has_no_overlap(building) {
     result is none
   }
 
@@ -144,19 +168,17 @@ pub fn find_flaw(building: Building, spacing: Spacing) -> Flaw? {
 fn leaves(yard: Walls, outer: Walls, spacing: Spacing) -> Bool {
   claim result or is_within(yard.ring, outer.ring, spacing)
   claim if result { not is_within(yard.ring, outer.ring, :apart) }
+  claim if result and spacing is :may_touch { not stays_inside(yard.ring, outer.ring) } by {
+    corners_are_on(yard.ring)
+  }
 
-  trespasses(yard, outer, :outside, spacing)
-    or yard.ring.any(corner => outer.locate(corner) is :outside)
-}
-
-// Whether the walls meet in a way that isn't allowed, for a ring that has to keep off one side of
-// the other.
-fn trespasses(ring: Walls, other: Walls, side: Side, spacing: Spacing) -> Bool {
-  match other.contact(ring.ring) {
+  trespasses = match outer.contact(yard.ring) {
     :apart => false
-    :touching => spacing is :apart or other.is_breached_by(ring.ring, side)
+    :touching => spacing is :apart or outer.is_breached_by(yard.ring, :outside)
     :crossing => true
   }
+
+  trespasses or yard.ring.any(corner => outer.locate(corner) is :outside)
 }
 
 fn overlaps_earlier(yards: [Walls], tree: BoxTree, index: Size, spacing: Spacing) -> Bool {
@@ -171,6 +193,10 @@ fn overlaps_earlier(yards: [Walls], tree: BoxTree, index: Size, spacing: Spacing
     any other in 0..index {
       not are_side_by_side(yards[index].ring, yards[other].ring, :apart)
     }
+  }
+
+  claim if result and spacing is :may_touch {
+    any other in 0..index { not share_no_ground(yards[index].ring, yards[other].ring) }
   }
 
   yard = yards[index]
@@ -197,12 +223,29 @@ fn overlaps_earlier(yards: [Walls], tree: BoxTree, index: Size, spacing: Spacing
 fn overlap(a: Walls, b: Walls, spacing: Spacing) -> Bool {
   claim result or are_side_by_side(a.ring, b.ring, spacing)
   claim if result { not are_side_by_side(a.ring, b.ring, :apart) }
+  claim if result and spacing is :may_touch { not share_no_ground(a.ring, b.ring) } by {
+    corners_are_on(a.ring)
+    corners_are_on(b.ring)
+  }
 
   proof far_yards_are_side_by_side(a, b, spacing)
   if not a.bounds.meets(b.bounds) { return false }
-  trespasses(b, a, :inside, spacing)
+  trespasses = match a.contact(b.ring) {
+    :apart => false
+    :touching => spacing is :apart or overlap_where_they_touch(a, b)
+    :crossing => true
+  }
+
+  trespasses
     or a.ring.any(corner => b.locate(corner) is :inside)
     or b.ring.any(corner => a.locate(corner) is :inside)
+}
+
+// If neither courtyard has a wall inside the other, they only overlap if they're the same ring.
+fn overlap_where_they_touch(a: Walls, b: Walls) -> Bool {
+  a.is_breached_by(b.ring, :inside)
+    or b.is_breached_by(a.ring, :inside)
+    or follows(a.ring, b.ring, 0)
 }
 
 proof fn far_yards_are_side_by_side(a: Walls, b: Walls, spacing: Spacing) {

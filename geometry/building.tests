@@ -1,5 +1,5 @@
 import random
-import ../tests/drawing { at, rectangle, ring }
+import ../tests/drawing { at, dotted, rectangle, ring }
 import ../tests/plain
 
 fn block(yards: [List<Point>]) -> Building {
@@ -38,6 +38,17 @@ test "only courtyards that were supplied may touch each other, along a wall or a
   touching = block([rectangle(10, 10, 30, 30), rectangle(80, 80, 9, 9), neighbor])
   expect find_flaw(touching, :may_touch) is none
   expect find_flaw(touching, :apart) == :misplaced_courtyard(2)
+}
+
+test "a courtyard that's drawn twice is refused, from any corner and with any added along its walls" {
+  yard = ring([10, 10, 50, 10, 50, 50, 30, 20, 10, 50])
+  (first, second) = (
+    each(yard, dotted(yard[..3], 20)[..5] + yard[3..]),
+    each(yard, yard[..1] + [at(11, 10)] + yard[1..]),
+  )
+  start = each(0..5)
+  twice = block([first, second[start..] + second[..start]])
+  expect find_flaw(twice, :may_touch) == :misplaced_courtyard(1)
 }
 
 // There are enough courtyards for them to be looked up in a tree.

@@ -7,14 +7,14 @@ import ./exact {
   wall_stands_alone,
 }
 import ./plane { Bounds, Contact, Point, Segment, dot }
-import ./proofs/meeting { doubling_back_is_seen, meeting_is_seen }
+import ./proofs/meeting { doubling_back_is_seen, in_line_and_box, meeting_is_seen }
 import ./proofs/rays {
-  beyond_the_box, count_east, middle_of_a_point, only_one_counts, ray_meets_box, middle_is_seen,
+  beyond_the_box, count_east, middle_of_a_point, only_one_counts, ray_meets_box, middle_is_on,
+  middle_is_seen,
 }
 import ./proofs/redrawing {
   closing_corner_can_go, redrawing_keeps_close, repeats_can_go, turning_around,
 }
-import ./wedges { Wedge }
 
 // Returns the wall that starts at a corner.
 pub fn wall(ring: [Point], index: Int) -> Segment {
@@ -141,25 +141,47 @@ fn Walls.contact_with(self, theirs: Segment) -> Contact {
 
 pub type Side = inside | outside
 
-// Whether the other ring has ground on that side of this one, beside some point where they touch.
-// Both have to be simple, and run counterclockwise.
-pub fn Walls.is_breached_by(self, other: [Point], side: Side) -> Bool {
-  other.size.any_below(i => @tree.any_near(wall(other, i).bounds(), j => {
-    [other[i], @ring[j]].any(tip => {
-      ours = wedge_at(@ring, j, tip) else return false
-      theirs = wedge_at(other, i, tip) else return false
-      theirs.overlaps(if side is :inside { ours } else { ours.outside() })
-    })
-  }))
+// Whether some point of the ring's walls is on that side of the other ring, and not on its walls.
+pub spec fn strays(ring: [Point], side: Side, other: [Point]) -> Bool {
+  any spot: Position {
+    is_on(ring, spot) and not is_on(other, spot) and encloses(other, spot) == (side is :inside)
+  }
 }
 
-// Returns what's inside the ring around a point, if that's on this wall. A corner belongs to the
-// wall that starts there.
-fn wedge_at(ring: [Point], index: Int, tip: Point) -> Wedge? {
-  this = wall(ring, index)
-  if tip == this.to or not this.is_within(0, tip) { return none }
-  last = if tip == this.from { ring[(index + ring.size - 1) % ring.size] } else { this.from }
-  Wedge { tip, first: this.to, last }
+// Whether any part of the other ring's walls is on that side of this one. No two walls may cross.
+// Then a wall only changes sides at our corners, so one point will do for each piece between those.
+pub fn Walls.is_breached_by(self, other: [Point], side: Side) -> Bool {
+  claim if result { strays(other, side, @ring) }
+
+  for i in 0..other.size {
+    stops = @stops_along(wall(other, i))
+    for k in 1..stops.size {
+      piece = Segment { from: stops[k - 1], to: stops[k] }
+      proof middle_is_on(wall_of(other, i), piece)
+      place = @locate_middle(piece)
+      if place is not :on_wall and (place is :inside) == (side is :inside) { return true }
+    }
+  }
+
+  false
+}
+
+// Returns a wall's ends, and those of our corners that are on it, in order.
+fn Walls.stops_along(self, theirs: Segment) -> List<Point> {
+  claim every stop in result { is_near(position_of(stop), theirs, 0) }
+
+  area = theirs.bounds()
+  var stops: List<Point> = [theirs.from, theirs.to], next = @tree.next_near(0, area)
+  proof in_line_and_box(theirs.from, theirs)
+  proof in_line_and_box(theirs.to, theirs)
+  while next < @ring.size {
+    if theirs.is_within(0, @ring[next]) { stops.push(@ring[next]) }
+    next = @tree.next_near(next + 1, area)
+  }
+
+  stops.sort_by(stop => (stop.x, stop.y))
+  stops.dedup()
+  stops
 }
 
 proof fn far_walls_are_apart(walls: Walls, other: Segment) {

@@ -100,6 +100,22 @@ proof fn level_decides(this: Segment, spot: Position) {
   claim if is_level and side == 0 { is_in(spot, this.bounds()) }
 }
 
+pub proof fn corners_are_on(ring: [Point]) {
+  claim every i, corner in ring { is_on(ring, position_of(corner)) } by {
+    spot_in_line_and_box(position_of(corner), wall_of(ring, i))
+  }
+}
+
+pub proof fn middle_is_on(this: Segment, piece: Segment) {
+  require is_near(position_of(piece.from), this, 0), is_near(position_of(piece.to), this, 0)
+
+  claim is_near(middle_of(piece), this, 0)
+
+  spot_in_line_and_box(position_of(piece.from), this)
+  spot_in_line_and_box(position_of(piece.to), this)
+  spot_in_line_and_box(middle_of(piece), this)
+}
+
 pub proof fn middle_of_a_point(ring: [Point], point: Point) {
   spec (middle, here) = (middle_of(Segment { from: point, to: point }), position_of(point))
   claim is_on(ring, middle) == is_on(ring, here) and encloses(ring, middle) == encloses(ring, here)
