@@ -2,7 +2,7 @@
 
 import ./box_tree { BoxTree }
 import ./exact {
-  are_close, encloses, is_on, is_simple_ring, position_of, rings_cross, rings_meet,
+  has_same_ground, are_close, encloses, is_on, is_simple_ring, position_of, rings_cross, rings_meet,
   twice_signed_area,
 }
 import ./plane { Bounds, Point }
@@ -53,10 +53,12 @@ pub fn tidied(building: Building) -> Building {
 pub spec fn is_tidied(drawn: Building, tidy: Building) -> Bool {
   tidy.id == drawn.id
     and are_close(drawn.outline, tidy.outline, 0)
+    and has_same_ground(drawn.outline, tidy.outline)
     and tidy.courtyards.size == drawn.courtyards.size
     and every i, yard in drawn.courtyards {
       tidy.courtyards[i].is_important == yard.is_important
         and are_close(yard.outline, tidy.courtyards[i].outline, 0)
+        and has_same_ground(yard.outline, tidy.courtyards[i].outline)
         and twice_signed_area(tidy.courtyards[i].outline) == twice_signed_area(yard.outline).abs()
     }
 }

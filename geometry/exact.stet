@@ -140,6 +140,18 @@ pub spec fn encloses(ring: [Point], position: Position) -> Bool {
   range_list(0, ring.size).count(i => is_east_of(wall_of(ring, i), position)) % 2 == 1
 }
 
+pub spec fn is_near_ring(spot: Position, ring: [Point], distance: Int) -> Bool {
+  any i in 0..ring.size { is_near(spot, wall_of(ring, i), distance) }
+}
+
+// Whether the same points are on the walls of both rings, and the same ones are inside them.
+pub spec fn has_same_ground(a: [Point], b: [Point]) -> Bool {
+  opaque
+  every spot: Position {
+    is_on(a, spot) == is_on(b, spot) and encloses(a, spot) == encloses(b, spot)
+  }
+}
+
 // A corner that's level with the position counts as below it.
 pub spec fn is_east_of(wall: Segment, position: Position) -> Bool {
   (x, y) = (position.x - wall.from.x * position.scale, position.y - wall.from.y * position.scale)

@@ -2,8 +2,8 @@
 
 import ./box_tree { BoxTree }
 import ./exact {
-  Position, middle_of, are_close, cross, encloses, have_common_point, is_east_of, is_near, is_on,
-  is_simple_ring, position_of, rings_cross, rings_meet, twice_signed_area, wall_of,
+  Position, middle_of, are_close, has_same_ground, cross, encloses, have_common_point, is_east_of,
+  is_near, is_on, is_simple_ring, position_of, rings_cross, rings_meet, twice_signed_area, wall_of,
   wall_stands_alone,
 }
 import ./plane { Bounds, Contact, Point, Segment, dot }
@@ -33,6 +33,7 @@ pub fn twice_area(ring: [Point]) -> i128 {
 // Returns the same ring, running counterclockwise, and with no corner given twice in a row.
 pub fn tidied(ring: [Point]) -> List<Point> {
   claim are_close(ring, result, 0) and twice_signed_area(result) == twice_signed_area(ring).abs()
+  claim has_same_ground(ring, result)
 
   var corners = copy ring
   corners.dedup()

@@ -2,11 +2,13 @@
 // elsewhere.
 
 import ../exact {
-  Fraction, Position, along, are_close, are_within, have_common_point, is_near, is_rotation,
-  is_simple_ring, stays_within, swept, twice_signed_area, wall_of,
+  encloses, has_same_ground, is_east_of, is_near_ring, is_on, Fraction, Position, along, are_close,
+  are_within, have_common_point, is_near, is_rotation, is_simple_ring, stays_within, swept,
+  twice_signed_area, wall_of,
 }
 import ../plane { Point, Segment }
 import ./pairs { order_is_ignored }
+import ./rays { count_east }
 import ./sides { same_place }
 import ./walking { wrapped }
 
@@ -99,8 +101,13 @@ pub proof fn redrawing_keeps_close(
   }
 }
 
-spec fn is_near_ring(spot: Position, ring: [Point], distance: Int) -> Bool {
-  any j in 0..ring.size { is_near(spot, wall_of(ring, j), distance) }
+pub proof fn redrawing_keeps_near(drawn: [Point], redrawn: [Point], spot: Position, distance: Int) {
+  require are_close(drawn, redrawn, 0)
+
+  claim is_near_ring(spot, drawn, distance) == is_near_ring(spot, redrawn, distance)
+
+  if is_near_ring(spot, drawn, distance) { two_steps(spot, drawn, distance, redrawn, 0) }
+  if is_near_ring(spot, redrawn, distance) { two_steps(spot, redrawn, distance, drawn, 0) }
 }
 
 proof fn two_steps(spot: Position, middle: [Point], first: Int, ring: [Point], second: Int) {
@@ -140,7 +147,26 @@ proof fn one_step_is_none(a: Position, b: Position, first: Int, c: Position, sec
 
 // Whether two rings have the same points, and the same area if neither is turned around.
 pub spec fn is_redrawn(ring: [Point], redrawn: [Point], sign: Int) -> Bool {
-  are_close(ring, redrawn, 0) and twice_signed_area(redrawn) == sign * twice_signed_area(ring)
+  are_close(ring, redrawn, 0)
+    and has_same_ground(ring, redrawn)
+    and twice_signed_area(redrawn) == sign * twice_signed_area(ring)
+}
+
+spec fn has_same_counts(a: [Point], b: [Point]) -> Bool {
+  every spot: Position { count_east(a, spot, a.size) == count_east(b, spot, b.size) }
+}
+
+proof fn same_counts_are_same_ground(a: [Point], b: [Point]) {
+  require are_close(a, b, 0), has_same_counts(a, b)
+
+  claim has_same_ground(a, b)
+
+  prove every spot: Position {
+    is_on(a, spot) == is_on(b, spot) and encloses(a, spot) == encloses(b, spot)
+  } by {
+    redrawing_keeps_near(a, b, spot, 0)
+    prove count_east(a, spot, a.size) == count_east(b, spot, b.size)
+  }
 }
 
 pub proof fn repeats_can_go(ring: [Point]) {
@@ -149,9 +175,44 @@ pub proof fn repeats_can_go(ring: [Point]) {
   if ring.size > 0 {
     steps_are_kept(ring)
     steps_are_walls(ring, ring.deduped())
+    prove every spot: Position {
+      count_east(ring, spot, ring.size) == count_east(ring.deduped(), spot, ring.deduped().size)
+    } by {
+      repeats_are_not_east(ring, spot)
+      steps_are_counted(ring, spot, ring.size - 1)
+      steps_are_counted(ring.deduped(), spot, ring.deduped().size - 1)
+    }
   }
 
   same_walls_are_close(ring, ring.deduped())
+  same_counts_are_same_ground(ring, ring.deduped())
+}
+
+spec fn steps_east(points: [Point], spot: Position) -> Int {
+  if points.size < 2 { return 0 }
+  last = Segment { from: points[points.size - 2], to: points[points.size - 1] }
+  steps_east(points[..points.size - 1], spot) + Int(is_east_of(last, spot))
+}
+
+proof fn steps_are_counted(ring: [Point], spot: Position, end: Int) {
+  require 0 <= end < ring.size
+  decreases end
+
+  claim count_east(ring, spot, end) == steps_east(ring[..end + 1], spot)
+
+  if end > 0 { steps_are_counted(ring, spot, end - 1) }
+}
+
+proof fn repeats_are_not_east(points: [Point], spot: Position) {
+  require points.size > 0
+  decreases points.size
+
+  claim steps_east(points.deduped(), spot) == steps_east(points, spot)
+
+  if points.size > 1 {
+    steps_are_kept(points[..points.size - 1])
+    repeats_are_not_east(points[..points.size - 1], spot)
+  }
 }
 
 // These leave out the wall that closes a ring.
@@ -192,6 +253,14 @@ pub proof fn closing_corner_can_go(ring: [Point]) {
   claim is_redrawn(ring, fewer, 1)
 
   same_walls_are_close(ring, fewer)
+  prove every spot: Position {
+    count_east(ring, spot, ring.size) == count_east(fewer, spot, fewer.size)
+  } by {
+    prove every i in 0..fewer.size { wall_of(ring, i) == wall_of(fewer, i) }
+    prove count_east(ring, spot, fewer.size) == count_east(fewer, spot, fewer.size)
+  }
+
+  same_counts_are_same_ground(ring, fewer)
 }
 
 pub proof fn turning_around(ring: [Point], turned: [Point]) {
@@ -201,6 +270,31 @@ pub proof fn turning_around(ring: [Point], turned: [Point]) {
 
   same_walls_are_close(ring, turned)
   sweeping_back(ring, turned, ring.size - 1)
+  prove every spot: Position {
+    count_east(ring, spot, ring.size) == count_east(turned, spot, turned.size)
+  } by {
+    counting_back(ring, turned, spot, ring.size)
+  }
+
+  same_counts_are_same_ground(ring, turned)
+}
+
+proof fn counting_back(ring: [Point], turned: [Point], spot: Position, count: Int) {
+  require ring.size > 0, 0 <= count <= ring.size, turned == ring[..1] + ring[1..].reversed()
+  decreases count
+
+  claim count_east(turned, spot, count)
+    == count_east(ring, spot, ring.size) - count_east(ring, spot, ring.size - count)
+
+  if count > 0 {
+    counting_back(ring, turned, spot, count - 1)
+    prove wall_of(turned, count - 1) == turned_around(wall_of(ring, ring.size - count))
+    east_either_way(wall_of(ring, ring.size - count), spot)
+  }
+}
+
+proof fn east_either_way(this: Segment, spot: Position) {
+  claim is_east_of(turned_around(this), spot) == is_east_of(this, spot)
 }
 
 proof fn sweeping_back(ring: [Point], turned: [Point], count: Int) {
