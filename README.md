@@ -42,7 +42,7 @@ fn main() {
 | Option | Default | Meaning |
 |-|-|-|
 | `tolerance` | 50 | How far any point of a wall may move, up to 1,000,000. |
-| `small_courtyard_area` | 100,000 (10 m²) | A courtyard up to this area may be filled in, unless it has `is_important: true`. With this and the tolerance at 0, nothing is lost. |
+| `small_courtyard_area` | 100,000 (10 m²) | A courtyard up to this area may be filled in, unless it has `is_important: true` or a footpath in it. With this and the tolerance at 0, nothing is lost. |
 | `buildings_per_tile` | 256 | The most in one tile, up to 4,096. |
 
 The format is described at the top of tile.stet, shape.stet and numbers.stet in format/. NOTES.md has the finer rules.
@@ -72,7 +72,7 @@ The claims are about every point of a wall or a path, including those between wh
 - No outline or courtyard crosses or touches itself.
 - A building either has just the walls and courtyards that you drew, or else all of these hold:
   - Every point of its outline is within the tolerance of the drawn one, and the other way round. The same is true of each courtyard that's kept.
-  - A courtyard is only lost if it's unmarked and no larger than `small_courtyard_area`. Each that comes back is one of yours, with its mark. At least as many come back as had to be kept, and as many are important as before.
+  - A courtyard is only lost if it's unmarked, is no larger than `small_courtyard_area`, and has no point of a footpath in it or on its walls. Each that comes back is one of yours, with its mark. At least as many come back as had to be kept, and as many are important as before.
   - No point of a footpath, to its full width, is under its roof or on a wall.
   - No two of its rings touch, and each courtyard's corners are inside the outline and outside the other courtyards.
 - Each tile can be read alone, has at most `buildings_per_tile` buildings, and has the smallest bounds that hold their outlines.

@@ -4,7 +4,7 @@ import ../geometry/building {
   Building, Courtyard, has_courtyards_in_place, has_simple_rings, is_tidied,
 }
 import ../geometry/exact { are_close, is_rotation, twice_signed_area }
-import ../geometry/footpaths { Footpath, covers_path }
+import ../geometry/footpaths { Footpath, covers_path, has_path_in, same_ground_has_same_paths }
 import ../geometry/proofs/redrawing { redrawing_keeps_close, starting_elsewhere }
 
 // Rules 2 to 5 of NOTES.md, for one building.
@@ -19,7 +19,7 @@ pub spec fn stands_for(
   stored.id == drawn.id
     and has_simple_rings(stored)
     and (is_as_drawn(stored, drawn)
-      or (resembles(stored, drawn, tolerance, small_area) and keeps_clear(stored, paths)))
+      or (resembles(stored, drawn, paths, tolerance, small_area) and keeps_clear(stored, paths)))
 }
 
 // Whether every wall is just where it was drawn, and every courtyard is there with its mark.
@@ -39,19 +39,25 @@ pub spec fn has_same_corners(stored: Building, drawn: Building) -> Bool {
 }
 
 // Whether no wall has moved by more than the tolerance, and no courtyard has been invented, or lost
-// unless it's small and unmarked. The counts keep one from standing for two that are close
-// together.
-pub spec fn resembles(stored: Building, drawn: Building, tolerance: Int, small_area: Int) -> Bool {
+// unless it's small and unmarked and has no footpath in it. The counts keep one from standing for
+// two that are close together.
+pub spec fn resembles(
+  stored: Building,
+  drawn: Building,
+  paths: [Footpath],
+  tolerance: Int,
+  small_area: Int,
+) -> Bool {
   opaque
   are_close(drawn.outline, stored.outline, tolerance)
     and important_count(stored.courtyards) == important_count(drawn.courtyards)
-    and stored.courtyards.size >= lasting_count(drawn.courtyards, small_area)
+    and stored.courtyards.size >= lasting_count(drawn.courtyards, paths, small_area)
     and stored.courtyards.size <= drawn.courtyards.size
     and (every yard in stored.courtyards {
       any other in drawn.courtyards { is_like(yard, other, tolerance) }
     })
     and every yard in drawn.courtyards {
-      may_be_filled(yard, small_area)
+      may_be_filled(yard, paths, small_area)
         or any other in stored.courtyards { is_like(other, yard, tolerance) }
     }
 }
@@ -60,16 +66,18 @@ pub spec fn important_count(courtyards: [Courtyard]) -> Int {
   courtyards.count(yard => yard.is_important)
 }
 
-pub spec fn lasting_count(courtyards: [Courtyard], small_area: Int) -> Int {
-  courtyards.count(yard => not may_be_filled(yard, small_area))
+pub spec fn lasting_count(courtyards: [Courtyard], paths: [Footpath], small_area: Int) -> Int {
+  courtyards.count(yard => not may_be_filled(yard, paths, small_area))
 }
 
 pub spec fn is_like(stored: Courtyard, drawn: Courtyard, tolerance: Int) -> Bool {
   stored.is_important == drawn.is_important and are_close(drawn.outline, stored.outline, tolerance)
 }
 
-pub spec fn may_be_filled(yard: Courtyard, small_area: Int) -> Bool {
-  not yard.is_important and twice_signed_area(yard.outline).abs() <= 2 * small_area
+pub spec fn may_be_filled(yard: Courtyard, paths: [Footpath], small_area: Int) -> Bool {
+  not yard.is_important
+    and twice_signed_area(yard.outline).abs() <= 2 * small_area
+    and not has_path_in(yard.outline, paths)
 }
 
 // What's asked of a building whose shape was changed.
@@ -103,8 +111,13 @@ pub proof fn tidying_changes_nothing(
   if is_as_drawn(stored, tidy) {
     // The exact form is alike with no tolerance at all.
     likeness_is_kept(stored, drawn, tidy, 0)
-  } else if resembles(stored, tidy, tolerance, small_area) {
+  } else if resembles(stored, tidy, paths, tolerance, small_area) {
     likeness_is_kept(stored, drawn, tidy, tolerance)
+    prove every i, yard in drawn.courtyards {
+      may_be_filled(yard, paths, small_area) == may_be_filled(tidy.courtyards[i], paths, small_area)
+    } by {
+      same_ground_has_same_paths(yard.outline, tidy.courtyards[i].outline, paths)
+    }
   }
 }
 

@@ -18,7 +18,9 @@ pub fn Rules.essentials(self, original: Building) -> Building {
 }
 
 fn Rules.keeps(self, yard: Courtyard) -> Bool {
-  yard.is_important or twice_area(yard.outline) > 2 * @small_courtyard_area
+  yard.is_important
+    or twice_area(yard.outline) > 2 * @small_courtyard_area
+    or @footpaths.reach_into(yard.outline)
 }
 
 // The original has to be tidy and have no flaw. The cheapest tests come first.
@@ -41,7 +43,7 @@ pub fn Rules.allows(self, original: Building, changed: Building) -> Bool {
   }
 
   claim if result and original.courtyards.all(yard => twice_signed_area(yard.outline) >= 0) {
-    resembles(changed, original, @tolerance, @small_courtyard_area)
+    resembles(changed, original, @footpaths.paths, @tolerance, @small_courtyard_area)
   }
 
   if changed.id != original.id or not @is_close(original.outline, changed.outline) { return false }
@@ -49,7 +51,7 @@ pub fn Rules.allows(self, original: Building, changed: Building) -> Bool {
   kept = original.courtyards.filter(yard => @keeps(yard))
   prove important_count(kept) == important_count(original.courtyards)
   prove if original.courtyards.all(yard => twice_signed_area(yard.outline) >= 0) {
-    kept.size == lasting_count(original.courtyards, @small_courtyard_area)
+    kept.size == lasting_count(original.courtyards, @footpaths.paths, @small_courtyard_area)
   }
 
   if kept.size != changed.courtyards.size { return false }

@@ -5,8 +5,8 @@ part proofs/footpaths
 import ./box_tree { BoxTree }
 import ./building { Building }
 import ./exact {
-  Fraction, Position, along, are_within, come_within, encloses, is_near, is_on, position_of,
-  reaches_ring, wall_of,
+  Fraction, Position, along, are_within, come_within, encloses, has_same_ground, is_near, is_on,
+  position_of, reaches_ring, wall_of,
 }
 import ./plane { Bounds, Distance, Point, Segment }
 import ./rings { Walls, wall }
@@ -20,6 +20,20 @@ pub spec fn covers_path(building: Building, path: Footpath) -> Bool {
   any i in 0..line_count(path) {
     covers_line(building, line_of(path, i), (path.width + 1) / 2)
   }
+}
+
+// Whether any point of any path, to its full width, is inside the ring or on it.
+pub spec fn has_path_in(ring: [Point], paths: [Footpath]) -> Bool {
+  opaque
+  any path in paths {
+    any spot: Position {
+      is_on_path(spot, path) and (is_on(ring, spot) or encloses(ring, spot))
+    }
+  }
+}
+
+spec fn is_on_path(spot: Position, path: Footpath) -> Bool {
+  any i in 0..line_count(path) { is_near(spot, line_of(path, i), (path.width + 1) / 2) }
 }
 
 spec fn line_count(path: Footpath) -> Int {
@@ -156,6 +170,14 @@ fn spread(coordinate: i32) -> u64 {
   bits = (bits | (bits <<% 4)) & 0x0f0f_0f0f_0f0f_0f0f
   bits = (bits | (bits <<% 2)) & 0x3333_3333_3333_3333
   (bits | (bits <<% 1)) & 0x5555_5555_5555_5555
+}
+
+pub fn Footpaths.reach_into(self, ring: [Point]) -> Bool {
+  claim result == has_path_in(ring, @paths)
+
+  roofed = Building { id: 0, outline: ring }
+  proof roof_covers_what_is_inside(roofed, @paths)
+  @are_covered_by(roofed)
 }
 
 // Whether any point of any path is under the building's roof or on one of its walls.

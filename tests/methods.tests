@@ -65,6 +65,15 @@ test "a small courtyard is filled in unless it's important, however small it is"
   expect (method, result.courtyards.size) == if width == 1 { (:exact, 3) } else { (:squared, 2) }
 }
 
+test "a small courtyard with a footpath in it comes back, and its house is still squared" {
+  courtyards = [400, 700].map(y => Courtyard { outline: rectangle(400, y, 200, 200) })
+  drawn = Building { id: 1, outline: ring([0, 0, 1005, 6, 998, 1203, -4, 1195]), courtyards }
+  (method, result) =
+    stored([drawn], [Footpath { points: ring([480, 500, 520, 500]), width: 50 }])[0]
+  expect method == :squared and result.courtyards.size == 1
+  expect result.courtyards[0].outline.all(corner => corner.y < 650)
+}
+
 const ell = ring([0, 0, 900, 0, 900, 700, 400, 700, 400, 1300, 0, 1300])
 const bay = ring([0, 0, 200, 0, 350, -250, 550, -250, 700, 0, 1400, 0, 1000, 1300, 0, 1300])
 

@@ -17,7 +17,7 @@ fn expect_rules_hold(buildings: [Building], paths: [Footpath], options: Options)
     stored = by_id.get(drawn.id) else panic("its identifier is there")
     rings = [stored.outline] + stored.courtyards.map(yard => yard.outline)
     expect rings.all(ring => plain.is_simple(ring) and plain.signed_area(ring) > 0.0)
-    expect is_within(drawn, stored, options.tolerance, options.small_courtyard_area)
+    expect is_within(drawn, stored, paths, options)
     expect important_count(stored) == important_count(drawn)
     if methods.get(drawn.id) is some(:exact) {
       expect is_as_drawn(drawn, stored)
@@ -41,14 +41,17 @@ fn is_as_drawn(drawn: Building, stored: Building) -> Bool {
 
 fn important_count(building: Building) -> Int { building.courtyards.count(it => it.is_important) }
 
-fn is_within(drawn: Building, stored: Building, tolerance: Int, small_area: Int) -> Bool {
-  limit = F64(tolerance) + plain.rounding
+fn is_within(drawn: Building, stored: Building, paths: [Footpath], options: Options) -> Bool {
+  limit = F64(options.tolerance) + plain.rounding
   plain.greatest_gap(drawn.outline, stored.outline) <= limit
     and stored.courtyards.all(yard => has_match(yard, drawn, limit))
-    and drawn.courtyards.all(yard => {
-      has_match(yard, stored, limit)
-        or (not yard.is_important and plain.area(yard.outline) <= F64(small_area))
-    })
+    and drawn.courtyards.all(yard => has_match(yard, stored, limit) or may_go(yard, paths, options))
+}
+
+fn may_go(yard: Courtyard, paths: [Footpath], options: Options) -> Bool {
+  not yard.is_important
+    and plain.area(yard.outline) <= F64(options.small_courtyard_area)
+    and not paths.any(path => plain.covers(Building { id: 0, outline: yard.outline }, path))
 }
 
 fn has_match(yard: Courtyard, building: Building, limit: F64) -> Bool {

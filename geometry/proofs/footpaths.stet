@@ -231,3 +231,20 @@ proof fn reached_wall_has_a_spot(ring: [Point], line: Segment, half_width: Int) 
 
   claim any spot: Position { is_near(spot, line, half_width) and is_on(ring, spot) }
 }
+
+proof fn roof_covers_what_is_inside(roofed: Building, paths: [Footpath]) {
+  require roofed.courtyards.is_empty()
+
+  claim has_path_in(roofed.outline, paths) == any path in paths { covers_path(roofed, path) }
+
+  prove every path in paths {
+    covers_path(roofed, path)
+      == any spot: Position { is_on_path(spot, path) and stands_on(roofed, spot) }
+  }
+}
+
+pub proof fn same_ground_has_same_paths(a: [Point], b: [Point], paths: [Footpath]) {
+  require has_same_ground(a, b)
+
+  claim has_path_in(a, paths) == has_path_in(b, paths)
+}
