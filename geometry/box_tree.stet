@@ -3,7 +3,7 @@
 
 part proofs/box_tree
 
-import ./plane { Bounds, whole_map }
+import ./plane { Bounds, Point, whole_map }
 
 const group_size = 8
 
@@ -128,4 +128,16 @@ fn BoxTree.skip_far_groups(self, first: Size, area: Bounds) -> Size {
 
   proof ends_with_the_groups(self, depth, at)
   @levels[0].size
+}
+
+// Interleaves the bits of x and y, so that points with close keys tend to be close on the map.
+pub fn z_order(point: Point) -> Int { Int.wrap(spread(point.x) | (spread(point.y) << 1)) }
+
+fn spread(coordinate: i32) -> u64 {
+  var bits = u64(u32.wrap(coordinate))
+  bits = (bits | (bits <<% 16)) & 0x0000_ffff_0000_ffff
+  bits = (bits | (bits <<% 8)) & 0x00ff_00ff_00ff_00ff
+  bits = (bits | (bits <<% 4)) & 0x0f0f_0f0f_0f0f_0f0f
+  bits = (bits | (bits <<% 2)) & 0x3333_3333_3333_3333
+  (bits | (bits <<% 1)) & 0x5555_5555_5555_5555
 }

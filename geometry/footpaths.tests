@@ -1,5 +1,5 @@
 import random
-import ../tests/drawing { at, rectangle, ring, turned }
+import ../tests/drawing { at, dotted, rectangle, ring, turned }
 import ../tests/plain
 import ./building { Courtyard }
 
@@ -30,6 +30,26 @@ test "a path is covered by the wall of any courtyard, and is in the open in any"
   (x, reach) = (each(20, 50, 80), each(9, 10, 15))
   path = Footpath { points: ring([x, 20, x, 20 + reach]) }
   expect Footpaths([path]).are_covered_by(palace) == (reach >= 10)
+}
+
+// There are enough walls and courtyards for them to be looked up in trees.
+test "a path in a palace is judged as the plain model does" (seed: u32) {
+  var rng = random.new(seed)
+  var courtyards = List.filled_by(25, i => {
+    Courtyard { outline: dotted(rectangle(10 + i % 5 * 50, 10 + i / 5 * 50, 40, 40), 8) }
+  })
+
+  rng.shuffle(edit courtyards)
+  palace = Building { id: 1, outline: dotted(rectangle(0, 0, 260, 260), 20), courtyards }
+  for _ in 0..10 {
+    (x, y) = (rng.between(-30, 280), rng.between(-30, 280))
+    path = Footpath {
+      points: ring([x, y, x + rng.below(9), y + rng.below(9)]),
+      width: rng.below(9),
+    }
+
+    expect Footpaths([path]).are_covered_by(palace) == plain.covers(palace, path)
+  }
 }
 
 test "many paths are judged as the plain model does" (seed: u32) {

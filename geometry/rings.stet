@@ -2,12 +2,14 @@
 
 import ./box_tree { BoxTree }
 import ./exact {
-  Position, middle_of, are_close, has_same_ground, cross, encloses, have_common_point, is_east_of,
-  is_near, is_on, is_simple_ring, position_of, rings_cross, rings_meet, twice_signed_area, wall_of,
-  wall_stands_alone,
+  come_within, reaches_ring, Position, middle_of, are_close, has_same_ground, cross, encloses,
+  have_common_point, is_east_of, is_near, is_on, is_simple_ring, position_of, rings_cross,
+  rings_meet, twice_signed_area, wall_of, wall_stands_alone,
 }
-import ./plane { Bounds, Contact, Point, Segment, dot }
-import ./proofs/meeting { doubling_back_is_seen, in_line_and_box, meeting_is_seen }
+import ./plane { Distance, Bounds, Contact, Point, Segment, dot }
+import ./proofs/meeting {
+  near_segments_have_near_boxes, doubling_back_is_seen, in_line_and_box, meeting_is_seen,
+}
 import ./proofs/rays {
   beyond_the_box, count_east, middle_of_a_point, only_one_counts, ray_meets_box, middle_is_on,
   middle_is_seen,
@@ -138,6 +140,23 @@ fn Walls.contact_with(self, theirs: Segment) -> Contact {
   }
 
   closest
+}
+
+// Whether any wall comes within `distance` of the line.
+pub fn Walls.pass_within(self, distance: Distance, line: Segment) -> Bool {
+  claim result == reaches_ring(line, @ring, distance)
+
+  area = line.bounds().grown(distance)
+  prove every i in 0..@ring.size {
+    wall_of(@ring, i).bounds().meets(area) or not come_within(wall_of(@ring, i), line, distance)
+  } by {
+    near_segments_have_near_boxes(wall_of(@ring, i), line, distance)
+  }
+
+  @tree.any_near(area, i => {
+    this = wall(@ring, i)
+    this.bounds().meets(area) and this.passes_within(distance, line)
+  })
 }
 
 pub type Side = inside | outside

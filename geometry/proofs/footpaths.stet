@@ -1,12 +1,10 @@
-// Why the stretches stand for the paths, why their pieces find them, and why a stretch's start says
-// where all of it lies.
+// Why the stretches stand for the paths, and why their pieces find them.
 
 part of footpaths
 
-import ./meeting { near_segments_have_near_boxes, sides_are_no_longer }
+import ./meeting { sides_are_no_longer }
 import ./pairs { Pair, pairs_say_it_all }
 import ./rays { beyond_the_box }
-import ./sides { path_stays_on_its_side }
 
 spec fn Stretch.is_covered_by(self, building: Building) -> Bool {
   covers_line(building, @line, @half_width)
@@ -62,13 +60,6 @@ spec fn Stretch.reaches(self, area: Bounds) -> Bool {
 spec fn is_beside(spot: Position, area: Bounds, margin: Int) -> Bool {
   (area.low.x - margin) * spot.scale <= spot.x <= (area.high.x + margin) * spot.scale
     and (area.low.y - margin) * spot.scale <= spot.y <= (area.high.y + margin) * spot.scale
-}
-
-proof fn far_wall_is_clear(this: Segment, stretch: Stretch) {
-  claim this.bounds().meets(stretch.bounds)
-    or not come_within(this, stretch.line, stretch.half_width)
-
-  near_segments_have_near_boxes(this, stretch.line, stretch.half_width)
 }
 
 proof fn far_stretch_is_clear(building: Building, outer: Walls, stretch: Stretch) {
@@ -172,64 +163,6 @@ proof fn cuts_are_around(from: i32, to: i32, count: Size, at: Fraction, low: Int
   (before, after) = (at.part * count - k * at.whole, (k + 1) * at.whole - at.part * count)
   prove point * count == after * first + before * second
   mean_is_between(after, first, before, second, least * count, most * count)
-}
-
-// The test that `covers` makes.
-spec fn seems_covered(building: Building, line: Segment, half_width: Int) -> Bool {
-  start = position_of(line.from)
-  reaches_ring(line, building.outline, half_width)
-    or (encloses(building.outline, start)
-      and ((any yard in building.courtyards { reaches_ring(line, yard.outline, half_width) })
-        or every yard in building.courtyards { not encloses(yard.outline, start) }))
-}
-
-proof fn start_decides(building: Building, line: Segment, half_width: Int) {
-  require half_width >= 0
-
-  spec start = position_of(line.from)
-  claim covers_line(building, line, half_width) == seems_covered(building, line, half_width)
-  claim reaches_ring(line, building.outline, half_width) or not is_on(building.outline, start)
-  claim every yard in building.courtyards {
-    reaches_ring(line, yard.outline, half_width) or not is_on(yard.outline, start)
-  }
-
-  start_is_on_the_path(line, half_width)
-  unfold covers_line(building, line, half_width)
-  prove every spot: Position {
-    if is_near(spot, line, half_width) { lies_with_start(building.outline, line, half_width, spot) }
-  } by {
-    if not reaches_ring(line, building.outline, half_width) {
-      path_stays_on_its_side(building.outline, line, half_width, spot)
-    }
-  }
-
-  if reaches_ring(line, building.outline, half_width) {
-    // The building stands on the point of the wall that the path reaches.
-    reached_wall_has_a_spot(building.outline, line, half_width)
-  } else if seems_covered(building, line, half_width) {
-    prove every yard in building.courtyards {
-      if reaches_ring(line, yard.outline, half_width) { covers_line(building, line, half_width) }
-    } by {
-      reached_wall_has_a_spot(yard.outline, line, half_width)
-    }
-  }
-}
-
-spec fn lies_with_start(ring: [Point], line: Segment, half_width: Int, spot: Position) -> Bool {
-  reaches_ring(line, ring, half_width)
-    or (not is_on(ring, spot) and encloses(ring, spot) == encloses(ring, position_of(line.from)))
-}
-
-proof fn start_is_on_the_path(line: Segment, half_width: Int) {
-  claim is_near(position_of(line.from), line, half_width)
-
-  prove are_within(position_of(line.from), along(line, Fraction { part: 0, whole: 1 }), half_width)
-}
-
-proof fn reached_wall_has_a_spot(ring: [Point], line: Segment, half_width: Int) {
-  require reaches_ring(line, ring, half_width)
-
-  claim any spot: Position { is_near(spot, line, half_width) and is_on(ring, spot) }
 }
 
 proof fn roof_covers_what_is_inside(roofed: Building, paths: [Footpath]) {
