@@ -1,7 +1,7 @@
 // Compares the jogs that are left in two forms of one building.
 
 import ../geometry/building { Building }
-import ../geometry/plane { Distance, Point, Segment, dot }
+import ../geometry/plane { Distance, Point, Segment }
 import ../geometry/rings { wall }
 
 // Returns the walls that a tiny jog could have grown into, since each of its ends may have moved by
@@ -16,7 +16,7 @@ pub fn loses_a_jog(other: Building, stored: Building, tolerance: Distance) -> Bo
   gap = 2 * tolerance
   theirs = walls_up_to(3 * tolerance + 2 * gap, other)
   corner_count(other) <= corner_count(stored) and possible_jogs(stored, tolerance).any(jog => {
-    not theirs.any(it => are_near(jog.from, it.from, gap) and are_near(jog.to, it.to, gap))
+    not theirs.any(it => jog.from.is_within(gap, it.from) and jog.to.is_within(gap, it.to))
   })
 }
 
@@ -30,14 +30,10 @@ fn walls_up_to(longest: Size, building: Building) -> List<Segment> {
 fn add_walls(edit walls: List<Segment>, longest: Size, ring: [Point]) {
   for i in 0..ring.size {
     this = wall(ring, i)
-    if are_near(this.from, this.to, longest) { walls.push(this) }
+    if this.from.is_within(longest, this.to) { walls.push(this) }
   }
 }
 
 fn corner_count(building: Building) -> Int {
   building.outline.size + building.courtyards.sum(yard => yard.outline.size)
-}
-
-fn are_near(a: Point, b: Point, distance: Size) -> Bool {
-  dot(a, b, b) <= i128(distance) * distance
 }

@@ -8,7 +8,7 @@ import ./exact {
   Fraction, Position, along, are_within, encloses, is_near, is_on, position_of, reaches_ring,
   come_within, wall_of,
 }
-import ./plane { Bounds, Distance, Point, Segment }
+import ./plane { Bounds, Reach, Point, Segment }
 import ./rings { Walls }
 
 pub spec fn covers_line(building: Building, line: Segment, half_width: Int) -> Bool {
@@ -54,7 +54,7 @@ pub fn Footprint.new(building: Building) -> Footprint {
 
 // Whether any point within `half_width` of the line is under the roof or on a wall. If those reach
 // no wall, they're either all under the roof or all in the open.
-pub fn Footprint.covers(self, line: Segment, half_width: Distance) -> Bool {
+pub fn Footprint.covers(self, line: Segment, half_width: Reach) -> Bool {
   claim result == covers_line(@building, line, half_width)
 
   proof start_decides(@building, line, half_width)
@@ -63,7 +63,15 @@ pub fn Footprint.covers(self, line: Segment, half_width: Distance) -> Bool {
   @has_yard_wall_within(half_width, line) or not @has_in_a_yard(line.from)
 }
 
-fn Footprint.has_yard_wall_within(self, distance: Distance, line: Segment) -> Bool {
+pub fn Footprint.has_wall_within(self, distance: Reach, line: Segment) -> Bool {
+  claim result
+    == (reaches_ring(line, @building.outline, distance)
+      or any yard in @building.courtyards { reaches_ring(line, yard.outline, distance) })
+
+  @outer.pass_within(distance, line) or @has_yard_wall_within(distance, line)
+}
+
+fn Footprint.has_yard_wall_within(self, distance: Reach, line: Segment) -> Bool {
   claim result == any yard in @building.courtyards { reaches_ring(line, yard.outline, distance) }
 
   area = line.bounds().grown(distance)

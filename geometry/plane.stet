@@ -6,8 +6,11 @@ import ./proofs/nearest { huge_area_is_too_far, measuring_is_right }
 
 pub data Point { x: i32, y: i32 }
 
-// A length in the map's own unit. The limit keeps squared distances within 128 bits.
+// A length in the map's own unit, as a caller gives it.
 pub type Distance = Int where 0 <= it <= 1_000_000
+
+// A length that the tests below can take. The limit keeps squared distances within 128 bits.
+pub type Reach = Int where 0 <= it <= 1 << 30
 
 // A box that's parallel to the axes, and includes its edges.
 pub data Bounds { low: Point, high: Point } where low.x <= high.x and low.y <= high.y
@@ -59,7 +62,7 @@ pub fn Bounds.has(self, point: Point) -> Bool {
 pub spec fn Bounds.surrounds(self, inner: Bounds) -> Bool { @has(inner.low) and @has(inner.high) }
 
 // Adds a margin on every side. It stops at the edge of the map, since no point lies beyond that.
-pub fn Bounds.grown(self, margin: Distance) -> Bounds {
+pub fn Bounds.grown(self, margin: Size) -> Bounds {
   Bounds.between(
     Point { x: on_map(Int(@low.x) - margin), y: on_map(Int(@low.y) - margin) },
     Point { x: on_map(Int(@high.x) + margin), y: on_map(Int(@high.y) + margin) },
@@ -91,12 +94,12 @@ pub fn dot(origin: Point, a: Point, b: Point) -> i128 {
     + i128(Int(a.y) - origin.y) * (Int(b.y) - origin.y)
 }
 
-pub fn Point.is_within(self, distance: Distance, other: Point) -> Bool {
-  dot(self, other, other) <= distance * distance
+pub fn Point.is_within(self, distance: Size, other: Point) -> Bool {
+  dot(self, other, other) <= i128(distance) * distance
 }
 
 // Whether some point of the segment is at most `distance` from `point`.
-pub fn Segment.is_within(self, distance: Distance, point: Point) -> Bool {
+pub fn Segment.is_within(self, distance: Reach, point: Point) -> Bool {
   claim result == is_near(position_of(point), self, distance) by {
     measuring_is_right(self, point, distance)
   }
@@ -106,7 +109,7 @@ pub fn Segment.is_within(self, distance: Distance, point: Point) -> Bool {
   length_squared = dot(@from, @to, @to)
   if along >= length_squared { return @to.is_within(distance, point) }
 
-  // An area that's too large to square is too large for any Distance.
+  // An area that's too large to square is too large for any Reach.
   proof huge_area_is_too_far(@side(point), length_squared, distance)
   area = Int.of(@side(point)) else return false
   i128(area) * area <= length_squared * (distance * distance)
@@ -133,7 +136,7 @@ pub fn Segment.contact(self, other: Segment) -> Contact {
 }
 
 // Whether the two segments come within `distance` of each other.
-pub fn Segment.passes_within(self, distance: Distance, other: Segment) -> Bool {
+pub fn Segment.passes_within(self, distance: Reach, other: Segment) -> Bool {
   claim result == come_within(self, other, distance) by { ends_decide(self, other, distance) }
 
   @is_within(distance, other.from)

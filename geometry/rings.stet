@@ -6,7 +6,7 @@ import ./exact {
   have_common_point, is_east_of, is_near, is_on, is_simple_ring, position_of, rings_cross,
   rings_meet, twice_signed_area, wall_of, wall_stands_alone,
 }
-import ./plane { Distance, Bounds, Contact, Point, Segment, dot }
+import ./plane { Reach, Bounds, Contact, Point, Segment, dot }
 import ./proofs/meeting {
   near_segments_have_near_boxes, doubling_back_is_seen, in_line_and_box, meeting_is_seen,
 }
@@ -143,7 +143,7 @@ fn Walls.contact_with(self, theirs: Segment) -> Contact {
 }
 
 // Whether any wall comes within `distance` of the line.
-pub fn Walls.pass_within(self, distance: Distance, line: Segment) -> Bool {
+pub fn Walls.pass_within(self, distance: Reach, line: Segment) -> Bool {
   claim result == reaches_ring(line, @ring, distance)
 
   area = line.bounds().grown(distance)

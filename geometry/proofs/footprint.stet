@@ -11,7 +11,7 @@ spec fn are_courtyards_of(yards: [Walls], building: Building) -> Bool {
     and every yard in building.courtyards { yards.any(walls => yard.outline == walls.ring) }
 }
 
-proof fn far_ring_is_not_reached(walls: Walls, line: Segment, distance: Distance) {
+proof fn far_ring_is_not_reached(walls: Walls, line: Segment, distance: Reach) {
   claim walls.bounds.meets(line.bounds().grown(distance))
     or not reaches_ring(line, walls.ring, distance)
 

@@ -136,7 +136,7 @@ pub proof fn scaling_keeps_length(x: Int, y: Int, length: Int, scale: Int) {
 }
 
 pub proof fn huge_area_is_too_far(area: Int, length_squared: Int, distance: Int) {
-  require 0 <= length_squared <= 1 << 65, 0 <= distance <= 1 << 20
+  require 0 <= length_squared <= 1 << 65, 0 <= distance <= 1 << 30
 
   claim -(1 << 63) < area < 1 << 63 or area * area > length_squared * (distance * distance)
 }

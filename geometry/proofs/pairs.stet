@@ -92,7 +92,7 @@ pub proof fn mixing_keeps_close(
   )
 }
 
-proof fn triangle_inequality(k: Int, x: Int, y: Int, r: Int, l: Int, u: Int, v: Int, s: Int) {
+pub proof fn triangle_inequality(k: Int, x: Int, y: Int, r: Int, l: Int, u: Int, v: Int, s: Int) {
   require k >= 0, l >= 0, r >= 0, s >= 0, is_no_longer(x, y, r), is_no_longer(u, v, s)
 
   claim is_no_longer(k * x + l * u, k * y + l * v, k * r + l * s)
