@@ -23,6 +23,7 @@ None.
 - A supplied courtyard may touch the outer wall or another courtyard, and courtyards may fill the whole outline. One is refused if any of its ground is outside the outline or in another courtyard, even if it's small and unmarked. A changed building's rings never touch.
 - A footpath includes its edge, so touching it counts as covering it. An odd width is rounded up, a path of one point is a disk, and one with no points is ignored. Footpaths aren't stored in the tiles.
 - A footpath's first or last point is a door of a building if it's within the tolerance of one of its drawn walls, a courtyard's included, and the drawn building touches or covers the path's round end there. The changed building may cover that path's ground within the tolerance plus the path's width of that door. The rest of the path counts in full, as does every other path, and the whole path against any other building. So a path through an arcade makes its building exact.
+- Where a change covers a path by a door, it may be rejected for coming within about 3 units of the rest of that straight piece of path. If the piece and the building are both over 65,536 units long, that margin grows with them.
 - A ring with at least as many tiny jogs as real walls, like one that was traced from pixels, is straightened before it's squared. That takes pixels of up to about half the tolerance. With larger ones, it may come back as stairs.
 - A building only takes a neighbor's angle or shape, or the map's axes, if that leaves it no jog that it would lose alone or at its own angle.
 - A building that's stored exactly keeps all of its courtyards, even the small ones.

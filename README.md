@@ -4,6 +4,8 @@ A Stet package that stores building outlines for an offline city map, in about 7
 
 It finds each outline's main direction, squares nearly right angles, removes tiny jogs, and writes a street angle and alternating wall lengths. Walls that were traced from pixels are straightened first. A similar neighbor becomes a shifted or mirrored copy, and a round tower or an irregular landmark gets free coordinates. A change that exceeds the tolerance or covers a footpath is rejected, and if no change is allowed, the building is stored exactly as it was drawn. The result is small tiles, each of which can be read alone.
 
+A path may lead to a door. Its first or last point is a door of a building if it's within the tolerance of one of the drawn walls, a courtyard's included, and the drawn building touches or covers the path's round end there. That building may then cover that path's ground within the tolerance plus the path's width of the door, so it's squared or copied as its neighbors are.
+
 ## Using it
 Add it to your project with `stet add DIR local/walkmap`. Coordinates are `i32`s on a flat map, so project latitude and longitude first. The default options suit centimeters.
 
@@ -73,7 +75,7 @@ The claims are about every point of a wall or a path, including those between wh
 - A building either has just the walls and courtyards that you drew, or else all of these hold:
   - Every point of its outline is within the tolerance of the drawn one, and the other way round. The same is true of each courtyard that's kept.
   - A courtyard is only lost if it's unmarked, is no larger than `small_courtyard_area`, and has no point of a footpath in it or on its walls. Each that comes back is one of yours, with its mark. At least as many come back as had to be kept, and as many are important as before.
-  - No point of a footpath, to its full width, is under its roof or on a wall.
+  - No point of a footpath, to its full width, is under its roof or on a wall, except within the tolerance plus that path's width of a door where it meets this building.
   - No two of its rings touch, and each courtyard's corners are inside the outline and outside the other courtyards.
 - Each tile can be read alone, has at most `buildings_per_tile` buildings, and has the smallest bounds that hold their outlines.
 - `decode_view` gives exactly those of a tile's buildings whose bounds meet the view.

@@ -4,7 +4,9 @@ import ../geometry/building {
   Building, Courtyard, has_courtyards_in_place, has_simple_rings, is_tidied,
 }
 import ../geometry/exact { are_close, is_rotation, twice_signed_area }
-import ../geometry/footpaths { Footpath, covers_path, has_path_in, same_ground_has_same_paths }
+import ../geometry/footpaths {
+  Footpath, blocks_path, tidying_keeps_doors, has_path_in, same_ground_has_same_paths,
+}
 import ../geometry/proofs/redrawing { redrawing_keeps_close, starting_elsewhere }
 
 // Rules 2 to 5 of NOTES.md, for one building.
@@ -19,7 +21,8 @@ pub spec fn stands_for(
   stored.id == drawn.id
     and has_simple_rings(stored)
     and (is_as_drawn(stored, drawn)
-      or (resembles(stored, drawn, paths, tolerance, small_area) and keeps_clear(stored, paths)))
+      or (resembles(stored, drawn, paths, tolerance, small_area)
+        and keeps_clear(stored, drawn, paths, tolerance)))
 }
 
 // Whether every wall is just where it was drawn, and every courtyard is there with its mark.
@@ -81,9 +84,15 @@ pub spec fn may_be_filled(yard: Courtyard, paths: [Footpath], small_area: Int) -
 }
 
 // What's asked of a building whose shape was changed.
-pub spec fn keeps_clear(stored: Building, paths: [Footpath]) -> Bool {
+pub spec fn keeps_clear(
+  stored: Building,
+  drawn: Building,
+  paths: [Footpath],
+  tolerance: Int,
+) -> Bool {
   opaque
-  has_courtyards_in_place(stored, :apart) and every path in paths { not covers_path(stored, path) }
+  has_courtyards_in_place(stored, :apart)
+    and every path in paths { not blocks_path(stored, drawn, path, tolerance) }
 }
 
 pub proof fn same_corners_are_as_drawn(stored: Building, drawn: Building) {
@@ -117,6 +126,12 @@ pub proof fn tidying_changes_nothing(
       may_be_filled(yard, paths, small_area) == may_be_filled(tidy.courtyards[i], paths, small_area)
     } by {
       same_ground_has_same_paths(yard.outline, tidy.courtyards[i].outline, paths)
+    }
+
+    prove every path in paths {
+      blocks_path(stored, drawn, path, tolerance) == blocks_path(stored, tidy, path, tolerance)
+    } by {
+      tidying_keeps_doors(stored, drawn, tidy, path, tolerance)
     }
   }
 }

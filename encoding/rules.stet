@@ -30,7 +30,7 @@ pub fn Rules.allows(self, original: Building, changed: Building) -> Bool {
   }
 
   claim if result { follows(original.outline, changed.outline, @tolerance) }
-  claim if result { not @footpaths.are_covered_by(changed) }
+  claim if result { not @footpaths.are_blocked_by(changed, original, @tolerance) }
 
   // Whatever the rule for filling in courtyards is, it mustn't lose an important one.
   claim if result {
@@ -39,7 +39,7 @@ pub fn Rules.allows(self, original: Building, changed: Building) -> Bool {
 
   // The same in plain geometry, along with what may become of each courtyard.
   claim if result {
-    has_simple_rings(changed) and keeps_clear(changed, @footpaths.paths)
+    has_simple_rings(changed) and keeps_clear(changed, original, @footpaths.paths, @tolerance)
   }
 
   claim if result and original.courtyards.all(yard => twice_signed_area(yard.outline) >= 0) {
@@ -62,7 +62,8 @@ pub fn Rules.allows(self, original: Building, changed: Building) -> Bool {
     if not @is_close(kept[i].outline, yard.outline) { return false }
   }
 
-  find_flaw(changed, :apart) is none and not @footpaths.are_covered_by(changed)
+  find_flaw(changed, :apart) is none
+    and not @footpaths.are_blocked_by(changed, original, @tolerance)
 }
 
 // A ring that's thinner than the tolerance could follow its original and still be inside out.

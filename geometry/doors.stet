@@ -2,7 +2,7 @@
 
 part proofs/doors
 
-import ./building { Building }
+import ./building { is_tidied, Building }
 import ./exact { Position, are_within, is_in, is_near, is_near_ring, position_of }
 import ./footprint { Footprint, covers_line, stands_on }
 import ./plane { Bounds, Distance, Point, Reach, Segment }

@@ -1,9 +1,10 @@
-// Finds whether a building covers any footpath.
+// Finds whether a building covers any footpath, other than by its own doors.
 
 part proofs/footpaths
 
 import ./box_tree { BoxTree, z_order }
-import ./building { Building }
+import ./building { is_tidied, Building }
+import ./doors { tidying_keeps_a_door, Approach, has_door_at, is_door_of }
 import ./exact {
   Fraction, Position, along, are_within, come_within, encloses, has_same_ground, is_near, is_on,
   position_of, reaches_ring, wall_of,
@@ -21,6 +22,29 @@ pub spec fn covers_path(building: Building, path: Footpath) -> Bool {
   any i in 0..line_count(path) {
     covers_line(building, line_of(path, i), (path.width + 1) / 2)
   }
+}
+
+// Whether a changed building covers any point of the path that isn't by one of its own doors.
+pub spec fn blocks_path(
+  changed: Building,
+  drawn: Building,
+  path: Footpath,
+  tolerance: Int,
+) -> Bool {
+  opaque
+  any spot: Position {
+    is_on_path(spot, path)
+      and stands_on(changed, spot)
+      and not is_by_a_door(spot, drawn, path, tolerance)
+  }
+}
+
+// Only a path's first or last point can be a door.
+spec fn is_by_a_door(spot: Position, drawn: Building, path: Footpath, tolerance: Int) -> Bool {
+  path.points.size > 0 and [path.points[0], path.points[path.points.size - 1]].any(end => {
+    is_door_of(drawn, end, (path.width + 1) / 2, tolerance)
+      and are_within(spot, position_of(end), tolerance + path.width)
+  })
 }
 
 // Whether any point of any path, to its full width, is inside the ring or on it.
@@ -47,8 +71,8 @@ spec fn line_of(path: Footpath, i: Int) -> Segment {
   Segment { from: path.points[i], to: path.points[min(i + 1, path.points.size - 1)] }
 }
 
-// One straight part of a path.
-type Stretch { line: Segment, half_width: Distance }
+// One straight part of a path. `ends` has the first and last points of the whole path.
+type Stretch { line: Segment, width: Distance, half_width: Distance, ends: [Point; 2] }
 
 // The box around a long, slanting stretch covers far more than the path does. So stretches are cut
 // into pieces, which are only used to look them up. `stretch` is a position in the list of those.
@@ -142,7 +166,8 @@ fn add_stretches(edit stretches: List<Stretch>, path: Footpath) {
 
     if i == 0 and path.points.size > 1 { continue }
     line = Segment { from: path.points[max(i - 1, 0)], to }
-    stretches.push(Stretch { line, half_width })
+    ends = [path.points[0], path.points[path.points.size - 1]]
+    stretches.push(Stretch { line, width: path.width, half_width, ends })
   }
 }
 
@@ -158,34 +183,79 @@ pub fn Footpaths.reach_into(self, ring: [Point]) -> Bool {
 pub fn Footpaths.are_covered_by(self, building: Building) -> Bool {
   claim result == any path in @paths { covers_path(building, path) }
 
-  ground = Footprint(building)
-  outer = ground.outer
+  not @covered_by(Footprint(building)).is_empty()
+}
+
+// Whether a changed building covers any ground of a path, other than by a door of the drawn one.
+// False is always right. Beside a door, true may mean that it only comes very close to doing so.
+pub fn Footpaths.are_blocked_by(
+  self,
+  changed: Building,
+  drawn: Building,
+  tolerance: Distance,
+) -> Bool {
+  claim result or every path in @paths { not blocks_path(changed, drawn, path, tolerance) }
+  claim if result {
+    any path in @paths { covers_path(changed, path) }
+  }
+
+  ground = Footprint(changed)
+  covered = @covered_by(ground)
+  proof open_stretches_are_enough(@stretches, @paths, changed, drawn, tolerance)
+  if covered.is_empty() { return false }
+  drawn_ground = Footprint(drawn)
+  covered.any(stretch => not stretch.stays_open(ground, drawn_ground, tolerance))
+}
+
+fn Stretch.stays_open(self, changed: Footprint, drawn: Footprint, tolerance: Distance) -> Bool {
+  claim if result { @is_left_open(changed.building, drawn.building, tolerance) }
+
+  doors = @ends.filter(end => has_door_at(drawn, end, @half_width, tolerance))
+  approach = Approach { line: @line, half_width: @half_width, doors, reach: tolerance + @width }
+  not doors.is_empty() and approach.stays_open(changed)
+}
+
+fn Footpaths.covered_by(self, ground: Footprint) -> List<Stretch> {
+  claim every stretch in result {
+    @stretches.has(stretch) and stretch.is_covered_by(ground.building)
+  }
+
+  claim every stretch in @stretches {
+    result.has(stretch) or not stretch.is_covered_by(ground.building)
+  }
+
+  area = ground.outer.bounds
   prove every stretch in @stretches {
-    stretch.reaches(outer.bounds) or not stretch.is_covered_by(building)
+    stretch.reaches(area) or not stretch.is_covered_by(ground.building)
   } by {
-    far_stretch_is_clear(building, outer, stretch)
+    far_stretch_is_clear(ground.building, ground.outer, stretch)
   }
 
   // A building can meet many pieces of one stretch in a row, and one test does for them all.
-  var next = @tree.next_near(0, outer.bounds), cleared: Size? = none
+  var covered = List<Stretch>(), next = @tree.next_near(0, area), tested: Size? = none
   while next < @pieces.size {
-    invariant next <= @pieces.size and every piece in @pieces[..next] {
-      not piece.bounds.meets(outer.bounds) or not @stretches[piece.stretch].is_covered_by(building)
+    invariant every stretch in covered {
+      @stretches.has(stretch) and stretch.is_covered_by(ground.building)
     }
 
-    invariant if cleared is some(i) {
-      i < @stretches.size and not @stretches[i].is_covered_by(building)
+    invariant next <= @pieces.size and every piece in @pieces[..next] {
+      not piece.bounds.meets(area)
+        or @stretches[piece.stretch].is_listed_if_covered(covered, ground.building)
+    }
+
+    invariant if tested is some(i) {
+      i < @stretches.size and @stretches[i].is_listed_if_covered(covered, ground.building)
     }
 
     piece = @pieces[next]
-    if piece.bounds.meets(outer.bounds) and cleared != piece.stretch {
+    if piece.bounds.meets(area) and tested != piece.stretch {
       stretch = @stretches[piece.stretch]
-      if ground.covers(stretch.line, stretch.half_width) { return true }
-      cleared = piece.stretch
+      if ground.covers(stretch.line, stretch.half_width) { covered.push(stretch) }
+      tested = piece.stretch
     }
 
-    next = @tree.next_near(next + 1, outer.bounds)
+    next = @tree.next_near(next + 1, area)
   }
 
-  false
+  covered
 }

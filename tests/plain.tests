@@ -151,15 +151,47 @@ fn without_repeats(ring: [Point]) -> List<Point> {
 
 pub fn covers(building: Building, path: Footpath) -> Bool {
   reach = (F64(path.width) / 2.0).ceil() + rounding
-  all_walls = walls(building.outline) + building.courtyards.flat_map(yard => walls(yard.outline))
-  path.points.size.any_below(i => {
-    point = path.points[i]
-    line = Line { a: spot(point), b: spot(path.points.get(i + 1) else point) }
-    is_indoors = encloses(building.outline, point)
-      and not building.courtyards.any(yard => encloses(yard.outline, point))
-
-    is_indoors or all_walls.any(wall => wall.gap_to(line) <= reach)
+  every_wall = all_walls(building)
+  lines_of(path).any(line => {
+    is_indoors(building, line.a) or every_wall.any(wall => wall.gap_to(line) <= reach)
   })
+}
+
+// Whether a changed building covers the path away from the drawn one's doors. If the path has a
+// door, this is judged at samples along the walls and along the middle of the path.
+pub fn blocks(changed: Building, drawn: Building, path: Footpath, tolerance: Int) -> Bool {
+  if not covers(changed, path) { return false }
+  doors = [path.points[0], path.points[path.points.size - 1]].filter(end => {
+    all_walls(drawn).any(wall => wall.distance_to(spot(end)) <= F64(tolerance) + rounding)
+      and covers(drawn, Footpath { points: [end], width: path.width })
+  })
+
+  (lines, reach) = (lines_of(path), (F64(path.width) / 2.0).ceil() + rounding)
+  on_walls = all_walls(changed)
+    .flat_map(wall => samples(wall))
+    .filter(here => { lines.any(line => line.distance_to(here) <= reach) })
+
+  indoors = lines.flat_map(line => samples(line)).filter(here => is_indoors(changed, here))
+  doors.is_empty() or (on_walls + indoors).any(here => doors.all(door => {
+    Line { a: spot(door), b: spot(door) }.distance_to(here) > F64(tolerance + path.width) + rounding
+  }))
+}
+
+fn samples(line: Line) -> List<Spot> { List.filled_by(201, i => line.at(F64(i) / 200.0)) }
+
+fn all_walls(building: Building) -> List<Line> {
+  walls(building.outline) + building.courtyards.flat_map(yard => walls(yard.outline))
+}
+
+fn lines_of(path: Footpath) -> List<Line> {
+  List.filled_by(path.points.size, i => {
+    Line { a: spot(path.points[i]), b: spot(path.points.get(i + 1) else path.points[i]) }
+  })
+}
+
+fn is_indoors(building: Building, here: Spot) -> Bool {
+  surrounds(building.outline, here)
+    and not building.courtyards.any(yard => surrounds(yard.outline, here))
 }
 
 pub fn area(ring: [Point]) -> F64 { signed_area(ring).abs() }

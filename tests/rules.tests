@@ -22,7 +22,7 @@ fn expect_rules_hold(buildings: [Building], paths: [Footpath], options: Options)
     if methods.get(drawn.id) is some(:exact) {
       expect is_as_drawn(drawn, stored)
     } else {
-      expect not paths.any(path => plain.covers(stored, path))
+      expect not paths.any(path => plain.blocks(stored, drawn, path, options.tolerance))
       expect plain.has_rings_apart(stored)
     }
   }

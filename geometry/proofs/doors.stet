@@ -1,11 +1,14 @@
-// Why a box can be judged by the center of a disk around it.
+// Why a box can be judged by the center of a disk around it, and why tidying moves no door.
 
 part of doors
 
-import ../exact { Fraction, along, come_within, is_no_longer, reaches_ring, wall_of }
+import ../exact {
+  is_on, encloses, Fraction, along, come_within, is_no_longer, reaches_ring, wall_of,
+}
 import ./pairs { order_is_ignored, triangle_inequality }
 import ./rays { beyond_the_box }
 import ./nearest { scaling_keeps_length }
+import ./redrawing { redrawing_keeps_near }
 import ./sides { same_place }
 
 proof fn dot_reaches_what_is_near(drawn: Building, end: Point, distance: Int) {
@@ -154,4 +157,33 @@ proof fn distances_add_up(a: Position, b: Position, first: Int, c: Position, sec
     (first + second) * a.scale * c.scale,
     b.scale,
   )
+}
+
+pub proof fn tidying_keeps_a_door(
+  drawn: Building,
+  tidy: Building,
+  end: Point,
+  half_width: Int,
+  tolerance: Int,
+) {
+  require is_tidied(drawn, tidy)
+
+  claim is_door_of(drawn, end, half_width, tolerance)
+    == is_door_of(tidy, end, half_width, tolerance)
+
+  here = position_of(end)
+  redrawing_keeps_near(drawn.outline, tidy.outline, here, tolerance)
+  prove every i, yard in drawn.courtyards {
+    is_near_ring(here, yard.outline, tolerance)
+      == is_near_ring(here, tidy.courtyards[i].outline, tolerance)
+  } by {
+    redrawing_keeps_near(yard.outline, tidy.courtyards[i].outline, here, tolerance)
+  }
+
+  prove every spot: Position { stands_on(drawn, spot) == stands_on(tidy, spot) } by {
+    prove every i, yard in drawn.courtyards {
+      is_on(yard.outline, spot) == is_on(tidy.courtyards[i].outline, spot)
+        and encloses(yard.outline, spot) == encloses(tidy.courtyards[i].outline, spot)
+    }
+  }
 }

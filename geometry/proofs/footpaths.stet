@@ -10,8 +10,28 @@ spec fn Stretch.is_covered_by(self, building: Building) -> Bool {
   covers_line(building, @line, @half_width)
 }
 
+spec fn Stretch.is_listed_if_covered(self, covered: [Stretch], building: Building) -> Bool {
+  covered.has(self) or not @is_covered_by(building)
+}
+
+spec fn Stretch.is_left_open(self, changed: Building, drawn: Building, tolerance: Int) -> Bool {
+  every spot: Position {
+    if is_near(spot, @line, @half_width) and stands_on(changed, spot) {
+      @ends.any(
+        end => is_door_of(drawn, end, @half_width, tolerance)
+          and are_within(spot, position_of(end), tolerance + @width)
+      )
+    }
+  }
+}
+
 spec fn Stretch.is_part_of(self, path: Footpath, i: Int) -> Bool {
-  0 <= i < line_count(path) and @line == line_of(path, i) and @half_width == (path.width + 1) / 2
+  0 <= i < line_count(path)
+    and @line == line_of(path, i)
+    and @half_width == (path.width + 1) / 2
+    and @width == path.width
+    and @ends[0] == path.points[0]
+    and @ends[1] == path.points[path.points.size - 1]
 }
 
 spec fn are_stretches_of(stretches: [Stretch], paths: [Footpath]) -> Bool {
@@ -180,4 +200,39 @@ pub proof fn same_ground_has_same_paths(a: [Point], b: [Point], paths: [Footpath
   require has_same_ground(a, b)
 
   claim has_path_in(a, paths) == has_path_in(b, paths)
+}
+
+proof fn open_stretches_are_enough(
+  stretches: [Stretch],
+  paths: [Footpath],
+  changed: Building,
+  drawn: Building,
+  tolerance: Int,
+) {
+  require are_stretches_of(stretches, paths)
+
+  claim if stretches.all(
+    it => not it.is_covered_by(changed) or it.is_left_open(changed, drawn, tolerance)
+  ) {
+    every path in paths { not blocks_path(changed, drawn, path, tolerance) }
+  }
+}
+
+pub proof fn tidying_keeps_doors(
+  changed: Building,
+  drawn: Building,
+  tidy: Building,
+  path: Footpath,
+  tolerance: Int,
+) {
+  require is_tidied(drawn, tidy)
+
+  claim blocks_path(changed, drawn, path, tolerance) == blocks_path(changed, tidy, path, tolerance)
+
+  prove every end in path.points {
+    is_door_of(drawn, end, (path.width + 1) / 2, tolerance)
+      == is_door_of(tidy, end, (path.width + 1) / 2, tolerance)
+  } by {
+    tidying_keeps_a_door(drawn, tidy, end, (path.width + 1) / 2, tolerance)
+  }
 }
