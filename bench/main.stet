@@ -1,7 +1,7 @@
 // Times a city of about a million buildings, and then single buildings that are very large.
 
 import math { tau }
-import walkmap { Bounds, Building, Courtyard, Method, Options, Point }
+import walkmap { Bounds, Building, Courtyard, Footpath, Method, Options, Point }
 import ../demo/town
 
 fn main() {
@@ -9,6 +9,7 @@ fn main() {
   time_landmark("a round wall", Building { id: 1, outline: round_wall(200_000) })
   time_landmark("a comb", Building { id: 1, outline: comb(50_000) })
   time_landmark("a palace", palace(200))
+  time_landmark("a palace with a door in each courtyard", palace(200), palace_paths(200))
 }
 
 fn time_city() {
@@ -25,6 +26,12 @@ fn time_city() {
     Console.print("tolerance {tolerance}: {bytes.to_fixed(2)} bytes each, encoded in {took}")
     if tolerance == 50 { time_decoding(tiles) }
   }
+
+  start = Clock.monotonic()
+  tiles = walkmap.encode(map.buildings, map.footpaths + map.door_paths)
+  took = Clock.monotonic() - start
+  bytes = F64(tiles.sum(tile => tile.bytes.size)) / F64(count)
+  Console.print("with a path to every door: {bytes.to_fixed(2)} bytes each, encoded in {took}")
 }
 
 fn time_decoding(tiles: [walkmap.Tile]) {
@@ -50,9 +57,9 @@ fn time_decoding(tiles: [walkmap.Tile]) {
   Console.print("a view of 200 by 400 m has {decoded / 1000} buildings, and takes {took}")
 }
 
-fn time_landmark(name: Str, building: Building) {
+fn time_landmark(name: Str, building: Building, paths: [Footpath] = []) {
   start = Clock.monotonic()
-  tile = walkmap.encode([building], [])[0]
+  tile = walkmap.encode([building], paths)[0]
   method = tile.contents[0].method.name
   Console.print("{name}: {method}, {tile.bytes.size} bytes, in {Clock.monotonic() - start}")
 }
@@ -83,6 +90,13 @@ fn palace(across: Size) -> Building {
   })
 
   Building { id: 1, outline: square(0, 0, 1000 * across), courtyards }
+}
+
+fn palace_paths(across: Size) -> List<Footpath> {
+  List.filled_by(across * across, i => {
+    (x, y) = (i % across * 1000 + 500, i / across * 1000 + 200)
+    Footpath { points: [at(x, y + 300), at(x, y)], width: 100 }
+  })
 }
 
 fn square(x: Int, y: Int, side: Int) -> List<Point> {

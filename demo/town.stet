@@ -4,7 +4,12 @@ import math { tau }
 import random
 import walkmap { Building, Courtyard, Footpath, Point }
 
-pub data Town { buildings: List<Building> = [], footpaths: List<Footpath> = [] }
+// `door_paths` has a path straight up to the front of each building. They aren't among `footpaths`.
+pub data Town {
+  buildings: List<Building> = [],
+  footpaths: List<Footpath> = [],
+  door_paths: List<Footpath> = [],
+}
 
 const street_length = 9000
 const district_width = 13_000
@@ -105,9 +110,31 @@ fn Surveyor.add(
 
   // An error in the survey can make a jog cross itself. The surveyor then measures again.
   while walkmap.find_flaw(building) is not none { building.outline = @surveyed(plan, u, v) }
+  @town.door_paths.push(path_to_door(plan, building.outline))
   @town.buildings.push(building)
   width_of(plan)
 }
+
+// The door is in the middle of the wall that's nearest to the street.
+fn path_to_door(plan: Plan, outline: [Point]) -> Footpath {
+  count = outline.size
+  var front = 0
+  for i in 1..count {
+    if depth_of(plan, i) < depth_of(plan, front) { front = i }
+  }
+
+  (from, to) = (outline[front], outline[(front + 1) % count])
+  (x, y) = (F64(to.x - from.x), F64(to.y - from.y))
+  door = Point { x: (from.x + to.x) / 2, y: (from.y + to.y) / 2 }
+
+  // A mirrored plan runs clockwise, and its front wall runs backward.
+  is_backward = plan[(2 * front + 2) % plan.size] < plan[2 * front]
+  outward = (if is_backward { -300.0 } else { 300.0 }) / (x * x + y * y).sqrt()
+  start = Point { x: door.x + i32(nearest(y * outward)), y: door.y - i32(nearest(x * outward)) }
+  Footpath { points: [start, door], width: 100 }
+}
+
+fn depth_of(plan: Plan, wall: Int) -> Int { plan[2 * wall + 1] + plan[(2 * wall + 3) % plan.size] }
 
 // Puts a plan on the map, with an error of up to 8 cm along each axis at each corner.
 fn Surveyor.surveyed(edit self, plan: [Int], u: Int, v: Int) -> List<Point> {

@@ -1,7 +1,7 @@
 // A path that ends at a door costs its building nothing, and gives up no other ground.
 
 import walkmap { Building, Courtyard, Footpath, Method }
-import ./drawing { rectangle, ring }
+import ./drawing { rectangle, ring, turned }
 import ./plain
 
 const house = Building { id: 1, outline: ring([0, 0, 805, 6, 798, 1203, -4, 1195]) }
@@ -72,4 +72,17 @@ test "a path that stops just short of a wall has no door there" {
   short = path([400, -400, 400, 4], 10)
   expect plain.covers(stored([drawn], []).1, short)
   expect not plain.covers(stored([drawn], [short]).1, short)
+}
+
+test "a terrace with a path to each door is copied just as it is without them" {
+  degrees = each(0.0, 33.0)
+  terrace = List.filled_by(50, i => {
+    Building { id: u64(i), outline: turned(rectangle(610 * i, 0, 610, 1100), degrees) }
+  })
+
+  paths = List.filled_by(50, i => {
+    Footpath { points: turned(ring([610 * i + 150, -500, 610 * i + 150, 0]), degrees), width: 100 }
+  })
+
+  expect walkmap.encode(terrace, paths) == walkmap.encode(terrace, [])
 }

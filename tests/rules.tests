@@ -3,7 +3,7 @@
 import random
 import walkmap { Bounds, Building, Courtyard, Footpath, Options, Point, Tile }
 import ../demo/town
-import ./drawing { at, rectangle, turned }
+import ./drawing { at, dotted, rectangle, turned }
 import ./plain
 
 fn expect_rules_hold(buildings: [Building], paths: [Footpath], options: Options) -> List<Tile> {
@@ -65,7 +65,9 @@ test "the rules hold in a town, at any tolerance" (seed: u32) {
   set_time_limit(120s)
   map = town.with_districts(2, seed)
   tolerance = [0, 1, 10, 50, 200, 1_000_000][seed % 6]
-  _ = expect_rules_hold(map.buildings, map.footpaths, Options { tolerance, buildings_per_tile: 40 })
+  options = Options { tolerance, buildings_per_tile: 40 }
+  _ = expect_rules_hold(map.buildings, map.footpaths, options)
+  _ = expect_rules_hold(map.buildings, map.footpaths + map.door_paths, options)
 }
 
 // Returns a ring with few cells to spare, which has thin wings, slots and spikes.
@@ -101,6 +103,36 @@ test "the rules hold for cramped buildings among footpaths, even at the map's ed
 
   options = Options { tolerance: rng.below(25), small_courtyard_area: rng.below(40) }
   _ = expect_rules_hold(buildings, paths, options)
+}
+
+// Each path starts near a wall and wanders off in any direction, so only some have doors, and many
+// run along the wall, through the building or back past their own door.
+test "the rules hold for paths that end at the walls of cramped buildings" (seed: u32) {
+  set_time_limit(120s)
+  var rng = random.new(seed), buildings = List<Building>(), paths = List<Footpath>()
+  options = Options { tolerance: rng.between(4, 25), small_courtyard_area: rng.below(2000) }
+  while buildings.size < 20 {
+    (x, degrees) = (300 * buildings.size, if rng.chance(0.5) { 0.0 } else { 25.0 })
+    outline = if rng.chance(0.5) { rectangle(0, 0, 200, 200) } else { cramped_ring(edit rng, 250) }
+    yard = rectangle(rng.below(150), rng.below(150), rng.between(10, 60), rng.between(10, 60))
+    rings = [outline, yard].first_items(rng.between(1, 2)).map(ring => turned(ring, degrees, x, 0))
+    courtyards = rings[1..].map(ring => Courtyard { outline: ring })
+    drawn = Building { id: rng.next(), outline: rings[0], courtyards }
+    if walkmap.find_flaw(drawn) is not none { continue }
+    buildings.push(drawn)
+
+    on_wall = rng.choice(dotted(rings[rng.below(rings.size)], 10)) else panic("a ring has corners")
+    var points: List<Point> = [near(on_wall, options.tolerance, edit rng)]
+    for _ in 0..rng.below(4) { points.push(near(points[points.size - 1], 50, edit rng)) }
+    if rng.chance(0.5) { points.reverse() }
+    paths.push(Footpath { points, width: rng.below(30) })
+  }
+
+  _ = expect_rules_hold(buildings, paths, options)
+}
+
+fn near(point: Point, most: Int, edit rng: random.Rng) -> Point {
+  at(point.x + rng.between(-most, most), point.y + rng.between(-most, most))
 }
 
 // Each courtyard nearly fills a quarter of its block, so a small move takes it to another ring, or
@@ -189,4 +221,13 @@ test "a town takes under 60 bits a building, and few are stored exactly" {
   expect 8 * tiles.sum(tile => tile.bytes.size) < 60 * entries.size
   expect 25 * entries.count(entry => entry.method is :exact) < entries.size
   expect 3 * entries.count(entry => entry.method is :shifted_copy | :mirrored_copy) > entries.size
+}
+
+test "a path to every door of a town adds at most a tenth to its bytes" {
+  set_time_limit(120s)
+  map = town.with_districts(6, each(1, 2, 3))
+  expect map.buildings.size.all_below(i => plain.covers(map.buildings[i], map.door_paths[i]))
+  without = walkmap.encode(map.buildings, map.footpaths)
+  with_doors = walkmap.encode(map.buildings, map.footpaths + map.door_paths)
+  expect 10 * with_doors.sum(tile => tile.bytes.size) <= 11 * without.sum(tile => tile.bytes.size)
 }
