@@ -122,7 +122,8 @@ fn Layout.fit(self, model: Building, original: Building, rules: Rules) -> Choice
   // goes when the building is fitted alone, as a tile's first one is, or at its own angle.
   alone = Layout { step: @step }
   var best_angle = on_street
-  for angle in [angle_beside(alone.street, original, own_angle, rules.tolerance), own_angle] {
+  angles = [angle_beside(alone.street, original, own_angle, rules.tolerance), own_angle]
+  for angle in angles.first_items(if angles[0] == own_angle { 1 } else { 2 }) {
     if angle == best_angle and best?.source is not some(:copied(_)) { continue }
     stored = best?.stored else original
     if possible_jogs(stored, rules.tolerance).is_empty() { break }
