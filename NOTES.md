@@ -23,12 +23,13 @@ None.
 - A supplied courtyard may touch the outer wall or another courtyard, and courtyards may fill the whole outline. One is refused if any of its ground is outside the outline or in another courtyard, even if it's small and unmarked. A changed building's rings never touch.
 - A footpath includes its edge, so touching it counts as covering it. An odd width is rounded up, a path of one point is a disk, and one with no points is ignored. Footpaths aren't stored in the tiles.
 - A footpath's first or last point is a door of a building if it's within the tolerance of one of its drawn walls, a courtyard's included, and the drawn building touches or covers the path's round end there. The changed building may cover that path's ground within the tolerance plus the path's width of that door. The rest of the path counts in full, as does every other path, and the whole path against any other building. So a path through an arcade makes its building exact.
+- A footpath is in a courtyard if any of its ground is, or touches the courtyard's wall. The courtyard is then kept as a large one is, and may be squared.
 - Where a change covers a path by a door, it may be rejected for coming within about 3 units of the rest of that straight piece of path. If the piece and the building are both over 65,536 units long, that margin grows with them.
 - A ring with at least as many tiny jogs as real walls, like one that was traced from pixels, is straightened before it's squared. That takes pixels of up to about half the tolerance. With larger ones, it may come back as stairs.
-- A building only takes a neighbor's angle or shape, or the map's axes, if that leaves it no jog that it would lose alone or at its own angle.
+- A building that has a main direction only takes a neighbor's angle or shape, or the map's axes, if that leaves it no jog that it would lose alone or at its own angle.
 - A building that's stored exactly keeps all of its courtyards, even the small ones.
 - A tolerance that's larger than the buildings makes tiles larger again, since the grid is then too coarse for them and they're stored exactly.
 - A shape that still has more than 128 corners once it is simplified is never copied, and copies are only made within a tile.
-- One building with tens of thousands of courtyards can take up to a minute to encode, if each has a footpath or they're listed in no order.
+- One building with tens of thousands of courtyards takes a few seconds to encode if each has a door or they're listed in no order. So does a courtyard with one wall that touches tens of thousands of corners.
 - `bounds_of`, and a view that misses a tile's bounds, only check the tile's checksum and header. A corner that's off the map is only refused if its building is near the view.
 - A building is whole in one tile, so tiles' bounds can overlap. Tiles are cut by the count of buildings and not on a fixed grid, so adding a building can change many of them.

@@ -64,10 +64,12 @@ The demo draws one view of a made-up town, with each building colored by how it 
 |-|-|-|-|-|
 | Bytes a building | 18.8 | 8.3 | 7.0 | 5.5 |
 
+A path to every building's door adds nothing to the 7.0 bytes, and makes encoding take nearly twice as long.
+
 On one core of a server, encoding that city takes 5 to 8 s. Decoding all of it takes 0.25 to 0.5 s, and a view of 200 by 400 m about 0.2 ms.
 
 ## What's proved, and what isn't
-The claims are about every point of a wall or a path, including those between whole coordinates. Their words are defined in geometry/exact.stet and encoding/promises.stet. The main ones are on `encode` and `decode_view`, and the lemmas are in the proofs/ folders beside the code.
+The claims are about every point of a wall or a path, including those between whole coordinates. Their words are defined in geometry/exact.stet and encoding/promises.stet, and those for paths and doors in geometry/footpaths.stet and geometry/doors.stet. The main ones are on `encode` and `decode_view`, and the lemmas are in the proofs/ folders beside the code.
 
 **Proved of the tiles that `encode` returns**
 - Together they decode to each of your buildings once, under its identifier.
@@ -75,7 +77,7 @@ The claims are about every point of a wall or a path, including those between wh
 - A building either has just the walls and courtyards that you drew, or else all of these hold:
   - Every point of its outline is within the tolerance of the drawn one, and the other way round. The same is true of each courtyard that's kept.
   - A courtyard is only lost if it's unmarked, is no larger than `small_courtyard_area`, and has no point of a footpath in it or on its walls. Each that comes back is one of yours, with its mark. At least as many come back as had to be kept, and as many are important as before.
-  - No point of a footpath, to its full width, is under its roof or on a wall, except within the tolerance plus that path's width of a door where it meets this building.
+  - No point of a footpath, to its full width, is under its roof or on a wall, except within the tolerance plus that path's width of one of its ends that's a door of this building.
   - No two of its rings touch, and each courtyard's corners are inside the outline and outside the other courtyards.
 - Each tile can be read alone, has at most `buildings_per_tile` buildings, and has the smallest bounds that hold their outlines.
 - `decode_view` gives exactly those of a tile's buildings whose bounds meet the view.
@@ -94,6 +96,7 @@ The claims are about every point of a wall or a path, including those between wh
 - That `encode` ends and doesn't panic, and that tidying a good ring never gives it a flaw.
 - That an overlap is always refused where supplied rings touch, even if no walls cross and no corner is out of place. The same test checks that "only touch", above, is the same as sharing no ground.
 - That good proposals are made and accepted, so that the tiles are small and a building keeps the corners of its plan. Storing everything exactly would satisfy every proof.
+- That a door costs next to nothing, and that a neighbor or the map's axes don't make a house keep a jog. It's proved that the footpath check only rejects a change that covers some path, and not that it accepts every one that a door allows.
 - That long footpaths don't make `encode` slow.
 - That rings come back counterclockwise, and that `contents` names the right method.
 - That the checksum catches a flipped bit or a missing end, and that a tile with a right checksum is refused for an impossible number or for bytes left over. It's proved that reading a tile's buildings ends with the test for those bytes.
