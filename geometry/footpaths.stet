@@ -234,10 +234,6 @@ fn Footpaths.covered_by(self, ground: Footprint) -> List<Stretch> {
   // A building can meet many pieces of one stretch in a row, and one test does for them all.
   var covered = List<Stretch>(), next = @tree.next_near(0, area), tested: Size? = none
   while next < @pieces.size {
-    invariant every stretch in covered {
-      @stretches.has(stretch) and stretch.is_covered_by(ground.building)
-    }
-
     invariant next <= @pieces.size and every piece in @pieces[..next] {
       not piece.bounds.meets(area)
         or @stretches[piece.stretch].is_listed_if_covered(covered, ground.building)

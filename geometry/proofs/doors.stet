@@ -53,7 +53,6 @@ proof fn dot_is_its_point(this: Segment, end: Point, distance: Int) {
       }
     }
   } by {
-    prove are_within(along(dot, s), spot, 0)
     same_place(along(dot, s), spot, along(this, t), distance)
   }
 }
@@ -108,7 +107,9 @@ proof fn disk_decides(
       along(Segment { from: center, to: center }, Fraction { part: 0, whole: 1 }),
       radius,
     )
-    prove is_near(spot, Segment { from: center, to: center }, radius)
+
+    // The center is at most the radius further from the path than the spot is, and the spot is at
+    // most that much further from a door than the center is.
     prove every at: Fraction {
       if are_within(spot, along(approach.line, at), approach.half_width) {
         are_within(here, along(approach.line, at), approach.half_width + radius)
@@ -134,10 +135,8 @@ proof fn box_is_in_disk(u: Int, v: Int, x: Int, y: Int, radius: Int, scale: Int)
 
   claim is_no_longer(u, v, radius * scale) and is_no_longer(-u, -v, radius * scale)
 
-  prove x >= 0 and y >= 0
   prove is_no_longer(x, y, radius)
 
-  scaling_keeps_length(x, y, radius, scale)
   prove u * u <= (scale * x) * (scale * x) and v * v <= (scale * y) * (scale * y)
 }
 
@@ -171,6 +170,7 @@ pub proof fn tidying_keeps_a_door(
   claim is_door_of(drawn, end, half_width, tolerance)
     == is_door_of(tidy, end, half_width, tolerance)
 
+  // The walls are just as near to the path's end, and the building stands on the same spots.
   here = position_of(end)
   redrawing_keeps_near(drawn.outline, tidy.outline, here, tolerance)
   prove every i, yard in drawn.courtyards {

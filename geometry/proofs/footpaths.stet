@@ -189,11 +189,6 @@ proof fn roof_covers_what_is_inside(roofed: Building, paths: [Footpath]) {
   require roofed.courtyards.is_empty()
 
   claim has_path_in(roofed.outline, paths) == any path in paths { covers_path(roofed, path) }
-
-  prove every path in paths {
-    covers_path(roofed, path)
-      == any spot: Position { is_on_path(spot, path) and stands_on(roofed, spot) }
-  }
 }
 
 pub proof fn same_ground_has_same_paths(a: [Point], b: [Point], paths: [Footpath]) {

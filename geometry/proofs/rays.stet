@@ -30,8 +30,6 @@ proof fn spot_in_line_and_box(spot: Position, this: Segment) {
 
   (dx, dy) = (this.to.x - this.from.x, this.to.y - this.from.y)
   (x, y) = (spot.x - this.from.x * spot.scale, spot.y - this.from.y * spot.scale)
-  prove is_in(spot, this.bounds())
-    == (is_up_to(x, dx * spot.scale) and is_up_to(y, dy * spot.scale))
   prove every at: Fraction {
     are_within(spot, along(this, at), 0)
       == (x * at.whole == at.part * (dx * spot.scale)
@@ -87,8 +85,6 @@ pub proof fn middle_is_seen(this: Segment, segment: Segment) {
     or is_east_of(this, here)
       == ((this.from.y > y) != (this.to.y > y) and (side > 0) == (this.to.y > y))
 
-  prove side == turn_to_spot(this, here)
-  prove here.scale == 2 and 2 * y <= here.y <= 2 * y + 1
   spot_in_line_and_box(here, this)
   level_decides(this, here)
 }
@@ -123,9 +119,6 @@ pub proof fn middle_of_a_point(ring: [Point], point: Point) {
   prove every i in 0..ring.size {
     is_near(middle, wall_of(ring, i), 0) == is_near(here, wall_of(ring, i), 0)
       and is_east_of(wall_of(ring, i), middle) == is_east_of(wall_of(ring, i), here)
-  } by {
-    spot_in_line_and_box(middle, wall_of(ring, i))
-    spot_in_line_and_box(here, wall_of(ring, i))
   }
 }
 
@@ -138,18 +131,6 @@ pub proof fn ray_meets_box(this: Segment, spot: Position) {
   }
 
   spot_in_line_and_box(spot, this)
-  if is_east_of(this, spot) {
-    (x, y) = (spot.x - this.from.x * spot.scale, spot.y - this.from.y * spot.scale)
-    west_of_an_end(x, y, this.to.x - this.from.x, this.to.y - this.from.y, spot.scale)
-  }
-}
-
-proof fn west_of_an_end(x: Int, y: Int, run: Int, rise: Int, scale: Int) {
-  require scale > 0
-  require (0 <= y < rise * scale and run * y > rise * x)
-    or (rise * scale <= y < 0 and run * y < rise * x)
-
-  claim x <= 0 or x <= run * scale
 }
 
 pub proof fn beyond_the_box(ring: [Point], bounds: Bounds, spot: Position) {
@@ -163,13 +144,6 @@ pub proof fn beyond_the_box(ring: [Point], bounds: Bounds, spot: Position) {
     }
 
     if spot.x < bounds.low.x * spot.scale {
-      prove every i in 0..ring.size {
-        this = wall_of(ring, i)
-        is_east_of(this, spot) == (is_above(this.from, spot) != is_above(this.to, spot))
-      } by {
-        all_east_counts(wall_of(ring, i), spot)
-      }
-
       changes_cancel(
         ring,
         ring.size,
@@ -177,21 +151,11 @@ pub proof fn beyond_the_box(ring: [Point], bounds: Bounds, spot: Position) {
         _ => false,
         corner => is_above(corner, spot),
       )
-    } else {
-      prove every i in 0..ring.size { not is_east_of(wall_of(ring, i), spot) } by {
-        ray_meets_box(wall_of(ring, i), spot)
-      }
     }
   }
 }
 
 spec fn is_above(corner: Point, spot: Position) -> Bool { corner.y * spot.scale > spot.y }
-
-proof fn all_east_counts(this: Segment, spot: Position) {
-  require spot.x < this.from.x * spot.scale, spot.x < this.to.x * spot.scale
-
-  claim is_east_of(this, spot) == (is_above(this.from, spot) != is_above(this.to, spot))
-}
 
 pub proof fn boxes_apart(a: [Point], a_box: Bounds, b: [Point], b_box: Bounds) {
   require every corner in a { a_box.has(corner) }

@@ -107,7 +107,6 @@ pub proof fn redrawing_keeps_near(drawn: [Point], redrawn: [Point], spot: Positi
   claim is_near_ring(spot, drawn, distance) == is_near_ring(spot, redrawn, distance)
 
   if is_near_ring(spot, drawn, distance) { two_steps(spot, drawn, distance, redrawn, 0) }
-  if is_near_ring(spot, redrawn, distance) { two_steps(spot, redrawn, distance, drawn, 0) }
 }
 
 proof fn two_steps(spot: Position, middle: [Point], first: Int, ring: [Point], second: Int) {
@@ -165,7 +164,6 @@ proof fn same_counts_are_same_ground(a: [Point], b: [Point]) {
     is_on(a, spot) == is_on(b, spot) and encloses(a, spot) == encloses(b, spot)
   } by {
     redrawing_keeps_near(a, b, spot, 0)
-    prove count_east(a, spot, a.size) == count_east(b, spot, b.size)
   }
 }
 
@@ -209,10 +207,7 @@ proof fn repeats_are_not_east(points: [Point], spot: Position) {
 
   claim steps_east(points.deduped(), spot) == steps_east(points, spot)
 
-  if points.size > 1 {
-    steps_are_kept(points[..points.size - 1])
-    repeats_are_not_east(points[..points.size - 1], spot)
-  }
+  if points.size > 1 { repeats_are_not_east(points[..points.size - 1], spot) }
 }
 
 // These leave out the wall that closes a ring.
@@ -256,7 +251,6 @@ pub proof fn closing_corner_can_go(ring: [Point]) {
   prove every spot: Position {
     count_east(ring, spot, ring.size) == count_east(fewer, spot, fewer.size)
   } by {
-    prove every i in 0..fewer.size { wall_of(ring, i) == wall_of(fewer, i) }
     prove count_east(ring, spot, fewer.size) == count_east(fewer, spot, fewer.size)
   }
 
