@@ -12,13 +12,20 @@ None.
 6. A tile can be read without any other, and a view gets exactly the buildings that are in it.
 7. A damaged tile is refused, and never crashes the phone.
 8. A building whose rings only touch is never refused for that.
+9. With a seam set, buildings that were apart come back apart, and those that were joined come back joined all along their party wall, whichever tiles they're in.
+10. Rules 1 to 8 hold with any seam.
 
 ## Other rules that a user would notice
 - A ring comes back counterclockwise, with its first corner not repeated, and may start at a different corner. Buildings come back in the tile's order, and not the order that they were given in.
 - Several buildings may share an identifier, as the parts of one often do. Each comes back.
 - An outline or a courtyard that crosses or touches itself, or has no area, refuses the whole map, since any repair would be a guess. The failure names the building.
-- An unmarked courtyard up to an area that the caller chooses may be filled in, even if another building stands in it. The tolerance doesn't apply to that.
-- Each building is fitted alone, so two that share a wall may come back with a gap or an overlap of up to twice the tolerance.
+- An unmarked courtyard up to an area that the caller chooses may be filled in. The tolerance doesn't apply to that. With no seam, that's so even if another building stands in it.
+- With no seam, each building is fitted alone, so two that share a wall may come back with a gap or an overlap of up to twice the tolerance.
+- Two buildings overlap if some point of one's walls is under the other's roof, and further than the seam from all of the other's walls. Otherwise they're joined if their walls come within the seam of each other, exactly the seam included, and otherwise they're apart. A courtyard's walls count, and a courtyard isn't under the roof.
+- A party wall is all the points of either's walls that are within the seam of the other's. Every point of the drawn one is within the tolerance plus the seam of the one that comes back.
+- Nothing is promised between two buildings that were drawn overlapping. Each still keeps the rules with every other.
+- With a seam, a terrace is still squared and copied, houses that can't be squared and stay joined take free coordinates, and an exact building's neighbors meet its drawn walls. A tiny jog may stay where removing it would break rule 9.
+- A seam should add at most half to a map's bytes, and at most triple the time to encode it.
 - Tiles are trusted, and the checksum is only for accidents.
 - A supplied courtyard may touch the outer wall or another courtyard, and courtyards may fill the whole outline. One is refused if any of its ground is outside the outline or in another courtyard, even if it's small and unmarked. A changed building's rings never touch.
 - A footpath includes its edge, so touching it counts as covering it. An odd width is rounded up, a path of one point is a disk, and one with no points is ignored. Footpaths aren't stored in the tiles.
