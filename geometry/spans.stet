@@ -29,6 +29,18 @@ pub fn Span.rounded_on(self, wall: Segment) -> Segment {
   Segment { from: rounded_at(wall, @from), to: rounded_at(wall, @to) }
 }
 
+// Whether `holds` is true of each part of a wall that the spans leave out, taken with its ends.
+pub inline fn all_gaps(take spans: List<Span>, holds: fn(Span) -> Bool) -> Bool {
+  spans.sort_by(span => span.from)
+  var done: Place = 0
+  for span in spans {
+    if done < span.from and not holds(Span { from: done, to: span.from }) { return false }
+    done = max(done, span.to)
+  }
+
+  done == parts or holds(Span { from: done, to: parts })
+}
+
 // Whether a place on the wall is within `distance` of the other. True is always right, and so is
 // false unless the distance times the other's length is over 2^43.
 pub fn is_near_at(wall: Segment, place: Place, other: Segment, distance: Reach) -> Bool {
@@ -73,7 +85,7 @@ const allowance = 0.0000001
 const inset = 0.03
 
 // What's near a segment is a disk at each end and a band between them.
-pub fn guess_span(wall: Segment, other: Segment, distance: Reach) -> Span? {
+fn guess_span(wall: Segment, other: Segment, distance: Reach) -> Span? {
   (ahead, start, end) =
     (Arrow(wall.from, wall.to), Arrow(wall.from, other.from), Arrow(wall.from, other.to))
   radius = F64(distance) + allowance

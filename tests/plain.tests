@@ -179,7 +179,7 @@ pub fn blocks(changed: Building, drawn: Building, path: Footpath, tolerance: Int
 
 fn samples(line: Line) -> List<Spot> { List.filled_by(201, i => line.at(F64(i) / 200.0)) }
 
-fn all_walls(building: Building) -> List<Line> {
+pub fn all_walls(building: Building) -> List<Line> {
   walls(building.outline) + building.courtyards.flat_map(yard => walls(yard.outline))
 }
 
@@ -189,7 +189,7 @@ fn lines_of(path: Footpath) -> List<Line> {
   })
 }
 
-fn is_indoors(building: Building, here: Spot) -> Bool {
+pub fn is_indoors(building: Building, here: Spot) -> Bool {
   surrounds(building.outline, here)
     and not building.courtyards.any(yard => surrounds(yard.outline, here))
 }
