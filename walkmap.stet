@@ -8,8 +8,11 @@ pub module
 part encoding/proofs/walkmap
 
 import ./encoding/fitting { Layout }
+import ./encoding/neighborhood { Neighborhood }
 import ./encoding/promises { stands_for, tidying_changes_nothing }
 import ./encoding/rules { Rules }
+import ./encoding/survey { Survey }
+import ./encoding/terraces
 import ./encoding/tiling { Site, joined }
 import ./format/damage
 import ./format/tile
@@ -38,6 +41,10 @@ pub data Options {
 
   // Smaller tiles are quicker to decode, and larger ones take fewer bytes in all.
   buildings_per_tile: BuildingCount = 256,
+
+  // How close two walls have to be to count as one. If it's set, buildings that are joined stay
+  // joined, and those that are apart stay apart.
+  seam: Distance? = none,
 }
 
 // A building is whole in one tile, so the bounds of neighboring tiles can overlap. Only `bytes` has
@@ -93,12 +100,15 @@ pub fn encode(buildings: [Building], paths: [Footpath], options: Options = Optio
   }
 
   sites = sites_of(buildings)
+  drawn_map = options.seam.map(seam => Survey(buildings, seam, options.tolerance))
   limits = Rules {
     tolerance: options.tolerance,
     small_courtyard_area: options.small_courtyard_area,
     footpaths: Footpaths(paths, buildings.size),
+    occupied: drawn_map?.occupied else Set(),
   }
 
+  var neighbors = if drawn_map is some(it) { some(Neighborhood(it, limits)) } else { none }
   spec all_sites = sites
   parts = tiling.split(sites, options.buildings_per_tile)
   var tiles = List<Tile>()
@@ -108,7 +118,12 @@ pub fn encode(buildings: [Building], paths: [Footpath], options: Options = Optio
     invariant stand_for(all_stored(tiles), indexes(written), buildings, paths, options)
 
     ordered = tiling.in_writing_order(part)
-    layout = lay_out(buildings, ordered, limits)
+    layout = if edit neighbors is some(it) {
+      lay_out_among(edit it, ordered)
+    } else {
+      lay_out(buildings, ordered, limits)
+    }
+
     encoded = write_tile(layout)
     tiles.push(encoded)
     spec written += ordered
@@ -205,6 +220,12 @@ fn lay_out(buildings: [Building], sites: [Site], limits: Rules) -> Layout {
     )
   }
 
+  layout
+}
+
+fn lay_out_among(edit neighbors: Neighborhood, sites: [Site]) -> Layout {
+  var layout = Layout(neighbors.rules.tolerance)
+  for site in sites { terraces.add_to(edit layout, edit neighbors, site.index) }
   layout
 }
 

@@ -19,10 +19,10 @@ import ./squaring { main_direction, squared }
 pub type Method = squared | shifted_copy | mirrored_copy | free | exact
 
 // A copy has the position of its shape in the layout.
-type Source = own(Shape) | copied(Size)
+pub type Source = own(Shape) | copied(Size)
 
 // `stored` is the building as a phone will see it.
-data Choice { source: Source, pose: Pose, method: Method, stored: Building }
+pub data Choice { source: Source, pose: Pose, method: Method, stored: Building }
 
 // The buildings of one tile so far. The first two lists have an item for each shape, and the rest
 // for each building.
@@ -66,6 +66,10 @@ pub fn Layout.add(edit self, original: Building, rules: Rules) {
     same_corners_are_as_drawn(choice.stored, original)
   }
 
+  @push(choice)
+}
+
+pub fn Layout.push(edit self, take choice: Choice) {
   Choice { source, pose, method, stored } = take choice
   if pose.frame.grid is not :exact { @street = pose.frame.angle }
   shape = match take source {
@@ -78,7 +82,7 @@ pub fn Layout.add(edit self, original: Building, rules: Rules) {
   }
 
   @last_uses[shape] = @placements.size
-  @placements.push(Placement { id: original.id, shape, pose })
+  @placements.push(Placement { id: stored.id, shape, pose })
   @methods.push(method)
   @stored.push(stored)
 }
@@ -93,7 +97,7 @@ table Attempt      | grid: Grid | is_square: Bool | shares_angle: Bool {
   fine_free        | :fine      | false           | true
 }
 
-fn Layout.approximate(self, original: Building, rules: Rules) -> Choice? {
+pub fn Layout.approximate(self, original: Building, rules: Rules) -> Choice? {
   claim if result is some(choice) {
     choice.stored.id == original.id and rules.allows(original, choice.stored)
   }
@@ -234,7 +238,7 @@ fn propose(drawn: Building, frame: Frame, attempt: Attempt, tolerance: Distance)
   Shape(outline, courtyards)
 }
 
-fn exactly(original: Building, step: Step) -> Choice {
+pub fn exactly(original: Building, step: Step) -> Choice {
   claim result.stored.id == original.id and has_same_corners(result.stored, original)
 
   courtyards = original.courtyards.map(yard => {

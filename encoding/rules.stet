@@ -9,7 +9,14 @@ import ../geometry/rings { twice_area }
 import ../geometry/tolerance { follows }
 import ./promises { important_count, is_like, keeps_clear, lasting_count, resembles }
 
-pub data Rules { tolerance: Distance, small_courtyard_area: Size, footpaths: Footpaths }
+pub data Rules {
+  tolerance: Distance,
+  small_courtyard_area: Size,
+  footpaths: Footpaths,
+
+  // The outlines of the courtyards that have to stay because of another building.
+  occupied: Set<List<Point>> = Set(),
+}
 
 // Returns the building without those courtyards that may be filled in.
 pub fn Rules.essentials(self, original: Building) -> Building {
@@ -21,6 +28,7 @@ fn Rules.keeps(self, yard: Courtyard) -> Bool {
   yard.is_important
     or twice_area(yard.outline) > 2 * @small_courtyard_area
     or @footpaths.reach_into(yard.outline)
+    or @occupied.has(yard.outline)
 }
 
 // The original has to be tidy and have no flaw. The cheapest tests come first.
@@ -51,7 +59,7 @@ pub fn Rules.allows(self, original: Building, changed: Building) -> Bool {
   kept = original.courtyards.filter(yard => @keeps(yard))
   prove important_count(kept) == important_count(original.courtyards)
   prove if original.courtyards.all(yard => twice_signed_area(yard.outline) >= 0) {
-    kept.size == lasting_count(original.courtyards, @footpaths.paths, @small_courtyard_area)
+    kept.size >= lasting_count(original.courtyards, @footpaths.paths, @small_courtyard_area)
   }
 
   if kept.size != changed.courtyards.size { return false }

@@ -1,13 +1,46 @@
 // How two buildings stand, in the ticket's words and in slow, obvious floats.
 
 import ../geometry/building { Building }
-import ./plain { Line, all_walls, is_indoors, rounding }
+import ../geometry/plane { Point }
+import ./plain { Line, Spot, all_walls, is_indoors, rounding, spot }
 
 pub type Stand = overlap | joined | apart
 
 pub fn how_they_stand(a: Building, b: Building, seam: Int) -> Stand {
   if strays_under(a, b, seam) or strays_under(b, a, seam) { return :overlap }
   if party_wall(a, b, seam).is_empty() { :apart } else { :joined }
+}
+
+// Returns the positions of each two buildings that break the seam's rules.
+pub fn broken_pairs(
+  drawn: [Building],
+  stored: [Building],
+  seam: Int,
+  tolerance: Int,
+) -> List<(Int, Int)> {
+  disks = List.filled_by(drawn.size, i => disk_around(drawn[i].outline + stored[i].outline))
+  var broken = List<(Int, Int)>()
+  for i, (center, radius) in disks {
+    for j, (other, other_radius) in disks[..i] {
+      gap = Line { a: center, b: center }.distance_to(other) - radius - other_radius
+      if gap > F64(seam + 1) { continue }
+      if not are_kept((drawn[j], drawn[i]), (stored[j], stored[i]), seam, tolerance) {
+        broken.push((j, i))
+      }
+    }
+  }
+
+  broken
+}
+
+fn disk_around(corners: [Point]) -> (Spot, F64) {
+  center = Line { a: spot(corners[0]), b: spot(corners[2]) }.at(0.5)
+  var radius = 0.0
+  for corner in corners {
+    radius = max(radius, Line { a: center, b: center }.distance_to(spot(corner)))
+  }
+
+  (center, radius)
 }
 
 // Whether the two that came back keep the seam's rules.

@@ -5,8 +5,9 @@ import walkmap { Bounds, Building, Courtyard, Footpath, Options, Point, Tile }
 import ../demo/town
 import ./drawing { at, dotted, rectangle, turned }
 import ./plain
+import ./plain_seams
 
-fn expect_rules_hold(buildings: [Building], paths: [Footpath], options: Options) -> List<Tile> {
+pub fn expect_rules_hold(buildings: [Building], paths: [Footpath], options: Options) -> List<Tile> {
   tiles = walkmap.encode(buildings, paths, options)
   decoded = tiles.flat_map(tile => walkmap.decode(tile.bytes))
   expect decoded.map(it => it.id).sorted() == buildings.map(it => it.id).sorted()
@@ -25,6 +26,11 @@ fn expect_rules_hold(buildings: [Building], paths: [Footpath], options: Options)
       expect not paths.any(path => plain.blocks(stored, drawn, path, options.tolerance))
       expect plain.has_rings_apart(stored)
     }
+  }
+
+  if options.seam is some(seam) {
+    stored = buildings.map(drawn => by_id.get(drawn.id) else panic("its identifier is there"))
+    expect plain_seams.broken_pairs(buildings, stored, seam, options.tolerance) == []
   }
 
   tiles
