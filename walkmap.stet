@@ -108,7 +108,12 @@ pub fn encode(buildings: [Building], paths: [Footpath], options: Options = Optio
     occupied: drawn_map?.occupied else Set(),
   }
 
-  var neighbors = if drawn_map is some(it) { some(Neighborhood(it, limits)) } else { none }
+  var neighbors = if drawn_map is some(it) {
+    some(terraces.fit_close_buildings(it, limits))
+  } else {
+    none
+  }
+
   spec all_sites = sites
   parts = tiling.split(sites, options.buildings_per_tile)
   var tiles = List<Tile>()

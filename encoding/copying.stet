@@ -6,7 +6,13 @@ import ../geometry/plane { Point }
 
 // A building that's looking for a shape to copy. `own` is the shape that it would have otherwise,
 // and a copy's corners have to be within `slack` cells of that one's.
-pub type Wanted { own: read Shape, frame: Frame, center_u: F64, center_v: F64, slack: Int }
+pub type Wanted {
+  own: read Shape,
+  pub readonly frame: Frame,
+  center_u: F64,
+  center_v: F64,
+  slack: Int,
+}
 
 pub fn Wanted.new(own: Shape, frame: Frame, outline: [Point], slack: Int) -> Wanted {
   // The center comes from the drawn outline, since `own` has already been rounded once.

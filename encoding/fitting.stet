@@ -37,7 +37,9 @@ pub type Layout {
 }
 
 // Snapping a corner to the coarse grid uses up to half of the tolerance.
-pub fn Layout.new(tolerance: Distance) -> Layout { Layout { step: max(2 * tolerance / 3, 1) } }
+pub fn coarse_step(tolerance: Distance) -> Step { max(2 * tolerance / 3, 1) }
+
+pub fn Layout.new(tolerance: Distance) -> Layout { Layout { step: coarse_step(tolerance) } }
 
 // Adds a building that's tidy and has no flaw.
 pub fn Layout.add(edit self, original: Building, rules: Rules) {
@@ -89,7 +91,7 @@ pub fn Layout.push(edit self, take choice: Choice) {
 
 // An attempt that `shares_angle` takes the last building's angle if that's near its own, which
 // saves writing a turn.
-table Attempt      | grid: Grid | is_square: Bool | shares_angle: Bool {
+pub table Attempt  | grid: Grid | is_square: Bool | shares_angle: Bool {
   square_on_street | :coarse    | true            | true
   square           | :coarse    | true            | false
   fine_square      | :fine      | true            | false
@@ -154,7 +156,10 @@ fn Layout.fit_at(
     if attempt is :square and shared_angle == own_angle { continue }  // That was just tried.
     frame = Frame(attempt.grid, if attempt.shares_angle { shared_angle } else { own_angle }, @step)
     shape = propose(model, frame, attempt, rules.tolerance) else continue
-    if @find_copy(shape, frame, original, rules) is some(choice) { return choice }
+    if can_be_copied(shape) {
+      wanted = Wanted(shape, frame, original.outline, rules.tolerance / frame.step)
+      if @find_copy(wanted, original, rules) is some(choice) { return choice }
+    }
 
     pose = Pose { frame, anchor: shape.low }
     stored = allowed(shape, pose, original, rules) else continue
@@ -165,21 +170,29 @@ fn Layout.fit_at(
   none
 }
 
+// Returns a copy that has just the same walls as a choice with its own shape.
+pub fn Layout.copy_for(self, own: Choice, original: Building, rules: Rules) -> Choice? {
+  :own(shape) = own.source else return none
+  if not can_be_copied(shape) { return none }
+  @find_copy(Wanted(shape, own.pose.frame, own.stored.outline, 0), original, rules)
+}
+
 // Naming a shape from further back than this would take nearly as many bits as a rectangle does.
 const neighbor_count = 64
 
-// Tries the shapes of the latest buildings first, since those take the fewest bits to name.
-fn Layout.find_copy(self, own: Shape, frame: Frame, original: Building, rules: Rules) -> Choice? {
+// Tries the shapes of the latest buildings first, since those take the fewest bits to name. The
+// wanted shape has to be one that can be copied. A match has as many corners, so it can be too.
+fn Layout.find_copy(self, wanted: Wanted, original: Building, rules: Rules) -> Choice? {
   claim if result is some(choice) {
     choice.stored.id == original.id and rules.allows(original, choice.stored)
   }
 
-  // A neighbor only matches if it has as many corners, so this limits its shape too.
-  if not can_be_copied(own) { return none }
-  wanted = Wanted(own, frame, original.outline, rules.tolerance / frame.step)
   for index in reverse max(@placements.size - neighbor_count, 0)..@placements.size {
     neighbor = @placements[index]
-    if neighbor.pose.frame.step != frame.step or @last_uses[neighbor.shape] != index { continue }
+    if neighbor.pose.frame.step != wanted.frame.step or @last_uses[neighbor.shape] != index {
+      continue
+    }
+
     pose = wanted.pose_for(@shapes[neighbor.shape]) else continue
     stored = allowed(@shapes[neighbor.shape], pose, original, rules) else continue
     method: Method = if pose.mirror == Mirror {} { :shifted_copy } else { :mirrored_copy }
@@ -190,7 +203,7 @@ fn Layout.find_copy(self, own: Shape, frame: Frame, original: Building, rules: R
 }
 
 // Returns the building that a shape would give, if the rules allow it in place of the original.
-fn allowed(shape: Shape, pose: Pose, original: Building, rules: Rules) -> Building? {
+pub fn allowed(shape: Shape, pose: Pose, original: Building, rules: Rules) -> Building? {
   stored = try shape.trace(original.id, pose)
   if rules.allows(original, stored) { stored } else { none }
 }
@@ -207,7 +220,7 @@ fn angle_beside(street: Angle, original: Building, own: Angle, tolerance: Distan
 // A free outline with more corners than this is likely a curve, which the coarse grid makes lumpy.
 const most_coarse_corners = 10
 
-fn propose(drawn: Building, frame: Frame, attempt: Attempt, tolerance: Distance) -> Shape? {
+pub fn propose(drawn: Building, frame: Frame, attempt: Attempt, tolerance: Distance) -> Shape? {
   cells = F64(tolerance) / F64(frame.step)
 
   // The fine grid is tried when the coarse one was refused, so it's more cautious in other ways

@@ -1,6 +1,7 @@
 // Holds the form that each building of the map has so far, and only takes one that stands with its
 // neighbors' forms as the drawn buildings did. Any other code can only make offers.
 
+import ../format/frame { Frame }
 import ../geometry/building { Building }
 import ../geometry/plane { Point }
 import ../geometry/standing { are_apart, stay_joined }
@@ -9,7 +10,7 @@ import ./fitting { Choice }
 import ./rules { Rules }
 import ./survey { Neighbor, Survey }
 
-pub type Form = exact | changed(Change)
+pub type Form = undecided | exact | changed(Change)
 
 // Even a squared building can be as it was drawn, if its corners were on the grid already.
 pub data Change { choice: Choice, walls: WallSet, is_as_drawn: Bool }
@@ -20,8 +21,42 @@ pub type Neighborhood {
   pub readonly forms: List<Form>,
 }
 
+// A building that's close to no other starts as exact, since it needn't wait for a neighbor.
 pub fn Neighborhood.new(survey: Survey, rules: Rules) -> Neighborhood {
-  Neighborhood { survey, rules, forms: List.filled(survey.plots.size, Form.exact) }
+  forms = List.filled_by(survey.plots.size, index => {
+    if survey.is_crowded(index) { Form.undecided } else { :exact }
+  })
+
+  Neighborhood { survey, rules, forms }
+}
+
+// Returns the drawn walls, unless the building has been changed.
+pub fn Neighborhood.walls_of(self, index: Size) -> read WallSet {
+  if @forms[index] is :changed(change) and not change.is_as_drawn { return change.walls }
+  @survey.plots[index].walls
+}
+
+fn Neighborhood.is_as_drawn(self, index: Size) -> Bool {
+  @forms[index] is not :changed(change) or change.is_as_drawn
+}
+
+// Returns the frames of the joined neighbors that have been changed.
+pub fn Neighborhood.partner_frames(self, index: Size) -> List<Frame> {
+  @survey.neighbors[index].filter_map(neighbor => {
+    :changed(change) = @forms[neighbor.index] else return none
+    if neighbor.is_joined { change.choice.pose.frame } else { none }
+  })
+}
+
+// Any neighbor whose form doesn't suit the drawn walls loses it, and is undecided again.
+pub fn Neighborhood.make_exact(edit self, index: Size) {
+  for neighbor in @survey.neighbors[index] {
+    if @clashes(index, @survey.plots[index].walls, true, neighbor) {
+      @forms[neighbor.index] = :undecided
+    }
+  }
+
+  @forms[index] = :exact
 }
 
 // Returns whether the choice was taken. The rules have to allow it.
@@ -39,31 +74,21 @@ pub fn Neighborhood.offer(edit self, index: Size, take choice: Choice) -> Bool {
   true
 }
 
+// An undecided neighbor that's joined will have to meet these walls. One that's apart is left the
+// ground that it was drawn on.
 fn Neighborhood.clashes(
   self,
   index: Size,
-  walls: WallSet,
+  ours: WallSet,
   is_as_drawn: Bool,
   neighbor: Neighbor,
 ) -> Bool {
-  match @forms[neighbor.index] {
-    :changed(change) if not change.is_as_drawn => not @keeps(index, walls, neighbor, change.walls)
-    :changed(_) | :exact => {
-      not (is_as_drawn or @keeps(index, walls, neighbor, @survey.plots[neighbor.index].walls))
-    }
-  }
-}
-
-fn Neighborhood.keeps(
-  self,
-  index: Size,
-  ours: WallSet,
-  neighbor: Neighbor,
-  theirs: WallSet,
-) -> Bool {
-  if not neighbor.is_joined { return are_apart(ours, theirs, @survey.seam) }
+  if is_as_drawn and @is_as_drawn(neighbor.index) { return false }
+  theirs = @walls_of(neighbor.index)
+  if not neighbor.is_joined { return not are_apart(ours, theirs, @survey.seam) }
+  if @forms[neighbor.index] is :undecided { return false }
   (our_plot, their_plot) = (@survey.plots[index], @survey.plots[neighbor.index])
-  stay_joined(our_plot.walls, their_plot.walls, ours, theirs, @survey.seam, @survey.tolerance)
+  not stay_joined(our_plot.walls, their_plot.walls, ours, theirs, @survey.seam, @survey.tolerance)
 }
 
 // Whether each ring has the same corners, though it may start at a different one.

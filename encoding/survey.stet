@@ -4,11 +4,12 @@ import ../geometry/box_tree { BoxTree, z_order }
 import ../geometry/building { Building, tidied }
 import ../geometry/plane { Bounds, Distance, Point }
 import ../geometry/rings { wall }
-import ../geometry/standing { standing_of }
+import ../geometry/standing { come_together, standing_of }
 import ../geometry/wall_set { WallSet }
 
-// `index` is a position in the caller's list. One that isn't joined is apart.
-pub data Neighbor { index: Size, is_joined: Bool }
+// `index` is a position in the caller's list. One that isn't joined is apart, and it's close if
+// the two could meet by moving within the tolerance.
+pub data Neighbor { index: Size, is_joined: Bool, is_close: Bool }
 
 // Whatever the building comes back as, it's within `room`.
 pub data Plot { tidy: Building, walls: WallSet, room: Bounds }
@@ -33,10 +34,12 @@ pub fn Survey.new(buildings: [Building], seam: Distance, tolerance: Distance) ->
   })
 
   finder = Finder(plots)
-  neighbors = find_neighbors(plots, finder, seam)
+  neighbors = find_neighbors(plots, finder, seam, tolerance)
   occupied = find_occupied(plots, finder, seam)
   Survey { seam, tolerance, plots, neighbors, occupied }
 }
+
+pub fn Survey.is_crowded(self, index: Size) -> Bool { @neighbors[index].any(it => it.is_close) }
 
 data Entry { index: Size, room: Bounds }
 
@@ -50,7 +53,12 @@ fn Finder.new(plots: [Plot]) -> Finder {
   Finder { entries, tree }
 }
 
-fn find_neighbors(plots: [Plot], finder: Finder, seam: Distance) -> List<List<Neighbor>> {
+fn find_neighbors(
+  plots: [Plot],
+  finder: Finder,
+  seam: Distance,
+  tolerance: Distance,
+) -> List<List<Neighbor>> {
   var neighbors = List.filled(plots.size, List<Neighbor>())
   for done, ours in finder.entries {
     area = ours.room.grown(seam)
@@ -62,10 +70,13 @@ fn find_neighbors(plots: [Plot], finder: Finder, seam: Distance) -> List<List<Ne
         continue
       }
 
-      standing = standing_of(plots[ours.index].walls, plots[theirs.index].walls, seam)
+      (a, b) = (plots[ours.index].walls, plots[theirs.index].walls)
+      standing = standing_of(a, b, seam)
       if standing is :overlapping { continue }
-      neighbors[ours.index].push(Neighbor { index: theirs.index, is_joined: standing is :joined })
-      neighbors[theirs.index].push(Neighbor { index: ours.index, is_joined: standing is :joined })
+      is_joined = standing is :joined
+      is_close = is_joined or come_together(a, b, seam + 2 * tolerance)
+      neighbors[ours.index].push(Neighbor { index: theirs.index, is_joined, is_close })
+      neighbors[theirs.index].push(Neighbor { index: ours.index, is_joined, is_close })
     }
   }
 

@@ -1,15 +1,111 @@
 // Chooses how each building is stored when a seam is set.
+//
+// Buildings that are close to another get their forms first, with no regard to tiles. Frames share
+// the map's origin, so houses that are squared at one angle meet on the same grid lines. Each tile
+// then looks for copies among those forms, and fits its other buildings as it would with no seam.
 
+import math { pi }
+import ../format/frame { Angle, angle_count, snapped }
+import ../format/tile { turn_between }
 import ./fitting { Layout, exactly }
+import ./joining
 import ./neighborhood { Neighborhood }
+import ./rules { Rules }
+import ./squaring { main_direction }
+import ./survey { Plot, Survey }
+
+pub fn fit_close_buildings(survey: Survey, rules: Rules) -> Neighborhood {
+  var neighborhood = Neighborhood(survey, rules)
+  directions = List.filled_by(survey.plots.size, index => {
+    if survey.is_crowded(index) { main_direction(survey.plots[index].tidy.outline) } else { none }
+  })
+
+  // One that fails here parts two terraces, which are then free to have different angles.
+  var angles = directions.map(direction => direction else Angle(0))
+  var is_taken = List.filled(survey.plots.size, false)
+  for first in 0..survey.plots.size {
+    terrace = terrace_from(first, survey, directions, edit is_taken) else continue
+    for index in terrace.members {
+      angles[index] = terrace.angle
+      _ = joining.square(edit neighborhood, index, terrace.angle)
+    }
+  }
+
+  fit_the_rest(edit neighborhood, angles)
+  neighborhood
+}
+
+// Close buildings that run nearly the same way. Each member after the first is close to an earlier
+// one.
+data Terrace { members: List<Size>, angle: Angle }
+
+// Returns none if the first is already in a terrace, or none of its neighbors runs its way.
+fn terrace_from(
+  first: Size,
+  survey: Survey,
+  directions: [Angle?],
+  edit is_taken: [Bool],
+) -> Terrace? {
+  start = try directions[first]
+  if is_taken[first] { return none }
+  is_taken[first] = true
+
+  // The angle is the members' mean, since a small error in it adds up along a row.
+  var members: List<Size> = [first], done = 0, total_turn = 0.0
+  while done < members.size {
+    for neighbor in survey.neighbors[members[done]] {
+      if not neighbor.is_close or is_taken[neighbor.index] { continue }
+      turn = F64(turn_between(start, directions[neighbor.index] else continue))
+      if can_turn(survey.plots[neighbor.index], turn - total_turn / F64(members.size), survey) {
+        is_taken[neighbor.index] = true
+        members.push(neighbor.index)
+        total_turn += turn
+      }
+    }
+
+    done += 1
+  }
+
+  angle = (start + snapped(total_turn / F64(members.size))).floor_mod(angle_count)
+  if members.size > 1 { Terrace { members, angle } } else { none }
+}
+
+// Whether turning a building would leave its ends well within the tolerance.
+fn can_turn(plot: Plot, turn: F64, survey: Survey) -> Bool {
+  box = plot.walls.bounds
+  length = max(Int(box.high.x) - box.low.x, Int(box.high.y) - box.low.y)
+  turn.abs() * (pi / 2.0 / F64(angle_count)) * F64(length) <= 2.0 * F64(survey.tolerance)
+}
+
+// Goes from neighbor to neighbor, so that each building can take the frame of the one before.
+fn fit_the_rest(edit neighborhood: Neighborhood, angles: [Angle]) {
+  var waiting = List<Size>()
+  for index, form in neighborhood.forms {
+    if form is :undecided { waiting.push(index) }
+  }
+
+  waiting.sort_by_int(index => Int(neighborhood.partner_frames(index).size > 0))
+  while waiting.pop() is some(index) {
+    if neighborhood.forms[index] is not :undecided { continue }
+    if not joining.fit(edit neighborhood, index, angles[index]) { neighborhood.make_exact(index) }
+    for neighbor in neighborhood.survey.neighbors[index] {
+      if neighborhood.forms[neighbor.index] is :undecided { waiting.push(neighbor.index) }
+    }
+  }
+}
 
 // Adds a building to its tile, in the cheapest form that its neighbors allow.
 pub fn add_to(edit layout: Layout, edit neighborhood: Neighborhood, index: Size) {
   (original, rules) = (neighborhood.survey.plots[index].tidy, neighborhood.rules)
-  if layout.approximate(original, rules) is some(choice) { _ = neighborhood.offer(index, choice) }
+  cheaper = match neighborhood.forms[index] {
+    :changed(change) => layout.copy_for(change.choice, original, rules)
+    else => layout.approximate(original, rules)
+  }
 
+  if take cheaper is some(choice) { _ = neighborhood.offer(index, choice) }
   layout.push(match neighborhood.forms[index] {
     :exact => exactly(original, layout.step)
     :changed(change) => change.choice
+    :undecided => panic("every building has a form by now")
   })
 }

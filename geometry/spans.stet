@@ -41,6 +41,21 @@ pub inline fn all_gaps(take spans: List<Span>, holds: fn(Span) -> Bool) -> Bool 
   done == parts or holds(Span { from: done, to: parts })
 }
 
+// Returns the spans in order, with any that overlap made into one.
+pub fn merged(take spans: List<Span>) -> List<Span> {
+  spans.sort_by(span => span.from)
+  var runs = List<Span>()
+  for span in spans {
+    if runs.last() is some(last) and span.from <= last.to {
+      runs[runs.size - 1] = Span { from: last.from, to: max(last.to, span.to) }
+    } else {
+      runs.push(span)
+    }
+  }
+
+  runs
+}
+
 // Whether a place on the wall is within `distance` of the other. True is always right, and so is
 // false unless the distance times the other's length is over 2^43.
 pub fn is_near_at(wall: Segment, place: Place, other: Segment, distance: Reach) -> Bool {

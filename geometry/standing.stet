@@ -17,8 +17,8 @@ pub fn standing_of(a: WallSet, b: WallSet, seam: Distance) -> Standing {
   if intrudes(a, b, seam) or intrudes(b, a, seam) { :overlapping } else { :joined }
 }
 
-fn come_together(a: WallSet, b: WallSet, seam: Distance) -> Bool {
-  a.any_in(b.bounds.grown(seam), this => b.pass_within(seam, this))
+pub fn come_together(a: WallSet, b: WallSet, distance: Reach) -> Bool {
+  a.any_in(b.bounds.grown(distance), this => b.pass_within(distance, this))
 }
 
 fn has_corner_inside(a: WallSet, b: WallSet) -> Bool {

@@ -2,7 +2,7 @@
 // every rule, by the plain model.
 
 import walkmap { Building, Courtyard, Footpath, Method, Options, Point }
-import ./drawing { rectangle, ring }
+import ./drawing { at, rectangle, ring }
 import ./plain_seams { how_they_stand }
 import ./rules { expect_rules_hold }
 
@@ -37,6 +37,7 @@ test "a gap that closes with no seam stays open, unless it's within the seam" {
   expect encoded(across_a_gap, [], Options {}).is_joined_in_a_row()
   outcome = encoded(across_a_gap)
   expect how_they_stand(outcome.stored[0], outcome.stored[1], 2) == :apart
+  expect not outcome.methods.has(:exact)
   expect encoded(across_a_gap, [], Options { seam: 45 }).is_joined_in_a_row(45)
 }
 
@@ -71,3 +72,48 @@ test "two parts with one identifier stay joined" {
 }
 
 test "an empty map has no tiles, with a seam too" { expect walkmap.encode([], [], usual) == [] }
+
+fn is_squared_or_copied(method: Method) -> Bool { method is not :free | :exact }
+
+test "three houses that share corners are squared and joined, in any order and any tiles" {
+  outlines = [
+    ring([8, 8, 805, 98, 666, 1095, -111, 992]),
+    ring([805, 98, 1607, 204, 1486, 1196, 666, 1095]),
+    ring([1607, 204, 2333, 289, 2212, 1300, 1486, 1196]),
+  ]
+
+  order = each([0, 1, 2], [0, 2, 1], [1, 0, 2], [1, 2, 0], [2, 0, 1], [2, 1, 0])
+  given = order.map(i => houses(outlines)[i])
+  outcome = encoded(given, [], Options { seam: 2, buildings_per_tile: each(256, 1) })
+  expect outcome.is_joined_in_a_row() and outcome.methods.all(is_squared_or_copied)
+  expect outcome.stored.all(it => it.outline.size == 4)
+}
+
+test "a shallow house stays against the middle of a deep one, and both are squared" {
+  shallow = ring([674, 293, 1474, 393, 1371, 1193, 571, 1093])
+  deep = ring([0, 0, 700, 90, 520, 1490, -180, 1400])
+  outcome = encoded(houses(each([shallow, deep], [deep, shallow])))
+  expect outcome.is_joined_in_a_row() and outcome.methods == [:squared, :squared]
+}
+
+fn in_the_row(u: Int, v: Int) -> Point { at((8 * u - 6 * v) / 10, (6 * u + 8 * v) / 10) }
+
+fn row(count: Size) -> List<Building> {
+  var start = 0
+  houses(List.filled_by(count, i => {
+    (a, b) = (start, start + [610, 745, 530, 880][i % 4])
+    start = b
+    [in_the_row(a, 0), in_the_row(b, 0), in_the_row(b, 1000), in_the_row(a, 1000)]
+  }))
+}
+
+expect row(1)[0].outline == ring([0, 0, 488, 366, -112, 1166, -600, 800])
+
+test "a row of 200 stays joined in at most half as many bytes again, and is mostly copies" {
+  set_time_limit(120s)
+  expect encoded(row(200), [], Options {}).bytes == 329
+  outcome = encoded(row(200))
+  expect outcome.is_joined_in_a_row() and outcome.bytes <= 493
+  expect outcome.methods.count(method => method is :shifted_copy | :mirrored_copy) > 170
+  expect encoded(row(200), [], Options { seam: 2, buildings_per_tile: 7 }).is_joined_in_a_row()
+}

@@ -1,0 +1,99 @@
+// Moves the walls of a squared shape to other grid lines, to meet one neighbor or keep clear of
+// another. These are only proposals.
+
+import ../format/frame { Cell, Frame, Spot, snapped }
+import ../format/shape { Ring, Shape, Yard, from_lowest, is_square }
+import ../geometry/building { Building }
+import ../geometry/plane { Point, Segment }
+import ../geometry/rings { wall }
+import ./ties { Ties }
+
+// A straight part of a party wall, where it has to go. If the two only meet at a point, it's short.
+pub data Target { from: Spot, to: Spot }
+
+pub fn targets_for(model: Building, ties: Ties, frame: Frame) -> List<Target> {
+  var ends = List<Point>()
+  add_ends(edit ends, model.outline, ties)
+  for yard in model.courtyards { add_ends(edit ends, yard.outline, ties) }
+  frame.project(ends).chunks(2).map(pair => Target { from: pair[0], to: pair[1] })
+}
+
+fn add_ends(edit ends: List<Point>, ring: [Point], ties: Ties) {
+  for i in 0..ring.size {
+    for span in ties.spans_on(wall(ring, i)) {
+      part = span.rounded_on(wall(ring, i))
+      if ties.target_of(part.from) is some(from) and ties.target_of(part.to) is some(to) {
+        ends.extend([from, to])
+      }
+    }
+  }
+}
+
+// Matching corners lines the fronts up too. That's only needed where two meet at a corner, or the
+// seam is too small for rounding.
+pub type Match = walls | walls_and_corners
+
+// `slack` is how many cells a wall may be from its target. A wall that has none moves in by a cell
+// if it's `in_the_way`.
+pub data Aligner { frame: Frame, targets: [Target], slack: F64, matches: Match }
+
+pub fn Aligner.aligned(self, shape: Shape, in_the_way: fn(Segment) -> Bool) -> Shape {
+  courtyards = shape.courtyards.map(yard => Yard { ..yard, ring: @ring(yard.ring, -1, in_the_way) })
+  Shape(@ring(shape.outline, 1, in_the_way), courtyards)
+}
+
+// `leftward` is 1 if the roof is to the left of each wall, and -1 if it's to the right.
+fn Aligner.ring(self, ring: Ring, leftward: Int, in_the_way: fn(Segment) -> Bool) -> Ring {
+  if not is_square(ring) { return ring }
+  var moved = ring
+  for i, from in ring {
+    next = (i + 1) % ring.size
+    (to, is_along_u) = (ring[next], i % 2 == 0)
+    inward = leftward * if is_along_u { (to.u - from.u).sign() } else { (from.v - to.v).sign() }
+    line = @target_line(Line(from, to, is_along_u)) else {
+      if not (@middle_of(from, to) is some(middle) and in_the_way(middle)) { continue }
+      inward + if is_along_u { from.v } else { from.u }
+    }
+
+    for corner in [i, next] {
+      if is_along_u { moved[corner].v = line } else { moved[corner].u = line }
+    }
+  }
+
+  from_lowest(moved)
+}
+
+// A wall that runs from `low` to `high` along one axis, and lies at `across` on the other.
+data Line { is_along_u: Bool, across: F64, low: F64, high: F64 }
+
+fn Line.new(from: Cell, to: Cell, is_along_u: Bool) -> Line {
+  (across, start, end) = if is_along_u { (from.v, from.u, to.u) } else { (from.u, from.v, to.v) }
+  Line { is_along_u, across: F64(across), low: F64(min(start, end)), high: F64(max(start, end)) }
+}
+
+// Returns how far along the line's axis a spot is, and how far across it.
+fn Line.measure(self, spot: Spot) -> (F64, F64) {
+  if @is_along_u { (spot.u, spot.v) } else { (spot.v, spot.u) }
+}
+
+// Returns the grid line of the target that runs beside a wall for longest.
+fn Aligner.target_line(self, line: Line) -> Int? {
+  var best: Int? = none, longest = if @matches is :walls { 1.0 } else { -@slack }
+  for target in @targets {
+    ((start, first), (end, last)) = (line.measure(target.from), line.measure(target.to))
+    if max((first - line.across).abs(), (last - line.across).abs()) > @slack { continue }
+    shared = min(max(start, end), line.high) - max(min(start, end), line.low)
+    if shared > longest { (best, longest) = (snapped((first + last) / 2.0), shared) }
+  }
+
+  best
+}
+
+// Leaves out a wall's ends, which are in the way whenever the wall around the corner is.
+fn Aligner.middle_of(self, from: Cell, to: Cell) -> Segment? {
+  (u, v) = (((to.u - from.u) / 3).clamp(-2, 2), ((to.v - from.v) / 3).clamp(-2, 2))
+  Segment {
+    from: try @frame.to_map(from.u + u, from.v + v),
+    to: try @frame.to_map(to.u - u, to.v - v),
+  }
+}

@@ -1,0 +1,115 @@
+// Finds a form for one building that's close to others, given the forms that they have so far.
+
+import ../format/frame { Angle, Frame, Grid }
+import ../format/shape { Pose, Shape }
+import ../geometry/building { Building }
+import ../geometry/plane { Segment }
+import ./aligning { Aligner, Match, targets_for }
+import ./fitting { Attempt, Choice, Method, allowed, coarse_step, propose }
+import ./neighborhood { Neighborhood }
+import ./smoothing { without_stairs }
+import ./ties { Partner, Ties }
+
+// What proposals are made from. Its walls may be `blur` from the drawn ones.
+data Model { index: Size, building: Building, blur: Size }
+
+// Whether `gives_form` is true of one of the building's models.
+fn with_a_model(
+  edit neighborhood: Neighborhood,
+  index: Size,
+  gives_form: fn(edit Neighborhood, Model) -> Bool,
+) -> Bool {
+  tolerance = neighborhood.rules.tolerance
+  building = neighborhood.rules.essentials(neighborhood.survey.plots[index].tidy)
+  if without_stairs(building, tolerance) is some(smooth)
+      and gives_form(edit neighborhood, Model { index, building: smooth, blur: tolerance / 2 }) {
+    return true
+  }
+
+  gives_form(edit neighborhood, Model { index, building, blur: 0 })
+}
+
+// Returns whether the building could be squared on a terrace's grid.
+pub fn square(edit neighborhood: Neighborhood, index: Size, angle: Angle) -> Bool {
+  with_a_model(edit neighborhood, index, (edit it, model) => {
+    offer_squared(edit it, model, :square, angle)
+  })
+}
+
+// Returns whether the building could be given any form but the exact one.
+pub fn fit(edit neighborhood: Neighborhood, index: Size, own_angle: Angle) -> Bool {
+  shared = neighborhood.partner_frames(index).min_by(frame => Int(frame.grid))?.angle else own_angle
+  with_a_model(edit neighborhood, index, (edit it, model) => {
+    [Attempt.square, :fine_square].any(attempt => {
+      offer_squared(edit it, model, attempt, shared)
+        or (own_angle != shared and offer_squared(edit it, model, attempt, own_angle))
+    })
+  })
+}
+
+fn offer_squared(
+  edit neighborhood: Neighborhood,
+  model: Model,
+  attempt: Attempt,
+  angle: Angle,
+) -> Bool {
+  tolerance = neighborhood.rules.tolerance
+  frame = Frame(attempt.grid, angle, coarse_step(tolerance))
+  var last = propose(model.building, frame, attempt, tolerance) else return false
+  if offer(edit neighborhood, model.index, last, frame, :squared) { return true }
+
+  targets = targets_for(model.building, ties_of(neighborhood, model, frame), frame)
+  slack = 2.0 * F64(tolerance) / F64(frame.step)
+  plain = last
+  for matches in Match.all {
+    shape = Aligner { frame, targets, slack, matches }.aligned(
+      plain,
+      wall => is_in_the_way(neighborhood, model.index, wall),
+    )
+    if shape == last { continue }
+    if offer(edit neighborhood, model.index, shape, frame, :squared) { return true }
+    last = shape
+  }
+
+  false
+}
+
+fn offer(
+  edit neighborhood: Neighborhood,
+  index: Size,
+  shape: Shape,
+  frame: Frame,
+  method: Method,
+) -> Bool {
+  pose = Pose { frame, anchor: shape.low }
+  original = neighborhood.survey.plots[index].tidy
+  stored = allowed(shape, pose, original, neighborhood.rules) else return false
+  neighborhood.offer(index, Choice { source: :own(shape), pose, method, stored })
+}
+
+fn ties_of(neighborhood: Neighborhood, model: Model, frame: Frame) -> Ties {
+  survey = neighborhood.survey
+  partners = survey.neighbors[model.index].filter_map(neighbor => {
+    if not neighbor.is_joined or neighborhood.forms[neighbor.index] is :undecided { return none }
+    drawn = survey.plots[neighbor.index].walls
+    Partner { drawn, stored: neighborhood.walls_of(neighbor.index) }
+  })
+
+  // The check may count a wall as party wall if it's up to 2 beyond the seam.
+  Ties {
+    partners,
+    reach: survey.seam + 2 + model.blur,
+    play: max(survey.seam - frame.step - 1, 0),
+    tolerance: survey.tolerance,
+  }
+}
+
+// Whether a wall would cover a footpath, or close the gap to a neighbor.
+fn is_in_the_way(neighborhood: Neighborhood, index: Size, wall: Segment) -> Bool {
+  survey = neighborhood.survey
+  sliver = Building { id: 0, outline: [wall.from, wall.to] }
+  neighborhood.rules.footpaths.are_blocked_by(sliver, survey.plots[index].tidy, survey.tolerance)
+    or survey.neighbors[index].any(neighbor => {
+      not neighbor.is_joined and neighborhood.walls_of(neighbor.index).cover(survey.seam, wall)
+    })
+}

@@ -1,0 +1,95 @@
+// Works out where a building's walls have to go, to meet the neighbors that already have a form.
+// These are only proposals.
+
+import ../geometry/plane { Bounds, Point, Reach, Segment }
+import ../geometry/spans { Span, merged }
+import ../geometry/standing { spans_near }
+import ../geometry/wall_set { WallSet }
+
+// A joined neighbor, as it was drawn and as it will come back.
+pub data Partner { drawn: read WallSet, stored: read WallSet }
+
+// A point is tied to a partner if it's within `reach` of its drawn walls. It then moves as those
+// did, and comes to within `play` of them.
+pub data Ties { partners: List<Partner>, reach: Reach, play: Size, tolerance: Reach }
+
+// Returns the parts of a wall that are tied, in order for each partner.
+pub fn Ties.spans_on(self, wall: Segment) -> List<Span> {
+  @partners.flat_map(partner => merged(spans_near(wall, partner.drawn, @reach)))
+}
+
+// Returns where a point has to go, if it's tied. It follows the nearest partner.
+pub fn Ties.target_of(self, point: Point) -> Point? {
+  // The end of a span is rounded, which may take it just out of reach.
+  feet = @partners.filter_map(partner => {
+    (partner, try nearest_foot(partner.drawn, point, @reach + 1))
+  })
+
+  (partner, foot) = try feet.min_by(it => it.1.distance)
+  corner = nearer_end(foot.wall, point)
+  if distance(point, corner) <= min(F64(@reach + 1), foot.distance + F64(@tolerance) / 2.0) {
+    return @beside(@moved_corner(partner, corner), corner, point)
+  }
+
+  // The stored wall that's nearest may be the one around the corner, so this follows the drawn
+  // wall's ends to find the right one.
+  (from, to) = (@moved_corner(partner, foot.wall.from), @moved_corner(partner, foot.wall.to))
+  moved_foot = foot_on(Segment { from, to }, foot.point).point
+  stored = try nearest_foot(partner.stored, moved_foot, 3 * @tolerance)
+  @beside(foot_on(stored.wall, foot.point).point, foot.point, point)
+}
+
+// Returns the stored corner that a drawn one became, or else the nearest point of the stored walls.
+fn Ties.moved_corner(self, partner: Partner, corner: Point) -> Point {
+  foot = nearest_foot(partner.stored, corner, @tolerance) else return corner
+  end = nearer_end(foot.wall, corner)
+  if end.is_within(@tolerance, corner) { end } else { foot.point }
+}
+
+// Returns the point that lies from `base` as `to` does from `from`, but no further than the play.
+fn Ties.beside(self, base: Point, from: Point, to: Point) -> Point? {
+  part = min(F64(@play) / max(distance(from, to), 1.0), 1.0)
+  Point {
+    x: try i32.of(base.x + scaled(Int(to.x) - from.x, part)),
+    y: try i32.of(base.y + scaled(Int(to.y) - from.y, part)),
+  }
+}
+
+// The point of a wall that's nearest to another point, once it's rounded.
+data Foot { wall: Segment, point: Point, distance: F64 }
+
+fn nearest_foot(set: WallSet, point: Point, reach: Reach) -> Foot? {
+  area = Bounds.between(point, point).grown(reach)
+  var best: Foot? = none, next = set.next_in(0, area)
+  while next < set.walls.size {
+    if set.walls[next].is_within(reach, point) {
+      foot = foot_on(set.walls[next], point)
+      if foot.distance < (best?.distance else F64.infinity()) { best = foot }
+    }
+
+    next = set.next_in(next + 1, area)
+  }
+
+  best
+}
+
+fn foot_on(wall: Segment, point: Point) -> Foot {
+  (x, y) = (Int(wall.to.x) - wall.from.x, Int(wall.to.y) - wall.from.y)
+  ahead = F64(x) * F64(Int(point.x) - wall.from.x) + F64(y) * F64(Int(point.y) - wall.from.y)
+  part = (ahead / max(F64(x) * F64(x) + F64(y) * F64(y), 1.0)).clamp(0.0, 1.0)
+  foot = Point { x: i32(wall.from.x + scaled(x, part)), y: i32(wall.from.y + scaled(y, part)) }
+  Foot { wall, point: foot, distance: distance(point, foot) }
+}
+
+fn nearer_end(wall: Segment, point: Point) -> Point {
+  if distance(point, wall.from) <= distance(point, wall.to) { wall.from } else { wall.to }
+}
+
+fn distance(a: Point, b: Point) -> F64 {
+  (x, y) = (F64(Int(a.x) - b.x), F64(Int(a.y) - b.y))
+  (x * x + y * y).sqrt()
+}
+
+fn scaled(length: Int, part: F64) -> Int {
+  (F64(length) * part).round().to_int() else panic("a part of a length is finite")
+}
