@@ -218,7 +218,7 @@ fn angle_beside(street: Angle, original: Building, own: Angle, tolerance: Distan
 }
 
 // A free outline with more corners than this is likely a curve, which the coarse grid makes lumpy.
-const most_coarse_corners = 10
+pub const most_coarse_corners = 10
 
 pub fn propose(drawn: Building, frame: Frame, attempt: Attempt, tolerance: Distance) -> Shape? {
   cells = F64(tolerance) / F64(frame.step)

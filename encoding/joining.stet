@@ -3,15 +3,16 @@
 import ../format/frame { Angle, Frame, Grid }
 import ../format/shape { Pose, Shape }
 import ../geometry/building { Building }
-import ../geometry/plane { Segment }
+import ../geometry/plane { Distance, Segment }
 import ./aligning { Aligner, Match, targets_for }
-import ./fitting { Attempt, Choice, Method, allowed, coarse_step, propose }
+import ./fitting { Attempt, Choice, Method, allowed, coarse_step, most_coarse_corners, propose }
+import ./meeting { Bends, shape_that_meets }
 import ./neighborhood { Neighborhood }
 import ./smoothing { without_stairs }
 import ./ties { Partner, Ties }
 
 // What proposals are made from. Its walls may be `blur` from the drawn ones.
-data Model { index: Size, building: Building, blur: Size }
+data Model { index: Size, building: Building, blur: Distance }
 
 // Whether `gives_form` is true of one of the building's models.
 fn with_a_model(
@@ -40,10 +41,13 @@ pub fn square(edit neighborhood: Neighborhood, index: Size, angle: Angle) -> Boo
 pub fn fit(edit neighborhood: Neighborhood, index: Size, own_angle: Angle) -> Bool {
   shared = neighborhood.partner_frames(index).min_by(frame => Int(frame.grid))?.angle else own_angle
   with_a_model(edit neighborhood, index, (edit it, model) => {
-    [Attempt.square, :fine_square].any(attempt => {
+    is_squared = [Attempt.square, :fine_square].any(attempt => {
       offer_squared(edit it, model, attempt, shared)
         or (own_angle != shared and offer_squared(edit it, model, attempt, own_angle))
     })
+
+    // Only the exact grid can meet any wall, such as a drawn one or one at another angle.
+    is_squared or Grid.all.any(grid => offer_free(edit it, model, grid, shared))
   })
 }
 
@@ -74,6 +78,20 @@ fn offer_squared(
   false
 }
 
+fn offer_free(edit neighborhood: Neighborhood, model: Model, grid: Grid, angle: Angle) -> Bool {
+  frame = Frame(grid, angle, coarse_step(neighborhood.rules.tolerance))
+  var last: Shape? = none
+  for bends in Bends.all {
+    ties = ties_of(neighborhood, model, frame)
+    shape = shape_that_meets(model.building, ties, frame, bends) else continue
+    if last == shape or (grid is :coarse and shape.outline.size > most_coarse_corners) { break }
+    if offer(edit neighborhood, model.index, shape, frame, :free) { return true }
+    last = shape
+  }
+
+  false
+}
+
 fn offer(
   edit neighborhood: Neighborhood,
   index: Size,
@@ -95,12 +113,12 @@ fn ties_of(neighborhood: Neighborhood, model: Model, frame: Frame) -> Ties {
     Partner { drawn, stored: neighborhood.walls_of(neighbor.index) }
   })
 
-  // The check may count a wall as party wall if it's up to 2 beyond the seam.
   Ties {
     partners,
-    reach: survey.seam + 2 + model.blur,
-    play: max(survey.seam - frame.step - 1, 0),
+    seam: survey.seam,
     tolerance: survey.tolerance,
+    blur: model.blur,
+    step: frame.step,
   }
 }
 

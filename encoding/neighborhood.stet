@@ -48,15 +48,19 @@ pub fn Neighborhood.partner_frames(self, index: Size) -> List<Frame> {
   })
 }
 
-// Any neighbor whose form doesn't suit the drawn walls loses it, and is undecided again.
-pub fn Neighborhood.make_exact(edit self, index: Size) {
+// Any neighbor whose form doesn't suit the drawn walls loses it, and is undecided again. Those are
+// returned.
+pub fn Neighborhood.make_exact(edit self, index: Size) -> List<Size> {
+  var undone = List<Size>()
   for neighbor in @survey.neighbors[index] {
     if @clashes(index, @survey.plots[index].walls, true, neighbor) {
       @forms[neighbor.index] = :undecided
+      undone.push(neighbor.index)
     }
   }
 
   @forms[index] = :exact
+  undone
 }
 
 // Returns whether the choice was taken. The rules have to allow it.

@@ -87,9 +87,12 @@ fn fit_the_rest(edit neighborhood: Neighborhood, angles: [Angle]) {
   waiting.sort_by_int(index => Int(neighborhood.partner_frames(index).size > 0))
   while waiting.pop() is some(index) {
     if neighborhood.forms[index] is not :undecided { continue }
-    if not joining.fit(edit neighborhood, index, angles[index]) { neighborhood.make_exact(index) }
+    if not joining.fit(edit neighborhood, index, angles[index]) {
+      waiting.append(neighborhood.make_exact(index))
+    }
+
     for neighbor in neighborhood.survey.neighbors[index] {
-      if neighborhood.forms[neighbor.index] is :undecided { waiting.push(neighbor.index) }
+      if neighbor.is_joined { waiting.push(neighbor.index) }
     }
   }
 }

@@ -1,7 +1,7 @@
 // Works out where a building's walls have to go, to meet the neighbors that already have a form.
 // These are only proposals.
 
-import ../geometry/plane { Bounds, Point, Reach, Segment }
+import ../geometry/plane { Bounds, Distance, Point, Reach, Segment }
 import ../geometry/spans { Span, merged }
 import ../geometry/standing { spans_near }
 import ../geometry/wall_set { WallSet }
@@ -9,25 +9,34 @@ import ../geometry/wall_set { WallSet }
 // A joined neighbor, as it was drawn and as it will come back.
 pub data Partner { drawn: read WallSet, stored: read WallSet }
 
-// A point is tied to a partner if it's within `reach` of its drawn walls. It then moves as those
-// did, and comes to within `play` of them.
-pub data Ties { partners: List<Partner>, reach: Reach, play: Size, tolerance: Reach }
+// A point is tied to a partner if it's in reach of its drawn walls, and then moves as those did. It
+// may be `blur` from where it was drawn, and will be rounded to a grid of `step`.
+pub data Ties {
+  partners: List<Partner>,
+  seam: Distance,
+  tolerance: Distance,
+  blur: Distance,
+  step: Size,
+}
+
+// The check may count a wall as party wall if it's up to 2 beyond the seam.
+pub fn Ties.reach(self) -> Reach { @seam + 2 + @blur }
 
 // Returns the parts of a wall that are tied, in order for each partner.
 pub fn Ties.spans_on(self, wall: Segment) -> List<Span> {
-  @partners.flat_map(partner => merged(spans_near(wall, partner.drawn, @reach)))
+  @partners.flat_map(partner => merged(spans_near(wall, partner.drawn, @reach())))
 }
 
 // Returns where a point has to go, if it's tied. It follows the nearest partner.
 pub fn Ties.target_of(self, point: Point) -> Point? {
   // The end of a span is rounded, which may take it just out of reach.
   feet = @partners.filter_map(partner => {
-    (partner, try nearest_foot(partner.drawn, point, @reach + 1))
+    (partner, try nearest_foot(partner.drawn, point, @reach() + 1))
   })
 
   (partner, foot) = try feet.min_by(it => it.1.distance)
   corner = nearer_end(foot.wall, point)
-  if distance(point, corner) <= min(F64(@reach + 1), foot.distance + F64(@tolerance) / 2.0) {
+  if distance(point, corner) <= min(F64(@reach() + 1), foot.distance + F64(@tolerance) / 2.0) {
     return @beside(@moved_corner(partner, corner), corner, point)
   }
 
@@ -46,9 +55,10 @@ fn Ties.moved_corner(self, partner: Partner, corner: Point) -> Point {
   if end.is_within(@tolerance, corner) { end } else { foot.point }
 }
 
-// Returns the point that lies from `base` as `to` does from `from`, but no further than the play.
+// Returns the point that lies from `base` as `to` does from `from`, but near enough to be within
+// the seam once it's rounded.
 fn Ties.beside(self, base: Point, from: Point, to: Point) -> Point? {
-  part = min(F64(@play) / max(distance(from, to), 1.0), 1.0)
+  part = min(F64(max(@seam - @step - 1, 0)) / max(distance(from, to), 1.0), 1.0)
   Point {
     x: try i32.of(base.x + scaled(Int(to.x) - from.x, part)),
     y: try i32.of(base.y + scaled(Int(to.y) - from.y, part)),

@@ -2,7 +2,8 @@
 // every rule, by the plain model.
 
 import walkmap { Building, Courtyard, Footpath, Method, Options, Point }
-import ./drawing { at, rectangle, ring }
+import ../demo/town
+import ./drawing { at, rectangle, ring, turned }
 import ./plain_seams { how_they_stand }
 import ./rules { expect_rules_hold }
 
@@ -116,4 +117,35 @@ test "a row of 200 stays joined in at most half as many bytes again, and is most
   expect outcome.is_joined_in_a_row() and outcome.bytes <= 493
   expect outcome.methods.count(method => method is :shifted_copy | :mirrored_copy) > 170
   expect encoded(row(200), [], Options { seam: 2, buildings_per_tile: 7 }).is_joined_in_a_row()
+}
+
+test "an arcade is exact, and its row stays joined and is squared beyond its neighbors" {
+  passage = Footpath { points: ring([2696, 1522, 1616, 2962]), width: 100 }
+  outcome = encoded(row(9), [passage], Options { seam: 2, buildings_per_tile: each(256, 1) })
+  expect outcome.is_joined_in_a_row()
+  expect outcome.methods[4] == :exact and outcome.methods.count(it => it is :exact) == 1
+  expect (outcome.methods[..3] + outcome.methods[6..]).all(is_squared_or_copied)
+}
+
+// Each house is turned by `degrees` from the last, and its depth is drawn from `depths`.
+fn crescent(count: Size, degrees: F64, depths: [Int]) -> List<Building> {
+  radius = (700.0 / degrees.to_radians()).to_int_clamped()
+  houses(List.filled_by(count, i => {
+    side = ring([radius, 0, radius + depths[i % depths.size], 0])
+    turned(side, degrees * F64(i)) + turned(side, degrees * F64(i + 1)).reversed()
+  }))
+}
+
+test "a crescent stays joined in free coordinates" {
+  outcome = encoded(crescent(20, each(8.0, 12.0), [1000]))
+  expect outcome.is_joined_in_a_row() and outcome.methods.has(:free)
+  expect not outcome.methods.has(:exact) and outcome.stored.all(it => it.outline.size == 4)
+}
+
+test "a town keeps the rules with a seam of 20, in at most half as many bytes again" {
+  set_time_limit(120s)
+  map = town.with_districts(4, each(1, 2))
+  paths = each(map.footpaths, map.footpaths + map.door_paths)
+  alone = walkmap.encode(map.buildings, paths).sum(tile => tile.bytes.size)
+  expect 2 * encoded(map.buildings, paths, Options { seam: 20 }).bytes <= 3 * alone
 }

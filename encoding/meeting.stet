@@ -1,0 +1,58 @@
+// Proposes a shape in free coordinates whose party walls follow the neighbors' stored ones.
+
+import ../format/frame { Frame, Spot }
+import ../format/shape { Ring, Shape, Yard }
+import ../geometry/building { Building }
+import ../geometry/plane { Point, Segment }
+import ../geometry/rings { wall }
+import ../geometry/spans { rounded_at }
+import ./simplifying { main_corners, simplified }
+import ./ties { Ties }
+
+// A neighbor that ends partway along a wall may have turned or moved. The wall can follow it with a
+// bend there, at the cost of a corner.
+pub type Bends = without_bends | with_bends
+
+pub fn shape_that_meets(model: Building, ties: Ties, frame: Frame, bends: Bends) -> Shape? {
+  var courtyards = List<Yard>()
+  for yard in model.courtyards {
+    ring = try ring_that_meets(yard.outline, ties, frame, bends)
+    courtyards.push(Yard { ring, is_important: yard.is_important })
+  }
+
+  Shape(try ring_that_meets(model.outline, ties, frame, bends), courtyards)
+}
+
+fn ring_that_meets(ring: [Point], ties: Ties, frame: Frame, bends: Bends) -> Ring? {
+  slack = F64(ties.tolerance) / if frame.grid is :fine { 4.0 } else { 3.0 }
+  var is_main = List.filled(ring.size, false)
+  for i in main_corners(ring.map(it => Spot { u: F64(it.x), v: F64(it.y) }), slack) {
+    is_main[i] = true
+  }
+
+  var corners = List<Point>()
+  for i, corner in ring {
+    if ties.target_of(corner) is some(target) {
+      corners.push(target)
+    } else if is_main[i] {
+      corners.push(corner)
+    }
+
+    if bends is :with_bends { add_bends(edit corners, wall(ring, i), ties) }
+  }
+
+  // A corner of a party wall can only go if that keeps the wall within the seam.
+  simplified(frame.project(corners), min(slack, F64(ties.seam) / 2.0) / F64(frame.step))
+}
+
+fn add_bends(edit corners: List<Point>, this: Segment, ties: Ties) {
+  // A span goes on past a neighbor's corner for as long as it's in reach of it.
+  near = 2 * ties.reach()
+  var last = this.from
+  for place in ties.spans_on(this).flat_map(span => [span.from, span.to]).sorted() {
+    end = rounded_at(this, place)
+    if end.is_within(near, last) or end.is_within(near, this.to) { continue }
+    corners.push(ties.target_of(end) else continue)
+    last = end
+  }
+}
