@@ -8,14 +8,20 @@ import ../geometry/plane { Point, Segment }
 import ../geometry/rings { wall }
 import ./ties { Ties }
 
-// A straight part of a party wall, where it has to go. If the two only meet at a point, it's short.
-pub data Target { from: Spot, to: Spot }
+// A straight part of a party wall, where it has to go. A short one `is_needed` if the two only meet
+// at points.
+pub data Target { from: Spot, to: Spot, is_needed: Bool }
 
 pub fn targets_for(model: Building, ties: Ties, frame: Frame) -> List<Target> {
-  var ends = List<Point>()
-  add_ends(edit ends, model.outline, ties)
-  for yard in model.courtyards { add_ends(edit ends, yard.outline, ties) }
-  frame.project(ends).chunks(2).map(pair => Target { from: pair[0], to: pair[1] })
+  ties.partners.flat_map(partner => {
+    alone = Ties { ..ties, partners: [partner] }
+    var ends = List<Point>()
+    add_ends(edit ends, model.outline, alone)
+    for yard in model.courtyards { add_ends(edit ends, yard.outline, alone) }
+    pairs = frame.project(ends).chunks(2).map(pair => (pair[0], pair[1]))
+    is_needed = pairs.all(((from, to)) => max((to.u - from.u).abs(), (to.v - from.v).abs()) <= 1.0)
+    pairs.map(((from, to)) => Target { from, to, is_needed })
+  })
 }
 
 fn add_ends(edit ends: List<Point>, ring: [Point], ties: Ties) {
@@ -29,8 +35,7 @@ fn add_ends(edit ends: List<Point>, ring: [Point], ties: Ties) {
   }
 }
 
-// Matching corners lines the fronts up too. That's only needed where two meet at a corner, or the
-// seam is too small for rounding.
+// Matching every corner lines the fronts up too, which helps if the seam is too small for rounding.
 pub type Match = walls | walls_and_corners
 
 // `slack` is how many cells a wall may be from its target. A wall that has none moves in by a cell
@@ -78,11 +83,12 @@ fn Line.measure(self, spot: Spot) -> (F64, F64) {
 
 // Returns the grid line of the target that runs beside a wall for longest.
 fn Aligner.target_line(self, line: Line) -> Int? {
-  var best: Int? = none, longest = if @matches is :walls { 1.0 } else { -@slack }
+  var best: Int? = none, longest = -@slack
   for target in @targets {
     ((start, first), (end, last)) = (line.measure(target.from), line.measure(target.to))
     if max((first - line.across).abs(), (last - line.across).abs()) > @slack { continue }
     shared = min(max(start, end), line.high) - max(min(start, end), line.low)
+    if shared <= 1.0 and @matches is :walls and not target.is_needed { continue }
     if shared > longest { (best, longest) = (snapped((first + last) / 2.0), shared) }
   }
 

@@ -3,7 +3,8 @@
 import ../format/frame { Angle, Frame, Grid }
 import ../format/shape { Pose, Shape }
 import ../geometry/building { Building }
-import ../geometry/plane { Distance, Segment }
+import ../geometry/plane { Distance, Point, Reach, Segment }
+import ../geometry/wall_set { WallSet }
 import ./aligning { Aligner, Match, targets_for }
 import ./fitting { Attempt, Choice, Method, allowed, coarse_step, most_coarse_corners, propose }
 import ./meeting { Bends, shape_that_meets }
@@ -60,7 +61,7 @@ fn offer_squared(
   tolerance = neighborhood.rules.tolerance
   frame = Frame(attempt.grid, angle, coarse_step(tolerance))
   var last = propose(model.building, frame, attempt, tolerance) else return false
-  if offer(edit neighborhood, model.index, last, frame, :squared) { return true }
+  if offer(edit neighborhood, model, last, frame, :squared) { return true }
 
   targets = targets_for(model.building, ties_of(neighborhood, model, frame), frame)
   slack = 2.0 * F64(tolerance) / F64(frame.step)
@@ -71,7 +72,7 @@ fn offer_squared(
       wall => is_in_the_way(neighborhood, model.index, wall),
     )
     if shape == last { continue }
-    if offer(edit neighborhood, model.index, shape, frame, :squared) { return true }
+    if offer(edit neighborhood, model, shape, frame, :squared) { return true }
     last = shape
   }
 
@@ -85,7 +86,7 @@ fn offer_free(edit neighborhood: Neighborhood, model: Model, grid: Grid, angle: 
     ties = ties_of(neighborhood, model, frame)
     shape = shape_that_meets(model.building, ties, frame, bends) else continue
     if last == shape or (grid is :coarse and shape.outline.size > most_coarse_corners) { break }
-    if offer(edit neighborhood, model.index, shape, frame, :free) { return true }
+    if offer(edit neighborhood, model, shape, frame, :free) { return true }
     last = shape
   }
 
@@ -94,15 +95,57 @@ fn offer_free(edit neighborhood: Neighborhood, model: Model, grid: Grid, angle: 
 
 fn offer(
   edit neighborhood: Neighborhood,
-  index: Size,
+  model: Model,
   shape: Shape,
   frame: Frame,
   method: Method,
 ) -> Bool {
   pose = Pose { frame, anchor: shape.low }
-  original = neighborhood.survey.plots[index].tidy
+  original = neighborhood.survey.plots[model.index].tidy
   stored = allowed(shape, pose, original, neighborhood.rules) else return false
-  neighborhood.offer(index, Choice { source: :own(shape), pose, method, stored })
+  if method is :squared and strands_a_neighbor(neighborhood, model, stored, frame) { return false }
+  neighborhood.offer(model.index, Choice { source: :own(shape), pose, method, stored })
+}
+
+// Whether a squared form would leave a joined neighbor that's undecided with no way to meet it.
+fn strands_a_neighbor(
+  neighborhood: Neighborhood,
+  model: Model,
+  stored: Building,
+  frame: Frame,
+) -> Bool {
+  survey = neighborhood.survey
+
+  // A corner can move by the tolerance along each of its walls, which is too far to follow.
+  drawn = survey.plots[model.index].walls
+  is_too_far = stored.outline.any(corner => {
+    not drawn.have_corner_within(survey.tolerance, corner)
+      and is_awaited(neighborhood, model.index, corner, survey.seam + survey.tolerance)
+  })
+
+  if is_too_far or survey.neighbors[model.index].count(it => it.is_joined) <= 2 {
+    return is_too_far
+  }
+
+  // Where three meet, as behind two rows that are back to back, the first two can't leave a step.
+  ties = ties_of(neighborhood, model, frame)
+  walls = WallSet.of(stored)
+  model.building.outline.any(corner => {
+    is_awaited(neighborhood, model.index, corner, survey.seam)
+      and ties.target_of(corner) is some(target)
+      and not walls.have_corner_within(ties.reach(), target)
+      and walls.have_corner_within(survey.tolerance, corner)
+  })
+}
+
+// Whether a joined neighbor that's undecided was drawn within `distance` of the point.
+fn is_awaited(neighborhood: Neighborhood, index: Size, point: Point, distance: Reach) -> Bool {
+  dot = Segment { from: point, to: point }
+  neighborhood.survey.neighbors[index].any(neighbor => {
+    neighbor.is_joined
+      and neighborhood.forms[neighbor.index] is :undecided
+      and neighborhood.walls_of(neighbor.index).pass_within(distance, dot)
+  })
 }
 
 fn ties_of(neighborhood: Neighborhood, model: Model, frame: Frame) -> Ties {

@@ -27,7 +27,7 @@ pub fn fit_close_buildings(survey: Survey, rules: Rules) -> Neighborhood {
     terrace = terrace_from(first, survey, directions, edit is_taken) else continue
     for index in terrace.members {
       angles[index] = terrace.angle
-      _ = joining.square(edit neighborhood, index, terrace.angle)
+      if terrace.is_worth_squaring { _ = joining.square(edit neighborhood, index, terrace.angle) }
     }
   }
 
@@ -37,7 +37,11 @@ pub fn fit_close_buildings(survey: Survey, rules: Rules) -> Neighborhood {
 
 // Close buildings that run nearly the same way. Each member after the first is close to an earlier
 // one.
-data Terrace { members: List<Size>, angle: Angle }
+data Terrace { members: List<Size>, angle: Angle, is_worth_squaring: Bool }
+
+// The house between two angles takes about three times the bits of a free one on a shared grid. So
+// a curved street is only cut into terraces if they have this many members.
+const fewest_on_a_curve = 8
 
 // Returns none if the first is already in a terrace, or none of its neighbors runs its way.
 fn terrace_from(
@@ -49,6 +53,7 @@ fn terrace_from(
   start = try directions[first]
   if is_taken[first] { return none }
   is_taken[first] = true
+  tolerance = F64(survey.tolerance)
 
   // The angle is the members' mean, since a small error in it adds up along a row.
   var members: List<Size> = [first], done = 0, total_turn = 0.0
@@ -56,7 +61,7 @@ fn terrace_from(
     for neighbor in survey.neighbors[members[done]] {
       if not neighbor.is_close or is_taken[neighbor.index] { continue }
       turn = F64(turn_between(start, directions[neighbor.index] else continue))
-      if can_turn(survey.plots[neighbor.index], turn - total_turn / F64(members.size), survey) {
+      if sway(survey.plots[neighbor.index], turn - total_turn / F64(members.size)) <= tolerance {
         is_taken[neighbor.index] = true
         members.push(neighbor.index)
         total_turn += turn
@@ -66,15 +71,22 @@ fn terrace_from(
     done += 1
   }
 
+  if members.size == 1 { return none }
   angle = (start + snapped(total_turn / F64(members.size))).floor_mod(angle_count)
-  if members.size > 1 { Terrace { members, angle } } else { none }
+  var total_sway = 0.0
+  for index in members.first_items(fewest_on_a_curve) {
+    total_sway += sway(survey.plots[index], F64(turn_between(angle, directions[index] else angle)))
+  }
+
+  is_straight = total_sway <= tolerance / 4.0 * F64(members.size)
+  Terrace { members, angle, is_worth_squaring: is_straight or members.size >= fewest_on_a_curve }
 }
 
-// Whether turning a building would leave its ends well within the tolerance.
-fn can_turn(plot: Plot, turn: F64, survey: Survey) -> Bool {
+// Returns about how far a turn moves a building's ends.
+fn sway(plot: Plot, turn: F64) -> F64 {
   box = plot.walls.bounds
   length = max(Int(box.high.x) - box.low.x, Int(box.high.y) - box.low.y)
-  turn.abs() * (pi / 2.0 / F64(angle_count)) * F64(length) <= 2.0 * F64(survey.tolerance)
+  turn.abs() * (pi / 2.0 / F64(angle_count)) * F64(length) / 2.0
 }
 
 // Goes from neighbor to neighbor, so that each building can take the frame of the one before.

@@ -50,6 +50,13 @@ pub fn WallSet.pass_within(self, distance: Reach, line: Segment) -> Bool {
   @any_in(line.bounds().grown(distance), this => line.passes_within(distance, this))
 }
 
+pub fn WallSet.have_corner_within(self, distance: Reach, point: Point) -> Bool {
+  @any_in(
+    Bounds.between(point, point).grown(distance),
+    this => this.from.is_within(distance, point),
+  )
+}
+
 // Whether an odd number of walls are due east of a point. For a building's walls, and a point
 // that's on none of them, that's whether it's under the roof.
 pub fn WallSet.enclose(self, point: Point) -> Bool {

@@ -1,6 +1,7 @@
 // With a seam, neighbors stay together and gaps stay open. Each map here is also checked against
 // every rule, by the plain model.
 
+import random
 import walkmap { Building, Courtyard, Footpath, Method, Options, Point }
 import ../demo/town
 import ./drawing { at, rectangle, ring, turned }
@@ -148,4 +149,32 @@ test "a town keeps the rules with a seam of 20, in at most half as many bytes ag
   paths = each(map.footpaths, map.footpaths + map.door_paths)
   alone = walkmap.encode(map.buildings, paths).sum(tile => tile.bytes.size)
   expect 2 * encoded(map.buildings, paths, Options { seam: 20 }).bytes <= 3 * alone
+}
+
+test "a street that bends gently is squared in stretches, with free houses between them" {
+  outcome = encoded(crescent(50, each(0.3, 1.0), [1000]))
+  expect outcome.is_joined_in_a_row() and not outcome.methods.has(:exact)
+  expect outcome.methods.count(is_squared_or_copied) >= 35
+}
+
+// Houses share corners on all sides, and each corner is off its plan by up to 5.
+fn block(across: Size, deep: Size, edit rng: random.Rng) -> List<Building> {
+  corners = List.filled_by(deep + 1, j => List.filled_by(across + 1, i => {
+    in_the_row(700 * i + rng.between(-5, 5), 1000 * j + rng.between(-5, 5))
+  }))
+
+  houses(List.filled_by(across * deep, number => {
+    (i, j) = (number % across, number / across)
+    [corners[j][i], corners[j][i + 1], corners[j + 1][i + 1], corners[j + 1][i]]
+  }))
+}
+
+test "rows that stand back to back are squared, and stay joined even across their corners" {
+  set_time_limit(120s)
+  var rng = random.new(1)
+  (across, deep) = each((100, 2), (14, 14))
+  drawn = block(across, deep, edit rng)
+  outcome = encoded(drawn)
+  expect outcome.methods.count(is_squared_or_copied) >= 180 and not outcome.methods.has(:exact)
+  expect 2 * outcome.bytes <= 3 * walkmap.encode(drawn, [])[0].bytes.size
 }
