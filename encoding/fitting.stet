@@ -158,7 +158,8 @@ fn Layout.fit_at(
     shape = propose(model, frame, attempt, rules.tolerance) else continue
     if can_be_copied(shape) {
       wanted = Wanted(shape, frame, original.outline, rules.tolerance / frame.step)
-      if @find_copy(wanted, original, rules) is some(choice) { return choice }
+      found = @find_copy(wanted, original.id, stored => rules.allows(original, stored))
+      if found is not none { return found }
     }
 
     pose = Pose { frame, anchor: shape.low }
@@ -174,7 +175,9 @@ fn Layout.fit_at(
 pub fn Layout.copy_for(self, own: Choice, original: Building, rules: Rules) -> Choice? {
   :own(shape) = own.source else return none
   if not can_be_copied(shape) { return none }
-  @find_copy(Wanted(shape, own.pose.frame, own.stored.outline, 0), original, rules)
+  @find_copy(Wanted(shape, own.pose.frame, own.stored.outline, 0), original.id, stored => {
+    stored == own.stored or rules.allows(original, stored)
+  })
 }
 
 // Naming a shape from further back than this would take nearly as many bits as a rectangle does.
@@ -182,10 +185,8 @@ const neighbor_count = 64
 
 // Tries the shapes of the latest buildings first, since those take the fewest bits to name. The
 // wanted shape has to be one that can be copied. A match has as many corners, so it can be too.
-fn Layout.find_copy(self, wanted: Wanted, original: Building, rules: Rules) -> Choice? {
-  claim if result is some(choice) {
-    choice.stored.id == original.id and rules.allows(original, choice.stored)
-  }
+fn Layout.find_copy(self, wanted: Wanted, id: u64, is_allowed: fn(Building) -> Bool) -> Choice? {
+  claim if result is some(choice) { choice.stored.id == id and is_allowed(choice.stored) }
 
   for index in reverse max(@placements.size - neighbor_count, 0)..@placements.size {
     neighbor = @placements[index]
@@ -194,7 +195,8 @@ fn Layout.find_copy(self, wanted: Wanted, original: Building, rules: Rules) -> C
     }
 
     pose = wanted.pose_for(@shapes[neighbor.shape]) else continue
-    stored = allowed(@shapes[neighbor.shape], pose, original, rules) else continue
+    stored = @shapes[neighbor.shape].trace(id, pose) else continue
+    if not is_allowed(stored) { continue }
     method: Method = if pose.mirror == Mirror {} { :shifted_copy } else { :mirrored_copy }
     return Choice { source: :copied(neighbor.shape), pose, method, stored }
   }

@@ -65,6 +65,11 @@ pub fn Neighborhood.make_exact(edit self, index: Size) -> List<Size> {
 
 // Returns whether the choice was taken. The rules have to allow it.
 pub fn Neighborhood.offer(edit self, index: Size, take choice: Choice) -> Bool {
+  if edit @forms[index] is :changed(change) and are_alike(choice.stored, change.choice.stored) {
+    change.choice = choice
+    return true
+  }
+
   plot = @survey.plots[index]
   walls = WallSet.of(choice.stored)
   if not (plot.room.has(walls.bounds.low) and plot.room.has(walls.bounds.high)) { return false }
@@ -106,5 +111,6 @@ fn are_alike(a: Building, b: Building) -> Bool {
 
 fn is_same_ring(ring: [Point], other: [Point]) -> Bool {
   start = other.find(ring[0]) else return false
-  ring == other[start..] + other[..start]
+  split = other.size - start
+  ring.size == other.size and ring[..split] == other[start..] and ring[split..] == other[..start]
 }

@@ -13,7 +13,7 @@ pub fn standing_of(a: WallSet, b: WallSet, seam: Distance) -> Standing {
     return if has_corner_inside(a, b) or has_corner_inside(b, a) { :overlapping } else { :apart }
   }
 
-  if are_divided(a, b, seam) { return :joined }
+  if dividing_wall(a, b, seam) is not none { return :joined }
   if intrudes(a, b, seam) or intrudes(b, a, seam) { :overlapping } else { :joined }
 }
 
@@ -53,13 +53,26 @@ pub fn spans_near(wall: Segment, others: WallSet, distance: Reach) -> List<Span>
   found
 }
 
-// Whether neither reaches more than the seam past the other, at right angles to one of their walls.
-// That's so of most neighbors, and shows at once that they don't overlap.
-fn are_divided(a: WallSet, b: WallSet, seam: Distance) -> Bool {
+// Returns a wall that neither reaches more than the seam past the other at right angles to. Most
+// neighbors have one, and it shows at once that they don't overlap. The other's walls come with it.
+fn dividing_wall(a: WallSet, b: WallSet, seam: Distance) -> Divide? {
   // It looks at every corner, so a large building only comes here if `stays_out` can't help.
-  if seam >= 2 and a.walls.size + b.walls.size > 64 { return false }
-  a.any_in(b.bounds.grown(seam), this => divides(this, a, b, seam))
-    or b.any_in(a.bounds.grown(seam), this => divides(this, b, a, seam))
+  if seam >= 2 and a.walls.size + b.walls.size > 64 { return none }
+  if wall_facing(a, b, seam) is some(wall) { return Divide { wall, facing: b } }
+  Divide { wall: try wall_facing(b, a, seam), facing: a }
+}
+
+data Divide { wall: Segment, facing: read WallSet }
+
+fn wall_facing(a: WallSet, b: WallSet, seam: Distance) -> Segment? {
+  area = b.bounds.grown(seam)
+  var next = a.next_in(0, area)
+  while next < a.walls.size {
+    if divides(a.walls[next], a, b, seam) { return a.walls[next] }
+    next = a.next_in(next + 1, area)
+  }
+
+  none
 }
 
 // A tidy outline has its building on the left of each wall.
@@ -89,17 +102,32 @@ pub fn stay_joined(
   seam: Distance,
   tolerance: Distance,
 ) -> Bool {
-  if not (are_divided(a, b, seam) or (stays_out(a, b, seam) and stays_out(b, a, seam))) {
+  // A stretch of party wall is rounded, which takes 1 from how far it reaches.
+  reach = Reach.of(tolerance + seam - 1) else return false
+  if dividing_wall(a, b, seam) is some(divide) {
+    // Most party walls are one straight stretch.
+    if longest_span(divide.wall, divide.facing, seam) is some(span)
+        and is_party_beside(drawn_a, drawn_b, seam, span.rounded_on(divide.wall), reach)
+        and is_party_beside(drawn_b, drawn_a, seam, span.rounded_on(divide.wall), reach) {
+      return true
+    }
+  } else if not (stays_out(a, b, seam) and stays_out(b, a, seam)) {
     return false
   }
 
   stretches = party_stretches(a, b, seam) + party_stretches(b, a, seam)
-  if stretches.is_empty() or tolerance + seam == 0 { return false }
-
-  // The stretches were rounded, which takes 1 from how far they reach.
-  (party, reach) = (WallSet(stretches), tolerance + seam - 1)
+  if stretches.is_empty() { return false }
+  party = WallSet(stretches)
   is_party_near(drawn_a, drawn_b, seam, party, reach)
     and is_party_near(drawn_b, drawn_a, seam, party, reach)
+}
+
+fn longest_span(wall: Segment, others: WallSet, seam: Distance) -> Span? {
+  is_whole = others.any_in(wall.bounds().grown(seam), this => {
+    this.is_within(seam, wall.from) and this.is_within(seam, wall.to)
+  })
+
+  if is_whole { whole_wall } else { spans_near(wall, others, seam).max_by(it => it.to - it.from) }
 }
 
 // Returns parts of the walls of `a` that are within the seam of the other's, with rounded ends.
@@ -118,12 +146,21 @@ fn party_stretches(a: WallSet, b: WallSet, seam: Distance) -> List<Segment> {
 // Whether every point of `a` is within reach of `party`, or else beyond the seam from `b`.
 fn is_party_near(a: WallSet, b: WallSet, seam: Distance, party: WallSet, reach: Reach) -> Bool {
   not a.any_in(b.bounds.grown(seam), this => {
-    not all_gaps(spans_near(this, party, reach), gap => {
-      not if gap == whole_wall {
-        b.pass_within(seam, this)
-      } else {
-        b.pass_within(seam + 1, gap.rounded_on(this))
-      }
-    })
+    not all_gaps(spans_near(this, party, reach), gap => is_clear(this, gap, b, seam))
   })
+}
+
+// The same for a single stretch, which needs no lists.
+fn is_party_beside(a: WallSet, b: WallSet, seam: Distance, party: Segment, reach: Reach) -> Bool {
+  not a.any_in(b.bounds.grown(seam), this => {
+    span = span_near(this, party, reach) else return not is_clear(this, whole_wall, b, seam)
+    (span.from > 0 and not is_clear(this, Span { from: 0, to: span.from }, b, seam))
+      or (span.to < parts and not is_clear(this, Span { from: span.to, to: parts }, b, seam))
+  })
+}
+
+// Whether all of a span is beyond the seam from the others.
+fn is_clear(wall: Segment, span: Span, others: WallSet, seam: Distance) -> Bool {
+  if span == whole_wall { return not others.pass_within(seam, wall) }
+  not others.pass_within(seam + 1, span.rounded_on(wall))
 }
