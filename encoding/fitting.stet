@@ -212,7 +212,7 @@ pub fn allowed(shape: Shape, pose: Pose, original: Building, rules: Rules) -> Bu
 
 // Returns the street's angle if turning a building to it moves its ends by under half the
 // tolerance, and otherwise the building's own.
-fn angle_beside(street: Angle, original: Building, own: Angle, tolerance: Distance) -> Angle {
+pub fn angle_beside(street: Angle, original: Building, own: Angle, tolerance: Distance) -> Angle {
   bounds = Bounds.around(original.outline)
   length = max(Int(bounds.high.x) - bounds.low.x, Int(bounds.high.y) - bounds.low.y)
   radians = F64(turn_between(street, own).abs()) * (pi / 2.0 / F64(angle_count))

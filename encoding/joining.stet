@@ -3,10 +3,12 @@
 import ../format/frame { Angle, Frame, Grid }
 import ../format/shape { Pose, Shape }
 import ../geometry/building { Building }
-import ../geometry/plane { Distance, Point, Reach, Segment }
+import ../geometry/plane { Bounds, Distance, Point, Reach, Segment }
 import ../geometry/wall_set { WallSet }
 import ./aligning { Aligner, Match, targets_for }
-import ./fitting { Attempt, Choice, Method, allowed, coarse_step, most_coarse_corners, propose }
+import ./fitting {
+  Attempt, Choice, Method, allowed, angle_beside, coarse_step, most_coarse_corners, propose,
+}
 import ./meeting { Bends, shape_that_meets }
 import ./neighborhood { Neighborhood }
 import ./smoothing { without_stairs }
@@ -40,11 +42,20 @@ pub fn square(edit neighborhood: Neighborhood, index: Size, angle: Angle) -> Boo
 
 // Returns whether the building could be given any form but the exact one.
 pub fn fit(edit neighborhood: Neighborhood, index: Size, own_angle: Angle) -> Bool {
-  shared = neighborhood.partner_frames(index).min_by(frame => Int(frame.grid))?.angle else own_angle
+  survey = neighborhood.survey
+  partner = neighborhood.partner_frames(index).min_by(frame => Int(frame.grid))
+  shared = partner?.angle else own_angle
+  nearby = angle_beside(shared, survey.plots[index].tidy, own_angle, survey.tolerance)
+
+  // Walls on grids at different angles only meet if the seam is about as wide as a cell.
+  angles = [nearby, own_angle].first_items(if nearby == own_angle { 1 } else { 2 })
+    .filter(angle => {
+      angle == shared or 2 * survey.seam >= coarse_step(survey.tolerance)
+    })
+
   with_a_model(edit neighborhood, index, (edit it, model) => {
     is_squared = [Attempt.square, :fine_square].any(attempt => {
-      offer_squared(edit it, model, attempt, shared)
-        or (own_angle != shared and offer_squared(edit it, model, attempt, own_angle))
+      angles.any(angle => offer_squared(edit it, model, attempt, angle))
     })
 
     // Only the exact grid can meet any wall, such as a drawn one or one at another angle.
@@ -103,17 +114,12 @@ fn offer(
   pose = Pose { frame, anchor: shape.low }
   original = neighborhood.survey.plots[model.index].tidy
   stored = allowed(shape, pose, original, neighborhood.rules) else return false
-  if method is :squared and strands_a_neighbor(neighborhood, model, stored, frame) { return false }
+  if method is :squared and strands_a_neighbor(neighborhood, model, stored) { return false }
   neighborhood.offer(model.index, Choice { source: :own(shape), pose, method, stored })
 }
 
 // Whether a squared form would leave a joined neighbor that's undecided with no way to meet it.
-fn strands_a_neighbor(
-  neighborhood: Neighborhood,
-  model: Model,
-  stored: Building,
-  frame: Frame,
-) -> Bool {
+fn strands_a_neighbor(neighborhood: Neighborhood, model: Model, stored: Building) -> Bool {
   survey = neighborhood.survey
 
   // A corner can move by the tolerance along each of its walls, which is too far to follow.
@@ -128,13 +134,18 @@ fn strands_a_neighbor(
   }
 
   // Where three meet, as behind two rows that are back to back, the first two can't leave a step.
-  ties = ties_of(neighborhood, model, frame)
   walls = WallSet.of(stored)
   model.building.outline.any(corner => {
+    area = Bounds.between(corner, corner).grown(survey.tolerance)
     is_awaited(neighborhood, model.index, corner, survey.seam)
-      and ties.target_of(corner) is some(target)
-      and not walls.have_corner_within(ties.reach(), target)
-      and walls.have_corner_within(survey.tolerance, corner)
+      and survey.neighbors[model.index].any(neighbor => {
+        theirs = neighborhood.walls_of(neighbor.index)
+        neighborhood.forms[neighbor.index] is not :undecided
+          and survey.plots[neighbor.index].walls.have_corner_within(survey.seam, corner)
+          and not walls.any_in(area, this => {
+            area.has(this.from) and theirs.have_corner_within(survey.seam + 2, this.from)
+          })
+      })
   })
 }
 

@@ -1,7 +1,8 @@
 // Works out where a building's walls have to go, to meet the neighbors that already have a form.
 // These are only proposals.
 
-import ../geometry/plane { Bounds, Distance, Point, Reach, Segment }
+import ../format/frame { snapped }
+import ../geometry/plane { Bounds, Distance, Point, Reach, Segment, dot }
 import ../geometry/spans { Span, merged }
 import ../geometry/standing { spans_near }
 import ../geometry/wall_set { WallSet }
@@ -70,29 +71,37 @@ data Foot { wall: Segment, point: Point, distance: F64 }
 
 fn nearest_foot(set: WallSet, point: Point, reach: Reach) -> Foot? {
   area = Bounds.between(point, point).grown(reach)
-  var best: Foot? = none, next = set.next_in(0, area)
-  while next < set.walls.size {
-    if set.walls[next].is_within(reach, point) {
-      foot = foot_on(set.walls[next], point)
-      if foot.distance < (best?.distance else F64.infinity()) { best = foot }
-    }
-
+  var best: Segment? = none, least = F64(reach * reach) + 0.5, next = set.next_in(0, area)
+  while next < set.walls.size and least > 0.0 {
+    (_, gap_squared) = nearest_part(set.walls[next], point)
+    if gap_squared < least { (best, least) = (set.walls[next], gap_squared) }
     next = set.next_in(next + 1, area)
   }
 
-  best
+  foot_on(try best, point)
 }
 
 fn foot_on(wall: Segment, point: Point) -> Foot {
-  (x, y) = (Int(wall.to.x) - wall.from.x, Int(wall.to.y) - wall.from.y)
-  ahead = F64(x) * F64(Int(point.x) - wall.from.x) + F64(y) * F64(Int(point.y) - wall.from.y)
-  part = (ahead / max(F64(x) * F64(x) + F64(y) * F64(y), 1.0)).clamp(0.0, 1.0)
-  foot = Point { x: i32(wall.from.x + scaled(x, part)), y: i32(wall.from.y + scaled(y, part)) }
-  Foot { wall, point: foot, distance: distance(point, foot) }
+  (part, gap_squared) = nearest_part(wall, point)
+  foot = Point {
+    x: i32(wall.from.x + scaled(Int(wall.to.x) - wall.from.x, part)),
+    y: i32(wall.from.y + scaled(Int(wall.to.y) - wall.from.y, part)),
+  }
+
+  Foot { wall, point: foot, distance: gap_squared.sqrt() }
+}
+
+// Returns how far along the wall it comes nearest to the point, and the square of the gap there.
+inline fn nearest_part(wall: Segment, point: Point) -> (F64, F64) {
+  (x, y) = (F64(Int(wall.to.x) - wall.from.x), F64(Int(wall.to.y) - wall.from.y))
+  (u, v) = (F64(Int(point.x) - wall.from.x), F64(Int(point.y) - wall.from.y))
+  (ahead, end) = (x * u + y * v, x * x + y * y)
+  part = if ahead <= 0.0 { 0.0 } else if ahead >= end { 1.0 } else { ahead / end }
+  (part, (u - part * x).powi(2) + (v - part * y).powi(2))
 }
 
 fn nearer_end(wall: Segment, point: Point) -> Point {
-  if distance(point, wall.from) <= distance(point, wall.to) { wall.from } else { wall.to }
+  if dot(point, wall.from, wall.from) <= dot(point, wall.to, wall.to) { wall.from } else { wall.to }
 }
 
 fn distance(a: Point, b: Point) -> F64 {
@@ -100,6 +109,4 @@ fn distance(a: Point, b: Point) -> F64 {
   (x * x + y * y).sqrt()
 }
 
-fn scaled(length: Int, part: F64) -> Int {
-  (F64(length) * part).round().to_int() else panic("a part of a length is finite")
-}
+fn scaled(length: Int, part: F64) -> Int { snapped(F64(length) * part) }
