@@ -7,11 +7,13 @@ import ../geometry/plane { Bounds, Distance, Point, Reach, Segment }
 import ../geometry/wall_set { WallSet }
 import ./aligning { Aligner, Match, targets_for }
 import ./fitting {
-  Attempt, Choice, Method, allowed, angle_beside, coarse_step, most_coarse_corners, propose,
+  Attempt, Choice, Layout, Method, allowed, angle_beside, coarse_step, most_coarse_corners, propose,
 }
+import ./jogs { loses_a_jog, possible_jogs }
 import ./meeting { Bends, shape_that_meets }
 import ./neighborhood { Neighborhood }
 import ./smoothing { without_stairs }
+import ./squaring { main_direction }
 import ./ties { Partner, Ties }
 
 // What proposals are made from. Its walls may be `blur` from the drawn ones.
@@ -23,14 +25,41 @@ fn with_a_model(
   index: Size,
   gives_form: fn(edit Neighborhood, Model) -> Bool,
 ) -> Bool {
-  tolerance = neighborhood.rules.tolerance
-  building = neighborhood.rules.essentials(neighborhood.survey.plots[index].tidy)
-  if without_stairs(building, tolerance) is some(smooth)
-      and gives_form(edit neighborhood, Model { index, building: smooth, blur: tolerance / 2 }) {
-    return true
+  (original, rules) = (neighborhood.survey.plots[index].tidy, neighborhood.rules)
+  building = rules.essentials(original)
+  blur = rules.tolerance / 2
+  smooth = without_stairs(building, rules.tolerance)
+  has_form = (smooth is some(it)
+      and gives_form(edit neighborhood, Model { index, building: it, blur }))
+    or gives_form(edit neighborhood, Model { index, building, blur: 0 })
+  if not has_form { return false }
+
+  // A neighbor's angle can make a jog look too large to remove. If so, it's taken out of the model.
+  if form_without_jog(neighborhood, index) is some(alone) {
+    is_rid = squared_finely(smooth else building, rules.tolerance) is some(square)
+      and gives_form(edit neighborhood, Model { index, building: square, blur })
+      and form_without_jog(neighborhood, index) is none
+    is_awaited = neighborhood.survey.neighbors[index].any(it => neighborhood.has_yet_to_meet(it))
+    if not is_rid and not is_awaited { _ = neighborhood.offer(index, alone) }
   }
 
-  gives_form(edit neighborhood, Model { index, building, blur: 0 })
+  true
+}
+
+// Returns the form that a building would have alone, if that's rid of a jog that it has now.
+fn form_without_jog(neighborhood: Neighborhood, index: Size) -> Choice? {
+  :changed(change) = neighborhood.forms[index] else return none
+  (stored, rules) = (change.choice.stored, neighborhood.rules)
+  if possible_jogs(stored, rules.tolerance).is_empty() { return none }
+  alone = try Layout(rules.tolerance).approximate(neighborhood.survey.plots[index].tidy, rules)
+  if loses_a_jog(alone.stored, stored, rules.tolerance) { alone } else { none }
+}
+
+// Squares a building at its own angle, on a grid that's too fine to move its walls.
+fn squared_finely(building: Building, tolerance: Distance) -> Building? {
+  frame = Frame(:coarse, try main_direction(building.outline), 1)
+  shape = try propose(building, frame, :square, tolerance)
+  shape.trace(building.id, Pose { frame, anchor: shape.low })
 }
 
 // Returns whether the building could be squared on a terrace's grid.
@@ -126,7 +155,7 @@ fn strands_a_neighbor(neighborhood: Neighborhood, model: Model, stored: Building
   drawn = survey.plots[model.index].walls
   is_too_far = stored.outline.any(corner => {
     not drawn.have_corner_within(survey.tolerance, corner)
-      and is_awaited(neighborhood, model.index, corner, survey.seam + survey.tolerance)
+      and is_awaited_at(neighborhood, model.index, corner, survey.seam + survey.tolerance)
   })
 
   if is_too_far or survey.neighbors[model.index].count(it => it.is_joined) <= 2 {
@@ -137,7 +166,7 @@ fn strands_a_neighbor(neighborhood: Neighborhood, model: Model, stored: Building
   walls = WallSet.of(stored)
   model.building.outline.any(corner => {
     area = Bounds.between(corner, corner).grown(survey.tolerance)
-    is_awaited(neighborhood, model.index, corner, survey.seam)
+    is_awaited_at(neighborhood, model.index, corner, survey.seam)
       and survey.neighbors[model.index].any(neighbor => {
         theirs = neighborhood.walls_of(neighbor.index)
         neighborhood.forms[neighbor.index] is not :undecided
@@ -150,11 +179,10 @@ fn strands_a_neighbor(neighborhood: Neighborhood, model: Model, stored: Building
 }
 
 // Whether a joined neighbor that's undecided was drawn within `distance` of the point.
-fn is_awaited(neighborhood: Neighborhood, index: Size, point: Point, distance: Reach) -> Bool {
+fn is_awaited_at(neighborhood: Neighborhood, index: Size, point: Point, distance: Reach) -> Bool {
   dot = Segment { from: point, to: point }
   neighborhood.survey.neighbors[index].any(neighbor => {
-    neighbor.is_joined
-      and neighborhood.forms[neighbor.index] is :undecided
+    neighborhood.has_yet_to_meet(neighbor)
       and neighborhood.walls_of(neighbor.index).pass_within(distance, dot)
   })
 }

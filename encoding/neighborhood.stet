@@ -40,6 +40,10 @@ fn Neighborhood.is_as_drawn(self, index: Size) -> Bool {
   @forms[index] is not :changed(change) or change.is_as_drawn
 }
 
+pub fn Neighborhood.has_yet_to_meet(self, neighbor: Neighbor) -> Bool {
+  neighbor.is_joined and @forms[neighbor.index] is :undecided
+}
+
 // Returns the frames of the joined neighbors that have been changed.
 pub fn Neighborhood.partner_frames(self, index: Size) -> List<Frame> {
   @survey.neighbors[index].filter_map(neighbor => {
@@ -93,9 +97,9 @@ fn Neighborhood.clashes(
   neighbor: Neighbor,
 ) -> Bool {
   if is_as_drawn and @is_as_drawn(neighbor.index) { return false }
+  if @has_yet_to_meet(neighbor) { return false }
   theirs = @walls_of(neighbor.index)
   if not neighbor.is_joined { return not are_apart(ours, theirs, @survey.seam) }
-  if @forms[neighbor.index] is :undecided { return false }
   (our_plot, their_plot) = (@survey.plots[index], @survey.plots[neighbor.index])
   not stay_joined(our_plot.walls, their_plot.walls, ours, theirs, @survey.seam, @survey.tolerance)
 }

@@ -178,3 +178,21 @@ test "rows that stand back to back are squared, and stay joined even across thei
   expect outcome.methods.count(is_squared_or_copied) >= 180 and not outcome.methods.has(:exact)
   expect 2 * outcome.bytes <= 3 * walkmap.encode(drawn, [])[0].bytes.size
 }
+
+// Each house has a jog in its back wall, and leans by up to 2 degrees about its front.
+test "a house loses the tiny jog that it would lose alone, in a terrace or close beside others" (
+  seed: u32,
+) {
+  set_time_limit(120s)
+  var rng = random.new(seed)
+  (street, gap) = (360.0 * rng.float(), [0, 100][seed % 2])
+  leans = List.filled_by(21, _ => rng.between(-15, 15))
+  drawn = houses(List.filled_by(20, i => {
+    (left, right, jog) = (leans[i], 1400 - gap + leans[i + 1], rng.between(5, 40))
+    plan = ring([0, 0, 1400 - gap, 0, right, 1000, 700, 1000, 700, 1000 + jog, left, 1000 + jog])
+    turned(turned(plan, if gap > 0 { 3.0 * rng.float() - 1.5 } else { 0.0 }, 1400 * i, 0), street)
+  }))
+
+  outcome = encoded(drawn)
+  expect outcome.stored.map(it => it.outline.size) == List.filled(20, 4)
+}
