@@ -35,7 +35,10 @@ fn ring_that_meets(ring: [Point], ties: Ties, frame: Frame, bends: Bends) -> Rin
     if ties.target_of(corner) is some(target) {
       corners.push(target)
     } else if is_main[i] {
-      corners.push(corner)
+      before = wall(ring, (i + ring.size - 1) % ring.size)
+      corners.push(
+        ties.in_line(corner, before) else ties.in_line(corner, wall(ring, i)) else corner
+      )
     }
 
     if bends is :with_bends { add_bends(edit corners, wall(ring, i), ties) }

@@ -7,17 +7,19 @@
 import math { pi }
 import ../format/frame { Angle, angle_count, snapped }
 import ../format/tile { turn_between }
+import ../geometry/building { Building }
 import ./fitting { Layout, exactly }
 import ./joining
 import ./neighborhood { Neighborhood }
 import ./rules { Rules }
+import ./smoothing { without_stairs }
 import ./squaring { main_direction }
 import ./survey { Plot, Survey }
 
 pub fn fit_close_buildings(survey: Survey, rules: Rules) -> Neighborhood {
   var neighborhood = Neighborhood(survey, rules)
   directions = List.filled_by(survey.plots.size, index => {
-    if survey.is_crowded(index) { main_direction(survey.plots[index].tidy.outline) } else { none }
+    if survey.is_crowded(index) { direction_of(survey.plots[index].tidy, rules) } else { none }
   })
 
   // One that fails here parts two terraces, which are then free to have different angles.
@@ -33,6 +35,14 @@ pub fn fit_close_buildings(survey: Survey, rules: Rules) -> Neighborhood {
 
   fit_the_rest(edit neighborhood, angles)
   neighborhood
+}
+
+fn direction_of(building: Building, rules: Rules) -> Angle? {
+  if without_stairs(building, rules.tolerance) is some(smooth) {
+    return main_direction(smooth.outline)
+  }
+
+  main_direction(building.outline)
 }
 
 // Close buildings that run nearly the same way. Each member after the first is close to an earlier

@@ -49,6 +49,18 @@ pub fn Ties.target_of(self, point: Point) -> Point? {
   @beside(foot_on(stored.wall, foot.point).point, foot.point, point)
 }
 
+// A wall that goes on past its partner can stay straight if its end moves into line with the tied
+// part. Returns where that is, unless it would take most of the tolerance.
+pub fn Ties.in_line(self, end: Point, wall: Segment) -> Point? {
+  tied = (try @spans_on(wall).max_by(span => span.to - span.from)).rounded_on(wall)
+  (from, to) = (try @target_of(tied.from), try @target_of(tied.to))
+  if from.is_within(2 * @reach() + @tolerance, to) { return none }
+  (x, y, length) = (Int(to.x) - from.x, Int(to.y) - from.y, distance(from, to))
+  aside = (F64(x) * F64(Int(end.y) - from.y) - F64(y) * F64(Int(end.x) - from.x)) / length
+  if aside.abs() > 0.8 * F64(@tolerance) { return none }
+  shifted(end, scaled(y, aside / length), scaled(-x, aside / length))
+}
+
 // Returns the stored corner that a drawn one became, or else the nearest point of the stored walls.
 fn Ties.moved_corner(self, partner: Partner, corner: Point) -> Point {
   foot = nearest_foot(partner.stored, corner, @tolerance) else return corner
@@ -60,10 +72,12 @@ fn Ties.moved_corner(self, partner: Partner, corner: Point) -> Point {
 // the seam once it's rounded.
 fn Ties.beside(self, base: Point, from: Point, to: Point) -> Point? {
   part = min(F64(max(@seam - @step - 1, 0)) / max(distance(from, to), 1.0), 1.0)
-  Point {
-    x: try i32.of(base.x + scaled(Int(to.x) - from.x, part)),
-    y: try i32.of(base.y + scaled(Int(to.y) - from.y, part)),
-  }
+  shifted(base, scaled(Int(to.x) - from.x, part), scaled(Int(to.y) - from.y, part))
+}
+
+// Returns none if the point would be off the map.
+fn shifted(point: Point, x: Int, y: Int) -> Point? {
+  Point { x: try i32.of(point.x + x), y: try i32.of(point.y + y) }
 }
 
 // The point of a wall that's nearest to another point, once it's rounded.

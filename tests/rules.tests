@@ -76,6 +76,59 @@ test "the rules hold in a town, at any tolerance" (seed: u32) {
   _ = expect_rules_hold(map.buildings, map.footpaths + map.door_paths, options)
 }
 
+fn any_seam(edit rng: random.Rng) -> walkmap.Distance {
+  [0, 1, 2, 2, 5, 20, 20, 45, 300, 3000, 1_000_000][rng.below(11)]
+}
+
+test "the rules hold in a town, with any seam" (seed: u32) {
+  set_time_limit(120s)
+  var rng = random.new(seed)
+  map = town.with_districts(1, seed)
+  options = Options {
+    tolerance: [0, 1, 10, 50, 50, 200, 1_000_000][rng.below(7)],
+    buildings_per_tile: rng.between(1, 30),
+    seam: any_seam(edit rng),
+  }
+
+  paths = if rng.chance(0.5) { map.footpaths } else { map.footpaths + map.door_paths }
+  _ = expect_rules_hold(map.buildings, paths, options)
+}
+
+// Corners are on or near a grid of 40, so buildings share walls, meet at corners, stand in each
+// other's courtyards and crooks, overlap, and just miss each other.
+test "the rules hold in a jumble, with any seam, even at the map's edge" (seed: u32) {
+  set_time_limit(120s)
+  var rng = random.new(seed), buildings = List<Building>()
+  origin = [0, Int(i32.min_value()) + 500, Int(i32.max_value()) - 900][rng.below(3)]
+  (degrees, error) = ([0.0, 25.0][rng.below(2)], [0, 0, 1, 4][rng.below(4)])
+  while buildings.size < 12 {
+    (x, y) = (40 * rng.below(8), 40 * rng.below(8))
+    plans = match rng.below(6) {
+      0 => [rectangle(0, 0, 5, 5), rectangle(1, 1, rng.between(1, 3), rng.between(1, 3))][..]
+      1..=2 => [cramped_ring(edit rng, 5)]
+      else => [rectangle(0, 0, rng.between(1, 3), rng.between(1, 3))]
+    }
+
+    rings = plans.map(plan => {
+      placed = plan.map(it => near(at(x + 40 * it.x, y + 40 * it.y), error, edit rng))
+      turned(placed, degrees, origin, origin)
+    })
+
+    courtyards = rings[1..].map(outline => Courtyard { outline })
+    drawn = Building { id: rng.next(), outline: rings[0], courtyards }
+    if walkmap.find_flaw(drawn) is none { buildings.push(drawn) }
+  }
+
+  path = Footpath { points: List.filled_by(2, _ => near(at(origin, origin + 200), 200, edit rng)) }
+  options = Options {
+    tolerance: rng.below(30),
+    buildings_per_tile: rng.between(1, 12),
+    seam: any_seam(edit rng),
+  }
+
+  _ = expect_rules_hold(buildings, [path], options)
+}
+
 // Returns a ring with few cells to spare, which has thin wings, slots and spikes.
 fn cramped_ring(edit rng: random.Rng, size: Int) -> List<Point> {
   corners = List.filled_by(rng.between(3, 6), _ => at(rng.below(size), rng.below(size)))

@@ -4,7 +4,7 @@
 import random
 import walkmap { Building, Courtyard, Footpath, Method, Options, Point }
 import ../demo/town
-import ./drawing { at, rectangle, ring, turned }
+import ./drawing { at, dotted, rectangle, ring, traced, turned }
 import ./plain_seams { how_they_stand }
 import ./rules { expect_rules_hold }
 
@@ -195,4 +195,71 @@ test "a house loses the tiny jog that it would lose alone, in a terrace or close
 
   outcome = encoded(drawn)
   expect outcome.stored.map(it => it.outline.size) == List.filled(20, 4)
+}
+
+// A row whose houses have their own depths, or a survey's errors, or many corners along each wall.
+type Survey = uneven | rough | dotted | traced
+
+fn surveyed_row(survey: Survey, edit rng: random.Rng) -> List<Building> {
+  row(8).map(house => {
+    [a, b, c, d] = house.outline else panic("a house has four corners")
+    var outline = match survey {
+      :uneven => {
+        (front, back) = (rng.below(30), rng.below(30))
+        [a, b].map(it => at(it.x + 6 * front, it.y - 8 * front))
+          + [c, d].map(it => at(it.x - 6 * back, it.y + 8 * back))
+      }
+      :rough => house.outline.map(it => at(it.x + rng.between(-6, 6), it.y + rng.between(-6, 6)))
+      :dotted => dotted(house.outline, 100)
+      :traced => traced(house.outline, 10)
+    }
+
+    // Tracing can make a corner touch itself, and such a map is refused.
+    while walkmap.find_flaw(Building { ..house, outline }) is not none {
+      outline = traced(house.outline, rng.between(5, 12))
+    }
+
+    Building { ..house, outline }
+  })
+}
+
+fn expect_only_the_arcade_is_exact(survey: Survey, seed: Int) {
+  var rng = random.new(seed)
+  passage = Footpath { points: [in_the_row(2400, -900), in_the_row(2400, 1900)], width: 100 }
+  options = Options { seam: if survey is :uneven | :dotted { 2 } else { 20 } }
+  methods = encoded(surveyed_row(survey, edit rng), [passage], options).methods
+  expect methods[3] == :exact and methods.count(it => it is :exact) == 1
+  expect (methods[..2] + methods[5..]).all(is_squared_or_copied)
+}
+
+test "an arcade makes no other house exact, in an uneven or a rough row" (seed: u32) {
+  set_time_limit(120s)
+  expect_only_the_arcade_is_exact(if seed % 2 == 0 { :uneven } else { :rough }, seed)
+}
+
+test "an arcade makes no other house exact, in a row whose walls have many corners" {
+  set_time_limit(120s)
+  expect_only_the_arcade_is_exact(each(Survey.dotted, :traced), 3)
+}
+
+test "a building that fills a courtyard, or is drawn twice, stays joined and is squared" {
+  yard = turned(rectangle(300, 300, 310, 290), 20.0)
+  outline = turned(rectangle(0, 0, 1000, 1200), 20.0)
+  house = Building { id: 1, outline, courtyards: [Courtyard { outline: yard }] }
+  outcome = encoded([house, each(Building { id: 2, outline: yard }, Building { ..house, id: 2 })])
+  expect outcome.is_joined_in_a_row() and outcome.methods.all(is_squared_or_copied)
+}
+
+test "a terrace stays squared beside a sidewalk that its grid would cover" {
+  sidewalk = Footpath { points: [in_the_row(-500, -110), in_the_row(50_000, -110)], width: 200 }
+  shift = each(0, 10, 20)
+  moved = row(60).map(it => Building { ..it, outline: turned(it.outline, 0.0, 0, shift) })
+  path = Footpath { ..sidewalk, points: turned(sidewalk.points, 0.0, 0, shift) }
+  expect encoded(moved, [path]).methods.all(is_squared_or_copied)
+}
+
+test "a terrace that's on the grid already is copied with a tolerance of 0" {
+  drawn = houses(List.filled_by(20, i => rectangle(600 * i, 0, 600, 1000)))
+  options = Options { tolerance: 0, seam: each(0, 2) }
+  expect encoded(drawn, [], options).bytes == encoded(drawn, [], Options { tolerance: 0 }).bytes
 }

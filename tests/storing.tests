@@ -100,7 +100,9 @@ test "the default options are those in the README" {
 }
 
 // The rules are proved for the calls of `encode` that return. This looks for one that doesn't.
-test "buildings of any size, anywhere on the map, are stored at any tolerance" (seed: u32) {
+test "buildings of any size, anywhere on the map, are stored at any tolerance and seam" (
+  seed: u32,
+) {
   var rng = random.new(seed), buildings = List<Building>()
   size = min(1 << rng.between(2, 32), (1 << 32) - 1)
   while buildings.size < 12 {
@@ -116,9 +118,12 @@ test "buildings of any size, anywhere on the map, are stored at any tolerance" (
   }
 
   tolerance = min(rng.below(1 << rng.below(22)), 1_000_000)
-  tiles =
-    walkmap.encode(buildings, [], Options { tolerance, buildings_per_tile: rng.between(1, 16) })
-  expect tiles.sum(tile => walkmap.decode(tile.bytes).size) == buildings.size
+  options = Options { tolerance, buildings_per_tile: rng.between(1, 16) }
+  with_seam = Options { ..options, seam: min(rng.below(1 << rng.below(22)), 1_000_000) }
+  for given in [options, with_seam] {
+    tiles = walkmap.encode(buildings, [], given)
+    expect tiles.sum(tile => walkmap.decode(tile.bytes).size) == buildings.size
+  }
 }
 
 fn squared_off(corners: [(Int, Int)]) -> List<(Int, Int)> {
