@@ -27,11 +27,23 @@ fn time_city() {
     if tolerance == 50 { time_decoding(tiles) }
   }
 
+  time_encoding("with a path to every door", map.buildings, map.footpaths + map.door_paths)
+  for seam in [2, 20] {
+    time_encoding("with a seam of {seam}", map.buildings, map.footpaths, Options { seam })
+  }
+}
+
+fn time_encoding(
+  name: Str,
+  buildings: [Building],
+  paths: [Footpath],
+  options: Options = Options {},
+) {
   start = Clock.monotonic()
-  tiles = walkmap.encode(map.buildings, map.footpaths + map.door_paths)
+  tiles = walkmap.encode(buildings, paths, options)
   took = Clock.monotonic() - start
-  bytes = F64(tiles.sum(tile => tile.bytes.size)) / F64(count)
-  Console.print("with a path to every door: {bytes.to_fixed(2)} bytes each, encoded in {took}")
+  bytes = F64(tiles.sum(tile => tile.bytes.size)) / F64(buildings.size)
+  Console.print("{name}: {bytes.to_fixed(2)} bytes each, encoded in {took}")
 }
 
 fn time_decoding(tiles: [walkmap.Tile]) {

@@ -66,9 +66,7 @@ fn find_neighbors(
     while next < finder.entries.size {
       theirs = finder.entries[next]
       next = finder.tree.next_near(next + 1, area)
-      if not theirs.room.meets(area) or is_within_seam(ours.room.union(theirs.room), seam) {
-        continue
-      }
+      if is_settled(ours.room, theirs.room, seam) { continue }
 
       (a, b) = (plots[ours.index].walls, plots[theirs.index].walls)
       standing = standing_of(a, b, seam)
@@ -83,8 +81,13 @@ fn find_neighbors(
   neighbors
 }
 
-// Any two buildings in such a box are joined, and all of their walls are party wall.
-fn is_within_seam(box: Bounds, seam: Distance) -> Bool { box.low.is_within(seam, box.high) }
+// Whether any two buildings in these boxes are apart, or else all of their walls are party wall.
+fn is_settled(a: Bounds, b: Bounds, seam: Distance) -> Bool {
+  gap_x = max(max(Int(a.low.x) - b.high.x, Int(b.low.x) - a.high.x), 0)
+  gap_y = max(max(Int(a.low.y) - b.high.y, Int(b.low.y) - a.high.y), 0)
+  both = a.union(b)
+  i128(gap_x) * gap_x + i128(gap_y) * gap_y > seam * seam or both.low.is_within(seam, both.high)
+}
 
 fn find_occupied(plots: [Plot], finder: Finder, seam: Distance) -> Set<List<Point>> {
   var occupied = Set<List<Point>>()
