@@ -8,7 +8,7 @@ pub module
 part encoding/proofs/walkmap
 
 import ./encoding/fitting { Layout }
-import ./encoding/neighborhood { Neighborhood }
+import ./encoding/neighborhood { Neighborhood, forms_stand_as_drawn }
 import ./encoding/promises { stands_for, tidying_changes_nothing }
 import ./encoding/rules { Rules }
 import ./encoding/survey { Survey }
@@ -18,6 +18,7 @@ import ./format/damage
 import ./format/tile
 import ./geometry/building
 import ./geometry/footpaths { Footpaths }
+import ./geometry/party_walls { stand_as_drawn, walls_of }
 import ./geometry/plane
 
 pub type Distance = plane.Distance
@@ -78,10 +79,12 @@ pub fn encode(buildings: [Building], paths: [Footpath], options: Options = Optio
   }
 
   // What the tiles decode to is each building once, in some order, and each keeps the rules.
+  // With a seam, so does each pair of them, whichever tiles they're in.
   claim if succeeds {
     any order: List<Int> {
       is_permutation(order, range_list(0, buildings.size))
         and stand_for(all_stored(result), order, buildings, paths, options)
+        and keep_their_standing(all_stored(result), order, buildings, options)
     }
   }
 
@@ -121,10 +124,17 @@ pub fn encode(buildings: [Building], paths: [Footpath], options: Options = Optio
   for done, part in parts {
     invariant is_permutation(written, joined(parts[..done]))
     invariant stand_for(all_stored(tiles), indexes(written), buildings, paths, options)
+    invariant (neighbors is none) == (options.seam is none)
+    invariant if neighbors is some(it) {
+      is_survey_of(it.survey, buildings, options)
+        and identical(it.rules, limits)
+        and have_their_forms(all_stored(tiles), written, it)
+    }
 
     ordered = tiling.in_writing_order(part)
+    proof no_site_comes_twice(written, ordered, parts, done, all_sites)
     layout = if edit neighbors is some(it) {
-      lay_out_among(edit it, ordered)
+      lay_out_among(edit it, buildings, ordered)
     } else {
       lay_out(buildings, ordered, limits)
     }
@@ -135,6 +145,11 @@ pub fn encode(buildings: [Building], paths: [Footpath], options: Options = Optio
   }
 
   proof permutation_map(written, all_sites, site => Int(site.index))
+  proof if neighbors is some(it) {
+    permutation_distinct(written, all_sites, site => site.index)
+    forms_keep_their_standing(all_stored(tiles), written, it, buildings, options)
+  }
+
   tiles
 }
 
@@ -162,6 +177,31 @@ spec fn stand_for(
         options.tolerance,
         options.small_courtyard_area,
       )
+  }
+}
+
+// Whether every two stored buildings stand as their drawn ones did, if a seam is set.
+spec fn keep_their_standing(
+  stored: [Building],
+  order: [Int],
+  drawn: [Building],
+  options: Options,
+) -> Bool {
+  seam = options.seam else return true
+  stored.size == order.size and every i, first in order {
+    every j, second in order {
+      i == j
+        or (0 <= first < drawn.size
+          and 0 <= second < drawn.size
+          and stand_as_drawn(
+            walls_of(drawn[first]),
+            walls_of(drawn[second]),
+            walls_of(stored[i]),
+            walls_of(stored[j]),
+            seam,
+            options.tolerance,
+          ))
+    }
   }
 }
 
@@ -228,9 +268,37 @@ fn lay_out(buildings: [Building], sites: [Site], limits: Rules) -> Layout {
   layout
 }
 
-fn lay_out_among(edit neighbors: Neighborhood, sites: [Site]) -> Layout {
+fn lay_out_among(edit neighbors: Neighborhood, buildings: [Building], sites: [Site]) -> Layout {
+  proved require every drawn in buildings { is_simple_once_tidy(drawn) }
+  proved require has_plots_of(neighbors.survey, buildings)
+    and sites.all_distinct(site => site.index)
+  proved require every site in sites { site.index < buildings.size }
+
+  claim identical(neighbors.survey, old neighbors.survey)
+    and identical(neighbors.rules, old neighbors.rules)
+  claim is_laid_out(result.stored, sites, buildings, neighbors.rules)
+  claim have_their_forms(result.stored, sites, neighbors)
+    and differ_only_at(old neighbors, neighbors, sites)
+
   var layout = Layout(neighbors.rules.tolerance)
-  for site in sites { terraces.add_to(edit layout, edit neighbors, site.index) }
+  for done, site in sites {
+    invariant identical(neighbors.survey, old neighbors.survey)
+      and identical(neighbors.rules, old neighbors.rules)
+    invariant is_laid_out(layout.stored, sites[..done], buildings, neighbors.rules)
+    invariant have_their_forms(layout.stored, sites[..done], neighbors)
+    invariant differ_only_at(old neighbors, neighbors, sites[..done])
+
+    terraces.add_to(edit layout, edit neighbors, site.index)
+    proof tidying_changes_nothing(
+      layout.stored[done],
+      buildings[site.index],
+      neighbors.survey.plots[site.index].tidy,
+      neighbors.rules.footpaths.paths,
+      neighbors.rules.tolerance,
+      neighbors.rules.small_courtyard_area,
+    )
+  }
+
   layout
 }
 

@@ -72,6 +72,8 @@ pub fn Layout.add(edit self, original: Building, rules: Rules) {
 }
 
 pub fn Layout.push(edit self, take choice: Choice) {
+  claim @stored == old @stored + [(old choice).stored]
+
   Choice { source, pose, method, stored } = take choice
   if pose.frame.grid is not :exact { @street = pose.frame.angle }
   shape = match take source {
@@ -173,6 +175,10 @@ fn Layout.fit_at(
 
 // Returns a copy that has just the same walls as a choice with its own shape.
 pub fn Layout.copy_for(self, own: Choice, original: Building, rules: Rules) -> Choice? {
+  claim if result is some(choice) {
+    choice.stored == own.stored or rules.allows(original, choice.stored)
+  }
+
   :own(shape) = own.source else return none
   if not can_be_copied(shape) { return none }
   @find_copy(Wanted(shape, own.pose.frame, own.stored.outline, 0), original.id, stored => {

@@ -1,6 +1,8 @@
 // Holds the form that each building of the map has so far, and only takes one that stands with its
 // neighbors' forms as the drawn buildings did. Any other code can only make offers.
 
+part proofs/neighborhood
+
 import ../format/frame { Frame }
 import ../geometry/building { Building }
 import ../geometry/plane { Point }
@@ -8,7 +10,7 @@ import ../geometry/standing { are_apart, stay_joined }
 import ../geometry/wall_set { WallSet }
 import ./fitting { Choice }
 import ./rules { Rules }
-import ./survey { Neighbor, Survey }
+import ./survey { Neighbor, Plot, Survey, needs_no_check }
 
 pub type Form = undecided | exact | changed(Change)
 
@@ -20,18 +22,27 @@ pub type Neighborhood {
   pub readonly rules: read Rules,
   pub readonly forms: List<Form>,
 }
+  claim are_sound(@forms, @survey, @rules)
+
+  // Any two that have forms stand as they were drawn, whether or not they're neighbors.
+  claim all_stand_as_drawn(@forms, @survey)
 
 // A building that's close to no other starts as exact, since it needn't wait for a neighbor.
 pub fn Neighborhood.new(survey: Survey, rules: Rules) -> Neighborhood {
+  claim identical(result.survey, survey) and identical(result.rules, rules)
+
   forms = List.filled_by(survey.plots.size, index => {
     if survey.is_crowded(index) { Form.undecided } else { :exact }
   })
 
+  proof unchanged_forms_stand_as_drawn(forms, survey)
   Neighborhood { survey, rules, forms }
 }
 
 // Returns the drawn walls, unless the building has been changed.
 pub fn Neighborhood.walls_of(self, index: Size) -> read WallSet {
+  claim result.walls == @forms[index].walls_on(@survey.plots[index])
+
   if @forms[index] is :changed(change) and not change.is_as_drawn { return change.walls }
   @survey.plots[index].walls
 }
@@ -55,35 +66,63 @@ pub fn Neighborhood.partner_frames(self, index: Size) -> List<Frame> {
 // Any neighbor whose form doesn't suit the drawn walls loses it, and is undecided again. Those are
 // returned.
 pub fn Neighborhood.make_exact(edit self, index: Size) -> List<Size> {
+  claim identical(@survey, old @survey) and identical(@rules, old @rules)
+
+  drawn = @survey.plots[index].walls
   var undone = List<Size>()
-  for neighbor in @survey.neighbors[index] {
-    if @clashes(index, @survey.plots[index].walls, true, neighbor) {
+  for done, neighbor in @survey.neighbors[index] {
+    invariant are_sound(@forms, @survey, @rules) and all_stand_as_drawn(@forms, @survey)
+    invariant every earlier in @survey.neighbors[index][..done] {
+      suits(@forms, @survey, index, drawn.walls, earlier.index)
+    }
+
+    if @clashes(index, drawn, true, neighbor) {
       @forms[neighbor.index] = :undecided
       undone.push(neighbor.index)
     }
   }
 
+  proof neighbors_are_enough(@forms, @survey, @rules, index, Form.exact)
   @forms[index] = :exact
   undone
 }
 
-// Returns whether the choice was taken. The rules have to allow it.
+// Returns whether the choice was taken.
 pub fn Neighborhood.offer(edit self, index: Size, take choice: Choice) -> Bool {
+  proved require index < @forms.size and is_promised(choice.stored, @survey.plots[index], @rules)
+
+  claim identical(@survey, old @survey) and identical(@rules, old @rules)
+  claim @forms.size == old @forms.size
+    and every i in 0..@forms.size { i == index or identical(@forms[i], (old @forms)[i]) }
+
+  plot = @survey.plots[index]
   if edit @forms[index] is :changed(change) and are_alike(choice.stored, change.choice.stored) {
+    proof sameness_carries_over(
+      walls_of(choice.stored),
+      walls_of(change.choice.stored),
+      change.walls_on(plot),
+    )
     change.choice = choice
     return true
   }
 
-  plot = @survey.plots[index]
   walls = WallSet.of(choice.stored)
   if not (plot.room.has(walls.bounds.low) and plot.room.has(walls.bounds.high)) { return false }
 
   is_as_drawn = are_alike(choice.stored, plot.tidy)
-  if @survey.neighbors[index].any(neighbor => @clashes(index, walls, is_as_drawn, neighbor)) {
-    return false
+  ours = if is_as_drawn { plot.walls } else { walls }
+  for done, neighbor in @survey.neighbors[index] {
+    invariant every earlier in @survey.neighbors[index][..done] {
+      suits(@forms, @survey, index, ours.walls, earlier.index)
+    }
+
+    if @clashes(index, ours, is_as_drawn, neighbor) { return false }
   }
 
-  @forms[index] = :changed(Change { choice, walls, is_as_drawn })
+  proof sameness_carries_over(walls.walls, walls.walls, walls.walls)
+  form = Form.changed(Change { choice, walls, is_as_drawn })
+  proof neighbors_are_enough(@forms, @survey, @rules, index, form)
+  @forms[index] = form
   true
 }
 
@@ -96,16 +135,31 @@ fn Neighborhood.clashes(
   is_as_drawn: Bool,
   neighbor: Neighbor,
 ) -> Bool {
-  if is_as_drawn and @is_as_drawn(neighbor.index) { return false }
-  if @has_yet_to_meet(neighbor) { return false }
+  proved require index < @forms.size and @survey.neighbors[index].has(neighbor)
+  proved require are_closed(ours.walls)
+    and (not is_as_drawn or ours.walls == @survey.plots[index].walls.walls)
+
+  claim result or suits(@forms, @survey, index, ours.walls, neighbor.index)
+
+  (seam, tolerance) = (@survey.seam, @survey.tolerance)
+  (drawn, their_drawn) = (@survey.plots[index].walls, @survey.plots[neighbor.index].walls)
+  proof drawn_walls_stand_as_drawn(drawn.walls, their_drawn.walls, seam, tolerance)
+  if (is_as_drawn and @is_as_drawn(neighbor.index)) or @has_yet_to_meet(neighbor) { return false }
+
   theirs = @walls_of(neighbor.index)
-  if not neighbor.is_joined { return not are_apart(ours, theirs, @survey.seam) }
-  (our_plot, their_plot) = (@survey.plots[index], @survey.plots[neighbor.index])
-  not stay_joined(our_plot.walls, their_plot.walls, ours, theirs, @survey.seam, @survey.tolerance)
+  if neighbor.is_joined {
+    return not stay_joined(drawn, their_drawn, ours, theirs, seam, tolerance)
+  }
+
+  if not are_apart(ours, theirs, seam) { return true }
+  proof apart_is_enough(drawn.walls, their_drawn.walls, ours.walls, theirs.walls, seam, tolerance)
+  false
 }
 
 // Whether each ring has the same corners, though it may start at a different one.
 fn are_alike(a: Building, b: Building) -> Bool {
+  claim if result { are_same(walls_of(a), walls_of(b)) } by { rotating_keeps_walls(a, b) }
+
   is_same_ring(a.outline, b.outline)
     and a.courtyards.size == b.courtyards.size
     and a.courtyards.size.all_below(i => {
@@ -114,6 +168,8 @@ fn are_alike(a: Building, b: Building) -> Bool {
 }
 
 fn is_same_ring(ring: [Point], other: [Point]) -> Bool {
+  claim if result { is_rotation(ring, other) }
+
   start = other.find(ring[0]) else return false
   split = other.size - start
   ring.size == other.size and ring[..split] == other[start..] and ring[split..] == other[..start]

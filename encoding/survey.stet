@@ -1,7 +1,9 @@
 // Finds each building's neighbors on the whole map, and how they stand as they were drawn.
 
+part proofs/survey
+
 import ../geometry/box_tree { BoxTree, z_order }
-import ../geometry/building { Building, tidied }
+import ../geometry/building { Building, is_tidied, tidied }
 import ../geometry/plane { Bounds, Distance, Point }
 import ../geometry/rings { wall }
 import ../geometry/standing { come_together, standing_of }
@@ -12,7 +14,20 @@ import ../geometry/wall_set { WallSet }
 pub data Neighbor { index: Size, is_joined: Bool, is_close: Bool }
 
 // Whatever the building comes back as, it's within `room`.
-pub data Plot { tidy: Building, walls: WallSet, room: Bounds }
+pub type Plot {
+  pub readonly tidy: Building,
+  pub readonly walls: WallSet,
+  pub readonly room: Bounds,
+}
+  claim @walls.walls == walls_of(@tidy) and is_building_in(@walls.walls, @room)
+
+fn Plot.new(drawn: Building, tolerance: Distance) -> Plot {
+  claim result.tidy == tidied(drawn) and is_tidied(drawn, result.tidy)
+
+  tidy = tidied(drawn)
+  walls = WallSet.of(tidy)
+  Plot { tidy, room: walls.bounds.grown(tolerance), walls }
+}
 
 // Two buildings aren't neighbors if they overlap, or if no change could affect how they stand.
 pub type Survey {
@@ -24,17 +39,21 @@ pub type Survey {
   // The outlines of the courtyards that have another building in them, or within the seam of them.
   pub readonly occupied: Set<List<Point>>,
 }
+  claim are_rightly_listed(@neighbors, @plots, @seam)
+  claim are_all_listed(@neighbors, @plots, @seam)
 
 // The buildings have to have no flaws.
 pub fn Survey.new(buildings: [Building], seam: Distance, tolerance: Distance) -> Survey {
-  plots = buildings.map(drawn => {
-    tidy = tidied(drawn)
-    walls = WallSet.of(tidy)
-    Plot { tidy, room: walls.bounds.grown(tolerance), walls }
-  })
+  claim result.seam == seam and result.tolerance == tolerance
+  claim result.plots.size == buildings.size and every i, plot in result.plots {
+    plot.tidy == tidied(buildings[i]) and is_tidied(buildings[i], plot.tidy)
+  }
 
+  plots = buildings.map(drawn => Plot(drawn, tolerance))
   finder = Finder(plots)
-  neighbors = find_neighbors(plots, finder, seam, tolerance)
+  links = find_links(plots, finder, seam, tolerance)
+  neighbors = from_each_end(links, plots.size)
+  proof links_make_neighbors(links, neighbors, finder.entries, plots, seam)
   occupied = find_occupied(plots, finder, seam)
   Survey { seam, tolerance, plots, neighbors, occupied }
 }
@@ -45,37 +64,115 @@ data Entry { index: Size, room: Bounds }
 
 // Looks plots up by where they are.
 type Finder { entries: List<Entry>, tree: BoxTree }
+  claim @tree.count == @entries.size
+  claim every i, entry in @entries { @tree.box_around(i).surrounds(entry.room) }
 
 fn Finder.new(plots: [Plot]) -> Finder {
+  claim are_entries_of(result.entries, plots)
+
   var entries = List.filled_by(plots.size, index => Entry { index, room: plots[index].room })
   entries.sort_by_int(entry => z_order(entry.room.center()))
   tree = BoxTree.new(entries.size, i => entries[i].room)
   Finder { entries, tree }
 }
 
-fn find_neighbors(
+// The second building is a neighbor of the first.
+data Link { first: Size, second: Neighbor }
+
+// Each two are linked once, from the one whose entry is earlier.
+fn find_links(plots: [Plot], finder: Finder, seam: Distance, tolerance: Distance) -> List<Link> {
+  proved require are_entries_of(finder.entries, plots)
+
+  claim every link in result { is_right(link, plots, seam) }
+  claim are_linked(result, finder.entries, finder.entries.size, plots, seam)
+
+  var links = List<Link>()
+  for done in 0..finder.entries.size {
+    invariant every link in links { is_right(link, plots, seam) }
+    invariant are_linked(links, finder.entries, done, plots, seam)
+
+    add_links(edit links, done, plots, finder, seam, tolerance)
+  }
+
+  links
+}
+
+fn add_links(
+  edit links: List<Link>,
+  entry: Size,
   plots: [Plot],
   finder: Finder,
   seam: Distance,
   tolerance: Distance,
-) -> List<List<Neighbor>> {
-  var neighbors = List.filled(plots.size, List<Neighbor>())
-  for done, ours in finder.entries {
-    area = ours.room.grown(seam)
-    var next = finder.tree.next_near(done + 1, area)
-    while next < finder.entries.size {
-      theirs = finder.entries[next]
-      next = finder.tree.next_near(next + 1, area)
-      if is_settled(ours.room, theirs.room, seam) { continue }
+) {
+  proved require entry < finder.entries.size and are_entries_of(finder.entries, plots)
 
-      (a, b) = (plots[ours.index].walls, plots[theirs.index].walls)
-      standing = standing_of(a, b, seam)
-      if standing is :overlapping { continue }
-      is_joined = standing is :joined
-      is_close = is_joined or come_together(a, b, seam + 2 * tolerance)
-      neighbors[ours.index].push(Neighbor { index: theirs.index, is_joined, is_close })
-      neighbors[theirs.index].push(Neighbor { index: ours.index, is_joined, is_close })
+  claim every link in old links { links.has(link) }
+  claim every link in links { (old links).has(link) or is_right(link, plots, seam) }
+  claim every later in entry + 1..finder.entries.size {
+    is_linked(links, finder.entries[entry].index, finder.entries[later].index, plots, seam)
+  }
+
+  ours = finder.entries[entry]
+  area = ours.room.grown(seam)
+  prove every i, theirs in finder.entries {
+    finder.tree.box_around(i).meets(area) or are_settled(ours.room, theirs.room, seam)
+  } by {
+    settling_is_mutual(ours.room, theirs.room, seam)
+  }
+
+  var next = finder.tree.next_near(entry + 1, area)
+  while next < finder.entries.size {
+    invariant entry < next <= finder.entries.size and every link in old links { links.has(link) }
+    invariant every link in links { (old links).has(link) or is_right(link, plots, seam) }
+    invariant every later in entry + 1..next {
+      is_linked(links, ours.index, finder.entries[later].index, plots, seam)
     }
+
+    theirs = finder.entries[next]
+    if not is_settled(ours.room, theirs.room, seam)
+        and neighbor_of(ours.index, theirs.index, plots, seam, tolerance) is some(second) {
+      links.push(Link { first: ours.index, second })
+    }
+
+    next = finder.tree.next_near(next + 1, area)
+  }
+}
+
+// Returns none if the two overlap.
+fn neighbor_of(
+  first: Size,
+  index: Size,
+  plots: [Plot],
+  seam: Distance,
+  tolerance: Distance,
+) -> Neighbor? {
+  claim if result is some(second) {
+    second.index == index and is_right(Link { first, second }, plots, seam)
+  } else {
+    overlap(plots[first].walls.walls, plots[index].walls.walls, seam)
+  }
+
+  (a, b) = (plots[first].walls, plots[index].walls)
+  standing = standing_of(a, b, seam)
+  if standing is :overlapping { return none }
+  is_joined = standing is :joined
+  Neighbor { index, is_joined, is_close: is_joined or come_together(a, b, seam + 2 * tolerance) }
+}
+
+fn Link.reversed(self) -> Link {
+  Link { first: @second.index, second: Neighbor { ..@second, index: @first } }
+}
+
+fn from_each_end(links: [Link], count: Size) -> List<List<Neighbor>> {
+  claim result.size == count and holds_just(result, links)
+
+  var neighbors = List.filled(count, List<Neighbor>())
+  for done, link in links {
+    invariant neighbors.size == count and holds_just(neighbors, links[..done])
+
+    neighbors[link.first].push(link.second)
+    neighbors[link.second.index].push(link.reversed().second)
   }
 
   neighbors
@@ -83,6 +180,8 @@ fn find_neighbors(
 
 // Whether any two buildings in these boxes are apart, or else all of their walls are party wall.
 fn is_settled(a: Bounds, b: Bounds, seam: Distance) -> Bool {
+  claim result == are_settled(a, b, seam)
+
   gap_x = max(max(Int(a.low.x) - b.high.x, Int(b.low.x) - a.high.x), 0)
   gap_y = max(max(Int(a.low.y) - b.high.y, Int(b.low.y) - a.high.y), 0)
   both = a.union(b)

@@ -7,16 +7,20 @@
 import math { pi }
 import ../format/frame { Angle, angle_count, snapped }
 import ../format/tile { turn_between }
-import ../geometry/building { Building }
+import ../geometry/building { Building, has_simple_rings }
+import ../geometry/proofs/neighbors { rotating_keeps_walls }
 import ./fitting { Layout, exactly }
 import ./joining
-import ./neighborhood { Neighborhood }
+import ./neighborhood { Neighborhood, is_promised }
+import ./promises { same_corners_are_as_drawn }
 import ./rules { Rules }
 import ./smoothing { without_stairs }
 import ./squaring { main_direction }
 import ./survey { Plot, Survey }
 
 pub fn fit_close_buildings(survey: Survey, rules: Rules) -> Neighborhood {
+  claim identical(result.survey, survey) and identical(result.rules, rules)
+
   var neighborhood = Neighborhood(survey, rules)
   directions = List.filled_by(survey.plots.size, index => {
     if survey.is_crowded(index) { direction_of(survey.plots[index].tidy, rules) } else { none }
@@ -121,6 +125,22 @@ fn fit_the_rest(edit neighborhood: Neighborhood, angles: [Angle]) {
 
 // Adds a building to its tile, in the cheapest form that its neighbors allow.
 pub fn add_to(edit layout: Layout, edit neighborhood: Neighborhood, index: Size) {
+  proved require index < neighborhood.forms.size
+
+  claim identical(neighborhood.survey, old neighborhood.survey)
+    and identical(neighborhood.rules, old neighborhood.rules)
+  claim every i in 0..old neighborhood.forms.size {
+    i == index or identical(neighborhood.forms[i], (old neighborhood.forms)[i])
+  }
+
+  // What's added has the walls that its neighbors were checked against, and keeps the other rules.
+  spec count = old layout.stored.size
+  claim layout.stored.size == count + 1 and layout.stored[..count] == old layout.stored
+  claim neighborhood.has_form(index, layout.stored[count])
+  claim if has_simple_rings(neighborhood.survey.plots[index].tidy) {
+    is_promised(layout.stored[count], neighborhood.survey.plots[index], neighborhood.rules)
+  }
+
   (original, rules) = (neighborhood.survey.plots[index].tidy, neighborhood.rules)
   cheaper = match neighborhood.forms[index] {
     :changed(change) => layout.copy_for(change.choice, original, rules)
@@ -128,9 +148,15 @@ pub fn add_to(edit layout: Layout, edit neighborhood: Neighborhood, index: Size)
   }
 
   if take cheaper is some(choice) { _ = neighborhood.offer(index, choice) }
-  layout.push(match neighborhood.forms[index] {
-    :exact => exactly(original, layout.step)
-    :changed(change) => change.choice
+  match neighborhood.forms[index] {
+    :changed(change) => layout.push(change.choice)
+    :exact => {
+      choice = exactly(original, layout.step)
+      proof same_corners_are_as_drawn(choice.stored, original)
+      proof rotating_keeps_walls(choice.stored, original)
+      layout.push(choice)
+    }
+
     :undecided => panic("every building has a form by now")
-  })
+  }
 }

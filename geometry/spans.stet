@@ -1,6 +1,8 @@
 // Finds which part of a wall is near another. Its ends are seldom at whole coordinates, so floats
 // make a guess, and whatever relies on a guess tests it with integers.
 
+part proofs/spans
+
 import ./plane { Point, Reach, Segment }
 
 // A place on a wall is counted in this many equal parts of it.
@@ -15,6 +17,8 @@ pub const whole_wall = Span { from: 0, to: parts }
 
 // Returns the point that's nearest to a place on the wall, which is less than 1 from it.
 pub fn rounded_at(wall: Segment, place: Place) -> Point {
+  claim is_rounded(result, wall, place)
+
   Point {
     x: rounded_between(wall.from.x, wall.to.x, place),
     y: rounded_between(wall.from.y, wall.to.y, place),
@@ -26,19 +30,35 @@ fn rounded_between(from: i32, to: i32, place: Place) -> i32 {
 }
 
 pub fn Span.rounded_on(self, wall: Segment) -> Segment {
+  claim @is_near(wall, result, 1) and @is_followed_by(wall, result) by {
+    rounding_is_close(wall, self, result)
+  }
+
   Segment { from: rounded_at(wall, @from), to: rounded_at(wall, @to) }
 }
 
-// Whether `holds` is true of each part of a wall that the spans leave out, taken with its ends.
-pub inline fn all_gaps(take spans: List<Span>, holds: fn(Span) -> Bool) -> Bool {
+// Returns the parts of a wall that the spans leave out, each with its ends.
+pub fn gaps_between(take spans: List<Span>) -> List<Span> {
+  claim every at: Fraction {
+    (old spans).any(it => it.has(at)) or result.any(it => it.has(at))
+  }
+
+  spec given = spans
   spans.sort_by(span => span.from)
-  var done: Place = 0
+  var gaps = List<Span>(), done: Place = 0
   for span in spans {
-    if done < span.from and not holds(Span { from: done, to: span.from }) { return false }
+    invariant every at: Fraction {
+      if done > 0 and at.part * parts <= done * at.whole {
+        given.any(it => it.has(at)) or gaps.any(it => it.has(at))
+      }
+    }
+
+    if done < span.from { gaps.push(Span { from: done, to: span.from }) }
     done = max(done, span.to)
   }
 
-  done == parts or holds(Span { from: done, to: parts })
+  if done < parts { gaps.push(Span { from: done, to: parts }) }
+  gaps
 }
 
 // Returns the spans in order, with any that overlap made into one.
@@ -59,6 +79,9 @@ pub fn merged(take spans: List<Span>) -> List<Span> {
 // Whether a place on the wall is within `distance` of the other. True is always right, and so is
 // false unless the distance times the other's length is over 2^43.
 pub fn is_near_at(wall: Segment, place: Place, other: Segment, distance: Reach) -> Bool {
+  claim if result { is_near(spot_at(wall, place), other, distance) }
+
+  proof measuring_to_the_ends(spot_at(wall, place), other, distance)
   (ux, uy) = (Int(other.to.x) - other.from.x, Int(other.to.y) - other.from.y)
   wx = (Int(wall.from.x) - other.from.x) * parts + (Int(wall.to.x) - wall.from.x) * place
   wy = (Int(wall.from.y) - other.from.y) * parts + (Int(wall.to.y) - wall.from.y) * place
@@ -71,22 +94,42 @@ pub fn is_near_at(wall: Segment, place: Place, other: Segment, distance: Reach) 
   }
 
   area = Int.of(i128(ux) * wy - i128(uy) * wx) else return false
-  squared(area) <= (length_squared.checked_mul(limit) else return true)
+  if length_squared.checked_mul(limit) is none or squared(area) > length_squared * limit {
+    return false
+  }
+
+  proof measuring_to_the_foot(spot_at(wall, place), other, wx, wy, distance)
+  true
 }
 
 inline fn squared(number: Int) -> i128 { i128(number) * number }
 
+pub fn is_all_near(wall: Segment, other: Segment, distance: Reach) -> Bool {
+  claim if result { whole_wall.is_near(wall, other, distance) } by {
+    corners_are_places(wall, other, distance)
+    ends_are_enough(wall, whole_wall, other, distance)
+  }
+
+  other.is_within(distance, wall.from) and other.is_within(distance, wall.to)
+}
+
 // Returns a span of the wall that's all within `distance` of the other. It's nearly always the
 // longest that there is, to within a small fraction of a unit.
 pub fn span_near(wall: Segment, other: Segment, distance: Reach) -> Span? {
+  claim if result is some(span) { span.is_near(wall, other, distance) } by {
+    if result is some(span) { ends_are_enough(wall, span, other, distance) }
+  }
+
+  proof corners_are_places(wall, other, distance)
   (has_start, has_end) = (other.is_within(distance, wall.from), other.is_within(distance, wall.to))
   if has_start and has_end { return whole_wall }
 
   // The points that are near a segment form a convex set, so the two ends decide.
   guess = guess_span(wall, other, distance)
-  from = if has_start { 0 } else { confirmed(guess?.from, wall, other, distance) else parts }
-  to = if has_end { parts } else { confirmed(guess?.to, wall, other, distance) else 0 }
-  if from <= to { Span { from, to } } else { none }
+  from = if has_start { some(Place(0)) } else { confirmed(guess?.from, wall, other, distance) }
+  to = if has_end { some(Place(parts)) } else { confirmed(guess?.to, wall, other, distance) }
+  (first, last) = (try (from else to), try (to else from))
+  Span { from: min(first, last), to: max(first, last) }
 }
 
 fn confirmed(guess: Place?, wall: Segment, other: Segment, distance: Reach) -> Place? {

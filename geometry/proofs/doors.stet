@@ -140,7 +140,7 @@ proof fn box_is_in_disk(u: Int, v: Int, x: Int, y: Int, radius: Int, scale: Int)
   prove u * u <= (scale * x) * (scale * x) and v * v <= (scale * y) * (scale * y)
 }
 
-proof fn distances_add_up(a: Position, b: Position, first: Int, c: Position, second: Int) {
+pub proof fn distances_add_up(a: Position, b: Position, first: Int, c: Position, second: Int) {
   require first >= 0, second >= 0, are_within(a, b, first), are_within(b, c, second)
 
   claim are_within(a, c, first + second)

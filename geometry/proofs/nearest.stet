@@ -71,7 +71,15 @@ proof fn best_is_within(ux: Int, uy: Int, wx: Int, wy: Int, part: Int, whole: In
   if 0 < foot < end { foot_is_within(ux, uy, wx, wy, part, whole, distance) }
 }
 
-proof fn foot_is_within(ux: Int, uy: Int, wx: Int, wy: Int, part: Int, whole: Int, distance: Int) {
+pub proof fn foot_is_within(
+  ux: Int,
+  uy: Int,
+  wx: Int,
+  wy: Int,
+  part: Int,
+  whole: Int,
+  distance: Int,
+) {
   spec area = ux * wy - uy * wx
 
   require part == ux * wx + uy * wy, whole == ux * ux + uy * uy

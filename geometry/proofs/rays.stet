@@ -25,7 +25,7 @@ pub proof fn only_one_counts(ring: [Point], spot: Position, first: Int, end: Int
   if end > first + 1 { only_one_counts(ring, spot, first, end - 1) }
 }
 
-proof fn spot_in_line_and_box(spot: Position, this: Segment) {
+pub proof fn spot_in_line_and_box(spot: Position, this: Segment) {
   claim is_near(spot, this, 0) == (turn_to_spot(this, spot) == 0 and is_in(spot, this.bounds()))
 
   (dx, dy) = (this.to.x - this.from.x, this.to.y - this.from.y)
@@ -155,7 +155,7 @@ pub proof fn beyond_the_box(ring: [Point], bounds: Bounds, spot: Position) {
   }
 }
 
-spec fn is_above(corner: Point, spot: Position) -> Bool { corner.y * spot.scale > spot.y }
+pub spec fn is_above(corner: Point, spot: Position) -> Bool { corner.y * spot.scale > spot.y }
 
 pub proof fn boxes_apart(a: [Point], a_box: Bounds, b: [Point], b_box: Bounds) {
   require every corner in a { a_box.has(corner) }

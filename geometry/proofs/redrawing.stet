@@ -136,7 +136,7 @@ proof fn two_steps(spot: Position, middle: [Point], first: Int, ring: [Point], s
   }
 }
 
-proof fn one_step_is_none(a: Position, b: Position, first: Int, c: Position, second: Int) {
+pub proof fn one_step_is_none(a: Position, b: Position, first: Int, c: Position, second: Int) {
   require first == 0 or second == 0, are_within(a, b, first), are_within(b, c, second)
 
   claim are_within(a, c, first + second)

@@ -33,7 +33,7 @@ pub proof fn path_stays_on_its_side(ring: [Point], line: Segment, distance: Int,
   )
 }
 
-proof fn on_wall_and_path(this: Segment, line: Segment, distance: Int, spot: Position) {
+pub proof fn on_wall_and_path(this: Segment, line: Segment, distance: Int, spot: Position) {
   require is_near(spot, line, distance)
 
   claim if is_near(spot, this, 0) { come_within(this, line, distance) }
@@ -61,6 +61,18 @@ pub proof fn same_place(a: Position, b: Position, other: Position, distance: Int
   multiply_both_sides(a.y * b.scale, b.y * a.scale, other.scale)
   scaling_keeps_length(x, y, distance * a.scale * other.scale, b.scale)
   scaling_keeps_length(u, v, distance * b.scale * other.scale, a.scale)
+}
+
+pub proof fn same_spot_is_as_near(a: Position, b: Position, line: Segment, distance: Int) {
+  require are_within(a, b, 0)
+
+  claim if is_near(a, line, distance) { is_near(b, line, distance) }
+
+  prove every at: Fraction {
+    if are_within(a, along(line, at), distance) { are_within(b, along(line, at), distance) }
+  } by {
+    same_place(a, b, along(line, at), distance)
+  }
 }
 
 pub proof fn no_length(x: Int, y: Int) { claim is_no_longer(x, y, 0) == (x == 0 and y == 0) }
@@ -101,7 +113,7 @@ spec fn names_one_point(pair: Pair, this: Segment, start: Point, spot: Position)
 }
 
 // A path is convex, so the whole way is on it.
-proof fn way_is_clear(this: Segment, line: Segment, distance: Int, spot: Position) {
+pub proof fn way_is_clear(this: Segment, line: Segment, distance: Int, spot: Position) {
   require distance >= 0, is_near(spot, line, distance), not come_within(this, line, distance)
 
   spec pair = meeting(this, line.from, spot)
@@ -156,7 +168,7 @@ proof fn shrinking_is_no_longer(x: Int, y: Int, length: Int, part: Int, whole: I
 }
 
 // The strip is what lies due east of the way.
-spec fn is_in_strip(corner: Point, start: Point, spot: Position) -> Bool {
+pub spec fn is_in_strip(corner: Point, start: Point, spot: Position) -> Bool {
   is_beside(
     (corner.y - start.y) * spot.scale,
     spot.y - start.y * spot.scale,
@@ -172,12 +184,12 @@ spec fn passes_east(from: Int, to: Int, height: Int, leftward: Int) -> Bool {
   (from <= height < to and leftward > 0) or (to <= height < from and leftward < 0)
 }
 
-spec fn changes_at_the_strip(this: Segment, start: Point, spot: Position) -> Bool {
+pub spec fn changes_at_the_strip(this: Segment, start: Point, spot: Position) -> Bool {
   (is_east_of(this, position_of(start)) != is_east_of(this, spot))
     == (is_in_strip(this.from, start, spot) != is_in_strip(this.to, start, spot))
 }
 
-proof fn clear_way_is_enough(this: Segment, start: Point, spot: Position) {
+pub proof fn clear_way_is_enough(this: Segment, start: Point, spot: Position) {
   require not is_blocked(meeting(this, start, spot))
 
   claim changes_at_the_strip(this, start, spot)

@@ -88,7 +88,7 @@ spec fn is_chain(walls: [Segment]) -> Bool {
 spec fn end_at(part: Int) -> Fraction { Fraction { part: part.clamp(0, 1), whole: 1 } }
 
 // This is positive if the fraction is further along the first segment than the pair's point is.
-spec fn lead(pair: Pair, at: Fraction) -> Int { at.part * pair.whole() - pair.a_to * at.whole }
+pub spec fn lead(pair: Pair, at: Fraction) -> Int { at.part * pair.whole() - pair.a_to * at.whole }
 
 proof fn ends_are_extreme(other: Fraction, at: Fraction) {
   claim lead(pair_at(end_at(0), other), at) >= 0 and lead(pair_at(end_at(1), other), at) <= 0
@@ -165,7 +165,7 @@ proof fn walk_passes(
   }
 }
 
-proof fn between_close_pairs(
+pub proof fn between_close_pairs(
   a: Segment,
   b: Segment,
   distance: Int,
