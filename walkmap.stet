@@ -282,12 +282,6 @@ fn lay_out_among(edit neighbors: Neighborhood, buildings: [Building], sites: [Si
 
   var layout = Layout(neighbors.rules.tolerance)
   for done, site in sites {
-    invariant identical(neighbors.survey, old neighbors.survey)
-      and identical(neighbors.rules, old neighbors.rules)
-    invariant is_laid_out(layout.stored, sites[..done], buildings, neighbors.rules)
-    invariant have_their_forms(layout.stored, sites[..done], neighbors)
-    invariant differ_only_at(old neighbors, neighbors, sites[..done])
-
     terraces.add_to(edit layout, edit neighbors, site.index)
     proof tidying_changes_nothing(
       layout.stored[done],

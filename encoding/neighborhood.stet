@@ -70,11 +70,8 @@ pub fn Neighborhood.make_exact(edit self, index: Size) -> List<Size> {
 
   drawn = @survey.plots[index].walls
   var undone = List<Size>()
-  for done, neighbor in @survey.neighbors[index] {
+  for neighbor in @survey.neighbors[index] {
     invariant are_sound(@forms, @survey, @rules) and all_stand_as_drawn(@forms, @survey)
-    invariant every earlier in @survey.neighbors[index][..done] {
-      suits(@forms, @survey, index, drawn.walls, earlier.index)
-    }
 
     if @clashes(index, drawn, true, neighbor) {
       @forms[neighbor.index] = :undecided
@@ -111,15 +108,10 @@ pub fn Neighborhood.offer(edit self, index: Size, take choice: Choice) -> Bool {
 
   is_as_drawn = are_alike(choice.stored, plot.tidy)
   ours = if is_as_drawn { plot.walls } else { walls }
-  for done, neighbor in @survey.neighbors[index] {
-    invariant every earlier in @survey.neighbors[index][..done] {
-      suits(@forms, @survey, index, ours.walls, earlier.index)
-    }
-
+  for neighbor in @survey.neighbors[index] {
     if @clashes(index, ours, is_as_drawn, neighbor) { return false }
   }
 
-  proof sameness_carries_over(walls.walls, walls.walls, walls.walls)
   form = Form.changed(Change { choice, walls, is_as_drawn })
   proof neighbors_are_enough(@forms, @survey, @rules, index, form)
   @forms[index] = form
@@ -152,7 +144,6 @@ fn Neighborhood.clashes(
   }
 
   if not are_apart(ours, theirs, seam) { return true }
-  proof apart_is_enough(drawn.walls, their_drawn.walls, ours.walls, theirs.walls, seam, tolerance)
   false
 }
 

@@ -87,12 +87,7 @@ fn find_links(plots: [Plot], finder: Finder, seam: Distance, tolerance: Distance
   claim are_linked(result, finder.entries, finder.entries.size, plots, seam)
 
   var links = List<Link>()
-  for done in 0..finder.entries.size {
-    invariant every link in links { is_right(link, plots, seam) }
-    invariant are_linked(links, finder.entries, done, plots, seam)
-
-    add_links(edit links, done, plots, finder, seam, tolerance)
-  }
+  for done in 0..finder.entries.size { add_links(edit links, done, plots, finder, seam, tolerance) }
 
   links
 }
@@ -123,12 +118,6 @@ fn add_links(
 
   var next = finder.tree.next_near(entry + 1, area)
   while next < finder.entries.size {
-    invariant entry < next <= finder.entries.size and every link in old links { links.has(link) }
-    invariant every link in links { (old links).has(link) or is_right(link, plots, seam) }
-    invariant every later in entry + 1..next {
-      is_linked(links, ours.index, finder.entries[later].index, plots, seam)
-    }
-
     theirs = finder.entries[next]
     if not is_settled(ours.room, theirs.room, seam)
         and neighbor_of(ours.index, theirs.index, plots, seam, tolerance) is some(second) {

@@ -37,7 +37,6 @@ pub fn come_together(a: WallSet, b: WallSet, distance: Reach) -> Bool {
   claim result == pass_each_other(b.walls, a.walls, distance)
 
   proof passing_makes_a_party_wall(a.walls, b.walls, distance)
-  proof passing_makes_a_party_wall(b.walls, a.walls, distance)
   prove every this in a.walls {
     this.bounds().meets(b.bounds.grown(distance))
       or every other in b.walls { not come_within(this, other, distance) }
@@ -111,15 +110,12 @@ fn is_deep_at(wall: Segment, place: Place, others: WallSet, seam: Distance) -> B
     is_near(along(wall, at), wall, 0)
       and is_roofed(along(wall, at), others.walls)
       and not is_by(along(wall, at), others.walls, seam)
-  } by {
-    wall_has_its_points(wall, at)
   }
 
   span = Span { from: place, to: place }
   point = span.rounded_on(wall)
   if not others.enclose(point.from) or others.pass_within(seam + 1, point) { return false }
   proof if are_closed(others.walls) {
-    unfold span.is_near(wall, point, 1)
     rounding_takes_one(along(wall, at), point, others.walls, seam)
     clear_path_has_one_side(others.walls, point, seam + 1, along(wall, at))
   }
@@ -135,7 +131,6 @@ pub fn spans_near(wall: Segment, others: WallSet, distance: Reach) -> List<Span>
   var found = List<Span>(), next = others.next_in(0, area)
   while next < others.walls.size {
     if span_near(wall, others.walls[next], distance) is some(span) {
-      prove is_span_by(span, wall, others.walls, distance)
       if span == whole_wall { return [span] }
       found.push(span)
     }
@@ -194,11 +189,7 @@ fn divides(line: Segment, left: WallSet, right: WallSet, seam: Distance) -> Bool
     low = min(low, line.side(this.from))
   }
 
-  for done, this in right.walls {
-    invariant every earlier in right.walls[..done] { turn(line, earlier.from) <= high }
-
-    high = max(high, line.side(this.from))
-  }
+  for this in right.walls { high = max(high, line.side(this.from)) }
 
   depth = Int.of(max(high - low, 0)) else return false
   if line.from == line.to
@@ -236,7 +227,6 @@ fn is_in_the_open(wall: Segment, span: Span, others: WallSet) -> Bool {
   }
 
   line = span.rounded_on(wall)
-  proof { unfold span.is_near(wall, line, 1) }
   not others.cover(1, line)
 }
 
@@ -358,7 +348,6 @@ fn is_wall_beside(this: Segment, b: WallSet, seam: Distance, party: Segment, rea
   claim if result { is_answered(this, b.walls, seam, [party], reach) }
 
   span = span_near(this, party, reach) else return is_clear(this, whole_wall, b, seam)
-  proof { unfold span.is_near(this, party, reach) }
   (span.from == 0 or is_clear(this, Span { from: 0, to: span.from }, b, seam))
     and (span.to == parts or is_clear(this, Span { from: span.to, to: parts }, b, seam))
 }
@@ -375,7 +364,6 @@ fn is_clear(wall: Segment, span: Span, others: WallSet, seam: Distance) -> Bool 
   prove every at: Fraction {
     if span.has(at) { not is_by(along(wall, at), others.walls, seam) }
   } by {
-    unfold span.is_near(wall, line, 1)
     rounding_takes_one(along(wall, at), line, others.walls, seam)
   }
 

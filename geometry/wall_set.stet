@@ -4,7 +4,7 @@
 import ./box_tree { BoxTree }
 import ./building { Building }
 import ./exact { Position, come_within, is_east_of, is_near, position_of }
-import ./party_walls { is_by, is_roofed, ring_walls, walls_of }
+import ./party_walls { is_roofed, ring_walls, walls_of }
 import ./plane { Bounds, Point, Reach, Segment }
 import ./proofs/closed {
   are_closed, are_in, buildings_are_closed, clear_path_has_one_side, roof_stays_in_its_box,

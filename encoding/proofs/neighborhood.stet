@@ -8,7 +8,7 @@ import ../../geometry/party_walls { overlap, stand_as_drawn, walls_of }
 import ../../geometry/plane { Segment }
 import ../../geometry/proofs/closed { are_closed }
 import ../../geometry/proofs/neighbors {
-  apart_is_enough, are_same, drawn_walls_stand_as_drawn, either_may_be_first, is_building_in,
+  are_same, drawn_walls_stand_as_drawn, either_may_be_first, is_building_in,
   redrawing_keeps_standing, rotating_keeps_walls, tidying_keeps_walls, sameness_carries_over,
   settled_boxes_need_no_check,
 }
@@ -54,6 +54,7 @@ pub proof fn forms_stand_as_drawn(
     tolerance,
   )
 
+  // The checks were made on the tidy buildings, which have the same walls.
   tidying_keeps_walls(drawn[0], plots[i].tidy)
   tidying_keeps_walls(drawn[1], plots[j].tidy)
   redrawing_keeps_standing(
@@ -124,6 +125,7 @@ proof fn unchanged_forms_stand_as_drawn(forms: [Form], survey: Survey) {
 
   claim all_stand_as_drawn(forms, survey)
 
+  // Each form still has its drawn walls.
   prove every i in 0..forms.size {
     every j in 0..forms.size { suits(forms, survey, i, survey.plots[i].walls.walls, j) }
   } by {

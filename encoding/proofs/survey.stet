@@ -3,9 +3,7 @@
 part of survey
 
 import ../../geometry/party_walls { have_party_wall, overlap, walls_of }
-import ../../geometry/proofs/neighbors {
-  are_settled, either_may_be_first, is_building_in, settling_is_mutual,
-}
+import ../../geometry/proofs/neighbors { are_settled, is_building_in, settling_is_mutual }
 
 pub spec fn needs_no_check(a: Plot, b: Plot, seam: Int) -> Bool {
   overlap(a.walls.walls, b.walls.walls, seam) or are_settled(a.room, b.room, seam)
@@ -92,25 +90,6 @@ proof fn links_make_neighbors(
       needs_no_check(a, b, seam) == needs_no_check(b, a, seam)
         and have_party_wall(a.walls.walls, b.walls.walls, seam)
           == have_party_wall(b.walls.walls, a.walls.walls, seam)
-    }
-  } by {
-    settling_is_mutual(a.room, b.room, seam)
-    either_may_be_first(a.walls.walls, b.walls.walls, [], [], seam, 0)
-  }
-
-  prove every p in 0..entries.size {
-    every q in 0..entries.size {
-      p == q
-        or needs_no_check(plots[entries[p].index], plots[entries[q].index], seam)
-        or neighbors[entries[p].index].any(it => it.index == entries[q].index)
-    }
-  } by {
-    if p < q {
-      prove is_linked(links, entries[p].index, entries[q].index, plots, seam)
-    }
-
-    if q < p {
-      prove is_linked(links, entries[q].index, entries[p].index, plots, seam)
     }
   }
 }

@@ -65,10 +65,7 @@ proof fn no_site_comes_twice(
 
   rest = joined(parts[done + 1..])
   prove parts == parts[..done] + [parts[done]] + parts[done + 1..]
-  prove joined(parts) == joined(parts[..done]) + parts[done] + rest
   prove is_permutation(written + ordered + rest, all)
-  prove every i, site in all { site.index == i }
-  permutation_distinct(written + ordered + rest, all, site => site.index)
 }
 
 proof fn forms_keep_their_standing(

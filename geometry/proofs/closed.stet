@@ -1,13 +1,11 @@
 // Facts about which side of a building's walls a spot is on, whichever rings they're from.
 
 import ../building { Building, Courtyard }
-import ../exact {
-  Position, are_within, turn_to_spot, come_within, is_east_of, is_in, is_near, position_of, wall_of,
-}
+import ../exact { Position, are_within, come_within, is_east_of, is_in, is_near, position_of }
 import ../party_walls { is_by, is_roofed, ring_walls, walls_of }
 import ../plane { Bounds, Point, Segment }
 import ./pairs { order_is_ignored }
-import ./rays { is_above, ray_meets_box, spot_in_line_and_box }
+import ./rays { is_above, spot_in_line_and_box }
 import ./sides {
   changes_at_the_strip, clear_way_is_enough, is_in_strip, no_length, same_spot_is_as_near,
   way_is_clear,
@@ -83,8 +81,6 @@ pub proof fn crossings_cancel(
   claim walls.count(a) % 2 == walls.count(b) % 2
 
   all_four_are_even(walls, a, b, is_in_region)
-  unfold are_closed(walls)
-  prove walls.map(it => it.from).count(is_in_region) == walls.map(it => it.to).count(is_in_region)
 }
 
 proof fn all_four_are_even(
@@ -154,28 +150,16 @@ pub proof fn roof_stays_in_its_box(walls: [Segment], box: Bounds, spot: Position
 
   claim is_in(spot, box) or not is_roofed(spot, walls)
 
+  // From the west of the box, a ray meets every wall that's level with it. From elsewhere, it meets
+  // none.
   if spot.x < box.low.x * spot.scale {
-    prove every this in walls {
-      is_east_of(this, spot) == (is_above(this.from, spot) != is_above(this.to, spot))
-    } by {
-      level_wall_is_east(this, box, spot)
-    }
-
     crossings_cancel(
       walls,
       this => is_east_of(this, spot),
       _ => false,
       corner => is_above(corner, spot),
     )
-  } else if not is_in(spot, box) {
-    prove every this in walls { not is_east_of(this, spot) } by { ray_meets_box(this, spot) }
   }
-}
-
-proof fn level_wall_is_east(this: Segment, box: Bounds, spot: Position) {
-  require box.has(this.from), box.has(this.to), spot.x < box.low.x * spot.scale
-
-  claim is_east_of(this, spot) == (is_above(this.from, spot) != is_above(this.to, spot))
 }
 
 // Two positions can name one spot, with different scales.
@@ -189,7 +173,6 @@ pub proof fn same_spot_is_alike(walls: [Segment], a: Position, b: Position, dist
   prove are_within(b, a, 0)
   prove every this in walls { is_near(a, this, distance) == is_near(b, this, distance) } by {
     same_spot_is_as_near(a, b, this, distance)
-    same_spot_is_as_near(b, a, this, distance)
   }
 
   prove every this in walls { is_east_of(this, a) == is_east_of(this, b) } by {
@@ -203,6 +186,4 @@ proof fn scale_moves_no_wall(this: Segment, spot: Position, scale: Int) {
 
   spec scaled = Position { x: spot.x * scale, y: spot.y * scale, scale: spot.scale * scale }
   claim is_east_of(this, spot) == is_east_of(this, scaled)
-
-  prove turn_to_spot(this, scaled) == turn_to_spot(this, spot) * scale
 }

@@ -1,9 +1,7 @@
 // Why two buildings don't overlap if neither reaches more than the seam past the other, in some
 // direction. A ray that goes that way from a spot under a roof has to meet a wall within the seam.
 
-import ../exact {
-  Fraction, Position, along, are_within, is_east_of, is_near, is_no_longer, turn, turn_to_spot,
-}
+import ../exact { Fraction, Position, along, are_within, is_east_of, is_near, is_no_longer, turn }
 import ../party_walls { is_by, is_roofed, overlap, reaches_under }
 import ../plane { Point, Segment }
 import ./closed { are_closed, crossings_cancel, ends_are_starts, same_spot_is_alike }
@@ -39,8 +37,6 @@ pub proof fn divided_walls_keep_out(
   claim not overlap(left, right, seam)
 
   offset = x * line.from.x + y * line.from.y
-  prove every corner: Point { turn(line, corner) == height(corner, x, y) - offset }
-  prove every corner: Point { height(corner, -x, -y) == -height(corner, x, y) }
   ends_are_starts(left)
   ends_are_starts(right)
   one_keeps_out(left, right, x, y, low + offset, depth, seam)
@@ -85,7 +81,6 @@ proof fn one_keeps_out(
     }
   } by {
     same_spot_is_alike(b, spot, along(this, at), seam)
-    walls_are_as_high_as_corners(this, at, x, y, floor)
     ray_meets_a_wall(b, along(this, at), x, y, floor, depth, seam)
   }
 }
@@ -93,15 +88,6 @@ proof fn one_keeps_out(
 spec fn is_as_high(spot: Position, x: Int, y: Int, floor: Int) -> Bool {
   opaque
   x * spot.x + y * spot.y >= floor * spot.scale
-}
-
-proof fn walls_are_as_high_as_corners(this: Segment, at: Fraction, x: Int, y: Int, floor: Int) {
-  require height(this.from, x, y) >= floor, height(this.to, x, y) >= floor
-
-  claim is_as_high(along(this, at), x, y, floor)
-
-  mul_monotonic(floor, x * this.from.x + y * this.from.y, at.whole - at.part)
-  mul_monotonic(floor, x * this.to.x + y * this.to.y, at.part)
 }
 
 proof fn ray_meets_a_wall(
@@ -170,8 +156,6 @@ proof fn far_wall_changes_at_the_wedge(
   (qx, qy) = (this.to.x * spot.scale - spot.x, this.to.y * spot.scale - spot.y)
   (p_left, q_left, area) = (x * py - y * px, x * qy - y * qx, px * qy - py * qx)
   if meets_ray(p_left, q_left, area) {
-    corner_is_low(this.from, spot, x, y, floor, depth)
-    corner_is_low(this.to, spot, x, y, floor, depth)
     meeting_is_near(px, py, qx, qy, x, y, depth * spot.scale, seam * spot.scale)
     weights_name_a_point(this, spot, q_left.abs(), p_left.abs(), seam)
   } else {
@@ -193,8 +177,6 @@ proof fn east_by_area(this: Segment, spot: Position) {
   spec (px, py) = (this.from.x * spot.scale - spot.x, this.from.y * spot.scale - spot.y)
   spec (qx, qy) = (this.to.x * spot.scale - spot.x, this.to.y * spot.scale - spot.y)
   claim is_east_of(this, spot) == passes_east(py, qy, px * qy - py * qx)
-
-  prove px * qy - py * qx == spot.scale * turn_to_spot(this, spot)
 }
 
 proof fn by_signs(py: Int, qy: Int, p_left: Int, q_left: Int, area: Int, x: Int, y: Int) {
@@ -203,15 +185,6 @@ proof fn by_signs(py: Int, qy: Int, p_left: Int, q_left: Int, area: Int, x: Int,
 
   claim passes_east(py, qy, area)
     == (is_between_rays(py, p_left, y) != is_between_rays(qy, q_left, y))
-}
-
-proof fn corner_is_low(corner: Point, spot: Position, x: Int, y: Int, floor: Int, depth: Int) {
-  require is_as_high(spot, x, y, floor), height(corner, x, y) <= floor + depth
-
-  claim x * (corner.x * spot.scale - spot.x) + y * (corner.y * spot.scale - spot.y)
-    <= depth * spot.scale
-
-  mul_monotonic(x * corner.x + y * corner.y, floor + depth, spot.scale)
 }
 
 proof fn meeting_is_near(
@@ -234,11 +207,8 @@ proof fn meeting_is_near(
 
   claim is_no_longer(k * px + l * qx, k * py + l * qy, (k + l) * seam)
 
-  prove k * px + l * qx == area.abs() * x and k * py + l * qy == area.abs() * y
   mul_monotonic(x * px + y * py, depth, k)
   mul_monotonic(x * qx + y * qy, depth, l)
-  multiply_both_sides(k * px + l * qx, area.abs() * x, x)
-  multiply_both_sides(k * py + l * qy, area.abs() * y, y)
   low_point_of_ray_is_near(area.abs(), x, y, k + l, depth, seam)
 }
 
@@ -252,11 +222,8 @@ proof fn low_point_of_ray_is_near(steps: Int, x: Int, y: Int, weight: Int, depth
 
   claim is_no_longer(steps * x, steps * y, weight * seam)
 
-  prove square > 0
   squares_are_in_order(steps * square, weight * depth)
   mul_monotonic(depth * depth, square * (seam * seam), weight * weight)
-  prove square * (steps * steps * square) <= square * ((weight * seam) * (weight * seam))
-  prove steps * steps * square <= (weight * seam) * (weight * seam)
 }
 
 proof fn squares_are_in_order(a: Int, b: Int) {
@@ -273,6 +240,5 @@ proof fn weights_name_a_point(this: Segment, spot: Position, k: Int, l: Int, sea
 
   claim is_near(spot, this, seam)
 
-  prove is_no_longer(-x, -y, (k + l) * (seam * spot.scale))
   prove are_within(spot, along(this, Fraction { part: l, whole: k + l }), seam)
 }

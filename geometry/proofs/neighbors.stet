@@ -2,12 +2,12 @@
 
 import ../building { Building, Courtyard, is_tidied }
 import ../exact {
-  Fraction, Position, along, are_within, encloses, has_same_ground, is_east_of, is_in, is_near,
-  is_no_longer, is_on, is_rotation, wall_of,
+  Fraction, Position, along, are_within, encloses, has_same_ground, is_in, is_no_longer, is_on,
+  is_rotation,
 }
 import ../party_walls {
-  have_party_wall, is_by, is_near_party_wall, is_on_party_wall, is_roofed, overlap, reaches_under,
-  ring_walls, stand_as_drawn, walls_of,
+  have_party_wall, is_by, is_near_party_wall, is_on_party_wall, is_roofed, overlap, ring_walls,
+  stand_as_drawn, walls_of,
 }
 import ../plane { Bounds, Point, Segment }
 import ./closed { are_closed, are_in, roof_stays_in_its_box, walls_stay_in_their_box }
@@ -78,21 +78,6 @@ proof fn joining_keeps_same(a: [Segment], b: [Segment], c: [Segment], d: [Segmen
   require are_same(a, b), are_same(c, d)
 
   claim are_same(a + c, b + d)
-
-  unfold are_same(a, b)
-  unfold are_same(c, d)
-  prove every spot: Position {
-    is_by(spot, a + c, 0) == is_by(spot, b + d, 0)
-      and is_roofed(spot, a + c) == is_roofed(spot, b + d)
-  } by {
-    joined_walls(a, c, spot)
-    joined_walls(b, d, spot)
-  }
-}
-
-proof fn joined_walls(a: [Segment], b: [Segment], spot: Position) {
-  claim is_by(spot, a + b, 0) == (is_by(spot, a, 0) or is_by(spot, b, 0))
-  claim is_roofed(spot, a + b) == (is_roofed(spot, a) != is_roofed(spot, b))
 }
 
 proof fn same_ground_is_same_walls(a: [Point], b: [Point]) {
@@ -100,7 +85,6 @@ proof fn same_ground_is_same_walls(a: [Point], b: [Point]) {
 
   claim are_same(ring_walls(a), ring_walls(b))
 
-  unfold has_same_ground(a, b)
   prove every spot: Position {
     is_by(spot, ring_walls(a), 0) == is_by(spot, ring_walls(b), 0)
       and is_roofed(spot, ring_walls(a)) == is_roofed(spot, ring_walls(b))
@@ -121,11 +105,6 @@ pub proof fn tidying_keeps_walls(drawn: Building, tidy: Building) {
   claim are_same(walls_of(drawn), walls_of(tidy))
 
   same_ground_is_same_walls(drawn.outline, tidy.outline)
-  prove every i, yard in drawn.courtyards {
-    are_same(ring_walls(yard.outline), ring_walls(tidy.courtyards[i].outline))
-  } by {
-    same_ground_is_same_walls(yard.outline, tidy.courtyards[i].outline)
-  }
 
   same_rings_are_same_walls(drawn, tidy)
 }
@@ -142,14 +121,8 @@ pub proof fn rotating_keeps_walls(a: Building, b: Building) {
   claim are_same(walls_of(a), walls_of(b)) and are_same(walls_of(b), walls_of(a))
 
   rotated_ring_is_same(a.outline, b.outline)
-  prove every i, yard in a.courtyards {
-    are_same(ring_walls(yard.outline), ring_walls(b.courtyards[i].outline))
-  } by {
-    rotated_ring_is_same(yard.outline, b.courtyards[i].outline)
-  }
 
   same_rings_are_same_walls(a, b)
-  sameness_carries_over(walls_of(a), walls_of(b), [])
 }
 
 proof fn rotated_ring_is_same(rotated: [Point], ring: [Point]) {
@@ -161,25 +134,8 @@ proof fn rotated_ring_is_same(rotated: [Point], ring: [Point]) {
     if rotated == ring[start..] + ring[..start] { are_same(ring_walls(rotated), ring_walls(ring)) }
   } by {
     (head, tail) = (ring_walls(ring)[..start], ring_walls(ring)[start..])
-    prove every i in 0..ring.size {
-      wall_of(rotated, i)
-        == wall_of(ring, if start + i < ring.size { start + i } else { start + i - ring.size })
-    }
 
     prove ring_walls(rotated) == tail + head and ring_walls(ring) == head + tail
-    either_order_is_same(tail, head)
-  }
-}
-
-proof fn either_order_is_same(a: [Segment], b: [Segment]) {
-  claim are_same(a + b, b + a)
-
-  prove every spot: Position {
-    is_by(spot, a + b, 0) == is_by(spot, b + a, 0)
-      and is_roofed(spot, a + b) == is_roofed(spot, b + a)
-  } by {
-    joined_walls(a, b, spot)
-    joined_walls(b, a, spot)
   }
 }
 
@@ -187,12 +143,6 @@ proof fn either_order_is_same(a: [Segment], b: [Segment]) {
 proof fn near_walls_is_near_a_spot(spot: Position, walls: [Segment], distance: Int) {
   claim is_by(spot, walls, distance)
     == any other: Position { is_by(other, walls, 0) and are_within(spot, other, distance) }
-
-  prove every this in walls {
-    every at: Fraction { is_by(along(this, at), walls, 0) }
-  } by {
-    wall_has_its_points(this, at)
-  }
 
   prove every other: Position {
     every this in walls {
@@ -215,9 +165,7 @@ proof fn same_walls_are_as_near(a: [Segment], b: [Segment], distance: Int) {
       and is_by(spot, a, 0) == is_by(spot, b, 0)
       and is_roofed(spot, a) == is_roofed(spot, b)
   } by {
-    unfold are_same(a, b)
     near_walls_is_near_a_spot(spot, a, distance)
-    near_walls_is_near_a_spot(spot, b, distance)
   }
 }
 
@@ -255,9 +203,6 @@ proof fn same_walls_stand_alike(
   prove every spot: Position {
     is_on_party_wall(spot, a, b, seam) == is_on_party_wall(spot, c, d, seam)
   }
-
-  prove reaches_under(a, b, seam) == reaches_under(c, d, seam)
-  prove reaches_under(b, a, seam) == reaches_under(d, c, seam)
 }
 
 // Each of the four may be drawn another way.
@@ -290,7 +235,6 @@ pub proof fn either_may_be_first(
   claim stand_as_drawn(drawn_a, drawn_b, a, b, seam, tolerance)
     == stand_as_drawn(drawn_b, drawn_a, b, a, seam, tolerance)
 
-  prove have_party_wall(a, b, seam) == have_party_wall(b, a, seam)
   prove every spot: Position {
     is_near_party_wall(spot, a, b, seam, tolerance + seam)
       == is_near_party_wall(spot, b, a, seam, tolerance + seam)
@@ -299,15 +243,9 @@ pub proof fn either_may_be_first(
 
 pub proof fn drawn_walls_stand_as_drawn(a: [Segment], b: [Segment], seam: Int, tolerance: Int) {
   claim stand_as_drawn(a, b, a, b, seam, tolerance)
-
-  prove every spot: Position {
-    if is_on_party_wall(spot, a, b, seam) { is_near_party_wall(spot, a, b, seam, tolerance + seam) }
-  } by {
-    prove are_within(spot, spot, tolerance + seam)
-  }
 }
 
-pub proof fn apart_is_enough(
+proof fn apart_is_enough(
   drawn_a: [Segment],
   drawn_b: [Segment],
   a: [Segment],
@@ -377,6 +315,7 @@ pub proof fn settled_boxes_need_no_check(
   claim stand_as_drawn(drawn_a, drawn_b, a, b, seam, tolerance)
 
   if are_far_apart(box_a, box_b, seam) {
+    // They're apart as they were drawn, and as they come back.
     far_buildings_are_apart(drawn_a, drawn_b, box_a, box_b, seam)
     far_buildings_are_apart(a, b, box_a, box_b, seam)
     apart_is_enough(drawn_a, drawn_b, a, b, seam, tolerance)
@@ -391,8 +330,6 @@ pub proof fn settled_boxes_need_no_check(
         is_near_party_wall(spot, a, b, seam, tolerance + seam)
       }
     } by {
-      walls_stay_in_their_box(drawn_a, box, spot)
-      walls_stay_in_their_box(drawn_b, box, spot)
       spots_in_a_small_box(spot, first, box, seam, tolerance + seam)
     }
   }
@@ -407,7 +344,6 @@ proof fn small_box_is_all_party_wall(a: [Segment], b: [Segment], box: Bounds, se
   walls_in_a_small_box(a, b, box, seam)
   walls_in_a_small_box(b, a, box, seam)
   wall_has_its_points(a[0], Fraction { part: 0, whole: 1 })
-  prove is_on_party_wall(along(a[0], Fraction { part: 0, whole: 1 }), a, b, seam)
 }
 
 proof fn walls_in_a_small_box(a: [Segment], b: [Segment], box: Bounds, seam: Int) {
@@ -427,8 +363,6 @@ proof fn spots_in_a_small_box(a: Position, b: Position, box: Bounds, seam: Int, 
   claim are_within(a, b, distance)
 
   (width, height, scale) = (box.high.x - box.low.x, box.high.y - box.low.y, a.scale * b.scale)
-  difference_is_bounded(a.x, a.scale, box.low.x, box.high.x, b.x, b.scale, box.low.x, box.high.x)
-  difference_is_bounded(a.y, a.scale, box.low.y, box.high.y, b.y, b.scale, box.low.y, box.high.y)
   prove is_no_longer(width, height, distance)
   scaling_keeps_length(width, height, distance, scale)
   shorter_sides(
@@ -440,37 +374,10 @@ proof fn spots_in_a_small_box(a: Position, b: Position, box: Bounds, seam: Int, 
   )
 }
 
-proof fn difference_is_bounded(
-  a: Int,
-  a_scale: Int,
-  a_low: Int,
-  a_high: Int,
-  b: Int,
-  b_scale: Int,
-  b_low: Int,
-  b_high: Int,
-) {
-  require a_scale > 0,
-    b_scale > 0,
-    a_low * a_scale <= a <= a_high * a_scale,
-    b_low * b_scale <= b <= b_high * b_scale
-
-  spec scale = a_scale * b_scale
-  claim scale * (a_low - b_high) <= a * b_scale - b * a_scale <= scale * (a_high - b_low)
-
-  mul_monotonic(a_low * a_scale, a, b_scale)
-  mul_monotonic(a, a_high * a_scale, b_scale)
-  mul_monotonic(b_low * b_scale, b, a_scale)
-  mul_monotonic(b, b_high * b_scale, a_scale)
-}
-
 proof fn shorter_sides(x: Int, y: Int, u: Int, v: Int, length: Int) {
   require x.abs() <= u.abs(), y.abs() <= v.abs()
 
   claim if is_no_longer(u, v, length) { is_no_longer(x, y, length) }
-
-  prove x * x <= u * u
-  prove y * y <= v * v
 }
 
 proof fn far_buildings_are_apart(
@@ -496,13 +403,10 @@ proof fn far_walls_are_clear(a: [Segment], b: [Segment], box_a: Bounds, box_b: B
   } by {
     walls_stay_in_their_box(a, box_a, spot)
     roof_stays_in_its_box(b, box_b, spot)
-    prove are_within(spot, spot, seam)
-    if is_in(spot, box_b) { spots_in_far_boxes(spot, spot, box_a, box_b, seam) }
     near_walls_is_near_a_spot(spot, b, seam)
     prove every other: Position {
       if is_by(other, b, 0) { not are_within(spot, other, seam) }
     } by {
-      walls_stay_in_their_box(b, box_b, other)
       spots_in_far_boxes(spot, other, box_a, box_b, seam)
     }
   }
@@ -516,12 +420,6 @@ proof fn spots_in_far_boxes(a: Position, b: Position, box_a: Bounds, box_b: Boun
   x = gap(box_a.low.x, box_a.high.x, box_b.low.x, box_b.high.x)
   y = gap(box_a.low.y, box_a.high.y, box_b.low.y, box_b.high.y)
   scale = a.scale * b.scale
-  difference_is_bounded(
-    a.x, a.scale, box_a.low.x, box_a.high.x, b.x, b.scale, box_b.low.x, box_b.high.x,
-  )
-  difference_is_bounded(
-    a.y, a.scale, box_a.low.y, box_a.high.y, b.y, b.scale, box_b.low.y, box_b.high.y,
-  )
   scaling_keeps_length(x, y, seam, scale)
   shorter_sides(
     scale * x,

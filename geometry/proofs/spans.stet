@@ -6,7 +6,6 @@ part of spans
 import ../exact { Fraction, Position, along, are_within, is_near, is_no_longer, position_of }
 import ./nearest { foot_is_within, scaling_keeps_length }
 import ./pairs { close_points_are_a_pair, pair_at, triangle_inequality }
-import ./sides { same_spot_is_as_near }
 import ./walking { between_close_pairs, lead }
 
 pub spec fn Span.has(self, at: Fraction) -> Bool {
@@ -74,7 +73,6 @@ proof fn between_near_ends(
   (first, last) = (pair_at(fraction_at(span.from), s), pair_at(fraction_at(span.to), t))
   close_points_are_a_pair(wall, other, fraction_at(span.from), s, distance)
   close_points_are_a_pair(wall, other, fraction_at(span.to), t, distance)
-  prove lead(first, at) == s.whole * (at.part * parts - span.from * at.whole)
   prove lead(last, at) == t.whole * (at.part * parts - span.to * at.whole)
   between_close_pairs(wall, other, distance, first, last, at)
 }
@@ -87,12 +85,6 @@ proof fn corners_are_places(wall: Segment, other: Segment, distance: Int) {
   claim if is_near(position_of(wall.to), other, distance) {
     is_near(spot_at(wall, parts), other, distance)
   }
-
-  prove are_within(position_of(wall.from), spot_at(wall, 0), 0)
-  prove are_within(position_of(wall.to), spot_at(wall, parts), 0)
-
-  same_spot_is_as_near(position_of(wall.from), spot_at(wall, 0), other, distance)
-  same_spot_is_as_near(position_of(wall.to), spot_at(wall, parts), other, distance)
 }
 
 // The tests that `is_near_at` makes, for a spot that's at w from the other's start, times `parts`.
@@ -138,8 +130,6 @@ proof fn foot_is_the_point(spot: Position, other: Segment, part: Int, end: Int, 
   claim is_near(spot, other, distance)
 
   foot = along(other, Fraction { part, whole: end * parts })
-  prove spot.x * foot.scale - foot.x * spot.scale == parts * x
-  prove spot.y * foot.scale - foot.y * spot.scale == parts * y
   prove are_within(spot, foot, distance)
 }
 
@@ -184,10 +174,7 @@ proof fn one_point_follows(wall: Segment, span: Span, line: Segment, on_line: Fr
   }
 
   (rest, part, whole) = (on_line.whole - on_line.part, on_line.part, on_line.whole)
-  mul_monotonic(span.from, span.to, rest)
-  mul_monotonic(span.from, span.to, part)
   at = Fraction { part: rest * span.from + part * span.to, whole: whole * parts }
-  prove span.has(at)
   triangle_inequality(rest, x, y, parts, part, u, v, parts)
   scaling_keeps_length(rest * x + part * u, rest * y + part * v, whole * parts, whole)
   (ours, theirs) = (along(line, on_line), along(wall, at))

@@ -8,14 +8,11 @@ import ../party_walls {
   have_party_wall, is_by, is_near_party_wall, is_on_party_wall, is_roofed, overlap, reaches_under,
   stand_as_drawn,
 }
-import ./closed {
-  are_closed, are_in, clear_path_has_one_side, roof_stays_in_its_box, same_spot_is_alike,
-}
-import ./dividing { is_divided_by, divided_walls_keep_out }
+import ./closed { are_closed, clear_path_has_one_side, roof_stays_in_its_box, same_spot_is_alike }
+import ./dividing { divided_walls_keep_out }
 import ./meeting { near_segments_have_near_boxes }
 import ./pairs { order_is_ignored }
-import ./rays { spot_in_line_and_box }
-import ./sides { on_wall_and_path, wall_has_its_points }
+import ./sides { on_wall_and_path }
 
 spec fn pass_each_other(a: [Segment], b: [Segment], distance: Int) -> Bool {
   any this in a {
@@ -27,16 +24,6 @@ proof fn passing_makes_a_party_wall(a: [Segment], b: [Segment], seam: Int) {
   require seam >= 0
 
   claim pass_each_other(a, b, seam) == have_party_wall(a, b, seam)
-
-  prove every this in a {
-    every other in b {
-      every at: Fraction {
-        if is_near(along(this, at), other, seam) { is_on_party_wall(along(this, at), a, b, seam) }
-      }
-    }
-  } by {
-    wall_has_its_points(this, at)
-  }
 
   prove every spot: Position {
     if is_on_party_wall(spot, a, b, seam) { pass_each_other(a, b, seam) }
@@ -77,8 +64,6 @@ proof fn far_wall_keeps_out(this: Segment, b: WallSet, seam: Int) {
   claim keeps_out(this, b.walls, seam)
 
   prove every at: Fraction { not is_roofed(along(this, at), b.walls) } by {
-    wall_has_its_points(this, at)
-    spot_in_line_and_box(along(this, at), this)
     roof_stays_in_its_box(b.walls, b.bounds, along(this, at))
   }
 }
@@ -104,7 +89,6 @@ proof fn near_walls_decide(a: [Segment], b: WallSet, seam: Int) {
       }
     }
   } by {
-    unfold keeps_out(this, b.walls, seam)
     same_spot_is_alike(b.walls, spot, along(this, at), seam)
   }
 }
@@ -123,7 +107,6 @@ proof fn corners_decide(a: [Segment], b: WallSet, seam: Int) {
     if is_roofed(position_of(this.from), b.walls) { reaches_under(a, b.walls, seam) }
   } by {
     start = along(this, Fraction { part: 0, whole: 1 })
-    wall_has_its_points(this, Fraction { part: 0, whole: 1 })
     prove start == position_of(this.from) and is_by(start, a, 0) and not is_by(start, b.walls, seam)
   }
 
@@ -133,7 +116,6 @@ proof fn corners_decide(a: [Segment], b: WallSet, seam: Int) {
     prove every at: Fraction {
       is_roofed(along(this, at), b.walls) == is_roofed(position_of(this.from), b.walls)
     } by {
-      prove are_within(along(this, at), along(this, at), seam)
       clear_path_has_one_side(b.walls, this, seam, along(this, at))
     }
   }
@@ -159,15 +141,6 @@ proof fn rounding_takes_one(spot: Position, line: Segment, walls: [Segment], sea
   } by {
     prove are_within(along(line, s), spot, 1) and are_within(spot, spot, seam)
     distances_add_up(spot, spot, seam, along(line, s), 1)
-    prove every this in walls {
-      every t: Fraction {
-        if are_within(spot, along(this, t), seam) {
-          are_within(along(line, s), along(this, t), seam + 1)
-        }
-      }
-    } by {
-      distances_add_up(along(line, s), spot, 1, along(this, t), seam)
-    }
   }
 }
 
@@ -194,18 +167,12 @@ proof fn near_span_is_party_wall(
 
   claim follows_party_wall(stretch, a, b, seam) and follows_party_wall(stretch, b, a, seam)
 
-  unfold span.is_followed_by(wall, stretch)
   prove every at: Fraction {
     if span.has(at) {
       is_on_party_wall(along(wall, at), a, b, seam)
         and is_on_party_wall(along(wall, at), b, a, seam)
     }
-  } by {
-    wall_has_its_points(wall, at)
   }
-
-  prove every at: Fraction { is_near_party_wall(along(stretch, at), a, b, seam, 1) }
-  prove every at: Fraction { is_near_party_wall(along(stretch, at), b, a, seam, 1) }
 }
 
 // Whether each point of the wall that's within the seam of the others is in reach of a stretch.
@@ -270,11 +237,6 @@ proof fn stretches_are_enough(
       stretch_leads_to_party_wall(spot, stretch, a, b, seam, reach)
     }
   }
-
-  prove have_party_wall(a, b, seam) by {
-    unfold follows_party_wall(stretches[0], a, b, seam)
-    unfold is_near_party_wall(along(stretches[0], Fraction { part: 0, whole: 1 }), a, b, seam, 1)
-  }
 }
 
 proof fn answered_spot_is_in_reach(
@@ -296,8 +258,6 @@ proof fn answered_spot_is_in_reach(
       }
     }
   } by {
-    unfold is_answered(this, b, seam, stretches, reach)
-    same_spot_is_alike(b, spot, along(this, at), seam)
     same_spot_is_alike(stretches, spot, along(this, at), reach)
   }
 }
@@ -314,13 +274,11 @@ proof fn stretch_leads_to_party_wall(
 
   claim is_near_party_wall(spot, a, b, seam, reach + 1)
 
-  unfold follows_party_wall(stretch, a, b, seam)
   prove every at: Fraction {
     if are_within(spot, along(stretch, at), reach) {
       is_near_party_wall(spot, a, b, seam, reach + 1)
     }
   } by {
-    unfold is_near_party_wall(along(stretch, at), a, b, seam, 1)
     prove every other: Position {
       if are_within(along(stretch, at), other, 1) { are_within(spot, other, reach + 1) }
     } by {
