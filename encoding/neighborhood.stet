@@ -118,8 +118,8 @@ pub fn Neighborhood.offer(edit self, index: Size, take choice: Choice) -> Bool {
   true
 }
 
-// An undecided neighbor that's joined will have to meet these walls. One that's apart is left the
-// ground that it was drawn on.
+// An undecided neighbor that's joined will have to meet these walls. One that's apart and close is
+// left the ground that it was drawn on.
 fn Neighborhood.clashes(
   self,
   index: Size,
@@ -136,7 +136,10 @@ fn Neighborhood.clashes(
   (seam, tolerance) = (@survey.seam, @survey.tolerance)
   (drawn, their_drawn) = (@survey.plots[index].walls, @survey.plots[neighbor.index].walls)
   proof drawn_walls_stand_as_drawn(drawn.walls, their_drawn.walls, seam, tolerance)
-  if (is_as_drawn and @is_as_drawn(neighbor.index)) or @has_yet_to_meet(neighbor) { return false }
+  if is_as_drawn and @is_as_drawn(neighbor.index) { return false }
+  if @forms[neighbor.index] is :undecided and (neighbor.is_joined or not neighbor.is_close) {
+    return false
+  }
 
   theirs = @walls_of(neighbor.index)
   if neighbor.is_joined {
