@@ -202,7 +202,7 @@ fn divides(line: Segment, left: WallSet, right: WallSet, seam: Distance) -> Bool
 }
 
 // Whether every point of `a` is within the seam of the other's walls, or else out in the open. With
-// a seam under 2, this is false of nearly any two that touch.
+// a seam under 2, it may be false of a wall that the other touches partway along.
 fn stays_out(a: WallSet, b: WallSet, seam: Distance) -> Bool {
   proved require are_closed(b.walls)
 
@@ -216,7 +216,39 @@ fn stays_out(a: WallSet, b: WallSet, seam: Distance) -> Bool {
 fn wall_stays_out(this: Segment, b: WallSet, seam: Distance) -> Bool {
   claim if result and are_closed(b.walls) { keeps_out(this, b.walls, seam) }
 
-  gaps_between(spans_near(this, b, seam)).all(gap => is_in_the_open(this, gap, b))
+  backward = Segment { from: this.to, to: this.from }
+  proof either_way_keeps_out(this, b.walls, seam)
+  ends_against(this, b, seam)
+    or ends_against(backward, b, seam)
+    or gaps_between(spans_near(this, b, seam)).all(gap => is_in_the_open(this, gap, b))
+}
+
+// Whether a wall starts in the open, and meets the others only at its end. This rounds nothing, so
+// it works with a seam of 0.
+fn ends_against(this: Segment, b: WallSet, seam: Distance) -> Bool {
+  claim if result and are_closed(b.walls) { keeps_out(this, b.walls, seam) }
+
+  area = this.bounds()
+  prove every other in b.walls {
+    other.bounds().meets(area) or not come_within(this, other, 0)
+  } by {
+    near_segments_have_near_boxes(this, other, 0)
+  }
+
+  var is_met = false, next = b.next_in(0, area)
+  while next < b.walls.size {
+    invariant every i in 0..next { is_met_only_at_the_end(this, b.walls[i]) }
+    invariant not is_met or is_by(position_of(this.to), b.walls, seam)
+
+    other = b.walls[next]
+    if other.side(this.to) != 0 and this.contact(other) is not :apart { return false }
+    is_met = is_met or other.is_within(seam, this.to)
+    next = b.next_in(next + 1, area)
+  }
+
+  if not is_met or b.enclose(this.from) { return false }
+  proof if are_closed(b.walls) { only_the_end_may_be_roofed(this, b.walls, seam) }
+  true
 }
 
 fn is_in_the_open(wall: Segment, span: Span, others: WallSet) -> Bool {

@@ -263,3 +263,13 @@ test "a terrace that's on the grid already is copied with a tolerance of 0" {
   options = Options { tolerance: 0, seam: each(0, 2) }
   expect encoded(drawn, [], options).bytes == encoded(drawn, [], Options { tolerance: 0 }).bytes
 }
+
+test "houses that share the corners of a stepped wall are squared, even with a seam of 0" {
+  steps = List.filled_by(21, i => {
+    [(0, 0), (0, 500), (200, 500), (200, 1000)].map(((u, v)) => in_the_row(690 * i + u, v))
+  })
+
+  drawn = houses(List.filled_by(20, i => steps[i + 1] + steps[i].reversed()))
+  outcome = encoded(drawn, [], Options { seam: each(0, 2) })
+  expect outcome.methods.all(is_squared_or_copied)
+}

@@ -123,11 +123,19 @@ pub proof fn clear_path_has_one_side(
     clear_way_is_enough(this, line.from, spot)
   }
 
+  clear_way_has_one_side(walls, line.from, spot)
+}
+
+pub proof fn clear_way_has_one_side(walls: [Segment], start: Point, spot: Position) {
+  require are_closed(walls), every this in walls { changes_at_the_strip(this, start, spot) }
+
+  claim is_roofed(spot, walls) == is_roofed(position_of(start), walls)
+
   crossings_cancel(
     walls,
-    this => is_east_of(this, start),
+    this => is_east_of(this, position_of(start)),
     this => is_east_of(this, spot),
-    corner => is_in_strip(corner, line.from, spot),
+    corner => is_in_strip(corner, start, spot),
   )
 }
 

@@ -6,7 +6,7 @@ import ../exact {
 }
 import ../plane { Point, Segment }
 import ./nearest { scaling_keeps_length }
-import ./pairs { Pair, pairs_say_it_all }
+import ./pairs { Pair, order_is_ignored, pairs_say_it_all }
 import ./rays { changes_cancel }
 
 pub proof fn path_stays_on_its_side(ring: [Point], line: Segment, distance: Int, spot: Position) {
@@ -127,6 +127,27 @@ pub proof fn way_is_clear(this: Segment, line: Segment, distance: Int, spot: Pos
       blocked_way_is_near(this, line, distance, spot, t, negated(pair))
     }
   }
+}
+
+// A wall whose line goes through the end of another doesn't block the way to a spot before that.
+pub proof fn way_stops_short(this: Segment, line: Segment, at: Fraction) {
+  require at.part < at.whole, turn(this, line.to) == 0 or not come_within(line, this, 0)
+
+  claim changes_at_the_strip(this, line.from, along(line, at))
+
+  spot = along(line, at)
+  if turn(this, line.to) == 0 {
+    prove turn_to_spot(this, spot)
+      == (at.whole - at.part) * turn(this, line.from) + at.part * turn(this, line.to)
+    pair = meeting(this, line.from, spot)
+    prove pair.whole() == pair.b_from + pair.b_to
+    prove not is_blocked(pair)
+  } else {
+    order_is_ignored(this, line, 0)
+    way_is_clear(this, line, 0, spot)
+  }
+
+  clear_way_is_enough(this, line.from, spot)
 }
 
 proof fn blocked_way_is_near(

@@ -8,11 +8,14 @@ import ../party_walls {
   have_party_wall, is_by, is_near_party_wall, is_on_party_wall, is_roofed, overlap, reaches_under,
   stand_as_drawn,
 }
-import ./closed { are_closed, clear_path_has_one_side, roof_stays_in_its_box, same_spot_is_alike }
+import ./closed {
+  are_closed, clear_path_has_one_side, clear_way_has_one_side, roof_stays_in_its_box,
+  same_spot_is_alike,
+}
 import ./dividing { divided_walls_keep_out }
 import ./meeting { near_segments_have_near_boxes }
 import ./pairs { order_is_ignored }
-import ./sides { on_wall_and_path }
+import ./sides { changes_at_the_strip, on_wall_and_path, way_stops_short }
 
 spec fn pass_each_other(a: [Segment], b: [Segment], distance: Int) -> Bool {
   any this in a {
@@ -90,6 +93,41 @@ proof fn near_walls_decide(a: [Segment], b: WallSet, seam: Int) {
     }
   } by {
     same_spot_is_alike(b.walls, spot, along(this, at), seam)
+  }
+}
+
+proof fn either_way_keeps_out(this: Segment, others: [Segment], seam: Int) {
+  spec backward = Segment { from: this.to, to: this.from }
+  claim if keeps_out(backward, others, seam) { keeps_out(this, others, seam) }
+
+  prove every at: Fraction {
+    along(this, at) == along(backward, Fraction { part: at.whole - at.part, whole: at.whole })
+  }
+}
+
+spec fn is_met_only_at_the_end(this: Segment, other: Segment) -> Bool {
+  turn(other, this.to) == 0 or not come_within(this, other, 0)
+}
+
+proof fn only_the_end_may_be_roofed(this: Segment, others: [Segment], seam: Int) {
+  require are_closed(others), every other in others { is_met_only_at_the_end(this, other) }
+  require is_by(position_of(this.to), others, seam), not is_roofed(position_of(this.from), others)
+
+  claim keeps_out(this, others, seam)
+
+  prove every at: Fraction {
+    is_by(along(this, at), others, seam) or not is_roofed(along(this, at), others)
+  } by {
+    spot = along(this, at)
+    if at.part == at.whole {
+      same_spot_is_alike(others, spot, position_of(this.to), seam)
+    } else {
+      prove every other in others { changes_at_the_strip(other, this.from, spot) } by {
+        way_stops_short(other, this, at)
+      }
+
+      clear_way_has_one_side(others, this.from, spot)
+    }
   }
 }
 
