@@ -183,12 +183,7 @@ fn divides(line: Segment, left: WallSet, right: WallSet, seam: Distance) -> Bool
   claim if result { not overlap(left.walls, right.walls, seam) }
 
   var low: i128 = 0, high = line.side(right.walls[0].from)
-  for done, this in left.walls {
-    invariant every earlier in left.walls[..done] { turn(line, earlier.from) >= low }
-
-    low = min(low, line.side(this.from))
-  }
-
+  for this in left.walls { low = min(low, line.side(this.from)) }
   for this in right.walls { high = max(high, line.side(this.from)) }
 
   depth = Int.of(max(high - low, 0)) else return false

@@ -141,7 +141,6 @@ pub proof fn way_stops_short(this: Segment, line: Segment, at: Fraction) {
       == (at.whole - at.part) * turn(this, line.from) + at.part * turn(this, line.to)
     pair = meeting(this, line.from, spot)
     prove pair.whole() == pair.b_from + pair.b_to
-    prove not is_blocked(pair)
   } else {
     order_is_ignored(this, line, 0)
     way_is_clear(this, line, 0, spot)

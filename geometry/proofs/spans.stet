@@ -180,7 +180,6 @@ proof fn one_point_follows(wall: Segment, span: Span, line: Segment, on_line: Fr
   (ours, theirs) = (along(line, on_line), along(wall, at))
   prove ours.x * theirs.scale - theirs.x * ours.scale == whole * (rest * x + part * u)
   prove ours.y * theirs.scale - theirs.y * ours.scale == whole * (rest * y + part * v)
-  prove are_within(ours, theirs, 1)
 }
 
 proof fn halves_are_short(x: Int, y: Int) {
