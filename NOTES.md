@@ -1,7 +1,7 @@
 # Notes
 
 ## Open questions about the spec
-None.
+- Do the seam's limits, of half as many bytes again and triple the time, have to hold on every map? I took them to be for a town's mix of buildings and for a straight row, with a seam like 2 or 20, and there they hold. They don't on a map of only crescents, or for time on one of only back-to-back rows or interlocking houses, or with a seam of 0 or of many meters. README.md has the figures. A crescent's houses were copies of about 2 bytes each, so meeting the limit there would need a new form in the format.
 
 ## Rules that must always hold
 1. Every building that I put in comes back once, under its own identifier.
@@ -25,7 +25,12 @@ None.
 - A party wall is all the points of either's walls that are within the seam of the other's. Every point of the drawn one is within the tolerance plus the seam of the one that comes back.
 - Nothing is promised between two buildings that were drawn overlapping. Each still keeps the rules with every other.
 - With a seam, a terrace is still squared and copied, houses that can't be squared and stay joined take free coordinates, and an exact building's neighbors meet its drawn walls. A tiny jog may stay where removing it would break rule 9.
-- A seam should add at most half to a map's bytes, and at most triple the time to encode it.
+- A seam should add at most half to a map's bytes, and at most triple the time to encode it. See the open question.
+- With a seam, a small courtyard is kept if another building's wall is in it or within the seam of it, even if the two buildings overlap. Its building's other small courtyards may still be filled in.
+- With a seam, a house that's close to another is only a copy if that gives just the walls that it would have had anyway. Close is within the seam plus twice the tolerance.
+- Two that overlap by up to 2 more than the seam may be kept joined, as if they didn't overlap. The check of a party wall errs toward rejecting a change, by about 3 units.
+- A free house that meets an exact neighbor may have the very corners that were drawn, and may gain a corner where a neighbor ends partway along its wall.
+- With a seam, the time to encode grows with the square of the buildings that are within the seam of each other, or that are joined to any one building.
 - Tiles are trusted, and the checksum is only for accidents.
 - A supplied courtyard may touch the outer wall or another courtyard, and courtyards may fill the whole outline. One is refused if any of its ground is outside the outline or in another courtyard, even if it's small and unmarked. A changed building's rings never touch.
 - A footpath includes its edge, so touching it counts as covering it. An odd width is rounded up, a path of one point is a disk, and one with no points is ignored. Footpaths aren't stored in the tiles.

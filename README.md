@@ -44,15 +44,33 @@ fn main() {
 | Option | Default | Meaning |
 |-|-|-|
 | `tolerance` | 50 | How far any point of a wall may move, up to 1,000,000. |
-| `small_courtyard_area` | 100,000 (10 m²) | A courtyard up to this area may be filled in, unless it has `is_important: true` or a footpath in it. With this and the tolerance at 0, nothing is lost. |
+| `small_courtyard_area` | 100,000 (10 m²) | A courtyard up to this area may be filled in, unless it has `is_important: true` or a footpath in it, or a seam is set and it has a building in it. With this and the tolerance at 0, nothing is lost. |
 | `buildings_per_tile` | 256 | The most in one tile, up to 4,096. |
+| `seam` | unset | How close two walls have to be to count as one, up to 1,000,000. See Choosing a seam, below. |
 
 The format is described at the top of tile.stet, shape.stet and numbers.stet in format/. NOTES.md has the finer rules.
 
 ## Before you ship a map
 - **Check where a tile came from,** if your app downloads it, as by a signature. Tiles are trusted, and the checksum is only for accidents. A forged tile can fill the phone's memory, since it can decode to about 1,400 times its size. Its outlines can also cross themselves, or lie outside its bounds, where a view may miss them.
-- **A shared wall can come apart.** Each building is fitted alone, so two neighbors may come back with a gap or an overlap of up to twice the tolerance. In a terrace of uneven widths, most do.
-- **A filled courtyard can hide a building** that stands in it. Mark such a courtyard as important, or lower `small_courtyard_area`.
+- **Choose a seam,** if your houses stand wall to wall, close together or in each other's courtyards. With none, each building is fitted alone, so a shared wall can open or overlap by up to twice the tolerance, a narrow gap can close, and a filled courtyard can hide a building.
+
+## Choosing a seam
+The seam is how close two walls have to be to count as one, as in `Options { seam: 2 }`. Two buildings are *joined* if their walls come within it, *apart* if they don't, and *overlap* if one's wall goes further than that under the other's roof. With a seam, those that were apart come back apart, and those that were joined come back joined all along their party wall, whichever tiles they're in. Nothing is promised between two that overlap. The format and the phone's calls are the same.
+
+Make it a little more than the error between two drawings of one wall, and less than your narrowest real gap. In centimeters, that's 2 if houses share corners, and 20 for a rough survey. If it's too small, walls that should be one count as apart or overlapping. If it's too large, real gaps count as party walls, and may close. Under 2 it leaves no room for rounding, which costs bytes and time.
+
+| Map | Seam | Bytes, against no seam | Time to encode |
+|-|-|-|-|
+| The made-up city | 20 | 1.12 times (7.8 a building) | 2.3 times |
+| The made-up city | 2 | 1.16 times (8.0 a building) | 2.4 times |
+| A row of 100,000 joined houses | 2 | 1.12 times | 2.3 times |
+| Only rows that are back to back | 2 | 1.2 times | 6 times |
+| Only houses that are joined on all four sides | 2 or 20 | 1.3 to 1.5 times | 10 to 12 times |
+| Only crescents | 2 | 1.3 to 3.3 times | 3 to 8 times |
+| Only a slanting row of uneven depths | 0 | 4.8 times | 30 times |
+| The made-up city | 10,000 | 1.4 times | 20 times |
+
+A terrace is still squared and copied. A crescent takes free coordinates, and so does a house that has to meet an exact neighbor or one at another angle. The time grows with the number of buildings that are within the seam of each other, so keep it well under a house's width. Encoding also holds about 700 bytes more for each building.
 
 ## Demo and benchmark
     stet build demo/main.stet -o tmp/demo && tmp/demo > tmp/town.svg
@@ -69,7 +87,7 @@ A path to every building's door adds nothing to the 7.0 bytes, and makes encodin
 On one core of a server, encoding that city takes 5 to 8 s. Decoding all of it takes 0.25 to 0.5 s, and a view of 200 by 400 m about 0.2 ms.
 
 ## What's proved, and what isn't
-The claims are about every point of a wall or a path, including those between whole coordinates. Their words are defined in geometry/exact.stet and encoding/promises.stet, and those for paths and doors in geometry/footpaths.stet and geometry/doors.stet. The main ones are on `encode` and `decode_view`, and the lemmas are in the proofs/ folders beside the code.
+The claims are about every point of a wall or a path, including those between whole coordinates. Their words are defined in geometry/exact.stet and encoding/promises.stet, those for paths and doors in geometry/footpaths.stet and geometry/doors.stet, and those for seams in geometry/party_walls.stet. The main ones are on `encode` and `decode_view`, and the lemmas are in the proofs/ folders beside the code.
 
 **Proved of the tiles that `encode` returns**
 - Together they decode to each of your buildings once, under its identifier.
@@ -79,11 +97,12 @@ The claims are about every point of a wall or a path, including those between wh
   - A courtyard is only lost if it's unmarked, is no larger than `small_courtyard_area`, and has no point of a footpath in it or on its walls. Each that comes back is one of yours, with its mark. At least as many come back as had to be kept, and as many are important as before.
   - No point of a footpath, to its full width, is under its roof or on a wall, except within the tolerance plus that path's width of one of its ends that's a door of this building.
   - No two of its rings touch, and each courtyard's corners are inside the outline and outside the other courtyards.
+- With a seam, all of that holds, and so does this of any two buildings that weren't drawn overlapping, in any tiles. They don't come back overlapping, and they come back joined exactly if they were drawn joined. Every point of their drawn party wall is within the tolerance plus the seam of the one that comes back.
 - Each tile can be read alone, has at most `buildings_per_tile` buildings, and has the smallest bounds that hold their outlines.
 - `decode_view` gives exactly those of a tile's buildings whose bounds meet the view.
 
 **Checked on every call of `encode`.** Those proofs rest on two checks.
-- Straightening, squaring, simplifying and copying only make proposals, and aren't proved. Each is checked against the drawn building, and if none passes, it's stored exactly. The check's geometry is proved, and so is that the exact form has the drawn corners and courtyards, once repeated corners are dropped and each ring runs counterclockwise.
+- Straightening, squaring, simplifying, copying and meeting a neighbor only make proposals, and aren't proved. Each is checked against the drawn building, and with a seam against its neighbors, and if none passes, it's stored exactly. The check's geometry is proved, and that it misses no neighbor. So is that the exact form has the drawn corners and courtyards, once repeated corners are dropped and each ring runs counterclockwise.
 - Writing a tile isn't proved. Each is decoded, and compared with what was laid out. A difference would be a bug, and panics.
 
 **Proved of any input**
@@ -97,9 +116,11 @@ The claims are about every point of a wall or a path, including those between wh
 - That an overlap is always refused where supplied rings touch, even if no walls cross and no corner is out of place. The same test checks that "only touch", above, is the same as sharing no ground.
 - That good proposals are made and accepted, so that the tiles are small and a building keeps the corners of its plan. Storing everything exactly would satisfy every proof.
 - That a door costs next to nothing, and that a neighbor or the map's axes don't make a house keep a jog. It's proved that the footpath check only rejects a change that covers some path, and not that it accepts every one that a door allows.
+- That with a seam, terraces are still squared and copied, an arcade makes no other house exact, and the town and the row stay within half as many bytes again. The time is only tested on the row. The table's other figures were measured once.
+- That a courtyard with a building in it is kept. The proof only rules out filling one where that would make the two overlap, or break another of the seam's rules.
 - That long footpaths don't make `encode` slow.
 - That rings come back counterclockwise, and that `contents` names the right method.
 - That the checksum catches a flipped bit or a missing end, and that a tile with a right checksum is refused for an impossible number or for bytes left over. It's proved that reading a tile's buildings ends with the test for those bytes.
 - That the bytes stay as they are in this version of the format.
 
-The rules are also tested from the decoded bytes against a plain model that shares no code with the package, on towns, cramped outlines and crowded courtyards.
+The rules are also tested from the decoded bytes against a plain model that shares no code with the package, on towns, cramped outlines, crowded courtyards and jumbles of neighbors.

@@ -37,7 +37,8 @@ pub data Options {
   // How far any point of a wall may move.
   tolerance: Distance = 50,
 
-  // A courtyard with at most this area may be filled in, unless it's marked as important.
+  // A courtyard with at most this area may be filled in, unless it's marked as important, has a
+  // footpath in it, or has a building in it when a seam is set.
   small_courtyard_area: Size = 100_000,
 
   // Smaller tiles are quicker to decode, and larger ones take fewer bytes in all.
