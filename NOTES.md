@@ -1,7 +1,7 @@
 # Notes
 
 ## Open questions about the spec
-- Do the seam's limits, of half as many bytes again and triple the time, have to hold on every map? I took them to be for a town's mix of buildings and for a straight row, with a seam like 2 or 20, and there they hold. They don't on a map of only crescents, or for time on one of only back-to-back rows or interlocking houses, or with a seam of 0 or of many meters. README.md has the figures. A crescent's houses were copies of about 2 bytes each, so meeting the limit there would need a new form in the format.
+None.
 
 ## Rules that must always hold
 1. Every building that I put in comes back once, under its own identifier.
@@ -14,19 +14,22 @@
 8. A building whose rings only touch is never refused for that.
 9. With a seam set, buildings that were apart come back apart, and those that were joined come back joined all along their party wall, whichever tiles they're in.
 10. Rules 1 to 8 hold with any seam.
+11. A courtyard that's both wider than the light well width and larger than the small courtyard area always comes back.
+12. A light well width of 0 changes no bytes, and costs no time.
 
 ## Other rules that a user would notice
 - A ring comes back counterclockwise, with its first corner not repeated, and may start at a different corner. Buildings come back in the tile's order, and not the order that they were given in.
 - Several buildings may share an identifier, as the parts of one often do. Each comes back.
 - An outline or a courtyard that crosses or touches itself, or has no area, refuses the whole map, since any repair would be a guess. The failure names the building.
 - An unmarked courtyard up to an area that the caller chooses may be filled in. The tolerance doesn't apply to that. With no seam, that's so even if another building stands in it.
+- A light well is filled in or kept just as a small courtyard is, whatever its area, and the tolerance doesn't apply to that either. So rules 5 and 9 outrank the light well width.
 - With no seam, each building is fitted alone, so two that share a wall may come back with a gap or an overlap of up to twice the tolerance.
 - Two buildings overlap if some point of one's walls is under the other's roof, and further than the seam from all of the other's walls. Otherwise they're joined if their walls come within the seam of each other, exactly the seam included, and otherwise they're apart. A courtyard's walls count, and a courtyard isn't under the roof.
 - A party wall is all the points of either's walls that are within the seam of the other's. Every point of the drawn one is within the tolerance plus the seam of the one that comes back.
 - Nothing is promised between two buildings that were drawn overlapping. Each still keeps the rules with every other.
 - With a seam, a terrace is still squared and copied, houses that can't be squared and stay joined take free coordinates, and an exact building's neighbors meet its drawn walls. A tiny jog may stay where removing it would break rule 9.
-- A seam should add at most half to a map's bytes, and at most triple the time to encode it. See the open question.
-- With a seam, a small courtyard is kept if another building's wall is in it or within the seam of it, even if the two buildings overlap. Its building's other small courtyards may still be filled in.
+- On a town's mix of buildings or a straight row, a seam like 2 or 20 adds at most half to the bytes, and at most triples the time to encode. Other maps and seams have no such limit, and README.md has a table of their costs.
+- With a seam, a small courtyard or a light well is kept if another building's wall is in it or within the seam of it, even if the two buildings overlap. Its building's other courtyards may still be filled in.
 - With a seam, a house that's close to another is only a copy if that gives just the walls that it would have had anyway. Close is within the seam plus twice the tolerance.
 - Two that overlap by up to 2 more than the seam may be kept joined, as if they didn't overlap. The check of a party wall errs toward rejecting a change, by about 3 units.
 - A free house that meets an exact neighbor may have the very corners that were drawn, and may gain a corner where a neighbor ends partway along its wall.
@@ -39,7 +42,7 @@
 - Where a change covers a path by a door, it may be rejected for coming within about 3 units of the rest of that straight piece of path. If the piece and the building are both over 65,536 units long, that margin grows with them.
 - A ring with at least as many tiny jogs as real walls, like one that was traced from pixels, is straightened before it's squared. That takes pixels of up to about half the tolerance. With larger ones, it may come back as stairs.
 - A building that has a main direction only takes a neighbor's angle or shape, or the map's axes, if that leaves it no jog that it would lose alone or at its own angle.
-- A building that's stored exactly keeps all of its courtyards, even the small ones.
+- A building that's stored exactly keeps all of its courtyards, even the small ones and the light wells.
 - A tolerance that's larger than the buildings makes tiles larger again, since the grid is then too coarse for them and they're stored exactly.
 - A shape that still has more than 128 corners once it is simplified is never copied, and copies are only made within a tile.
 - One building with tens of thousands of courtyards takes a few seconds to encode if each has a door or they're listed in no order. So does a courtyard with one wall that touches tens of thousands of corners.
