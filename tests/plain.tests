@@ -205,3 +205,19 @@ pub fn signed_area(ring: [Point]) -> F64 {
 
   -sum / 2.0
 }
+
+// Returns the least distance between two parallel lines that have the whole ring between them. It
+// tries the direction from every corner to every other.
+pub fn width(ring: [Point]) -> F64 {
+  corners = ring.map(corner => spot(corner))
+  var least = F64.infinity()
+  for i, a in corners {
+    for b in corners[..i].filter(other => other != a) {
+      (x, y) = (b.x - a.x, b.y - a.y)
+      across = corners.map(it => x * (it.y - a.y) - y * (it.x - a.x)).sorted_by(it => it)
+      least = min(least, (across[across.size - 1] - across[0]) / (x * x + y * y).sqrt())
+    }
+  }
+
+  least
+}
