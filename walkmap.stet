@@ -41,6 +41,9 @@ pub data Options {
   // footpath in it, or has a building in it when a seam is set.
   small_courtyard_area: Size = 100_000,
 
+  // So may one of any area that fits between two parallel lines this far apart, in any direction.
+  light_well_width: Distance = 0,
+
   // Smaller tiles are quicker to decode, and larger ones take fewer bytes in all.
   buildings_per_tile: BuildingCount = 256,
 
@@ -108,6 +111,7 @@ pub fn encode(buildings: [Building], paths: [Footpath], options: Options = Optio
   limits = Rules {
     tolerance: options.tolerance,
     small_courtyard_area: options.small_courtyard_area,
+    light_well_width: options.light_well_width,
     footpaths: Footpaths(paths, buildings.size),
     occupied: drawn_map?.occupied else Set(),
   }
@@ -177,6 +181,7 @@ spec fn stand_for(
         paths,
         options.tolerance,
         options.small_courtyard_area,
+        options.light_well_width,
       )
   }
 }
@@ -263,6 +268,7 @@ fn lay_out(buildings: [Building], sites: [Site], limits: Rules) -> Layout {
       limits.footpaths.paths,
       limits.tolerance,
       limits.small_courtyard_area,
+      limits.light_well_width,
     )
   }
 
@@ -291,6 +297,7 @@ fn lay_out_among(edit neighbors: Neighborhood, buildings: [Building], sites: [Si
       neighbors.rules.footpaths.paths,
       neighbors.rules.tolerance,
       neighbors.rules.small_courtyard_area,
+      neighbors.rules.light_well_width,
     )
   }
 

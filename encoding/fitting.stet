@@ -60,6 +60,7 @@ pub fn Layout.add(edit self, original: Building, rules: Rules) {
       rules.footpaths.paths,
       rules.tolerance,
       rules.small_courtyard_area,
+      rules.light_well_width,
     )
   }
 

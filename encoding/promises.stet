@@ -8,6 +8,7 @@ import ../geometry/footpaths {
   Footpath, blocks_path, tidying_keeps_doors, has_path_in, same_ground_has_same_paths,
 }
 import ../geometry/proofs/redrawing { redrawing_keeps_close, starting_elsewhere }
+import ../geometry/strips { fits_between_lines }
 
 // Rules 2 to 5 of NOTES.md, for one building.
 pub spec fn stands_for(
@@ -16,12 +17,13 @@ pub spec fn stands_for(
   paths: [Footpath],
   tolerance: Int,
   small_area: Int,
+  well_width: Int,
 ) -> Bool {
   opaque
   stored.id == drawn.id
     and has_simple_rings(stored)
     and (is_as_drawn(stored, drawn)
-      or (resembles(stored, drawn, paths, tolerance, small_area)
+      or (resembles(stored, drawn, paths, tolerance, small_area, well_width)
         and keeps_clear(stored, drawn, paths, tolerance)))
 }
 
@@ -42,25 +44,26 @@ pub spec fn has_same_corners(stored: Building, drawn: Building) -> Bool {
 }
 
 // Whether no wall has moved by more than the tolerance, and no courtyard has been invented, or lost
-// unless it's small and unmarked and has no footpath in it. The counts keep one from standing for
-// two that are close together.
+// unless it's small or narrow, is unmarked and has no footpath in it. The counts keep one from
+// standing for two that are close together.
 pub spec fn resembles(
   stored: Building,
   drawn: Building,
   paths: [Footpath],
   tolerance: Int,
   small_area: Int,
+  well_width: Int,
 ) -> Bool {
   opaque
   are_close(drawn.outline, stored.outline, tolerance)
     and important_count(stored.courtyards) == important_count(drawn.courtyards)
-    and stored.courtyards.size >= lasting_count(drawn.courtyards, paths, small_area)
+    and stored.courtyards.size >= lasting_count(drawn.courtyards, paths, small_area, well_width)
     and stored.courtyards.size <= drawn.courtyards.size
     and (every yard in stored.courtyards {
       any other in drawn.courtyards { is_like(yard, other, tolerance) }
     })
     and every yard in drawn.courtyards {
-      may_be_filled(yard, paths, small_area)
+      may_be_filled(yard, paths, small_area, well_width)
         or any other in stored.courtyards { is_like(other, yard, tolerance) }
     }
 }
@@ -69,17 +72,28 @@ pub spec fn important_count(courtyards: [Courtyard]) -> Int {
   courtyards.count(yard => yard.is_important)
 }
 
-pub spec fn lasting_count(courtyards: [Courtyard], paths: [Footpath], small_area: Int) -> Int {
-  courtyards.count(yard => not may_be_filled(yard, paths, small_area))
+pub spec fn lasting_count(
+  courtyards: [Courtyard],
+  paths: [Footpath],
+  small_area: Int,
+  well_width: Int,
+) -> Int {
+  courtyards.count(yard => not may_be_filled(yard, paths, small_area, well_width))
 }
 
 pub spec fn is_like(stored: Courtyard, drawn: Courtyard, tolerance: Int) -> Bool {
   stored.is_important == drawn.is_important and are_close(drawn.outline, stored.outline, tolerance)
 }
 
-pub spec fn may_be_filled(yard: Courtyard, paths: [Footpath], small_area: Int) -> Bool {
+pub spec fn may_be_filled(
+  yard: Courtyard,
+  paths: [Footpath],
+  small_area: Int,
+  well_width: Int,
+) -> Bool {
   not yard.is_important
-    and twice_signed_area(yard.outline).abs() <= 2 * small_area
+    and (twice_signed_area(yard.outline).abs() <= 2 * small_area
+      or (well_width > 0 and fits_between_lines(yard.outline, well_width)))
     and not has_path_in(yard.outline, paths)
 }
 
@@ -110,20 +124,22 @@ pub proof fn tidying_changes_nothing(
   paths: [Footpath],
   tolerance: Int,
   small_area: Int,
+  well_width: Int,
 ) {
   require is_tidied(drawn, tidy)
 
-  claim if stands_for(stored, tidy, paths, tolerance, small_area) {
-    stands_for(stored, drawn, paths, tolerance, small_area)
+  claim if stands_for(stored, tidy, paths, tolerance, small_area, well_width) {
+    stands_for(stored, drawn, paths, tolerance, small_area, well_width)
   }
 
   if is_as_drawn(stored, tidy) {
     // The exact form is alike with no tolerance at all.
     likeness_is_kept(stored, drawn, tidy, 0)
-  } else if resembles(stored, tidy, paths, tolerance, small_area) {
+  } else if resembles(stored, tidy, paths, tolerance, small_area, well_width) {
     likeness_is_kept(stored, drawn, tidy, tolerance)
     prove every i, yard in drawn.courtyards {
-      may_be_filled(yard, paths, small_area) == may_be_filled(tidy.courtyards[i], paths, small_area)
+      may_be_filled(yard, paths, small_area, well_width)
+        == may_be_filled(tidy.courtyards[i], paths, small_area, well_width)
     } by {
       same_ground_has_same_paths(yard.outline, tidy.courtyards[i].outline, paths)
     }

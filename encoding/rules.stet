@@ -6,12 +6,14 @@ import ../geometry/exact { twice_signed_area }
 import ../geometry/footpaths { Footpaths }
 import ../geometry/plane { Distance, Point }
 import ../geometry/rings { twice_area }
+import ../geometry/strips { is_narrow }
 import ../geometry/tolerance { follows }
 import ./promises { important_count, is_like, keeps_clear, lasting_count, resembles }
 
 pub data Rules {
   tolerance: Distance,
   small_courtyard_area: Size,
+  light_well_width: Distance = 0,
   footpaths: Footpaths,
 
   // The outlines of the courtyards that have to stay because of another building.
@@ -26,9 +28,14 @@ pub fn Rules.essentials(self, original: Building) -> Building {
 
 fn Rules.keeps(self, yard: Courtyard) -> Bool {
   yard.is_important
-    or twice_area(yard.outline) > 2 * @small_courtyard_area
+    or (twice_area(yard.outline) > 2 * @small_courtyard_area and not @is_light_well(yard))
     or @footpaths.reach_into(yard.outline)
     or @occupied.has(yard.outline)
+}
+
+// Every courtyard has some width, so at 0 there's no need to measure it.
+fn Rules.is_light_well(self, yard: Courtyard) -> Bool {
+  @light_well_width > 0 and is_narrow(yard.outline, @light_well_width)
 }
 
 // The original has to be tidy and have no flaw. The cheapest tests come first.
@@ -51,7 +58,9 @@ pub fn Rules.allows(self, original: Building, changed: Building) -> Bool {
   }
 
   claim if result and original.courtyards.all(yard => twice_signed_area(yard.outline) >= 0) {
-    resembles(changed, original, @footpaths.paths, @tolerance, @small_courtyard_area)
+    resembles(
+      changed, original, @footpaths.paths, @tolerance, @small_courtyard_area, @light_well_width,
+    )
   }
 
   if changed.id != original.id or not @is_close(original.outline, changed.outline) { return false }
@@ -59,7 +68,9 @@ pub fn Rules.allows(self, original: Building, changed: Building) -> Bool {
   kept = original.courtyards.filter(yard => @keeps(yard))
   prove important_count(kept) == important_count(original.courtyards)
   prove if original.courtyards.all(yard => twice_signed_area(yard.outline) >= 0) {
-    kept.size >= lasting_count(original.courtyards, @footpaths.paths, @small_courtyard_area)
+    kept.size >= lasting_count(
+      original.courtyards, @footpaths.paths, @small_courtyard_area, @light_well_width,
+    )
   }
 
   if kept.size != changed.courtyards.size { return false }

@@ -54,9 +54,10 @@ fn is_within(drawn: Building, stored: Building, paths: [Footpath], options: Opti
     and drawn.courtyards.all(yard => has_match(yard, stored, limit) or may_go(yard, paths, options))
 }
 
-fn may_go(yard: Courtyard, paths: [Footpath], options: Options) -> Bool {
+pub fn may_go(yard: Courtyard, paths: [Footpath], options: Options) -> Bool {
   not yard.is_important
-    and plain.area(yard.outline) <= F64(options.small_courtyard_area)
+    and (plain.area(yard.outline) <= F64(options.small_courtyard_area)
+      or plain.width(yard.outline) <= F64(options.light_well_width))
     and not paths.any(path => plain.covers(Building { id: 0, outline: yard.outline }, path))
 }
 

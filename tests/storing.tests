@@ -95,8 +95,13 @@ test "the largest tolerance and path are handled across the whole map" {
 }
 
 test "the default options are those in the README" {
-  expect Options {}
-    == Options { tolerance: 50, small_courtyard_area: 100_000, buildings_per_tile: 256, seam: none }
+  expect Options {} == Options {
+    tolerance: 50,
+    small_courtyard_area: 100_000,
+    light_well_width: 0,
+    buildings_per_tile: 256,
+    seam: none,
+  }
 }
 
 // The rules are proved for the calls of `encode` that return. This looks for one that doesn't.

@@ -75,6 +75,7 @@ pub spec fn is_promised(stored: Building, plot: Plot, rules: Rules) -> Bool {
   not plot.tidy.courtyards.all(yard => twice_signed_area(yard.outline) >= 0)
     or stands_for(
       stored, plot.tidy, rules.footpaths.paths, rules.tolerance, rules.small_courtyard_area,
+      rules.light_well_width,
     )
 }
 

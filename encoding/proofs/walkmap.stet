@@ -17,6 +17,7 @@ spec fn is_laid_out(stored: [Building], sites: [Site], drawn: [Building], limits
         limits.footpaths.paths,
         limits.tolerance,
         limits.small_courtyard_area,
+        limits.light_well_width,
       )
   }
 }

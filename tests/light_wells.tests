@@ -1,0 +1,133 @@
+// Narrow courtyards are filled in. Each map here is also checked against every rule, by the plain
+// model.
+
+import random
+import walkmap { Building, Courtyard, Footpath, Method, Options, Point }
+import ./drawing { at, rectangle, ring, turned }
+import ./plain
+import ./plain_seams { how_they_stand }
+import ./rules { expect_rules_hold, may_go }
+
+const usual = Options { light_well_width: 150 }
+const walls = ring([0, 0, 3005, 6, 2998, 2403, -4, 2395])
+const slot = rectangle(500, 1000, 2000, 100)
+
+fn house(yards: [List<Point>]) -> Building {
+  Building { id: 1, outline: walls, courtyards: yards.map(outline => Courtyard { outline }) }
+}
+
+// Returns what came back, in the order of the identifiers.
+fn squared(buildings: [Building], options: Options, paths: [Footpath] = []) -> List<Building> {
+  [tile] = expect_rules_hold(buildings, paths, options) else panic("one tile")
+  stored = walkmap.decode(tile.bytes)
+  expect tile.contents.all(it => it.method is :squared) and stored.all(it => it.outline.size == 4)
+  stored.sorted_by(it => it.id)
+}
+
+// Says of each of the house's courtyards whether it comes back.
+fn come_back(yards: [List<Point>], options: Options = usual) -> List<Bool> {
+  kept = squared([house(yards)], options)[0].courtyards
+  yards.map(yard => kept.any(it => plain.greatest_gap(yard, it.outline) <= 50.0))
+}
+
+test "a slot is filled in and takes no bytes, unless the width is 0" {
+  expect come_back([slot]) == [false]
+  filled = walkmap.encode([house([slot])], [], usual)
+  expect filled[0].bytes.size == 39 and filled == walkmap.encode([house([])], [])
+
+  expect come_back([slot], Options { light_well_width: 0 }) == [true]
+  expect walkmap.encode([house([slot])], [], Options { light_well_width: 0 })[0].bytes.size == 45
+}
+
+test "exactly the width counts" {
+  expect come_back([rectangle(500, 1000, 2000, 150)]) == [false]
+  expect come_back([rectangle(500, 1000, 2000, 151)]) == [true]
+}
+
+test "exactly the width counts on a slant" {
+  slanting = ring([600, 400, 2200, 1600, 2110, 1720, 510, 520])
+  expect come_back([slanting]) == [false]
+  expect come_back([slanting], Options { light_well_width: 149 }) == [true]
+}
+
+test "a thin triangle is filled in, whichever way its corners run, and if one is repeated" {
+  triangle = ring([500, 1000, 2500, 1000, 1500, 1140])
+  expect come_back([each(triangle, triangle.reversed(), triangle + [triangle[0]])]) == [false]
+}
+
+test "a bent courtyard with narrow arms comes back" {
+  bent = ring([500, 500, 2000, 500, 2000, 600, 600, 600, 600, 2000, 500, 2000])
+  expect come_back([bent]) == [true]
+}
+
+test "a courtyard needn't be both small and narrow" {
+  yards = [slot, rectangle(500, 1500, 400, 400), rectangle(1500, 1500, 300, 300)]
+  expect come_back(yards) == [false, true, false]
+  expect come_back(yards, Options { ..usual, small_courtyard_area: 0 }) == [false, true, true]
+}
+
+test "a slot is filled in while its house stays joined to a neighbor" {
+  neighbor = Building { id: 2, outline: ring([3005, 6, 3805, 10, 3800, 2400, 2998, 2403]) }
+  stored = squared([house([slot]), neighbor], Options { ..usual, seam: 2 })
+  expect stored[0].courtyards == [] and how_they_stand(stored[0], stored[1], 2) == :joined
+}
+
+test "a light well stays if it's important, or has a footpath in it" {
+  marked = Building { ..house([]), courtyards: [Courtyard { outline: slot, is_important: true }] }
+  expect squared([marked], usual)[0].courtyards.size == 1
+
+  path = Footpath { points: ring([800, 1050, 2200, 1050]), width: 20 }
+  expect squared([house([slot])], usual, [path])[0].courtyards.size == 1
+}
+
+test "a light well with a kiosk in it stays if a seam is set, and an empty one is still filled in" {
+  buildings = [
+    house([slot, rectangle(500, 1500, 2000, 150)]),
+    Building { id: 2, outline: rectangle(1000, 1545, 400, 70) },
+  ]
+
+  stored = squared(buildings, Options { ..usual, seam: 2 })
+  expect stored[0].courtyards.size == 1 and how_they_stand(stored[0], stored[1], 2) == :apart
+  expect squared(buildings, usual)[0].courtyards == []
+}
+
+test "a building that's stored exactly keeps its light well" {
+  arcade = Footpath { points: ring([200, -500, 200, 3000]), width: 100 }
+  [tile] = expect_rules_hold([house([slot])], [arcade], usual) else panic("one tile")
+  expect tile.contents[0].method == :exact
+  expect walkmap.decode(tile.bytes)[0].courtyards == [Courtyard { outline: slot }]
+}
+
+test "houses that differ only in their light wells are copies" {
+  other = Building {
+    id: 2,
+    outline: turned(walls, 0.0, 4000, 0),
+    courtyards: [Courtyard { outline: rectangle(5000, 200, 120, 2000) }],
+  }
+
+  [tile] = expect_rules_hold([house([slot]), other], [], usual) else panic("one tile")
+  expect tile.contents.map(it => it.method) == [Method.squared, :shifted_copy]
+  expect walkmap.decode(tile.bytes).all(it => it.courtyards == [])
+}
+
+test "just those courtyards are filled in that the plain model says" (seed: u32) {
+  var rng = random.new(seed), drawn = house([])
+  while drawn.courtyards.size < 8 {
+    depth = rng.between(50, 400)
+    plan = List.filled_by(rng.between(3, 6), _ => at(rng.between(-500, 500), rng.below(depth)))
+    outline = turned(plan, 360.0 * rng.float(), rng.between(750, 2250), rng.between(750, 1650))
+    drawn.courtyards.push(Courtyard { outline, is_important: rng.chance(0.1) })
+    if walkmap.find_flaw(drawn) is not none { _ = drawn.courtyards.pop() }
+  }
+
+  options = Options {
+    light_well_width: rng.below(250),
+    small_courtyard_area: rng.below(20_000),
+    seam: if rng.chance(0.5) { 2 } else { none },
+  }
+
+  [tile] = expect_rules_hold([drawn], [], options) else panic("one tile")
+  is_exact = tile.contents[0].method is :exact
+  expect walkmap.decode(tile.bytes)[0].courtyards.size
+    == drawn.courtyards.count(yard => is_exact or not may_go(yard, [], options))
+}
