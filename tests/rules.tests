@@ -128,6 +128,8 @@ test "the rules hold in a jumble, with any seam, even at the map's edge" (seed: 
   }
 
   _ = expect_rules_hold(buildings, [path], options)
+  by_width = Options { ..options, small_courtyard_area: 0, light_well_width: rng.between(35, 125) }
+  _ = expect_rules_hold(buildings, [path], by_width)
 }
 
 // Returns a ring with few cells to spare, which has thin wings, slots and spikes.
@@ -221,6 +223,8 @@ test "the rules hold for blocks that are crowded with courtyards" (seed: u32) {
 
   options = Options { tolerance: rng.between(2, 15), small_courtyard_area: rng.below(800) }
   _ = expect_rules_hold(buildings, paths, options)
+  with_wells = Options { ..options, light_well_width: rng.between(25, 29) }
+  _ = expect_rules_hold(buildings, paths, with_wells)
 }
 
 test "a view gets exactly the buildings whose bounds meet it" (seed: u32) {
