@@ -1,7 +1,7 @@
 # Notes
 
 ## Open questions about the spec
-None.
+- May the bytes change at a light well width of 0, to mend an older fault? With a seam of 2, an arcade also makes the house next to it exact in about 1 in 100 of the tests' rows of uneven depths. That only costs bytes, and I left it because of rule 12. A long search by `stet test --for` finds such rows, and fails "an arcade makes no other house exact".
 
 ## Rules that must always hold
 1. Every building that I put in comes back once, under its own identifier.

@@ -116,7 +116,7 @@ The claims are about every point of a wall or a path, including those between wh
 - That an overlap is always refused where supplied rings touch, even if no walls cross and no corner is out of place. The same test checks that "only touch", above, is the same as sharing no ground.
 - That good proposals are made and accepted, so that the tiles are small and a building keeps the corners of its plan. Storing everything exactly would satisfy every proof.
 - That a door costs next to nothing, and that a neighbor or the map's axes don't make a house keep a jog. It's proved that the footpath check only rejects a change that covers some path, and not that it accepts every one that a door allows.
-- That with a seam, terraces are still squared and copied, an arcade makes no other house exact, and the town and the row stay within half as many bytes again. The time is only tested on the row. The table's other figures were measured once.
+- That with a seam, terraces are still squared and copied, an arcade seldom makes another house exact (see the question in NOTES.md), and the town and the row stay within half as many bytes again. The time is only tested on the row. The table's other figures were measured once.
 - That a courtyard with a building in it is kept. The proof only rules out filling one where that would make the two overlap, or break another of the seam's rules.
 - That long footpaths don't make `encode` slow.
 - That rings come back counterclockwise, and that `contents` names the right method.

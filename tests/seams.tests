@@ -237,6 +237,14 @@ test "an arcade makes no other house exact, in an uneven or a rough row" (seed: 
   expect_only_the_arcade_is_exact(if seed % 2 == 0 { :uneven } else { :rough }, seed)
 }
 
+// The test above fails for this seed. See the open question in NOTES.md.
+test "where an arcade does make the next house exact, the rules hold and it goes no further" {
+  var rng = random.new(783_362_762)
+  passage = Footpath { points: [in_the_row(2400, -900), in_the_row(2400, 1900)], width: 100 }
+  expect encoded(surveyed_row(:uneven, edit rng), [passage]).methods
+    == [:squared, :squared, :free, :exact, :exact, :free, :squared, :squared]
+}
+
 test "an arcade makes no other house exact, in a row whose walls have many corners" {
   set_time_limit(120s)
   expect_only_the_arcade_is_exact(each(Survey.dotted, :traced), 3)
