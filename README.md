@@ -44,7 +44,8 @@ fn main() {
 | Option | Default | Meaning |
 |-|-|-|
 | `tolerance` | 50 | How far any point of a wall may move, up to 1,000,000. |
-| `small_courtyard_area` | 100,000 (10 m²) | A courtyard up to this area may be filled in, unless it has `is_important: true` or a footpath in it, or a seam is set and it has a building in it. With this and the tolerance at 0, nothing is lost. |
+| `small_courtyard_area` | 100,000 (10 m²) | A courtyard up to this area may be filled in, unless it has `is_important: true` or a footpath in it, or a seam is set and it has a building in it. With this, the light well width and the tolerance at 0, nothing is lost. |
+| `light_well_width` | 0 | A courtyard of any area is filled in if, as drawn, all of it fits between two parallel lines this far apart, up to 1,000,000. The lines may run in any direction, exactly this width counts, and a bent courtyard is measured as a whole. So 150 fills a well of 1 by 20 m, and keeps a patio of 4 by 4 m. It has the same exceptions as the area, and a building that's stored exactly keeps all of its courtyards. |
 | `buildings_per_tile` | 256 | The most in one tile, up to 4,096. |
 | `seam` | unset | How close two walls have to be to count as one, up to 1,000,000. See Choosing a seam, below. |
 
@@ -87,22 +88,23 @@ A path to every building's door adds nothing to the 7.0 bytes, and makes encodin
 On one core of a server, encoding that city takes 5 to 8 s. Decoding all of it takes 0.25 to 0.5 s, and a view of 200 by 400 m about 0.2 ms.
 
 ## What's proved, and what isn't
-The claims are about every point of a wall or a path, including those between whole coordinates. Their words are defined in geometry/exact.stet and encoding/promises.stet, those for paths and doors in geometry/footpaths.stet and geometry/doors.stet, and those for seams in geometry/party_walls.stet. The main ones are on `encode` and `decode_view`, and the lemmas are in the proofs/ folders beside the code.
+The claims are about every point of a wall or a path, including those between whole coordinates. Their words are defined in geometry/exact.stet and encoding/promises.stet, those for paths and doors in geometry/footpaths.stet and geometry/doors.stet, those for seams in geometry/party_walls.stet, and those for light wells in geometry/strips.stet. The main ones are on `encode` and `decode_view`, and the lemmas are in the proofs/ folders beside the code.
 
 **Proved of the tiles that `encode` returns**
 - Together they decode to each of your buildings once, under its identifier.
 - No outline or courtyard crosses or touches itself.
 - A building either has just the walls and courtyards that you drew, or else all of these hold:
   - Every point of its outline is within the tolerance of the drawn one, and the other way round. The same is true of each courtyard that's kept.
-  - A courtyard is only lost if it's unmarked, is no larger than `small_courtyard_area`, and has no point of a footpath in it or on its walls. Each that comes back is one of yours, with its mark. At least as many come back as had to be kept, and as many are important as before.
+  - A courtyard is only lost if it's unmarked, is either no larger than `small_courtyard_area` or no wider than `light_well_width`, and has no point of a footpath in it or on its walls. Each that comes back is one of yours, with its mark. At least as many come back as had to be kept, and as many are important as before.
   - No point of a footpath, to its full width, is under its roof or on a wall, except within the tolerance plus that path's width of one of its ends that's a door of this building.
   - No two of its rings touch, and each courtyard's corners are inside the outline and outside the other courtyards.
 - With a seam, all of that holds, and so does this of any two buildings that weren't drawn overlapping, in any tiles. They don't come back overlapping, and they come back joined exactly if they were drawn joined. Every point of their drawn party wall is within the tolerance plus the seam of the one that comes back.
 - Each tile can be read alone, has at most `buildings_per_tile` buildings, and has the smallest bounds that hold their outlines.
 - `decode_view` gives exactly those of a tile's buildings whose bounds meet the view.
 
-**Checked on every call of `encode`.** Those proofs rest on two checks.
+**Checked on every call of `encode`.** Those proofs rest on three checks.
 - Straightening, squaring, simplifying, copying and meeting a neighbor only make proposals, and aren't proved. Each is checked against the drawn building, and with a seam against its neighbors, and if none passes, it's stored exactly. The check's geometry is proved, and that it misses no neighbor. So is that the exact form has the drawn corners and courtyards, once repeated corners are dropped and each ring runs counterclockwise.
+- Finding the two lines around a light well isn't proved. They're checked against the width and against each of its corners, and that check is proved.
 - Writing a tile isn't proved. Each is decoded, and compared with what was laid out. A difference would be a bug, and panics.
 
 **Proved of any input**
@@ -118,6 +120,7 @@ The claims are about every point of a wall or a path, including those between wh
 - That a door costs next to nothing, and that a neighbor or the map's axes don't make a house keep a jog. It's proved that the footpath check only rejects a change that covers some path, and not that it accepts every one that a door allows.
 - That with a seam, terraces are still squared and copied, an arcade seldom makes another house exact (see the question in NOTES.md), and the town and the row stay within half as many bytes again. The time is only tested on the row. The table's other figures were measured once.
 - That a courtyard with a building in it is kept. The proof only rules out filling one where that would make the two overlap, or break another of the seam's rules.
+- That every light well is found and filled in. The proof only rules out filling one that's too wide.
 - That long footpaths don't make `encode` slow.
 - That rings come back counterclockwise, and that `contents` names the right method.
 - That the checksum catches a flipped bit or a missing end, and that a tile with a right checksum is refused for an impossible number or for bytes left over. It's proved that reading a tile's buildings ends with the test for those bytes.
