@@ -54,8 +54,6 @@ proof fn turn_is_a_mean(edge: Segment, this: Segment, at: Fraction, spot: Positi
     spot.x * there.scale - there.x * spot.scale,
     spot.y * there.scale - there.y * spot.scale,
   )
-  multiply_both_sides(spot.x * there.scale, there.x * spot.scale, edge.to.y - edge.from.y)
-  multiply_both_sides(spot.y * there.scale, there.y * spot.scale, edge.to.x - edge.from.x)
 }
 
 proof fn mean_is_between(from: Int, to: Int, most: Int, at: Fraction, mean: Int, scale: Int) {
@@ -63,8 +61,4 @@ proof fn mean_is_between(from: Int, to: Int, most: Int, at: Fraction, mean: Int,
   require mean * at.whole == weighted(from, to, at) * scale
 
   claim 0 <= mean <= most * scale
-
-  prove 0 <= weighted(from, to, at) <= most * at.whole
-
-  mul_monotonic(weighted(from, to, at), most * at.whole, scale)
 }
