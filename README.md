@@ -95,30 +95,32 @@ The claims are about every point of a wall or a path, including those between wh
 - No outline or courtyard crosses or touches itself.
 - A building either has just the walls and courtyards that you drew, or else all of these hold:
   - Every point of its outline is within the tolerance of the drawn one, and the other way round. The same is true of each courtyard that's kept.
-  - A courtyard is only lost if it's unmarked, is either no larger than `small_courtyard_area` or no wider than `light_well_width`, and has no point of a footpath in it or on its walls. Each that comes back is one of yours, with its mark. At least as many come back as had to be kept, and as many are important as before.
+  - A courtyard is only lost if it's unmarked, is either no larger than `small_courtyard_area` or no wider than `light_well_width`, and has no point of a footpath in it or on its walls. Each that comes back is one of yours, with its mark. At least as many come back as had to be kept, and the number of important ones is the same.
   - No point of a footpath, to its full width, is under its roof or on a wall, except within the tolerance plus that path's width of one of its ends that's a door of this building.
   - No two of its rings touch, and each courtyard's corners are inside the outline and outside the other courtyards.
-- With a seam, all of that holds, and so does this of any two buildings that weren't drawn overlapping, in any tiles. They don't come back overlapping, and they come back joined exactly if they were drawn joined. Every point of their drawn party wall is within the tolerance plus the seam of the one that comes back.
+- With a seam, two buildings that were drawn apart also come back apart, and two that were drawn joined come back joined, whichever tiles they're in. Every point of their drawn party wall is within the tolerance plus the seam of the one that comes back.
 - Each tile can be read alone, has at most `buildings_per_tile` buildings, and has the smallest bounds that hold their outlines.
 - `decode_view` gives exactly those of a tile's buildings whose bounds meet the view.
 
 **Checked on every call of `encode`.** Those proofs rest on three checks.
-- Straightening, squaring, simplifying, copying and meeting a neighbor only make proposals, and aren't proved. Each is checked against the drawn building, and with a seam against its neighbors, and if none passes, it's stored exactly. The check's geometry is proved, and that it misses no neighbor. So is that the exact form has the drawn corners and courtyards, once repeated corners are dropped and each ring runs counterclockwise.
+- Straightening, squaring, simplifying, copying and meeting a neighbor only make proposals, and aren't proved. Each is checked against the drawn building, and with a seam against its neighbors, and if none passes, it's stored exactly. It's proved that this check lets no bad proposal through, and misses no neighbor. It's also proved that an exact building has the drawn corners and courtyards, once its rings are *tidied*: repeated corners are dropped, and each ring runs counterclockwise.
 - Finding the two lines around a light well isn't proved. They're checked against the width and against each of its corners, and that check is proved.
 - Writing a tile isn't proved. Each is decoded, and compared with what was laid out. A difference would be a bug, and panics.
 
 **Proved of any input**
-- `encode` fails exactly when `find_flaw` finds a flaw in some building, and names one that has it. Once a building's rings are tidied, a flaw is found if one crosses or touches itself, two of them cross, or a courtyard has a corner outside the outline or inside another courtyard. Otherwise none is found if the rings are apart.
-- Nor is one found if the tidied rings only touch, at points or along walls. That means that no walls cross, no point of a courtyard's wall is outside the outline or inside another courtyard, and no two courtyards are the same ring.
+- `encode` fails exactly when `find_flaw` finds a flaw in some building, and names one that has it.
+- The check inside `find_flaw` is given the tidied rings. It finds a flaw if a ring crosses or touches itself, two rings cross, or a courtyard has a corner outside the outline or inside another courtyard.
+- If none of those is true, the check accepts rings that are apart. When it's told to, it also accepts rings that only touch, at points or along walls. That means that no walls cross, no point of a courtyard's wall is outside the outline or inside another courtyard, and no two courtyards are the same ring.
 - No bytes can make `decode`, `decode_view` or `bounds_of` panic or loop forever, short of running out of memory. They accept only bytes with the right version and checksum.
 - A tile gives at most 4,096 buildings, and a view gets none whose bounds are outside it.
 
 **Only tested**
-- That `encode` ends and doesn't panic, and that tidying a good ring never gives it a flaw.
+- That `encode` ends and doesn't panic, that tidying a good ring never gives it a flaw, and that `find_flaw` does tell its check to accept rings that only touch.
 - That an overlap is always refused where supplied rings touch, even if no walls cross and no corner is out of place. The same test checks that "only touch", above, is the same as sharing no ground.
 - That good proposals are made and accepted, so that the tiles are small and a building keeps the corners of its plan. Storing everything exactly would satisfy every proof.
 - That a door costs next to nothing, and that a neighbor or the map's axes don't make a house keep a jog. It's proved that the footpath check only rejects a change that covers some path, and not that it accepts every one that a door allows.
-- That with a seam, terraces are still squared and copied, an arcade seldom makes another house exact (see the question in NOTES.md), and the town and the row stay within half as many bytes again. The time is only tested on the row. The table's other figures were measured once.
+- That with a seam, terraces are still squared and copied, and the town and the row stay within half as many bytes again. The time is only tested on the row. The table's other figures were measured once.
+- That with a seam, an arcade seldom makes another house exact. That's only tested in a single row. In rows that stand back to back, with a seam of 2, an arcade or party walls that don't quite line up can make many houses exact, at about five times the bytes. See REVIEWS.md.
 - That a courtyard with a building in it is kept. The proof only rules out filling one where that would make the two overlap, or break another of the seam's rules.
 - That every light well is found and filled in. The proof only rules out filling one that's too wide.
 - That long footpaths don't make `encode` slow.
