@@ -131,3 +131,36 @@ test "just those courtyards are filled in that the plain model says" (seed: u32)
   expect walkmap.decode(tile.bytes)[0].courtyards.size
     == drawn.courtyards.count(yard => is_exact or not may_go(yard, [], options))
 }
+
+const against_the_wall = rectangle(1400, 200, 100, 2000)
+
+fn beside_a_neighbor(yard: Courtyard) -> List<Building> {
+  [
+    Building { id: 1, outline: rectangle(0, 0, 1500, 2400), courtyards: [yard] },
+    Building { id: 2, outline: rectangle(1500, 0, 1500, 2400) },
+  ]
+}
+
+test "a light well or a small courtyard against a party wall is filled in" {
+  (outline, seam) = each(
+    (against_the_wall, 2),
+    (rectangle(1200, 1000, 300, 300), 2),
+    (rectangle(1385, 200, 100, 2000), 20),
+  )
+
+  buildings = beside_a_neighbor(Courtyard { outline })
+  [tile] = expect_rules_hold(buildings, [], Options { ..usual, seam }) else panic("one tile")
+  expect tile.contents.all(it => it.method is not :free | :exact)
+  expect walkmap.decode(tile.bytes).all(it => it.courtyards == [])
+}
+
+test "a light well against a party wall stays if it's important, or has a kiosk in it" {
+  kiosk = Building { id: 3, outline: rectangle(1420, 1000, 60, 400) }
+  buildings = each(
+    beside_a_neighbor(Courtyard { outline: against_the_wall, is_important: true }),
+    beside_a_neighbor(Courtyard { outline: against_the_wall }) + [kiosk],
+  )
+
+  tiles = expect_rules_hold(buildings, [], Options { ..usual, seam: each(2, 200) })
+  expect walkmap.decode(tiles[0].bytes).sum(it => it.courtyards.size) == 1
+}
