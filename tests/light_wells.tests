@@ -164,3 +164,39 @@ test "a light well against a party wall stays if it's important, or has a kiosk 
   tiles = expect_rules_hold(buildings, [], Options { ..usual, seam: each(2, 200) })
   expect walkmap.decode(tiles[0].bytes).sum(it => it.courtyards.size) == 1
 }
+
+// The house's east wall is at x = 1500, and its well is near that. One next door has a well there
+// too.
+type Visitor = next_door | wing_in_the_well | kiosk_in_the_well
+
+test "a well by the outer wall only stays for a building that's in it, or in its house" (
+  seed: u32,
+) {
+  set_time_limit(120s)
+  var rng = random.new(seed)
+  (seam, visitor) = ([2, 5, 20, 45][rng.below(4)], Visitor.all[rng.below(3)])
+
+  // Turning a plan rounds its corners, so it's only tried right at the limits along the axes.
+  (degrees, margin) = if rng.chance(0.5) { (0.0, 0) } else { (360.0 * rng.float(), 2) }
+  inset = if visitor is :wing_in_the_well { margin } else { margin + rng.below(2 * seam) }
+  (south, length) = (rng.between(5, 600), rng.between(600, 1700))
+  plans = match visitor {
+    :next_door => {
+      west = 1500 + rng.between(margin - seam, 2 * seam)
+      [rectangle(west, rng.between(-300, 300), 1500, 2400), rectangle(west + 2, 900, 90, 900)][..]
+    }
+    :wing_in_the_well => [rectangle(1500 - seam - 1 - margin, south + 200, 900, 200)]
+    :kiosk_in_the_well => [rectangle(1430 - inset, south + 200, rng.between(40, 65), 200)]
+  }
+
+  buildings = [[rectangle(0, 0, 1500, 2400), rectangle(1360 - inset, south, 140, length)], plans]
+  drawn = List.filled_by(2, i => Building {
+    id: u64(i),
+    outline: turned(buildings[i][0], degrees),
+    courtyards: buildings[i][1..].map(plan => Courtyard { outline: turned(plan, degrees) }),
+  })
+
+  [tile] = expect_rules_hold(drawn, [], Options { ..usual, seam }) else panic("one tile")
+  expect walkmap.decode(tile.bytes).sum(it => it.courtyards.size) == Int(visitor is not :next_door)
+  expect visitor is not :next_door or tile.contents.all(it => it.method is not :free | :exact)
+}
