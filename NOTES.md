@@ -30,6 +30,7 @@
 - With a seam, a terrace is still squared and copied, houses that can't be squared and stay joined take free coordinates, and an exact building's neighbors meet its drawn walls. A tiny jog may stay where removing it would break rule 9.
 - On a town's mix of buildings or a straight row, a seam like 2 or 20 adds at most half to the bytes, and at most triples the time to encode. Other maps and seams have no such limit, and README.md has a table of their costs.
 - With a seam, a small courtyard or a light well is kept if another building's wall is in it or within the seam of it, even if the two buildings overlap. Its building's other courtyards may still be filled in.
+- A neighbor that's outside a house's outline, or no further into it than the seam, keeps none of that house's courtyards. If filling one would break rule 9, the house is exact. A building stands inside, however wide the seam is, if its middle is in the outline and none of its corners is further out than the seam.
 - With a seam, a house that's close to another is only a copy if that gives just the walls that it would have had anyway. Close is within the seam plus twice the tolerance.
 - Two that overlap by up to 2 more than the seam may be kept joined, as if they didn't overlap. The check of a party wall errs toward rejecting a change, by about 3 units.
 - A free house that meets an exact neighbor may have the very corners that were drawn, and may gain a corner where a neighbor ends partway along its wall.

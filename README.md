@@ -44,7 +44,7 @@ fn main() {
 | Option | Default | Meaning |
 |-|-|-|
 | `tolerance` | 50 | How far any point of a wall may move, up to 1,000,000. |
-| `small_courtyard_area` | 100,000 (10 m²) | A courtyard up to this area may be filled in, unless it has `is_important: true` or a footpath in it, or a seam is set and it has a building in it. With this, the light well width and the tolerance at 0, nothing is lost. |
+| `small_courtyard_area` | 100,000 (10 m²) | A courtyard up to this area may be filled in, unless it has `is_important: true` or a footpath in it, or a seam is set and it has a building in it. A house next door doesn't count, so one against a party wall is filled in. With this, the light well width and the tolerance at 0, nothing is lost. |
 | `light_well_width` | 0 | A courtyard of any area is filled in if, as drawn, all of it fits between two parallel lines this far apart, up to 1,000,000. The lines may run in any direction, exactly this width counts, and a bent courtyard is measured as a whole. So 150 fills a well of 1 by 20 m, and keeps a patio of 4 by 4 m. It has the same exceptions as the area, and a building that's stored exactly keeps all of its courtyards. |
 | `buildings_per_tile` | 256 | The most in one tile, up to 4,096. |
 | `seam` | unset | How close two walls have to be to count as one, up to 1,000,000. See Choosing a seam, below. |
@@ -121,7 +121,7 @@ The claims are about every point of a wall or a path, including those between wh
 - That a door costs next to nothing, and that a neighbor or the map's axes don't make a house keep a jog. It's proved that the footpath check only rejects a change that covers some path, and not that it accepts every one that a door allows.
 - That with a seam, terraces are still squared and copied, and the town and the row stay within half as many bytes again. The time is only tested on the row. The table's other figures were measured once.
 - That with a seam, an arcade seldom makes another house exact. That's only tested in a single row. In rows that stand back to back, with a seam of 2, an arcade or party walls that don't quite line up can make many houses exact, at about five times the bytes. See REVIEWS.md.
-- That a courtyard with a building in it is kept. The proof only rules out filling one where that would make the two overlap, or break another of the seam's rules.
+- That a courtyard with a building in it is kept, and that one against a party wall isn't. The proof only rules out filling one where that would make the two overlap, or break another of the seam's rules.
 - That every light well is found and filled in. The proof only rules out filling one that's too wide.
 - That long footpaths don't make `encode` slow.
 - That rings come back counterclockwise, and that `contents` names the right method.

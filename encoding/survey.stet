@@ -4,7 +4,7 @@ part proofs/survey
 
 import ../geometry/box_tree { BoxTree, z_order }
 import ../geometry/building { Building, is_tidied, tidied }
-import ../geometry/plane { Bounds, Distance, Point }
+import ../geometry/plane { Bounds, Distance, Point, Segment }
 import ../geometry/rings { wall }
 import ../geometry/standing { come_together, standing_of }
 import ../geometry/wall_set { WallSet }
@@ -37,6 +37,7 @@ pub type Survey {
   pub readonly neighbors: List<List<Neighbor>>,
 
   // The outlines of the courtyards that have another building in them, or within the seam of them.
+  // One that's outside their own building doesn't count.
   pub readonly occupied: Set<List<Point>>,
 }
   claim are_rightly_listed(@neighbors, @plots, @seam)
@@ -180,12 +181,19 @@ fn is_settled(a: Bounds, b: Bounds, seam: Distance) -> Bool {
 fn find_occupied(plots: [Plot], finder: Finder, seam: Distance) -> Set<List<Point>> {
   var occupied = Set<List<Point>>()
   for index, plot in plots {
+    if plot.tidy.courtyards.is_empty() { continue }
+    outer = WallSet.of(Building { id: plot.tidy.id, outline: plot.tidy.outline })
+
+    // One large building can be near thousands of the courtyards, so each is only judged once.
+    var are_outside = Map<Size, Bool>()
     for yard in plot.tidy.courtyards {
       ground = WallSet(List.filled_by(yard.outline.size, i => wall(yard.outline, i)))
       area = ground.bounds.grown(seam)
       is_occupied = finder.tree.any_near(area, i => {
         other = finder.entries[i].index
-        other != index and plots[other].walls.any_in(area, this => ground.cover(seam, this))
+        other != index
+          and plots[other].walls.any_in(area, this => ground.cover(seam, this))
+          and not are_outside.get_or_insert_by(other, () => is_outside(plots[other], outer, seam))
       })
 
       if is_occupied { occupied.add(yard.outline) }
@@ -193,4 +201,20 @@ fn find_occupied(plots: [Plot], finder: Finder, seam: Distance) -> Set<List<Poin
   }
 
   occupied
+}
+
+// Whether a building is outside another's outer walls, or no further into them than the seam.
+fn is_outside(plot: Plot, outer: WallSet, seam: Distance) -> Bool {
+  proved require are_closed(outer.walls)
+
+  dots = plot.tidy.outline.map(corner => Segment { from: corner, to: corner })
+
+  // With a wide seam, a kiosk can stand wholly inside and still be within the seam of those walls.
+  stands_inside =
+    outer.enclose(plot.walls.bounds.center()) and dots.all(dot => outer.cover(seam, dot))
+
+  // `standing_of` may overlook a corner that's just beyond the seam.
+  not stands_inside
+    and not dots.any(dot => outer.enclose(dot.from) and not outer.pass_within(seam, dot))
+    and standing_of(plot.walls, outer, seam) is not :overlapping
 }

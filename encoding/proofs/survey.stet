@@ -3,6 +3,7 @@
 part of survey
 
 import ../../geometry/party_walls { have_party_wall, overlap, walls_of }
+import ../../geometry/proofs/closed { are_closed }
 import ../../geometry/proofs/neighbors { are_settled, is_building_in, settling_is_mutual }
 
 pub spec fn needs_no_check(a: Plot, b: Plot, seam: Int) -> Bool {
