@@ -221,3 +221,14 @@ pub fn width(ring: [Point]) -> F64 {
 
   least
 }
+
+// Whether every corner is a right angle, but for the rounding of each wall's ends.
+pub fn has_right_angles(ring: [Point]) -> Bool {
+  lines = walls(ring)
+  lines.size.all_below(i => {
+    (this, next) = (lines[i], lines[(i + 1) % lines.size])
+    (x, y, u, v) =
+      (this.b.x - this.a.x, this.b.y - this.a.y, next.b.x - next.a.x, next.b.y - next.a.y)
+    (x * u + y * v).abs() <= 1.5 * ((x * x + y * y).sqrt() + (u * u + v * v).sqrt())
+  })
+}

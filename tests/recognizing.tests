@@ -2,8 +2,10 @@
 // claims only keep a building within the tolerance, which a ragged outline can be too.
 
 import random
-import walkmap { Building, Courtyard, Method, Point }
+import walkmap { Building, Courtyard, Method, Options, Point }
 import ./drawing { at, circle, dotted, rectangle, ring, traced, turned }
+import ./plain
+import ./rules { expect_rules_hold }
 
 type Drawing = surveyed | surveyed_every_meter | traced_from_pixels
 
@@ -119,4 +121,26 @@ test "a house that loses its jog when it's alone loses it among neighbors too" (
 
   houses = crooked_street(outlines, edit rng)
   for i, count in corner_counts(houses) { expect count < 6 or corner_counts([houses[i]])[0] >= 6 }
+}
+
+fn with_ids(outlines: [List<Point>]) -> List<Building> {
+  List.filled_by(outlines.size, i => Building { id: u64(i + 1), outline: outlines[i] })
+}
+
+// Returns what comes back, in the order of the identifiers.
+fn returned(buildings: [Building], seam: walkmap.Distance?) -> List<Building> {
+  expect_rules_hold(buildings, [], Options { seam })
+    .flat_map(tile => walkmap.decode(tile.bytes))
+    .sorted_by(it => it.id)
+}
+
+test "a rectangle doesn't become a copy of a crooked neighbor" {
+  street = each(
+    [ring([0, 0, 800, 0, 770, 1140, -80, 1200])]
+      + List.filled_by(9, i => rectangle(1000 * (i + 1), 0, 800, 1200)),
+    [ring([0, 0, 200, 0, 290, 120, 30, 200]), rectangle(500, 0, 200, 200)],
+  )
+
+  stored = returned(with_ids(street), each(none, 2, 20))
+  expect stored[1..].all(it => it.outline.size == 4 and plain.has_right_angles(it.outline))
 }
