@@ -144,3 +144,49 @@ test "a rectangle doesn't become a copy of a crooked neighbor" {
   stored = returned(with_ids(street), each(none, 2, 20))
   expect stored[1..].all(it => it.outline.size == 4 and plain.has_right_angles(it.outline))
 }
+
+// Houses of one size, each true or crooked at random, and with a courtyard if there's room. They
+// stand far apart, close together, or wall to wall, where a crooked one keeps its front corners.
+fn mixed_street(edit rng: random.Rng) -> List<Building> {
+  (width, depth) = (rng.between(200, 1200), rng.between(200, 1400))
+  (gap, degrees) = ([0, 60, 400][rng.below(3)], [3.0, 360.0][rng.below(2)] * rng.float())
+  List.filled_by(12, i => {
+    most = if rng.chance(0.4) { min(width, depth) / 6 } else { 0 }
+    plans = [
+      rectangle(0, 0, width, depth),
+      rectangle(250, 250, width - 500, depth - 500),
+    ].first_items(if min(width, depth) >= 900 { 2 } else { 1 })
+    rings = plans.map(plan => {
+      (left, right, rise) = (rng.between(0, most), rng.between(0, most), rng.between(-most, most))
+      backs = [at(plan[2].x - right, plan[2].y + rise / 2), at(plan[3].x + left, plan[3].y)]
+      turned(turned(plan[..2] + backs, 0.0, (width + gap) * i, 0), degrees)
+    })
+
+    Building {
+      id: u64(i),
+      outline: rings[0],
+      courtyards: rings[1..].map(outline => Courtyard { outline }),
+    }
+  })
+}
+
+fn is_square(building: Building) -> Bool {
+  plain.has_right_angles(building.outline)
+    and building.courtyards.all(yard => plain.has_right_angles(yard.outline))
+}
+
+test "a crooked neighbor never costs a building its right angles" (seed: u32) {
+  set_time_limit(120s)
+  var rng = random.new(seed)
+  street = mixed_street(edit rng).filter(it => walkmap.find_flaw(it) is none)
+  for i, stored in returned(street, none) {
+    expect is_square(stored)
+      or walkmap.encode([street[i]], [])[0].contents[0].method is not :squared
+      or not is_square(returned([street[i]], none)[0])
+  }
+
+  // A seam may need a house that's only nearly square to meet the ones that are.
+  for i, stored in returned(street, [2, 20][seed % 2]) {
+    expect is_square(stored) or not is_square(street[i])
+  }
+}
