@@ -16,6 +16,7 @@
 10. Rules 1 to 8 hold with any seam.
 11. A courtyard that's both wider than the light well width and larger than the small courtyard area always comes back.
 12. A light well width of 0 changes no bytes, and costs no time.
+13. A crooked neighbor never costs a building its right angles, unless rule 9 needs that.
 
 ## Other rules that a user would notice
 - A ring comes back counterclockwise, with its first corner not repeated, and may start at a different corner. Buildings come back in the tile's order, and not the order that they were given in.
@@ -43,6 +44,8 @@
 - Where a change covers a path by a door, it may be rejected for coming within about 3 units of the rest of that straight piece of path. If the piece and the building are both over 65,536 units long, that margin grows with them.
 - A ring with at least as many tiny jogs as real walls, like one that was traced from pixels, is straightened before it's squared. That takes pixels of up to about half the tolerance. With larger ones, it may come back as stairs.
 - A building that has a main direction only takes a neighbor's angle or shape, or the map's axes, if that leaves it no jog that it would lose alone or at its own angle.
+- An outline or a courtyard that would be squared is never a copy of one that isn't. Crooked houses may be copies of each other.
+- With a seam, the squarest houses are fitted first, and a crooked one meets them. So a house that leans may take free coordinates to meet a true rectangle.
 - A building that's stored exactly keeps all of its courtyards, even the small ones and the light wells.
 - A tolerance that's larger than the buildings makes tiles larger again, since the grid is then too coarse for them and they're stored exactly.
 - A shape that still has more than 128 corners once it is simplified is never copied, and copies are only made within a tile.

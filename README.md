@@ -2,7 +2,7 @@
 
 A Stet package that stores building outlines for an offline city map, in about 7 bytes a building, identifier included.
 
-It finds each outline's main direction, squares nearly right angles, removes tiny jogs, and writes a street angle and alternating wall lengths. Walls that were traced from pixels are straightened first. A similar neighbor becomes a shifted or mirrored copy, and a round tower or an irregular landmark gets free coordinates. A change that exceeds the tolerance or covers a footpath is rejected, and if no change is allowed, the building is stored exactly as it was drawn. The result is small tiles, each of which can be read alone.
+It finds each outline's main direction, squares nearly right angles, removes tiny jogs, and writes a street angle and alternating wall lengths. Walls that were traced from pixels are straightened first. A similar neighbor becomes a shifted or mirrored copy, unless that would cost it its right angles, and a round tower or an irregular landmark gets free coordinates. A change that exceeds the tolerance or covers a footpath is rejected, and if no change is allowed, the building is stored exactly as it was drawn. The result is small tiles, each of which can be read alone.
 
 A path may lead to a door. Its first or last point is a door of a building if it's within the tolerance of one of the drawn walls, a courtyard's included, and the drawn building touches or covers the path's round end there. That building may then cover that path's ground within the tolerance plus the path's width of the door, so it's squared or copied as its neighbors are.
 
@@ -118,7 +118,7 @@ The claims are about every point of a wall or a path, including those between wh
 - That `encode` ends and doesn't panic, that tidying a good ring never gives it a flaw, and that `find_flaw` does tell its check to accept rings that only touch.
 - That an overlap is always refused where supplied rings touch, even if no walls cross and no corner is out of place. The same test checks that "only touch", above, is the same as sharing no ground.
 - That good proposals are made and accepted, so that the tiles are small and a building keeps the corners of its plan. Storing everything exactly would satisfy every proof.
-- That a door costs next to nothing, and that a neighbor or the map's axes don't make a house keep a jog. It's proved that the footpath check only rejects a change that covers some path, and not that it accepts every one that a door allows.
+- That a door costs next to nothing, and that a neighbor or the map's axes don't make a house keep a jog or lose its right angles. It's proved that the footpath check only rejects a change that covers some path, and not that it accepts every one that a door allows.
 - That with a seam, terraces are still squared and copied, and the town and the row stay within half as many bytes again. The time is only tested on the row. The table's other figures were measured once.
 - That with a seam, an arcade seldom makes another house exact. That's only tested in a single row. In rows that stand back to back, with a seam of 2, an arcade or party walls that don't quite line up can make many houses exact, at about five times the bytes. See REVIEWS.md.
 - That a courtyard with a building in it is kept, and that one against a party wall isn't. The proof only rules out filling one where that would make the two overlap, or break another of the seam's rules.

@@ -1,7 +1,7 @@
 // Proposes a way to put a neighbor's shape where a building stands.
 
 import ../format/frame { Cell, Frame, snapped }
-import ../format/shape { Mirror, Pose, Shape }
+import ../format/shape { Mirror, Pose, Shape, is_square }
 import ../geometry/plane { Point }
 
 // A building that's looking for a shape to copy. `own` is the shape that it would have otherwise,
@@ -60,12 +60,15 @@ fn Wanted.matches(self, neighbor: Shape, pose: Pose) -> Bool {
 }
 
 // Whether each corner of their ring lands near one of ours, in order, starting from any of ours.
+// A crooked ring never stands in for one with right angles, however near it is.
 fn Wanted.ring_matches(self, ours: [Cell], neighbor: Shape, theirs: [Cell], pose: Pose) -> Bool {
   count = ours.size
-  theirs.size == count and count.any_below(start => count.all_below(i => {
+  is_near = theirs.size == count and count.any_below(start => count.all_below(i => {
     place = if pose.mirror.reverses() { start + count - i } else { start + i }
     corner = ours[if place >= count { place - count } else { place }]
     (u, v) = neighbor.offset_of(theirs[i], pose.mirror)
     max((pose.anchor.u + u - corner.u).abs(), (pose.anchor.v + v - corner.v).abs()) <= @slack
   }))
+
+  is_near and (is_square(theirs) or not is_square(ours))
 }

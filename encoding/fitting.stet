@@ -3,7 +3,7 @@
 
 import math { pi }
 import ../format/frame { Angle, Cell, Frame, Grid, Step, angle_count }
-import ../format/shape { Mirror, Pose, Ring, Shape, Yard, from_lowest }
+import ../format/shape { Mirror, Pose, Ring, Shape, Yard, from_lowest, is_square }
 import ../format/tile { Placement, can_be_copied, turn_between }
 import ../geometry/building { Building, has_simple_rings }
 import ../geometry/exact { is_rotation, twice_signed_area }
@@ -126,13 +126,23 @@ fn Layout.fit(self, model: Building, original: Building, rules: Rules) -> Choice
   on_street = angle_beside(@street, original, own_angle, rules.tolerance)
   var best = @fit_at(own_angle, on_street, model, original, rules)
 
+  // A tile's first building is fitted alone, and may take the map's axes. A ring that's squared
+  // then is squared among neighbors too. The outline has already been tried at its own angle.
+  alone = Layout { step: @step }
+  on_axes = angle_beside(alone.street, original, own_angle, rules.tolerance)
+  var best_angle = on_street
+  square_rings = @count_square_rings(best)
+  if on_axes != on_street
+      and square_rings <= model.courtyards.size
+      and (square_rings > 0 or on_axes != own_angle) {
+    other = alone.fit_at(own_angle, on_axes, model, original, rules)
+    if alone.count_square_rings(other) > square_rings { (best, best_angle) = (other, on_axes) }
+  }
+
   // At a borrowed angle its walls slant, which can make a jog look too large to remove, and a
   // borrowed shape can fit where its own would be simplified further. So either gives way if a jog
-  // goes when the building is fitted alone, as a tile's first one is, or at its own angle.
-  alone = Layout { step: @step }
-  var best_angle = on_street
-  angles = [angle_beside(alone.street, original, own_angle, rules.tolerance), own_angle]
-  for angle in angles.first_items(if angles[0] == own_angle { 1 } else { 2 }) {
+  // goes when the building is fitted alone, or at its own angle.
+  for angle in [on_axes, own_angle].first_items(if on_axes == own_angle { 1 } else { 2 }) {
     if angle == best_angle and best?.source is not some(:copied(_)) { continue }
     stored = best?.stored else original
     if possible_jogs(stored, rules.tolerance).is_empty() { break }
@@ -141,6 +151,16 @@ fn Layout.fit(self, model: Building, original: Building, rules: Rules) -> Choice
   }
 
   best
+}
+
+fn Layout.count_square_rings(self, choice: Choice?) -> Int {
+  shape = match choice?.source {
+    some(:own(own)) => own
+    some(:copied(index)) => @shapes[index]
+    none => return 0
+  }
+
+  Int(is_square(shape.outline)) + shape.courtyards.count(yard => is_square(yard.ring))
 }
 
 fn Layout.fit_at(

@@ -70,17 +70,19 @@ pub fn square(edit neighborhood: Neighborhood, index: Size, angle: Angle) -> Boo
 }
 
 // Returns whether the building could be given any form but the exact one.
-pub fn fit(edit neighborhood: Neighborhood, index: Size, own_angle: Angle) -> Bool {
+pub fn fit(edit neighborhood: Neighborhood, index: Size, terrace_angle: Angle) -> Bool {
   survey = neighborhood.survey
+  tidy = survey.plots[index].tidy
   partner = neighborhood.partner_frames(index).min_by(frame => Int(frame.grid))
-  shared = partner?.angle else own_angle
-  nearby = angle_beside(shared, survey.plots[index].tidy, own_angle, survey.tolerance)
+  shared = partner?.angle else terrace_angle
 
   // Walls on grids at different angles only meet if the seam is about as wide as a cell.
-  angles = [nearby, own_angle].first_items(if nearby == own_angle { 1 } else { 2 })
-    .filter(angle => {
-      angle == shared or 2 * survey.seam >= coarse_step(survey.tolerance)
-    })
+  may_turn = partner is none or 2 * survey.seam >= coarse_step(survey.tolerance)
+  nearby = angle_beside(shared, tidy, terrace_angle, survey.tolerance)
+  var angles = List<Angle>()
+  for angle in [nearby, terrace_angle, main_direction(tidy.outline) else terrace_angle] {
+    if angle == shared or may_turn { _ = angles.push_unique(angle) }
+  }
 
   with_a_model(edit neighborhood, index, (edit it, model) => {
     is_squared = [Attempt.square, :fine_square].any(attempt => {

@@ -71,6 +71,13 @@ pub fn squared(ring: [Spot], tolerance: F64, largest_jog: F64) -> Ring? {
   from_lowest(corners)
 }
 
+// Returns how far the worst of a ring's walls leans, in cells, or none if it's far from square.
+pub fn lean_of(ring: [Spot]) -> F64? {
+  var lean = 0.0
+  for run in try runs_of(ring) { lean = max(lean, run.high - run.low) }
+  lean
+}
+
 // Returns runs that lie along u and v in turn, all the way around.
 fn runs_of(ring: [Spot]) -> List<Run>? {
   var runs = List<Run>(), length = 0.0, aligned = 0.0

@@ -5,7 +5,7 @@
 // then looks for copies among those forms, and fits its other buildings as it would with no seam.
 
 import math { pi }
-import ../format/frame { Angle, angle_count, snapped }
+import ../format/frame { Angle, Frame, angle_count, snapped }
 import ../format/tile { turn_between }
 import ../geometry/building { Building, has_simple_rings }
 import ../geometry/proofs/neighbors { rotating_keeps_walls }
@@ -15,38 +15,66 @@ import ./neighborhood { Neighborhood, is_promised }
 import ./promises { same_corners_are_as_drawn }
 import ./rules { Rules }
 import ./smoothing { without_stairs }
-import ./squaring { main_direction }
+import ./squaring { lean_of, main_direction }
 import ./survey { Plot, Survey }
 
 pub fn fit_close_buildings(survey: Survey, rules: Rules) -> Neighborhood {
   claim identical(result.survey, survey) and identical(result.rules, rules)
 
   var neighborhood = Neighborhood(survey, rules)
-  directions = List.filled_by(survey.plots.size, index => {
-    if survey.is_crowded(index) { direction_of(survey.plots[index].tidy, rules) } else { none }
+  bearings = List.filled_by(survey.plots.size, index => {
+    if survey.is_crowded(index) { bearing_of(survey.plots[index].tidy, rules) } else { none }
   })
 
-  // One that fails here parts two terraces, which are then free to have different angles.
-  var angles = directions.map(direction => direction else Angle(0))
-  var is_taken = List.filled(survey.plots.size, false)
+  var angles = bearings.map(bearing => bearing?.angle else Angle(0))
+  var is_taken = List.filled(survey.plots.size, false), in_terraces = List<Size>()
   for first in 0..survey.plots.size {
-    terrace = terrace_from(first, survey, directions, edit is_taken) else continue
-    for index in terrace.members {
-      angles[index] = terrace.angle
-      if terrace.is_worth_squaring { _ = joining.square(edit neighborhood, index, terrace.angle) }
+    terrace = terrace_from(first, survey, bearings, edit is_taken) else continue
+    for index in terrace.members { angles[index] = terrace.angle }
+    if terrace.is_worth_squaring { in_terraces.extend(terrace.members) }
+  }
+
+  // A house has to meet those that come before it, so the squarest go first. One that fails here
+  // parts two terraces, which are then free to have different angles.
+  for plan in [Plan.square, :leaning] {
+    for index in in_terraces {
+      if bearings[index]?.plan == plan {
+        _ = joining.square(edit neighborhood, index, angles[index])
+      }
     }
   }
 
-  fit_the_rest(edit neighborhood, angles)
+  are_squarable = List.filled_by(survey.plots.size, index => {
+    neighborhood.forms[index] is :undecided
+      and bearings[index]?.plan is some(:square | :leaning)
+      and Layout(rules.tolerance).approximate(survey.plots[index].tidy, rules)?.method == :squared
+  })
+
+  fit_the_rest(edit neighborhood, angles, index => are_squarable[index])
+  fit_the_rest(edit neighborhood, angles, _ => true)
   neighborhood
 }
 
-fn direction_of(building: Building, rules: Rules) -> Angle? {
-  if without_stairs(building, rules.tolerance) is some(smooth) {
-    return main_direction(smooth.outline)
+// A leaning outline may still be squared, but that takes much of the tolerance.
+type Plan = square | leaning | crooked
+
+data Bearing { angle: Angle, plan: Plan }
+
+fn bearing_of(building: Building, rules: Rules) -> Bearing? {
+  smooth = without_stairs(building, rules.tolerance)
+  outline = if smooth is some(it) { it.outline[..] } else { building.outline[..] }
+  angle = try main_direction(outline)
+  lean = lean_of(Frame(:coarse, angle, 1).project(outline)) else F64.infinity()
+  tolerance = F64(rules.tolerance)
+  plan: Plan = if lean <= tolerance / 2.0 {
+    :square
+  } else if lean <= 2.0 * tolerance {
+    :leaning
+  } else {
+    :crooked
   }
 
-  main_direction(building.outline)
+  Bearing { angle, plan }
 }
 
 // Close buildings that run nearly the same way. Each member after the first is close to an earlier
@@ -61,20 +89,19 @@ const fewest_on_a_curve = 8
 fn terrace_from(
   first: Size,
   survey: Survey,
-  directions: [Angle?],
+  bearings: [Bearing?],
   edit is_taken: [Bool],
 ) -> Terrace? {
-  start = try directions[first]
+  start = try bearings[first]?.angle
   if is_taken[first] { return none }
   is_taken[first] = true
   tolerance = F64(survey.tolerance)
 
-  // The angle is the members' mean, since a small error in it adds up along a row.
   var members: List<Size> = [first], done = 0, total_turn = 0.0
   while done < members.size {
     for neighbor in survey.neighbors[members[done]] {
       if not neighbor.is_close or is_taken[neighbor.index] { continue }
-      turn = F64(turn_between(start, directions[neighbor.index] else continue))
+      turn = F64(turn_between(start, bearings[neighbor.index]?.angle else continue))
       if sway(survey.plots[neighbor.index], turn - total_turn / F64(members.size)) <= tolerance {
         is_taken[neighbor.index] = true
         members.push(neighbor.index)
@@ -86,14 +113,25 @@ fn terrace_from(
   }
 
   if members.size == 1 { return none }
-  angle = (start + snapped(total_turn / F64(members.size))).floor_mod(angle_count)
-  var total_sway = 0.0
-  for index in members.first_items(fewest_on_a_curve) {
-    total_sway += sway(survey.plots[index], F64(turn_between(angle, directions[index] else angle)))
-  }
 
-  is_straight = total_sway <= tolerance / 4.0 * F64(members.size)
-  Terrace { members, angle, is_worth_squaring: is_straight or members.size >= fewest_on_a_curve }
+  // The angle is a mean, since a small error in it adds up along a row. A crooked house only counts
+  // if they all are.
+  is_crooked = members.all(index => bearings[index]?.plan == :crooked)
+  turns = members.filter_map(index => {
+    bearing = try bearings[index]
+    if bearing.plan is :crooked and not is_crooked { return none }
+    (index, F64(turn_between(start, bearing.angle)))
+  })
+
+  mean = turns.sum(it => it.1) / F64(turns.size)
+  total_sway = turns.first_items(fewest_on_a_curve)
+    .sum(((index, turn)) => sway(survey.plots[index], turn - mean))
+  is_straight = total_sway <= tolerance / 4.0 * F64(turns.size)
+  Terrace {
+    members,
+    angle: (start + snapped(mean)).floor_mod(angle_count),
+    is_worth_squaring: is_straight or members.size >= fewest_on_a_curve,
+  }
 }
 
 // Returns about how far a turn moves a building's ends.
@@ -104,10 +142,10 @@ fn sway(plot: Plot, turn: F64) -> F64 {
 }
 
 // Goes from neighbor to neighbor, so that each building can take the frame of the one before.
-fn fit_the_rest(edit neighborhood: Neighborhood, angles: [Angle]) {
+fn fit_the_rest(edit neighborhood: Neighborhood, angles: [Angle], is_due: fn(Size) -> Bool) {
   var waiting = List<Size>()
   for index, form in neighborhood.forms {
-    if form is :undecided { waiting.push(index) }
+    if form is :undecided and is_due(index) { waiting.push(index) }
   }
 
   waiting.sort_by_int(index => Int(neighborhood.partner_frames(index).size > 0))
@@ -118,7 +156,7 @@ fn fit_the_rest(edit neighborhood: Neighborhood, angles: [Angle]) {
     }
 
     for neighbor in neighborhood.survey.neighbors[index] {
-      if neighbor.is_joined { waiting.push(neighbor.index) }
+      if neighbor.is_joined and is_due(neighbor.index) { waiting.push(neighbor.index) }
     }
   }
 }
