@@ -11,9 +11,9 @@ import ./rules { expect_rules_hold }
 const usual = Options { seam: 2 }
 
 // What came back, in the order of the identifiers.
-data Outcome { methods: List<Method>, stored: List<Building>, bytes: Int }
+pub data Outcome { methods: List<Method>, stored: List<Building>, bytes: Int }
 
-fn encoded(buildings: [Building], paths: [Footpath] = [], options: Options = usual) -> Outcome {
+pub fn encoded(buildings: [Building], paths: [Footpath] = [], options: Options = usual) -> Outcome {
   tiles = expect_rules_hold(buildings, paths, options)
   Outcome {
     methods: tiles.flat_map(tile => tile.contents).sorted_by(it => it.id).map(it => it.method),
@@ -22,7 +22,7 @@ fn encoded(buildings: [Building], paths: [Footpath] = [], options: Options = usu
   }
 }
 
-fn houses(outlines: [List<Point>]) -> List<Building> {
+pub fn houses(outlines: [List<Point>]) -> List<Building> {
   List.filled_by(outlines.size, i => Building { id: u64(i + 1), outline: outlines[i] })
 }
 
@@ -75,7 +75,7 @@ test "two parts with one identifier stay joined" {
 
 test "an empty map has no tiles, with a seam too" { expect walkmap.encode([], [], usual) == [] }
 
-fn is_squared_or_copied(method: Method) -> Bool { method is not :free | :exact }
+pub fn is_squared_or_copied(method: Method) -> Bool { method is not :free | :exact }
 
 test "three houses that share corners are squared and joined, in any order and any tiles" {
   outlines = [
@@ -98,7 +98,7 @@ test "a shallow house stays against the middle of a deep one, and both are squar
   expect outcome.is_joined_in_a_row() and outcome.methods == [:squared, :squared]
 }
 
-fn in_the_row(u: Int, v: Int) -> Point { at((8 * u - 6 * v) / 10, (6 * u + 8 * v) / 10) }
+pub fn in_the_row(u: Int, v: Int) -> Point { at((8 * u - 6 * v) / 10, (6 * u + 8 * v) / 10) }
 
 fn row(count: Size) -> List<Building> {
   var start = 0
