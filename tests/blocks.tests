@@ -1,8 +1,9 @@
 // Rows that stand back to back, where three or four houses meet at a corner. Each map here is also
 // checked against every rule, by the plain model.
 
-import walkmap { Building, Point }
-import ./drawing { rectangle }
+import random
+import walkmap { Building, Options, Point }
+import ./drawing { at, rectangle, turned }
 import ./seams { encoded, houses, in_the_row, is_squared_or_copied }
 
 // The second row is behind the first, and is `offset` further along the street.
@@ -17,4 +18,61 @@ test "rows whose party walls don't quite line up are squared" {
   set_time_limit(120s)
   outcome = encoded(two_rows(50, 450, 25, in_the_row))
   expect outcome.methods.all(is_squared_or_copied) and outcome.bytes <= 366
+}
+
+// Every house has one width, or nearly, or a width and a depth of its own.
+type Lots = even | nearly_even | uneven
+
+// Returns the plans of straight rows of 8, one row after the other. Their party walls are in line,
+// or miss by about the seam, or by about a cell of the grid.
+fn planned_rows(rows: Size, edit rng: random.Rng) -> List<List<Point>> {
+  (lots, width) = (Lots.all[rng.below(3)], rng.between(400, 1000))
+  most = [0, 6, 70][rng.below(3)]
+  var plans = List<List<Point>>()
+  for side in [1, -1].first_items(rows) {
+    var u = rng.between(-most, most)
+    for _ in 0..8 {
+      (across, deep) = match lots {
+        :even => (width, 1000)
+        :nearly_even => (width + rng.between(-10, 10), 1000)
+        :uneven => (rng.between(500, 900), rng.between(800, 1400))
+      }
+
+      plans.push(rectangle(u, min(side * deep, 0), across, deep))
+      u += across
+    }
+  }
+
+  plans
+}
+
+// Puts plans anywhere, and mostly on a slant.
+data Site { degrees: F64, x: Int, y: Int }
+
+fn Site.new(edit rng: random.Rng) -> Site {
+  degrees = if rng.chance(0.1) { 0.0 } else { 360.0 * rng.float() }
+  Site { degrees, x: rng.below(5000), y: rng.below(5000) }
+}
+
+fn Site.put(self, plan: [Point]) -> List<Point> { turned(plan, @degrees, @x, @y) }
+
+// With a seam of 20, the survey may be rough. The houses are given in any order.
+fn surveyed(plans: [List<Point>], site: Site, seam: Int, edit rng: random.Rng) -> List<Building> {
+  error = if seam == 20 and rng.chance(0.5) { 6 } else { 0 }
+  var drawn = houses(plans.map(plan => site.put(plan.map(corner => {
+    at(corner.x + rng.between(-error, error), corner.y + rng.between(-error, error))
+  }))))
+
+  if rng.chance(0.3) { rng.shuffle(edit drawn) }
+  drawn
+}
+
+test "no house is exact in rows that stand back to back, however their walls line up" (seed: u32) {
+  set_time_limit(120s)
+  var rng = random.new(seed)
+  seam = [2, 2, 20][rng.below(3)]
+  drawn = surveyed(planned_rows(2, edit rng), Site(edit rng), seam, edit rng)
+  methods = encoded(drawn, [], Options { seam }).methods
+  expect not methods.has(:exact)
+  expect seam == 20 or methods.all(is_squared_or_copied)
 }
