@@ -2,8 +2,8 @@
 // checked against every rule, by the plain model.
 
 import random
-import walkmap { Building, Options, Point }
-import ./drawing { at, rectangle, turned }
+import walkmap { Building, Footpath, Options, Point }
+import ./drawing { at, rectangle, ring, turned }
 import ./seams { encoded, houses, in_the_row, is_squared_or_copied }
 
 // The second row is behind the first, and is `offset` further along the street.
@@ -18,6 +18,25 @@ test "rows whose party walls don't quite line up are squared" {
   set_time_limit(120s)
   outcome = encoded(two_rows(50, 450, 25, in_the_row))
   expect outcome.methods.all(is_squared_or_copied) and outcome.bytes <= 366
+}
+
+test "an arcade through two rows makes just its two houses exact" {
+  set_time_limit(120s)
+  (count, most_bytes) = each((20, 290), (100, 585))
+  drawn = two_rows(count, 825, 0, in_the_row)
+  expect drawn[0].outline == ring([0, 0, 660, 495, 60, 1295, -600, 800])
+  outcome = encoded(drawn, [Footpath { points: ring([2700, 3900, 4500, 1500]), width: 100 }])
+  expect outcome.bytes <= most_bytes
+  for i, method in outcome.methods {
+    expect (method is :exact) == (i % count == 5)
+    expect is_squared_or_copied(method) or i % count is 4..=6
+  }
+}
+
+test "a path into one house of two rows makes just that house exact" {
+  path = Footpath { points: ring([3300, 1500, 3300, 500]), width: 100 }
+  methods = encoded(two_rows(20, 600, 0, at), [path]).methods
+  expect methods[5] == :exact and methods.count(it => it is :exact) == 1
 }
 
 // Every house has one width, or nearly, or a width and a depth of its own.
