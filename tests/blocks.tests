@@ -4,6 +4,8 @@
 import random
 import walkmap { Building, Footpath, Options, Point }
 import ./drawing { at, rectangle, ring, turned }
+import ./plain
+import ./plain_seams { how_they_stand }
 import ./seams { encoded, houses, in_the_row, is_squared_or_copied }
 
 // The second row is behind the first, and is `offset` further along the street.
@@ -94,4 +96,23 @@ test "no house is exact in rows that stand back to back, however their walls lin
   methods = encoded(drawn, [], Options { seam }).methods
   expect not methods.has(:exact)
   expect seam == 20 or methods.all(is_squared_or_copied)
+}
+
+test "an arcade never makes a house exact that doesn't touch it, in one row or two" (seed: u32) {
+  set_time_limit(120s)
+  var rng = random.new(seed)
+  (seam, site) = ([2, 2, 20][rng.below(3)], Site(edit rng))
+  plans = planned_rows([1, 2, 2, 2][rng.below(4)], edit rng)
+  drawn = surveyed(plans, site, seam, edit rng)
+
+  // The path goes into the middle of a house of the first row, or right through both rows.
+  house = plans[rng.below(8)]
+  u = (house[0].x + house[1].x) / 2
+  path = Footpath { points: site.put([at(u, 2000), at(u, [400, -2000][rng.below(2)])]), width: 100 }
+  arcades = drawn.filter(it => plain.covers(it, path))
+  methods = encoded(drawn, [path], Options { seam }).methods
+  for building in drawn {
+    expect methods[Int(building.id) - 1] is not :exact
+      or arcades.any(arcade => how_they_stand(arcade, building, seam) is not :apart)
+  }
 }
