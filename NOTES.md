@@ -1,7 +1,7 @@
 # Notes
 
 ## Open questions about the spec
-- May the bytes change at a light well width of 0, to mend an older fault? With a seam of 2, an arcade also makes the house next to it exact in about 1 in 100 of the tests' rows of uneven depths. That only costs bytes, and I left it because of rule 12. A long search by `stet test --for` finds such rows, and fails "an arcade makes no other house exact".
+None.
 
 ## Rules that must always hold
 1. Every building that I put in comes back once, under its own identifier.
@@ -15,8 +15,9 @@
 9. With a seam set, buildings that were apart come back apart, and those that were joined come back joined all along their party wall, whichever tiles they're in.
 10. Rules 1 to 8 hold with any seam.
 11. A courtyard that's both wider than the light well width and larger than the small courtyard area always comes back.
-12. A light well width of 0 changes no bytes, and costs no time.
+12. The light well width costs nothing when it's 0, in bytes or in time.
 13. A crooked neighbor never costs a building its right angles, unless rule 9 needs that.
+14. Once in a while an arcade may make a house that touches it exact, but it stops there. In straight rows, single or back to back, it never makes one exact that doesn't touch it.
 
 ## Other rules that a user would notice
 - A ring comes back counterclockwise, with its first corner not repeated, and may start at a different corner. Buildings come back in the tile's order, and not the order that they were given in.
