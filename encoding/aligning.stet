@@ -4,8 +4,9 @@
 import ../format/frame { Cell, Frame, Spot, snapped }
 import ../format/shape { Ring, Shape, Yard, from_lowest, is_square }
 import ../geometry/building { Building }
-import ../geometry/plane { Point, Segment }
+import ../geometry/plane { Distance, Point, Segment }
 import ../geometry/rings { wall }
+import ./pinches { Pinch }
 import ./ties { Ties }
 
 // A straight part of a party wall, where it has to go. A short one `is_needed` if the two only meet
@@ -35,12 +36,32 @@ fn add_ends(edit ends: List<Point>, ring: [Point], ties: Ties) {
   }
 }
 
+// A wall that runs beside `line` has to stay from `low` to `high` across it.
+pub type Limit { line: Line, low: F64, high: F64 }
+
+// Each of the two houses keeps to its own side of the gap, so it doesn't matter which is first.
+pub fn Limit.new(pinch: Pinch, frame: Frame, seam: Distance) -> Limit {
+  [ours, theirs, center] =
+    frame.project([pinch.ours, pinch.theirs, pinch.center]) else panic("there's a spot for each")
+  is_along_u = (theirs.v - ours.v).abs() > (theirs.u - ours.u).abs()
+  axis = Line { is_along_u, across: 0.0, low: 0.0, high: 0.0 }
+  ((start, across), (end, _), (_, beyond)) =
+    (axis.measure(ours), axis.measure(center), axis.measure(theirs))
+  line = Line { is_along_u, across, low: min(start, end), high: max(start, end) }
+  (middle, margin) = ((across + beyond) / 2.0, (F64(seam) / 2.0 + 1.5) / F64(frame.step))
+  if across < beyond {
+    Limit { line, low: -F64.infinity(), high: middle - margin }
+  } else {
+    Limit { line, low: middle + margin, high: F64.infinity() }
+  }
+}
+
 // Matching every corner lines the fronts up too, which helps if the seam is too small for rounding.
 pub type Match = walls | walls_and_corners
 
 // `slack` is how many cells a wall may be from its target. A wall that has none moves in by a cell
 // if it's `in_the_way`.
-pub data Aligner { frame: Frame, targets: [Target], slack: F64, matches: Match }
+pub data Aligner { frame: Frame, targets: [Target], limits: [Limit], slack: F64, matches: Match }
 
 pub fn Aligner.aligned(self, shape: Shape, in_the_way: fn(Segment) -> Bool) -> Shape {
   courtyards = shape.courtyards.map(yard => Yard { ..yard, ring: @ring(yard.ring, -1, in_the_way) })
@@ -55,11 +76,13 @@ fn Aligner.ring(self, ring: Ring, leftward: Int, in_the_way: fn(Segment) -> Bool
     next = (i + 1) % ring.size
     (to, is_along_u) = (ring[next], i % 2 == 0)
     inward = leftward * if is_along_u { (to.u - from.u).sign() } else { (from.v - to.v).sign() }
-    line = @target_line(Line(from, to, is_along_u)) else {
-      if not (@middle_of(from, to) is some(middle) and in_the_way(middle)) { continue }
-      inward + if is_along_u { from.v } else { from.u }
+    this = Line(from, to, is_along_u)
+    wanted = @target_line(this) else {
+      own = if is_along_u { from.v } else { from.u }
+      if @middle_of(from, to) is some(middle) and in_the_way(middle) { own + inward } else { own }
     }
 
+    line = @within_limits(wanted, this)
     for corner in [i, next] {
       if is_along_u { moved[corner].v = line } else { moved[corner].u = line }
     }
@@ -93,6 +116,19 @@ fn Aligner.target_line(self, line: Line) -> Int? {
   }
 
   best
+}
+
+// Returns the grid line that's nearest to the wanted one, of those that the wall may be on.
+fn Aligner.within_limits(self, wanted: Int, wall: Line) -> Int {
+  var line = F64(wanted)
+  for limit in @limits {
+    is_beside = limit.line.is_along_u == wall.is_along_u
+      and (limit.line.across - wall.across).abs() <= @slack
+      and min(limit.line.high, wall.high) - max(limit.line.low, wall.low) > 2.0
+    if is_beside { line = line.clamp(limit.low.ceil(), limit.high.floor()) }
+  }
+
+  snapped(line)
 }
 
 // Leaves out a wall's ends, which are in the way whenever the wall around the corner is.

@@ -5,7 +5,7 @@ import ../format/shape { Pose, Shape }
 import ../geometry/building { Building }
 import ../geometry/plane { Bounds, Distance, Point, Reach, Segment }
 import ../geometry/wall_set { WallSet }
-import ./aligning { Aligner, Match, targets_for }
+import ./aligning { Aligner, Limit, Match, targets_for }
 import ./fitting {
   Attempt, Choice, Layout, Method, allowed, angle_beside, coarse_step, most_coarse_corners, propose,
 }
@@ -14,6 +14,7 @@ import ./meeting { Bends, shape_that_meets }
 import ./neighborhood { Neighborhood }
 import ./smoothing { without_stairs }
 import ./squaring { main_direction }
+import ./survey { Survey }
 import ./ties { Partner, Ties }
 
 // What proposals are made from. Its walls may be `blur` from the drawn ones.
@@ -94,6 +95,11 @@ pub fn fit(edit neighborhood: Neighborhood, index: Size, terrace_angle: Angle) -
   })
 }
 
+// Returns whether the building could be given a form whose walls only move to meet its neighbors.
+pub fn fit_closely(edit neighborhood: Neighborhood, index: Size) -> Bool {
+  with_a_model(edit neighborhood, index, (edit it, model) => offer_free(edit it, model, :exact, 0))
+}
+
 fn offer_squared(
   edit neighborhood: Neighborhood,
   model: Model,
@@ -103,13 +109,18 @@ fn offer_squared(
   tolerance = neighborhood.rules.tolerance
   frame = Frame(attempt.grid, angle, coarse_step(tolerance))
   var last = propose(model.building, frame, attempt, tolerance) else return false
+  limits = limits_for(neighborhood.survey, model.index, frame)
+  slack = 2.0 * F64(tolerance) / F64(frame.step)
+  if not limits.is_empty() {
+    last = Aligner { frame, targets: [], limits, slack, matches: :walls }.aligned(last, _ => false)
+  }
+
   if offer(edit neighborhood, model, last, frame, :squared) { return true }
 
   targets = targets_for(model.building, ties_of(neighborhood, model, frame), frame)
-  slack = 2.0 * F64(tolerance) / F64(frame.step)
   plain = last
   for matches in Match.all {
-    shape = Aligner { frame, targets, slack, matches }.aligned(
+    shape = Aligner { frame, targets, limits, slack, matches }.aligned(
       plain,
       wall => is_in_the_way(neighborhood, model.index, wall),
     )
@@ -119,6 +130,19 @@ fn offer_squared(
   }
 
   false
+}
+
+// A joined neighbor's pinches count too, since it will have to take the wall that the two share.
+fn limits_for(survey: Survey, index: Size, frame: Frame) -> List<Limit> {
+  var limits = List<Limit>()
+  if survey.pinches.is_empty() { return limits }
+  joined = survey.neighbors[index].filter(it => it.is_joined).map(it => it.index)
+  for house in [index] + joined {
+    pinches = survey.pinches.get(house) else continue
+    for pinch in pinches { limits.push(Limit(pinch, frame, survey.seam)) }
+  }
+
+  limits
 }
 
 fn offer_free(edit neighborhood: Neighborhood, model: Model, grid: Grid, angle: Angle) -> Bool {
@@ -160,9 +184,7 @@ fn strands_a_neighbor(neighborhood: Neighborhood, model: Model, stored: Building
       and is_awaited_at(neighborhood, model.index, corner, survey.seam + survey.tolerance)
   })
 
-  if is_too_far or survey.neighbors[model.index].count(it => it.is_joined) <= 2 {
-    return is_too_far
-  }
+  if is_too_far or survey.is_in_a_single_row(model.index) { return is_too_far }
 
   // Where three meet, as behind two rows that are back to back, the first two can't leave a step.
   walls = WallSet.of(stored)

@@ -84,6 +84,15 @@ pub fn Neighborhood.make_exact(edit self, index: Size) -> List<Size> {
   undone
 }
 
+// Takes a changed building's form away, so that it can be fitted again. Returns whether it had one.
+pub fn Neighborhood.undo(edit self, index: Size) -> Bool {
+  claim identical(@survey, old @survey) and identical(@rules, old @rules)
+
+  if @forms[index] is not :changed(_) { return false }
+  @forms[index] = :undecided
+  true
+}
+
 // Returns whether the choice was taken.
 pub fn Neighborhood.offer(edit self, index: Size, take choice: Choice) -> Bool {
   proved require index < @forms.size and is_promised(choice.stored, @survey.plots[index], @rules)

@@ -8,6 +8,7 @@ import ../geometry/plane { Bounds, Distance, Point, Segment }
 import ../geometry/rings { wall }
 import ../geometry/standing { come_together, standing_of }
 import ../geometry/wall_set { WallSet }
+import ./pinches { Pinch, find_pinches }
 
 // `index` is a position in the caller's list. One that isn't joined is apart, and it's close if
 // the two could meet by moving within the tolerance.
@@ -39,6 +40,7 @@ pub type Survey {
   // The outlines of the courtyards that have another building in them, or within the seam of them.
   // One that's outside their own building doesn't count.
   pub readonly occupied: Set<List<Point>>,
+  pub readonly pinches: Map<Size, List<Pinch>>,
 }
   claim are_rightly_listed(@neighbors, @plots, @seam)
   claim are_all_listed(@neighbors, @plots, @seam)
@@ -56,10 +58,21 @@ pub fn Survey.new(buildings: [Building], seam: Distance, tolerance: Distance) ->
   neighbors = from_each_end(links, plots.size)
   proof links_make_neighbors(links, neighbors, finder.entries, plots, seam)
   occupied = find_occupied(plots, finder, seam)
-  Survey { seam, tolerance, plots, neighbors, occupied }
+  pinches = find_pinches(plots, neighbors, seam, tolerance)
+  Survey { seam, tolerance, plots, neighbors, occupied, pinches }
 }
 
 pub fn Survey.is_crowded(self, index: Size) -> Bool { @neighbors[index].any(it => it.is_close) }
+
+// Whether it's joined to at most two buildings, and those aren't joined to each other.
+pub fn Survey.is_in_a_single_row(self, index: Size) -> Bool {
+  ours = @neighbors[index]
+  ours.count(it => it.is_joined) <= 2 and not ours.any(first => {
+    first.is_joined and @neighbors[first.index].any(second => {
+      second.is_joined and ours.any(it => it.is_joined and it.index == second.index)
+    })
+  })
+}
 
 data Entry { index: Size, room: Bounds }
 

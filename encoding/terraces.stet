@@ -8,8 +8,9 @@ import math { pi }
 import ../format/frame { Angle, Frame, angle_count, snapped }
 import ../format/tile { turn_between }
 import ../geometry/building { Building, has_simple_rings }
+import ../geometry/plane { Bounds, dot }
 import ../geometry/proofs/neighbors { rotating_keeps_walls }
-import ./fitting { Layout, exactly }
+import ./fitting { Layout, Method, exactly }
 import ./joining
 import ./neighborhood { Neighborhood, is_promised }
 import ./promises { same_corners_are_as_drawn }
@@ -47,7 +48,7 @@ pub fn fit_close_buildings(survey: Survey, rules: Rules) -> Neighborhood {
   are_squarable = List.filled_by(survey.plots.size, index => {
     neighborhood.forms[index] is :undecided
       and bearings[index]?.plan is some(:square | :leaning)
-      and Layout(rules.tolerance).approximate(survey.plots[index].tidy, rules)?.method == :squared
+      and alone(neighborhood, index) == :squared
   })
 
   fit_the_rest(edit neighborhood, angles, index => are_squarable[index])
@@ -128,10 +129,33 @@ fn terrace_from(
     .sum(((index, turn)) => sway(survey.plots[index], turn - mean))
   is_straight = total_sway <= tolerance / 4.0 * F64(turns.size)
   Terrace {
-    members,
+    members: from_the_middle(members, survey),
     angle: (start + snapped(mean)).floor_mod(angle_count),
     is_worth_squaring: is_straight or members.size >= fewest_on_a_curve,
   }
+}
+
+// A grid is seldom at just the street's angle, so a wall that runs the length of a block strays
+// from its grid line. Starting in the middle lets it run twice as far. Each house then comes after
+// one that it's joined to, if it can, and so takes the same line.
+fn from_the_middle(members: [Size], survey: Survey) -> List<Size> {
+  if members.all(index => survey.is_in_a_single_row(index)) { return copy members }
+  centers = members.map(index => survey.plots[index].walls.bounds.center())
+  middle = Bounds.around(centers).center()
+  nearest = centers.find_min_by(it => dot(middle, it, it)) else panic("a terrace has members")
+  var ordered = List<Size>(), left = Set.of(members), done = 0
+  for first in [members[nearest]] + members {
+    if left.swap_remove(first) { ordered.push(first) }
+    while done < ordered.size {
+      for neighbor in survey.neighbors[ordered[done]] {
+        if neighbor.is_joined and left.swap_remove(neighbor.index) { ordered.push(neighbor.index) }
+      }
+
+      done += 1
+    }
+  }
+
+  ordered
 }
 
 // Returns about how far a turn moves a building's ends.
@@ -148,10 +172,30 @@ fn fit_the_rest(edit neighborhood: Neighborhood, angles: [Angle], is_due: fn(Siz
     if form is :undecided and is_due(index) { waiting.push(index) }
   }
 
+  var failures = List.filled(angles.size, 0)
   waiting.sort_by_int(index => Int(neighborhood.partner_frames(index).size > 0))
   while waiting.pop() is some(index) {
     if neighborhood.forms[index] is not :undecided { continue }
-    if not joining.fit(edit neighborhood, index, angles[index]) {
+    has_form = if failures[index] < 2 {
+      joining.fit(edit neighborhood, index, angles[index])
+    } else {
+      joining.fit_closely(edit neighborhood, index)
+    }
+
+    if not has_form {
+      failures[index] += 1
+      if failures[index] <= most_retries and alone(neighborhood, index) is not none {
+        // Its neighbors may have left it no way to meet them all, so it goes before them.
+        for neighbor in neighborhood.survey.neighbors[index] {
+          if neighbor.is_close and neighborhood.undo(neighbor.index) {
+            waiting.push(neighbor.index)
+          }
+        }
+
+        waiting.push(index)
+        continue
+      }
+
       waiting.append(neighborhood.make_exact(index))
     }
 
@@ -159,6 +203,14 @@ fn fit_the_rest(edit neighborhood: Neighborhood, angles: [Angle], is_due: fn(Siz
       if neighbor.is_joined and is_due(neighbor.index) { waiting.push(neighbor.index) }
     }
   }
+}
+
+const most_retries = 3
+
+// Returns how a building would be stored if it had no neighbors, unless that's exactly.
+fn alone(neighborhood: Neighborhood, index: Size) -> Method? {
+  rules = neighborhood.rules
+  Layout(rules.tolerance).approximate(neighborhood.survey.plots[index].tidy, rules)?.method
 }
 
 // Adds a building to its tile, in the cheapest form that its neighbors allow.

@@ -97,6 +97,16 @@ pub fn WallSet.have_corner_within(self, distance: Reach, point: Point) -> Bool {
   )
 }
 
+pub fn WallSet.corners_in(self, area: Bounds) -> List<Point> {
+  var corners = List<Point>(), next = @next_in(0, area)
+  while next < @walls.size {
+    if area.has(@walls[next].from) { corners.push(@walls[next].from) }
+    next = @next_in(next + 1, area)
+  }
+
+  corners
+}
+
 // Whether an odd number of walls are due east of a point. For a building's walls, and a point
 // that's on none of them, that's whether it's under the roof.
 pub fn WallSet.enclose(self, point: Point) -> Bool {
