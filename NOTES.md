@@ -36,6 +36,8 @@ None.
 - With a seam, a house that's close to another is only a copy if that gives just the walls that it would have had anyway. Close is within the seam plus twice the tolerance.
 - Two that overlap by up to 2 more than the seam may be kept joined, as if they didn't overlap. The check of a party wall errs toward rejecting a change, by about 3 units.
 - A free house that meets an exact neighbor may have the very corners that were drawn, and may gain a corner where a neighbor ends partway along its wall.
+- A house that can't meet its neighbors in any other way keeps its drawn corners, and they meet those. It's free and not exact, and still loses its light wells, if the other rules allow that.
+- In rows that stand back to back, party walls needn't line up. Two that miss by less than a cell of the grid may come back a cell or two apart. A few houses of a long block are free, where its back wall moves to the next grid line.
 - With a seam, the time to encode grows with the square of the buildings that are within the seam of each other, or that are joined to any one building.
 - Tiles are trusted, and the checksum is only for accidents.
 - A supplied courtyard may touch the outer wall or another courtyard, and courtyards may fill the whole outline. One is refused if any of its ground is outside the outline or in another courtyard, even if it's small and unmarked. A changed building's rings never touch.

@@ -120,7 +120,7 @@ The claims are about every point of a wall or a path, including those between wh
 - That good proposals are made and accepted, so that the tiles are small and a building keeps the corners of its plan. Storing everything exactly would satisfy every proof.
 - That a door costs next to nothing, and that a neighbor or the map's axes don't make a house keep a jog or lose its right angles. It's proved that the footpath check only rejects a change that covers some path, and not that it accepts every one that a door allows.
 - That with a seam, terraces are still squared and copied, and the town and the row stay within half as many bytes again. The time is only tested on the row. The table's other figures were measured once.
-- That with a seam, an arcade seldom makes another house exact. That's only tested in a single row. In rows that stand back to back, with a seam of 2, an arcade or party walls that don't quite line up can make many houses exact, at about five times the bytes. See REVIEWS.md.
+- That in straight rows, single or back to back, an arcade makes no house exact that doesn't touch it, and that party walls that don't line up make none exact.
 - That a courtyard with a building in it is kept, and that one against a party wall isn't. The proof only rules out filling one where that would make the two overlap, or break another of the seam's rules.
 - That every light well is found and filled in. The proof only rules out filling one that's too wide.
 - That long footpaths don't make `encode` slow.

@@ -280,6 +280,22 @@ pub fn propose(drawn: Building, frame: Frame, attempt: Attempt, tolerance: Dista
   Shape(outline, courtyards)
 }
 
+// Returns a free form that has the drawn corners, less any along a straight wall or in a courtyard
+// that's filled in.
+pub fn unmoved(original: Building, rules: Rules) -> Choice? {
+  claim if result is some(choice) { rules.allows(original, choice.stored) }
+
+  frame = Frame(:exact, 0, 1)
+  shape = try propose(rules.essentials(original), frame, :fine_free, 0)
+  pose = Pose { frame, anchor: shape.low }
+  Choice {
+    stored: try allowed(shape, pose, original, rules),
+    source: :own(shape),
+    pose,
+    method: :free,
+  }
+}
+
 pub fn exactly(original: Building, step: Step) -> Choice {
   claim result.stored.id == original.id and has_same_corners(result.stored, original)
 

@@ -51,8 +51,15 @@ fn with_a_model(
 fn form_without_jog(neighborhood: Neighborhood, index: Size) -> Choice? {
   :changed(change) = neighborhood.forms[index] else return none
   (stored, rules) = (change.choice.stored, neighborhood.rules)
-  if possible_jogs(stored, rules.tolerance).is_empty() { return none }
-  alone = try Layout(rules.tolerance).approximate(neighborhood.survey.plots[index].tidy, rules)
+  original = neighborhood.survey.plots[index].tidy
+
+  // A short wall that wasn't drawn is a bend, which is there to meet a neighbor.
+  if possible_jogs(stored, rules.tolerance).is_empty()
+      or possible_jogs(original, rules.tolerance).is_empty() {
+    return none
+  }
+
+  alone = try Layout(rules.tolerance).approximate(original, rules)
   if loses_a_jog(alone.stored, stored, rules.tolerance) { alone } else { none }
 }
 
@@ -63,11 +70,24 @@ fn squared_finely(building: Building, tolerance: Distance) -> Building? {
   shape.trace(building.id, Pose { frame, anchor: shape.low })
 }
 
+fn has_wide_seam(survey: Survey) -> Bool { 2 * survey.seam >= coarse_step(survey.tolerance) }
+
+// Whether a house is one of several that surround an exact one. A form that only just met the drawn
+// walls would leave the others no way to, so they all go right through its corners.
+fn is_pinned(neighborhood: Neighborhood, index: Size) -> Bool {
+  survey = neighborhood.survey
+  survey.neighbors[index].any(it => it.is_joined and neighborhood.forms[it.index] is :exact)
+    and not has_wide_seam(survey)
+    and not survey.is_in_a_single_row(index)
+}
+
 // Returns whether the building could be squared on a terrace's grid.
 pub fn square(edit neighborhood: Neighborhood, index: Size, angle: Angle) -> Bool {
-  with_a_model(edit neighborhood, index, (edit it, model) => {
-    offer_squared(edit it, model, :square, angle)
-  })
+  neighborhood.forms[index] is :undecided
+    and not is_pinned(neighborhood, index)
+    and with_a_model(edit neighborhood, index, (edit it, model) => {
+      offer_squared(edit it, model, :square, angle)
+    })
 }
 
 // Returns whether the building could be given any form but the exact one.
@@ -78,7 +98,7 @@ pub fn fit(edit neighborhood: Neighborhood, index: Size, terrace_angle: Angle) -
   shared = partner?.angle else terrace_angle
 
   // Walls on grids at different angles only meet if the seam is about as wide as a cell.
-  may_turn = partner is none or 2 * survey.seam >= coarse_step(survey.tolerance)
+  may_turn = partner is none or has_wide_seam(survey)
   nearby = angle_beside(shared, tidy, terrace_angle, survey.tolerance)
   var angles = List<Angle>()
   for angle in [nearby, terrace_angle, main_direction(tidy.outline) else terrace_angle] {
@@ -86,18 +106,22 @@ pub fn fit(edit neighborhood: Neighborhood, index: Size, terrace_angle: Angle) -
   }
 
   with_a_model(edit neighborhood, index, (edit it, model) => {
+    if is_pinned(it, index) and offer_free(edit it, model, :exact, shared, [:at_junctions]) {
+      return true
+    }
+
     is_squared = [Attempt.square, :fine_square].any(attempt => {
       angles.any(angle => offer_squared(edit it, model, attempt, angle))
     })
 
     // Only the exact grid can meet any wall, such as a drawn one or one at another angle.
-    is_squared or Grid.all.any(grid => offer_free(edit it, model, grid, shared))
+    is_squared
+      or Grid.all.any(grid => offer_free(edit it, model, grid, shared, [
+        :without_bends,
+        :with_bends,
+      ]))
+      or (survey.has_tight_seam() and offer_free(edit it, model, :exact, shared, [:at_junctions]))
   })
-}
-
-// Returns whether the building could be given a form whose walls only move to meet its neighbors.
-pub fn fit_closely(edit neighborhood: Neighborhood, index: Size) -> Bool {
-  with_a_model(edit neighborhood, index, (edit it, model) => offer_free(edit it, model, :exact, 0))
 }
 
 fn offer_squared(
@@ -145,13 +169,19 @@ fn limits_for(survey: Survey, index: Size, frame: Frame) -> List<Limit> {
   limits
 }
 
-fn offer_free(edit neighborhood: Neighborhood, model: Model, grid: Grid, angle: Angle) -> Bool {
+fn offer_free(
+  edit neighborhood: Neighborhood,
+  model: Model,
+  grid: Grid,
+  angle: Angle,
+  ways: [Bends],
+) -> Bool {
   frame = Frame(grid, angle, coarse_step(neighborhood.rules.tolerance))
   var last: Shape? = none
-  for bends in Bends.all {
+  for bends in ways {
     ties = ties_of(neighborhood, model, frame)
     shape = shape_that_meets(model.building, ties, frame, bends) else continue
-    if last == shape or (grid is :coarse and shape.outline.size > most_coarse_corners) { break }
+    if last == shape or (grid is :coarse and shape.outline.size > most_coarse_corners) { continue }
     if offer(edit neighborhood, model, shape, frame, :free) { return true }
     last = shape
   }
@@ -204,10 +234,9 @@ fn strands_a_neighbor(neighborhood: Neighborhood, model: Model, stored: Building
 
 // Whether a joined neighbor that's undecided was drawn within `distance` of the point.
 fn is_awaited_at(neighborhood: Neighborhood, index: Size, point: Point, distance: Reach) -> Bool {
-  dot = Segment { from: point, to: point }
   neighborhood.survey.neighbors[index].any(neighbor => {
     neighborhood.has_yet_to_meet(neighbor)
-      and neighborhood.walls_of(neighbor.index).pass_within(distance, dot)
+      and neighborhood.walls_of(neighbor.index).reach(distance, point)
   })
 }
 
@@ -215,12 +244,22 @@ fn ties_of(neighborhood: Neighborhood, model: Model, frame: Frame) -> Ties {
   survey = neighborhood.survey
   partners = survey.neighbors[model.index].filter_map(neighbor => {
     if not neighbor.is_joined or neighborhood.forms[neighbor.index] is :undecided { return none }
-    drawn = survey.plots[neighbor.index].walls
-    Partner { drawn, stored: neighborhood.walls_of(neighbor.index) }
+    drawn = survey.walls_facing(neighbor.index, model.index)
+    is_exact = neighborhood.forms[neighbor.index] is :exact
+    Partner { drawn, stored: if is_exact { drawn } else { neighborhood.walls_of(neighbor.index) } }
+  })
+
+  apart = survey.neighbors[model.index].filter_map(neighbor => {
+    if neighbor.is_joined or not neighbor.is_close { return none }
+    Partner {
+      drawn: survey.plots[neighbor.index].walls,
+      stored: neighborhood.walls_of(neighbor.index),
+    }
   })
 
   Ties {
     partners,
+    apart,
     seam: survey.seam,
     tolerance: survey.tolerance,
     blur: model.blur,

@@ -6,12 +6,13 @@ import ../geometry/building { Building }
 import ../geometry/plane { Point, Segment }
 import ../geometry/rings { wall }
 import ../geometry/spans { rounded_at }
+import ./junctions { through_junctions }
 import ./simplifying { main_corners, simplified }
 import ./ties { Ties }
 
 // A neighbor that ends partway along a wall may have turned or moved. The wall can follow it with a
-// bend there, at the cost of a corner.
-pub type Bends = without_bends | with_bends
+// bend there, at the cost of a corner. See junctions.stet for the third way.
+pub type Bends = without_bends | with_bends | at_junctions
 
 pub fn shape_that_meets(model: Building, ties: Ties, frame: Frame, bends: Bends) -> Shape? {
   var courtyards = List<Yard>()
@@ -28,6 +29,12 @@ fn ring_that_meets(ring: [Point], ties: Ties, frame: Frame, bends: Bends) -> Rin
   var is_main = List.filled(ring.size, false)
   for i in main_corners(ring.map(it => Spot { u: F64(it.x), v: F64(it.y) }), slack) {
     is_main[i] = true
+  }
+
+  // A wall that meets several others has little of the seam to spare.
+  if bends is :at_junctions {
+    spots = frame.project(through_junctions(ring, is_main, ties))
+    return simplified(spots, min(slack, F64(ties.seam) / 4.0) / F64(frame.step))
   }
 
   var corners = List<Point>()

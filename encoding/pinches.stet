@@ -10,7 +10,8 @@ import ./survey { Neighbor, Plot }
 // apart from it.
 pub data Pinch { ours: Point, theirs: Point, center: Point }
 
-// Only a building that has some is listed.
+// Only a building that has some is listed. With a seam that's wider than the tolerance, two corners
+// that are apart are too far apart for one grid line to part them.
 pub fn find_pinches(
   plots: [Plot],
   neighbors: [List<Neighbor>],
@@ -18,15 +19,15 @@ pub fn find_pinches(
   tolerance: Distance,
 ) -> Map<Size, List<Pinch>> {
   var pinches = Map<Size, List<Pinch>>()
+  if seam > tolerance { return pinches }
   reach = seam + 2 * tolerance
   for index, plot in plots {
     for other in neighbors[index] {
       if other.is_joined or not other.is_close { continue }
       gap = nearest_corners(plot.walls, plots[other.index].walls, reach) else continue
       has_third = neighbors[index].any(third => {
-        third.is_joined and [gap.from, gap.to].all(corner => {
-          plots[third.index].walls.pass_within(seam, Segment { from: corner, to: corner })
-        })
+        third.is_joined
+          and [gap.from, gap.to].all(corner => { plots[third.index].walls.reach(seam, corner) })
       })
 
       if not has_third { continue }
@@ -42,7 +43,7 @@ pub fn find_pinches(
 fn nearest_corners(a: WallSet, b: WallSet, reach: Size) -> Segment? {
   var best: Segment? = none, least = i128(reach) * reach
   for ours in a.corners_in(b.bounds.grown(reach)) {
-    for theirs in b.corners_in(Segment { from: ours, to: ours }.bounds().grown(reach)) {
+    for theirs in b.corners_in(Segment.at(ours).bounds().grown(reach)) {
       gap = dot(ours, theirs, theirs)
       if gap <= least { (best, least) = (Segment { from: ours, to: theirs }, gap) }
     }

@@ -41,6 +41,9 @@ pub type Survey {
   // One that's outside their own building doesn't count.
   pub readonly occupied: Set<List<Point>>,
   pub readonly pinches: Map<Size, List<Pinch>>,
+
+  // The outer walls of each building that has courtyards.
+  outers: Map<Size, WallSet>,
 }
   claim are_rightly_listed(@neighbors, @plots, @seam)
   claim are_all_listed(@neighbors, @plots, @seam)
@@ -57,12 +60,29 @@ pub fn Survey.new(buildings: [Building], seam: Distance, tolerance: Distance) ->
   links = find_links(plots, finder, seam, tolerance)
   neighbors = from_each_end(links, plots.size)
   proof links_make_neighbors(links, neighbors, finder.entries, plots, seam)
-  occupied = find_occupied(plots, finder, seam)
+  outers = outer_walls(plots)
+  occupied = find_occupied(plots, outers, finder, seam)
   pinches = find_pinches(plots, neighbors, seam, tolerance)
-  Survey { seam, tolerance, plots, neighbors, occupied, pinches }
+  Survey { seam, tolerance, plots, neighbors, occupied, pinches, outers }
 }
 
 pub fn Survey.is_crowded(self, index: Size) -> Bool { @neighbors[index].any(it => it.is_close) }
+
+// With a seam that's wider than the tolerance, houses that are joined needn't meet at any one
+// place.
+pub fn Survey.has_tight_seam(self) -> Bool { @seam <= @tolerance }
+
+// Returns the drawn walls of one building that another may have to follow. One that's outside it
+// would only be misled by a light well behind the party wall.
+pub fn Survey.walls_facing(self, index: Size, other: Size) -> read WallSet {
+  room = @plots[index].room.grown(@seam)
+  theirs = @plots[other].walls.bounds
+  if @outers.get(index) is some(outer) and not (room.has(theirs.low) and room.has(theirs.high)) {
+    return outer
+  }
+
+  @plots[index].walls
+}
 
 // Whether it's joined to at most two buildings, and those aren't joined to each other.
 pub fn Survey.is_in_a_single_row(self, index: Size) -> Bool {
@@ -191,11 +211,25 @@ fn is_settled(a: Bounds, b: Bounds, seam: Distance) -> Bool {
   i128(gap_x) * gap_x + i128(gap_y) * gap_y > seam * seam or both.low.is_within(seam, both.high)
 }
 
-fn find_occupied(plots: [Plot], finder: Finder, seam: Distance) -> Set<List<Point>> {
-  var occupied = Set<List<Point>>()
+fn outer_walls(plots: [Plot]) -> Map<Size, WallSet> {
+  var outers = Map<Size, WallSet>()
   for index, plot in plots {
     if plot.tidy.courtyards.is_empty() { continue }
-    outer = WallSet.of(Building { id: plot.tidy.id, outline: plot.tidy.outline })
+    outers[index] = WallSet.of(Building { id: plot.tidy.id, outline: plot.tidy.outline })
+  }
+
+  outers
+}
+
+fn find_occupied(
+  plots: [Plot],
+  outers: Map<Size, WallSet>,
+  finder: Finder,
+  seam: Distance,
+) -> Set<List<Point>> {
+  var occupied = Set<List<Point>>()
+  for index, plot in plots {
+    outer = outers.get(index) else continue
 
     // One large building can be near thousands of the courtyards, so each is only judged once.
     var are_outside = Map<Size, Bool>()
@@ -220,14 +254,14 @@ fn find_occupied(plots: [Plot], finder: Finder, seam: Distance) -> Set<List<Poin
 fn is_outside(plot: Plot, outer: WallSet, seam: Distance) -> Bool {
   proved require are_closed(outer.walls)
 
-  dots = plot.tidy.outline.map(corner => Segment { from: corner, to: corner })
+  corners = plot.tidy.outline
 
   // With a wide seam, a kiosk can stand wholly inside and still be within the seam of those walls.
-  stands_inside =
-    outer.enclose(plot.walls.bounds.center()) and dots.all(dot => outer.cover(seam, dot))
+  stands_inside = outer.enclose(plot.walls.bounds.center())
+    and corners.all(it => outer.cover(seam, Segment.at(it)))
 
   // `standing_of` may overlook a corner that's just beyond the seam.
   not stands_inside
-    and not dots.any(dot => outer.enclose(dot.from) and not outer.pass_within(seam, dot))
+    and not corners.any(it => outer.enclose(it) and not outer.reach(seam, it))
     and standing_of(plot.walls, outer, seam) is not :overlapping
 }

@@ -10,7 +10,7 @@ import ../format/tile { turn_between }
 import ../geometry/building { Building, has_simple_rings }
 import ../geometry/plane { Bounds, dot }
 import ../geometry/proofs/neighbors { rotating_keeps_walls }
-import ./fitting { Layout, Method, exactly }
+import ./fitting { Layout, Method, exactly, unmoved }
 import ./joining
 import ./neighborhood { Neighborhood, is_promised }
 import ./promises { same_corners_are_as_drawn }
@@ -23,24 +23,35 @@ pub fn fit_close_buildings(survey: Survey, rules: Rules) -> Neighborhood {
   claim identical(result.survey, survey) and identical(result.rules, rules)
 
   var neighborhood = Neighborhood(survey, rules)
-  bearings = List.filled_by(survey.plots.size, index => {
+  var bearings = List.filled_by(survey.plots.size, index => {
     if survey.is_crowded(index) { bearing_of(survey.plots[index].tidy, rules) } else { none }
   })
 
-  var angles = bearings.map(bearing => bearing?.angle else Angle(0))
+  // The members of a terrace all take its angle.
   var is_taken = List.filled(survey.plots.size, false), in_terraces = List<Size>()
   for first in 0..survey.plots.size {
     terrace = terrace_from(first, survey, bearings, edit is_taken) else continue
-    for index in terrace.members { angles[index] = terrace.angle }
+    for index in terrace.members {
+      if edit bearings[index] is some(bearing) { bearing.angle = terrace.angle }
+    }
+
     if terrace.is_worth_squaring { in_terraces.extend(terrace.members) }
+  }
+
+  // An arcade's neighbors have to know from the start that it's exact.
+  for index, plot in survey.plots {
+    is_arcade = survey.is_crowded(index)
+      and rules.footpaths.are_blocked_by(plot.tidy, plot.tidy, rules.tolerance)
+      and alone(neighborhood, index) is none
+    if is_arcade { _ = neighborhood.make_exact(index) }
   }
 
   // A house has to meet those that come before it, so the squarest go first. One that fails here
   // parts two terraces, which are then free to have different angles.
   for plan in [Plan.square, :leaning] {
     for index in in_terraces {
-      if bearings[index]?.plan == plan {
-        _ = joining.square(edit neighborhood, index, angles[index])
+      if bearings[index] is some(bearing) and bearing.plan == plan {
+        _ = joining.square(edit neighborhood, index, bearing.angle)
       }
     }
   }
@@ -51,8 +62,8 @@ pub fn fit_close_buildings(survey: Survey, rules: Rules) -> Neighborhood {
       and alone(neighborhood, index) == :squared
   })
 
-  fit_the_rest(edit neighborhood, angles, index => are_squarable[index])
-  fit_the_rest(edit neighborhood, angles, _ => true)
+  fit_the_rest(edit neighborhood, bearings, index => are_squarable[index])
+  fit_the_rest(edit neighborhood, bearings, _ => true)
   neighborhood
 }
 
@@ -166,33 +177,22 @@ fn sway(plot: Plot, turn: F64) -> F64 {
 }
 
 // Goes from neighbor to neighbor, so that each building can take the frame of the one before.
-fn fit_the_rest(edit neighborhood: Neighborhood, angles: [Angle], is_due: fn(Size) -> Bool) {
+fn fit_the_rest(edit neighborhood: Neighborhood, bearings: [Bearing?], is_due: fn(Size) -> Bool) {
   var waiting = List<Size>()
   for index, form in neighborhood.forms {
     if form is :undecided and is_due(index) { waiting.push(index) }
   }
 
-  var failures = List.filled(angles.size, 0)
+  var has_retried = List.filled(bearings.size, false)
   waiting.sort_by_int(index => Int(neighborhood.partner_frames(index).size > 0))
   while waiting.pop() is some(index) {
     if neighborhood.forms[index] is not :undecided { continue }
-    has_form = if failures[index] < 2 {
-      joining.fit(edit neighborhood, index, angles[index])
-    } else {
-      joining.fit_closely(edit neighborhood, index)
-    }
-
-    if not has_form {
-      failures[index] += 1
-      if failures[index] <= most_retries and alone(neighborhood, index) is not none {
-        // Its neighbors may have left it no way to meet them all, so it goes before them.
-        for neighbor in neighborhood.survey.neighbors[index] {
-          if neighbor.is_close and neighborhood.undo(neighbor.index) {
-            waiting.push(neighbor.index)
-          }
-        }
-
-        waiting.push(index)
+    if not joining.fit(edit neighborhood, index, bearings[index]?.angle else 0) {
+      // Its neighbors may have left it no way to meet them, so it gets one chance to go first.
+      undone = if has_retried[index] { [] } else { make_way(edit neighborhood, index, bearings) }
+      if not undone.is_empty() {
+        has_retried[index] = true
+        waiting.append(undone + [index])
         continue
       }
 
@@ -205,7 +205,23 @@ fn fit_the_rest(edit neighborhood: Neighborhood, angles: [Angle], is_due: fn(Siz
   }
 }
 
-const most_retries = 3
+// Takes away the forms that are likely to be in a house's way, and returns whose they were. In a
+// single row, a square house has moved too little for that.
+fn make_way(edit neighborhood: Neighborhood, index: Size, bearings: [Bearing?]) -> List<Size> {
+  survey = neighborhood.survey
+  var undone = List<Size>()
+  if not survey.has_tight_seam() { return undone }
+  is_single = survey.is_in_a_single_row(index)
+  for neighbor in survey.neighbors[index] {
+    if not neighbor.is_close or (is_single and bearings[neighbor.index]?.plan == :square) {
+      continue
+    }
+
+    if neighborhood.undo(neighbor.index) { undone.push(neighbor.index) }
+  }
+
+  undone
+}
 
 // Returns how a building would be stored if it had no neighbors, unless that's exactly.
 fn alone(neighborhood: Neighborhood, index: Size) -> Method? {
@@ -237,7 +253,13 @@ pub fn add_to(edit layout: Layout, edit neighborhood: Neighborhood, index: Size)
     else => layout.approximate(original, rules)
   }
 
-  if take cheaper is some(choice) { _ = neighborhood.offer(index, choice) }
+  is_refused = take cheaper is some(choice) and not neighborhood.offer(index, choice)
+
+  // One that only keeps its walls for its neighbors' sake can still lose its light wells.
+  if is_refused and neighborhood.forms[index] is :exact and unmoved(original, rules) is some(free) {
+    _ = neighborhood.offer(index, free)
+  }
+
   match neighborhood.forms[index] {
     :changed(change) => layout.push(change.choice)
     :exact => {

@@ -7,18 +7,24 @@ import ../geometry/spans { Span, merged }
 import ../geometry/standing { spans_near }
 import ../geometry/wall_set { WallSet }
 
-// A joined neighbor, as it was drawn and as it will come back.
+// A neighbor, as it was drawn and as it will come back.
 pub data Partner { drawn: read WallSet, stored: read WallSet }
 
 // A point is tied to a partner if it's in reach of its drawn walls, and then moves as those did. It
 // may be `blur` from where it was drawn, and will be rounded to a grid of `step`.
 pub data Ties {
   partners: List<Partner>,
+
+  // Those that are close, and have to stay apart.
+  apart: List<Partner>,
   seam: Distance,
   tolerance: Distance,
   blur: Distance,
   step: Size,
 }
+
+// Two points that were drawn this near each other count as one.
+pub fn Ties.near(self) -> Reach { @seam + @blur }
 
 // The check may count a wall as party wall if it's up to 2 beyond the seam.
 pub fn Ties.reach(self) -> Reach { @seam + 2 + @blur }
@@ -37,7 +43,8 @@ pub fn Ties.target_of(self, point: Point) -> Point? {
 
   (partner, foot) = try feet.min_by(it => it.1.distance)
   corner = nearer_end(foot.wall, point)
-  if distance(point, corner) <= min(F64(@reach() + 1), foot.distance + F64(@tolerance) / 2.0) {
+  if distance(point, corner) <= min(F64(@reach() + 1), foot.distance + F64(@tolerance) / 2.0)
+      or foot.point.is_within(min(@seam, @tolerance), corner) {
     return @beside(@moved_corner(partner, corner), corner, point)
   }
 
@@ -59,6 +66,26 @@ pub fn Ties.in_line(self, end: Point, wall: Segment) -> Point? {
   aside = (F64(x) * F64(Int(end.y) - from.y) - F64(y) * F64(Int(end.x) - from.x)) / length
   if aside.abs() > 0.8 * F64(@tolerance) { return none }
   shifted(end, scaled(y, aside / length), scaled(-x, aside / length))
+}
+
+// Returns points along the stored wall that a point's drawn wall became, up to the tolerance either
+// way. The wall around the corner may be nearer, so this looks for one that runs the same way.
+pub fn Ties.places_on(self, partner: Partner, point: Point) -> List<Point> {
+  drawn = nearest_foot(partner.drawn, point, @reach())?.wall else return []
+  reach = @reach() + @tolerance
+  foot = nearest_foot_where(partner.stored, point, reach, it => are_parallel(it, drawn))
+    else nearest_foot(partner.stored, point, reach)
+    else return []
+  Segment { from, to } = foot.wall
+  eighth = F64(@tolerance) / 8.0 / distance(from, to)
+  List.filled_by(15, i => F64(i - 7) * eighth).filter_map(part => {
+    shifted(foot.point, scaled(Int(to.x) - from.x, part), scaled(Int(to.y) - from.y, part))
+  })
+}
+
+// Whether two walls run the same way, to within 45 degrees.
+fn are_parallel(a: Segment, b: Segment) -> Bool {
+  (a.side(b.to) - a.side(b.from)).abs() < dot(a.from, a.to, b.to) - dot(a.from, a.to, b.from)
 }
 
 // Returns the stored corner that a drawn one became, or else the nearest point of the stored walls.
@@ -84,11 +111,23 @@ fn shifted(point: Point, x: Int, y: Int) -> Point? {
 data Foot { wall: Segment, point: Point, distance: F64 }
 
 fn nearest_foot(set: WallSet, point: Point, reach: Reach) -> Foot? {
+  nearest_foot_where(set, point, reach, _ => true)
+}
+
+fn nearest_foot_where(
+  set: WallSet,
+  point: Point,
+  reach: Reach,
+  suits: fn(Segment) -> Bool,
+) -> Foot? {
   area = Bounds.between(point, point).grown(reach)
   var best: Segment? = none, least = F64(reach * reach) + 0.5, next = set.next_in(0, area)
   while next < set.walls.size and least > 0.0 {
     (_, gap_squared) = nearest_part(set.walls[next], point)
-    if gap_squared < least { (best, least) = (set.walls[next], gap_squared) }
+    if gap_squared < least and suits(set.walls[next]) {
+      (best, least) = (set.walls[next], gap_squared)
+    }
+
     next = set.next_in(next + 1, area)
   }
 

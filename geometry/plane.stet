@@ -77,6 +77,9 @@ pub fn Bounds.center(self) -> Point {
 
 pub data Segment { from: Point, to: Point }
 
+// Returns a segment that has no length.
+pub fn Segment.at(point: Point) -> Segment { Segment { from: point, to: point } }
+
 pub fn Segment.bounds(self) -> Bounds { Bounds.between(@from, @to) }
 
 // Returns twice the area of the triangle that the segment makes with a point. It's positive if the

@@ -90,6 +90,10 @@ pub fn WallSet.pass_within(self, distance: Reach, line: Segment) -> Bool {
   @any_in(line.bounds().grown(distance), this => line.passes_within(distance, this))
 }
 
+pub fn WallSet.reach(self, distance: Reach, point: Point) -> Bool {
+  @any_in(Segment.at(point).bounds().grown(distance), this => this.is_within(distance, point))
+}
+
 pub fn WallSet.have_corner_within(self, distance: Reach, point: Point) -> Bool {
   @any_in(
     Bounds.between(point, point).grown(distance),

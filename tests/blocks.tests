@@ -109,10 +109,18 @@ test "an arcade never makes a house exact that doesn't touch it, in one row or t
   house = plans[rng.below(8)]
   u = (house[0].x + house[1].x) / 2
   path = Footpath { points: site.put([at(u, 2000), at(u, [400, -2000][rng.below(2)])]), width: 100 }
-  arcades = drawn.filter(it => plain.covers(it, path))
   methods = encoded(drawn, [path], Options { seam }).methods
   for building in drawn {
-    expect methods[Int(building.id) - 1] is not :exact
-      or arcades.any(arcade => how_they_stand(arcade, building, seam) is not :apart)
+    method = methods[Int(building.id) - 1]
+    expect method is not :exact or touches_one_on(path, building, drawn, seam)
+
+    // Nor do they keep their drawn walls as free houses. A path that only just misses one may.
+    expect is_squared_or_copied(method)
+      or seam == 20
+      or touches_one_on(Footpath { ..path, width: 200 }, building, drawn, seam)
   }
+}
+
+fn touches_one_on(path: Footpath, building: Building, all: [Building], seam: Int) -> Bool {
+  all.any(it => plain.covers(it, path) and how_they_stand(it, building, seam) is not :apart)
 }
