@@ -1,0 +1,40 @@
+// What a seam costs in a straight row, whatever shape its houses are. bench/long_terrace.stet
+// checks the time.
+
+import walkmap { Building, Options, Point }
+import ./drawing { ring, turned }
+import ./seams { encoded, houses, in_the_row }
+
+const cut_corner = ring([0, 0, 700, 0, 700, 800, 500, 1000, 0, 1000])
+const bay_window = ring([0, 0, 100, 0, 250, -150, 550, -150, 700, 0, 800, 0, 800, 1000, 0, 1000])
+const slanting_back = ring([0, 0, 800, 0, 800, 1300, 0, 1000])
+
+const notches = ring([0, 0, 1200, 0, 1200, 500, 1100, 500, 1100, 900, 1200, 900, 1200, 1500])
+  + ring([0, 1500, 0, 900, 100, 900, 100, 500, 0, 500])
+
+fn bytes_of(buildings: [Building], options: Options) -> Int {
+  walkmap.encode(buildings, [], options).sum(tile => tile.bytes.size)
+}
+
+test "a seam adds at most half to a row of houses that aren't plain rectangles" {
+  set_time_limit(120s)
+  (plan, step, most_bytes) = each(
+    (cut_corner, 700, 424),
+    (bay_window, 800, 429),
+    (slanting_back, 800, 480),
+    (notches, 1200, 466),
+  )
+
+  row = houses(List.filled_by(200, i => plan.map(it => in_the_row(it.x + step * i, it.y))))
+  expect encoded(row, [], Options { seam: each(2, 20) }).bytes <= most_bytes
+}
+
+test "a seam adds at most half to a row with cut corners, over every angle" {
+  set_time_limit(120s)
+  rows = List.filled_by(90, degrees => {
+    houses(List.filled_by(200, i => turned(turned(cut_corner, 0.0, 700 * i, 0), F64(degrees))))
+  })
+
+  expect rows.sum(row => bytes_of(row, Options {})) <= 25_287
+  expect rows.sum(row => bytes_of(row, Options { seam: 2 })) <= 37_930
+}
