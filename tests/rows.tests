@@ -1,8 +1,9 @@
 // What a seam costs in a straight row, whatever shape its houses are. bench/long_terrace.stet
 // checks the time.
 
+import random
 import walkmap { Building, Options, Point }
-import ./drawing { ring, turned }
+import ./drawing { at, ring, turned }
 import ./seams { encoded, houses, in_the_row }
 
 const cut_corner = ring([0, 0, 700, 0, 700, 800, 500, 1000, 0, 1000])
@@ -37,4 +38,34 @@ test "a seam adds at most half to a row with cut corners, over every angle" {
 
   expect rows.sum(row => bytes_of(row, Options {})) <= 25_287
   expect rows.sum(row => bytes_of(row, Options { seam: 2 })) <= 37_930
+}
+
+// A house with some of these: a bay window, notches, and a back that's cut, slanting or pointed.
+fn any_plan(width: Int, edit rng: random.Rng) -> List<Point> {
+  (depth, reach) = (rng.between(900, 1500), rng.between(150, 300))
+  bay = ring([100, 0, 250, -reach, width - 250, -reach, width - 100, 0])
+  backs = [
+    ring([width, depth, 0, depth]),
+    ring([width, depth - reach, width - reach, depth, 0, depth]),
+    ring([width, depth + reach, 0, depth]),
+    ring([width, depth, width / 2, depth + reach, 0, depth]),
+  ]
+
+  notch =
+    ring([0, 500, 100, 500, 100, 250, 0, 250]).first_items(if rng.chance(0.2) { 4 } else { 0 })
+  ring([0, 0])
+    + bay.first_items(if rng.chance(0.3) { 4 } else { 0 })
+    + ring([width, 0])
+    + notch.reversed().map(it => at(width - it.x, it.y))
+    + backs[rng.below(4)]
+    + notch
+}
+
+test "a seam adds at most half to a straight row of any one house, at any angle" (seed: u32) {
+  set_time_limit(120s)
+  var rng = random.new(seed)
+  (width, degrees) = (rng.between(700, 1200), 360.0 * rng.float())
+  (plan, x, y) = (any_plan(width, edit rng), rng.below(5000), rng.below(5000))
+  row = houses(List.filled_by(100, i => turned(turned(plan, 0.0, width * i, 0), degrees, x, y)))
+  expect 2 * bytes_of(row, Options { seam: [2, 20][seed % 2] }) <= 3 * bytes_of(row, Options {})
 }
