@@ -2,10 +2,11 @@
 // another. These are only proposals.
 
 import ../format/frame { Cell, Frame, Spot, snapped }
-import ../format/shape { Ring, Shape, Yard, from_lowest, is_square }
+import ../format/shape { Ring, Shape, Yard, from_lowest }
 import ../geometry/building { Building }
 import ../geometry/plane { Distance, Point, Segment }
 import ../geometry/rings { wall }
+import ../geometry/spans { Span }
 import ./pinches { Pinch }
 import ./ties { Ties }
 
@@ -27,8 +28,13 @@ pub fn targets_for(model: Building, ties: Ties, frame: Frame) -> List<Target> {
 
 fn add_ends(edit ends: List<Point>, ring: [Point], ties: Ties) {
   for i in 0..ring.size {
-    for span in ties.spans_on(wall(ring, i)) {
-      part = span.rounded_on(wall(ring, i))
+    this = wall(ring, i)
+    for span in ties.spans_on(this) {
+      // At its very end, a long one may be nearer to the partner's wall around the corner.
+      whole = span.rounded_on(this)
+      is_long = not whole.from.is_within(2 * (ties.reach() + ties.tolerance), whole.to)
+      inset = if is_long { (span.to - span.from) / 4 } else { 0 }
+      part = Span { from: span.from + inset, to: span.to - inset }.rounded_on(this)
       if ties.target_of(part.from) is some(from) and ties.target_of(part.to) is some(to) {
         ends.extend([from, to])
       }
@@ -70,11 +76,11 @@ pub fn Aligner.aligned(self, shape: Shape, in_the_way: fn(Segment) -> Bool) -> S
 
 // `leftward` is 1 if the roof is to the left of each wall, and -1 if it's to the right.
 fn Aligner.ring(self, ring: Ring, leftward: Int, in_the_way: fn(Segment) -> Bool) -> Ring {
-  if not is_square(ring) { return ring }
   var moved = ring
   for i, from in ring {
     next = (i + 1) % ring.size
-    (to, is_along_u) = (ring[next], i % 2 == 0)
+    (to, is_along_u) = (ring[next], from.v == ring[next].v)
+    if not is_along_u and from.u != to.u { continue }
     inward = leftward * if is_along_u { (to.u - from.u).sign() } else { (from.v - to.v).sign() }
     this = Line(from, to, is_along_u)
     wanted = @target_line(this) else {

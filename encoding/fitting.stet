@@ -12,9 +12,9 @@ import ./copying { Wanted }
 import ./jogs { loses_a_jog, possible_jogs }
 import ./promises { has_same_corners, same_corners_are_as_drawn, stands_for }
 import ./rules { Rules }
-import ./simplifying { simplified }
+import ./simplifying { main_corners, on_the_grid, simplified }
 import ./smoothing { without_stairs }
-import ./squaring { main_direction, squared }
+import ./squaring { main_direction, squared, with_straight_walls }
 
 pub type Method = squared | shifted_copy | mirrored_copy | free | exact
 
@@ -277,6 +277,30 @@ pub fn propose(drawn: Building, frame: Frame, attempt: Attempt, tolerance: Dista
     courtyards.push(Yard { ring, is_important: yard.is_important })
   }
 
+  Shape(outline, courtyards)
+}
+
+// Proposes a free shape for a house in a terrace. Its party walls lie on grid lines, as a squared
+// one's do, so a neighbor can end anywhere along them. Only a curved one takes the fine grid.
+pub fn propose_in_terrace(drawn: Building, frame: Frame, tolerance: Distance) -> Shape? {
+  cells = F64(tolerance) / F64(frame.step)
+  var courtyards = List<Yard>()
+  for yard in drawn.courtyards {
+    spots = frame.project(yard.outline)
+    ring = squared(spots, cells, cells) else try simplified(spots, cells / 3.0)
+    courtyards.push(Yard { ring, is_important: yard.is_important })
+  }
+
+  spots = frame.project(drawn.outline)
+  corners = with_straight_walls(main_corners(spots, cells / 3.0).map(i => spots[i]), 0.7 * cells)
+  outline = try on_the_grid(corners)
+  var slanting = 0, before = outline[outline.size - 1]
+  for cell in outline {
+    slanting += Int(cell.u != before.u and cell.v != before.v)
+    before = cell
+  }
+
+  if (slanting > most_coarse_corners) != (frame.grid is :fine) { return none }
   Shape(outline, courtyards)
 }
 

@@ -1,13 +1,16 @@
 // Finds a form for one building that's close to others, given the forms that they have so far.
 
 import ../format/frame { Angle, Frame, Grid }
-import ../format/shape { Pose, Shape }
+import ../format/shape { Pose, Shape, is_square }
+import ../format/tile { can_be_copied }
 import ../geometry/building { Building }
 import ../geometry/plane { Bounds, Distance, Point, Reach, Segment }
 import ../geometry/wall_set { WallSet }
 import ./aligning { Aligner, Limit, Match, targets_for }
+import ./copying { Pins, Recent, Wanted, centered_in }
 import ./fitting {
   Attempt, Choice, Layout, Method, allowed, angle_beside, coarse_step, most_coarse_corners, propose,
+  propose_in_terrace,
 }
 import ./jogs { loses_a_jog, possible_jogs }
 import ./meeting { Bends, shape_that_meets }
@@ -81,12 +84,18 @@ fn is_pinned(neighborhood: Neighborhood, index: Size) -> Bool {
     and not survey.is_in_a_single_row(index)
 }
 
-// Returns whether the building could be squared on a terrace's grid.
-pub fn square(edit neighborhood: Neighborhood, index: Size, angle: Angle) -> Bool {
+// Returns whether an undecided building could be put on a terrace's grid, squared or free.
+pub fn put_on_grid(
+  edit neighborhood: Neighborhood,
+  index: Size,
+  angle: Angle,
+  attempt: Attempt,
+  edit recent: Recent,
+) -> Bool {
   neighborhood.forms[index] is :undecided
     and not is_pinned(neighborhood, index)
     and with_a_model(edit neighborhood, index, (edit it, model) => {
-      offer_squared(edit it, model, :square, angle)
+      offer_aligned(edit it, model, attempt, angle, edit recent)
     })
 }
 
@@ -105,13 +114,14 @@ pub fn fit(edit neighborhood: Neighborhood, index: Size, terrace_angle: Angle) -
     if angle == shared or may_turn { _ = angles.push_unique(angle) }
   }
 
+  var recent = Recent {}
   with_a_model(edit neighborhood, index, (edit it, model) => {
     if is_pinned(it, index) and offer_free(edit it, model, :exact, shared, [:at_junctions]) {
       return true
     }
 
     is_squared = [Attempt.square, :fine_square].any(attempt => {
-      angles.any(angle => offer_squared(edit it, model, attempt, angle))
+      angles.any(angle => offer_aligned(edit it, model, attempt, angle, edit recent))
     })
 
     // Only the exact grid can meet any wall, such as a drawn one or one at another angle.
@@ -124,22 +134,23 @@ pub fn fit(edit neighborhood: Neighborhood, index: Size, terrace_angle: Angle) -
   })
 }
 
-fn offer_squared(
+fn offer_aligned(
   edit neighborhood: Neighborhood,
   model: Model,
   attempt: Attempt,
   angle: Angle,
+  edit recent: Recent,
 ) -> Bool {
   tolerance = neighborhood.rules.tolerance
   frame = Frame(attempt.grid, angle, coarse_step(tolerance))
-  var last = propose(model.building, frame, attempt, tolerance) else return false
+  var last = proposal(model.building, frame, attempt, tolerance) else return false
   limits = limits_for(neighborhood.survey, model.index, frame)
-  slack = 2.0 * F64(tolerance) / F64(frame.step)
+  slack = F64(tolerance) / F64(frame.step) + 1.0
   if not limits.is_empty() {
     last = Aligner { frame, targets: [], limits, slack, matches: :walls }.aligned(last, _ => false)
   }
 
-  if offer(edit neighborhood, model, last, frame, :squared) { return true }
+  if offer_shared(edit neighborhood, model, last, frame, attempt, edit recent) { return true }
 
   targets = targets_for(model.building, ties_of(neighborhood, model, frame), frame)
   plain = last
@@ -149,11 +160,76 @@ fn offer_squared(
       wall => is_in_the_way(neighborhood, model.index, wall),
     )
     if shape == last { continue }
-    if offer(edit neighborhood, model, shape, frame, :squared) { return true }
+    if offer_shared(edit neighborhood, model, shape, frame, attempt, edit recent) { return true }
     last = shape
   }
 
   false
+}
+
+fn proposal(building: Building, frame: Frame, attempt: Attempt, tolerance: Distance) -> Shape? {
+  if attempt.is_square { return propose(building, frame, attempt, tolerance) }
+  propose_in_terrace(building, frame, tolerance)
+}
+
+// Offers an earlier house's shape if one has the same party walls, and otherwise the house's own.
+fn offer_shared(
+  edit neighborhood: Neighborhood,
+  model: Model,
+  own: Shape,
+  frame: Frame,
+  attempt: Attempt,
+  edit recent: Recent,
+) -> Bool {
+  tolerance = neighborhood.rules.tolerance
+  method: Method = if attempt.is_square { :squared } else { :free }
+  if not is_worth_sharing(own) { return offer(edit neighborhood, model, own, frame, method) }
+  pins = pins_of(neighborhood.survey, model.index, frame)
+  wanted = Wanted(own, frame, model.building.outline, tolerance / frame.step, pins)
+
+  // The next house has to be able to meet it, so it can't take all of the tolerance.
+  is_copy = recent.any_fits(wanted, shape => {
+    offer(edit neighborhood, model, shape, frame, method, leeway: 4 * tolerance / 5)
+  })
+
+  if is_copy { return true }
+
+  // A shape that's going to be repeated suits more houses if it's rounded about its own middle.
+  if recent.has_one_like(own)
+      and centered_in(own, frame, model.building) is some(centered)
+      and proposal(centered, frame, attempt, tolerance) is some(rounded)
+      and wanted.in_place(rounded) is some(shape)
+      and offer(edit neighborhood, model, shape, frame, method) {
+    recent.add(shape, frame)
+    return true
+  }
+
+  if not offer(edit neighborhood, model, own, frame, method) { return false }
+  recent.add(own, frame)
+  true
+}
+
+// A rectangle has few enough sizes that a terrace repeats them anyway.
+fn is_worth_sharing(shape: Shape) -> Bool {
+  can_be_copied(shape)
+    and not (shape.outline.size == 4 and is_square(shape.outline) and shape.courtyards.is_empty())
+}
+
+// Returns the axes along which a house has a close neighbor.
+fn pins_of(survey: Survey, index: Size, frame: Frame) -> Pins {
+  var pins = Pins {}
+  ours = frame.to_cell(survey.plots[index].walls.bounds.center())
+  for neighbor in survey.neighbors[index] {
+    if not neighbor.is_close { continue }
+    theirs = frame.to_cell(survey.plots[neighbor.index].walls.bounds.center())
+    if (theirs.u - ours.u).abs() >= (theirs.v - ours.v).abs() {
+      pins.u = true
+    } else {
+      pins.v = true
+    }
+  }
+
+  pins
 }
 
 // A joined neighbor's pinches count too, since it will have to take the wall that the two share.
@@ -189,28 +265,46 @@ fn offer_free(
   false
 }
 
+// `leeway` is how far a corner may move if a neighbor has yet to meet it. It's the tolerance for a
+// squared form unless it's given, and a free one has followed its neighbors wherever they went.
 fn offer(
   edit neighborhood: Neighborhood,
   model: Model,
   shape: Shape,
   frame: Frame,
   method: Method,
+  leeway: Distance? = none,
 ) -> Bool {
   pose = Pose { frame, anchor: shape.low }
   original = neighborhood.survey.plots[model.index].tidy
   stored = allowed(shape, pose, original, neighborhood.rules) else return false
-  if method is :squared and strands_a_neighbor(neighborhood, model, stored) { return false }
+  if (method is :squared or leeway is not none)
+      and strands_a_neighbor(
+        neighborhood,
+        model,
+        stored,
+        leeway else neighborhood.rules.tolerance,
+      ) {
+    return false
+  }
+
   neighborhood.offer(model.index, Choice { source: :own(shape), pose, method, stored })
 }
 
-// Whether a squared form would leave a joined neighbor that's undecided with no way to meet it.
-fn strands_a_neighbor(neighborhood: Neighborhood, model: Model, stored: Building) -> Bool {
+// Whether a form would leave a joined neighbor that's undecided with no way to meet it.
+fn strands_a_neighbor(
+  neighborhood: Neighborhood,
+  model: Model,
+  stored: Building,
+  leeway: Distance,
+) -> Bool {
   survey = neighborhood.survey
+  if not survey.neighbors[model.index].any(it => neighborhood.has_yet_to_meet(it)) { return false }
 
   // A corner can move by the tolerance along each of its walls, which is too far to follow.
   drawn = survey.plots[model.index].walls
   is_too_far = stored.outline.any(corner => {
-    not drawn.have_corner_within(survey.tolerance, corner)
+    not drawn.have_corner_within(leeway, corner)
       and is_awaited_at(neighborhood, model.index, corner, survey.seam + survey.tolerance)
   })
 

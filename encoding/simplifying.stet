@@ -9,8 +9,11 @@ const longest_stretch = 256
 // Keeps a ring's main corners, and moves them to the grid. Returns none if too few are left to make
 // a ring.
 pub fn simplified(ring: [Spot], slack: F64) -> Ring? {
-  var corners =
-    main_corners(ring, slack).map(i => Cell { u: snapped(ring[i].u), v: snapped(ring[i].v) })
+  on_the_grid(main_corners(ring, slack).map(i => ring[i]))
+}
+
+pub fn on_the_grid(ring: [Spot]) -> Ring? {
+  var corners = ring.map(spot => Cell { u: snapped(spot.u), v: snapped(spot.v) })
   corners.dedup()
   if corners.first() == corners.last() { _ = corners.pop() }
   if corners.size < 3 { none } else { from_lowest(corners) }

@@ -3,17 +3,21 @@
 import math { pi }
 import ../format/frame { Angle, Cell, Spot, angle_count, snapped }
 import ../format/shape { Ring, from_lowest }
-import ../geometry/plane { Point }
+import ../geometry/plane { Point, Segment }
 import ../geometry/rings { wall }
 
 // Returns none if no direction stands out, as with a round tower.
 //
 // Multiplying each wall's angle by four makes walls at right angles point the same way, so they can
 // be averaged. Each counts by the square of its length, since a long wall's angle is more exact.
-pub fn main_direction(ring: [Point]) -> Angle? {
+pub fn main_direction(ring: [Point]) -> Angle? { mean_direction(ring.size, i => wall(ring, i)) }
+
+pub fn direction_of(walls: [Segment]) -> Angle? { mean_direction(walls.size, i => walls[i]) }
+
+fn mean_direction(count: Size, wall_at: fn(Size) -> Segment) -> Angle? {
   var x = 0.0, y = 0.0, total = 0.0
-  for i in 0..ring.size {
-    this = wall(ring, i)
+  for i in 0..count {
+    this = wall_at(i)
     (dx, dy) = (F64(Int(this.to.x) - this.from.x), F64(Int(this.to.y) - this.from.y))
     (doubled_x, doubled_y, weight) = (dx * dx - dy * dy, 2.0 * dx * dy, dx * dx + dy * dy)
     x += (doubled_x * doubled_x - doubled_y * doubled_y) / weight
@@ -69,6 +73,35 @@ pub fn squared(ring: [Spot], tolerance: F64, largest_jog: F64) -> Ring? {
   })
 
   from_lowest(corners)
+}
+
+// Puts each wall that leans by at most `most` cells along an axis, and leaves the others slanting.
+// Of two in a row that run the same way, it's only the longer.
+pub fn with_straight_walls(ring: [Spot], most: F64) -> List<Spot> {
+  moves = List.filled_by(ring.size, i => {
+    to = ring[(i + 1) % ring.size]
+    ((to.u - ring[i].u).abs(), (to.v - ring[i].v).abs())
+  })
+
+  var straight = copy ring
+  for i, (du, dv) in moves {
+    next = (i + 1) % ring.size
+    around = [moves[(i + ring.size - 1) % ring.size], moves[next]]
+    if is_along(du, dv, most) and not around.any(((u, v)) => u > du and is_along(u, v, most)) {
+      middle = (ring[i].v + ring[next].v) / 2.0
+      (straight[i].v, straight[next].v) = (middle, middle)
+    } else if is_along(dv, du, most)
+        and not around.any(((u, v)) => v > dv and is_along(v, u, most)) {
+      middle = (ring[i].u + ring[next].u) / 2.0
+      (straight[i].u, straight[next].u) = (middle, middle)
+    }
+  }
+
+  straight
+}
+
+fn is_along(along: F64, across: F64, most: F64) -> Bool {
+  across <= min(most, steepest_slope * along)
 }
 
 // Returns how far the worst of a ring's walls leans, in cells, or none if it's far from square.

@@ -8,15 +8,17 @@ import math { pi }
 import ../format/frame { Angle, Frame, angle_count, snapped }
 import ../format/tile { turn_between }
 import ../geometry/building { Building, has_simple_rings }
-import ../geometry/plane { Bounds, dot }
+import ../geometry/plane { Bounds, Point, Segment, dot }
 import ../geometry/proofs/neighbors { rotating_keeps_walls }
-import ./fitting { Layout, Method, exactly, unmoved }
+import ../geometry/rings { wall }
+import ./copying { Recent }
+import ./fitting { Attempt, Layout, Method, exactly, unmoved }
 import ./joining
 import ./neighborhood { Neighborhood, is_promised }
 import ./promises { same_corners_are_as_drawn }
 import ./rules { Rules }
 import ./smoothing { without_stairs }
-import ./squaring { lean_of, main_direction }
+import ./squaring { direction_of, lean_of, main_direction }
 import ./survey { Plot, Survey }
 
 pub fn fit_close_buildings(survey: Survey, rules: Rules) -> Neighborhood {
@@ -24,7 +26,7 @@ pub fn fit_close_buildings(survey: Survey, rules: Rules) -> Neighborhood {
 
   var neighborhood = Neighborhood(survey, rules)
   var bearings = List.filled_by(survey.plots.size, index => {
-    if survey.is_crowded(index) { bearing_of(survey.plots[index].tidy, rules) } else { none }
+    if survey.is_crowded(index) { bearing_of(survey, index) } else { none }
   })
 
   // The members of a terrace all take its angle.
@@ -48,10 +50,11 @@ pub fn fit_close_buildings(survey: Survey, rules: Rules) -> Neighborhood {
 
   // A house has to meet those that come before it, so the squarest go first. One that fails here
   // parts two terraces, which are then free to have different angles.
+  var recent = Recent {}
   for plan in [Plan.square, :leaning] {
     for index in in_terraces {
       if bearings[index] is some(bearing) and bearing.plan == plan {
-        _ = joining.square(edit neighborhood, index, bearing.angle)
+        _ = joining.put_on_grid(edit neighborhood, index, bearing.angle, :square, edit recent)
       }
     }
   }
@@ -63,6 +66,13 @@ pub fn fit_close_buildings(survey: Survey, rules: Rules) -> Neighborhood {
   })
 
   fit_the_rest(edit neighborhood, bearings, index => are_squarable[index])
+  for index in in_terraces {
+    angle = bearings[index]?.angle else continue
+    _ = [Attempt.free, :fine_free].any(attempt => {
+      joining.put_on_grid(edit neighborhood, index, angle, attempt, edit recent)
+    })
+  }
+
   fit_the_rest(edit neighborhood, bearings, _ => true)
   neighborhood
 }
@@ -72,21 +82,38 @@ type Plan = square | leaning | crooked
 
 data Bearing { angle: Angle, plan: Plan }
 
-fn bearing_of(building: Building, rules: Rules) -> Bearing? {
-  smooth = without_stairs(building, rules.tolerance)
+fn bearing_of(survey: Survey, index: Size) -> Bearing? {
+  building = survey.plots[index].tidy
+  smooth = without_stairs(building, survey.tolerance)
   outline = if smooth is some(it) { it.outline[..] } else { building.outline[..] }
-  angle = try main_direction(outline)
-  lean = lean_of(Frame(:coarse, angle, 1).project(outline)) else F64.infinity()
-  tolerance = F64(rules.tolerance)
-  plan: Plan = if lean <= tolerance / 2.0 {
-    :square
-  } else if lean <= 2.0 * tolerance {
-    :leaning
-  } else {
-    :crooked
+  own = main_direction(outline)
+  if own is some(angle) and lean_of(Frame(:coarse, angle, 1).project(outline)) is some(lean) {
+    if lean <= F64(survey.tolerance) / 2.0 { return Bearing { angle, plan: :square } }
+    if lean <= F64(survey.tolerance) * 2.0 { return Bearing { angle, plan: :leaning } }
   }
 
-  Bearing { angle, plan }
+  Bearing { angle: direction_of(party_walls(outline, survey, index)) else try own, plan: :crooked }
+}
+
+// Returns the walls of a crooked house that most need to lie along its grid. A neighbor can only
+// end partway along a wall that does, while two corners that are shared can go anywhere.
+fn party_walls(outline: [Point], survey: Survey, index: Size) -> List<Segment> {
+  // With no party walls, it's those that face a narrow gap.
+  is_joined = survey.neighbors[index].any(it => it.is_joined)
+  reach = survey.seam + if is_joined { 1 } else { survey.tolerance / 2 }
+  var shared = List<Segment>(), partial = List<Segment>()
+  for i in 0..outline.size {
+    this = wall(outline, i)
+    neighbor = survey.neighbors[index].first_where(it => {
+      it.is_close and survey.plots[it.index].walls.reach(reach, this.bounds().center())
+    }) else continue
+
+    theirs = survey.plots[neighbor.index].walls
+    is_shared = [this.from, this.to].all(end => theirs.have_corner_within(survey.seam, end))
+    if is_shared { shared.push(this) } else { partial.push(this) }
+  }
+
+  if partial.is_empty() { shared } else { partial }
 }
 
 // Close buildings that run nearly the same way. Each member after the first is close to an earlier

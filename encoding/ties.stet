@@ -2,7 +2,7 @@
 // These are only proposals.
 
 import ../format/frame { snapped }
-import ../geometry/plane { Bounds, Distance, Point, Reach, Segment, dot }
+import ../geometry/plane { Bounds, Distance, Point, Reach, Segment, dot, shifted }
 import ../geometry/spans { Span, merged }
 import ../geometry/standing { spans_near }
 import ../geometry/wall_set { WallSet }
@@ -100,11 +100,6 @@ fn Ties.moved_corner(self, partner: Partner, corner: Point) -> Point {
 fn Ties.beside(self, base: Point, from: Point, to: Point) -> Point? {
   part = min(F64(max(@seam - @step - 1, 0)) / max(distance(from, to), 1.0), 1.0)
   shifted(base, scaled(Int(to.x) - from.x, part), scaled(Int(to.y) - from.y, part))
-}
-
-// Returns none if the point would be off the map.
-fn shifted(point: Point, x: Int, y: Int) -> Point? {
-  Point { x: try i32.of(point.x + x), y: try i32.of(point.y + y) }
 }
 
 // The point of a wall that's nearest to another point, once it's rounded.

@@ -109,6 +109,13 @@ pub fn Frame.project(self, ring: [Point]) -> List<Spot> {
   })
 }
 
+// Returns about how far a move of some cells along u and v goes along x and y.
+pub fn Frame.to_map_units(self, u: F64, v: F64) -> (Int, Int) {
+  scale = F64(@step) / F64(1 << fraction_bits)
+  (cos, sin) = (F64(@cos) * scale, F64(@sin) * scale)
+  (snapped(u * cos - v * sin), snapped(u * sin + v * cos))
+}
+
 // Returns the grid line that's nearest to a coordinate of a Spot.
 pub fn snapped(coordinate: F64) -> Offset {
   (coordinate + 0.5).floor().to_int(-largest, largest) else panic("a spot comes from the map")

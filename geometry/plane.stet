@@ -6,6 +6,11 @@ import ./proofs/nearest { huge_area_is_too_far, measuring_is_right }
 
 pub data Point { x: i32, y: i32 }
 
+// Returns none if the point would be off the map.
+pub fn shifted(point: Point, x: Int, y: Int) -> Point? {
+  Point { x: try i32.of(point.x + x), y: try i32.of(point.y + y) }
+}
+
 // A length in the map's own unit, as a caller gives it.
 pub type Distance = Int where 0 <= it <= 1_000_000
 
