@@ -43,7 +43,7 @@ pub type Survey {
   pub readonly pinches: Map<Size, List<Pinch>>,
 
   // The outer walls of each building that has courtyards.
-  outers: Map<Size, WallSet>,
+  outers: Map<Size, Outer>,
 }
   claim are_rightly_listed(@neighbors, @plots, @seam)
   claim are_all_listed(@neighbors, @plots, @seam)
@@ -78,7 +78,7 @@ pub fn Survey.walls_facing(self, index: Size, other: Size) -> read WallSet {
   room = @plots[index].room.grown(@seam)
   theirs = @plots[other].walls.bounds
   if @outers.get(index) is some(outer) and not (room.has(theirs.low) and room.has(theirs.high)) {
-    return outer
+    return outer.walls
   }
 
   @plots[index].walls
@@ -211,11 +211,16 @@ fn is_settled(a: Bounds, b: Bounds, seam: Distance) -> Bool {
   i128(gap_x) * gap_x + i128(gap_y) * gap_y > seam * seam or both.low.is_within(seam, both.high)
 }
 
-fn outer_walls(plots: [Plot]) -> Map<Size, WallSet> {
-  var outers = Map<Size, WallSet>()
+type Outer { walls: WallSet }
+  claim are_closed(@walls.walls)
+
+fn outer_walls(plots: [Plot]) -> Map<Size, Outer> {
+  var outers = Map<Size, Outer>()
   for index, plot in plots {
     if plot.tidy.courtyards.is_empty() { continue }
-    outers[index] = WallSet.of(Building { id: plot.tidy.id, outline: plot.tidy.outline })
+    outers[index] = Outer {
+      walls: WallSet.of(Building { id: plot.tidy.id, outline: plot.tidy.outline }),
+    }
   }
 
   outers
@@ -223,13 +228,13 @@ fn outer_walls(plots: [Plot]) -> Map<Size, WallSet> {
 
 fn find_occupied(
   plots: [Plot],
-  outers: Map<Size, WallSet>,
+  outers: Map<Size, Outer>,
   finder: Finder,
   seam: Distance,
 ) -> Set<List<Point>> {
   var occupied = Set<List<Point>>()
   for index, plot in plots {
-    outer = outers.get(index) else continue
+    outer = outers.get(index)?.walls else continue
 
     // One large building can be near thousands of the courtyards, so each is only judged once.
     var are_outside = Map<Size, Bool>()
