@@ -16,7 +16,7 @@ pub data Target { from: Spot, to: Spot, is_needed: Bool }
 
 pub fn targets_for(model: Building, ties: Ties, frame: Frame) -> List<Target> {
   ties.partners.flat_map(partner => {
-    alone = Ties { ..ties, partners: [partner] }
+    alone = Ties { ..ties, partners: [partner], apart: [] }
     var ends = List<Point>()
     add_ends(edit ends, model.outline, alone)
     for yard in model.courtyards { add_ends(edit ends, yard.outline, alone) }
@@ -76,7 +76,7 @@ pub fn Aligner.aligned(self, shape: Shape, in_the_way: fn(Segment) -> Bool) -> S
 
 // `leftward` is 1 if the roof is to the left of each wall, and -1 if it's to the right.
 fn Aligner.ring(self, ring: Ring, leftward: Int, in_the_way: fn(Segment) -> Bool) -> Ring {
-  var moved = ring
+  var moved = copy ring
   for i, from in ring {
     next = (i + 1) % ring.size
     (to, is_along_u) = (ring[next], from.v == ring[next].v)

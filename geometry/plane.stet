@@ -1,7 +1,7 @@
 // Points, boxes and line segments. Every test here is exact, for any coordinates.
 
 import ./exact { come_within, cross, have_common_point, is_near, position_of, turn }
-import ./proofs/meeting { ends_decide, meeting_is_seen }
+import ./proofs/meeting { ends_decide, far_side_is_never_near, meeting_is_seen }
 import ./proofs/nearest { huge_area_is_too_far, measuring_is_right }
 
 pub data Point { x: i32, y: i32 }
@@ -146,6 +146,12 @@ pub fn Segment.contact(self, other: Segment) -> Contact {
 // Whether the two segments come within `distance` of each other.
 pub fn Segment.passes_within(self, distance: Reach, other: Segment) -> Bool {
   claim result == come_within(self, other, distance) by { ends_decide(self, other, distance) }
+
+  // On a slanting street, most walls whose boxes meet are well to one side of each other.
+  margin = ((Int(@to.x) - @from.x).abs() + (Int(@to.y) - @from.y).abs()) * i128(distance)
+  (first, second) = (@side(other.from), @side(other.to))
+  proof far_side_is_never_near(self, other, distance)
+  if min(first, second) > margin or max(first, second) < -margin { return false }
 
   @is_within(distance, other.from)
     or @is_within(distance, other.to)

@@ -182,7 +182,12 @@ fn divides(line: Segment, left: WallSet, right: WallSet, seam: Distance) -> Bool
 
   claim if result { not overlap(left.walls, right.walls, seam) }
 
+  // Most walls fail by far, which one corner of each is enough to show.
   var low: i128 = 0, high = line.side(right.walls[0].from)
+  if high > ((Int(line.to.x) - line.from.x).abs() + (Int(line.to.y) - line.from.y).abs()) * seam {
+    return false
+  }
+
   for this in left.walls { low = min(low, line.side(this.from)) }
   for this in right.walls { high = max(high, line.side(this.from)) }
 
@@ -301,7 +306,31 @@ pub fn stay_joined(
     return false
   }
 
-  stretches = party_stretches(a, b, seam) + party_stretches(b, a, seam)
+  // A party wall that's in several pieces is mostly shown by the long ones on one side.
+  ours = party_stretches(a, b, seam)
+  long = ours.filter(it => not it.from.is_within(2 * seam + 2, it.to))
+  (long.size > 1 and are_near_enough(drawn_a, drawn_b, a, b, long, seam, tolerance))
+    or are_near_enough(drawn_a, drawn_b, a, b, ours + party_stretches(b, a, seam), seam, tolerance)
+}
+
+fn are_near_enough(
+  drawn_a: WallSet,
+  drawn_b: WallSet,
+  a: WallSet,
+  b: WallSet,
+  take stretches: List<Segment>,
+  seam: Distance,
+  tolerance: Distance,
+) -> Bool {
+  proved require have_party_wall(drawn_a.walls, drawn_b.walls, seam)
+  proved require not overlap(a.walls, b.walls, seam)
+  proved require every stretch in stretches { follows_party_wall(stretch, a.walls, b.walls, seam) }
+
+  claim if result {
+    stand_as_drawn(drawn_a.walls, drawn_b.walls, a.walls, b.walls, seam, tolerance)
+  }
+
+  reach = Reach.of(tolerance + seam - 1) else return false
   if stretches.is_empty() { return false }
   party = WallSet(stretches)
   is_kept = is_party_near(drawn_a, drawn_b, seam, party, reach)

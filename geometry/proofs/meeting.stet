@@ -88,6 +88,54 @@ proof fn one_side_never_meets(a: Segment, b: Segment) {
   }
 }
 
+// A point's turn is its distance from the line times the segment's length, which is at most its
+// width plus its height.
+pub proof fn far_side_is_never_near(a: Segment, b: Segment, distance: Int) {
+  spec (x, y) = (Int(a.to.x) - a.from.x, Int(a.to.y) - a.from.y)
+  spec margin = (x.abs() + y.abs()) * distance
+  spec (first, second) = (turn(a, b.from), turn(a, b.to))
+
+  require distance >= 0
+
+  claim if come_within(a, b, distance) {
+    min(first, second) <= margin and max(first, second) >= -margin
+  }
+
+  pairs_say_it_all(a, b, distance)
+  prove every pair: Pair {
+    if pair.joins(a, b, distance) {
+      min(first, second) <= margin and max(first, second) >= -margin
+    }
+  } by {
+    sides_are_no_longer(pair.gap_x(a, b), pair.gap_y(a, b), pair.whole() * distance)
+    turns_measure_the_gap(a, b, pair)
+    small_gap_has_a_small_turn(x, y, pair.gap_x(a, b), pair.gap_y(a, b), pair.whole(), distance)
+    mean_is_between(first, second, pair.b_from, pair.b_to, margin)
+  }
+}
+
+proof fn turns_measure_the_gap(a: Segment, b: Segment, pair: Pair) {
+  require pair.whole() == pair.b_from + pair.b_to
+
+  claim pair.b_from * turn(a, b.from) + pair.b_to * turn(a, b.to)
+    == (a.to.y - a.from.y) * pair.gap_x(a, b) - (a.to.x - a.from.x) * pair.gap_y(a, b)
+}
+
+proof fn small_gap_has_a_small_turn(x: Int, y: Int, gap_x: Int, gap_y: Int, whole: Int, most: Int) {
+  require gap_x.abs() <= whole * most, gap_y.abs() <= whole * most
+
+  claim (y * gap_x - x * gap_y).abs() <= whole * ((x.abs() + y.abs()) * most)
+
+  prove (y * gap_x).abs() <= y.abs() * (whole * most)
+  prove (x * gap_y).abs() <= x.abs() * (whole * most)
+}
+
+proof fn mean_is_between(first: Int, second: Int, k: Int, l: Int, margin: Int) {
+  require k >= 0, l >= 0, k + l > 0, (k * first + l * second).abs() <= (k + l) * margin
+
+  claim min(first, second) <= margin and max(first, second) >= -margin
+}
+
 proof fn turns_cancel(a: Segment, b: Segment, pair: Pair) {
   require pair.whole() == pair.b_from + pair.b_to, pair.gap_x(a, b) == 0, pair.gap_y(a, b) == 0
 
