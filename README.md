@@ -62,16 +62,28 @@ Make it a little more than the error between two drawings of one wall, and less 
 
 | Map | Seam | Bytes, against no seam | Time to encode |
 |-|-|-|-|
-| The made-up city | 20 | 1.12 times (7.8 a building) | 2.3 times |
-| The made-up city | 2 | 1.16 times (8.0 a building) | 2.4 times |
-| A row of 100,000 joined houses | 2 | 1.12 times | 2.3 times |
-| Only rows that are back to back | 2 | 1.2 times | 6 times |
+| The made-up city | 20 | 1.05 times (7.3 a building) | 2.8 times |
+| The made-up city | 2 | 1.08 times (7.5 a building) | 2.7 times |
+| A row of 100,000 joined rectangles | 2 | 1.12 times | 2.5 times |
+| The same with cut corners, bay windows, slanting backs or notches | 2 or 20 | 1.0 to 1.15 times | 1.9 to 2.7 times |
+| Only rows that are back to back | 2 | 1.2 times | 6 to 7 times |
+| The same, with party walls that don't line up | 2 | 1.4 times | 8 to 9 times |
 | Only houses that are joined on all four sides | 2 or 20 | 1.3 to 1.5 times | 10 to 12 times |
-| Only crescents | 2 | 1.3 to 3.3 times | 3 to 8 times |
+| Only crescents | 2 | 1.3 to 3.3 times | 3 to 9 times |
 | Only a slanting row of uneven depths | 0 | 4.8 times | 30 times |
-| The made-up city | 10,000 | 1.4 times | 20 times |
+| The made-up city | 10,000 | 1.3 times | 20 times |
 
-A terrace is still squared and copied. A crescent takes free coordinates, and so does a house that has to meet an exact neighbor or one at another angle. The time grows with the number of buildings that are within the seam of each other, so keep it well under a house's width. Encoding also holds about 700 bytes more for each building.
+On a town's mix of buildings or a straight row, a seam like 2 or 20 adds at most half to the bytes, and at most triples the time. These kinds of straight row can't keep those limits. The sizes are for the default tolerance, and the costs are the worst that were measured.
+
+| A row of | Bytes | Time to encode |
+|-|-|-|
+| Houses that can only just be squared, as with a cut corner of 70 to 90 cm, or a wall that slants by 1 to 2 m | 4 times | 15 times |
+| Houses whose front or back curves smoothly into the party wall | 16 times | over the limit too |
+| Houses whose party walls interlock in steps | within the limit | 5 times |
+| Houses with a gap between them that's narrower than the seam | within the limit | a little over 3 times |
+| Only a few houses, where one more shape is much of the tile | over the limit | |
+
+A terrace is still squared and copied, whatever the shape of its houses. A crescent takes free coordinates, and so does a house that has to meet an exact neighbor or one at another angle. The time grows with the number of buildings that are within the seam of each other, so keep it well under a house's width. Encoding also holds about 700 bytes more for each building.
 
 ## Demo and benchmark
     stet build demo/main.stet -o tmp/demo && tmp/demo > tmp/town.svg
@@ -103,7 +115,7 @@ The claims are about every point of a wall or a path, including those between wh
 - `decode_view` gives exactly those of a tile's buildings whose bounds meet the view.
 
 **Checked on every call of `encode`.** Those proofs rest on three checks.
-- Straightening, squaring, simplifying, copying and meeting a neighbor only make proposals, and aren't proved. Each is checked against the drawn building, and with a seam against its neighbors, and if none passes, it's stored exactly. It's proved that this check lets no bad proposal through, and misses no neighbor. It's also proved that an exact building has the drawn corners and courtyards, once its rings are *tidied*: repeated corners are dropped, and each ring runs counterclockwise.
+- Straightening, squaring, simplifying, copying and meeting a neighbor only make proposals, and aren't proved. Each is checked against the drawn building, and with a seam against its neighbors, and if none passes, it keeps its drawn corners. It's proved that this check lets no bad proposal through, and misses no neighbor. It's also proved that an exact building has the drawn corners and courtyards, once its rings are *tidied*: repeated corners are dropped, and each ring runs counterclockwise.
 - Finding the two lines around a light well isn't proved. They're checked against the width and against each of its corners, and that check is proved.
 - Writing a tile isn't proved. Each is decoded, and compared with what was laid out. A difference would be a bug, and panics.
 
@@ -119,7 +131,7 @@ The claims are about every point of a wall or a path, including those between wh
 - That an overlap is always refused where supplied rings touch, even if no walls cross and no corner is out of place. The same test checks that "only touch", above, is the same as sharing no ground.
 - That good proposals are made and accepted, so that the tiles are small and a building keeps the corners of its plan. Storing everything exactly would satisfy every proof.
 - That a door costs next to nothing, and that a neighbor or the map's axes don't make a house keep a jog or lose its right angles. It's proved that the footpath check only rejects a change that covers some path, and not that it accepts every one that a door allows.
-- That with a seam, terraces are still squared and copied, and the town and the row stay within half as many bytes again. The time is only tested on the row. The table's other figures were measured once.
+- That with a seam, terraces are still squared and copied, and the town and straight rows stay within half as many bytes again. The time is only tested on five rows, of rectangles, cut corners, bay windows, slanting backs and notches. The tables' other figures were measured once.
 - That in straight rows, single or back to back, an arcade makes no house exact that doesn't touch it, and that party walls that don't line up make none exact.
 - That a courtyard with a building in it is kept, and that one against a party wall isn't. The proof only rules out filling one where that would make the two overlap, or break another of the seam's rules.
 - That every light well is found and filled in. The proof only rules out filling one that's too wide.

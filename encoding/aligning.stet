@@ -1,5 +1,5 @@
-// Moves the walls of a squared shape to other grid lines, to meet one neighbor or keep clear of
-// another. These are only proposals.
+// Moves walls that are on grid lines to other ones, to meet one neighbor or keep clear of another.
+// These are only proposals.
 
 import ../format/frame { Cell, Frame, Spot, snapped }
 import ../format/shape { Ring, Shape, Yard, from_lowest }

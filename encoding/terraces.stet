@@ -1,7 +1,7 @@
 // Chooses how each building is stored when a seam is set.
 //
 // Buildings that are close to another get their forms first, with no regard to tiles. Frames share
-// the map's origin, so houses that are squared at one angle meet on the same grid lines. Each tile
+// the map's origin, so houses that are fitted at one angle meet on the same grid lines. Each tile
 // then looks for copies among those forms, and fits its other buildings as it would with no seam.
 
 import math { pi }
@@ -116,8 +116,7 @@ fn party_walls(outline: [Point], survey: Survey, index: Size) -> List<Segment> {
   if partial.is_empty() { shared } else { partial }
 }
 
-// Close buildings that run nearly the same way. Each member after the first is close to an earlier
-// one.
+// Close buildings that run nearly the same way, in the order that they're to be fitted.
 data Terrace { members: List<Size>, angle: Angle, is_worth_squaring: Bool }
 
 // The house between two angles takes about three times the bits of a free one on a shared grid. So
