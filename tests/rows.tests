@@ -40,6 +40,19 @@ test "a seam adds at most half to a row with cut corners, over every angle" {
   expect rows.sum(row => bytes_of(row, Options { seam: 2 })) <= 37_930
 }
 
+test "a seam adds at most half to a row whose cut corners can only just be squared" {
+  set_time_limit(120s)
+  cut = each(70, 80, 90, 100)
+  plan = ring([0, 0, 700, 0, 700, 1000 - cut, 700 - cut, 1000, 0, 1000])
+  rows = List.filled_by(18, turn => {
+    houses(List.filled_by(200, i => turned(turned(plan, 0.0, 700 * i, 0), 5.0 * F64(turn))))
+  })
+
+  options = Options { seam: each(2, 20) }
+  expect 2 * rows.sum(row => bytes_of(row, options))
+    <= 3 * rows.sum(row => bytes_of(row, Options {}))
+}
+
 // A house with some of these: a bay window, notches, and a back that's cut, slanting or pointed.
 // A smaller slant can leave it only just squared, which README.md gives another limit for.
 fn any_plan(width: Int, edit rng: random.Rng) -> List<Point> {
