@@ -31,10 +31,11 @@ None.
 - Nothing is promised between two buildings that were drawn overlapping. Each still keeps the rules with every other.
 - With a seam, a terrace is still squared and copied, houses that can't be squared and stay joined take free coordinates, and an exact building's neighbors meet its drawn walls. A tiny jog may stay where removing it would break rule 9.
 - On a town's mix of buildings or a straight row, a seam like 2 or 20 adds at most half to the bytes, and at most triples the time to encode. That includes rows with cut corners, bay windows, slanting backs or notched party walls. Other maps and seams have no such limit, and README.md has a table of their costs.
-- Five kinds of straight row can't keep those limits, and README.md gives what each costs: houses that can only just be squared (4 times the bytes, 15 times the time), walls that curve into the party wall (16 times the bytes), party walls that interlock (5 times the time), gaps that are narrower than the seam (a little over 3 times the time), and rows of only a few houses.
+- Some straight rows can't keep those limits: houses that can only just be squared (up to twice the bytes and 10 times the time), walls that curve smoothly into the party wall (16 times the bytes and 6 times the time), party walls that interlock (7 times the time), and gaps that are narrower than the seam (a little over 3 times the time). A short row can go over the limit of bytes if it needs a second shape. README.md gives the sizes.
 - With a seam, a small courtyard or a light well is kept if another building's wall is in it or within the seam of it, even if the two buildings overlap. Its building's other courtyards may still be filled in.
 - A neighbor that's outside a house's outline, or no further into it than the seam, keeps none of that house's courtyards. If filling one would break rule 9, the house is exact. A building stands inside, however wide the seam is, if its middle is in the outline and none of its corners is further out than the seam.
 - With a seam, a plain rectangle that's close to another house is only a copy if that gives just the walls that it would have had anyway. Any other house in a terrace may take an earlier one's shape, if that leaves its party walls on the same grid lines. Close is within the seam plus twice the tolerance.
+- In a single row, a joined house with a cut corner is only squared if that can be done on the row's grid. Otherwise it keeps its cut corner and the right angles that were drawn.
 - A house in a terrace that can't be squared still has its party walls put on the terrace's grid lines, if they run nearly along them.
 - Two that overlap by up to 2 more than the seam may be kept joined, as if they didn't overlap. The check of a party wall errs toward rejecting a change, by about 3 units.
 - A free house that meets an exact neighbor may have the very corners that were drawn, and may gain a corner where a neighbor ends partway along its wall.

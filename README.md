@@ -77,11 +77,12 @@ On a town's mix of buildings or a straight row, a seam like 2 or 20 adds at most
 
 | A row of | Bytes | Time to encode |
 |-|-|-|
-| Houses that can only just be squared, as with a cut corner of 70 to 90 cm, or a wall that slants by 1 to 2 m | 4 times | 15 times |
-| Houses whose front or back curves smoothly into the party wall | 16 times | over the limit too |
-| Houses whose party walls interlock in steps | within the limit | 5 times |
-| Houses with a gap between them that's narrower than the seam | within the limit | a little over 3 times |
-| Only a few houses, where one more shape is much of the tile | over the limit | |
+| Houses that can only just be squared, with a cut corner of 60 to 100 cm or a wall that slants by 90 to 200 cm | Up to 2 times | Up to 10 times |
+| Houses whose front or back curves smoothly into the party wall | Up to 16 times | Up to 6 times |
+| Houses whose party walls interlock in steps | Within the limit | Up to 7 times |
+| Houses with gaps that are narrower than the seam | Within the limit | A little over 3 times |
+
+A short row can also go over the limit of bytes, if it needs a second shape.
 
 A terrace is still squared and copied, whatever the shape of its houses. A crescent takes free coordinates, and so does a house that has to meet an exact neighbor or one at another angle. The time grows with the number of buildings that are within the seam of each other, so keep it well under a house's width. Encoding also holds about 700 bytes more for each building.
 

@@ -111,6 +111,15 @@ pub fn lean_of(ring: [Spot]) -> F64? {
   lean
 }
 
+// Whether a wall that's along neither axis goes more than `size` cells along both.
+pub fn has_cut_corner(ring: [Spot], size: F64) -> Bool {
+  any i in 0..ring.size {
+    to = ring[(i + 1) % ring.size]
+    (du, dv) = ((to.u - ring[i].u).abs(), (to.v - ring[i].v).abs())
+    min(du, dv) > max(size, steepest_slope * max(du, dv))
+  }
+}
+
 // Returns runs that lie along u and v in turn, all the way around.
 fn runs_of(ring: [Spot]) -> List<Run>? {
   var runs = List<Run>(), length = 0.0, aligned = 0.0

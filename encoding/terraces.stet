@@ -18,7 +18,7 @@ import ./neighborhood { Neighborhood, is_promised }
 import ./promises { same_corners_are_as_drawn }
 import ./rules { Rules }
 import ./smoothing { without_stairs }
-import ./squaring { direction_of, lean_of, main_direction }
+import ./squaring { direction_of, has_cut_corner, lean_of, main_direction }
 import ./survey { Plot, Survey }
 
 pub fn fit_close_buildings(survey: Survey, rules: Rules) -> Neighborhood {
@@ -59,11 +59,19 @@ pub fn fit_close_buildings(survey: Survey, rules: Rules) -> Neighborhood {
     }
   }
 
-  are_squarable = List.filled_by(survey.plots.size, index => {
+  var are_squarable = List.filled_by(survey.plots.size, index => {
     neighborhood.forms[index] is :undecided
       and bearings[index]?.plan is some(:square | :leaning)
       and alone(neighborhood, index) == :squared
   })
+
+  // To square a cut corner now, a house would have to leave the grid that joins it to its row.
+  // Left free on that grid, it still has the right angles that were drawn.
+  for index in in_terraces {
+    if are_squarable[index] and is_cut_in_a_row(survey, index, bearings) {
+      are_squarable[index] = false
+    }
+  }
 
   fit_the_rest(edit neighborhood, bearings, index => are_squarable[index])
   for index in in_terraces {
@@ -93,6 +101,14 @@ fn bearing_of(survey: Survey, index: Size) -> Bearing? {
   }
 
   Bearing { angle: direction_of(party_walls(outline, survey, index)) else try own, plan: :crooked }
+}
+
+fn is_cut_in_a_row(survey: Survey, index: Size, bearings: [Bearing?]) -> Bool {
+  angle = bearings[index]?.angle else return false
+  spots = Frame(:coarse, angle, 1).project(survey.plots[index].tidy.outline)
+  has_cut_corner(spots, F64(survey.tolerance))
+    and survey.is_in_a_single_row(index)
+    and survey.neighbors[index].any(it => it.is_joined)
 }
 
 // Returns the walls of a crooked house that most need to lie along its grid. A neighbor can only

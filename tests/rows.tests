@@ -54,7 +54,7 @@ test "a seam adds at most half to a row whose cut corners can only just be squar
 }
 
 // A house with some of these: a bay window, notches, and a back that's cut, slanting or pointed.
-// A smaller slant can leave it only just squared, which README.md gives another limit for.
+// A smaller slant can leave it only just squared, which README.md gives other limits for.
 fn any_plan(width: Int, edit rng: random.Rng) -> List<Point> {
   (depth, reach) = (rng.between(900, 1500), rng.between(200, 300))
   bay = ring([100, 0, 250, -reach, width - 250, -reach, width - 100, 0])
