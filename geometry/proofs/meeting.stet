@@ -125,9 +125,6 @@ proof fn small_gap_has_a_small_turn(x: Int, y: Int, gap_x: Int, gap_y: Int, whol
   require gap_x.abs() <= whole * most, gap_y.abs() <= whole * most
 
   claim (y * gap_x - x * gap_y).abs() <= whole * ((x.abs() + y.abs()) * most)
-
-  prove (y * gap_x).abs() <= y.abs() * (whole * most)
-  prove (x * gap_y).abs() <= x.abs() * (whole * most)
 }
 
 proof fn mean_is_between(first: Int, second: Int, k: Int, l: Int, margin: Int) {
