@@ -50,7 +50,7 @@ None.
 - Where a change covers a path by a door, it may be rejected for coming within about 3 units of the rest of that straight piece of path. If the piece and the building are both over 65,536 units long, that margin grows with them.
 - A ring with at least as many tiny jogs as real walls, like one that was traced from pixels, is straightened before it's squared. That takes pixels of up to about half the tolerance. With larger ones, it may come back as stairs.
 - A building that has a main direction only takes a neighbor's angle or shape, or the map's axes, if that leaves it no jog that it would lose alone or at its own angle.
-- An outline or a courtyard that would be squared is never a copy of one that isn't. Crooked houses may be copies of each other.
+- An outline or a courtyard that would be squared is never a copy of one that isn't, unless it can't be squared where it meets its neighbors. Crooked houses may be copies of each other.
 - With a seam, the squarest houses are fitted first, and a crooked one meets them. So a house that leans may take free coordinates to meet a true rectangle.
 - A building that's stored exactly keeps all of its courtyards, even the small ones and the light wells.
 - A tolerance that's larger than the buildings makes tiles larger again, since the grid is then too coarse for them and they're stored exactly.

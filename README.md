@@ -84,7 +84,7 @@ On a town's mix of buildings or a straight row, a seam like 2 or 20 adds at most
 
 A short row can also go over the limit of bytes, if it needs a second shape.
 
-A terrace is still squared and copied, whatever the shape of its houses. A crescent takes free coordinates, and so does a house that has to meet an exact neighbor or one at another angle. The time grows with the number of buildings that are within the seam of each other, so keep it well under a house's width. Encoding also holds about 700 bytes more for each building.
+A terrace is still squared and copied, and its crooked houses share a shape. A crescent takes free coordinates, and so does a house that has to meet an exact neighbor or one at another angle. The time grows with the number of buildings that are within the seam of each other, so keep it well under a house's width. Encoding also holds about 700 bytes more for each building.
 
 ## Demo and benchmark
     stet build demo/main.stet -o tmp/demo && tmp/demo > tmp/town.svg
