@@ -4,9 +4,10 @@
 import random
 import walkmap { Building, Footpath, Options, Point }
 import ./drawing { at, rectangle, ring, turned }
+import ./outcomes { encoded, is_squared_or_copied }
 import ./plain
 import ./plain_seams { how_they_stand }
-import ./seams { encoded, houses, in_the_row, is_squared_or_copied }
+import ./seams { houses, in_the_row }
 
 // The second row is behind the first, and is `offset` further along the street.
 fn two_rows(count: Size, width: Int, offset: Int, place: fn(Int, Int) -> Point) -> List<Building> {
@@ -18,7 +19,7 @@ fn two_rows(count: Size, width: Int, offset: Int, place: fn(Int, Int) -> Point) 
 
 test "rows whose party walls don't quite line up are squared" {
   set_time_limit(120s)
-  outcome = encoded(two_rows(50, 450, 25, in_the_row))
+  outcome = encoded(two_rows(50, 450, 25, in_the_row), [], Options { seam: 2 })
   expect outcome.methods.all(is_squared_or_copied) and outcome.bytes <= 366
 }
 
@@ -27,7 +28,8 @@ test "an arcade through two rows makes just its two houses exact" {
   (count, most_bytes) = each((20, 290), (100, 585))
   drawn = two_rows(count, 825, 0, in_the_row)
   expect drawn[0].outline == ring([0, 0, 660, 495, 60, 1295, -600, 800])
-  outcome = encoded(drawn, [Footpath { points: ring([2700, 3900, 4500, 1500]), width: 100 }])
+  passage = Footpath { points: ring([2700, 3900, 4500, 1500]), width: 100 }
+  outcome = encoded(drawn, [passage], Options { seam: 2 })
   expect outcome.bytes <= most_bytes
   for i, method in outcome.methods {
     expect (method is :exact) == (i % count == 5)
@@ -37,7 +39,7 @@ test "an arcade through two rows makes just its two houses exact" {
 
 test "a path into one house of two rows makes just that house exact" {
   path = Footpath { points: ring([3300, 1500, 3300, 500]), width: 100 }
-  methods = encoded(two_rows(20, 600, 0, at), [path]).methods
+  methods = encoded(two_rows(20, 600, 0, at), [path], Options { seam: 2 }).methods
   expect methods[5] == :exact and methods.count(it => it is :exact) == 1
 }
 

@@ -4,9 +4,10 @@
 import random
 import walkmap { Building, Courtyard, Footpath, Method, Options, Point }
 import ./drawing { at, rectangle, ring, turned }
+import ./outcomes { Outcome, encoded, is_squared_or_copied }
 import ./plain
+import ./plain_rules { may_go }
 import ./plain_seams { how_they_stand }
-import ./rules { expect_rules_hold, may_go }
 
 const usual = Options { light_well_width: 150 }
 const walls = ring([0, 0, 3005, 6, 2998, 2403, -4, 2395])
@@ -16,17 +17,15 @@ fn house(yards: [List<Point>]) -> Building {
   Building { id: 1, outline: walls, courtyards: yards.map(outline => Courtyard { outline }) }
 }
 
-// Returns what came back, in the order of the identifiers.
-fn squared(buildings: [Building], options: Options, paths: [Footpath] = []) -> List<Building> {
-  [tile] = expect_rules_hold(buildings, paths, options) else panic("one tile")
-  stored = walkmap.decode(tile.bytes)
-  expect tile.contents.all(it => it.method is :squared) and stored.all(it => it.outline.size == 4)
-  stored.sorted_by(it => it.id)
+fn Outcome.expect_rectangles(self) {
+  expect @methods.all(it => it is :squared) and @stored.all(it => it.outline.size == 4)
 }
 
 // Says of each of the house's courtyards whether it comes back.
 fn come_back(yards: [List<Point>], options: Options = usual) -> List<Bool> {
-  kept = squared([house(yards)], options)[0].courtyards
+  outcome = encoded([house(yards)], [], options)
+  outcome.expect_rectangles()
+  kept = outcome.stored[0].courtyards
   yards.map(yard => kept.any(it => plain.greatest_gap(yard, it.outline) <= 50.0))
 }
 
@@ -68,16 +67,19 @@ test "a courtyard needn't be both small and narrow" {
 
 test "a slot is filled in while its house stays joined to a neighbor" {
   neighbor = Building { id: 2, outline: ring([3005, 6, 3805, 10, 3800, 2400, 2998, 2403]) }
-  stored = squared([house([slot]), neighbor], Options { ..usual, seam: 2 })
+  outcome = encoded([house([slot]), neighbor], [], Options { ..usual, seam: 2 })
+  outcome.expect_rectangles()
+  stored = outcome.stored
   expect stored[0].courtyards == [] and how_they_stand(stored[0], stored[1], 2) == :joined
 }
 
 test "a light well stays if it's important, or has a footpath in it" {
   marked = Building { ..house([]), courtyards: [Courtyard { outline: slot, is_important: true }] }
-  expect squared([marked], usual)[0].courtyards.size == 1
-
   path = Footpath { points: ring([800, 1050, 2200, 1050]), width: 20 }
-  expect squared([house([slot])], usual, [path])[0].courtyards.size == 1
+  for outcome in [encoded([marked], [], usual), encoded([house([slot])], [path], usual)] {
+    outcome.expect_rectangles()
+    expect outcome.stored[0].courtyards.size == 1
+  }
 }
 
 test "a light well with a kiosk in it stays if a seam is set, and an empty one is still filled in" {
@@ -86,16 +88,21 @@ test "a light well with a kiosk in it stays if a seam is set, and an empty one i
     Building { id: 2, outline: rectangle(1000, 1545, 400, 70) },
   ]
 
-  stored = squared(buildings, Options { ..usual, seam: 2 })
+  with_seam = encoded(buildings, [], Options { ..usual, seam: 2 })
+  with_seam.expect_rectangles()
+  stored = with_seam.stored
   expect stored[0].courtyards.size == 1 and how_they_stand(stored[0], stored[1], 2) == :apart
-  expect squared(buildings, usual)[0].courtyards == []
+
+  without = encoded(buildings, [], usual)
+  without.expect_rectangles()
+  expect without.stored[0].courtyards == []
 }
 
 test "a building that's stored exactly keeps its light well" {
   arcade = Footpath { points: ring([200, -500, 200, 3000]), width: 100 }
-  [tile] = expect_rules_hold([house([slot])], [arcade], usual) else panic("one tile")
-  expect tile.contents[0].method == :exact
-  expect walkmap.decode(tile.bytes)[0].courtyards == [Courtyard { outline: slot }]
+  outcome = encoded([house([slot])], [arcade], usual)
+  expect outcome.methods[0] == :exact
+  expect outcome.stored[0].courtyards == [Courtyard { outline: slot }]
 }
 
 test "houses that differ only in their light wells are copies" {
@@ -105,9 +112,9 @@ test "houses that differ only in their light wells are copies" {
     courtyards: [Courtyard { outline: rectangle(5000, 200, 120, 2000) }],
   }
 
-  [tile] = expect_rules_hold([house([slot]), other], [], usual) else panic("one tile")
-  expect tile.contents.map(it => it.method) == [Method.squared, :shifted_copy]
-  expect walkmap.decode(tile.bytes).all(it => it.courtyards == [])
+  outcome = encoded([house([slot]), other], [], usual)
+  expect outcome.methods == [Method.squared, :shifted_copy]
+  expect outcome.stored.all(it => it.courtyards == [])
 }
 
 test "just those courtyards are filled in that the plain model says" (seed: u32) {
@@ -126,9 +133,9 @@ test "just those courtyards are filled in that the plain model says" (seed: u32)
     seam: if rng.chance(0.5) { 2 } else { none },
   }
 
-  [tile] = expect_rules_hold([drawn], [], options) else panic("one tile")
-  is_exact = tile.contents[0].method is :exact
-  expect walkmap.decode(tile.bytes)[0].courtyards.size
+  outcome = encoded([drawn], [], options)
+  is_exact = outcome.methods[0] is :exact
+  expect outcome.stored[0].courtyards.size
     == drawn.courtyards.count(yard => is_exact or not may_go(yard, [], options))
 }
 
@@ -149,9 +156,9 @@ test "a light well or a small courtyard against a party wall is filled in" {
   )
 
   buildings = beside_a_neighbor(Courtyard { outline })
-  [tile] = expect_rules_hold(buildings, [], Options { ..usual, seam }) else panic("one tile")
-  expect tile.contents.all(it => it.method is not :free | :exact)
-  expect walkmap.decode(tile.bytes).all(it => it.courtyards == [])
+  outcome = encoded(buildings, [], Options { ..usual, seam })
+  expect outcome.methods.all(is_squared_or_copied)
+  expect outcome.stored.all(it => it.courtyards == [])
 }
 
 test "a light well against a party wall stays if it's important, or has a kiosk in it" {
@@ -161,8 +168,8 @@ test "a light well against a party wall stays if it's important, or has a kiosk 
     beside_a_neighbor(Courtyard { outline: against_the_wall }) + [kiosk],
   )
 
-  tiles = expect_rules_hold(buildings, [], Options { ..usual, seam: each(2, 200) })
-  expect walkmap.decode(tiles[0].bytes).sum(it => it.courtyards.size) == 1
+  outcome = encoded(buildings, [], Options { ..usual, seam: each(2, 200) })
+  expect outcome.stored.sum(it => it.courtyards.size) == 1
 }
 
 // The house's east wall is at x = 1500, and its well is near that. One next door has a well there
@@ -196,7 +203,7 @@ test "a well by the outer wall only stays for a building that's in it, or in its
     courtyards: buildings[i][1..].map(plan => Courtyard { outline: turned(plan, degrees) }),
   })
 
-  [tile] = expect_rules_hold(drawn, [], Options { ..usual, seam }) else panic("one tile")
-  expect walkmap.decode(tile.bytes).sum(it => it.courtyards.size) == Int(visitor is not :next_door)
-  expect visitor is not :next_door or tile.contents.all(it => it.method is not :free | :exact)
+  outcome = encoded(drawn, [], Options { ..usual, seam })
+  expect outcome.stored.sum(it => it.courtyards.size) == Int(visitor is not :next_door)
+  expect visitor is not :next_door or outcome.methods.all(is_squared_or_copied)
 }

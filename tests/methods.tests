@@ -2,51 +2,51 @@
 
 import walkmap { Building, Courtyard, Footpath, Method, Options, Point }
 import ./drawing { at, circle, rectangle, ring, traced, turned }
-
-// Returns the method and the result for each building, in the order that they were given.
-fn stored(buildings: [Building], paths: [Footpath] = []) -> List<(Method, Building)> {
-  [tile] = walkmap.encode(buildings, paths) else panic("there's one tile")
-  decoded = walkmap.decode(tile.bytes)
-  List.filled_by(decoded.size, i => (tile.contents[i].method, decoded[i])).sorted_by(it => it.1.id)
-}
+import ./outcomes { encoded }
 
 fn house(outline: [Point], id: u64 = 1) -> Building { Building { id, outline } }
 
+fn methods(outlines: [List<Point>], paths: [Footpath] = []) -> List<Method> {
+  houses = List.filled_by(outlines.size, i => house(outlines[i], u64(i)))
+  encoded(houses, paths).methods
+}
+
 test "a roughly drawn house on a slanting street becomes a rectangle" {
   rough = ring([0, 0, 400, 8, 400, -15, 1010, -10, 995, 615, 5, 590])
-  (method, result) = stored([house(turned(rough, each(0.0, 17.0, 89.9, 200.0), 5000, -3000))])[0]
-  expect method == :squared and result.outline.size == 4
+  outcome = encoded([house(turned(rough, each(0.0, 17.0, 89.9, 200.0), 5000, -3000))])
+  expect outcome.methods == [:squared] and outcome.stored[0].outline.size == 4
 }
 
 test "a house that was traced from pixels becomes a rectangle along its street" {
   stairs = traced(turned(rectangle(0, 0, 2000, 1200), each(3.0, 10.0, 30.0, 45.0)), 15)
-  (method, result) = stored([house(stairs)])[0]
-  expect (method, result.outline.size) == (:squared, 4)
+  outcome = encoded([house(stairs)])
+  expect outcome.methods == [:squared] and outcome.stored[0].outline.size == 4
 }
 
 test "a round tower and an irregular landmark use free coordinates" {
-  (method, tower) = stored([house(circle(0, 0, each(200, 900), 48))])[0]
-  expect method == :free and 8 <= tower.outline.size < 48
-  expect stored([house(ring([0, 0, 3000, 0, 2500, 1900, 900, 2600, -700, 1100]))])[0].0 == :free
+  tower = encoded([house(circle(0, 0, each(200, 900), 48))])
+  expect tower.methods == [:free] and 8 <= tower.stored[0].outline.size < 48
+  expect methods([ring([0, 0, 3000, 0, 2500, 1900, 900, 2600, -700, 1100])]) == [:free]
 }
 
 test "squaring is rejected if it exceeds the tolerance" {
-  expect stored([house(ring([0, 0, 2000, 0, 2000, 1000, 0, 1040]))])[0].0 == :squared
-  expect stored([house(ring([0, 0, 2000, 0, 2000, 1000, 0, 1250]))])[0].0 == :free
+  expect methods([ring([0, 0, 2000, 0, 2000, 1000, 0, 1040])]) == [:squared]
+  expect methods([ring([0, 0, 2000, 0, 2000, 1000, 0, 1250])]) == [:free]
 }
 
 test "squaring is rejected if it covers a footpath" {
   // The path lies along the lower end of the leaning wall, which squaring would raise.
   leaning = house(ring([0, 0, 1000, 0, 1000, 3000, 0, 2930]))
   path = Footpath { points: ring([-500, 3045, 100, 3045]), width: 200 }
-  expect stored([leaning])[0].0 == :squared
-  expect stored([leaning], [path])[0].0 is :free | :exact
+  expect encoded([leaning]).methods[0] == :squared
+  expect encoded([leaning], [path]).methods[0] is :free | :exact
 }
 
 test "a building that a path runs through is stored as it was drawn" {
   shaft = Courtyard { outline: rectangle(100, 100, 90, 90) }
   arcade = Building { id: 1, outline: ring([3, 0, 1001, 7, 998, 603, 0, 611]), courtyards: [shaft] }
-  expect stored([arcade], [Footpath { points: ring([500, -100, 500, 900]) }]) == [(:exact, arcade)]
+  outcome = encoded([arcade], [Footpath { points: ring([500, -100, 500, 900]) }])
+  expect outcome.methods == [:exact] and outcome.stored == [arcade]
 }
 
 test "a small courtyard is filled in unless it's important, however small it is" {
@@ -57,8 +57,8 @@ test "a small courtyard is filled in unless it's important, however small it is"
     Courtyard { outline: rectangle(2500, 100, width, 20), is_important: true },
   ]
 
-  (method, result) =
-    stored([Building { id: 1, outline: rectangle(0, 0, 3000, 3000), courtyards }])[0]
+  outcome = encoded([Building { id: 1, outline: rectangle(0, 0, 3000, 3000), courtyards }])
+  (method, result) = (outcome.methods[0], outcome.stored[0])
   expect result.courtyards.count(yard => yard.is_important) == 1
 
   // No grid can hold the narrowest, so that building is stored whole, just as it was drawn.
@@ -68,19 +68,13 @@ test "a small courtyard is filled in unless it's important, however small it is"
 test "a small courtyard with a footpath in it comes back, and its house is still squared" {
   courtyards = [400, 700].map(y => Courtyard { outline: rectangle(400, y, 200, 200) })
   drawn = Building { id: 1, outline: ring([0, 0, 1005, 6, 998, 1203, -4, 1195]), courtyards }
-  (method, result) =
-    stored([drawn], [Footpath { points: ring([480, 500, 520, 500]), width: 50 }])[0]
-  expect method == :squared and result.courtyards.size == 1
-  expect result.courtyards[0].outline.all(corner => corner.y < 650)
+  outcome = encoded([drawn], [Footpath { points: ring([480, 500, 520, 500]), width: 50 }])
+  expect outcome.methods == [:squared] and outcome.stored[0].courtyards.size == 1
+  expect outcome.stored[0].courtyards[0].outline.all(corner => corner.y < 650)
 }
 
 const ell = ring([0, 0, 900, 0, 900, 700, 400, 700, 400, 1300, 0, 1300])
 const bay = ring([0, 0, 200, 0, 350, -250, 550, -250, 700, 0, 1400, 0, 1000, 1300, 0, 1300])
-
-fn methods(outlines: [List<Point>], paths: [Footpath] = []) -> List<Method> {
-  houses = List.filled_by(outlines.size, i => house(outlines[i], u64(i)))
-  stored(houses, paths).map(it => it.0)
-}
 
 test "a similar neighbor is a shifted copy, and its mirror image is a mirrored one" {
   (first, own) = each((ell, Method.squared), (bay, Method.free))
@@ -118,8 +112,8 @@ test "a neighbor isn't copied if that would lose an important courtyard or its m
     courtyards: [Courtyard { outline: turned(yard.outline, 0.0, 3000, 0), is_important: true }],
   }
 
-  (method, result) = stored([first, second])[1]
-  expect method == :squared and result.courtyards[0].is_important
+  outcome = encoded([first, second])
+  expect outcome.methods[1] == :squared and outcome.stored[1].courtyards[0].is_important
 }
 
 test "a twin with too many corners to copy gets its own shape" {
@@ -132,12 +126,12 @@ test "a twin with too many corners to copy gets its own shape" {
 test "a tiny jog goes, with a neighbor at a slightly different angle and without" {
   jogged = house(ring([4000, 0, 5600, 0, 5600, 1000, 4800, 1000, 4800, 1020, 4000, 1020]), 2)
   neighbor = house(ring([0, 0, 3000, 75, 2975, 1075, -25, 1000]))
-  expect stored(each([jogged], [neighbor, jogged])).all(it => it.1.outline.size == 4)
+  expect encoded(each([jogged], [neighbor, jogged])).stored.all(it => it.outline.size == 4)
 }
 
 test "a tiny jog goes from a house that lies a little off the map's axes" {
   jogged = house(ring([0, 0, 1600, -40, 1624, 960, 825, 980, 825, 1000, 25, 1020]))
-  expect stored([jogged])[0].1.outline.size == 4
+  expect encoded([jogged]).stored[0].outline.size == 4
 }
 
 test "a jog doesn't stay because a neighbor's shape fits, or because of how its grid rounds" {
@@ -152,5 +146,5 @@ test "a jog doesn't stay because a neighbor's shape fits, or because of how its 
     ),
   )
 
-  expect stored([house(neighbor), house(jogged, 2)])[1].1.outline.size == 5
+  expect encoded([house(neighbor), house(jogged, 2)]).stored[1].outline.size == 5
 }

@@ -2,18 +2,18 @@
 // claims only keep a building within the tolerance, which a ragged outline can be too.
 
 import random
-import walkmap { Building, Courtyard, Method, Options, Point }
+import walkmap { Building, Courtyard, Options, Point }
 import ./drawing { at, circle, dotted, rectangle, ring, traced, turned }
+import ./outcomes { Outcome, encoded }
 import ./plain
-import ./rules { expect_rules_hold }
 
 type Drawing = surveyed | surveyed_every_meter | traced_from_pixels
 
 // A plan's first ring is its outline, and the rest are courtyards.
 type Plan = List<List<Point>>
 
-// Puts a plan anywhere and at any angle, and returns how it's stored.
-fn stored(plan: Plan, drawing: Drawing, edit rng: random.Rng) -> (Method, Building) {
+// Puts a plan anywhere and at any angle.
+fn drawn_from(plan: Plan, drawing: Drawing, edit rng: random.Rng) -> Building {
   loop {
     (degrees, x, y) = (360.0 * rng.float(), rng.below(100_000), rng.below(100_000))
     pixel = rng.between(3, 15)
@@ -28,9 +28,7 @@ fn stored(plan: Plan, drawing: Drawing, edit rng: random.Rng) -> (Method, Buildi
 
     courtyards = rings[1..].map(outline => Courtyard { outline })
     drawn = Building { id: 1, outline: rings[0], courtyards }
-    if walkmap.find_flaw(drawn) is not none { continue }
-    tile = walkmap.encode([drawn], [])[0]
-    return (tile.contents[0].method, walkmap.decode(tile.bytes)[0])
+    if walkmap.find_flaw(drawn) is none { return drawn }
   }
 }
 
@@ -54,9 +52,10 @@ test "a square plan comes back squared, with just its own corners, however it wa
 
   for plan in plans {
     for drawing in Drawing.all {
-      (method, result) = stored(plan, drawing, edit rng)
+      outcome = Outcome.of(walkmap.encode([drawn_from(plan, drawing, edit rng)], []))
+      result = outcome.stored[0]
       corners = [result.outline.size] + result.courtyards.map(yard => yard.outline.size)
-      expect (method, corners) == (:squared, plan.map(planned => planned.size))
+      expect outcome.methods == [:squared] and corners == plan.map(planned => planned.size)
     }
   }
 }
@@ -68,8 +67,8 @@ test "a tower and a wedge come back in a few free corners, however they were dra
   wedge = ring([0, 0, 2000, 0, rng.between(700, 1300), rng.between(1200, 1800)])
   for (outline, fewest, most) in [(tower, 8, 40), (wedge, 3, 8)] {
     for drawing in Drawing.all {
-      (method, result) = stored([outline], drawing, edit rng)
-      expect method == :free and fewest <= result.outline.size <= most
+      outcome = Outcome.of(walkmap.encode([drawn_from([outline], drawing, edit rng)], []))
+      expect outcome.methods == [:free] and fewest <= outcome.stored[0].outline.size <= most
     }
   }
 }
@@ -85,8 +84,7 @@ fn crooked_street(outlines: [List<Point>], edit rng: random.Rng) -> List<Buildin
 }
 
 fn corner_counts(houses: [Building]) -> List<Int> {
-  decoded = walkmap.encode(houses, []).flat_map(tile => walkmap.decode(tile.bytes))
-  decoded.sorted_by(it => it.id).map(it => it.outline.size)
+  Outcome.of(walkmap.encode(houses, [])).stored.map(it => it.outline.size)
 }
 
 // A block with a jog in its back wall, which rises by `lean` from one end to the other.
@@ -127,13 +125,6 @@ fn with_ids(outlines: [List<Point>]) -> List<Building> {
   List.filled_by(outlines.size, i => Building { id: u64(i + 1), outline: outlines[i] })
 }
 
-// Returns what comes back, in the order of the identifiers.
-fn returned(buildings: [Building], seam: walkmap.Distance?) -> List<Building> {
-  expect_rules_hold(buildings, [], Options { seam })
-    .flat_map(tile => walkmap.decode(tile.bytes))
-    .sorted_by(it => it.id)
-}
-
 test "a rectangle doesn't become a copy of a crooked neighbor" {
   street = each(
     [ring([0, 0, 800, 0, 770, 1140, -80, 1200])]
@@ -141,7 +132,7 @@ test "a rectangle doesn't become a copy of a crooked neighbor" {
     [ring([0, 0, 200, 0, 290, 120, 30, 200]), rectangle(500, 0, 200, 200)],
   )
 
-  stored = returned(with_ids(street), each(none, 2, 20))
+  stored = encoded(with_ids(street), [], Options { seam: each(none, 2, 20) }).stored
   expect stored[1..].all(it => it.outline.size == 4 and plain.has_right_angles(it.outline))
 }
 
@@ -179,14 +170,14 @@ test "a crooked neighbor never costs a building its right angles" (seed: u32) {
   set_time_limit(120s)
   var rng = random.new(seed)
   street = mixed_street(edit rng).filter(it => walkmap.find_flaw(it) is none)
-  for i, stored in returned(street, none) {
+  for i, stored in encoded(street).stored {
     expect is_square(stored)
       or walkmap.encode([street[i]], [])[0].contents[0].method is not :squared
-      or not is_square(returned([street[i]], none)[0])
+      or not is_square(encoded([street[i]]).stored[0])
   }
 
   // A seam may need a house that's only nearly square to meet the ones that are.
-  for i, stored in returned(street, [2, 20][seed % 2]) {
+  for i, stored in encoded(street, [], Options { seam: [2, 20][seed % 2] }).stored {
     expect is_square(stored) or not is_square(street[i])
   }
 }

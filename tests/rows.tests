@@ -2,9 +2,10 @@
 // checks the time.
 
 import random
-import walkmap { Building, Options, Point }
+import walkmap { Options, Point }
 import ./drawing { at, ring, turned }
-import ./seams { encoded, houses, in_the_row }
+import ./outcomes { encoded, encoded_size }
+import ./seams { houses, in_the_row }
 
 const cut_corner = ring([0, 0, 700, 0, 700, 800, 500, 1000, 0, 1000])
 const bay_window = ring([0, 0, 100, 0, 250, -150, 550, -150, 700, 0, 800, 0, 800, 1000, 0, 1000])
@@ -12,10 +13,6 @@ const slanting_back = ring([0, 0, 800, 0, 800, 1300, 0, 1000])
 
 const notches = ring([0, 0, 1200, 0, 1200, 500, 1100, 500, 1100, 900, 1200, 900, 1200, 1500])
   + ring([0, 1500, 0, 900, 100, 900, 100, 500, 0, 500])
-
-fn bytes_of(buildings: [Building], options: Options) -> Int {
-  walkmap.encode(buildings, [], options).sum(tile => tile.bytes.size)
-}
 
 test "a seam adds at most half to a row of houses that aren't plain rectangles" {
   set_time_limit(120s)
@@ -36,8 +33,8 @@ test "a seam adds at most half to a row with cut corners, over every angle" {
     houses(List.filled_by(200, i => turned(turned(cut_corner, 0.0, 700 * i, 0), F64(degrees))))
   })
 
-  expect rows.sum(row => bytes_of(row, Options {})) <= 25_287
-  expect rows.sum(row => bytes_of(row, Options { seam: 2 })) <= 37_930
+  expect rows.sum(row => encoded_size(row)) <= 25_287
+  expect rows.sum(row => encoded_size(row, [], Options { seam: 2 })) <= 37_930
 }
 
 test "a seam adds at most half to a row whose cut corners can only just be squared" {
@@ -49,8 +46,8 @@ test "a seam adds at most half to a row whose cut corners can only just be squar
   })
 
   options = Options { seam: each(2, 20) }
-  expect 2 * rows.sum(row => bytes_of(row, options))
-    <= 3 * rows.sum(row => bytes_of(row, Options {}))
+  expect 2 * rows.sum(row => encoded_size(row, [], options))
+    <= 3 * rows.sum(row => encoded_size(row))
 }
 
 // A house with some of these: a bay window, notches, and a back that's cut, slanting or pointed.
@@ -81,5 +78,5 @@ test "a seam adds at most half to a straight row of any one house, at any angle"
   (width, degrees) = (rng.between(700, 1200), 360.0 * rng.float())
   (plan, x, y) = (any_plan(width, edit rng), rng.below(5000), rng.below(5000))
   row = houses(List.filled_by(200, i => turned(turned(plan, 0.0, width * i, 0), degrees, x, y)))
-  expect 2 * bytes_of(row, Options { seam: [2, 20][seed % 2] }) <= 3 * bytes_of(row, Options {})
+  expect 2 * encoded_size(row, [], Options { seam: [2, 20][seed % 2] }) <= 3 * encoded_size(row)
 }

@@ -2,25 +2,13 @@
 // every rule, by the plain model.
 
 import random
-import walkmap { Building, Courtyard, Footpath, Method, Options, Point }
+import walkmap { Building, Courtyard, Footpath, Options, Point }
 import ../demo/town
 import ./drawing { at, dotted, rectangle, ring, traced, turned }
+import ./outcomes { Outcome, encoded, encoded_size, is_squared_or_copied }
 import ./plain_seams { how_they_stand }
-import ./rules { expect_rules_hold }
 
 const usual = Options { seam: 2 }
-
-// What came back, in the order of the identifiers.
-pub data Outcome { methods: List<Method>, stored: List<Building>, bytes: Int }
-
-pub fn encoded(buildings: [Building], paths: [Footpath] = [], options: Options = usual) -> Outcome {
-  tiles = expect_rules_hold(buildings, paths, options)
-  Outcome {
-    methods: tiles.flat_map(tile => tile.contents).sorted_by(it => it.id).map(it => it.method),
-    stored: tiles.flat_map(tile => walkmap.decode(tile.bytes)).sorted_by(it => it.id),
-    bytes: tiles.sum(tile => tile.bytes.size),
-  }
-}
 
 pub fn houses(outlines: [List<Point>]) -> List<Building> {
   List.filled_by(outlines.size, i => Building { id: u64(i + 1), outline: outlines[i] })
@@ -36,8 +24,8 @@ const across_a_gap = houses([
 ])
 
 test "a gap that closes with no seam stays open, unless it's within the seam" {
-  expect encoded(across_a_gap, [], Options {}).is_joined_in_a_row()
-  outcome = encoded(across_a_gap)
+  expect encoded(across_a_gap).is_joined_in_a_row()
+  outcome = encoded(across_a_gap, [], usual)
   expect how_they_stand(outcome.stored[0], outcome.stored[1], 2) == :apart
   expect not outcome.methods.has(:exact)
   expect encoded(across_a_gap, [], Options { seam: 45 }).is_joined_in_a_row(45)
@@ -55,7 +43,7 @@ test "a courtyard with a kiosk in it comes back, and an empty one is still fille
   outcome = encoded([house, kiosk], [], Options { seam: 2, buildings_per_tile: each(1, 256) })
   expect outcome.methods == [:squared, :squared] and outcome.stored[0].courtyards.size == 1
   expect how_they_stand(outcome.stored[0], outcome.stored[1], 2) == :apart
-  expect encoded([house]).stored[0].courtyards == []
+  expect encoded([house], [], usual).stored[0].courtyards == []
 }
 
 test "two that were drawn overlapping are accepted, and squared" {
@@ -64,7 +52,7 @@ test "two that were drawn overlapping are accepted, and squared" {
     ring([500, 300, 1505, 306, 1498, 903, 496, 895]),
   ])
 
-  expect encoded(overlapping).methods == [:squared, :squared]
+  expect encoded(overlapping, [], usual).methods == [:squared, :squared]
 }
 
 test "two parts with one identifier stay joined" {
@@ -74,8 +62,6 @@ test "two parts with one identifier stay joined" {
 }
 
 test "an empty map has no tiles, with a seam too" { expect walkmap.encode([], [], usual) == [] }
-
-pub fn is_squared_or_copied(method: Method) -> Bool { method is not :free | :exact }
 
 test "three houses that share corners are squared and joined, in any order and any tiles" {
   outlines = [
@@ -94,7 +80,7 @@ test "three houses that share corners are squared and joined, in any order and a
 test "a shallow house stays against the middle of a deep one, and both are squared" {
   shallow = ring([674, 293, 1474, 393, 1371, 1193, 571, 1093])
   deep = ring([0, 0, 700, 90, 520, 1490, -180, 1400])
-  outcome = encoded(houses(each([shallow, deep], [deep, shallow])))
+  outcome = encoded(houses(each([shallow, deep], [deep, shallow])), [], usual)
   expect outcome.is_joined_in_a_row() and outcome.methods == [:squared, :squared]
 }
 
@@ -113,8 +99,8 @@ expect row(1)[0].outline == ring([0, 0, 488, 366, -112, 1166, -600, 800])
 
 test "a row of 200 stays joined in at most half as many bytes again, and is mostly copies" {
   set_time_limit(120s)
-  expect encoded(row(200), [], Options {}).bytes == 329
-  outcome = encoded(row(200))
+  expect encoded(row(200)).bytes == 329
+  outcome = encoded(row(200), [], usual)
   expect outcome.is_joined_in_a_row() and outcome.bytes <= 493
   expect outcome.methods.count(method => method is :shifted_copy | :mirrored_copy) > 170
   expect encoded(row(200), [], Options { seam: 2, buildings_per_tile: 7 }).is_joined_in_a_row()
@@ -138,7 +124,7 @@ fn crescent(count: Size, degrees: F64, depths: [Int]) -> List<Building> {
 }
 
 test "a crescent stays joined in free coordinates" {
-  outcome = encoded(crescent(20, each(8.0, 12.0), [1000]))
+  outcome = encoded(crescent(20, each(8.0, 12.0), [1000]), [], usual)
   expect outcome.is_joined_in_a_row() and outcome.methods.has(:free)
   expect not outcome.methods.has(:exact) and outcome.stored.all(it => it.outline.size == 4)
 }
@@ -147,12 +133,12 @@ test "a town keeps the rules with a seam of 20, in at most half as many bytes ag
   set_time_limit(120s)
   map = town.with_districts(4, each(1, 2))
   paths = each(map.footpaths, map.footpaths + map.door_paths)
-  alone = walkmap.encode(map.buildings, paths).sum(tile => tile.bytes.size)
+  alone = encoded_size(map.buildings, paths)
   expect 2 * encoded(map.buildings, paths, Options { seam: 20 }).bytes <= 3 * alone
 }
 
 test "a street that bends gently is squared in stretches, with free houses between them" {
-  outcome = encoded(crescent(50, each(0.3, 1.0), [1000]))
+  outcome = encoded(crescent(50, each(0.3, 1.0), [1000]), [], usual)
   expect outcome.is_joined_in_a_row() and not outcome.methods.has(:exact)
   expect outcome.methods.count(is_squared_or_copied) >= 35
 }
@@ -174,7 +160,7 @@ test "rows that stand back to back are squared, and stay joined even across thei
   var rng = random.new(1)
   (across, deep) = each((100, 2), (14, 14))
   drawn = block(across, deep, edit rng)
-  outcome = encoded(drawn)
+  outcome = encoded(drawn, [], usual)
   expect outcome.methods.count(is_squared_or_copied) >= 180 and not outcome.methods.has(:exact)
   expect 2 * outcome.bytes <= 3 * walkmap.encode(drawn, [])[0].bytes.size
 }
@@ -193,7 +179,7 @@ test "a house loses the tiny jog that it would lose alone, in a terrace or close
     turned(turned(plan, if gap > 0 { 3.0 * rng.float() - 1.5 } else { 0.0 }, 1400 * i, 0), street)
   }))
 
-  outcome = encoded(drawn)
+  outcome = encoded(drawn, [], usual)
   expect outcome.stored.map(it => it.outline.size) == List.filled(20, 4)
 }
 
@@ -254,7 +240,11 @@ test "a building that fills a courtyard, or is drawn twice, stays joined and is 
   yard = turned(rectangle(300, 300, 310, 290), 20.0)
   outline = turned(rectangle(0, 0, 1000, 1200), 20.0)
   house = Building { id: 1, outline, courtyards: [Courtyard { outline: yard }] }
-  outcome = encoded([house, each(Building { id: 2, outline: yard }, Building { ..house, id: 2 })])
+  outcome = encoded(
+    [house, each(Building { id: 2, outline: yard }, Building { ..house, id: 2 })],
+    [],
+    usual,
+  )
   expect outcome.is_joined_in_a_row() and outcome.methods.all(is_squared_or_copied)
 }
 
@@ -263,7 +253,7 @@ test "a terrace stays squared beside a sidewalk that its grid would cover" {
   shift = each(0, 10, 20)
   moved = row(60).map(it => Building { ..it, outline: turned(it.outline, 0.0, 0, shift) })
   path = Footpath { ..sidewalk, points: turned(sidewalk.points, 0.0, 0, shift) }
-  expect encoded(moved, [path]).methods.all(is_squared_or_copied)
+  expect encoded(moved, [path], usual).methods.all(is_squared_or_copied)
 }
 
 test "a terrace that's on the grid already is copied with a tolerance of 0" {
