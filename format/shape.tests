@@ -1,9 +1,5 @@
 import ../geometry/rings
-import ../tests/drawing { ring }
-
-fn cells(numbers: [Int]) -> Ring {
-  numbers.chunks(2).map(pair => Cell { u: pair[0], v: pair[1] })
-}
+import ../tests/drawing { cells, ring }
 
 const ell = [0, 0, 30, 0, 30, 10, 10, 10, 10, 20, 0, 20]
 

@@ -1,12 +1,8 @@
 import codec
-import ../tests/drawing { at, rectangle, ring }
+import ../tests/drawing { at, cells, rectangle, ring }
 import ./frame { Cell }
 import ./numbers { Field }
-import ./shape { Ring, Yard }
-
-fn cells(numbers: [Int]) -> Ring {
-  numbers.chunks(2).map(pair => Cell { u: pair[0], v: pair[1] })
-}
+import ./shape { Yard }
 
 fn pose(grid: Grid, street: Angle, u: Int, v: Int, code: Int = 0) -> Pose {
   Pose { frame: Frame(grid, street, 10), anchor: Cell { u, v }, mirror: Mirror.from_code(code) }

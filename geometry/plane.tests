@@ -1,8 +1,4 @@
-fn at(x: i32, y: i32) -> Point { Point { x, y } }
-
-fn segment(x0: i32, y0: i32, x1: i32, y1: i32) -> Segment {
-  Segment { from: at(x0, y0), to: at(x1, y1) }
-}
+import ../tests/drawing { at, segment }
 
 test "segments cross, touch or stay apart" {
   wall = segment(0, 0, 10, 0)
@@ -34,7 +30,7 @@ test "the answers are exact from one end of the map to the other" {
 
 // On a grid this small, segments that have no point in common are at least a fifth of a unit apart.
 test "segments meet exactly when samples along them do" {
-  points = List.filled_by(9, i => at(i32(i % 3), i32(i / 3)))
+  points = List.filled_by(9, i => at(i % 3, i / 3))
   segments = points.flat_map(from => points.map(to => Segment { from, to }))
   for a in segments {
     for b in segments {

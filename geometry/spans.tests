@@ -1,10 +1,6 @@
 import random
-import ../tests/drawing { at }
+import ../tests/drawing { at, segment }
 import ../tests/plain { Line, spot }
-
-fn segment(x0: Int, y0: Int, x1: Int, y1: Int) -> Segment {
-  Segment { from: at(x0, y0), to: at(x1, y1) }
-}
 
 fn near_part(wall: Segment, other: Segment, distance: Reach) -> Segment? {
   span_near(wall, other, distance).map(span => span.rounded_on(wall))

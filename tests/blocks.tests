@@ -3,11 +3,10 @@
 
 import random
 import walkmap { Building, Footpath, Options, Point }
-import ./drawing { at, rectangle, ring, turned }
+import ./drawing { at, houses, rectangle, ring, slanted, turned }
 import ./outcomes { encoded, is_squared_or_copied }
 import ./plain
 import ./plain_seams { how_they_stand }
-import ./seams { houses, in_the_row }
 
 // The second row is behind the first, and is `offset` further along the street.
 fn two_rows(count: Size, width: Int, offset: Int, place: fn(Int, Int) -> Point) -> List<Building> {
@@ -19,14 +18,14 @@ fn two_rows(count: Size, width: Int, offset: Int, place: fn(Int, Int) -> Point) 
 
 test "rows whose party walls don't quite line up are squared" {
   set_time_limit(120s)
-  outcome = encoded(two_rows(50, 450, 25, in_the_row), [], Options { seam: 2 })
+  outcome = encoded(two_rows(50, 450, 25, slanted), [], Options { seam: 2 })
   expect outcome.methods.all(is_squared_or_copied) and outcome.bytes <= 366
 }
 
 test "an arcade through two rows makes just its two houses exact" {
   set_time_limit(120s)
   (count, most_bytes) = each((20, 290), (100, 585))
-  drawn = two_rows(count, 825, 0, in_the_row)
+  drawn = two_rows(count, 825, 0, slanted)
   expect drawn[0].outline == ring([0, 0, 660, 495, 60, 1295, -600, 800])
   passage = Footpath { points: ring([2700, 3900, 4500, 1500]), width: 100 }
   outcome = encoded(drawn, [passage], Options { seam: 2 })
@@ -70,19 +69,24 @@ fn planned_rows(rows: Size, edit rng: random.Rng) -> List<List<Point>> {
 }
 
 // Puts plans anywhere, and mostly on a slant.
-data Site { degrees: F64, x: Int, y: Int }
+data Location { degrees: F64, x: Int, y: Int }
 
-fn Site.new(edit rng: random.Rng) -> Site {
+fn Location.new(edit rng: random.Rng) -> Location {
   degrees = if rng.chance(0.1) { 0.0 } else { 360.0 * rng.float() }
-  Site { degrees, x: rng.below(5000), y: rng.below(5000) }
+  Location { degrees, x: rng.below(5000), y: rng.below(5000) }
 }
 
-fn Site.put(self, plan: [Point]) -> List<Point> { turned(plan, @degrees, @x, @y) }
+fn Location.put(self, plan: [Point]) -> List<Point> { turned(plan, @degrees, @x, @y) }
 
 // With a seam of 20, the survey may be rough. The houses are given in any order.
-fn surveyed(plans: [List<Point>], site: Site, seam: Int, edit rng: random.Rng) -> List<Building> {
+fn surveyed(
+  plans: [List<Point>],
+  location: Location,
+  seam: Int,
+  edit rng: random.Rng,
+) -> List<Building> {
   error = if seam == 20 and rng.chance(0.5) { 6 } else { 0 }
-  var drawn = houses(plans.map(plan => site.put(plan.map(corner => {
+  var drawn = houses(plans.map(plan => location.put(plan.map(corner => {
     at(corner.x + rng.between(-error, error), corner.y + rng.between(-error, error))
   }))))
 
@@ -94,7 +98,7 @@ test "no house is exact in rows that stand back to back, however their walls lin
   set_time_limit(120s)
   var rng = random.new(seed)
   seam = [2, 2, 20][rng.below(3)]
-  drawn = surveyed(planned_rows(2, edit rng), Site(edit rng), seam, edit rng)
+  drawn = surveyed(planned_rows(2, edit rng), Location(edit rng), seam, edit rng)
   methods = encoded(drawn, [], Options { seam }).methods
   expect not methods.has(:exact)
   expect seam == 20 or methods.all(is_squared_or_copied)
@@ -103,14 +107,18 @@ test "no house is exact in rows that stand back to back, however their walls lin
 test "an arcade never makes a house exact that doesn't touch it, in one row or two" (seed: u32) {
   set_time_limit(120s)
   var rng = random.new(seed)
-  (seam, site) = ([2, 2, 20][rng.below(3)], Site(edit rng))
+  (seam, location) = ([2, 2, 20][rng.below(3)], Location(edit rng))
   plans = planned_rows([1, 2, 2, 2][rng.below(4)], edit rng)
-  drawn = surveyed(plans, site, seam, edit rng)
+  drawn = surveyed(plans, location, seam, edit rng)
 
   // The path goes into the middle of a house of the first row, or right through both rows.
   house = plans[rng.below(8)]
   u = (house[0].x + house[1].x) / 2
-  path = Footpath { points: site.put([at(u, 2000), at(u, [400, -2000][rng.below(2)])]), width: 100 }
+  path = Footpath {
+    points: location.put([at(u, 2000), at(u, [400, -2000][rng.below(2)])]),
+    width: 100,
+  }
+
   methods = encoded(drawn, [path], Options { seam }).methods
   for building in drawn {
     method = methods[Int(building.id) - 1]

@@ -1,11 +1,32 @@
-// Short ways to write down outlines in tests.
+// Short ways to write down outlines and houses in tests.
 
-import ../geometry/plane { Point }
+import ../format/frame { Cell }
+import ../format/shape { Ring }
+import ../geometry/building { Building }
+import ../geometry/plane { Point, Segment }
 
 pub fn at(x: Int, y: Int) -> Point { Point { x: i32(x), y: i32(y) } }
 
+// Returns the point that's `u` along a street that slants by about 37 degrees, and `v` away from
+// it.
+pub fn slanted(u: Int, v: Int) -> Point { at((8 * u - 6 * v) / 10, (6 * u + 8 * v) / 10) }
+
+pub fn segment(x0: Int, y0: Int, x1: Int, y1: Int) -> Segment {
+  Segment { from: at(x0, y0), to: at(x1, y1) }
+}
+
 // Takes x and y for each corner in turn.
 pub fn ring(numbers: [Int]) -> List<Point> { numbers.chunks(2).map(pair => at(pair[0], pair[1])) }
+
+// Takes u and v for each corner in turn.
+pub fn cells(numbers: [Int]) -> Ring {
+  numbers.chunks(2).map(pair => Cell { u: pair[0], v: pair[1] })
+}
+
+// Their identifiers count from 1.
+pub fn houses(outlines: [List<Point>]) -> List<Building> {
+  List.filled_by(outlines.size, i => Building { id: u64(i + 1), outline: outlines[i] })
+}
 
 pub fn rectangle(x: Int, y: Int, width: Int, height: Int) -> List<Point> {
   ring([x, y, x + width, y, x + width, y + height, x, y + height])

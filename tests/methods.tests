@@ -1,14 +1,13 @@
 // Which way each kind of building is stored.
 
 import walkmap { Building, Courtyard, Footpath, Method, Options, Point }
-import ./drawing { at, circle, rectangle, ring, traced, turned }
+import ./drawing { at, circle, houses, rectangle, ring, traced, turned }
 import ./outcomes { encoded }
 
 fn house(outline: [Point], id: u64 = 1) -> Building { Building { id, outline } }
 
 fn methods(outlines: [List<Point>], paths: [Footpath] = []) -> List<Method> {
-  houses = List.filled_by(outlines.size, i => house(outlines[i], u64(i)))
-  encoded(houses, paths).methods
+  encoded(houses(outlines), paths).methods
 }
 
 test "a roughly drawn house on a slanting street becomes a rectangle" {

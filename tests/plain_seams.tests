@@ -1,4 +1,5 @@
-// How two buildings stand, in the ticket's words and in slow, obvious floats.
+// Whether two buildings overlap, are joined or are apart, as README.md and NOTES.md define those.
+// It uses slow, obvious floats, and shares no code with the package.
 
 import ../geometry/building { Building }
 import ../geometry/plane { Point }

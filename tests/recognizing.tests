@@ -3,7 +3,7 @@
 
 import random
 import walkmap { Building, Courtyard, Options, Point }
-import ./drawing { at, circle, dotted, rectangle, ring, traced, turned }
+import ./drawing { at, circle, dotted, houses, rectangle, ring, traced, turned }
 import ./outcomes { Outcome, encoded }
 import ./plain
 
@@ -83,8 +83,8 @@ fn crooked_street(outlines: [List<Point>], edit rng: random.Rng) -> List<Buildin
   })
 }
 
-fn corner_counts(houses: [Building]) -> List<Int> {
-  Outcome.of(walkmap.encode(houses, [])).stored.map(it => it.outline.size)
+fn corner_counts(street: [Building]) -> List<Int> {
+  Outcome.of(walkmap.encode(street, [])).stored.map(it => it.outline.size)
 }
 
 // A block with a jog in its back wall, which rises by `lean` from one end to the other.
@@ -102,10 +102,10 @@ test "tiny jogs go and real steps stay, however each house of a street is turned
     if rng.chance(0.8) { rng.between(5, 40) } else { rng.between(70, 200) }
   })
 
-  houses = crooked_street(jogs.map(jog => jogged_block(jog, 0, edit rng)), edit rng)
+  street = crooked_street(jogs.map(jog => jogged_block(jog, 0, edit rng)), edit rng)
   expected = jogs.map(jog => if jog <= 40 { 4 } else { 6 })
-  expect corner_counts(houses) == expected
-  expect houses.flat_map(house => corner_counts([house])) == expected
+  expect corner_counts(street) == expected
+  expect street.flat_map(house => corner_counts([house])) == expected
 }
 
 // Whether these lose their jogs is a close thing, and some can't be squared.
@@ -117,12 +117,8 @@ test "a house that loses its jog when it's alone loses it among neighbors too" (
     with_errors(jogged_block(rng.between(15, 55), lean, edit rng), edit rng)
   })
 
-  houses = crooked_street(outlines, edit rng)
-  for i, count in corner_counts(houses) { expect count < 6 or corner_counts([houses[i]])[0] >= 6 }
-}
-
-fn with_ids(outlines: [List<Point>]) -> List<Building> {
-  List.filled_by(outlines.size, i => Building { id: u64(i + 1), outline: outlines[i] })
+  street = crooked_street(outlines, edit rng)
+  for i, count in corner_counts(street) { expect count < 6 or corner_counts([street[i]])[0] >= 6 }
 }
 
 test "a rectangle doesn't become a copy of a crooked neighbor" {
@@ -132,7 +128,7 @@ test "a rectangle doesn't become a copy of a crooked neighbor" {
     [ring([0, 0, 200, 0, 290, 120, 30, 200]), rectangle(500, 0, 200, 200)],
   )
 
-  stored = encoded(with_ids(street), [], Options { seam: each(none, 2, 20) }).stored
+  stored = encoded(houses(street), [], Options { seam: each(none, 2, 20) }).stored
   expect stored[1..].all(it => it.outline.size == 4 and plain.has_right_angles(it.outline))
 }
 

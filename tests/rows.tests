@@ -3,9 +3,8 @@
 
 import random
 import walkmap { Options, Point }
-import ./drawing { at, ring, turned }
+import ./drawing { at, houses, ring, slanted, turned }
 import ./outcomes { encoded, encoded_size }
-import ./seams { houses, in_the_row }
 
 const cut_corner = ring([0, 0, 700, 0, 700, 800, 500, 1000, 0, 1000])
 const bay_window = ring([0, 0, 100, 0, 250, -150, 550, -150, 700, 0, 800, 0, 800, 1000, 0, 1000])
@@ -23,7 +22,7 @@ test "a seam adds at most half to a row of houses that aren't plain rectangles" 
     (notches, 1200, 466),
   )
 
-  row = houses(List.filled_by(200, i => plan.map(it => in_the_row(it.x + step * i, it.y))))
+  row = houses(List.filled_by(200, i => plan.map(it => slanted(it.x + step * i, it.y))))
   expect encoded(row, [], Options { seam: each(2, 20) }).bytes <= most_bytes
 }
 

@@ -2,17 +2,13 @@
 // every rule, by the plain model.
 
 import random
-import walkmap { Building, Courtyard, Footpath, Options, Point }
+import walkmap { Building, Courtyard, Footpath, Options }
 import ../demo/town
-import ./drawing { at, dotted, rectangle, ring, traced, turned }
+import ./drawing { at, dotted, houses, rectangle, ring, slanted, traced, turned }
 import ./outcomes { Outcome, encoded, encoded_size, is_squared_or_copied }
 import ./plain_seams { how_they_stand }
 
 const usual = Options { seam: 2 }
-
-pub fn houses(outlines: [List<Point>]) -> List<Building> {
-  List.filled_by(outlines.size, i => Building { id: u64(i + 1), outline: outlines[i] })
-}
 
 fn Outcome.is_joined_in_a_row(self, seam: Int = 2) -> Bool {
   (@stored.size - 1).all_below(i => how_they_stand(@stored[i], @stored[i + 1], seam) is :joined)
@@ -84,14 +80,12 @@ test "a shallow house stays against the middle of a deep one, and both are squar
   expect outcome.is_joined_in_a_row() and outcome.methods == [:squared, :squared]
 }
 
-pub fn in_the_row(u: Int, v: Int) -> Point { at((8 * u - 6 * v) / 10, (6 * u + 8 * v) / 10) }
-
 fn row(count: Size) -> List<Building> {
   var start = 0
   houses(List.filled_by(count, i => {
     (a, b) = (start, start + [610, 745, 530, 880][i % 4])
     start = b
-    [in_the_row(a, 0), in_the_row(b, 0), in_the_row(b, 1000), in_the_row(a, 1000)]
+    [slanted(a, 0), slanted(b, 0), slanted(b, 1000), slanted(a, 1000)]
   }))
 }
 
@@ -114,17 +108,17 @@ test "an arcade is exact, and its row stays joined and is squared beyond its nei
   expect (outcome.methods[..3] + outcome.methods[6..]).all(is_squared_or_copied)
 }
 
-// Each house is turned by `degrees` from the last, and its depth is drawn from `depths`.
-fn crescent(count: Size, degrees: F64, depths: [Int]) -> List<Building> {
+// Each house is turned by `degrees` from the last.
+fn crescent(count: Size, degrees: F64) -> List<Building> {
   radius = (700.0 / degrees.to_radians()).to_int_clamped()
   houses(List.filled_by(count, i => {
-    side = ring([radius, 0, radius + depths[i % depths.size], 0])
+    side = ring([radius, 0, radius + 1000, 0])
     turned(side, degrees * F64(i)) + turned(side, degrees * F64(i + 1)).reversed()
   }))
 }
 
 test "a crescent stays joined in free coordinates" {
-  outcome = encoded(crescent(20, each(8.0, 12.0), [1000]), [], usual)
+  outcome = encoded(crescent(20, each(8.0, 12.0)), [], usual)
   expect outcome.is_joined_in_a_row() and outcome.methods.has(:free)
   expect not outcome.methods.has(:exact) and outcome.stored.all(it => it.outline.size == 4)
 }
@@ -138,7 +132,7 @@ test "a town keeps the rules with a seam of 20, in at most half as many bytes ag
 }
 
 test "a street that bends gently is squared in stretches, with free houses between them" {
-  outcome = encoded(crescent(50, each(0.3, 1.0), [1000]), [], usual)
+  outcome = encoded(crescent(50, each(0.3, 1.0)), [], usual)
   expect outcome.is_joined_in_a_row() and not outcome.methods.has(:exact)
   expect outcome.methods.count(is_squared_or_copied) >= 35
 }
@@ -146,7 +140,7 @@ test "a street that bends gently is squared in stretches, with free houses betwe
 // Houses share corners on all sides, and each corner is off its plan by up to 5.
 fn block(across: Size, deep: Size, edit rng: random.Rng) -> List<Building> {
   corners = List.filled_by(deep + 1, j => List.filled_by(across + 1, i => {
-    in_the_row(700 * i + rng.between(-5, 5), 1000 * j + rng.between(-5, 5))
+    slanted(700 * i + rng.between(-5, 5), 1000 * j + rng.between(-5, 5))
   }))
 
   houses(List.filled_by(across * deep, number => {
@@ -184,12 +178,12 @@ test "a house loses the tiny jog that it would lose alone, in a terrace or close
 }
 
 // A row whose houses have their own depths, or a survey's errors, or many corners along each wall.
-type Survey = uneven | rough | dotted | traced
+type Irregularity = uneven | rough | dotted | traced
 
-fn surveyed_row(survey: Survey, edit rng: random.Rng) -> List<Building> {
+fn irregular_row(kind: Irregularity, edit rng: random.Rng) -> List<Building> {
   row(8).map(house => {
     [a, b, c, d] = house.outline else panic("a house has four corners")
-    var outline = match survey {
+    var outline = match kind {
       :uneven => {
         (front, back) = (rng.below(30), rng.below(30))
         [a, b].map(it => at(it.x + 6 * front, it.y - 8 * front))
@@ -210,11 +204,11 @@ fn surveyed_row(survey: Survey, edit rng: random.Rng) -> List<Building> {
 }
 
 // The path goes through the fourth house.
-fn expect_the_arcade_to_stop(survey: Survey, seed: Int) {
+fn expect_the_arcade_to_stop(kind: Irregularity, seed: Int) {
   var rng = random.new(seed)
-  passage = Footpath { points: [in_the_row(2400, -900), in_the_row(2400, 1900)], width: 100 }
-  options = Options { seam: if survey is :uneven | :dotted { 2 } else { 20 } }
-  methods = encoded(surveyed_row(survey, edit rng), [passage], options).methods
+  passage = Footpath { points: [slanted(2400, -900), slanted(2400, 1900)], width: 100 }
+  options = Options { seam: if kind is :uneven | :dotted { 2 } else { 20 } }
+  methods = encoded(irregular_row(kind, edit rng), [passage], options).methods
   expect methods[3] == :exact and not (methods[..2] + methods[5..]).has(:exact)
 
   // Each exact house has one on either side that may be free.
@@ -232,8 +226,9 @@ test "an arcade makes no house exact that doesn't touch it, in an uneven or a ro
 
 test "an arcade stops at a house that's hard to meet, and in a row whose walls have many corners" {
   set_time_limit(120s)
-  (survey, seed) = each((Survey.uneven, 783_362_762), (Survey.dotted, 3), (Survey.traced, 3))
-  expect_the_arcade_to_stop(survey, seed)
+  (kind, seed) =
+    each((Irregularity.uneven, 783_362_762), (Irregularity.dotted, 3), (Irregularity.traced, 3))
+  expect_the_arcade_to_stop(kind, seed)
 }
 
 test "a building that fills a courtyard, or is drawn twice, stays joined and is squared" {
@@ -249,7 +244,7 @@ test "a building that fills a courtyard, or is drawn twice, stays joined and is 
 }
 
 test "a terrace stays squared beside a sidewalk that its grid would cover" {
-  sidewalk = Footpath { points: [in_the_row(-500, -110), in_the_row(50_000, -110)], width: 200 }
+  sidewalk = Footpath { points: [slanted(-500, -110), slanted(50_000, -110)], width: 200 }
   shift = each(0, 10, 20)
   moved = row(60).map(it => Building { ..it, outline: turned(it.outline, 0.0, 0, shift) })
   path = Footpath { ..sidewalk, points: turned(sidewalk.points, 0.0, 0, shift) }
@@ -264,7 +259,7 @@ test "a terrace that's on the grid already is copied with a tolerance of 0" {
 
 test "houses that share the corners of a stepped wall are squared, even with a seam of 0" {
   steps = List.filled_by(21, i => {
-    [(0, 0), (0, 500), (200, 500), (200, 1000)].map(((u, v)) => in_the_row(690 * i + u, v))
+    [(0, 0), (0, 500), (200, 500), (200, 1000)].map(((u, v)) => slanted(690 * i + u, v))
   })
 
   drawn = houses(List.filled_by(20, i => steps[i + 1] + steps[i].reversed()))
