@@ -6,6 +6,7 @@ import walkmap { Building, Courtyard, Footpath, Options }
 import ../demo/town
 import ./drawing { at, dotted, houses, rectangle, ring, slanted, traced, turned }
 import ./outcomes { Outcome, encoded, encoded_size, is_squared_or_copied }
+import ./plain
 import ./plain_seams { how_they_stand }
 
 const usual = Options { seam: 2 }
@@ -265,4 +266,21 @@ test "houses that share the corners of a stepped wall are squared, even with a s
   drawn = houses(List.filled_by(20, i => steps[i + 1] + steps[i].reversed()))
   outcome = encoded(drawn, [], Options { seam: each(0, 2) })
   expect outcome.methods.all(is_squared_or_copied)
+}
+
+test "a house that keeps its drawn corners to meet its neighbors is free, and loses its courtyard" {
+  var drawn = houses([
+    ring([-100, 90, 1060, 0, 1020, 940, -90, 990]),
+    ring([1060, 0, 2020, 110, 1960, 940, 1020, 940]),
+    ring([2020, 110, 3030, 30, 2890, 1040, 1960, 940]),
+  ])
+
+  for i, edit house in drawn {
+    house.courtyards = [Courtyard { outline: rectangle(1000 * i + 450, 250, 100, 500) }]
+  }
+
+  outcome = encoded(drawn, [], Options { seam: 0 })
+  expect outcome.methods == [:free, :free, :free] and outcome.bytes == 78
+  expect plain.is_same_ring(outcome.stored[0].outline, drawn[0].outline)
+  expect outcome.stored.all(it => it.courtyards == [])
 }
