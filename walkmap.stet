@@ -87,8 +87,11 @@ pub fn encode(buildings: [Building], paths: [Footpath], options: Options = Optio
   claim if succeeds {
     any order: List<Int> {
       is_permutation(order, range_list(0, buildings.size))
-        and stand_for(all_stored(result), order, buildings, paths, options)
         and keep_their_standing(all_stored(result), order, buildings, options)
+        and any rules: Rules {
+          are_asked_for(rules, paths, options)
+            and stand_for(all_stored(result), order, buildings, rules)
+        }
     }
   }
 
@@ -108,7 +111,7 @@ pub fn encode(buildings: [Building], paths: [Footpath], options: Options = Optio
 
   sites = sites_of(buildings)
   drawn_map = options.seam.map(seam => Survey(buildings, seam, options.tolerance))
-  limits = Rules {
+  rules = Rules {
     tolerance: options.tolerance,
     small_courtyard_area: options.small_courtyard_area,
     light_well_width: options.light_well_width,
@@ -117,7 +120,7 @@ pub fn encode(buildings: [Building], paths: [Footpath], options: Options = Optio
   }
 
   var neighbors = if drawn_map is some(it) {
-    some(terraces.fit_close_buildings(it, limits))
+    some(terraces.fit_close_buildings(it, rules))
   } else {
     none
   }
@@ -128,11 +131,11 @@ pub fn encode(buildings: [Building], paths: [Footpath], options: Options = Optio
   spec var written: [Site] = []
   for done, part in parts {
     invariant is_permutation(written, joined(parts[..done]))
-    invariant stand_for(all_stored(tiles), indexes(written), buildings, paths, options)
+    invariant stand_for(all_stored(tiles), indexes(written), buildings, rules)
     invariant (neighbors is none) == (options.seam is none)
     invariant if neighbors is some(it) {
       is_survey_of(it.survey, buildings, options)
-        and identical(it.rules, limits)
+        and identical(it.rules, rules)
         and have_their_forms(all_stored(tiles), written, it)
     }
 
@@ -141,7 +144,7 @@ pub fn encode(buildings: [Building], paths: [Footpath], options: Options = Optio
     layout = if edit neighbors is some(it) {
       lay_out_among(edit it, buildings, ordered)
     } else {
-      lay_out(buildings, ordered, limits)
+      lay_out(buildings, ordered, rules)
     }
 
     encoded = write_tile(layout)
@@ -165,24 +168,18 @@ spec fn stored_in(encoded: Tile) -> List<Building> {
   decode(encoded.bytes) catch _ { [] }
 }
 
+// Whether these are the rules that the caller asked for.
+spec fn are_asked_for(rules: Rules, paths: [Footpath], options: Options) -> Bool {
+  rules.footpaths.paths == paths
+    and rules.tolerance == options.tolerance
+    and rules.small_courtyard_area == options.small_courtyard_area
+    and rules.light_well_width == options.light_well_width
+}
+
 // Whether each stored building stands for the drawn one whose position is at its place in `order`.
-spec fn stand_for(
-  stored: [Building],
-  order: [Int],
-  drawn: [Building],
-  paths: [Footpath],
-  options: Options,
-) -> Bool {
+spec fn stand_for(stored: [Building], order: [Int], drawn: [Building], rules: Rules) -> Bool {
   stored.size == order.size and every i, index in order {
-    0 <= index < drawn.size
-      and stands_for(
-        stored[i],
-        drawn[index],
-        paths,
-        options.tolerance,
-        options.small_courtyard_area,
-        options.light_well_width,
-      )
+    0 <= index < drawn.size and stands_for(stored[i], drawn[index], rules)
   }
 }
 
@@ -252,24 +249,16 @@ fn sites_of(buildings: [Building]) -> List<Site> fails BadBuilding {
   sites
 }
 
-fn lay_out(buildings: [Building], sites: [Site], limits: Rules) -> Layout {
+fn lay_out(buildings: [Building], sites: [Site], rules: Rules) -> Layout {
   proved require every drawn in buildings { is_simple_once_tidy(drawn) }
 
-  claim is_laid_out(result.stored, sites, buildings, limits)
+  claim is_laid_out(result.stored, sites, buildings, rules)
 
-  var layout = Layout(limits.tolerance)
-  for site in sites {
+  var layout = Layout(rules.tolerance)
+  for done, site in sites {
     tidy = building.tidied(buildings[site.index])
-    layout.add(tidy, limits)
-    proof tidying_changes_nothing(
-      layout.stored[layout.stored.size - 1],
-      buildings[site.index],
-      tidy,
-      limits.footpaths.paths,
-      limits.tolerance,
-      limits.small_courtyard_area,
-      limits.light_well_width,
-    )
+    layout.add(tidy, rules)
+    proof tidying_changes_nothing(layout.stored[done], buildings[site.index], tidy, rules)
   }
 
   layout
@@ -294,10 +283,7 @@ fn lay_out_among(edit neighbors: Neighborhood, buildings: [Building], sites: [Si
       layout.stored[done],
       buildings[site.index],
       neighbors.survey.plots[site.index].tidy,
-      neighbors.rules.footpaths.paths,
-      neighbors.rules.tolerance,
-      neighbors.rules.small_courtyard_area,
-      neighbors.rules.light_well_width,
+      neighbors.rules,
     )
   }
 

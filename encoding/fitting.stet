@@ -54,14 +54,7 @@ pub fn Layout.add(edit self, original: Building, rules: Rules) {
   // Either way, it's what the caller was promised.
   claim if has_simple_rings(original)
       and original.courtyards.all(yard => twice_signed_area(yard.outline) >= 0) {
-    stands_for(
-      @stored[old @stored.size],
-      original,
-      rules.footpaths.paths,
-      rules.tolerance,
-      rules.small_courtyard_area,
-      rules.light_well_width,
-    )
+    stands_for(@stored[old @stored.size], original, rules)
   }
 
   choice = @approximate(original, rules) else exactly(original, @step)

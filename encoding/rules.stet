@@ -54,13 +54,11 @@ pub fn Rules.allows(self, original: Building, changed: Building) -> Bool {
 
   // The same in plain geometry, along with what may become of each courtyard.
   claim if result {
-    has_simple_rings(changed) and keeps_clear(changed, original, @footpaths.paths, @tolerance)
+    has_simple_rings(changed) and keeps_clear(changed, original, self)
   }
 
   claim if result and original.courtyards.all(yard => twice_signed_area(yard.outline) >= 0) {
-    resembles(
-      changed, original, @footpaths.paths, @tolerance, @small_courtyard_area, @light_well_width,
-    )
+    resembles(changed, original, self)
   }
 
   if changed.id != original.id or not @is_close(original.outline, changed.outline) { return false }
@@ -68,9 +66,7 @@ pub fn Rules.allows(self, original: Building, changed: Building) -> Bool {
   kept = original.courtyards.filter(yard => @keeps(yard))
   prove important_count(kept) == important_count(original.courtyards)
   prove if original.courtyards.all(yard => twice_signed_area(yard.outline) >= 0) {
-    kept.size >= lasting_count(
-      original.courtyards, @footpaths.paths, @small_courtyard_area, @light_well_width,
-    )
+    kept.size >= lasting_count(original.courtyards, self)
   }
 
   if kept.size != changed.courtyards.size { return false }

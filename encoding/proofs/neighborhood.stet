@@ -73,10 +73,7 @@ pub proof fn forms_stand_as_drawn(
 // Rules 2 to 5 of NOTES.md, for a tidy building.
 pub spec fn is_promised(stored: Building, plot: Plot, rules: Rules) -> Bool {
   not plot.tidy.courtyards.all(yard => twice_signed_area(yard.outline) >= 0)
-    or stands_for(
-      stored, plot.tidy, rules.footpaths.paths, rules.tolerance, rules.small_courtyard_area,
-      rules.light_well_width,
-    )
+    or stands_for(stored, plot.tidy, rules)
 }
 
 spec fn Form.is_sound(self, plot: Plot, rules: Rules) -> Bool {

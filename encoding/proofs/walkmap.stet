@@ -8,17 +8,9 @@ spec fn is_simple_once_tidy(drawn: Building) -> Bool {
   building.tidied(drawn) returns _ and building.has_simple_rings(building.tidied(drawn))
 }
 
-spec fn is_laid_out(stored: [Building], sites: [Site], drawn: [Building], limits: Rules) -> Bool {
+spec fn is_laid_out(stored: [Building], sites: [Site], drawn: [Building], rules: Rules) -> Bool {
   stored.size == sites.size and every i, site in sites {
-    site.index < drawn.size
-      and stands_for(
-        stored[i],
-        drawn[site.index],
-        limits.footpaths.paths,
-        limits.tolerance,
-        limits.small_courtyard_area,
-        limits.light_well_width,
-      )
+    site.index < drawn.size and stands_for(stored[i], drawn[site.index], rules)
   }
 }
 
