@@ -233,8 +233,7 @@ pub fn allowed(shape: Shape, pose: Pose, original: Building, rules: Rules) -> Bu
 // Returns the street's angle if turning a building to it moves its ends by under half the
 // tolerance, and otherwise the building's own.
 pub fn angle_beside(street: Angle, original: Building, own: Angle, tolerance: Distance) -> Angle {
-  bounds = Bounds.around(original.outline)
-  length = max(Int(bounds.high.x) - bounds.low.x, Int(bounds.high.y) - bounds.low.y)
+  length = Bounds.around(original.outline).longer_side()
   radians = F64(turn_between(street, own).abs()) * (pi / 2.0 / F64(angle_count))
   if radians * F64(length) < F64(tolerance) { street } else { own }
 }

@@ -213,8 +213,7 @@ fn from_the_middle(members: [Size], survey: Survey) -> List<Size> {
 
 // Returns about how far a turn moves a building's ends.
 fn sway(plot: Plot, turn: F64) -> F64 {
-  box = plot.walls.bounds
-  length = max(Int(box.high.x) - box.low.x, Int(box.high.y) - box.low.y)
+  length = plot.walls.bounds.longer_side()
   turn.abs() * (pi / 2.0 / F64(angle_count)) * F64(length) / 2.0
 }
 

@@ -55,7 +55,7 @@ pub fn Approach.stays_open(self, ground: Footprint) -> Bool {
   }
 
   area = ground.outer.bounds
-  smallest = min(longer_side(area), longer_side(@line.bounds())) / most_boxes_in_a_row + 1
+  smallest = min(area.longer_side(), @line.bounds().longer_side()) / most_boxes_in_a_row + 1
   @stays_open_in(area, smallest, ground)
 }
 
@@ -70,7 +70,7 @@ fn Approach.stays_open_in(self, area: Bounds, smallest: Size, ground: Footprint)
   claim if result { @is_open_in(area, ground.building) }
 
   if @is_plainly_open_in(area, ground) { return true }
-  if longer_side(area) <= smallest { return false }
+  if area.longer_side() <= smallest { return false }
   (first, second) = halves(area)
   @stays_open_in(first, smallest, ground) and @stays_open_in(second, smallest, ground)
 }
@@ -89,13 +89,9 @@ fn Approach.is_plainly_open_in(self, area: Bounds, ground: Footprint) -> Bool {
     or not ground.covers(Segment { from: center, to: center }, radius)
 }
 
-fn longer_side(box: Bounds) -> Size {
-  max(Int(box.high.x) - box.low.x, Int(box.high.y) - box.low.y)
-}
-
 fn halves(box: Bounds) -> (Bounds, Bounds) {
   middle = box.center()
-  (high, low) = if longer_side(box) == Int(box.high.x) - box.low.x {
+  (high, low) = if box.longer_side() == Int(box.high.x) - box.low.x {
     (Point { x: middle.x, y: box.high.y }, Point { x: middle.x, y: box.low.y })
   } else {
     (Point { x: box.high.x, y: middle.y }, Point { x: box.low.x, y: middle.y })

@@ -114,9 +114,7 @@ pub fn Footpaths.new(paths: [Footpath], building_count: Size = 1) -> Footpaths {
 }
 
 // This is along whichever axis it goes further.
-fn Stretch.length(self) -> Size {
-  max((Int(@line.to.x) - @line.from.x).abs(), (Int(@line.to.y) - @line.from.y).abs())
-}
+fn Stretch.length(self) -> Size { @line.bounds().longer_side() }
 
 fn add_pieces(edit pieces: List<Piece>, stretch: Stretch, index: Size, count: Size) {
   proved require count > 0

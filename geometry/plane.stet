@@ -80,6 +80,8 @@ pub fn Bounds.center(self) -> Point {
   Point { x: i32((Int(@low.x) + @high.x) >> 1), y: i32((Int(@low.y) + @high.y) >> 1) }
 }
 
+pub fn Bounds.longer_side(self) -> Size { max(Int(@high.x) - @low.x, Int(@high.y) - @low.y) }
+
 pub data Segment { from: Point, to: Point }
 
 // Returns a segment that has no length.

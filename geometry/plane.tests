@@ -11,6 +11,12 @@ test "segments cross, touch or stay apart" {
   expect wall.contact(segment(9, 2, 12, -1)) == :apart
 }
 
+test "a box's longer side may be either one, and may span the map" {
+  expect segment(3, 9, 10, 5).bounds().longer_side() == 7
+  expect segment(3, 9, 10, -5).bounds().longer_side() == 14
+  expect whole_map.longer_side() == (1 << 32) - 1
+}
+
 test "a distance includes its limit, beside a segment and beyond its ends" {
   wall = segment(0, 0, 40, 30)
   for point in [at(17, 19), at(-3, -4), at(45, 30)] {
