@@ -7,6 +7,7 @@ pub module
 
 part encoding/proofs/walkmap
 
+import ./encoding/choice
 import ./encoding/fitting { Layout }
 import ./encoding/neighborhood { Neighborhood, forms_stand_as_drawn }
 import ./encoding/promises { stands_for, tidying_changes_nothing }
@@ -28,7 +29,7 @@ pub type Bounds = plane.Bounds
 pub type Building = building.Building
 pub type Courtyard = building.Courtyard
 pub type Footpath = footpaths.Footpath
-pub type Method = fitting.Method
+pub type Method = choice.Method
 pub type Flaw = building.Flaw
 pub type Damaged = damage.Damaged
 pub type BuildingCount = tile.BuildingCount

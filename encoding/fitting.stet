@@ -2,27 +2,21 @@
 // first that the rules allow. If they allow none, the building is stored exactly as it was drawn.
 
 import math { pi }
-import ../format/frame { Angle, Cell, Frame, Grid, Step, angle_count }
-import ../format/shape { Mirror, Pose, Ring, Shape, Yard, from_lowest, is_square }
+import ../format/frame { Angle, Frame, Grid, Step, angle_count }
+import ../format/shape { Mirror, Pose, Ring, Shape, Yard, is_square }
 import ../format/tile { Placement, can_be_copied, turn_between }
 import ../geometry/building { Building, has_simple_rings }
-import ../geometry/exact { is_rotation, twice_signed_area }
+import ../geometry/exact { twice_signed_area }
 import ../geometry/plane { Bounds, Distance, Point }
+import ./choice { Choice, Method, allowed }
 import ./copying { Wanted }
+import ./drawn_corners { exactly }
 import ./jogs { loses_a_jog, possible_jogs }
 import ./promises { has_same_corners, same_corners_are_as_drawn, stands_for }
 import ./rules { Rules }
 import ./simplifying { main_corners, on_the_grid, simplified }
 import ./smoothing { without_stairs }
 import ./squaring { main_direction, squared, with_straight_walls }
-
-pub type Method = squared | shifted_copy | mirrored_copy | free | exact
-
-// A copy has the position of its shape in the layout.
-pub type Source = own(Shape) | copied(Size)
-
-// `stored` is the building as a phone will see it.
-pub data Choice { source: Source, pose: Pose, method: Method, stored: Building }
 
 // The buildings of one tile so far. The first two lists have an item for each shape, and the rest
 // for each building.
@@ -224,12 +218,6 @@ fn Layout.find_copy(self, wanted: Wanted, id: u64, is_allowed: fn(Building) -> B
   none
 }
 
-// Returns the building that a shape would give, if the rules allow it in place of the original.
-pub fn allowed(shape: Shape, pose: Pose, original: Building, rules: Rules) -> Building? {
-  stored = try shape.trace(original.id, pose)
-  if rules.allows(original, stored) { stored } else { none }
-}
-
 // Returns the street's angle if turning a building to it moves its ends by under half the
 // tolerance, and otherwise the building's own.
 pub fn angle_beside(street: Angle, original: Building, own: Angle, tolerance: Distance) -> Angle {
@@ -240,6 +228,16 @@ pub fn angle_beside(street: Angle, original: Building, own: Angle, tolerance: Di
 
 // A free outline with more corners than this is likely a curve, which the coarse grid makes lumpy.
 pub const most_coarse_corners = 10
+
+// Returns the shape that has each of a building's rings redrawn, or none if one of them can't be.
+pub fn redrawn(building: Building, redraw: fn([Point]) -> Ring?) -> Shape? {
+  var courtyards = List<Yard>()
+  for yard in building.courtyards {
+    courtyards.push(Yard { ring: try redraw(yard.outline), is_important: yard.is_important })
+  }
+
+  Shape(try redraw(building.outline), courtyards)
+}
 
 pub fn propose(drawn: Building, frame: Frame, attempt: Attempt, tolerance: Distance) -> Shape? {
   cells = F64(tolerance) / F64(frame.step)
@@ -294,57 +292,4 @@ pub fn propose_in_terrace(drawn: Building, frame: Frame, tolerance: Distance) ->
 
   if (slanting > most_coarse_corners) != (frame.grid is :fine) { return none }
   Shape(outline, courtyards)
-}
-
-// Returns a free form that has the drawn corners, less any along a straight wall or in a courtyard
-// that's filled in.
-pub fn unmoved(original: Building, rules: Rules) -> Choice? {
-  claim if result is some(choice) { rules.allows(original, choice.stored) }
-
-  frame = Frame(:exact, 0, 1)
-  shape = try propose(rules.essentials(original), frame, :fine_free, 0)
-  pose = Pose { frame, anchor: shape.low }
-  Choice {
-    stored: try allowed(shape, pose, original, rules),
-    source: :own(shape),
-    pose,
-    method: :free,
-  }
-}
-
-pub fn exactly(original: Building, step: Step) -> Choice {
-  claim result.stored.id == original.id and has_same_corners(result.stored, original)
-
-  courtyards = original.courtyards.map(yard => {
-    Yard { ring: exact_ring(yard.outline), is_important: yard.is_important }
-  })
-
-  shape = Shape(exact_ring(original.outline), courtyards)
-  pose = Pose { frame: Frame(:exact, 0, step), anchor: shape.low }
-  stored = shape.trace(original.id, pose) else panic("the original is on the map")
-  proof traced_in_place(shape, pose, shape.outline, original.outline, stored.outline)
-
-  Choice { source: :own(shape), pose, method: :exact, stored }
-}
-
-fn exact_ring(ring: [Point]) -> Ring {
-  claim is_rotation_in_cells(result, ring)
-
-  from_lowest(ring.map(point => Cell { u: point.x, v: point.y }))
-}
-
-spec fn is_rotation_in_cells(cells: [Cell], ring: [Point]) -> Bool {
-  any start in 0..ring.size { are_at(cells, ring[start..] + ring[..start]) }
-}
-
-spec fn are_at(cells: [Cell], points: [Point]) -> Bool {
-  cells.size == points.size
-    and every i, cell in cells { cell.u == points[i].x and cell.v == points[i].y }
-}
-
-proof fn traced_in_place(shape: Shape, pose: Pose, cells: [Cell], ring: [Point], traced: [Point]) {
-  require pose.frame.grid is :exact, pose.anchor == shape.low, pose.mirror == Mirror {}
-  require is_rotation_in_cells(cells, ring), shape.is_traced_as(cells, pose, traced)
-
-  claim is_rotation(traced, ring)
 }

@@ -7,10 +7,10 @@ import ../geometry/building { Building }
 import ../geometry/plane { Bounds, Distance, Point, Reach, Segment }
 import ../geometry/wall_set { WallSet }
 import ./aligning { Aligner, Limit, Match, targets_for }
+import ./choice { Choice, Method, allowed }
 import ./copying { Pins, Recent, Wanted, centered_in }
 import ./fitting {
-  Attempt, Choice, Layout, Method, allowed, angle_beside, coarse_step, most_coarse_corners, propose,
-  propose_in_terrace,
+  Attempt, Layout, angle_beside, coarse_step, most_coarse_corners, propose, propose_in_terrace,
 }
 import ./jogs { loses_a_jog, possible_jogs }
 import ./meeting { Bends, shape_that_meets }

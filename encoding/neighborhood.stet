@@ -8,7 +8,7 @@ import ../geometry/building { Building }
 import ../geometry/plane { Point }
 import ../geometry/standing { are_apart, stay_joined }
 import ../geometry/wall_set { WallSet }
-import ./fitting { Choice }
+import ./choice { Choice }
 import ./rules { Rules }
 import ./survey { Neighbor, Plot, Survey, needs_no_check }
 

@@ -11,8 +11,10 @@ import ../geometry/building { Building, has_simple_rings }
 import ../geometry/plane { Bounds, Point, Segment, dot }
 import ../geometry/proofs/neighbors { rotating_keeps_walls }
 import ../geometry/rings { wall }
+import ./choice { Method }
 import ./copying { Recent }
-import ./fitting { Attempt, Layout, Method, exactly, unmoved }
+import ./drawn_corners { exactly, free_in_place }
+import ./fitting { Attempt, Layout }
 import ./joining
 import ./neighborhood { Neighborhood, is_promised }
 import ./promises { same_corners_are_as_drawn }
@@ -297,7 +299,9 @@ pub fn add_to(edit layout: Layout, edit neighborhood: Neighborhood, index: Size)
   is_refused = take cheaper is some(choice) and not neighborhood.offer(index, choice)
 
   // One that only keeps its walls for its neighbors' sake can still lose its light wells.
-  if is_refused and neighborhood.forms[index] is :exact and unmoved(original, rules) is some(free) {
+  if is_refused
+      and neighborhood.forms[index] is :exact
+      and free_in_place(original, rules) is some(free) {
     _ = neighborhood.offer(index, free)
   }
 
