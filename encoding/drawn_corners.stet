@@ -7,7 +7,7 @@ import ../format/shape { Pose, Ring, Shape, Yard, from_lowest }
 import ../geometry/building { Building }
 import ../geometry/plane { Point }
 import ./choice { Choice, allowed }
-import ./fitting { redrawn }
+import ./proposing { redrawn }
 import ./rules { Rules }
 import ./simplifying { simplified }
 

@@ -3,20 +3,20 @@
 
 import math { pi }
 import ../format/frame { Angle, Frame, Grid, Step, angle_count }
-import ../format/shape { Mirror, Pose, Ring, Shape, Yard, is_square }
+import ../format/shape { Mirror, Pose, Shape, is_square }
 import ../format/tile { Placement, can_be_copied, turn_between }
 import ../geometry/building { Building, has_simple_rings }
 import ../geometry/exact { twice_signed_area }
-import ../geometry/plane { Bounds, Distance, Point }
+import ../geometry/plane { Bounds, Distance }
 import ./choice { Choice, Method, allowed }
 import ./copying { Wanted }
 import ./drawn_corners { exactly }
 import ./jogs { loses_a_jog, possible_jogs }
 import ./promises { has_same_corners, same_corners_are_as_drawn, stands_for }
+import ./proposing { Style, coarse_step, propose }
 import ./rules { Rules }
-import ./simplifying { main_corners, on_the_grid, simplified }
 import ./smoothing { without_stairs }
-import ./squaring { main_direction, squared, with_straight_walls }
+import ./squaring { main_direction }
 
 // The buildings of one tile so far. The first two lists have an item for each shape, and the rest
 // for each building.
@@ -29,9 +29,6 @@ pub type Layout {
   pub readonly methods: List<Method> = [],
   pub readonly stored: List<Building> = [],
 }
-
-// Snapping a corner to the coarse grid uses up to half of the tolerance.
-pub fn coarse_step(tolerance: Distance) -> Step { max(2 * tolerance / 3, 1) }
 
 pub fn Layout.new(tolerance: Distance) -> Layout { Layout { step: coarse_step(tolerance) } }
 
@@ -81,12 +78,12 @@ pub fn Layout.push(edit self, take choice: Choice) {
 
 // An attempt that `shares_angle` takes the last building's angle if that's near its own, which
 // saves writing a turn.
-pub table Attempt  | grid: Grid | is_square: Bool | shares_angle: Bool {
-  square_on_street | :coarse    | true            | true
-  square           | :coarse    | true            | false
-  fine_square      | :fine      | true            | false
-  free             | :coarse    | false           | true
-  fine_free        | :fine      | false           | true
+table Attempt      | grid: Grid | style: Style | shares_angle: Bool {
+  square_on_street | :coarse    | :square      | true
+  square           | :coarse    | :square      | false
+  fine_square      | :fine      | :square      | false
+  free             | :coarse    | :free        | true
+  fine_free        | :fine      | :free        | true
 }
 
 pub fn Layout.approximate(self, original: Building, rules: Rules) -> Choice? {
@@ -165,7 +162,7 @@ fn Layout.fit_at(
   for attempt in Attempt.all {
     if attempt is :square and shared_angle == own_angle { continue }  // That was just tried.
     frame = Frame(attempt.grid, if attempt.shares_angle { shared_angle } else { own_angle }, @step)
-    shape = propose(model, frame, attempt, rules.tolerance) else continue
+    shape = propose(model, frame, attempt.style, rules.tolerance) else continue
     if can_be_copied(shape) {
       wanted = Wanted(shape, frame, original.outline, rules.tolerance / frame.step)
       found = @find_copy(wanted, original.id, stored => rules.allows(original, stored))
@@ -174,8 +171,7 @@ fn Layout.fit_at(
 
     pose = Pose { frame, anchor: shape.low }
     stored = allowed(shape, pose, original, rules) else continue
-    method: Method = if attempt.is_square { :squared } else { :free }
-    return Choice { source: :own(shape), pose, method, stored }
+    return Choice { source: :own(shape), pose, method: attempt.style.method, stored }
   }
 
   none
@@ -224,72 +220,4 @@ pub fn angle_beside(street: Angle, original: Building, own: Angle, tolerance: Di
   length = Bounds.around(original.outline).longer_side()
   radians = F64(turn_between(street, own).abs()) * (pi / 2.0 / F64(angle_count))
   if radians * F64(length) < F64(tolerance) { street } else { own }
-}
-
-// A free outline with more corners than this is likely a curve, which the coarse grid makes lumpy.
-pub const most_coarse_corners = 10
-
-// Returns the shape that has each of a building's rings redrawn, or none if one of them can't be.
-pub fn redrawn(building: Building, redraw: fn([Point]) -> Ring?) -> Shape? {
-  var courtyards = List<Yard>()
-  for yard in building.courtyards {
-    courtyards.push(Yard { ring: try redraw(yard.outline), is_important: yard.is_important })
-  }
-
-  Shape(try redraw(building.outline), courtyards)
-}
-
-pub fn propose(drawn: Building, frame: Frame, attempt: Attempt, tolerance: Distance) -> Shape? {
-  cells = F64(tolerance) / F64(frame.step)
-
-  // The fine grid is tried when the coarse one was refused, so it's more cautious in other ways
-  // too.
-  (largest_jog, slack) = if attempt.grid is :coarse {
-    (cells, cells / 3.0)
-  } else {
-    (cells / 2.0, cells / 4.0)
-  }
-
-  spots = frame.project(drawn.outline)
-  outline = try if attempt.is_square {
-    squared(spots, cells, largest_jog)
-  } else {
-    simplified(spots, slack)
-  }
-
-  if attempt is :free and outline.size > most_coarse_corners { return none }
-
-  var courtyards = List<Yard>()
-  for yard in drawn.courtyards {
-    yard_spots = frame.project(yard.outline)
-    square = if attempt.is_square { squared(yard_spots, cells, largest_jog) } else { none }
-    ring = square else try simplified(yard_spots, slack)
-    courtyards.push(Yard { ring, is_important: yard.is_important })
-  }
-
-  Shape(outline, courtyards)
-}
-
-// Proposes a free shape for a house in a terrace. Its party walls lie on grid lines, as a squared
-// one's do, so a neighbor can end anywhere along them. Only a curved one takes the fine grid.
-pub fn propose_in_terrace(drawn: Building, frame: Frame, tolerance: Distance) -> Shape? {
-  cells = F64(tolerance) / F64(frame.step)
-  var courtyards = List<Yard>()
-  for yard in drawn.courtyards {
-    spots = frame.project(yard.outline)
-    ring = squared(spots, cells, cells) else try simplified(spots, cells / 3.0)
-    courtyards.push(Yard { ring, is_important: yard.is_important })
-  }
-
-  spots = frame.project(drawn.outline)
-  corners = with_straight_walls(main_corners(spots, cells / 3.0).map(i => spots[i]), 0.7 * cells)
-  outline = try on_the_grid(corners)
-  var slanting = 0, before = outline[outline.size - 1]
-  for cell in outline {
-    slanting += Int(cell.u != before.u and cell.v != before.v)
-    before = cell
-  }
-
-  if (slanting > most_coarse_corners) != (frame.grid is :fine) { return none }
-  Shape(outline, courtyards)
 }

@@ -9,12 +9,11 @@ import ../geometry/wall_set { WallSet }
 import ./aligning { Aligner, Limit, Match, targets_for }
 import ./choice { Choice, Method, allowed }
 import ./copying { Pins, Recent, Wanted, centered_in }
-import ./fitting {
-  Attempt, Layout, angle_beside, coarse_step, most_coarse_corners, propose, propose_in_terrace,
-}
+import ./fitting { Layout, angle_beside }
 import ./jogs { loses_a_jog, possible_jogs }
 import ./meeting { Bends, shape_that_meets }
 import ./neighborhood { Neighborhood }
+import ./proposing { Style, coarse_step, propose, suits_its_grid }
 import ./smoothing { without_stairs }
 import ./squaring { main_direction }
 import ./survey { Survey }
@@ -84,18 +83,19 @@ fn is_pinned(neighborhood: Neighborhood, index: Size) -> Bool {
     and not survey.is_in_a_single_row(index)
 }
 
-// Returns whether an undecided building could be put on a terrace's grid, squared or free.
+// Returns whether an undecided building could be put on a terrace's grid, squared or lined up.
 pub fn put_on_grid(
   edit neighborhood: Neighborhood,
   index: Size,
+  style: Style,
+  grid: Grid,
   angle: Angle,
-  attempt: Attempt,
   edit recent: Recent,
 ) -> Bool {
   neighborhood.forms[index] is :undecided
     and not is_pinned(neighborhood, index)
     and with_a_model(edit neighborhood, index, (edit it, model) => {
-      offer_aligned(edit it, model, attempt, angle, edit recent)
+      offer_aligned(edit it, model, style, grid, angle, edit recent)
     })
 }
 
@@ -120,8 +120,8 @@ pub fn fit(edit neighborhood: Neighborhood, index: Size, terrace_angle: Angle) -
       return true
     }
 
-    is_squared = [Attempt.square, :fine_square].any(attempt => {
-      angles.any(angle => offer_aligned(edit it, model, attempt, angle, edit recent))
+    is_squared = [Grid.coarse, :fine].any(grid => {
+      angles.any(angle => offer_aligned(edit it, model, :square, grid, angle, edit recent))
     })
 
     // Only the exact grid can meet any wall, such as a drawn one or one at another angle.
@@ -137,20 +137,21 @@ pub fn fit(edit neighborhood: Neighborhood, index: Size, terrace_angle: Angle) -
 fn offer_aligned(
   edit neighborhood: Neighborhood,
   model: Model,
-  attempt: Attempt,
+  style: Style,
+  grid: Grid,
   angle: Angle,
   edit recent: Recent,
 ) -> Bool {
   tolerance = neighborhood.rules.tolerance
-  frame = Frame(attempt.grid, angle, coarse_step(tolerance))
-  var last = proposal(model.building, frame, attempt, tolerance) else return false
+  frame = Frame(grid, angle, coarse_step(tolerance))
+  var last = propose(model.building, frame, style, tolerance) else return false
   limits = limits_for(neighborhood.survey, model.index, frame)
   slack = F64(tolerance) / F64(frame.step) + 1.0
   if not limits.is_empty() {
     last = Aligner { frame, targets: [], limits, slack, matches: :walls }.aligned(last, _ => false)
   }
 
-  if offer_shared(edit neighborhood, model, last, frame, attempt, edit recent) { return true }
+  if offer_shared(edit neighborhood, model, last, frame, style, edit recent) { return true }
 
   targets = targets_for(model.building, ties_of(neighborhood, model, frame), frame)
   plain = last
@@ -160,16 +161,11 @@ fn offer_aligned(
       wall => is_in_the_way(neighborhood, model.index, wall),
     )
     if shape == last { continue }
-    if offer_shared(edit neighborhood, model, shape, frame, attempt, edit recent) { return true }
+    if offer_shared(edit neighborhood, model, shape, frame, style, edit recent) { return true }
     last = shape
   }
 
   false
-}
-
-fn proposal(building: Building, frame: Frame, attempt: Attempt, tolerance: Distance) -> Shape? {
-  if attempt.is_square { return propose(building, frame, attempt, tolerance) }
-  propose_in_terrace(building, frame, tolerance)
 }
 
 // Offers an earlier house's shape if one has the same party walls, and otherwise the house's own.
@@ -178,11 +174,11 @@ fn offer_shared(
   model: Model,
   own: Shape,
   frame: Frame,
-  attempt: Attempt,
+  style: Style,
   edit recent: Recent,
 ) -> Bool {
   tolerance = neighborhood.rules.tolerance
-  method: Method = if attempt.is_square { :squared } else { :free }
+  method = style.method
   if not is_worth_sharing(own) { return offer(edit neighborhood, model, own, frame, method) }
   pins = pins_of(neighborhood.survey, model.index, frame)
   wanted = Wanted(own, frame, model.building.outline, tolerance / frame.step, pins)
@@ -197,7 +193,7 @@ fn offer_shared(
   // A shape that's going to be repeated suits more houses if it's rounded about its own middle.
   if recent.has_one_like(own)
       and centered_in(own, frame, model.building) is some(centered)
-      and proposal(centered, frame, attempt, tolerance) is some(rounded)
+      and propose(centered, frame, style, tolerance) is some(rounded)
       and wanted.in_place(rounded) is some(shape)
       and offer(edit neighborhood, model, shape, frame, method) {
     recent.add(shape, frame)
@@ -257,7 +253,7 @@ fn offer_free(
   for bends in ways {
     ties = ties_of(neighborhood, model, frame)
     shape = shape_that_meets(model.building, ties, frame, bends) else continue
-    if last == shape or (grid is :coarse and shape.outline.size > most_coarse_corners) { continue }
+    if last == shape or not suits_its_grid(shape.outline, :free, grid) { continue }
     if offer(edit neighborhood, model, shape, frame, :free) { return true }
     last = shape
   }

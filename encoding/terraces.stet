@@ -5,7 +5,7 @@
 // then looks for copies among those forms, and fits its other buildings as it would with no seam.
 
 import math { pi }
-import ../format/frame { Angle, Frame, angle_count, snapped }
+import ../format/frame { Angle, Frame, Grid, angle_count, snapped }
 import ../format/tile { turn_between }
 import ../geometry/building { Building, has_simple_rings }
 import ../geometry/plane { Bounds, Point, Segment, dot }
@@ -14,7 +14,7 @@ import ../geometry/rings { wall }
 import ./choice { Method }
 import ./copying { Recent }
 import ./drawn_corners { exactly, free_in_place }
-import ./fitting { Attempt, Layout }
+import ./fitting { Layout }
 import ./joining
 import ./neighborhood { Neighborhood, is_promised }
 import ./promises { same_corners_are_as_drawn }
@@ -56,7 +56,14 @@ pub fn fit_close_buildings(survey: Survey, rules: Rules) -> Neighborhood {
   for plan in [Plan.square, :leaning] {
     for index in in_terraces {
       if bearings[index] is some(bearing) and bearing.plan == plan {
-        _ = joining.put_on_grid(edit neighborhood, index, bearing.angle, :square, edit recent)
+        _ = joining.put_on_grid(
+          edit neighborhood,
+          index,
+          :square,
+          :coarse,
+          bearing.angle,
+          edit recent,
+        )
       }
     }
   }
@@ -78,8 +85,8 @@ pub fn fit_close_buildings(survey: Survey, rules: Rules) -> Neighborhood {
   fit_the_rest(edit neighborhood, bearings, index => are_squarable[index])
   for index in in_terraces {
     angle = bearings[index]?.angle else continue
-    _ = [Attempt.free, :fine_free].any(attempt => {
-      joining.put_on_grid(edit neighborhood, index, angle, attempt, edit recent)
+    _ = [Grid.coarse, :fine].any(grid => {
+      joining.put_on_grid(edit neighborhood, index, :lined_up, grid, angle, edit recent)
     })
   }
 
