@@ -8,7 +8,8 @@ pub module
 part encoding/proofs/walkmap
 
 import ./encoding/choice
-import ./encoding/fitting { Layout }
+import ./encoding/filling
+import ./encoding/layout { Layout }
 import ./encoding/neighborhood { Neighborhood, forms_stand_as_drawn }
 import ./encoding/promises { stands_for, tidying_changes_nothing }
 import ./encoding/rules { Rules }
@@ -258,7 +259,7 @@ fn lay_out(buildings: [Building], sites: [Site], rules: Rules) -> Layout {
   var layout = Layout(rules.tolerance)
   for done, site in sites {
     tidy = building.tidied(buildings[site.index])
-    layout.add(tidy, rules)
+    filling.add(edit layout, tidy, rules)
     proof tidying_changes_nothing(layout.stored[done], buildings[site.index], tidy, rules)
   }
 
@@ -279,7 +280,7 @@ fn lay_out_among(edit neighbors: Neighborhood, buildings: [Building], sites: [Si
 
   var layout = Layout(neighbors.rules.tolerance)
   for done, site in sites {
-    terraces.add_to(edit layout, edit neighbors, site.index)
+    filling.add_among(edit layout, edit neighbors, site.index)
     proof tidying_changes_nothing(
       layout.stored[done],
       buildings[site.index],

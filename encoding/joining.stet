@@ -9,7 +9,7 @@ import ../geometry/wall_set { WallSet }
 import ./aligning { Aligner, Limit, Match, targets_for }
 import ./choice { Choice, Method, allowed }
 import ./copying { Pins, Recent, Wanted, centered_in }
-import ./fitting { Layout, angle_beside }
+import ./fitting { angle_beside, approximate_alone }
 import ./jogs { loses_a_jog, possible_jogs }
 import ./meeting { Bends, shape_that_meets }
 import ./neighborhood { Neighborhood }
@@ -61,7 +61,7 @@ fn form_without_jog(neighborhood: Neighborhood, index: Size) -> Choice? {
     return none
   }
 
-  alone = try Layout(rules.tolerance).approximate(original, rules)
+  alone = try approximate_alone(original, rules)
   if loses_a_jog(alone.stored, stored, rules.tolerance) { alone } else { none }
 }
 

@@ -7,17 +7,12 @@
 import math { pi }
 import ../format/frame { Angle, Frame, Grid, angle_count, snapped }
 import ../format/tile { turn_between }
-import ../geometry/building { Building, has_simple_rings }
 import ../geometry/plane { Bounds, Point, Segment, dot }
-import ../geometry/proofs/neighbors { rotating_keeps_walls }
 import ../geometry/rings { wall }
-import ./choice { Method }
 import ./copying { Recent }
-import ./drawn_corners { exactly, free_in_place }
-import ./fitting { Layout }
+import ./fitting { approximate_alone }
 import ./joining
-import ./neighborhood { Neighborhood, is_promised }
-import ./promises { same_corners_are_as_drawn }
+import ./neighborhood { Neighborhood }
 import ./rules { Rules }
 import ./smoothing { without_stairs }
 import ./squaring { direction_of, has_cut_corner, lean_of, main_direction }
@@ -46,7 +41,7 @@ pub fn fit_close_buildings(survey: Survey, rules: Rules) -> Neighborhood {
   for index, plot in survey.plots {
     is_arcade = survey.is_crowded(index)
       and rules.footpaths.are_blocked_by(plot.tidy, plot.tidy, rules.tolerance)
-      and alone(neighborhood, index) is none
+      and approximate_alone(plot.tidy, rules) is none
     if is_arcade { _ = neighborhood.make_exact(index) }
   }
 
@@ -71,7 +66,7 @@ pub fn fit_close_buildings(survey: Survey, rules: Rules) -> Neighborhood {
   var are_squarable = List.filled_by(survey.plots.size, index => {
     neighborhood.forms[index] is :undecided
       and bearings[index]?.plan is some(:square | :leaning)
-      and alone(neighborhood, index) == :squared
+      and approximate_alone(survey.plots[index].tidy, rules)?.method == :squared
   })
 
   // To square a cut corner now, a house would have to leave the grid that joins it to its row.
@@ -271,56 +266,4 @@ fn make_way(edit neighborhood: Neighborhood, index: Size, bearings: [Bearing?]) 
   }
 
   undone
-}
-
-// Returns how a building would be stored if it had no neighbors, unless that's exactly.
-fn alone(neighborhood: Neighborhood, index: Size) -> Method? {
-  rules = neighborhood.rules
-  Layout(rules.tolerance).approximate(neighborhood.survey.plots[index].tidy, rules)?.method
-}
-
-// Adds a building to its tile, in the cheapest form that its neighbors allow.
-pub fn add_to(edit layout: Layout, edit neighborhood: Neighborhood, index: Size) {
-  proved require index < neighborhood.forms.size
-
-  claim identical(neighborhood.survey, old neighborhood.survey)
-    and identical(neighborhood.rules, old neighborhood.rules)
-  claim every i in 0..old neighborhood.forms.size {
-    i == index or identical(neighborhood.forms[i], (old neighborhood.forms)[i])
-  }
-
-  // What's added has the walls that its neighbors were checked against, and keeps the other rules.
-  spec count = old layout.stored.size
-  claim layout.stored.size == count + 1 and layout.stored[..count] == old layout.stored
-  claim neighborhood.has_form(index, layout.stored[count])
-  claim if has_simple_rings(neighborhood.survey.plots[index].tidy) {
-    is_promised(layout.stored[count], neighborhood.survey.plots[index], neighborhood.rules)
-  }
-
-  (original, rules) = (neighborhood.survey.plots[index].tidy, neighborhood.rules)
-  cheaper = match neighborhood.forms[index] {
-    :changed(change) => layout.copy_for(change.choice, original, rules)
-    else => layout.approximate(original, rules)
-  }
-
-  is_refused = take cheaper is some(choice) and not neighborhood.offer(index, choice)
-
-  // One that only keeps its walls for its neighbors' sake can still lose its light wells.
-  if is_refused
-      and neighborhood.forms[index] is :exact
-      and free_in_place(original, rules) is some(free) {
-    _ = neighborhood.offer(index, free)
-  }
-
-  match neighborhood.forms[index] {
-    :changed(change) => layout.push(change.choice)
-    :exact => {
-      choice = exactly(original, layout.step)
-      proof same_corners_are_as_drawn(choice.stored, original)
-      proof rotating_keeps_walls(choice.stored, original)
-      layout.push(choice)
-    }
-
-    :undecided => panic("every building has a form by now")
-  }
 }
