@@ -46,72 +46,99 @@ pub fn approximate(layout: Layout, original: Building, rules: Rules) -> Choice? 
   fit(layout, essentials, original, rules)
 }
 
-// Makes its proposals from `model`, and has the rules judge them against the original.
+// Proposals are made from `model`, and the rules judge them against `original`.
+data Search { model: read Building, original: read Building, rules: read Rules, own_angle: Angle }
+
+// What a search found when it was given this angle to share.
+data Found { choice: Choice?, shared_angle: Angle }
+
+spec fn Search.allows(self, found: Found) -> Bool {
+  found.choice is not some(choice)
+    or (choice.stored.id == @original.id and @rules.allows(@original, choice.stored))
+}
+
+// Borrowing a neighbor's angle or shape saves bytes, but mustn't cost a building its right angles
+// or leave it a jog. So if it may have, the building is fitted again in an empty tile.
 fn fit(layout: Layout, model: Building, original: Building, rules: Rules) -> Choice? {
   claim if result is some(choice) {
     choice.stored.id == original.id and rules.allows(original, choice.stored)
   }
 
   own_angle = main_direction(model.outline) else layout.street
-  on_street = angle_beside(layout.street, original, own_angle, rules.tolerance)
-  var best = fit_at(layout, own_angle, on_street, model, original, rules)
+  search = Search { model, original, rules, own_angle }
+  var best = search.run(layout, angle_beside(layout.street, original, own_angle, rules.tolerance))
 
-  // A tile's first building is fitted alone, and may take the map's axes. A ring that's squared
-  // then is squared among neighbors too. The outline has already been tried at its own angle.
-  alone = Layout(rules.tolerance)
-  on_axes = angle_beside(alone.street, original, own_angle, rules.tolerance)
-  var best_angle = on_street
-  square_rings = layout.count_square_rings(best)
-  if on_axes != on_street
-      and square_rings <= model.courtyards.size
-      and (square_rings > 0 or on_axes != own_angle) {
-    other = fit_at(alone, own_angle, on_axes, model, original, rules)
-    if alone.count_square_rings(other) > square_rings { (best, best_angle) = (other, on_axes) }
+  // An empty tile's street runs along the map's axes.
+  empty = Layout(rules.tolerance)
+  lone_angle = angle_beside(empty.street, original, own_angle, rules.tolerance)
+
+  square_rings = layout.count_square_rings(best.choice)
+  if search.may_square_more(best, square_rings, lone_angle) {
+    other = search.run(empty, lone_angle)
+    if empty.count_square_rings(other.choice) > square_rings { best = other }
   }
 
-  // At a borrowed angle its walls slant, which can make a jog look too large to remove, and a
-  // borrowed shape can fit where its own would be simplified further. So either gives way if a jog
-  // goes when the building is fitted alone, or at its own angle.
-  for angle in [on_axes, own_angle].first_items(if on_axes == own_angle { 1 } else { 2 }) {
-    if angle == best_angle and best?.source is not some(:copied(_)) { continue }
-    stored = best?.stored else original
-    if possible_jogs(stored, rules.tolerance).is_empty() { break }
-    other = fit_at(alone, own_angle, angle, model, original, rules) else continue
-    if loses_a_jog(other.stored, stored, rules.tolerance) { (best, best_angle) = (other, angle) }
-  }
-
-  best
+  search.shed_jogs(edit best, empty, lone_angle)
+  take best.choice
 }
 
-fn fit_at(
-  layout: Layout,
-  own_angle: Angle,
-  shared_angle: Angle,
-  model: Building,
-  original: Building,
-  rules: Rules,
-) -> Choice? {
-  claim if result is some(choice) {
-    choice.stored.id == original.id and rules.allows(original, choice.stored)
+// Whether another angle could square more of the building's rings than the `square_rings` so far.
+fn Search.may_square_more(self, found: Found, square_rings: Int, angle: Angle) -> Bool {
+  if angle == found.shared_angle or square_rings == 1 + @model.courtyards.size { return false }
+
+  // Every run tries the building's own angle before it gives up on right angles.
+  has_given_up = square_rings == 0
+  not (has_given_up and angle == @own_angle)
+}
+
+// At a borrowed angle a building's walls slant, which can make a jog look too large to remove, and
+// a borrowed shape can fit where its own would be simplified further. So either gives way if a jog
+// goes at the angle that the building takes alone, or at its own.
+fn Search.shed_jogs(self, edit best: Found, empty: Layout, lone_angle: Angle) {
+  proved require @allows(best)
+
+  claim @allows(best)
+
+  tolerance = @rules.tolerance
+  angles = [lone_angle, @own_angle]
+  for angle in angles.first_items(if lone_angle == @own_angle { 1 } else { 2 }) {
+    if best.would_repeat_at(angle) { continue }
+    stored = best.choice?.stored else @original
+    if possible_jogs(stored, tolerance).is_empty() { return }
+    other = @run(empty, angle)
+    if other.choice is some(choice) and loses_a_jog(choice.stored, stored, tolerance) {
+      best = other
+    }
   }
+}
+
+// Whether a run in an empty tile at this angle would only find the same again.
+fn Found.would_repeat_at(self, angle: Angle) -> Bool {
+  angle == @shared_angle and @choice?.source is not some(:copied(_))
+}
+
+// Makes each attempt in turn, first as a copy and then with a shape of the building's own.
+fn Search.run(self, layout: Layout, shared_angle: Angle) -> Found {
+  claim @allows(result)
 
   for attempt in Attempt.all {
-    if attempt is :square and shared_angle == own_angle { continue }  // That was just tried.
-    frame =
-      Frame(attempt.grid, if attempt.shares_angle { shared_angle } else { own_angle }, layout.step)
-    shape = propose(model, frame, attempt.style, rules.tolerance) else continue
+    if attempt is :square and shared_angle == @own_angle { continue }  // That was just tried.
+    angle = if attempt.shares_angle { shared_angle } else { @own_angle }
+    frame = Frame(attempt.grid, angle, layout.step)
+    shape = propose(@model, frame, attempt.style, @rules.tolerance) else continue
     if can_be_copied(shape) {
-      wanted = Wanted(shape, frame, original.outline, rules.tolerance / frame.step)
-      found = layout.find_copy(wanted, original.id, stored => rules.allows(original, stored))
-      if found is not none { return found }
+      wanted = Wanted(shape, frame, @original.outline, @rules.tolerance / frame.step)
+      choice = layout.find_copy(wanted, @original.id, stored => @rules.allows(@original, stored))
+      if choice is not none { return Found { choice, shared_angle } }
     }
 
     pose = Pose { frame, anchor: shape.low }
-    stored = allowed(shape, pose, original, rules) else continue
-    return Choice { source: :own(shape), pose, method: attempt.style.method, stored }
+    stored = allowed(shape, pose, @original, @rules) else continue
+    own = Choice { source: :own(shape), pose, method: attempt.style.method, stored }
+    return Found { choice: own, shared_angle }
   }
 
-  none
+  Found { choice: none, shared_angle }
 }
 
 // Returns the street's angle if turning a building to it moves its ends by under half the
