@@ -57,21 +57,22 @@ pub fn add_among(edit layout: Layout, edit neighborhood: Neighborhood, index: Si
   (original, rules) = (neighborhood.survey.plots[index].tidy, neighborhood.rules)
   cheaper = match neighborhood.forms[index] {
     :changed(change) => layout.copy_for(change.choice, original, rules)
-    else => approximate(layout, original, rules)
+    :lone | :held | :undecided => approximate(layout, original, rules)
   }
 
   is_refused = take cheaper is some(choice) and not neighborhood.offer(index, choice)
 
-  // One that only keeps its walls for its neighbors' sake can still lose its light wells.
+  // The rules allowed a change, so it only keeps its walls for its neighbors' sake. It needn't be
+  // exact for that, and can still lose its light wells.
   if is_refused
-      and neighborhood.forms[index] is :exact
+      and neighborhood.forms[index] is :lone | :held
       and free_in_place(original, rules) is some(free) {
     _ = neighborhood.offer(index, free)
   }
 
   match neighborhood.forms[index] {
     :changed(change) => layout.push(change.choice)
-    :exact => {
+    :lone | :held => {
       choice = exactly(original, layout.step)
       proof same_corners_are_as_drawn(choice.stored, original)
       proof rotating_keeps_walls(choice.stored, original)

@@ -74,11 +74,11 @@ fn squared_finely(building: Building, tolerance: Distance) -> Building? {
 
 fn has_wide_seam(survey: Survey) -> Bool { 2 * survey.seam >= coarse_step(survey.tolerance) }
 
-// Whether a house is one of several that surround an exact one. A form that only just met the drawn
+// Whether a house is one of several that surround a held one. A form that only just met the drawn
 // walls would leave the others no way to, so they all go right through its corners.
 fn is_pinned(neighborhood: Neighborhood, index: Size) -> Bool {
   survey = neighborhood.survey
-  survey.neighbors[index].any(it => it.is_joined and neighborhood.forms[it.index] is :exact)
+  survey.neighbors[index].any(it => it.is_joined and neighborhood.forms[it.index] is :held)
     and not has_wide_seam(survey)
     and not survey.is_in_a_single_row(index)
 }
@@ -99,7 +99,7 @@ pub fn put_on_grid(
     })
 }
 
-// Returns whether the building could be given any form but the exact one.
+// Returns whether the building could be given a form that meets its neighbors.
 pub fn fit(edit neighborhood: Neighborhood, index: Size, terrace_angle: Angle) -> Bool {
   survey = neighborhood.survey
   tidy = survey.plots[index].tidy
@@ -335,8 +335,8 @@ fn ties_of(neighborhood: Neighborhood, model: Model, frame: Frame) -> Ties {
   partners = survey.neighbors[model.index].filter_map(neighbor => {
     if not neighbor.is_joined or neighborhood.forms[neighbor.index] is :undecided { return none }
     drawn = survey.walls_facing(neighbor.index, model.index)
-    is_exact = neighborhood.forms[neighbor.index] is :exact
-    Partner { drawn, stored: if is_exact { drawn } else { neighborhood.walls_of(neighbor.index) } }
+    is_held = neighborhood.forms[neighbor.index] is :held
+    Partner { drawn, stored: if is_held { drawn } else { neighborhood.walls_of(neighbor.index) } }
   })
 
   apart = survey.neighbors[model.index].filter_map(neighbor => {

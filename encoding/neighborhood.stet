@@ -12,7 +12,16 @@ import ./choice { Choice }
 import ./rules { Rules }
 import ./survey { Neighbor, Plot, Survey, needs_no_check }
 
-pub type Form = undecided | exact | changed(Change)
+// Which walls a building's neighbors have to reckon with.
+// - `undecided`: it's close to another building, and has yet to be fitted.
+// - `lone`: it's close to no other, so it's left as drawn until its tile is filled.
+// - `held`: its neighbors have to meet its drawn walls, since a path goes through it or it couldn't
+//   meet theirs.
+// - `changed`: it has a choice that suits its neighbors.
+//
+// None of them means that it's stored exactly. That's only settled in filling.stet, where a lone or
+// a held building may still be changed.
+pub type Form = undecided | lone | held | changed(Change)
 
 // Even a squared building can be as it was drawn, if its corners were on the grid already.
 pub data Change { choice: Choice, walls: WallSet, is_as_drawn: Bool }
@@ -27,12 +36,11 @@ pub type Neighborhood {
   // Any two that have forms stand as they were drawn, whether or not they're neighbors.
   claim all_stand_as_drawn(@forms, @survey)
 
-// A building that's close to no other starts as exact, since it needn't wait for a neighbor.
 pub fn Neighborhood.new(survey: Survey, rules: Rules) -> Neighborhood {
   claim identical(result.survey, survey) and identical(result.rules, rules)
 
   forms = List.filled_by(survey.plots.size, index => {
-    if survey.is_crowded(index) { Form.undecided } else { :exact }
+    if survey.is_crowded(index) { Form.undecided } else { :lone }
   })
 
   proof unchanged_forms_stand_as_drawn(forms, survey)
@@ -63,9 +71,9 @@ pub fn Neighborhood.partner_frames(self, index: Size) -> List<Frame> {
   })
 }
 
-// Any neighbor whose form doesn't suit the drawn walls loses it, and is undecided again. Those are
-// returned.
-pub fn Neighborhood.make_exact(edit self, index: Size) -> List<Size> {
+// Holds a building to its drawn walls. Any neighbor whose form doesn't suit those loses it, and is
+// undecided again. Those neighbors are returned.
+pub fn Neighborhood.hold(edit self, index: Size) -> List<Size> {
   claim identical(@survey, old @survey) and identical(@rules, old @rules)
 
   drawn = @survey.plots[index].walls
@@ -79,8 +87,8 @@ pub fn Neighborhood.make_exact(edit self, index: Size) -> List<Size> {
     }
   }
 
-  proof neighbors_are_enough(@forms, @survey, @rules, index, Form.exact)
-  @forms[index] = :exact
+  proof neighbors_are_enough(@forms, @survey, @rules, index, Form.held)
+  @forms[index] = :held
   undone
 }
 

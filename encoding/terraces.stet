@@ -37,12 +37,12 @@ pub fn fit_close_buildings(survey: Survey, rules: Rules) -> Neighborhood {
     if terrace.is_worth_squaring { in_terraces.extend(terrace.members) }
   }
 
-  // An arcade's neighbors have to know from the start that it's exact.
+  // An arcade's neighbors have to know from the start that its walls can't move.
   for index, plot in survey.plots {
     is_arcade = survey.is_crowded(index)
       and rules.footpaths.are_blocked_by(plot.tidy, plot.tidy, rules.tolerance)
       and approximate_alone(plot.tidy, rules) is none
-    if is_arcade { _ = neighborhood.make_exact(index) }
+    if is_arcade { _ = neighborhood.hold(index) }
   }
 
   // A house has to meet those that come before it, so the squarest go first. One that fails here
@@ -241,7 +241,7 @@ fn fit_the_rest(edit neighborhood: Neighborhood, bearings: [Bearing?], is_due: f
         continue
       }
 
-      waiting.append(neighborhood.make_exact(index))
+      waiting.append(neighborhood.hold(index))
     }
 
     for neighbor in neighborhood.survey.neighbors[index] {
