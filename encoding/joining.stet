@@ -72,14 +72,12 @@ fn squared_finely(building: Building, tolerance: Distance) -> Building? {
   shape.trace(building.id, Pose { frame, anchor: shape.low })
 }
 
-fn has_wide_seam(survey: Survey) -> Bool { 2 * survey.seam >= coarse_step(survey.tolerance) }
-
 // Whether a house is one of several that surround a held one. A form that only just met the drawn
 // walls would leave the others no way to, so they all go right through its corners.
 fn is_pinned(neighborhood: Neighborhood, index: Size) -> Bool {
   survey = neighborhood.survey
   survey.neighbors[index].any(it => it.is_joined and neighborhood.forms[it.index] is :held)
-    and not has_wide_seam(survey)
+    and not survey.seam_absorbs_rounding()
     and not survey.is_in_a_single_row(index)
 }
 
@@ -107,7 +105,7 @@ pub fn fit(edit neighborhood: Neighborhood, index: Size, terrace_angle: Angle) -
   shared = partner?.angle else terrace_angle
 
   // Walls on grids at different angles only meet if the seam is about as wide as a cell.
-  may_turn = partner is none or has_wide_seam(survey)
+  may_turn = partner is none or survey.seam_absorbs_rounding()
   nearby = angle_beside(shared, tidy, terrace_angle, survey.tolerance)
   var angles = List<Angle>()
   for angle in [nearby, terrace_angle, main_direction(tidy.outline) else terrace_angle] {
@@ -130,7 +128,7 @@ pub fn fit(edit neighborhood: Neighborhood, index: Size, terrace_angle: Angle) -
         :without_bends,
         :with_bends,
       ]))
-      or (survey.has_tight_seam() and offer_free(edit it, model, :exact, shared, [:at_junctions]))
+      or (survey.corners_matter and offer_free(edit it, model, :exact, shared, [:at_junctions]))
   })
 }
 

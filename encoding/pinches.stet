@@ -10,8 +10,7 @@ import ./survey { Neighbor, Plot }
 // apart from it.
 pub data Pinch { ours: Point, theirs: Point, center: Point }
 
-// Only a building that has some is listed. With a seam that's wider than the tolerance, two corners
-// that are apart are too far apart for one grid line to part them.
+// Only a building that has some is listed.
 pub fn find_pinches(
   plots: [Plot],
   neighbors: [List<Neighbor>],
@@ -19,7 +18,6 @@ pub fn find_pinches(
   tolerance: Distance,
 ) -> Map<Size, List<Pinch>> {
   var pinches = Map<Size, List<Pinch>>()
-  if seam > tolerance { return pinches }
   reach = seam + 2 * tolerance
   for index, plot in plots {
     for other in neighbors[index] {

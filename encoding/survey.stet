@@ -9,6 +9,7 @@ import ../geometry/rings { wall }
 import ../geometry/standing { come_together, standing_of }
 import ../geometry/wall_set { WallSet }
 import ./pinches { Pinch, find_pinches }
+import ./proposing { coarse_step }
 
 // `index` is a position in the caller's list. One that isn't joined is apart, and it's close if
 // the two could meet by moving within the tolerance.
@@ -34,6 +35,11 @@ fn Plot.new(drawn: Building, tolerance: Distance) -> Plot {
 pub type Survey {
   pub readonly seam: Distance,
   pub readonly tolerance: Distance,
+
+  // Whether it matters just where the corners of joined houses go. With a seam that's wider than
+  // the tolerance, they needn't meet at any one place, and no grid line is needed to part two
+  // corners.
+  pub readonly corners_matter: Bool,
   pub readonly plots: List<Plot>,
   pub readonly neighbors: List<List<Neighbor>>,
 
@@ -62,15 +68,16 @@ pub fn Survey.new(buildings: [Building], seam: Distance, tolerance: Distance) ->
   proof links_make_neighbors(links, neighbors, finder.entries, plots, seam)
   outers = outer_walls(plots)
   occupied = find_occupied(plots, outers, finder, seam)
-  pinches = find_pinches(plots, neighbors, seam, tolerance)
-  Survey { seam, tolerance, plots, neighbors, occupied, pinches, outers }
+  corners_matter = seam <= tolerance
+  pinches = if corners_matter { find_pinches(plots, neighbors, seam, tolerance) } else { Map() }
+  Survey { seam, tolerance, corners_matter, plots, neighbors, occupied, pinches, outers }
 }
 
 pub fn Survey.is_crowded(self, index: Size) -> Bool { @neighbors[index].any(it => it.is_close) }
 
-// With a seam that's wider than the tolerance, houses that are joined needn't meet at any one
-// place.
-pub fn Survey.has_tight_seam(self) -> Bool { @seam <= @tolerance }
+// Whether the seam is at least half a cell of the coarse grid, which is as far as rounding moves a
+// wall. Walls can then meet without sharing a grid line or a corner.
+pub fn Survey.seam_absorbs_rounding(self) -> Bool { 2 * @seam >= coarse_step(@tolerance) }
 
 // Returns the drawn walls of one building that another may have to follow. One that's outside it
 // would only be misled by a light well behind the party wall.

@@ -255,7 +255,7 @@ fn fit_the_rest(edit neighborhood: Neighborhood, bearings: [Bearing?], is_due: f
 fn make_way(edit neighborhood: Neighborhood, index: Size, bearings: [Bearing?]) -> List<Size> {
   survey = neighborhood.survey
   var undone = List<Size>()
-  if not survey.has_tight_seam() { return undone }
+  if not survey.corners_matter { return undone }
   is_single = survey.is_in_a_single_row(index)
   for neighbor in survey.neighbors[index] {
     if not neighbor.is_close or (is_single and bearings[neighbor.index]?.plan == :square) {
