@@ -11,6 +11,7 @@ import ./choice { Choice, Method, allowed }
 import ./copying { Pins, Recent, Wanted, centered_in }
 import ./fitting { angle_beside, approximate_alone }
 import ./jogs { loses_a_jog, possible_jogs }
+import ./junctions { shape_through_junctions }
 import ./meeting { Bends, shape_that_meets }
 import ./neighborhood { Neighborhood }
 import ./proposing { Style, coarse_step, propose, suits_its_grid }
@@ -114,9 +115,7 @@ pub fn fit(edit neighborhood: Neighborhood, index: Size, terrace_angle: Angle) -
 
   var recent = Recent {}
   with_a_model(edit neighborhood, index, (edit it, model) => {
-    if is_pinned(it, index) and offer_free(edit it, model, :exact, shared, [:at_junctions]) {
-      return true
-    }
+    if is_pinned(it, index) and offer_through_junctions(edit it, model) { return true }
 
     is_squared = [Grid.coarse, :fine].any(grid => {
       angles.any(angle => offer_aligned(edit it, model, :square, grid, angle, edit recent))
@@ -124,11 +123,8 @@ pub fn fit(edit neighborhood: Neighborhood, index: Size, terrace_angle: Angle) -
 
     // Only the exact grid can meet any wall, such as a drawn one or one at another angle.
     is_squared
-      or Grid.all.any(grid => offer_free(edit it, model, grid, shared, [
-        :without_bends,
-        :with_bends,
-      ]))
-      or (survey.corners_matter and offer_free(edit it, model, :exact, shared, [:at_junctions]))
+      or Grid.all.any(grid => offer_free(edit it, model, grid, shared))
+      or (survey.corners_matter and offer_through_junctions(edit it, model))
   })
 }
 
@@ -239,16 +235,10 @@ fn limits_for(survey: Survey, index: Size, frame: Frame) -> List<Limit> {
   limits
 }
 
-fn offer_free(
-  edit neighborhood: Neighborhood,
-  model: Model,
-  grid: Grid,
-  angle: Angle,
-  ways: [Bends],
-) -> Bool {
+fn offer_free(edit neighborhood: Neighborhood, model: Model, grid: Grid, angle: Angle) -> Bool {
   frame = Frame(grid, angle, coarse_step(neighborhood.rules.tolerance))
   var last: Shape? = none
-  for bends in ways {
+  for bends in Bends.all {
     ties = ties_of(neighborhood, model, frame)
     shape = shape_that_meets(model.building, ties, frame, bends) else continue
     if last == shape or not suits_its_grid(shape.outline, :free, grid) { continue }
@@ -257,6 +247,14 @@ fn offer_free(
   }
 
   false
+}
+
+// Junctions can be anywhere, so only the exact grid can go through them.
+fn offer_through_junctions(edit neighborhood: Neighborhood, model: Model) -> Bool {
+  frame = Frame(:exact, 0, 1)
+  ties = ties_of(neighborhood, model, frame)
+  shape = shape_through_junctions(model.building, ties, frame) else return false
+  offer(edit neighborhood, model, shape, frame, :free)
 }
 
 // `leeway` is how far a corner may move if a neighbor has yet to meet it. It's the tolerance for a

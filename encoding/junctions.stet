@@ -1,15 +1,30 @@
-// Proposes a ring that goes through each place where its neighbors meet. That takes more corners
+// Proposes a shape that goes through each place where its neighbors meet. That takes more corners
 // than following the nearest neighbor does, but works where three or four houses come together.
 
+import ../format/frame { Frame }
+import ../format/shape { Shape }
+import ../geometry/building { Building }
 import ../geometry/plane { Bounds, Point, Segment, dot }
 import ../geometry/rings { wall }
+import ./proposing { redrawn }
+import ./simplifying { mark_main_corners, simplified }
 import ./ties { Partner, Ties }
+
+pub fn shape_through_junctions(model: Building, ties: Ties, frame: Frame) -> Shape? {
+  slack = F64(ties.tolerance) / 3.0
+  redrawn(model, ring => {
+    corners = through_junctions(ring, mark_main_corners(ring, slack), ties)
+
+    // A wall that meets several others has little of the seam to spare.
+    simplified(frame.project(corners), min(slack, F64(ties.seam) / 4.0) / F64(frame.step))
+  })
+}
 
 // A corner of the ring, or a partner's corner that's along one of its walls.
 data Junction { point: Point, is_main: Bool }
 
 // A corner that's at no partner is only kept if it's main.
-pub fn through_junctions(ring: [Point], is_main: [Bool], ties: Ties) -> List<Point> {
+fn through_junctions(ring: [Point], is_main: [Bool], ties: Ties) -> List<Point> {
   var junctions = List<Junction>()
   for i, corner in ring {
     junctions.push(Junction { point: corner, is_main: is_main[i] })

@@ -1,42 +1,26 @@
 // Proposes a shape in free coordinates whose party walls follow the neighbors' stored ones.
 
-import ../format/frame { Frame, Spot }
-import ../format/shape { Ring, Shape, Yard }
+import ../format/frame { Frame }
+import ../format/shape { Ring, Shape }
 import ../geometry/building { Building }
 import ../geometry/plane { Point, Segment }
 import ../geometry/rings { wall }
 import ../geometry/spans { rounded_at }
-import ./junctions { through_junctions }
-import ./simplifying { main_corners, simplified }
+import ./proposing { redrawn }
+import ./simplifying { mark_main_corners, simplified }
 import ./ties { Ties }
 
 // A neighbor that ends partway along a wall may have turned or moved. The wall can follow it with a
-// bend there, at the cost of a corner. See junctions.stet for the third way.
-pub type Bends = without_bends | with_bends | at_junctions
+// bend there, at the cost of a corner.
+pub type Bends = without_bends | with_bends
 
 pub fn shape_that_meets(model: Building, ties: Ties, frame: Frame, bends: Bends) -> Shape? {
-  var courtyards = List<Yard>()
-  for yard in model.courtyards {
-    ring = try ring_that_meets(yard.outline, ties, frame, bends)
-    courtyards.push(Yard { ring, is_important: yard.is_important })
-  }
-
-  Shape(try ring_that_meets(model.outline, ties, frame, bends), courtyards)
+  redrawn(model, ring => ring_that_meets(ring, ties, frame, bends))
 }
 
 fn ring_that_meets(ring: [Point], ties: Ties, frame: Frame, bends: Bends) -> Ring? {
   slack = F64(ties.tolerance) / if frame.grid is :fine { 4.0 } else { 3.0 }
-  var is_main = List.filled(ring.size, false)
-  for i in main_corners(ring.map(it => Spot { u: F64(it.x), v: F64(it.y) }), slack) {
-    is_main[i] = true
-  }
-
-  // A wall that meets several others has little of the seam to spare.
-  if bends is :at_junctions {
-    spots = frame.project(through_junctions(ring, is_main, ties))
-    return simplified(spots, min(slack, F64(ties.seam) / 4.0) / F64(frame.step))
-  }
-
+  is_main = mark_main_corners(ring, slack)
   var corners = List<Point>()
   for i, corner in ring {
     if ties.target_of(corner) is some(target) {

@@ -2,6 +2,7 @@
 
 import ../format/frame { Cell, Spot, snapped }
 import ../format/shape { Ring, from_lowest }
+import ../geometry/plane { Point }
 
 // Simplifying a stretch can take the square of its length, so a long ring is done in pieces.
 const longest_stretch = 256
@@ -40,6 +41,16 @@ pub fn main_corners(ring: [Spot], slack: F64) -> List<Int> {
   }
 
   kept
+}
+
+// Says of each corner of a ring on the map whether it's one of the main ones.
+pub fn mark_main_corners(ring: [Point], slack: F64) -> List<Bool> {
+  var is_main = List.filled(ring.size, false)
+  for i in main_corners(ring.map(it => Spot { u: F64(it.x), v: F64(it.y) }), slack) {
+    is_main[i] = true
+  }
+
+  is_main
 }
 
 // Returns the corner that's furthest from a wall between the stretch's ends, if it's beyond
