@@ -177,9 +177,8 @@ fn offer_shared(
   pins = pins_of(neighborhood.survey, model.index, frame)
   wanted = Wanted(own, frame, model.building.outline, tolerance / frame.step, pins)
 
-  // The next house has to be able to meet it, so it can't take all of the tolerance.
   is_copy = recent.any_fits(wanted, shape => {
-    offer(edit neighborhood, model, shape, frame, method, leeway: 4 * tolerance / 5)
+    offer(edit neighborhood, model, shape, frame, method, :borrowed)
   })
 
   if is_copy { return true }
@@ -257,33 +256,33 @@ fn offer_through_junctions(edit neighborhood: Neighborhood, model: Model) -> Boo
   offer(edit neighborhood, model, shape, frame, :free)
 }
 
-// `leeway` is how far a corner may move if a neighbor has yet to meet it. It's the tolerance for a
-// squared form unless it's given, and a free one has followed its neighbors wherever they went.
+// Whether a shape was proposed for this house, or for an earlier one.
+type Origin = own | borrowed
+
 fn offer(
   edit neighborhood: Neighborhood,
   model: Model,
   shape: Shape,
   frame: Frame,
   method: Method,
-  leeway: Distance? = none,
+  origin: Origin = :own,
 ) -> Bool {
   pose = Pose { frame, anchor: shape.low }
   original = neighborhood.survey.plots[model.index].tidy
   stored = allowed(shape, pose, original, neighborhood.rules) else return false
-  if (method is :squared or leeway is not none)
-      and strands_a_neighbor(
-        neighborhood,
-        model,
-        stored,
-        leeway else neighborhood.rules.tolerance,
-      ) {
-    return false
-  }
+
+  // A free shape of its own has followed its neighbors wherever they went. Any other has to leave
+  // the next house a way to meet it, and a borrowed one can't take all of the tolerance.
+  has_followed = method is :free and origin is :own
+  tolerance = neighborhood.rules.tolerance
+  leeway = if origin is :borrowed { 4 * tolerance / 5 } else { tolerance }
+  if not has_followed and strands_a_neighbor(neighborhood, model, stored, leeway) { return false }
 
   neighborhood.offer(model.index, Choice { source: :own(shape), pose, method, stored })
 }
 
-// Whether a form would leave a joined neighbor that's undecided with no way to meet it.
+// Whether a form would leave a joined neighbor that's undecided with no way to meet it. A corner
+// that one is waiting at may move by `leeway`.
 fn strands_a_neighbor(
   neighborhood: Neighborhood,
   model: Model,
@@ -356,8 +355,7 @@ fn ties_of(neighborhood: Neighborhood, model: Model, frame: Frame) -> Ties {
 // Whether a wall would cover a footpath, or close the gap to a neighbor.
 fn is_in_the_way(neighborhood: Neighborhood, index: Size, wall: Segment) -> Bool {
   survey = neighborhood.survey
-  sliver = Building { id: 0, outline: [wall.from, wall.to] }
-  neighborhood.rules.footpaths.are_blocked_by(sliver, survey.plots[index].tidy, survey.tolerance)
+  neighborhood.rules.footpaths.are_blocked_by_wall(wall, survey.plots[index].tidy, survey.tolerance)
     or survey.neighbors[index].any(neighbor => {
       not neighbor.is_joined and neighborhood.walls_of(neighbor.index).cover(survey.seam, wall)
     })

@@ -205,6 +205,18 @@ pub fn Footpaths.are_blocked_by(
   covered.any(stretch => not stretch.stays_open(ground, drawn_ground, tolerance))
 }
 
+// The same for one wall of a changed building, so that a proposal can tell which wall to move.
+pub fn Footpaths.are_blocked_by_wall(
+  self,
+  wall: Segment,
+  drawn: Building,
+  tolerance: Distance,
+) -> Bool {
+  // A ring that runs along the wall and back encloses nothing, so its ground is just the wall.
+  // Judging it as a building lets the wall off by the same doors as the whole building will be.
+  @are_blocked_by(Building { id: drawn.id, outline: [wall.from, wall.to] }, drawn, tolerance)
+}
+
 fn Stretch.stays_open(self, changed: Footprint, drawn: Footprint, tolerance: Distance) -> Bool {
   claim if result { @is_left_open(changed.building, drawn.building, tolerance) }
 

@@ -1,5 +1,5 @@
 import random
-import ../tests/drawing { at, dotted, rectangle, ring, turned }
+import ../tests/drawing { at, dotted, rectangle, ring, segment, turned }
 import ../tests/plain
 import ./building { Courtyard }
 
@@ -89,4 +89,12 @@ test "a house is only compared with the paths near it, at any angle and length" 
   }
 
   expect compared <= 50 * 12
+}
+
+test "one wall blocks a path that it crosses, unless that's by its building's door" {
+  house = Building { id: 1, outline: rectangle(0, 0, 800, 1200) }
+  paths = Footpaths([Footpath { points: ring([400, -400, 400, 0]), width: 100 }])
+  expect not paths.are_blocked_by_wall(segment(0, -20, 800, -20), house, 50)
+  expect paths.are_blocked_by_wall(segment(0, -200, 800, -200), house, 50)
+  expect not paths.are_blocked_by_wall(segment(0, -200, 300, -200), house, 50)
 }
