@@ -13,8 +13,8 @@ import ./encoding/layout { Layout }
 import ./encoding/neighborhood { Neighborhood, forms_stand_as_drawn }
 import ./encoding/promises { stands_for, tidying_changes_nothing }
 import ./encoding/rules { Rules }
+import ./encoding/stages
 import ./encoding/survey { Survey }
-import ./encoding/terraces
 import ./encoding/tiling { Site, joined }
 import ./format/damage
 import ./format/tile
@@ -122,7 +122,7 @@ pub fn encode(buildings: [Building], paths: [Footpath], options: Options = Optio
   }
 
   var neighbors = if drawn_map is some(it) {
-    some(terraces.fit_close_buildings(it, rules))
+    some(stages.fit_close_buildings(it, rules))
   } else {
     none
   }

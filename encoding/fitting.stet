@@ -1,12 +1,11 @@
 // Searches for the way to store one building in a tile. It tries the cheapest way first, and takes
 // the first that the rules allow.
 
-import math { pi }
-import ../format/frame { Angle, Frame, Grid, angle_count }
+import ../format/frame { Angle, Frame, Grid }
 import ../format/shape { Pose }
-import ../format/tile { can_be_copied, turn_between }
+import ../format/tile { can_be_copied }
 import ../geometry/building { Building }
-import ../geometry/plane { Bounds, Distance }
+import ./bearings { angle_beside }
 import ./choice { Choice, allowed }
 import ./copying { Wanted }
 import ./jogs { loses_a_jog, possible_jogs }
@@ -139,12 +138,4 @@ fn Search.run(self, layout: Layout, shared_angle: Angle) -> Found {
   }
 
   Found { choice: none, shared_angle }
-}
-
-// Returns the street's angle if turning a building to it moves its ends by under half the
-// tolerance, and otherwise the building's own.
-pub fn angle_beside(street: Angle, original: Building, own: Angle, tolerance: Distance) -> Angle {
-  length = Bounds.around(original.outline).longer_side()
-  radians = F64(turn_between(street, own).abs()) * (pi / 2.0 / F64(angle_count))
-  if radians * F64(length) < F64(tolerance) { street } else { own }
 }

@@ -7,9 +7,10 @@ import ../geometry/building { Building }
 import ../geometry/plane { Bounds, Distance, Point, Reach, Segment }
 import ../geometry/wall_set { WallSet }
 import ./aligning { Aligner, Limit, Match, targets_for }
+import ./bearings { angle_beside }
 import ./choice { Choice, Method, allowed }
 import ./copying { Pins, Recent, Wanted, centered_in }
-import ./fitting { angle_beside, approximate_alone }
+import ./fitting { approximate_alone }
 import ./jogs { loses_a_jog, possible_jogs }
 import ./junctions { shape_through_junctions }
 import ./meeting { Bends, shape_that_meets }
