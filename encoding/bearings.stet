@@ -13,7 +13,8 @@ import ./survey { Survey }
 // A leaning outline may still be squared, but that takes much of the tolerance.
 pub type Squareness = square | leaning | crooked
 
-pub data Bearing { angle: Angle, squareness: Squareness }
+// One that `shares_a_grid` is in a terrace that's worth squaring.
+pub data Bearing { angle: Angle, squareness: Squareness, shares_a_grid: Bool = false }
 
 pub fn bearing_of(survey: Survey, index: Size) -> Bearing? {
   building = survey.plots[index].tidy

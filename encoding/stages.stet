@@ -1,8 +1,8 @@
-// Chooses how each building is stored when a seam is set.
+// Gives a form to each building that's close to another, when a seam is set.
 //
-// Buildings that are close to another get their forms first, with no regard to tiles. Frames share
-// the map's origin, so houses that are fitted at one angle meet on the same grid lines. Each tile
-// then looks for copies among those forms, and fits its other buildings as it would with no seam.
+// This comes first, with no regard to tiles. Frames share the map's origin, so houses that are
+// fitted at one angle meet on the same grid lines. Each tile then looks for copies among those
+// forms, and fits its other buildings as it would with no seam.
 
 import ../format/frame { Frame, Grid }
 import ./bearings { Bearing, Squareness }
@@ -15,74 +15,86 @@ import ./squaring { has_cut_corner }
 import ./survey { Survey }
 import ./terraces { Terraces, find_terraces }
 
+// A house has to meet those that were fitted before it, and may lose its right angles to do so. So
+// the stages go from the walls that can't move at all to those that have the least to lose. Each
+// takes only the buildings that are still undecided.
 pub fn fit_close_buildings(survey: Survey, rules: Rules) -> Neighborhood {
   claim identical(result.survey, survey) and identical(result.rules, rules)
 
-  var neighborhood = Neighborhood(survey, rules)
-  Terraces { bearings, on_grids } = find_terraces(survey)
+  terraces = find_terraces(survey)
+  var neighborhood = Neighborhood(survey, rules), recent = Recent {}
+  hold_arcades(edit neighborhood)
+  square_terraces(edit neighborhood, terraces, edit recent)
+  square_other_houses(edit neighborhood, terraces.bearings)
+  line_up_terraces(edit neighborhood, terraces, edit recent)
+  fit_one_by_one(edit neighborhood, terraces.bearings, _ => true)
+  neighborhood
+}
 
-  // An arcade's neighbors have to know from the start that its walls can't move.
+// An arcade has a path through it, so the rules allow it no change.
+fn hold_arcades(edit neighborhood: Neighborhood) {
+  (survey, rules) = (neighborhood.survey, neighborhood.rules)
   for index, plot in survey.plots {
     is_arcade = survey.is_crowded(index)
       and rules.footpaths.are_blocked_by(plot.tidy, plot.tidy, rules.tolerance)
       and approximate_alone(plot.tidy, rules) is none
     if is_arcade { _ = neighborhood.hold(index) }
   }
+}
 
-  // A house has to meet those that come before it, so the squarest go first. One that fails here
-  // parts two terraces, which are then free to have different angles.
-  var recent = Recent {}
+// Squares houses on their terrace's grid, the squarest first. One that fails here parts two
+// terraces, which are then free to have different angles.
+fn square_terraces(edit neighborhood: Neighborhood, terraces: Terraces, edit recent: Recent) {
   for squareness in [Squareness.square, :leaning] {
-    for index in on_grids {
-      if bearings[index] is some(bearing) and bearing.squareness == squareness {
-        _ = joining.put_on_grid(
-          edit neighborhood,
-          index,
-          :square,
-          :coarse,
-          bearing.angle,
-          edit recent,
-        )
+    for index in terraces.on_grids {
+      if terraces.bearings[index] is some(it) and it.squareness == squareness {
+        _ = joining.put_on_grid(edit neighborhood, index, :square, :coarse, it.angle, edit recent)
       }
     }
   }
-
-  var are_squarable = List.filled_by(survey.plots.size, index => {
-    neighborhood.forms[index] is :undecided
-      and bearings[index]?.squareness is some(:square | :leaning)
-      and approximate_alone(survey.plots[index].tidy, rules)?.method == :squared
-  })
-
-  // To square a cut corner now, a house would have to leave the grid that joins it to its row.
-  // Left free on that grid, it still has the right angles that were drawn.
-  for index in on_grids {
-    if are_squarable[index] and is_cut_in_a_row(survey, index, bearings) {
-      are_squarable[index] = false
-    }
-  }
-
-  fit_the_rest(edit neighborhood, bearings, index => are_squarable[index])
-  for index in on_grids {
-    angle = bearings[index]?.angle else continue
-    _ = [Grid.coarse, :fine].any(grid => {
-      joining.put_on_grid(edit neighborhood, index, :lined_up, grid, angle, edit recent)
-    })
-  }
-
-  fit_the_rest(edit neighborhood, bearings, _ => true)
-  neighborhood
 }
 
-fn is_cut_in_a_row(survey: Survey, index: Size, bearings: [Bearing?]) -> Bool {
-  angle = bearings[index]?.angle else return false
-  spots = Frame(:coarse, angle, 1).project(survey.plots[index].tidy.outline)
+// Fits the other houses that have right angles to lose, before a crooked neighbor can take them.
+fn square_other_houses(edit neighborhood: Neighborhood, bearings: [Bearing?]) {
+  are_due = List.filled_by(bearings.size, index => {
+    neighborhood.forms[index] is :undecided
+      and bearings[index] is some(bearing)
+      and would_be_squared(neighborhood, index, bearing)
+      and not is_cut_in_a_row(neighborhood.survey, index, bearing)
+  })
+
+  fit_one_by_one(edit neighborhood, bearings, index => are_due[index])
+}
+
+fn would_be_squared(neighborhood: Neighborhood, index: Size, bearing: Bearing) -> Bool {
+  tidy = neighborhood.survey.plots[index].tidy
+  bearing.squareness is not :crooked
+    and approximate_alone(tidy, neighborhood.rules)?.method == :squared
+}
+
+// To square such a cut corner, a house would have to leave the grid that joins it to its row. Lined
+// up on that grid, it still has the right angles that were drawn.
+fn is_cut_in_a_row(survey: Survey, index: Size, bearing: Bearing) -> Bool {
+  if not bearing.shares_a_grid { return false }
+  spots = Frame(:coarse, bearing.angle, 1).project(survey.plots[index].tidy.outline)
   has_cut_corner(spots, F64(survey.tolerance))
     and survey.is_in_a_single_row(index)
     and survey.neighbors[index].any(it => it.is_joined)
 }
 
-// Goes from neighbor to neighbor, so that each building can take the frame of the one before.
-fn fit_the_rest(edit neighborhood: Neighborhood, bearings: [Bearing?], is_due: fn(Size) -> Bool) {
+// Puts the party walls of a terrace's crooked houses on its grid lines.
+fn line_up_terraces(edit neighborhood: Neighborhood, terraces: Terraces, edit recent: Recent) {
+  for index in terraces.on_grids {
+    angle = terraces.bearings[index]?.angle else continue
+    _ = [Grid.coarse, :fine].any(grid => {
+      joining.put_on_grid(edit neighborhood, index, :lined_up, grid, angle, edit recent)
+    })
+  }
+}
+
+// Goes from neighbor to neighbor, so that each building can take the frame of the one before. One
+// that can't meet its neighbors is held, and they're fitted again to meet it.
+fn fit_one_by_one(edit neighborhood: Neighborhood, bearings: [Bearing?], is_due: fn(Size) -> Bool) {
   var waiting = List<Size>()
   for index, form in neighborhood.forms {
     if form is :undecided and is_due(index) { waiting.push(index) }

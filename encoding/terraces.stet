@@ -11,7 +11,7 @@ pub data Terraces {
   // a terrace all have its angle.
   bearings: List<Bearing?>,
 
-  // The members of the terraces that are worth squaring, in the order that they're to be fitted.
+  // The buildings that share a grid, in the order that they're to be fitted.
   on_grids: List<Size>,
 }
 
@@ -24,7 +24,10 @@ pub fn find_terraces(survey: Survey) -> Terraces {
   for first in 0..survey.plots.size {
     terrace = terrace_from(first, survey, bearings, edit is_taken) else continue
     for index in terrace.members {
-      if edit bearings[index] is some(bearing) { bearing.angle = terrace.angle }
+      if edit bearings[index] is some(bearing) {
+        bearing.angle = terrace.angle
+        bearing.shares_a_grid = terrace.is_worth_squaring
+      }
     }
 
     if terrace.is_worth_squaring { on_grids.extend(terrace.members) }
