@@ -3,7 +3,6 @@
 import math { pi }
 import ../format/frame { Angle, Frame, angle_count }
 import ../format/tile { turn_between }
-import ../geometry/building { Building }
 import ../geometry/plane { Bounds, Distance, Point, Segment }
 import ../geometry/rings { wall }
 import ./smoothing { without_stairs }
@@ -58,9 +57,9 @@ pub fn sway(box: Bounds, turn: F64) -> F64 {
   turn.abs() * (pi / 2.0 / F64(angle_count)) * F64(box.longer_side()) / 2.0
 }
 
-// Returns the street's angle if turning a building to it moves its ends by under half the
-// tolerance, and otherwise the building's own.
-pub fn angle_beside(street: Angle, original: Building, own: Angle, tolerance: Distance) -> Angle {
-  moved = sway(Bounds.around(original.outline), F64(turn_between(street, own)))
+// Returns the street's angle if turning the building in a box to it moves its ends by under half
+// the tolerance, and otherwise the building's own.
+pub fn angle_beside(street: Angle, box: Bounds, own: Angle, tolerance: Distance) -> Angle {
+  moved = sway(box, F64(turn_between(street, own)))
   if moved < F64(tolerance) / 2.0 { street } else { own }
 }

@@ -5,6 +5,7 @@ import ../format/frame { Angle, Frame, Grid }
 import ../format/shape { Pose }
 import ../format/tile { can_be_copied }
 import ../geometry/building { Building }
+import ../geometry/plane { Bounds }
 import ./bearings { angle_beside }
 import ./choice { Choice, allowed }
 import ./copying { Wanted }
@@ -65,11 +66,12 @@ fn fit(layout: Layout, model: Building, original: Building, rules: Rules) -> Cho
 
   own_angle = main_direction(model.outline) else layout.street
   search = Search { model, original, rules, own_angle }
-  var best = search.run(layout, angle_beside(layout.street, original, own_angle, rules.tolerance))
+  box = Bounds.around(original.outline)
+  var best = search.run(layout, angle_beside(layout.street, box, own_angle, rules.tolerance))
 
   // An empty tile's street runs along the map's axes.
   empty = Layout(rules.tolerance)
-  lone_angle = angle_beside(empty.street, original, own_angle, rules.tolerance)
+  lone_angle = angle_beside(empty.street, box, own_angle, rules.tolerance)
 
   square_rings = layout.count_square_rings(best.choice)
   if search.may_square_more(best, square_rings, lone_angle) {

@@ -108,7 +108,7 @@ pub fn fit(edit neighborhood: Neighborhood, index: Size, terrace_angle: Angle) -
 
   // Walls on grids at different angles only meet if the seam is about as wide as a cell.
   may_turn = partner is none or survey.seam_absorbs_rounding()
-  nearby = angle_beside(shared, tidy, terrace_angle, survey.tolerance)
+  nearby = angle_beside(shared, survey.plots[index].walls.bounds, terrace_angle, survey.tolerance)
   var angles = List<Angle>()
   for angle in [nearby, terrace_angle, main_direction(tidy.outline) else terrace_angle] {
     if angle == shared or may_turn { _ = angles.push_unique(angle) }

@@ -55,7 +55,7 @@ const most_coarse_walls = 10
 
 // A curve never takes the coarse grid. Anything else that's lined up has to, since that's where its
 // terrace's grid lines are.
-pub fn suits_its_grid(outline: [Cell], style: Style, grid: Grid) -> Bool {
+pub inline fn suits_its_grid(outline: [Cell], style: Style, grid: Grid) -> Bool {
   free_walls = match style {
     :square => 0
     :free => outline.size
