@@ -1,13 +1,17 @@
 # walkmap
 
-A Stet package that stores building outlines for an offline city map, in about 7 bytes a building, identifier included.
+This Stet package stores the building outlines of an offline city map, in about 7 bytes a building, identifier included. You give it buildings and footpaths, and it returns small tiles. A phone can read each tile alone, and decode only the buildings that are in view.
 
-It finds each outline's main direction, squares nearly right angles, removes tiny jogs, and writes a street angle and alternating wall lengths. Walls that were traced from pixels are straightened first. A similar neighbor becomes a shifted or mirrored copy, unless that would cost it its right angles, and a round tower or an irregular landmark gets free coordinates. A change that exceeds the tolerance or covers a footpath is rejected, and if no change is allowed, the building is stored exactly as it was drawn. The result is small tiles, each of which can be read alone.
+It saves space by moving walls a little, within a *tolerance* that you choose. Nearly right angles are *squared* and tiny jogs are removed, so that a house is just a street angle and some wall lengths. A similar neighbor becomes a shifted or mirrored *copy*, and a round tower or an irregular landmark gets *free* coordinates. If no change is allowed, a building is *exact*, which means that it's stored as it was drawn and takes more bytes.
 
-A path may lead to a door. Its first or last point is a door of a building if it's within the tolerance of one of the drawn walls, a courtyard's included, and the drawn building touches or covers the path's round end there. That building may then cover that path's ground within the tolerance plus the path's width of the door, so it's squared or copied as its neighbors are.
+## Getting started
+Run these commands in the folder that holds this package, here called walkmap. They create a program and add the package to it.
 
-## Using it
-Add it to your project with `stet add DIR local/walkmap`. Coordinates are `i32`s on a flat map, so project latitude and longitude first. The default options suit centimeters.
+    stet new my_map tool empty
+    cd my_map
+    stet add ../walkmap local/walkmap
+
+Put the code below in src/main.stet, and run it with `stet run`. It stores two houses, decodes a view of the second, and prints `102 has 4 corners`.
 
 ```stet
 import local/walkmap { Bounds, Building, Footpath, Options, Point }
@@ -27,38 +31,87 @@ fn main() {
   view = Bounds.between(at(1500, 0), at(5000, 5000))
   for tile in tiles {
     for house in walkmap.decode_view(tile.bytes, view) {
-      Console.print("{house.id} has {house.outline.size} corners")  // 102 has 4 corners
+      Console.print("{house.id} has {house.outline.size} corners")
     }
   }
 }
 ```
 
-| Call | What it does |
-|-|-|
-| `encode(buildings, paths, options)` | Returns the tiles. Each has its `bytes`, its `bounds`, and `contents` that say how each building was stored. It fails with `BadBuilding` if one has a flaw. |
-| `find_flaw(building)` | Says why `encode` would refuse a building, so that you can mend it or leave it out. |
-| `bounds_of(bytes)` | Returns the box around a tile's buildings. Keep these, and load only the tiles that meet the view. |
-| `decode_view(bytes, view)` | Returns the buildings whose bounds meet the view. It reads the whole tile's numbers, but works out corners only near the view. |
-| `decode(bytes)` | Returns all of a tile's buildings. Like the two above, it fails with `Damaged` on bad bytes. |
+Coordinates are `i32`s on a flat map, so project latitude and longitude first. The default options suit centimeters, and so do the sizes on this page.
 
-| Option | Default | Meaning |
-|-|-|-|
-| `tolerance` | 50 | How far any point of a wall may move, up to 1,000,000. |
-| `small_courtyard_area` | 100,000 (10 m²) | A courtyard up to this area may be filled in, unless it has `is_important: true` or a footpath in it, or a seam is set and it has a building in it. A house next door doesn't count, so one against a party wall is filled in. With this, the light well width and the tolerance at 0, nothing is lost. |
-| `light_well_width` | 0 | A courtyard of any area is filled in if, as drawn, all of it fits between two parallel lines this far apart, up to 1,000,000. The lines may run in any direction, exactly this width counts, and a bent courtyard is measured as a whole. So 150 fills a well of 1 by 20 m, and keeps a patio of 4 by 4 m. It has the same exceptions as the area, and a building that's stored exactly keeps all of its courtyards. |
-| `buildings_per_tile` | 256 | The most in one tile, up to 4,096. |
-| `seam` | unset | How close two walls have to be to count as one, up to 1,000,000. See Choosing a seam, below. |
+## What you can rely on
+**These are proved** of the tiles that `encode` returns:
+- Every building comes back once, under its identifier, and no outline crosses itself.
+- No wall moves by more than the tolerance. A small or narrow courtyard may be filled in, but never one that you marked as important.
+- A building that was changed covers no footpath, except by its own door.
+- If you set a *seam*, which is how close two walls have to be to count as one, houses that were joined stay joined, and those that were apart stay apart.
+- A view gets exactly those of a tile's buildings whose bounds meet it.
 
-The format is described at the top of tile.stet, shape.stet and numbers.stet in format/. NOTES.md has the finer rules.
+These hold because every call of `encode` checks each change and reads each tile back. It's also proved that no bytes can make the decoder panic or hang, short of running out of memory.
+
+**It's only tested** that tiles are small, that buildings stay recognizable, that `encode` finishes without a panic and in good time, and that the checksum catches damage. The package has been tried on made-up towns, and not on a real city's data. The last section of this page has the details.
 
 ## Before you ship a map
 - **Check where a tile came from,** if your app downloads it, as by a signature. Tiles are trusted, and the checksum is only for accidents. A forged tile can fill the phone's memory, since it can decode to about 1,400 times its size. Its outlines can also cross themselves, or lie outside its bounds, where a view may miss them.
-- **Choose a seam,** if your houses stand wall to wall, close together or in each other's courtyards. With none, each building is fitted alone, so a shared wall can open or overlap by up to twice the tolerance, a narrow gap can close, and a filled courtyard can hide a building.
+- **Choose a seam,** if your houses stand wall to wall, close together or in each other's courtyards. With none, each building is fitted alone, so a shared wall can open or overlap by up to twice the tolerance, a narrow gap can close, and a filled courtyard can hide a building. Choosing a seam, below, says how.
+
+These limits may also show in your map:
+- A path of width 0, the default, can miss its door and make the house exact, so give it a width of at least 2.
+- A wide path that reaches its door at a shallow angle can make the house exact, so have it meet the wall at 30 degrees or more.
+- A sidewalk within about 3 cm of a wall can make the house exact too, so draw it a little narrower or further away.
+- Houses that overlap by a little more than the seam can come back with an alley between them, so make the seam at least as wide as the overlap.
+- A round bay up to about 4 m wide comes back as a box, unless you lower the tolerance.
+- With a seam, many buildings on one footprint are slow (2,000 take about 7 s), so pass each footprint only once.
+
+## Calls and options
+| Call | What it does |
+|-|-|
+| `encode(buildings, paths, options)` | It returns the tiles. Each has its `bytes`, its `bounds`, and `contents` that say how each building was stored. It fails with `BadBuilding` if one has a flaw. |
+| `find_flaw(building)` | It says why `encode` would refuse a building, so that you can mend it or leave it out. |
+| `bounds_of(bytes)` | It returns the box around a tile's buildings. Keep these, and load only the tiles that meet the view. |
+| `decode_view(bytes, view)` | It returns the buildings whose bounds meet the view. It reads the whole tile's numbers, but works out corners only near the view. |
+| `decode(bytes)` | It returns all of a tile's buildings. Like the two above, it fails with `Damaged` on bad bytes. |
+
+| Option | Default | Meaning |
+|-|-|-|
+| `tolerance` | 50 | This is how far any point of a wall may move, up to 1,000,000. |
+| `small_courtyard_area` | 100,000 (10 m²) | A courtyard up to this area may be filled in, unless it has `is_important: true` or a footpath in it, or a seam is set and it has a building in it. A house next door doesn't count, so one against a party wall is filled in. With this, the light well width and the tolerance at 0, nothing is lost. |
+| `light_well_width` | 0 | A courtyard of any area is filled in if, as drawn, all of it fits between two parallel lines this far apart, up to 1,000,000. The lines may run in any direction, exactly this width counts, and a bent courtyard is measured as a whole. So 150 fills a well of 1 by 20 m, and keeps a patio of 4 by 4 m. It has the same exceptions as the area, and a building that's stored exactly keeps all of its courtyards. |
+| `buildings_per_tile` | 256 | This is the most in one tile, up to 4,096. |
+| `seam` | unset | This is how close two walls have to be to count as one, up to 1,000,000. See Choosing a seam, below. |
+
+The format is described at the top of tile.stet, shape.stet and numbers.stet in format/. NOTES.md has the finer rules.
+
+## Paths to doors
+A building may cover the very end of a path that leads to its door, so it's squared or copied as its neighbors are. A path's first or last point is a door if it's within the tolerance of one of the building's drawn walls, a courtyard's included, and the drawn building touches or covers the path's round end there. That building may then cover that path's ground within the tolerance plus the path's width of the door.
 
 ## Choosing a seam
 The seam is how close two walls have to be to count as one, as in `Options { seam: 2 }`. Two buildings are *joined* if their walls come within it, *apart* if they don't, and *overlap* if one's wall goes further than that under the other's roof. With a seam, those that were apart come back apart, and those that were joined come back joined all along their party wall, whichever tiles they're in. Nothing is promised between two that overlap. The format and the phone's calls are the same.
 
 Make it a little more than the error between two drawings of one wall, and less than your narrowest real gap. In centimeters, that's 2 if houses share corners, and 20 for a rough survey. If it's too small, walls that should be one count as apart or overlapping. If it's too large, real gaps count as party walls, and may close. Under 2 it leaves no room for rounding, which costs bytes and time.
+
+On a town's mix of buildings or a straight row, a seam like 2 or 20 adds at most half to the bytes, and at most triples the time. A few kinds of row cost more, and so do other maps and seams, as the next section shows.
+
+A terrace is still squared and copied, and its crooked houses share a shape. A crescent takes free coordinates, and so does a house that has to meet an exact neighbor or one at another angle. The time grows with the number of buildings that are within the seam of each other, so keep it well under a house's width. Encoding also holds about 700 bytes more for each building.
+
+## Size and speed
+Run these in the package's own folder to see the demo and the benchmark.
+
+    stet build demo/main.stet -o tmp/demo && tmp/demo > tmp/town.svg
+    stet build bench/main.stet -o tmp/bench && tmp/bench
+
+The demo draws one view of a made-up town, with each building colored by how it was stored. The benchmark uses a made-up city of a million buildings and six million corners. A real city's sizes will differ.
+
+| Tolerance | 0 | 25 cm | 50 cm | 1 m |
+|-|-|-|-|-|
+| Bytes a building | 18.8 | 8.3 | 7.0 | 5.5 |
+
+A path to every building's door adds nothing to the 7.0 bytes, and makes encoding take nearly twice as long.
+
+On one core of a server, encoding that city takes 5 to 8 s. Decoding all of it takes 0.25 to 0.5 s, and a view of 200 by 400 m about 0.2 ms.
+
+### What a seam costs
+This table compares each map with the same one without a seam.
 
 | Map | Seam | Bytes, against no seam | Time to encode |
 |-|-|-|-|
@@ -73,7 +126,7 @@ Make it a little more than the error between two drawings of one wall, and less 
 | Only a slanting row of uneven depths | 0 | 4.8 times | 30 times |
 | The made-up city | 10,000 | 1.3 times | 20 times |
 
-On a town's mix of buildings or a straight row, a seam like 2 or 20 adds at most half to the bytes, and at most triples the time. These kinds of straight row can't keep those limits. The sizes are for the default tolerance, and the costs are the worst that were measured.
+These kinds of straight row can't keep the limits of half as many bytes again and three times the time. The sizes are for the default tolerance, and the costs are the worst that were measured.
 
 | A row of | Bytes | Time to encode |
 |-|-|-|
@@ -84,23 +137,7 @@ On a town's mix of buildings or a straight row, a seam like 2 or 20 adds at most
 
 A short row can also go over the limit of bytes, if it needs a second shape.
 
-A terrace is still squared and copied, and its crooked houses share a shape. A crescent takes free coordinates, and so does a house that has to meet an exact neighbor or one at another angle. The time grows with the number of buildings that are within the seam of each other, so keep it well under a house's width. Encoding also holds about 700 bytes more for each building.
-
-## Demo and benchmark
-    stet build demo/main.stet -o tmp/demo && tmp/demo > tmp/town.svg
-    stet build bench/main.stet -o tmp/bench && tmp/bench
-
-The demo draws one view of a made-up town, with each building colored by how it was stored. The benchmark uses a made-up city of a million buildings and six million corners. It hasn't been tried on a real city's data, whose sizes will differ.
-
-| Tolerance | 0 | 25 cm | 50 cm | 1 m |
-|-|-|-|-|-|
-| Bytes a building | 18.8 | 8.3 | 7.0 | 5.5 |
-
-A path to every building's door adds nothing to the 7.0 bytes, and makes encoding take nearly twice as long.
-
-On one core of a server, encoding that city takes 5 to 8 s. Decoding all of it takes 0.25 to 0.5 s, and a view of 200 by 400 m about 0.2 ms.
-
-## What's proved, and what isn't
+## What's proved and tested, in detail
 The claims are about every point of a wall or a path, including those between whole coordinates. Their words are defined in geometry/exact.stet and encoding/promises.stet, those for paths and doors in geometry/footpaths.stet and geometry/doors.stet, those for seams in geometry/party_walls.stet, and those for light wells in geometry/strips.stet. The main ones are on `encode` and `decode_view`, and the lemmas are in the proofs/ folders beside the code.
 
 **Proved of the tiles that `encode` returns**
